@@ -1,0 +1,112 @@
+// The map, as a cartridge stores it: a grid of chunks, each of 8 by 8 blocks, each of 2 by 2 cells.
+// A chunk or a block is stored once, however often it's used.
+
+pub const picture_bytes = 32
+
+// A chunk's side, in cells.
+pub const chunk_size = 16
+
+// 8 by 8 pixels of four bits each, row by row. A byte's low half is its left pixel.
+pub type Picture = [u8; picture_bytes]
+pub type Palette = u8 where it < 16
+pub type Positive = Int where it >= 1
+
+// A tile with several pictures is animated. It shows each for `period` frames, round and round.
+pub data Tile { pictures: List<Picture>, period: Positive = 1 }
+
+// One use of a tile. Uses that differ only in their palette or flips share a slot.
+pub data Cell { tile: u32, palette: Palette = 0, flip_x: Bool = false, flip_y: Bool = false }
+
+// Both are stored row by row. A chunk holds the numbers of blocks.
+pub type Block = [Cell; 4]
+pub type Chunk = [u32; 64]
+
+// Each case but the first has the position, in its list, of the item that's wrong.
+pub type BadWorld =
+  | not_rectangular
+  | no_pictures(Size)
+  | unknown_tile(Size)
+  | unknown_block(Size)
+  | unknown_chunk(Size)
+
+BadWorld is Shown {
+  fn text(self) -> Text {
+    match self {
+      :not_rectangular => "the map isn't one or more whole rows of chunks"
+      :no_pictures(at) => "tile {at} has no pictures"
+      :unknown_tile(at) => "block {at} uses a tile that doesn't exist"
+      :unknown_block(at) => "chunk {at} uses a block that doesn't exist"
+      :unknown_chunk(at) => "map entry {at} uses a chunk that doesn't exist"
+    }
+  }
+}
+
+pub type World {
+  pub readonly tiles: List<Tile>,
+  pub readonly blocks: List<Block>,
+  pub readonly chunks: List<Chunk>,
+  pub readonly map: List<u32>,
+  pub readonly chunks_across: Size,
+  pub readonly chunks_down: Size,
+}
+
+// Makes a world from parts that are already nested. `map` has the chunks' numbers, row by row.
+pub fn World.new(
+  take tiles: List<Tile>,
+  take blocks: List<Block>,
+  take chunks: List<Chunk>,
+  take map: List<u32>,
+  chunks_across: Int,
+) -> World fails BadWorld {
+  if not 1 <= chunks_across <= map.size or map.size % chunks_across != 0 { fail :not_rectangular }
+  if tiles.find_where(tile => tile.pictures.is_empty()) is some(at) { fail :no_pictures(at) }
+
+  if blocks.find_where(block => block.any(cell => cell.tile >= tiles.size)) is some(at) {
+    fail :unknown_tile(at)
+  }
+
+  if chunks.find_where(chunk => chunk.any(block => block >= blocks.size)) is some(at) {
+    fail :unknown_block(at)
+  }
+
+  if map.find_where(chunk => chunk >= chunks.size) is some(at) { fail :unknown_chunk(at) }
+  chunks_down = map.size / chunks_across
+  World { tiles, blocks, chunks, map, chunks_across, chunks_down }
+}
+
+// Makes a world by asking for each cell, and finds the blocks and chunks that repeat.
+pub fn World.from_cells(
+  take tiles: List<Tile>,
+  chunks_across: Size,
+  chunks_down: Size,
+  cell_at: fn(Int, Int) -> Cell,
+) -> World fails BadWorld {
+  var blocks = Map<Block, u32>(), chunks = Map<Chunk, u32>(), map = List<u32>()
+  for top in 0..chunks_down * chunk_size by chunk_size {
+    for left in 0..chunks_across * chunk_size by chunk_size {
+      var chunk = [u32(0); 64]
+      for at in 0..64 {
+        x = left + at % 8 * 2
+        y = top + at / 8 * 2
+        block = [cell_at(x, y), cell_at(x + 1, y), cell_at(x, y + 1), cell_at(x + 1, y + 1)]
+        chunk[at] = blocks.get_or_insert(block, u32(blocks.size))
+      }
+
+      map.push(chunks.get_or_insert(chunk, u32(chunks.size)))
+    }
+  }
+
+  World.new(tiles, blocks.keys(), chunks.keys(), map, chunks_across)
+}
+
+// The world's size, in cells.
+pub fn World.columns(self) -> Int { @chunks_across * chunk_size }
+pub fn World.rows(self) -> Int { @chunks_down * chunk_size }
+
+pub inline fn World.cell(self, column: Int, row: Int) -> Cell {
+  require 0 <= column < @columns(), 0 <= row < @rows()
+
+  chunk = @map[row / chunk_size * @chunks_across + column / chunk_size]
+  block = @chunks[chunk][row / 2 % 8 * 8 + column / 2 % 8]
+  @blocks[block][row % 2 * 2 + column % 2]
+}

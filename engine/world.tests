@@ -1,0 +1,48 @@
+fn blank_tiles(count: Size) -> List<Tile> {
+  List.filled(count, Tile { pictures: [[0; picture_bytes]] })
+}
+
+fn block_of(first: u32) -> Block {
+  [
+    Cell { tile: first },
+    Cell { tile: first + 1 },
+    Cell { tile: first + 2 },
+    Cell { tile: first + 3 },
+  ]
+}
+
+test "a cell is found through its chunk and its block" {
+  var marked = [u32(0); 64]
+  marked[2 * 8 + 5] = 1
+  world =
+    World.new(blank_tiles(8), [block_of(0), block_of(4)], [[0; 64], marked], [0, 0, 0, 0, 0, 1], 3)
+  expect world.columns() == 48 and world.rows() == 32
+  expect world.cell(42, 20).tile == 4 and world.cell(43, 20).tile == 5
+  expect world.cell(42, 21).tile == 6 and world.cell(43, 21).tile == 7
+  expect world.cell(44, 20).tile == 0 and world.cell(43, 5).tile == 3
+}
+
+test "nesting a flat map changes no cell" (pattern: List<Cell>) {
+  cells = [Cell { tile: 0 }] + pattern.map(cell => Cell { ..cell, tile: cell.tile % 9 })
+  world = World.from_cells(blank_tiles(9), 3, 2, (x, y) => cells[(x + y * y) % cells.size])
+  for y in 0..32 {
+    for x in 0..48 { expect world.cell(x, y) == cells[(x + y * y) % cells.size] }
+  }
+}
+
+test "blocks and chunks that repeat are stored once" {
+  world = World.from_cells(blank_tiles(2), 4, 4, (x, y) => Cell { tile: u32(x == 20 and y == 9) })
+  expect world.blocks.size == 2 and world.chunks.size == 2 and world.map.size == 16
+}
+
+test "a broken world is refused, with the place that's wrong" {
+  tiles = blank_tiles(4)
+  blocks: List<Block> = [block_of(0)]
+  chunks: List<Chunk> = [[0; 64]]
+  expect World.new(tiles, blocks, chunks, [], 1) fails :not_rectangular
+  expect World.new(tiles, blocks, chunks, [0, 0, 0], each(-1, 0, 2, 4)) fails :not_rectangular
+  expect World.new(tiles + [Tile { pictures: [] }], blocks, chunks, [0], 1) fails :no_pictures(4)
+  expect World.new(tiles, blocks + [block_of(1)], chunks, [0], 1) fails :unknown_tile(1)
+  expect World.new(tiles, blocks, [[0; 64], [1; 64]], [0], 1) fails :unknown_block(1)
+  expect World.new(tiles, blocks, chunks, [0, 0, 1], 1) fails :unknown_chunk(2)
+}
