@@ -3,7 +3,12 @@
 
 pub module
 
+import ./engine/hardware
 import ./engine/world
+
+pub type SlotCount = hardware.SlotCount
+
+pub type Extent = hardware.Extent
 
 pub type Palette = world.Palette
 
@@ -16,3 +21,4 @@ pub type Picture = world.Picture
 pub type Cell = world.Cell
 pub type Block = world.Block
 pub type Chunk = world.Chunk
+pub type Hardware = hardware.Hardware

@@ -1,0 +1,44 @@
+// The console's limits, and how its video memory is laid out: the tile slots first, and then the
+// screen map, row by row.
+
+import ./world { picture_bytes }
+
+// Addresses have 16 bits.
+const video_memory_bytes = 1 << 16
+
+// A screen map entry has 16 bits, of which 10 name a slot.
+pub const entry_bytes = 2
+pub const max_slots = 1 << 10
+
+pub type Extent = Int where 1 <= it <= video_memory_bytes / entry_bytes
+pub type SlotCount = Int where 1 <= it <= max_slots
+
+pub data Hardware {
+  // The screen's size, in tiles.
+  screen_columns: Extent = 32,
+  screen_rows: Extent = 28,
+
+  // The size of the screen map, which wraps around at its edges.
+  map_columns: Extent = 64,
+  map_rows: Extent = 32,
+
+  // How many tiles fit in tile memory.
+  slots: SlotCount = 256,
+
+  // How many bytes the transfer unit can move in each pause between frames.
+  budget: u32 = 512,
+
+  // How many bytes' worth of the pause it takes to start a transfer.
+  setup_cost: u16 = 8,
+}
+  where map_columns > screen_columns and map_rows > screen_rows,
+    "the screen map needs a column and a row more than the screen",
+    slots * picture_bytes + map_columns * map_rows * entry_bytes <= video_memory_bytes,
+    "the slots and the screen map must fit in 64 KB",
+    Int(budget) >= Int(setup_cost) + picture_bytes, "a pause must be long enough for one tile"
+
+pub fn Hardware.memory_bytes(self) -> Int { @entry_address(0, @map_rows) }
+
+pub fn Hardware.entry_address(self, map_column: Int, map_row: Int) -> Int {
+  @slots * picture_bytes + (map_row * @map_columns + map_column) * entry_bytes
+}
