@@ -1,6 +1,7 @@
 // The console's limits, and how its video memory is laid out: the tile slots first, and then the
 // screen map, row by row.
 
+import ./geometry { tile_size }
 import ./world { picture_bytes }
 
 // Addresses have 16 bits.
@@ -41,4 +42,8 @@ pub fn Hardware.memory_bytes(self) -> Int { @entry_address(0, @map_rows) }
 
 pub fn Hardware.entry_address(self, map_column: Int, map_row: Int) -> Int {
   @slots * picture_bytes + (map_row * @map_columns + map_column) * entry_bytes
+}
+
+pub fn Hardware.screen_pixels(self) -> Int {
+  @screen_columns * tile_size * @screen_rows * tile_size
 }
