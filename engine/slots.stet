@@ -1,0 +1,67 @@
+// Which tile each slot holds, and how many cells refer to it. A slot that nobody refers to is
+// spare. It keeps its tile, in case that's wanted again, and spares are reused oldest first.
+
+import ./display { Slot }
+import ./hardware { SlotCount }
+
+// `older` and `newer` mean something only while the slot is spare.
+type Node { tile: u32?, references: u32, older: u16, newer: u16 }
+
+// The spares form a ring through the last node, which isn't a slot.
+pub type Slots { nodes: List<Node>, slot_of_tile: List<Slot?> }
+
+pub fn Slots.new(count: SlotCount, tile_count: Size) -> Slots {
+  nodes = List.filled_by(count + 1, at => Node {
+    tile: none,
+    references: 0,
+    older: u16(if at == 0 { count } else { at - 1 }),
+    newer: u16(if at == count { 0 } else { at + 1 }),
+  })
+
+  Slots { nodes, slot_of_tile: List<Slot?>.filled(tile_count, none) }
+}
+
+pub fn Slots.count(self) -> Int { @nodes.size - 1 }
+pub fn Slots.find(self, tile: u32) -> Slot? { @slot_of_tile[tile] }
+pub fn Slots.tile_in(self, slot: Slot) -> u32? { @nodes[slot].tile }
+pub fn Slots.references(self, slot: Slot) -> Int { @nodes[slot].references }
+
+pub fn Slots.oldest_spare(self) -> Slot? {
+  oldest = @nodes[@count()].newer
+  if oldest == @count() { none } else { oldest }
+}
+
+// Gives a spare slot to a tile that has none.
+pub fn Slots.assign(edit self, slot: Slot, tile: u32) {
+  require @references(slot) == 0, @find(tile) is none
+
+  if @nodes[slot].tile is some(evicted) { @slot_of_tile[evicted] = none }
+  @nodes[slot].tile = tile
+  @slot_of_tile[tile] = slot
+}
+
+pub fn Slots.retain(edit self, slot: Slot) {
+  require slot < @count()
+
+  Node { references, older, newer, .. } = @nodes[slot]
+  if references == 0 {
+    @nodes[older].newer = newer
+    @nodes[newer].older = older
+  }
+
+  @nodes[slot].references = references + 1
+}
+
+pub fn Slots.release(edit self, slot: Slot) {
+  require slot < @count(), @references(slot) > 0
+
+  @nodes[slot].references -= 1
+  if @nodes[slot].references > 0 { return }
+
+  anchor = u16(@count())
+  newest = @nodes[anchor].older
+  @nodes[slot].older = newest
+  @nodes[slot].newer = anchor
+  @nodes[newest].newer = slot
+  @nodes[anchor].older = slot
+}
