@@ -5,3 +5,44 @@ pub const tile_size = 8
 
 // A position or a movement, in pixels.
 pub data Point { x: Int, y: Int }
+
+pub type Side = left | right | top | bottom
+
+// A rectangle of cells. `right` and `bottom` are just outside it.
+pub data Rect { left: Int, top: Int, right: Int, bottom: Int }
+
+pub fn Rect.width(self) -> Int { @right - @left }
+pub fn Rect.height(self) -> Int { @bottom - @top }
+
+pub fn Rect.contains(self, other: Rect) -> Bool {
+  @left <= other.left and @top <= other.top and other.right <= @right and other.bottom <= @bottom
+}
+
+pub fn Rect.intersection(self, other: Rect) -> Rect {
+  Rect {
+    left: max(@left, other.left),
+    top: max(@top, other.top),
+    right: min(@right, other.right),
+    bottom: min(@bottom, other.bottom),
+  }
+}
+
+// The smallest rectangle that contains both.
+pub fn Rect.union(self, other: Rect) -> Rect {
+  Rect {
+    left: min(@left, other.left),
+    top: min(@top, other.top),
+    right: max(@right, other.right),
+    bottom: max(@bottom, other.bottom),
+  }
+}
+
+// The column or row that lies just outside one side.
+pub fn Rect.strip_beyond(self, side: Side) -> Rect {
+  match side {
+    :left => Rect { ..self, left: @left - 1, right: @left }
+    :right => Rect { ..self, left: @right, right: @right + 1 }
+    :top => Rect { ..self, top: @top - 1, bottom: @top }
+    :bottom => Rect { ..self, top: @bottom, bottom: @bottom + 1 }
+  }
+}
