@@ -6,6 +6,15 @@ pub const tile_size = 8
 // A position or a movement, in pixels.
 pub data Point { x: Int, y: Int }
 
+internal fn Point.plus(self, move: Point) -> Point { Point { x: @x + move.x, y: @y + move.y } }
+
+// Cuts a movement to at most `pixels` along each axis.
+internal fn Point.limited_to(self, pixels: Int) -> Point {
+  require pixels >= 0
+
+  Point { x: @x.clamp(-pixels, pixels), y: @y.clamp(-pixels, pixels) }
+}
+
 pub type Side = left | right | top | bottom
 
 // A rectangle of cells. `right` and `bottom` are just outside it.

@@ -1,7 +1,7 @@
 // The console's limits, and how its video memory is laid out: the tile slots first, and then the
 // screen map, row by row.
 
-import ./geometry { tile_size }
+import ./geometry { Point, Rect, tile_size }
 import ./world { picture_bytes }
 
 // Addresses have 16 bits.
@@ -38,12 +38,22 @@ pub data Hardware {
     "the slots and the screen map must fit in 64 KB",
     Int(budget) >= Int(setup_cost) + picture_bytes, "a pause must be long enough for one tile"
 
-pub fn Hardware.memory_bytes(self) -> Int { @entry_address(0, @map_rows) }
+internal fn Hardware.memory_bytes(self) -> Int { @entry_address(0, @map_rows) }
 
-pub fn Hardware.entry_address(self, map_column: Int, map_row: Int) -> Int {
+internal fn Hardware.entry_address(self, map_column: Int, map_row: Int) -> Int {
   @slots * picture_bytes + (map_row * @map_columns + map_column) * entry_bytes
 }
 
 pub fn Hardware.screen_pixels(self) -> Int {
   @screen_columns * tile_size * @screen_rows * tile_size
+}
+
+// The cells that show, even in part, when the screen's top left corner is at `camera`.
+internal fn Hardware.view_at(self, camera: Point) -> Rect {
+  Rect {
+    left: camera.x.floor_div(tile_size),
+    top: camera.y.floor_div(tile_size),
+    right: camera.x.ceil_div(tile_size) + @screen_columns,
+    bottom: camera.y.ceil_div(tile_size) + @screen_rows,
+  }
 }
