@@ -1,0 +1,117 @@
+// Plays the console's part. It applies a streamer's transfers to a memory of its own, and checks
+// the rules in NOTES.md on every frame.
+
+import overworld { Frame, Point, Scrolling, Streamer }
+import ./scenes { Scene }
+
+pub type Referee {
+  pub readonly scene: Scene,
+  pub readonly streamer: Streamer,
+  scrolling: Scrolling,
+  memory: List<u8>,
+  frames: Int = 0,
+
+  // The bytes that made the last frame's picture, as their addresses divided by 2.
+  on_screen: Set<Int> = Set(),
+}
+
+pub fn Referee.new(
+  take scene: Scene,
+  camera: Point,
+  scrolling: Scrolling = Scrolling {},
+) -> Referee {
+  hardware = scene.hardware
+  streamer = Streamer.new(scene.world(), hardware, camera, scrolling)
+  size = hardware.slots * 32 + hardware.map_columns * hardware.map_rows * 2
+  Referee { scene, streamer, scrolling, memory: List.filled(size, u8(0)) }
+}
+
+pub fn Referee.advance(edit self, target: Point, extra_bytes: u32 = 0) -> Frame {
+  before = @streamer.camera
+  frame = @streamer.advance(target, extra_bytes)
+  expect frame.number == @frames
+  @frames += 1
+
+  expect frame.spent == @apply_transfers()
+  expect frame.spent <= @scene.hardware.budget + extra_bytes
+  if frame.status is :loading {
+    expect frame.camera == before and @on_screen.is_empty()
+  } else {
+    @check_move(before, target, frame)
+    @check_screen(frame)
+  }
+
+  frame
+}
+
+// Returns what they cost.
+fn Referee.apply_transfers(edit self) -> Int {
+  var cost = 0
+  @streamer.each_transfer((address, stride, bytes) => {
+    cost += @scene.hardware.setup_cost + bytes.size
+    for at, byte in bytes {
+      to = address + at / 2 * stride + at % 2
+      expect not @on_screen.has(to / 2)
+      @memory[to] = byte
+    }
+  })
+
+  cost
+}
+
+fn Referee.check_move(self, before: Point, target: Point, frame: Frame) {
+  last = @scene.last_camera()
+  speed = Int(@scrolling.top_speed)
+  asked = Point {
+    x: target.x.clamp(0, last.x).clamp(before.x - speed, before.x + speed),
+    y: target.y.clamp(0, last.y).clamp(before.y - speed, before.y + speed),
+  }
+
+  expect (frame.status is :on_time) == (frame.camera == asked)
+  expect min(before.x, asked.x) <= frame.camera.x <= max(before.x, asked.x)
+  expect min(before.y, asked.y) <= frame.camera.y <= max(before.y, asked.y)
+  if frame.status is :too_varied {
+    // A diagonal step needs the cells of the straight steps beside it too.
+    x = before.x + (asked.x - before.x).sign()
+    y = before.y + (asked.y - before.y).sign()
+    near = [Point { x, y }, Point { ..before, x }, Point { ..before, y }]
+    expect frame.camera == before and near.any(camera => not @scene.can_show(camera))
+  }
+}
+
+fn Referee.check_screen(edit self, frame: Frame) {
+  hardware = @scene.hardware
+  expect frame.scroll.x == frame.camera.x % (hardware.map_columns * 8)
+  expect frame.scroll.y == frame.camera.y % (hardware.map_rows * 8)
+
+  @on_screen.clear()
+  for (column, row) in @scene.visible(frame.camera) {
+    cell = @scene.cell(column, row)
+    position = row % hardware.map_rows * hardware.map_columns + column % hardware.map_columns
+    address = hardware.slots * 32 + position * 2
+    entry = Int(@memory.load_le16(address))
+    slot = entry % 1024
+    expect entry / 1024 == Int(cell.flip_x) + Int(cell.flip_y) * 2 + Int(cell.palette) * 4
+    expect slot < hardware.slots and @memory[slot * 32..][..32] == @scene.picture(cell.tile)
+
+    @on_screen.add(address / 2)
+    for word in slot * 16..slot * 16 + 16 { @on_screen.add(word) }
+  }
+}
+
+// Heads for a camera position until it gets there or is told that it can't, and returns the last
+// frame. Even the slowest console has to manage a pixel in the time that a whole view would take.
+pub fn Referee.travel(edit self, target: Point) -> Frame {
+  patience = 2 * (@scene.hardware.map_columns + 1) * (@scene.hardware.map_rows + 1)
+  var idle = 0
+  loop {
+    before = @streamer.camera
+    frame = @advance(target)
+    if frame.status is :too_varied or (frame.status is :on_time and frame.camera == target) {
+      return frame
+    }
+
+    idle = if frame.camera == before { idle + 1 } else { 0 }
+    expect idle <= patience
+  }
+}

@@ -1,0 +1,89 @@
+// Flat maps for the tests, and plain answers about them that use none of the engine's code.
+
+import overworld { Cell, Hardware, Picture, Point, Tile, World }
+import random
+
+pub data Scene { hardware: Hardware, tiles: List<Tile>, columns: Int, rows: Int, cells: List<Cell> }
+
+pub fn Scene.cell(self, column: Int, row: Int) -> Cell { @cells[row * @columns + column] }
+
+pub fn Scene.world(self) -> World {
+  World.from_cells(@tiles, @columns / 16, @rows / 16, (column, row) => @cell(column, row))
+}
+
+pub fn Scene.last_camera(self) -> Point {
+  Point { x: (@columns - @hardware.screen_columns) * 8, y: (@rows - @hardware.screen_rows) * 8 }
+}
+
+// The column and row of each cell that has a pixel on screen.
+pub fn Scene.visible(self, camera: Point) -> List<(Int, Int)> {
+  var places = List<(Int, Int)>()
+  for row in camera.y / 8..=(camera.y + @hardware.screen_rows * 8 - 1) / 8 {
+    for column in camera.x / 8..=(camera.x + @hardware.screen_columns * 8 - 1) / 8 {
+      places.push((column, row))
+    }
+  }
+
+  places
+}
+
+pub fn Scene.picture(self, tile: u32) -> Picture { @tiles[tile].pictures[0] }
+
+pub fn Scene.pixels(self, camera: Point) -> List<u8> {
+  width = @hardware.screen_columns * 8
+  List.filled_by(width * @hardware.screen_rows * 8, at => {
+    x = camera.x + at % width
+    y = camera.y + at / width
+    cell = @cell(x / 8, y / 8)
+    across = if cell.flip_x { 7 - x % 8 } else { x % 8 }
+    down = if cell.flip_y { 7 - y % 8 } else { y % 8 }
+    byte = @picture(cell.tile)[down * 4 + across / 2]
+    cell.palette * 16 + if across % 2 == 0 { byte % 16 } else { byte / 16 }
+  })
+}
+
+pub fn Scene.can_show(self, camera: Point) -> Bool {
+  tiles = Set.of(@visible(camera).map(((column, row)) => @cell(column, row).tile))
+  tiles.size <= @hardware.slots
+}
+
+pub fn random_tile(edit rng: random.Rng) -> Tile {
+  var picture = [u8(0); 32]
+  picture.copy_from(rng.bytes(32))
+  Tile { pictures: [picture] }
+}
+
+// A small console whose limits are all tight, and a map that's plain in some parts and busy in
+// others. Its top left corner is all one tile, so the camera can start there.
+pub fn random_scene(edit rng: random.Rng) -> Scene {
+  screen_columns = 1 + rng.below(5)
+  screen_rows = 1 + rng.below(4)
+  setup_cost = rng.below(3) * rng.below(8)
+  hardware = Hardware {
+    screen_columns,
+    screen_rows,
+    map_columns: screen_columns + 1 + rng.below(3) * rng.below(4),
+    map_rows: screen_rows + 1 + rng.below(3) * rng.below(4),
+    slots: 1 + rng.below(2 * (screen_columns + 1) * (screen_rows + 1)),
+    budget: u32(setup_cost + 32 + rng.below(4) * rng.below(100)),
+    setup_cost: u16(setup_cost),
+  }
+
+  tiles = List.filled_by(1 + rng.below(60), _ => random_tile(edit rng))
+  columns = 16 * (1 + rng.below(3))
+  rows = 16 * (1 + rng.below(2))
+  variety = List.filled_by(7, _ => 1 + rng.below(tiles.size))
+  cells = List.filled_by(columns * rows, at => {
+    column = at % columns
+    row = at / columns
+    is_corner = column < screen_columns and row < screen_rows
+    Cell {
+      tile: if is_corner { 0 } else { u32(rng.below(variety[(column / 6 + row / 6 * 3) % 7])) },
+      palette: u8(rng.below(2) * rng.below(16)),
+      flip_x: rng.chance(0.2),
+      flip_y: rng.chance(0.2),
+    }
+  })
+
+  Scene { hardware, tiles, columns, rows, cells }
+}

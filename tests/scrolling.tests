@@ -1,0 +1,115 @@
+import overworld { Cell, Hardware, Point, Scrolling, Streamer }
+import random
+import ./referee { Referee }
+import ./scenes { Scene, random_scene, random_tile }
+
+const origin = Point { x: 0, y: 0 }
+
+fn random_scrolling(edit rng: random.Rng) -> Scrolling {
+  Scrolling { top_speed: u16(1 + rng.below(4) * rng.below(8)), lookahead: u16(rng.below(6)) }
+}
+
+test "the rules hold while the camera keeps changing its mind" (seed: u64) {
+  var rng = random.new(seed)
+  var referee = Referee.new(random_scene(edit rng), origin, random_scrolling(edit rng))
+  var target = origin
+  for _ in 0..150 {
+    if rng.chance(0.2) {
+      target = Point { x: rng.below(500) - 50, y: rng.below(350) - 50 }
+    }
+
+    _ = referee.advance(target, u32(rng.below(2) * rng.below(60)))
+  }
+}
+
+test "the camera arrives unless the art is too varied, and the picture is the map's" (seed: u64) {
+  var rng = random.new(seed)
+  scene = random_scene(edit rng)
+  var referee = Referee.new(scene, origin, random_scrolling(edit rng))
+  last = scene.last_camera()
+  for _ in 0..3 {
+    frame = referee.travel(Point { x: rng.below(last.x + 1), y: rng.below(last.y + 1) })
+    expect referee.streamer.pixels() == scene.pixels(frame.camera)
+  }
+}
+
+// A road of one tile, with a wall across column 20 whose tiles are all different.
+fn walled_road(slots: Int) -> Scene {
+  var rng = random.new(1)
+  Scene {
+    hardware: Hardware {
+      screen_columns: 8,
+      screen_rows: 8,
+      map_columns: 16,
+      map_rows: 16,
+      slots,
+      budget: 64,
+    },
+    tiles: List.filled_by(17, _ => random_tile(edit rng)),
+    columns: 48,
+    rows: 16,
+    cells: List.filled_by(48 * 16, at => Cell {
+      tile: if at % 48 == 20 { u32(1 + at / 48) } else { 0 },
+    }),
+  }
+}
+
+fn frames_waited(lookahead: u16) -> Int {
+  var referee = Referee.new(walled_road(32), origin, Scrolling { top_speed: 2, lookahead })
+  frames = List.filled_by(200, _ => referee.advance(Point { x: 999, y: 0 }))
+  frames.count(frame => frame.status is :waiting)
+}
+
+test "fetching ahead spares the camera a wait" {
+  // The wall's eight tiles take a pause each, and its entries fit in the last one's remainder.
+  expect frames_waited(0) == 7
+  expect frames_waited(4) == 0
+}
+
+test "the camera stops short of art that's too varied, and can go back" {
+  var referee = Referee.new(walled_road(8), origin)
+  frame = referee.travel(Point { x: 300, y: 0 })
+  expect frame.status == :too_varied and frame.camera == Point { x: 96, y: 0 }
+  expect referee.advance(Point { x: 300, y: 0 }).spent == 0
+  expect referee.travel(origin).status == :on_time
+}
+
+test "a view that needs every slot can be crossed" {
+  var referee = Referee.new(walled_road(9), origin)
+  expect referee.travel(Point { x: 300, y: 0 }).status == :on_time
+}
+
+test "turning back over the same ground moves no bytes" {
+  var referee = Referee.new(walled_road(32), origin, Scrolling { lookahead: 0 })
+  _ = referee.travel(Point { x: 200, y: 0 })
+  for _ in 0..12 { expect referee.advance(origin).spent == 0 }
+  expect referee.streamer.camera.x == 152
+}
+
+test "the screen is dark until the first view has arrived" {
+  var referee = Referee.new(walled_road(32), Point { x: 128, y: 0 })
+  expect referee.advance(origin).status == :loading
+  expect referee.streamer.pixels().all(pixel => pixel == 0)
+}
+
+test "a target however far away stops the camera at the world's edge" {
+  var referee =
+    Referee.new(walled_road(32), origin, Scrolling { top_speed: 65535, lookahead: 65535 })
+  for _ in 0..90 {
+    _ = referee.advance(Point { x: Int.max_value(), y: Int.max_value() })
+  }
+
+  expect referee.streamer.camera == Point { x: 320, y: 64 }
+  for _ in 0..90 {
+    _ = referee.advance(Point { x: Int.min_value(), y: Int.min_value() })
+  }
+
+  expect referee.streamer.camera == origin
+}
+
+test "the first view has to be inside the world" {
+  scene = walled_road(32)
+  camera = each(Point { x: -1, y: 0 }, Point { x: 321, y: 0 }, Point { x: 0, y: 65 })
+  expect Streamer.new(scene.world(), scene.hardware, camera) fails :outside_world
+  expect Streamer.new(scene.world(), Hardware {}, origin) fails :world_too_small
+}
