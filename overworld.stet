@@ -27,7 +27,7 @@ pub type BadView = streamer.BadView
 
 // These are numbers with a range.
 pub type Palette = world.Palette
-pub type Positive = world.Positive
+pub type Period = world.Period
 pub type Extent = hardware.Extent
 pub type SlotCount = hardware.SlotCount
 pub type Speed = streamer.Speed

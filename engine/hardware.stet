@@ -38,6 +38,10 @@ pub data Hardware {
     "the slots and the screen map must fit in 64 KB",
     Int(budget) >= Int(setup_cost) + picture_bytes, "a pause must be long enough for one tile"
 
+// How many different animated tiles a view may have. Sooner or later they all change on one frame,
+// and that pause has to have time for one more tile too, or the camera could starve.
+pub fn Hardware.max_animated(self) -> Int { Int(@budget) / (Int(@setup_cost) + picture_bytes) - 1 }
+
 internal fn Hardware.memory_bytes(self) -> Int { @entry_address(0, @map_rows) }
 
 internal fn Hardware.entry_address(self, map_column: Int, map_row: Int) -> Int {

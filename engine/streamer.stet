@@ -55,7 +55,7 @@ pub type Streamer {
   scrolling: Scrolling,
   video: Video,
   window: Window,
-  frames: Int = 0,
+  frames: Size = 0,
 }
 
 // `camera` is the screen's top left corner, in pixels.
@@ -90,6 +90,7 @@ pub fn Streamer.advance(edit self, target: Point, extra_bytes: u32 = 0) -> Frame
   claim result.spent <= Int(old @hardware.budget) + extra_bytes
 
   @video.begin_pause(Int(@hardware.budget) + extra_bytes)
+  @window.begin_frame(@world, edit @video, @frames)
   status = if @load_view() { @scroll_toward(target) } else { :loading }
   number = @frames
   @frames += 1

@@ -25,6 +25,11 @@ pub fn Window.new(hardware: Hardware, world: World, view: Rect) -> Window {
   }
 }
 
+// Brings the animated tiles up to date. It has to come first in the frame's pause.
+pub fn Window.begin_frame(edit self, world: World, edit video: Video, frame: Size) {
+  @tiles.begin_frame(world, edit video, frame)
+}
+
 // Adds the next column or row on one side. A strip that can't be finished gives its references
 // back, so there's never half of one to track. No transfer is wasted by that: the next try finds
 // the tiles still in their slots and the entries still in the screen map.

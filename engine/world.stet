@@ -9,10 +9,12 @@ pub const chunk_size = 16
 // 8 by 8 pixels of four bits each, row by row. A byte's low half is its left pixel.
 pub type Picture = [u8; picture_bytes]
 pub type Palette = u8 where it < 16
-pub type Positive = Int where it >= 1
+pub type Period = u32 where it >= 1
 
 // A tile with several pictures is animated. It shows each for `period` frames, round and round.
-pub data Tile { pictures: List<Picture>, period: Positive = 1 }
+pub data Tile { pictures: List<Picture>, period: Period = 1 }
+
+pub fn Tile.is_animated(self) -> Bool { @pictures.size > 1 }
 
 // One use of a tile. Uses that differ only in their palette or flips share a slot.
 pub data Cell { tile: u32, palette: Palette = 0, flip_x: Bool = false, flip_y: Bool = false }

@@ -11,8 +11,9 @@ pub type Referee {
   memory: List<u8>,
   frames: Int = 0,
 
-  // The bytes that made the last frame's picture, as their addresses divided by 2.
-  on_screen: Set<Int> = Set(),
+  // The tile in each slot that the last frame showed, and the entries that it showed them by.
+  slots_on_screen: Map<Int, u32> = Map(),
+  entries_on_screen: Set<Int> = Set(),
 }
 
 pub fn Referee.new(
@@ -32,10 +33,10 @@ pub fn Referee.advance(edit self, target: Point, extra_bytes: u32 = 0) -> Frame 
   expect frame.number == @frames
   @frames += 1
 
-  expect frame.spent == @apply_transfers()
+  expect frame.spent == @apply_transfers(frame.number)
   expect frame.spent <= @scene.hardware.budget + extra_bytes
   if frame.status is :loading {
-    expect frame.camera == before and @on_screen.is_empty()
+    expect frame.camera == before and @slots_on_screen.is_empty()
   } else {
     @check_move(before, target, frame)
     @check_screen(frame)
@@ -45,13 +46,21 @@ pub fn Referee.advance(edit self, target: Point, extra_bytes: u32 = 0) -> Frame 
 }
 
 // Returns what they cost.
-fn Referee.apply_transfers(edit self) -> Int {
+fn Referee.apply_transfers(edit self, frame: Int) -> Int {
   var cost = 0
   @streamer.each_transfer((address, stride, bytes) => {
     cost += @scene.hardware.setup_cost + bytes.size
+
+    // A slot that's on screen may only be given its own tile's next picture.
+    if @slots_on_screen.get(address / 32) is some(tile) {
+      expect address % 32 == 0 and bytes == @scene.picture(tile, frame)
+      expect bytes != @scene.picture(tile, frame - 1)
+    }
+
     for at, byte in bytes {
       to = address + at / 2 * stride + at % 2
-      expect not @on_screen.has(to / 2)
+      expect not @entries_on_screen.has(to)
+      expect to / 32 == address / 32 or not @slots_on_screen.has(to / 32)
       @memory[to] = byte
     }
   })
@@ -84,7 +93,8 @@ fn Referee.check_screen(edit self, frame: Frame) {
   expect frame.scroll.x == frame.camera.x % (hardware.map_columns * 8)
   expect frame.scroll.y == frame.camera.y % (hardware.map_rows * 8)
 
-  @on_screen.clear()
+  @slots_on_screen.clear()
+  @entries_on_screen.clear()
   for (column, row) in @scene.visible(frame.camera) {
     cell = @scene.cell(column, row)
     position = row % hardware.map_rows * hardware.map_columns + column % hardware.map_columns
@@ -92,10 +102,11 @@ fn Referee.check_screen(edit self, frame: Frame) {
     entry = Int(@memory.load_le16(address))
     slot = entry % 1024
     expect entry / 1024 == Int(cell.flip_x) + Int(cell.flip_y) * 2 + Int(cell.palette) * 4
-    expect slot < hardware.slots and @memory[slot * 32..][..32] == @scene.picture(cell.tile)
+    expect slot < hardware.slots
+      and @memory[slot * 32..][..32] == @scene.picture(cell.tile, frame.number)
 
-    @on_screen.add(address / 2)
-    for word in slot * 16..slot * 16 + 16 { @on_screen.add(word) }
+    @slots_on_screen[slot] = cell.tile
+    @entries_on_screen.add(address)
   }
 }
 

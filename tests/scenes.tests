@@ -27,9 +27,12 @@ pub fn Scene.visible(self, camera: Point) -> List<(Int, Int)> {
   places
 }
 
-pub fn Scene.picture(self, tile: u32) -> Picture { @tiles[tile].pictures[0] }
+pub fn Scene.picture(self, tile: u32, frame: Int) -> Picture {
+  Tile { pictures, period } = @tiles[tile]
+  pictures[frame % (pictures.size * period) / period]
+}
 
-pub fn Scene.pixels(self, camera: Point) -> List<u8> {
+pub fn Scene.pixels(self, camera: Point, frame: Int) -> List<u8> {
   width = @hardware.screen_columns * 8
   List.filled_by(width * @hardware.screen_rows * 8, at => {
     x = camera.x + at % width
@@ -37,24 +40,30 @@ pub fn Scene.pixels(self, camera: Point) -> List<u8> {
     cell = @cell(x / 8, y / 8)
     across = if cell.flip_x { 7 - x % 8 } else { x % 8 }
     down = if cell.flip_y { 7 - y % 8 } else { y % 8 }
-    byte = @picture(cell.tile)[down * 4 + across / 2]
+    byte = @picture(cell.tile, frame)[down * 4 + across / 2]
     cell.palette * 16 + if across % 2 == 0 { byte % 16 } else { byte / 16 }
   })
 }
 
-pub fn Scene.can_show(self, camera: Point) -> Bool {
+// How many different tiles are on screen, and how many of those are animated.
+pub fn Scene.variety(self, camera: Point) -> (Int, Int) {
   tiles = Set.of(@visible(camera).map(((column, row)) => @cell(column, row).tile))
-  tiles.size <= @hardware.slots
+  (tiles.size, tiles.count(tile => @tiles[tile].pictures.size > 1))
 }
 
-pub fn random_tile(edit rng: random.Rng) -> Tile {
-  var picture = [u8(0); 32]
-  picture.copy_from(rng.bytes(32))
-  Tile { pictures: [picture] }
+pub fn Scene.can_show(self, camera: Point) -> Bool {
+  (tiles, animated) = @variety(camera)
+  tiles <= @hardware.slots and (animated + 1) * (32 + @hardware.setup_cost) <= @hardware.budget
+}
+
+pub fn random_tile(edit rng: random.Rng, picture_count: Size = 1, period: u32 = 1) -> Tile {
+  var pictures = List.filled(picture_count, [u8(0); 32])
+  for edit picture in pictures { picture.copy_from(rng.bytes(32)) }
+  Tile { pictures, period }
 }
 
 // A small console whose limits are all tight, and a map that's plain in some parts and busy in
-// others. Its top left corner is all one tile, so the camera can start there.
+// others. Its top left corner is all one still tile, so the camera can start there.
 pub fn random_scene(edit rng: random.Rng) -> Scene {
   screen_columns = 1 + rng.below(5)
   screen_rows = 1 + rng.below(4)
@@ -69,7 +78,13 @@ pub fn random_scene(edit rng: random.Rng) -> Scene {
     setup_cost: u16(setup_cost),
   }
 
-  tiles = List.filled_by(1 + rng.below(60), _ => random_tile(edit rng))
+  wetness = F64(rng.below(3)) / 8.0
+  tiles = List.filled_by(1 + rng.below(60), tile => {
+    picture_count = if tile > 0 and rng.chance(wetness) { 2 + rng.below(3) } else { 1 }
+    period = 1 + rng.below(2) * rng.below(6)
+    random_tile(edit rng, picture_count, u32(period))
+  })
+
   columns = 16 * (1 + rng.below(3))
   rows = 16 * (1 + rng.below(2))
   variety = List.filled_by(7, _ => 1 + rng.below(tiles.size))

@@ -29,7 +29,7 @@ test "the camera arrives unless the art is too varied, and the picture is the ma
   last = scene.last_camera()
   for _ in 0..3 {
     frame = referee.travel(Point { x: rng.below(last.x + 1), y: rng.below(last.y + 1) })
-    expect referee.streamer.pixels() == scene.pixels(frame.camera)
+    expect referee.streamer.pixels() == scene.pixels(frame.camera, frame.number)
   }
 }
 

@@ -1,0 +1,53 @@
+import overworld { Cell, Hardware, Point }
+import random
+import ./referee { Referee }
+import ./scenes { Scene, random_tile }
+
+// Grass, and then from column 16 a sea of three animated tiles. A pause fits `tiles_per_pause`.
+fn shore(tiles_per_pause: u32, period: u32) -> Scene {
+  var rng = random.new(2)
+  Scene {
+    hardware: Hardware {
+      screen_columns: 8,
+      screen_rows: 8,
+      slots: 8,
+      budget: tiles_per_pause * 40,
+    },
+    tiles: List.filled_by(4, tile => random_tile(edit rng, if tile == 0 { 1 } else { 4 }, period)),
+    columns: 48,
+    rows: 16,
+    cells: List.filled_by(48 * 16, at => Cell {
+      tile: if at % 48 < 16 { 0 } else { u32(1 + at / 48 % 3) },
+    }),
+  }
+}
+
+test "a sea changes all at once, for one transfer a tile" {
+  camera = Point { x: 200, y: 0 }
+  var referee = Referee.new(shore(9, 5), camera)
+  for _ in 0..10 { _ = referee.advance(camera) }
+  spent = List.filled_by(11, _ => referee.advance(camera).spent)
+  expect spent == [120, 0, 0, 0, 0, 120, 0, 0, 0, 0, 120]
+}
+
+test "water that changes on every frame doesn't starve the camera" {
+  var referee = Referee.new(shore(4, 1), Point { x: 0, y: 0 })
+  expect referee.travel(Point { x: 320, y: 64 }).status == :on_time
+}
+
+test "the camera stops short of more water than a pause can redraw" {
+  var referee = Referee.new(shore(3, 1), Point { x: 0, y: 0 })
+  frame = referee.travel(Point { x: 320, y: 0 })
+  expect frame.status == :too_varied and frame.camera.x == 64
+}
+
+test "water costs nothing once it's left behind, and is in step on the way back" {
+  sea = Point { x: 200, y: 0 }
+  inland = Point { x: 0, y: 0 }
+  scene = shore(9, 3)
+  var referee = Referee.new(scene, sea)
+  _ = referee.travel(inland)
+  for _ in 0..7 { expect referee.advance(inland).spent == 0 }
+  frame = referee.travel(sea)
+  expect referee.streamer.pixels() == scene.pixels(sea, frame.number)
+}
