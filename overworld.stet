@@ -6,6 +6,7 @@ pub module
 import ./engine/geometry
 import ./engine/hardware
 import ./engine/streamer
+import ./engine/survey as surveying
 import ./engine/world
 
 pub type World = world.World
@@ -23,7 +24,11 @@ pub type Streamer = streamer.Streamer
 pub type Scrolling = streamer.Scrolling
 pub type Frame = streamer.Frame
 pub type Status = streamer.Status
-pub type BadView = streamer.BadView
+pub type OutsideWorld = streamer.OutsideWorld
+pub type WorldTooSmall = hardware.WorldTooSmall
+
+pub type Hotspot = surveying.Hotspot
+pub type Limit = surveying.Limit
 
 // These are numbers with a range.
 pub type Palette = world.Palette
@@ -31,3 +36,9 @@ pub type Period = world.Period
 pub type Extent = hardware.Extent
 pub type SlotCount = hardware.SlotCount
 pub type Speed = streamer.Speed
+
+// Finds the places where the art is too varied. It returns the worst view that starts in each chunk
+// of the map, for each limit that's broken there. If there are none, the camera can go everywhere.
+pub fn survey(map: World, console: Hardware) -> List<Hotspot> fails WorldTooSmall {
+  surveying.survey(map, console)
+}

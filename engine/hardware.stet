@@ -2,7 +2,7 @@
 // screen map, row by row.
 
 import ./geometry { Point, Rect, tile_size }
-import ./world { picture_bytes }
+import ./world { World, picture_bytes }
 
 // Addresses have 16 bits.
 const video_memory_bytes = 1 << 16
@@ -59,5 +59,23 @@ internal fn Hardware.view_at(self, camera: Point) -> Rect {
     top: camera.y.floor_div(tile_size),
     right: camera.x.ceil_div(tile_size) + @screen_columns,
     bottom: camera.y.ceil_div(tile_size) + @screen_rows,
+  }
+}
+
+pub data WorldTooSmall {}
+
+WorldTooSmall is Shown {
+  fn text(self) -> Text { "the world is smaller than the screen" }
+}
+
+internal fn Hardware.check_size(self, world: World) fails WorldTooSmall {
+  if world.columns() < @screen_columns or world.rows() < @screen_rows { fail WorldTooSmall {} }
+}
+
+// Where the camera is when the screen is in the world's bottom right corner.
+pub fn Hardware.last_camera(self, world: World) -> Point {
+  Point {
+    x: (world.columns() - @screen_columns) * tile_size,
+    y: (world.rows() - @screen_rows) * tile_size,
   }
 }

@@ -2,7 +2,7 @@
 
 import ./display
 import ./geometry { Point, Rect, tile_size }
-import ./hardware { Hardware }
+import ./hardware { Hardware, WorldTooSmall }
 import ./schedule { Course }
 import ./tile_cache { Shortage }
 import ./video { Video }
@@ -37,14 +37,11 @@ pub data Frame {
   spent: Int,
 }
 
-pub type BadView = world_too_small | outside_world
+pub data OutsideWorld { camera: Point }
 
-BadView is Shown {
+OutsideWorld is Shown {
   fn text(self) -> Text {
-    match self {
-      :world_too_small => "the world is smaller than the screen"
-      :outside_world => "the screen would be partly outside the world"
-    }
+    "the view at ({@camera.x}, {@camera.y}) isn't all inside the world"
   }
 }
 
@@ -64,24 +61,16 @@ pub fn Streamer.new(
   hardware: Hardware,
   camera: Point,
   scrolling: Scrolling = Scrolling {},
-) -> Streamer fails BadView {
+) -> Streamer fails WorldTooSmall | OutsideWorld {
+  hardware.check_size(world)
   check_view(world, hardware, camera)
   window = Window.new(hardware, world, hardware.view_at(camera))
   Streamer { world, hardware, camera, scrolling, video: Video.new(hardware), window }
 }
 
-fn check_view(world: World, hardware: Hardware, camera: Point) fails BadView {
-  last = last_camera(world, hardware)
-  if last.x < 0 or last.y < 0 { fail :world_too_small }
-  if not (0 <= camera.x <= last.x and 0 <= camera.y <= last.y) { fail :outside_world }
-}
-
-// Where the camera is when the screen is in the world's bottom right corner.
-fn last_camera(world: World, hardware: Hardware) -> Point {
-  Point {
-    x: (world.columns() - hardware.screen_columns) * tile_size,
-    y: (world.rows() - hardware.screen_rows) * tile_size,
-  }
+fn check_view(world: World, hardware: Hardware, camera: Point) {
+  last = hardware.last_camera(world)
+  if not (0 <= camera.x <= last.x and 0 <= camera.y <= last.y) { fail OutsideWorld { camera } }
 }
 
 // Runs one pause, and returns the frame that follows it. The camera heads for `target`, and stops
@@ -116,7 +105,7 @@ fn Streamer.load_view(edit self) -> Bool {
 }
 
 fn Streamer.scroll_toward(edit self, target: Point) -> Status {
-  last = last_camera(@world, @hardware)
+  last = @hardware.last_camera(@world)
   distance = Point {
     x: target.x.clamp(0, last.x) - @camera.x,
     y: target.y.clamp(0, last.y) - @camera.y,

@@ -1,4 +1,4 @@
-import overworld { Cell, Hardware, Point, Scrolling, Streamer }
+import overworld { Cell, Hardware, OutsideWorld, Point, Scrolling, Streamer, WorldTooSmall }
 import random
 import ./referee { Referee }
 import ./scenes { Scene, random_scene, random_tile }
@@ -110,6 +110,6 @@ test "a target however far away stops the camera at the world's edge" {
 test "the first view has to be inside the world" {
   scene = walled_road(32)
   camera = each(Point { x: -1, y: 0 }, Point { x: 321, y: 0 }, Point { x: 0, y: 65 })
-  expect Streamer.new(scene.world(), scene.hardware, camera) fails :outside_world
-  expect Streamer.new(scene.world(), Hardware {}, origin) fails :world_too_small
+  expect Streamer.new(scene.world(), scene.hardware, camera) fails OutsideWorld { .. }
+  expect Streamer.new(scene.world(), Hardware {}, origin) fails WorldTooSmall {}
 }

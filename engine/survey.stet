@@ -1,0 +1,189 @@
+// Finds the places where the art is too varied for the hardware.
+//
+// A camera between tile edges sees a column and a row more than the screen's size. Every other view
+// is part of one of those, so they're the only ones to check. Such a view is known by its origin,
+// which is its top left cell, and the 256 whose origins are in one chunk are counted together.
+
+import ./geometry { Point, Rect, tile_size }
+import ./hardware { Hardware, WorldTooSmall }
+import ./world { World, chunk_size }
+
+pub type Limit = slots | animated_tiles
+
+// With the camera here, the screen needs more different tiles, or animated ones, than are allowed.
+pub data Hotspot { camera: Point, limit: Limit, needed: Int, allowed: Int }
+
+Hotspot is Shown {
+  fn text(self) -> Text {
+    what = match @limit {
+      :slots => "tiles"
+      :animated_tiles => "animated tiles"
+    }
+
+    "the view at ({@camera.x}, {@camera.y}) has {@needed} different {what}, and {@allowed} fit"
+  }
+}
+
+// A set of a chunk's origins, with a word for each row and a bit for each column.
+type Origins = [u16; chunk_size]
+
+// A number for each of a chunk's origins, row by row.
+type Counts = [u32; chunk_size * chunk_size]
+
+const no_origins: Origins = [0; chunk_size]
+
+type Surveyor {
+  world: read World,
+  hardware: Hardware,
+  view_columns: Int,
+  view_rows: Int,
+  tiles_of_chunk: List<List<u32>>,
+  is_animated: List<Bool>,
+
+  // Scratch space. `nearby` lists each tile that the current chunk's views may see, and a listed
+  // tile's `listed_for` is that chunk's position in the map.
+  nearby: List<u32> = [],
+  listed_for: List<Int>,
+  seen_from: List<Origins>,
+}
+
+// Returns the hotspots in the map's order.
+pub fn survey(world: World, hardware: Hardware) -> List<Hotspot> fails WorldTooSmall {
+  hardware.check_size(world)
+
+  var surveyor = Surveyor {
+    world,
+    hardware,
+    view_columns: min(hardware.screen_columns + 1, world.columns()),
+    view_rows: min(hardware.screen_rows + 1, world.rows()),
+    tiles_of_chunk: world.chunks.map(chunk => tiles_in(world, chunk)),
+    is_animated: world.tiles.map(tile => tile.is_animated()),
+    listed_for: List.filled(world.tiles.size, -1),
+    seen_from: List.filled(world.tiles.size, no_origins),
+  }
+
+  var hotspots = List<Hotspot>()
+  origin_columns = world.columns() - surveyor.view_columns + 1
+  origin_rows = world.rows() - surveyor.view_rows + 1
+  for top in 0..origin_rows by chunk_size {
+    for left in 0..origin_columns by chunk_size {
+      right = min(left + chunk_size, origin_columns)
+      bottom = min(top + chunk_size, origin_rows)
+      surveyor.check(Rect { left, top, right, bottom }, edit hotspots)
+    }
+  }
+
+  hotspots
+}
+
+// Each tile that a chunk uses, once.
+fn tiles_in(world: World, chunk: [u32]) -> List<u32> {
+  var tiles = List<u32>()
+  for block in chunk {
+    for cell in world.blocks[block] { tiles.push(cell.tile) }
+  }
+
+  tiles.sort()
+  tiles.dedup()
+  tiles
+}
+
+fn Surveyor.check(edit self, origins: Rect, edit hotspots: List<Hotspot>) {
+  area = Rect {
+    ..origins,
+    right: origins.right - 1 + @view_columns,
+    bottom: origins.bottom - 1 + @view_rows,
+  }
+
+  // In most of a real map, all the nearby chunks would fit at once, and no cell has to be read.
+  @list_nearby(area)
+  max_animated = @hardware.max_animated()
+  if @nearby.size <= @hardware.slots and @nearby.count(tile => @is_animated[tile]) <= max_animated {
+    return
+  }
+
+  (tiles, animated) = @count_views(area)
+  @report(origins, tiles, :slots, @hardware.slots, edit hotspots)
+  @report(origins, animated, :animated_tiles, max_animated, edit hotspots)
+}
+
+fn Surveyor.list_nearby(edit self, area: Rect) {
+  across = @world.chunks_across
+  position = area.top / chunk_size * across + area.left / chunk_size
+  @nearby.clear()
+  for row in area.top / chunk_size..area.bottom.ceil_div(chunk_size) {
+    for column in area.left / chunk_size..area.right.ceil_div(chunk_size) {
+      for tile in @tiles_of_chunk[@world.map[row * across + column]] {
+        if @listed_for[tile] == position { continue }
+        @listed_for[tile] = position
+        @nearby.push(tile)
+      }
+    }
+  }
+}
+
+// Counts the different tiles, and the animated ones, in each view that starts in the area's first
+// chunk. It reads each cell once, to mark the origins from which its tile is seen.
+simd fn Surveyor.count_views(edit self, area: Rect) -> (Counts, Counts) {
+  for tile in @nearby { @seen_from[tile] = no_origins }
+
+  for y in 0..area.height() {
+    var rows = no_origins
+    for k in 0..chunk_size {
+      rows[k] = if k <= y < k + @view_rows { 0xffff } else { 0 }
+    }
+
+    for x in 0..area.width() {
+      columns = first_bits(x + 1) & ~first_bits(x + 1 - @view_columns)
+      edit seen = @seen_from[@world.cell(area.left + x, area.top + y).tile]
+      for k in 0..chunk_size { seen[k] |= rows[k] & columns }
+    }
+  }
+
+  var tiles: Counts = [0; chunk_size * chunk_size], animated = tiles
+  for tile in @nearby {
+    count_origins(@seen_from[tile], edit tiles)
+    if @is_animated[tile] { count_origins(@seen_from[tile], edit animated) }
+  }
+
+  (tiles, animated)
+}
+
+// The bits for the columns of origins that are left of `column`, which may be outside the chunk.
+inline fn first_bits(column: Int) -> u16 { u16((1 << column.clamp(0, chunk_size)) - 1) }
+
+inline fn count_origins(origins: Origins, edit counts: Counts) {
+  for row in 0..chunk_size {
+    bits = u32(origins[row])
+
+    // The sum can't wrap, as there's at most one for each tile. A guard would stop it vectorizing.
+    for k in 0..chunk_size { counts[row * chunk_size + k] +%= (bits >> k) & 1 }
+  }
+}
+
+// Adds the first of the views with the highest count, if that's more than is allowed.
+fn Surveyor.report(
+  self,
+  origins: Rect,
+  counts: Counts,
+  limit: Limit,
+  allowed: Int,
+  edit hotspots: List<Hotspot>,
+) {
+  var needed = 0, column = 0, row = 0
+  for y in 0..origins.height() {
+    for x in 0..origins.width() {
+      count = counts[y * chunk_size + x]
+      if count > needed {
+        (needed, column, row) = (count, origins.left + x, origins.top + y)
+      }
+    }
+  }
+
+  if needed <= allowed { return }
+
+  // The camera is a pixel past the origin's corner, unless the world is no larger than the screen.
+  last = @hardware.last_camera(@world)
+  camera = Point { x: min(column * tile_size + 1, last.x), y: min(row * tile_size + 1, last.y) }
+  hotspots.push(Hotspot { camera, limit, needed, allowed })
+}

@@ -1,0 +1,81 @@
+import overworld { Cell, Hardware, Hotspot, Limit, Point, WorldTooSmall, survey }
+import random
+import ./referee { Referee }
+import ./scenes { Scene, random_scene, random_tile }
+
+// Tries the camera a pixel past each tile's corner, and keeps the worst view of each chunk.
+fn plain_survey(scene: Scene) -> Set<Hotspot> {
+  last = scene.last_camera()
+  allowed_animated = Int(scene.hardware.budget) / (32 + scene.hardware.setup_cost) - 1
+  var worst = Map<(Int, Int, Limit), Hotspot>()
+  for y in min(1, last.y)..=last.y by 8 {
+    for x in min(1, last.x)..=last.x by 8 {
+      camera = Point { x, y }
+      (tiles, animated) = scene.variety(camera)
+      for found in [
+        Hotspot { camera, limit: :slots, needed: tiles, allowed: scene.hardware.slots },
+        Hotspot { camera, limit: :animated_tiles, needed: animated, allowed: allowed_animated },
+      ] {
+        key = (x / 128, y / 128, found.limit)
+        if found.needed > (worst.get(key)?.needed else found.allowed) { worst[key] = found }
+      }
+    }
+  }
+
+  Set.of(worst.values())
+}
+
+fn expect_plain_answer(scene: Scene) {
+  hotspots = survey(scene.world(), scene.hardware)
+  expected = plain_survey(scene)
+  expect Set.of(hotspots) == expected and hotspots.size == expected.size
+}
+
+test "the survey agrees with counting each view" (seed: u64) {
+  var rng = random.new(seed)
+  expect_plain_answer(random_scene(edit rng))
+}
+
+test "it agrees for screens that span several chunks, or the whole world" {
+  var rng = random.new(3)
+  tiles = List.filled_by(900, tile => random_tile(edit rng, if tile % 9 == 0 { 2 } else { 1 }))
+  cells = List.filled_by(48 * 32, _ => Cell { tile: u32(rng.below(900)) })
+  (screen_columns, screen_rows) = each((15, 16), (16, 15), (32, 28), (48, 3), (2, 32), (48, 32))
+  hardware = Hardware { screen_columns, screen_rows, map_rows: 64, slots: 60 }
+  expect_plain_answer(Scene { hardware, tiles, columns: 48, rows: 32, cells })
+}
+
+test "with just enough room for the worst view, the camera goes everywhere" (seed: u64) {
+  var rng = random.new(seed)
+  var scene = random_scene(edit rng)
+  for hotspot in survey(scene.world(), scene.hardware) { expect not scene.can_show(hotspot.camera) }
+
+  worst = survey(scene.world(), scene.hardware).sorted_by(hotspot => hotspot.needed)
+  for Hotspot { limit, needed, .. } in worst {
+    match limit {
+      :slots => scene.hardware.slots = needed
+      :animated_tiles =>
+        scene.hardware.budget = u32((needed + 1) * (32 + scene.hardware.setup_cost))
+    }
+  }
+
+  expect survey(scene.world(), scene.hardware).is_empty()
+  var referee = Referee.new(scene, Point { x: 0, y: 0 })
+  for camera in worst.last_items(2).map(hotspot => hotspot.camera) + [scene.last_camera()] {
+    expect referee.travel(camera).status == :on_time
+  }
+}
+
+test "a hotspot says where it is and what it needs" {
+  var rng = random.new(4)
+  tiles = List.filled_by(5, _ => random_tile(edit rng))
+
+  // Four rare tiles are just close enough to be seen together.
+  rare = [(20, 3), (24, 3), (20, 7), (24, 7)]
+  cells = List.filled_by(32 * 16, at => Cell { tile: u32(rare.find((at % 32, at / 32)) else 4) })
+  hardware = Hardware { screen_columns: 4, screen_rows: 4, slots: 4 }
+  world = Scene { hardware, tiles, columns: 32, rows: 16, cells }.world()
+  expect survey(world, hardware).map(hotspot => "{hotspot}")
+    == ["the view at (161, 25) has 5 different tiles, and 4 fit"]
+  expect survey(world, Hardware {}) fails WorldTooSmall {}
+}
