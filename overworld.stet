@@ -24,7 +24,7 @@ pub type Streamer = streamer.Streamer
 pub type Scrolling = streamer.Scrolling
 pub type Frame = streamer.Frame
 pub type Status = streamer.Status
-pub type OutsideWorld = streamer.OutsideWorld
+pub type BadView = streamer.BadView
 pub type WorldTooSmall = hardware.WorldTooSmall
 
 pub type Hotspot = surveying.Hotspot

@@ -4,6 +4,7 @@ import ./display
 import ./geometry { Point, Rect, tile_size }
 import ./hardware { Hardware, WorldTooSmall }
 import ./schedule { Course }
+import ./survey { Hotspot, hotspot_at }
 import ./tile_cache { Shortage }
 import ./video { Video }
 import ./window { Window }
@@ -20,7 +21,7 @@ pub data Scrolling {
 }
 
 pub type Status =
-  | loading     // The screen is dark, since the first view hasn't all arrived.
+  | loading     // The screen is dark, until the view after a start or a jump has arrived.
   | on_time     // The camera went as far as it was asked to.
   | waiting     // The camera stopped short, since its next column or row wasn't ready.
   | too_varied  // The camera can't go that way, however long it waits.
@@ -37,11 +38,15 @@ pub data Frame {
   spent: Int,
 }
 
-pub data OutsideWorld { camera: Point }
+// Why the camera can't be put somewhere.
+pub type BadView = outside_world | too_varied(Hotspot)
 
-OutsideWorld is Shown {
+BadView is Shown {
   fn text(self) -> Text {
-    "the view at ({@camera.x}, {@camera.y}) isn't all inside the world"
+    match self {
+      :outside_world => "the view isn't all inside the world"
+      :too_varied(hotspot) => "{hotspot}"
+    }
   }
 }
 
@@ -61,16 +66,27 @@ pub fn Streamer.new(
   hardware: Hardware,
   camera: Point,
   scrolling: Scrolling = Scrolling {},
-) -> Streamer fails WorldTooSmall | OutsideWorld {
+) -> Streamer fails WorldTooSmall | BadView {
   hardware.check_size(world)
   check_view(world, hardware, camera)
   window = Window.new(hardware, world, hardware.view_at(camera))
   Streamer { world, hardware, camera, scrolling, video: Video.new(hardware), window }
 }
 
-fn check_view(world: World, hardware: Hardware, camera: Point) {
+// Puts the camera somewhere else, as a door or a spell does. The screen is dark until the new view
+// has arrived. A jump that's refused changes nothing.
+pub fn Streamer.jump_to(edit self, camera: Point) fails BadView {
+  claim if succeeds { @camera == camera } else { identical(self, old self) }
+
+  check_view(@world, @hardware, camera)
+  @window.restart(@video, @hardware.view_at(camera))
+  @camera = camera
+}
+
+fn check_view(world: World, hardware: Hardware, camera: Point) fails BadView {
   last = hardware.last_camera(world)
-  if not (0 <= camera.x <= last.x and 0 <= camera.y <= last.y) { fail OutsideWorld { camera } }
+  if not (0 <= camera.x <= last.x and 0 <= camera.y <= last.y) { fail :outside_world }
+  if hotspot_at(world, hardware, camera) is some(hotspot) { fail :too_varied(hotspot) }
 }
 
 // Runs one pause, and returns the frame that follows it. The camera heads for `target`, and stops
@@ -95,10 +111,15 @@ fn Streamer.scroll(self) -> Point {
   }
 }
 
-// Fetches what's missing of the first view. Returns whether it's all there.
+// Fetches what's missing of the view after a start or a jump. Returns whether it's all there.
 fn Streamer.load_view(edit self) -> Bool {
   while not @is_lit() {
-    @window.grow(@world, edit @video, :right) catch _ { return false }
+    @window.grow(@world, edit @video, :right) catch shortage {
+      match shortage {
+        :time => return false
+        :room => panic("check_view found that this view fits")
+      }
+    }
   }
 
   true

@@ -187,3 +187,21 @@ fn Surveyor.report(
   camera = Point { x: min(column * tile_size + 1, last.x), y: min(row * tile_size + 1, last.y) }
   hotspots.push(Hotspot { camera, limit, needed, allowed })
 }
+
+// Checks a single view, which has to be inside the world.
+pub fn hotspot_at(world: World, hardware: Hardware, camera: Point) -> Hotspot? {
+  view = hardware.view_at(camera)
+  var tiles = Set<u32>()
+  for row in view.top..view.bottom {
+    for column in view.left..view.right { tiles.add(world.cell(column, row).tile) }
+  }
+
+  animated = tiles.count(tile => world.tiles[tile].is_animated())
+  if tiles.size > hardware.slots {
+    Hotspot { camera, limit: :slots, needed: tiles.size, allowed: hardware.slots }
+  } else if animated > hardware.max_animated() {
+    Hotspot { camera, limit: :animated_tiles, needed: animated, allowed: hardware.max_animated() }
+  } else {
+    none
+  }
+}

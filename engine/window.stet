@@ -25,6 +25,12 @@ pub fn Window.new(hardware: Hardware, world: World, view: Rect) -> Window {
   }
 }
 
+// Lets go of every cell, and starts again as `new` does. The tiles stay in their slots as spares.
+pub fn Window.restart(edit self, video: Video, view: Rect) {
+  @release(video, @ready)
+  @ready = Rect { ..view, right: view.left }
+}
+
 // Brings the animated tiles up to date. It has to come first in the frame's pause.
 pub fn Window.begin_frame(edit self, world: World, edit video: Video, frame: Size) {
   @tiles.begin_frame(world, edit video, frame)

@@ -45,6 +45,21 @@ pub fn Referee.advance(edit self, target: Point, extra_bytes: u32 = 0) -> Frame 
   frame
 }
 
+// Expects the jump to be refused exactly if the view is outside the world or can't be shown.
+pub fn Referee.try_jump(edit self, camera: Point) {
+  last = @scene.last_camera()
+  if not (0 <= camera.x <= last.x and 0 <= camera.y <= last.y) {
+    expect @streamer.jump_to(camera) fails :outside_world
+  } else if not @scene.can_show(camera) {
+    expect @streamer.jump_to(camera) fails :too_varied(_)
+  } else {
+    @streamer.jump_to(camera)
+    expect @streamer.camera == camera
+    @slots_on_screen.clear()
+    @entries_on_screen.clear()
+  }
+}
+
 // Returns what they cost.
 fn Referee.apply_transfers(edit self, frame: Int) -> Int {
   var cost = 0

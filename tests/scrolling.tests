@@ -1,4 +1,4 @@
-import overworld { Cell, Hardware, OutsideWorld, Point, Scrolling, Streamer, WorldTooSmall }
+import overworld { Cell, Hardware, Point, Scrolling, Streamer, WorldTooSmall }
 import random
 import ./referee { Referee }
 import ./scenes { Scene, random_scene, random_tile }
@@ -18,6 +18,7 @@ test "the rules hold while the camera keeps changing its mind" (seed: u64) {
       target = Point { x: rng.below(500) - 50, y: rng.below(350) - 50 }
     }
 
+    if rng.chance(0.03) { referee.try_jump(target) }
     _ = referee.advance(target, u32(rng.below(2) * rng.below(60)))
   }
 }
@@ -110,6 +111,28 @@ test "a target however far away stops the camera at the world's edge" {
 test "the first view has to be inside the world" {
   scene = walled_road(32)
   camera = each(Point { x: -1, y: 0 }, Point { x: 321, y: 0 }, Point { x: 0, y: 65 })
-  expect Streamer.new(scene.world(), scene.hardware, camera) fails OutsideWorld { .. }
+  expect Streamer.new(scene.world(), scene.hardware, camera) fails :outside_world
   expect Streamer.new(scene.world(), Hardware {}, origin) fails WorldTooSmall {}
+}
+
+test "a view that's too varied can't be started at or jumped to" {
+  scene = walled_road(8)
+  wall = Point { x: 128, y: 0 }
+  expect Streamer.new(scene.world(), scene.hardware, wall) fails :too_varied(_)
+
+  var referee = Referee.new(scene, origin)
+  _ = referee.travel(origin)
+  referee.try_jump(wall)
+  expect referee.advance(origin).status == :on_time
+}
+
+test "a jump is dark only for as long as its new tiles take" {
+  wall = Point { x: 128, y: 0 }
+  var referee = Referee.new(walled_road(32), origin, Scrolling { lookahead: 0 })
+  _ = referee.travel(origin)
+  for dark_frames in [7, 0] {
+    referee.try_jump(wall)
+    frames = List.filled_by(10, _ => referee.advance(wall))
+    expect frames.count(frame => frame.status is :loading) == dark_frames
+  }
 }
