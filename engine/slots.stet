@@ -2,13 +2,29 @@
 // spare. It keeps its tile, in case that's wanted again, and spares are reused oldest first.
 
 import ./display { Slot }
-import ./hardware { SlotCount }
+import ./hardware { SlotCount, max_slots }
 
 // `older` and `newer` mean something only while the slot is spare.
 type Node { tile: u32?, references: u32, older: u16, newer: u16 }
 
 // The spares form a ring through the last node, which isn't a slot.
 pub type Slots { nodes: List<Node>, slot_of_tile: List<Slot?> }
+  claim 1 <= @nodes.size <= max_slots + 1 and @nodes[@nodes.size - 1].references == 0
+
+  // The ring's links match, and never lead to a slot that's in use.
+  claim every at in 0..@nodes.size {
+    if @nodes[at].references == 0 { is_linked(@nodes, at) }
+  }
+
+spec fn is_linked(nodes: [Node], at: Int) -> Bool {
+  0 <= at < nodes.size
+    and nodes[at].older < nodes.size
+    and nodes[at].newer < nodes.size
+    and nodes[nodes[at].older].references == 0
+    and nodes[nodes[at].newer].references == 0
+    and nodes[nodes[at].older].newer == at
+    and nodes[nodes[at].newer].older == at
+}
 
 pub fn Slots.new(count: SlotCount, tile_count: Size) -> Slots {
   nodes = List.filled_by(count + 1, at => Node {
@@ -27,6 +43,8 @@ pub fn Slots.tile_in(self, slot: Slot) -> u32? { @nodes[slot].tile }
 pub fn Slots.references(self, slot: Slot) -> Int { @nodes[slot].references }
 
 pub fn Slots.oldest_spare(self) -> Slot? {
+  claim if result is some(slot) { slot < @count() and @references(slot) == 0 }
+
   oldest = @nodes[@count()].newer
   if oldest == @count() { none } else { oldest }
 }
@@ -55,10 +73,10 @@ pub fn Slots.retain(edit self, slot: Slot) {
 pub fn Slots.release(edit self, slot: Slot) {
   require slot < @count(), @references(slot) > 0
 
+  anchor = u16(@count())
   @nodes[slot].references -= 1
   if @nodes[slot].references > 0 { return }
 
-  anchor = u16(@count())
   newest = @nodes[anchor].older
   @nodes[slot].older = newest
   @nodes[slot].newer = anchor

@@ -92,7 +92,14 @@ fn check_view(world: World, hardware: Hardware, camera: Point) fails BadView {
 // Runs one pause, and returns the frame that follows it. The camera heads for `target`, and stops
 // at the world's edge. `extra_bytes` is added to this pause's budget.
 pub fn Streamer.advance(edit self, target: Point, extra_bytes: u32 = 0) -> Frame {
-  claim result.spent <= Int(old @hardware.budget) + extra_bytes
+  claim result.spent == @video.spent and result.spent <= Int(old @hardware.budget) + extra_bytes
+
+  // The camera never shows a cell that isn't ready.
+  claim if result.status is :loading {
+    result.camera == old @camera
+  } else {
+    @window.ready.contains(@hardware.view_at(result.camera))
+  }
 
   @video.begin_pause(Int(@hardware.budget) + extra_bytes)
   @window.begin_frame(@world, edit @video, @frames)

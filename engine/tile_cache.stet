@@ -47,6 +47,13 @@ pub fn TileCache.begin_frame(edit self, world: World, edit video: Video, frame: 
 
 // Adds a reference to a tile's slot, and first loads the tile if it has to.
 pub inline fn TileCache.acquire(edit self, world: World, edit video: Video, tile: u32) -> Slot {
+  // No slot that's in use is given to another tile.
+  claim every other: Slot {
+    if other < (old @slots).count() and (old @slots).references(other) > 0 {
+      @slots.tile_in(other) == (old @slots).tile_in(other)
+    }
+  }
+
   slot = match @slots.find(tile) {
     some(in_use) if @slots.references(in_use) > 0 => in_use
     else => @prepare_spare(world, edit video, tile)
