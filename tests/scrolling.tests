@@ -136,3 +136,32 @@ test "a jump is dark only for as long as its new tiles take" {
     expect frames.count(frame => frame.status is :loading) == dark_frames
   }
 }
+
+test "extra bytes are used, in their own pause only" {
+  var referee = Referee.new(walled_road(32), Point { x: 128, y: 0 })
+  expect referee.advance(origin, extra_bytes: 16).spent == 80
+  expect referee.advance(origin).spent == 40
+}
+
+test "a full-size console can use every slot and all of its memory" {
+  var rng = random.new(5)
+  scene = Scene {
+    hardware: Hardware {
+      screen_rows: 30,
+      map_columns: 128,
+      map_rows: 128,
+      slots: 1024,
+      budget: 4096,
+    },
+    tiles: List.filled_by(3000, _ => random_tile(edit rng)),
+    columns: 144,
+    rows: 144,
+    cells: List.filled_by(144 * 144, at => Cell { tile: u32(at % 3000) }),
+  }
+
+  // The trip crosses the screen map's last entry, and wraps around in both directions.
+  var referee = Referee.new(scene, Point { x: 750, y: 770 }, Scrolling { top_speed: 8 })
+  frame = referee.travel(Point { x: 850, y: 870 })
+  expect frame.status == :on_time
+  expect referee.streamer.pixels() == scene.pixels(frame.camera, frame.number)
+}
