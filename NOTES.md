@@ -20,3 +20,15 @@ SPEC.md is a brief, so these were decided here.
 5. No frame moves more bytes than it allows.
 6. If the survey finds nothing, the camera can go everywhere. Each place that it reports is one that
    really can't be shown.
+
+## Other rules
+- An animated tile's picture depends only on the frame's number, which counts from 0 and includes
+  dark frames. So tiles with the same period stay in step, on screen or off.
+- A view may have one fewer different animated tiles than a pause has time for, whatever their
+  periods. The time that's left over is what keeps the camera moving. Extra bytes don't raise this.
+- A target outside the world takes the camera to the world's edge. The world doesn't wrap.
+- When the camera waits, both axes stop together. It doesn't slide along art that's too varied.
+- A diagonal step needs the rectangle around both views, so it can be refused at the very corner of
+  a hotspot, where two straight steps would get by.
+- A start or a jump is refused if its view is too varied, or isn't all inside the world.
+- A world that's smaller than the screen is refused.
