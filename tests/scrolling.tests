@@ -93,6 +93,26 @@ test "the screen is dark until the first view has arrived" {
   expect referee.streamer.pixels().all(pixel => pixel == 0)
 }
 
+test "a buffer that's used again keeps nothing of the picture before a jump" {
+  scene = walled_road(32)
+  wall = Point { x: 131, y: 5 }
+  var referee = Referee.new(scene, origin, Scrolling { lookahead: 0 })
+  var pixels = List.filled(scene.hardware.screen_pixels(), u8(0xff))
+  frame = referee.travel(origin)
+  referee.streamer.draw(edit pixels)
+  expect pixels == scene.pixels(origin, frame.number)
+
+  referee.try_jump(wall)
+  expect referee.advance(wall).status == :loading
+  referee.streamer.draw(edit pixels)
+  expect pixels.all(pixel => pixel == 0)
+
+  pixels.fill(0xff)
+  arrival = referee.travel(wall)
+  referee.streamer.draw(edit pixels)
+  expect pixels == scene.pixels(wall, arrival.number)
+}
+
 test "a target however far away stops the camera at the world's edge" {
   var referee =
     Referee.new(walled_road(32), origin, Scrolling { top_speed: 65535, lookahead: 65535 })

@@ -1,4 +1,4 @@
-import overworld { Cell, Hardware, Point }
+import overworld { Cell, Hardware, Point, Streamer }
 import random
 import ./referee { Referee }
 import ./scenes { Scene, random_tile }
@@ -50,4 +50,20 @@ test "water costs nothing once it's left behind, and is in step on the way back"
   for _ in 0..7 { expect referee.advance(inland).spent == 0 }
   frame = referee.travel(sea)
   expect referee.streamer.pixels() == scene.pixels(sea, frame.number)
+}
+
+test "water is still in step after 65,536 frames, on screen and off" {
+  set_time_limit(120s)
+  sea = Point { x: 200, y: 0 }
+  inland = Point { x: 0, y: 0 }
+  scene = shore(9, 7)
+  var streamer = Streamer.new(scene.world(), scene.hardware, sea)
+
+  // The camera leaves the sea and comes back to it every 200 frames.
+  for number in 0..66_000 {
+    frame = streamer.advance(if number % 200 < 100 { inland } else { sea })
+    if number > 65_300 and number % 5 == 0 {
+      expect streamer.pixels() == scene.pixels(frame.camera, number)
+    }
+  }
 }
