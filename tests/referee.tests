@@ -1,8 +1,8 @@
 // Plays the console's part. It applies a streamer's transfers to a memory of its own, and checks
 // the rules in NOTES.md on every frame.
 
-import overworld { Frame, Point, Scrolling, Streamer }
-import ./scenes { Scene }
+import overworld { Frame, Hardware, Point, Scrolling, Streamer }
+import ./scenes { Scene, Span, cells_in, crossed }
 
 pub type Referee {
   pub readonly scene: Scene,
@@ -35,11 +35,19 @@ pub fn Referee.advance(edit self, target: Point, extra_bytes: u32 = 0) -> Frame 
 
   expect frame.spent == @apply_transfers(frame.number)
   expect frame.spent <= @scene.hardware.budget + extra_bytes
+
+  // A pause that could have carried one more tile has no excuse for work that it left undone.
+  has_time = frame.spent + @scene.hardware.setup_cost + 32 <= @scene.hardware.budget + extra_bytes
   if frame.status is :loading {
-    expect frame.camera == before and @slots_on_screen.is_empty()
+    expect frame.camera == before and @slots_on_screen.is_empty() and not has_time
   } else {
-    @check_move(before, target, frame)
+    asked = @asked_for(before, target)
+    @check_move(before, asked, frame)
     @check_screen(frame)
+    if has_time {
+      @check_wait(before, asked, frame)
+      @check_lookahead(before, asked, frame)
+    }
   }
 
   frame
@@ -83,14 +91,17 @@ fn Referee.apply_transfers(edit self, frame: Int) -> Int {
   cost
 }
 
-fn Referee.check_move(self, before: Point, target: Point, frame: Frame) {
+// Where one frame at top speed would take the camera.
+fn Referee.asked_for(self, before: Point, target: Point) -> Point {
   last = @scene.last_camera()
   speed = Int(@scrolling.top_speed)
-  asked = Point {
+  Point {
     x: target.x.clamp(0, last.x).clamp(before.x - speed, before.x + speed),
     y: target.y.clamp(0, last.y).clamp(before.y - speed, before.y + speed),
   }
+}
 
+fn Referee.check_move(self, before: Point, asked: Point, frame: Frame) {
   expect (frame.status is :on_time) == (frame.camera == asked)
   expect min(before.x, asked.x) <= frame.camera.x <= max(before.x, asked.x)
   expect min(before.y, asked.y) <= frame.camera.y <= max(before.y, asked.y)
@@ -103,6 +114,49 @@ fn Referee.check_move(self, before: Point, target: Point, frame: Frame) {
   }
 }
 
+// With time to spare, the camera stops only where the way to its next pixel doesn't fit the
+// console.
+fn Referee.check_wait(self, before: Point, asked: Point, frame: Frame) {
+  if frame.camera == asked { return }
+
+  hardware = @scene.hardware
+  x = frame.camera.x + (asked.x - frame.camera.x).sign()
+  y = frame.camera.y + (asked.y - frame.camera.y).sign()
+  columns = crossed(before.x, x, hardware.screen_columns)
+  rows = crossed(before.y, y, hardware.screen_rows)
+  expect columns.size() > hardware.map_columns
+    or rows.size() > hardware.map_rows
+    or not @scene.can_hold(cells_in(columns, rows))
+  expect frame.camera != before or frame.status is :too_varied
+}
+
+// With time to spare, the strips ahead are in video memory, unless the art nearby is too varied.
+fn Referee.check_lookahead(self, before: Point, asked: Point, frame: Frame) {
+  Hardware { screen_columns, screen_rows, map_columns, map_rows, .. } = @scene.hardware
+  columns = @ahead(before.x, asked.x, screen_columns, map_columns, @scene.columns)
+  rows = @ahead(before.y, asked.y, screen_rows, map_rows, @scene.rows)
+  nearby = cells_in(widened(columns, @scene.columns), widened(rows, @scene.rows))
+  if not @scene.can_hold(nearby) { return }
+
+  for (column, row) in cells_in(columns, rows) { _ = @check_cell(column, row, frame.number) }
+}
+
+// Along one axis: the view, the move and the lookahead, as far as the screen map and the world go.
+fn Referee.ahead(self, from: Int, to: Int, screen: Int, map: Int, world: Int) -> Span {
+  Span { first, last } = crossed(from, to, screen)
+  if to > from {
+    Span { first, last: min(last + @scrolling.lookahead, min(first + map, world) - 1) }
+  } else if to < from {
+    Span { first: max(first - @scrolling.lookahead, max(last + 1 - map, 0)), last }
+  } else {
+    Span { first, last }
+  }
+}
+
+fn widened(span: Span, world: Int) -> Span {
+  Span { first: max(span.first - 1, 0), last: min(span.last + 1, world - 1) }
+}
+
 fn Referee.check_screen(edit self, frame: Frame) {
   hardware = @scene.hardware
   expect frame.scroll.x == frame.camera.x % (hardware.map_columns * 8)
@@ -111,18 +165,23 @@ fn Referee.check_screen(edit self, frame: Frame) {
   @slots_on_screen.clear()
   @entries_on_screen.clear()
   for (column, row) in @scene.visible(frame.camera) {
-    cell = @scene.cell(column, row)
-    position = row % hardware.map_rows * hardware.map_columns + column % hardware.map_columns
-    address = hardware.slots * 32 + position * 2
-    entry = Int(@memory.load_le16(address))
-    slot = entry % 1024
-    expect entry / 1024 == Int(cell.flip_x) + Int(cell.flip_y) * 2 + Int(cell.palette) * 4
-    expect slot < hardware.slots
-      and @memory[slot * 32..][..32] == @scene.picture(cell.tile, frame.number)
-
-    @slots_on_screen[slot] = cell.tile
+    (address, slot) = @check_cell(column, row, frame.number)
+    @slots_on_screen[slot] = @scene.cell(column, row).tile
     @entries_on_screen.add(address)
   }
+}
+
+// Expects a cell's entry and picture to be in memory, and returns the entry's address and its slot.
+fn Referee.check_cell(self, column: Int, row: Int, frame: Int) -> (Int, Int) {
+  hardware = @scene.hardware
+  cell = @scene.cell(column, row)
+  position = row % hardware.map_rows * hardware.map_columns + column % hardware.map_columns
+  address = hardware.slots * 32 + position * 2
+  entry = Int(@memory.load_le16(address))
+  slot = entry % 1024
+  expect entry / 1024 == Int(cell.flip_x) + Int(cell.flip_y) * 2 + Int(cell.palette) * 4
+  expect slot < hardware.slots and @memory[slot * 32..][..32] == @scene.picture(cell.tile, frame)
+  (address, slot)
 }
 
 // Heads for a camera position until it gets there or is told that it can't, and returns the last

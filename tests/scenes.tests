@@ -15,16 +15,32 @@ pub fn Scene.last_camera(self) -> Point {
   Point { x: (@columns - @hardware.screen_columns) * 8, y: (@rows - @hardware.screen_rows) * 8 }
 }
 
-// The column and row of each cell that has a pixel on screen.
-pub fn Scene.visible(self, camera: Point) -> List<(Int, Int)> {
+// Columns or rows, from `first` to `last` inclusive.
+pub data Span { first: Int, last: Int }
+
+pub fn Span.size(self) -> Int { @last - @first + 1 }
+
+// The columns or rows that a screen `size` tiles long touches on its way between two positions.
+pub fn crossed(from: Int, to: Int, size: Int) -> Span {
+  Span { first: min(from, to) / 8, last: (max(from, to) + size * 8 - 1) / 8 }
+}
+
+// The column and row of each cell in a rectangle.
+pub fn cells_in(columns: Span, rows: Span) -> List<(Int, Int)> {
   var places = List<(Int, Int)>()
-  for row in camera.y / 8..=(camera.y + @hardware.screen_rows * 8 - 1) / 8 {
-    for column in camera.x / 8..=(camera.x + @hardware.screen_columns * 8 - 1) / 8 {
-      places.push((column, row))
-    }
+  for row in rows.first..=rows.last {
+    for column in columns.first..=columns.last { places.push((column, row)) }
   }
 
   places
+}
+
+// The column and row of each cell that has a pixel on screen.
+pub fn Scene.visible(self, camera: Point) -> List<(Int, Int)> {
+  cells_in(
+    crossed(camera.x, camera.x, @hardware.screen_columns),
+    crossed(camera.y, camera.y, @hardware.screen_rows),
+  )
 }
 
 pub fn Scene.picture(self, tile: u32, frame: Int) -> Picture {
@@ -45,16 +61,18 @@ pub fn Scene.pixels(self, camera: Point, frame: Int) -> List<u8> {
   })
 }
 
-// How many different tiles are on screen, and how many of those are animated.
-pub fn Scene.variety(self, camera: Point) -> (Int, Int) {
-  tiles = Set.of(@visible(camera).map(((column, row)) => @cell(column, row).tile))
+// How many different tiles some cells have, and how many of those are animated.
+pub fn Scene.variety(self, places: [(Int, Int)]) -> (Int, Int) {
+  tiles = Set.of(places.map(((column, row)) => @cell(column, row).tile))
   (tiles.size, tiles.count(tile => @tiles[tile].pictures.size > 1))
 }
 
-pub fn Scene.can_show(self, camera: Point) -> Bool {
-  (tiles, animated) = @variety(camera)
+pub fn Scene.can_hold(self, places: [(Int, Int)]) -> Bool {
+  (tiles, animated) = @variety(places)
   tiles <= @hardware.slots and (animated + 1) * (32 + @hardware.setup_cost) <= @hardware.budget
 }
+
+pub fn Scene.can_show(self, camera: Point) -> Bool { @can_hold(@visible(camera)) }
 
 pub fn random_tile(edit rng: random.Rng, picture_count: Size = 1, period: u32 = 1) -> Tile {
   var pictures = List.filled(picture_count, [u8(0); 32])

@@ -67,6 +67,33 @@ test "fetching ahead spares the camera a wait" {
   expect frames_waited(4) == 0
 }
 
+test "with time and room, every direction is fetched ahead and the camera never waits" {
+  var rng = random.new(6)
+  scene = Scene {
+    hardware: Hardware {
+      screen_columns: 3,
+      screen_rows: 2,
+      map_columns: 12,
+      map_rows: 11,
+      slots: 200,
+      budget: 8192,
+    },
+    tiles: List.filled_by(500, _ => random_tile(edit rng)),
+    columns: 32,
+    rows: 32,
+    cells: List.filled_by(32 * 32, _ => Cell { tile: u32(rng.below(500)) }),
+  }
+
+  target = Point { x: 120 + 99 * each(-1, 0, 1), y: 120 + 99 * each(-1, 0, 1) }
+  scrolling = Scrolling { top_speed: each(3, 11), lookahead: 4 }
+  var referee = Referee.new(scene, Point { x: 120, y: 120 }, scrolling)
+  for _ in 0..12 {
+    // The referee checks the lookahead only if the pause has time left.
+    frame = referee.advance(target)
+    expect frame.status == :on_time and frame.spent <= 8192 - 40
+  }
+}
+
 test "the camera stops short of art that's too varied, and can go back" {
   var referee = Referee.new(walled_road(8), origin)
   frame = referee.travel(Point { x: 300, y: 0 })

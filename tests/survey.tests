@@ -11,7 +11,7 @@ fn plain_survey(scene: Scene) -> Set<Hotspot> {
   for y in min(1, last.y)..=last.y by 8 {
     for x in min(1, last.x)..=last.x by 8 {
       camera = Point { x, y }
-      (tiles, animated) = scene.variety(camera)
+      (tiles, animated) = scene.variety(scene.visible(camera))
       for found in [
         Hotspot { camera, limit: :slots, needed: tiles, allowed: scene.hardware.slots },
         Hotspot { camera, limit: :animated_tiles, needed: animated, allowed: allowed_animated },
