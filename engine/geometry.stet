@@ -27,6 +27,13 @@ pub fn Rect.contains(self, other: Rect) -> Bool {
   @left <= other.left and @top <= other.top and other.right <= @right and other.bottom <= @bottom
 }
 
+// A cell's column and row, for claims.
+pub spec data Place { column: Int, row: Int }
+
+pub spec fn Rect.has(self, place: Place) -> Bool {
+  @left <= place.column < @right and @top <= place.row < @bottom
+}
+
 pub fn Rect.intersection(self, other: Rect) -> Rect {
   Rect {
     left: max(@left, other.left),

@@ -1,6 +1,8 @@
 // The map, as a cartridge stores it: a grid of chunks, each of 8 by 8 blocks, each of 2 by 2 cells.
 // A chunk or a block is stored once, however often it's used.
 
+import ./geometry { Place }
+
 pub const picture_bytes = 32
 
 // A chunk's side, in cells.
@@ -51,6 +53,20 @@ pub type World {
   pub readonly chunks_across: Size,
   pub readonly chunks_down: Size,
 }
+  claim 1 <= @chunks_across <= max_list_size and 1 <= @chunks_down <= max_list_size
+  claim @map.size == @chunks_across * @chunks_down
+
+  // Each number names something that exists.
+  claim every chunk in @map { chunk < @chunks.size }
+  claim every chunk in @chunks {
+    every block in chunk { block < @blocks.size }
+  }
+  claim every block in @blocks {
+    every cell in block { cell.tile < @tiles.size }
+  }
+  claim every tile in @tiles { tile.pictures.size > 0 }
+
+const max_list_size = 1 << 48
 
 // Makes a world from parts that are already nested. `map` has the chunks' numbers, row by row.
 pub fn World.new(
@@ -107,8 +123,20 @@ pub fn World.rows(self) -> Int { @chunks_down * chunk_size }
 
 pub inline fn World.cell(self, column: Int, row: Int) -> Cell {
   require 0 <= column < @columns(), 0 <= row < @rows()
+  claim result == @cell_at(Place { column, row }) and result.tile < @tiles.size
+  claim never panics
 
   chunk = @map[row / chunk_size * @chunks_across + column / chunk_size]
   block = @chunks[chunk][row / 2 % 8 * 8 + column / 2 % 8]
   @blocks[block][row % 2 * 2 + column % 2]
+}
+
+// What the map has at a place. It's what claims mean by the right cell.
+internal spec fn World.cell_at(self, place: Place) -> Cell {
+  opaque
+
+  Place { column, row } = place
+  chunk = @map.get(row / 16 * @chunks_across + column / 16) else 0
+  block = @chunks.get(chunk)?.get(row % 16 / 2 * 8 + column % 16 / 2) else 0
+  @blocks.get(block)?.get(row % 2 * 2 + column % 2) else Cell { tile: 0 }
 }
