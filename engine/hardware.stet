@@ -5,7 +5,7 @@ import ./geometry { Point, Rect, tile_size }
 import ./world { World, picture_bytes }
 
 // Addresses have 16 bits.
-const video_memory_bytes = 1 << 16
+pub const video_memory_bytes = 1 << 16
 
 // A screen map entry has 16 bits, of which 10 name a slot.
 pub const entry_bytes = 2
