@@ -22,6 +22,14 @@ pub fn entry_for(cell: Cell, slot: Slot) -> u16 {
 
 pub fn slot_in(entry: u16) -> Slot { entry & (max_slots - 1) }
 
+// The picture that video memory has in a slot.
+pub spec fn picture_in(memory: [u8], slot: Slot) -> [u8] {
+  opaque
+
+  start = slot * picture_bytes
+  if start + picture_bytes <= memory.size { memory[start..start + picture_bytes] } else { [] }
+}
+
 // Draws the screen whose top left corner is at `scroll` in the screen map. Each pixel is a byte,
 // which is 16 times its palette plus its color.
 pub fn draw(hardware: Hardware, memory: [u8], scroll: Point, edit pixels: [u8]) {

@@ -28,10 +28,21 @@ pub fn Rect.contains(self, other: Rect) -> Bool {
 }
 
 // A cell's column and row, for claims.
-pub spec data Place { column: Int, row: Int }
+pub data Place { column: Int, row: Int }
 
 pub spec fn Rect.has(self, place: Place) -> Bool {
   @left <= place.column < @right and @top <= place.row < @bottom
+}
+
+// The cells of a single column or row are numbered from 0.
+pub spec fn Rect.number_of(self, place: Place) -> Int { place.column - @left + place.row - @top }
+
+pub spec fn Rect.place_number(self, at: Int) -> Place {
+  if @right - @left == 1 {
+    Place { column: @left, row: Int.of(@top + at) else 0 }
+  } else {
+    Place { column: Int.of(@left + at) else 0, row: @top }
+  }
 }
 
 pub fn Rect.intersection(self, other: Rect) -> Rect {

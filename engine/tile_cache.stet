@@ -2,10 +2,12 @@
 //
 // All copies of an animated tile refer to one slot, so a single transfer changes them together.
 
-import ./display { Slot }
+import ./display { Slot, picture_in }
+import ./geometry { Place, Rect }
 import ./hardware { Hardware }
 import ./slots { Slots }
-import ./video { Video }
+import ./variety { all_appear, appears, are_too_many, is_too_varied, shown_by }
+import ./video { Video, misses, same_bytes, word_address }
 import ./world { Tile, World, picture_bytes }
 
 // A later pause cures a shortage of time. Only letting go of cells cures a shortage of room.
@@ -15,17 +17,107 @@ const never_stale = Int.max_value()
 
 pub type TileCache {
   pub readonly slots: Slots,
-  frame: Size = 0,
+  pub readonly frame: Size = 0,
 
   // For each slot, the first frame on which its picture is out of date.
   stale_at: List<Int>,
 
   // The slots with references that hold animated tiles. Spares are left to go stale.
   animated: List<Slot> = [],
-  max_animated: Int,
+  pub readonly max_animated: Int,
+
+  // Each cell that holds a reference, and its slot.
+  pub readonly holders: ProofOnly<SpecMap<Place, Slot>> = proof_only(SpecMap<Place, Slot>()),
+}
+  claim @stale_at.size == @slots.count()
+
+  // A slot has one reference for each cell that holds it.
+  claim every _, slot in @holders { slot < @slots.count() }
+  claim every slot: Slot {
+    if slot < @slots.count() { @slots.references(slot) == holder_count(@holders, slot) }
+  }
+
+  // A slot that's in use has a tile, whose picture isn't out of date.
+  claim every slot: Slot {
+    if slot < @slots.count() and @slots.references(slot) > 0 {
+      @slots.tile_in(slot) is not none and @stale_at[slot] > @frame
+    }
+  }
+
+  claim @animated.size <= @max_animated and @animated.all_distinct(slot => slot)
+  claim every slot: Slot {
+    @animated.has(slot)
+      == (slot < @slots.count() and @slots.references(slot) > 0 and @stale_at[slot] != never_stale)
+  }
+
+spec fn holder_count(holders: SpecMap<Place, Slot>, slot: Slot) -> Int {
+  holders.entry_list().count(entry => entry.value == slot)
+}
+
+// Whether each holder's slot has the tile that the map has there, and video memory has the pictures
+// that the cache takes it to have.
+pub spec fn TileCache.matches(self, world: World, memory: [u8]) -> Bool {
+  has_pictures(@slots, @stale_at, @frame, world, memory)
+    and every place, slot in @holders { @slots.tile_in(slot) == world.cell_at(place).tile }
+}
+
+spec fn has_pictures(
+  slots: Slots,
+  stale_at: [Int],
+  frame: Int,
+  world: World,
+  memory: [u8],
+) -> Bool {
+  slots.tile_count() == world.tiles.size
+    and slots.count() == stale_at.size
+    and slots.count() * picture_bytes <= memory.size
+    and every slot: Slot {
+      if slot < slots.count() and slots.tile_in(slot) is some(tile) {
+        lasts(world.tiles[tile], picture_in(memory, slot), frame, stale_at[slot])
+      }
+    }
+}
+
+// Whether a picture is a tile's right one on each frame from `from` to just before `until`.
+spec fn lasts(tile: Tile, picture: [u8], from: Int, until: Int) -> Bool {
+  tile.is_animated() == (until != never_stale)
+    and every frame in from..until { picture == tile.picture_at(frame) }
+}
+
+pub spec fn TileCache.has_limits(self, hardware: Hardware) -> Bool {
+  @slots.count() == hardware.slots and @max_animated == hardware.max_animated()
+}
+
+// Whether it has the same limits, and is on the same frame.
+pub spec fn TileCache.follows(self, earlier: TileCache) -> Bool {
+  @slots.count() == earlier.slots.count()
+    and @max_animated == earlier.max_animated
+    and @frame == earlier.frame
+}
+
+// Whether a pause has gone on, and has written to nothing but the slots.
+pub spec fn TileCache.wrote_only_slots(self, before: Video, after: Video) -> Bool {
+  after.follows(before)
+    and same_bytes(before.memory, after.memory, @slots.count() * picture_bytes, after.memory.size)
+}
+
+// Whether a tile isn't in use, and would be one too many.
+pub spec fn TileCache.has_no_room_for(self, world: World, tile: u32) -> Bool {
+  tile < world.tiles.size
+    and (every slot: Slot {
+      if slot < @slots.count() and @slots.references(slot) > 0 { @slots.tile_in(slot) != tile }
+    })
+    and ((world.tiles[tile].is_animated() and @animated.size >= @max_animated) or every slot: Slot {
+      if slot < @slots.count() { @slots.references(slot) > 0 }
+    })
 }
 
 pub fn TileCache.new(hardware: Hardware, world: World) -> TileCache {
+  claim result.has_limits(hardware) and result.frame == 0 and result.holders.is_empty()
+  claim every memory: List<u8> {
+    if memory.size >= hardware.slots * picture_bytes { result.matches(world, memory) }
+  }
+
   TileCache {
     slots: Slots.new(hardware.slots, world.tiles.size),
     stale_at: List.filled(hardware.slots, never_stale),
@@ -35,8 +127,30 @@ pub fn TileCache.new(hardware: Hardware, world: World) -> TileCache {
 
 // Brings each animated tile that's in use up to date. It has to come first in the frame's pause.
 pub fn TileCache.begin_frame(edit self, world: World, edit video: Video, frame: Size) {
+  proved require @matches(world, video.memory), frame >= @frame
+  proved require video.spent == 0
+  proved require @max_animated * (video.setup_cost + picture_bytes) <= video.allowance
+  claim never panics
+  claim @matches(world, video.memory) and @wrote_only_slots(old video, video)
+  claim @frame == frame and identical(@slots, old @slots) and identical(@holders, old @holders)
+  claim @max_animated == old @max_animated
+
   @frame = frame
-  for slot in @animated {
+  for _done, slot in @animated {
+    invariant has_pictures(@slots, @stale_at, frame, world, video.memory)
+    invariant video.follows(old video) and video.spent <= _done * (video.setup_cost + picture_bytes)
+    invariant same_bytes(
+      old video.memory,
+      video.memory,
+      @slots.count() * picture_bytes,
+      video.memory.size,
+    )
+    invariant every at in 0.._done { @stale_at[@animated[at]] > frame }
+    invariant every at in 0..@stale_at.size {
+      (@stale_at[at] == never_stale) == ((old @stale_at)[at] == never_stale)
+    }
+
+    prove @animated.has(slot)
     if @stale_at[slot] > frame { continue }
 
     tile = @slots.tile_in(slot) else panic("a slot with references has a tile")
@@ -45,8 +159,28 @@ pub fn TileCache.begin_frame(edit self, world: World, edit video: Video, frame: 
   }
 }
 
-// Adds a reference to a tile's slot, and first loads the tile if it has to.
-pub inline fn TileCache.acquire(edit self, world: World, edit video: Video, tile: u32) -> Slot {
+// Adds a reference to a tile's slot for the cell at `holder`, and first loads the tile if it has
+// to.
+pub inline fn TileCache.acquire(
+  edit self,
+  world: World,
+  edit video: Video,
+  tile: u32,
+  holder: ProofOnly<Place>,
+) -> Slot fails Shortage {
+  proved require @matches(world, video.memory), tile < world.tiles.size
+  proved require tile == world.cell_at(holder).tile
+  proved require not @holders.has(holder), @holders.size() < u32.max_value()
+  claim never panics
+  claim @matches(world, video.memory) and @follows(old self) and @wrote_only_slots(old video, video)
+  claim if succeeds {
+    identical(@holders, (old @holders).with_entry(holder, result))
+  }
+
+  claim if fails { identical(self, old self) }
+  claim if fails :time { video.room() < picture_bytes }
+  claim if fails :room { @has_no_room_for(world, tile) }
+
   // No slot that's in use is given to another tile.
   claim every other: Slot {
     if other < (old @slots).count() and (old @slots).references(other) > 0 {
@@ -54,45 +188,152 @@ pub inline fn TileCache.acquire(edit self, world: World, edit video: Video, tile
     }
   }
 
-  slot = match @slots.find(tile) {
-    some(in_use) if @slots.references(in_use) > 0 => in_use
-    else => @prepare_spare(world, edit video, tile)
+  if @slots.find(tile) is some(slot) and @slots.references(slot) > 0 {
+    @slots.retain(slot)
+    @holders = proof_only(@holders.with_entry(holder, slot))
+    return slot
   }
 
-  @slots.retain(slot)
-  slot
+  @acquire_spare(world, edit video, tile, holder)
 }
 
-// Returns a spare slot that has the tile's current picture.
-fn TileCache.prepare_spare(edit self, world: World, edit video: Video, tile: u32) -> Slot {
+// Gives the first reference to a spare slot that has the tile's current picture.
+fn TileCache.acquire_spare(
+  edit self,
+  world: World,
+  edit video: Video,
+  tile: u32,
+  holder: ProofOnly<Place>,
+) -> Slot fails Shortage {
+  proved require @matches(world, video.memory), tile < world.tiles.size
+  proved require tile == world.cell_at(holder).tile, not @holders.has(holder)
+  proved require if @slots.find(tile) is some(slot) { @slots.references(slot) == 0 }
+
   art = world.tiles[tile]
-  if art.is_animated() and @animated.size >= @max_animated { fail Shortage.room }
+  if art.is_animated() and @animated.size >= @max_animated { fail :room }
 
   found = @slots.find(tile)
-  slot = found else @slots.oldest_spare() else fail Shortage.room
+  slot = found else @slots.oldest_spare() else fail :room
   if found is none or @stale_at[slot] <= @frame {
-    @stale_at[slot] = upload(edit video, slot, art, @frame) else fail Shortage.time
+    @stale_at[slot] = upload(edit video, slot, art, @frame) else fail :time
   }
 
   if found is none { @slots.assign(slot, tile) }
   if art.is_animated() { @animated.push(slot) }
+  @slots.retain(slot)
+  @holders = proof_only(@holders.with_entry(holder, slot))
   slot
 }
 
-pub inline fn TileCache.release(edit self, slot: Slot) {
+pub inline fn TileCache.release(edit self, slot: Slot, holder: ProofOnly<Place>) {
+  proved require @holders.get(holder) == slot
+  claim never panics
+  claim @follows(old self) and identical(@holders, (old @holders).without(holder))
+  claim @has_same_tiles(old self)
+
   @slots.release(slot)
+  @holders = proof_only(@holders.without(holder))
   if @slots.references(slot) == 0 and @stale_at[slot] != never_stale {
     _ = @animated.swap_remove(@animated.find(slot) else panic("it was listed while in use"))
   }
 }
 
+// Whether each slot has the tile and the picture that it had.
+pub spec fn TileCache.has_same_tiles(self, earlier: TileCache) -> Bool {
+  @follows(earlier)
+    and @stale_at == earlier.stale_at
+    and @slots.tile_count() == earlier.slots.tile_count()
+    and every slot: Slot {
+      if slot < @slots.count() { @slots.tile_in(slot) == earlier.slots.tile_in(slot) }
+    }
+}
+
 // Sends a tile's picture for one frame, and returns the frame on which that goes out of date.
 // Returns none if the pause has no time for it.
 fn upload(edit video: Video, slot: Slot, tile: Tile, frame: Size) -> Int? {
+  spec start = slot * picture_bytes
+  proved require start + picture_bytes <= video.memory.size, tile.pictures.size > 0
+  claim never panics
+  claim video.follows(old video)
+    and video.spent <= old video.spent + video.setup_cost + picture_bytes
+  claim if result is some(until) {
+    until > frame and lasts(tile, picture_in(video.memory, slot), frame, until)
+  } else {
+    identical(video, old video) and video.room() < picture_bytes
+  }
+
+  claim same_bytes(old video.memory, video.memory, start + picture_bytes, video.memory.size)
+  claim every other: Slot {
+    other == slot or picture_in(video.memory, other) == picture_in(old video.memory, other)
+  }
+
   turn = frame / tile.period
   if not video.send(Int(slot) * picture_bytes, 2, tile.pictures[turn % tile.pictures.size]) {
     return none
   }
 
+  prove every at in 0..picture_bytes {
+    video.memory[start + at] == tile.pictures[turn % tile.pictures.size][at]
+  } by {
+    prove word_address(start, 2, at / 2) + at % 2 == start + at
+  }
+
+  prove picture_in(video.memory, slot) == tile.picture_at(frame)
+  prove every later in frame..(turn + 1) * tile.period { later / tile.period == turn }
   if tile.is_animated() { (turn + 1) * tile.period } else { never_stale }
+}
+
+// A cell that holds a reference has its own tile's picture for this frame in its slot.
+pub proof fn holder_has_picture(cache: TileCache, world: World, memory: [u8], place: Place) {
+  require cache.matches(world, memory), cache.holders.has(place)
+
+  spec tile = world.cell_at(place).tile
+  claim cache.holders[place] < cache.slots.count() and tile < world.tiles.size
+  claim picture_in(memory, cache.holders[place]) == world.tiles[tile].picture_at(cache.frame)
+}
+
+pub proof fn map_is_ignored(cache: TileCache, world: World, before: [u8], after: [u8]) {
+  require cache.matches(world, before)
+  require same_bytes(before, after, 0, cache.slots.count() * picture_bytes)
+  claim cache.matches(world, after)
+
+  prove every slot: Slot {
+    if slot < cache.slots.count() { picture_in(after, slot) == picture_in(before, slot) }
+  }
+}
+
+// The cache runs out of room only where the art really is too varied.
+pub proof fn no_room_is_too_varied(
+  cache: TileCache,
+  world: World,
+  hardware: Hardware,
+  memory: [u8],
+  place: Place,
+  area: Rect,
+) {
+  spec tile = world.cell_at(place).tile
+
+  require cache.matches(world, memory), cache.has_limits(hardware)
+  require cache.has_no_room_for(world, tile)
+  require area.has(place), every holder, _ in cache.holders { area.has(holder) }
+
+  claim is_too_varied(world, hardware, area)
+
+  prove appears(world, area, tile)
+  prove every slot: Slot {
+    if slot < cache.slots.count() and cache.slots.references(slot) > 0 {
+      cache.slots.tile_in(slot) is some(held) and appears(world, area, held)
+    }
+  }
+
+  in_use = if world.tiles[tile].is_animated() and cache.animated.size >= cache.max_animated {
+    cache.animated
+  } else {
+    range_list(0, cache.slots.count()).map(slot => u16(slot))
+  }
+
+  tiles = in_use.map(slot => cache.slots.tile_in(slot) else 0) + [tile]
+  prove are_too_many(world, hardware, tiles)
+  prove all_appear(world, area, tiles)
+  shown_by(world, hardware, area, tiles)
 }

@@ -13,7 +13,7 @@ test "water keeps exact time, however long the game has run" {
   var video = Video.new(Hardware {}), cache = TileCache.new(Hardware {}, world)
   video.begin_pause(512)
   cache.begin_frame(world, edit video, start)
-  slot = cache.acquire(world, edit video, 0)
+  slot = cache.acquire(world, edit video, 0, proof_only(Place { column: 0, row: 0 }))
   for frame in start + 1..start + 20 {
     video.begin_pause(512)
     cache.begin_frame(world, edit video, frame)

@@ -24,6 +24,10 @@ pub type Video {
   claim @payload.size == @transfers.sum(transfer => transfer.size)
   claim @memory == replayed(@before_pause, @transfers, @payload)
 
+pub spec fn same_bytes(before: [u8], after: [u8], from: Int, to: Int) -> Bool {
+  0 <= from and to <= before.size == after.size and every at in from..to { after[at] == before[at] }
+}
+
 // Where a transfer puts one of its 16-bit words.
 pub spec fn word_address(address: Int, stride: Int, word: Int) -> Int { address + word * stride }
 

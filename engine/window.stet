@@ -2,7 +2,7 @@
 // map, at its own position wrapped around the map's size, and holds one reference to its slot.
 
 import ./display { entry_for, slot_in }
-import ./geometry { Rect, Side }
+import ./geometry { Place, Rect, Side }
 import ./hardware { Hardware, entry_bytes }
 import ./tile_cache { Shortage, TileCache }
 import ./video { Video }
@@ -55,8 +55,9 @@ pub fn Window.grow(edit self, world: World, edit video: Video, side: Side) fails
     column = if is_column { strip.left } else { strip.left + at }
     row = if is_column { strip.top + at } else { strip.top }
     cell = world.cell(column, row)
-    slot = @tiles.acquire(world, edit video, cell.tile) catch shortage {
-      @abandon_strip(at)
+    holder: ProofOnly<Place> = proof_only(Place { column, row })
+    slot = @tiles.acquire(world, edit video, cell.tile, holder) catch shortage {
+      @abandon_strip(proof_only(strip), at)
       fail shortage
     }
 
@@ -64,16 +65,17 @@ pub fn Window.grow(edit self, world: World, edit video: Video, side: Side) fails
   }
 
   if not send_strip(@hardware, edit video, strip, is_column, @entries[..length * entry_bytes]) {
-    @abandon_strip(length)
+    @abandon_strip(proof_only(strip), length)
     fail :time
   }
 
   @ready = grown
 }
 
-fn Window.abandon_strip(edit self, length: Int) {
+fn Window.abandon_strip(edit self, strip: ProofOnly<Rect>, length: Int) {
   for at in 0..length {
-    @tiles.release(slot_in(@entries.load_le16(at * entry_bytes)))
+    slot = slot_in(@entries.load_le16(at * entry_bytes))
+    @tiles.release(slot, proof_only(strip.place_number(at)))
   }
 }
 
@@ -96,10 +98,11 @@ fn Window.release(edit self, video: Video, area: Rect) {
 
   first_column = area.left % @hardware.map_columns
   var map_row = area.top % @hardware.map_rows
-  for _ in 0..area.height() {
+  for _row in area.top..area.bottom {
     var map_column = first_column
-    for _ in 0..area.width() {
-      @tiles.release(slot_in(video.memory.load_le16(@hardware.entry_address(map_column, map_row))))
+    for _column in area.left..area.right {
+      entry = video.memory.load_le16(@hardware.entry_address(map_column, map_row))
+      @tiles.release(slot_in(entry), proof_only(Place { column: _column, row: _row }))
       map_column = if map_column + 1 == @hardware.map_columns { 0 } else { map_column + 1 }
     }
 

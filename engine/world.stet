@@ -18,6 +18,13 @@ pub data Tile { pictures: List<Picture>, period: Period = 1 }
 
 pub fn Tile.is_animated(self) -> Bool { @pictures.size > 1 }
 
+// The picture that's right for a frame.
+internal spec fn Tile.picture_at(self, frame: Int) -> [u8] {
+  opaque
+
+  if frame < 0 or @pictures.size == 0 { [] } else { @pictures[frame / @period % @pictures.size] }
+}
+
 // One use of a tile. Uses that differ only in their palette or flips share a slot.
 pub data Cell { tile: u32, palette: Palette = 0, flip_x: Bool = false, flip_y: Bool = false }
 

@@ -1,0 +1,47 @@
+// What claims mean by art that's too varied. It says nothing of how the engine finds that out.
+
+import ./geometry { Place, Rect }
+import ./hardware { Hardware }
+import ./world { World }
+
+// Whether an area has more different tiles, or more animated ones, than the hardware allows.
+pub spec fn is_too_varied(world: World, hardware: Hardware, area: Rect) -> Bool {
+  opaque
+
+  any tiles: List<u32> {
+    are_too_many(world, hardware, tiles) and all_appear(world, area, tiles)
+  }
+}
+
+pub spec fn are_too_many(world: World, hardware: Hardware, tiles: [u32]) -> Bool {
+  tiles.all_distinct(tile => tile)
+    and (tiles.size > hardware.slots
+      or (tiles.size > hardware.max_animated()
+        and every tile in tiles { is_animated(world, tile) }))
+}
+
+pub spec fn is_animated(world: World, tile: u32) -> Bool {
+  tile < world.tiles.size and world.tiles[tile].pictures.size > 1
+}
+
+pub spec fn all_appear(world: World, area: Rect, tiles: [u32]) -> Bool {
+  every tile in tiles { appears(world, area, tile) }
+}
+
+pub spec fn appears(world: World, area: Rect, tile: u32) -> Bool {
+  any place: Place { area.has(place) and world.cell_at(place).tile == tile }
+}
+
+pub proof fn shown_by(world: World, hardware: Hardware, area: Rect, tiles: List<u32>) {
+  require are_too_many(world, hardware, tiles), all_appear(world, area, tiles)
+  claim is_too_varied(world, hardware, area)
+}
+
+pub proof fn larger_is_too_varied(world: World, hardware: Hardware, area: Rect, larger: Rect) {
+  require is_too_varied(world, hardware, area), larger.contains(area)
+  claim is_too_varied(world, hardware, larger)
+
+  prove every tiles: List<u32> {
+    if all_appear(world, area, tiles) { all_appear(world, larger, tiles) }
+  }
+}
