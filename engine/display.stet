@@ -3,7 +3,7 @@
 // An entry's bits are, from the lowest: 10 for the slot, 1 to flip x, 1 to flip y, and 4 for the
 // palette.
 
-import ./geometry { Point, tile_size }
+import ./geometry { Place, Point, tile_size }
 import ./hardware { Hardware, max_slots }
 import ./world { Cell, picture_bytes }
 
@@ -21,6 +21,12 @@ pub fn entry_for(cell: Cell, slot: Slot) -> u16 {
 }
 
 pub fn slot_in(entry: u16) -> Slot { entry & (max_slots - 1) }
+
+// The entry that video memory has for a place in the world.
+pub spec fn entry_at(hardware: Hardware, memory: [u8], place: Place) -> u16 {
+  address = hardware.address_of(place)
+  if address + 2 <= memory.size { memory.load_le16(address) } else { 0 }
+}
 
 // The picture that video memory has in a slot.
 pub spec fn picture_in(memory: [u8], slot: Slot) -> [u8] {

@@ -1,7 +1,7 @@
 // The console's limits, and how its video memory is laid out: the tile slots first, and then the
 // screen map, row by row.
 
-import ./geometry { Point, Rect, tile_size }
+import ./geometry { Place, Point, Rect, tile_size }
 import ./world { World, picture_bytes }
 
 // Addresses have 16 bits.
@@ -46,6 +46,42 @@ internal fn Hardware.memory_bytes(self) -> Int { @entry_address(0, @map_rows) }
 
 internal fn Hardware.entry_address(self, map_column: Int, map_row: Int) -> Int {
   @slots * picture_bytes + (map_row * @map_columns + map_column) * entry_bytes
+}
+
+// Where the screen map has the entry for a place in the world.
+internal spec fn Hardware.address_of(self, place: Place) -> Int {
+  opaque
+
+  claim @slots * picture_bytes <= result <= @memory_bytes() - entry_bytes
+
+  position = place.row.floor_mod(@map_rows) * @map_columns + place.column.floor_mod(@map_columns)
+  @slots * picture_bytes + position * entry_bytes
+}
+
+// Whether an area is small enough not to wrap around onto itself in the screen map.
+internal spec fn Hardware.map_fits(self, area: Rect) -> Bool {
+  area.right - area.left <= @map_columns and area.bottom - area.top <= @map_rows
+}
+
+internal proof fn entries_are_apart(hardware: Hardware, area: Rect, a: Place, b: Place) {
+  require hardware.map_fits(area), area.has(a), area.has(b), a != b
+  claim (hardware.address_of(a) - hardware.address_of(b)).abs() >= entry_bytes
+
+  if a.column != b.column { wrap_apart(a.column, b.column, hardware.map_columns) }
+  if a.row != b.row { wrap_apart(a.row, b.row, hardware.map_rows) }
+}
+
+proof fn wrap_apart(a: Int, b: Int, size: Int) {
+  require a != b, -size < a - b < size
+  claim a.floor_mod(size) != b.floor_mod(size)
+}
+
+// Counting on from a position in the screen map wraps around at its edge.
+internal proof fn wrap_on(start: Int, steps: Int, size: Int) {
+  require start >= 0, 0 <= steps <= size, size > 0
+
+  spec sum = start % size + steps
+  claim (start + steps) % size == if sum < size { sum } else { sum - size }
 }
 
 pub fn Hardware.screen_pixels(self) -> Int {
