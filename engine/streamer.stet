@@ -79,7 +79,7 @@ pub fn Streamer.jump_to(edit self, camera: Point) fails BadView {
   claim if succeeds { @camera == camera } else { identical(self, old self) }
 
   check_view(@world, @hardware, camera)
-  @window.restart(@video, @hardware.view_at(camera))
+  @window.restart(proof_only(@world), @video, @hardware.view_at(camera))
   @camera = camera
 }
 
@@ -156,9 +156,8 @@ fn Streamer.scroll_toward(edit self, target: Point) -> Status {
 // Fetches strips, earliest deadline first, and returns what stopped it, if anything did. The view
 // that's on screen stays in the window throughout, so none of its tiles can be replaced.
 fn Streamer.fetch(edit self, course: Course) -> Shortage? {
-  bounds = Rect { left: 0, top: 0, right: @world.columns(), bottom: @world.rows() }
-  wanted = course.wanted(bounds, @scrolling.lookahead)
-  @window.shrink_to(@video, wanted)
+  wanted = course.wanted(@world.bounds(), @scrolling.lookahead)
+  @window.shrink_to(proof_only(@world), @video, wanted)
   while course.most_urgent(@window.ready, wanted) is some(job) {
     // No later strip is tried after a failure, as it could evict the tiles that this one has got.
     @window.grow(@world, edit @video, job.side) catch shortage {
@@ -167,7 +166,7 @@ fn Streamer.fetch(edit self, course: Course) -> Shortage? {
       // The camera needs this strip now, so it takes the slots of any cell that isn't on its way.
       needed = course.swept(job.clearance + 1)
       if needed.contains(@window.ready) { return shortage }
-      @window.shrink_to(@video, needed)
+      @window.shrink_to(proof_only(@world), @video, needed)
     }
   }
 

@@ -4,19 +4,66 @@
 import ./display { entry_at, entry_for, slot_in }
 import ./geometry { Place, Rect, Side }
 import ./hardware { Hardware, entries_are_apart, entry_bytes, video_memory_bytes, wrap_on }
-import ./tile_cache { Shortage, TileCache }
+import ./tile_cache { Shortage, TileCache, map_is_ignored, no_room_is_too_varied }
+import ./variety { is_too_varied }
 import ./video { Video, is_inside, misses, same_bytes, word_address }
 import ./world { World, picture_bytes }
 
 pub type Window {
   pub readonly ready: Rect,
-  hardware: Hardware,
-  tiles: TileCache,
+  pub readonly hardware: Hardware,
+  pub readonly tiles: TileCache,
   entries: List<u8>,  // Scratch space, for the longest strip.
+}
+  claim @tiles.has_limits(@hardware)
+  claim @entries.size == max(@hardware.map_columns, @hardware.map_rows) * entry_bytes
+  claim 0 <= @ready.left <= @ready.right and 0 <= @ready.top < @ready.bottom
+  claim @hardware.map_fits(@ready)
+
+// The rule at the top of this file: the ready cells, and no others, hold references, and video
+// memory has each one's entry and picture.
+pub spec fn Window.is_sound(self, world: World, memory: [u8]) -> Bool {
+  memory.size == @hardware.memory_bytes()
+    and world.bounds().contains(@ready)
+    and @tiles.matches(world, memory)
+    and (every place: Place { @tiles.holders.has(place) == @ready.has(place) })
+    and every place: Place {
+      if @ready.has(place) {
+        entry_at(@hardware, memory, place) == entry_for(world.cell_at(place), @tiles.holders[place])
+      }
+    }
+}
+
+// Whether it's on the same hardware and the same frame.
+pub spec fn Window.follows(self, earlier: Window) -> Bool {
+  @hardware == earlier.hardware and @tiles.frame == earlier.tiles.frame
+}
+
+pub spec fn has_same_entries(hardware: Hardware, before: [u8], after: [u8], area: Rect) -> Bool {
+  every place: Place {
+    if area.has(place) {
+      entry_at(hardware, after, place) == entry_at(hardware, before, place)
+    }
+  }
+}
+
+// Whether the window could be made to cover just this area.
+pub spec fn can_cover(hardware: Hardware, world: World, area: Rect) -> Bool {
+  area.left < area.right
+    and area.top < area.bottom
+    and world.bounds().contains(area)
+    and hardware.map_fits(area)
 }
 
 // Makes a window that has no columns yet, and will cover `view` once it has grown to the right.
 pub fn Window.new(hardware: Hardware, world: World, view: Rect) -> Window {
+  proved require can_cover(hardware, world, view)
+  claim result.ready == Rect { ..view, right: view.left }
+  claim result.hardware == hardware and result.tiles.frame == 0
+  claim every memory: List<u8> {
+    if memory.size == hardware.memory_bytes() { result.is_sound(world, memory) }
+  }
+
   Window {
     ready: Rect { ..view, right: view.left },
     hardware,
@@ -26,13 +73,26 @@ pub fn Window.new(hardware: Hardware, world: World, view: Rect) -> Window {
 }
 
 // Lets go of every cell, and starts again as `new` does. The tiles stay in their slots as spares.
-pub fn Window.restart(edit self, video: Video, view: Rect) {
+pub fn Window.restart(edit self, world: ProofOnly<World>, video: Video, view: Rect) {
+  proved require @is_sound(world, video.memory), can_cover(@hardware, world, view)
+  claim never panics
+  claim @is_sound(world, video.memory) and @follows(old self)
+  claim @ready == Rect { ..view, right: view.left }
+
   @release(video, @ready)
   @ready = Rect { ..view, right: view.left }
 }
 
 // Brings the animated tiles up to date. It has to come first in the frame's pause.
 pub fn Window.begin_frame(edit self, world: World, edit video: Video, frame: Size) {
+  proved require @is_sound(world, video.memory), frame >= @tiles.frame
+  proved require video.spent == 0, video.allowance >= @hardware.budget
+  proved require video.setup_cost == @hardware.setup_cost
+  claim never panics
+  claim @is_sound(world, video.memory) and video.follows(old video)
+  claim @tiles.frame == frame and @ready == old @ready and @hardware == old @hardware
+  claim has_same_entries(@hardware, old video.memory, video.memory, @ready)
+
   @tiles.begin_frame(world, edit video, frame)
 }
 
@@ -40,8 +100,17 @@ pub fn Window.begin_frame(edit self, world: World, edit video: Video, frame: Siz
 // back, so there's never half of one to track. No transfer is wasted by that: the next try finds
 // the tiles still in their slots and the entries still in the screen map.
 pub fn Window.grow(edit self, world: World, edit video: Video, side: Side) fails Shortage {
-  claim @ready
-    == if succeeds { (old @ready).union((old @ready).strip_beyond(side)) } else { old @ready }
+  spec larger = (old @ready).union((old @ready).strip_beyond(side))
+  proved require @is_sound(world, video.memory), world.bounds().contains(larger)
+  proved require @hardware.map_fits(larger), @ready.left < @ready.right or side is :right
+  claim never panics
+  claim @ready == if succeeds { larger } else { old @ready }
+  claim @is_sound(world, video.memory) and @follows(old self) and video.follows(old video)
+  claim has_same_entries(@hardware, old video.memory, video.memory, old @ready)
+
+  // It gives up only if it has to.
+  claim if fails :time { video.room() < picture_bytes }
+  claim if fails :room { is_too_varied(world, @hardware, larger) }
 
   strip = @ready.strip_beyond(side)
   grown = @ready.union(strip)
@@ -52,11 +121,31 @@ pub fn Window.grow(edit self, world: World, edit video: Video, side: Side) fails
   is_column = side is :left | :right
   length = if is_column { strip.height() } else { strip.width() }
   for at in 0..length {
+    invariant @tiles.matches(world, video.memory) and @tiles.follows(old @tiles)
+    invariant @tiles.wrote_only_slots(old video, video)
+    invariant @entries.size == old @entries.size
+    invariant every place: Place {
+      if strip.has(place) and strip.number_of(place) < at {
+        @tiles.holders.has(place)
+          and @entries.load_le16(strip.number_of(place) * entry_bytes)
+            == entry_for(world.cell_at(place), @tiles.holders[place])
+      } else {
+        @tiles.holders.get(place) == (old @tiles).holders.get(place)
+      }
+    }
+
     column = if is_column { strip.left } else { strip.left + at }
     row = if is_column { strip.top + at } else { strip.top }
     cell = world.cell(column, row)
-    holder: ProofOnly<Place> = proof_only(Place { column, row })
-    slot = @tiles.acquire(world, edit video, cell.tile, holder) catch shortage {
+    spec here = Place { column, row }
+    prove every holder, _ in @tiles.holders { grown.has(holder) }
+    proof few_holders(@tiles, @hardware, grown)
+    slot = @tiles.acquire(world, edit video, cell.tile, proof_only(here)) catch shortage {
+      proof if shortage is :room {
+        no_room_is_too_varied(@tiles, world, @hardware, video.memory, here, grown)
+      }
+
+      prove has_same_entries(@hardware, old video.memory, video.memory, @ready)
       @abandon_strip(proof_only(strip), at)
       fail shortage
     }
@@ -64,8 +153,12 @@ pub fn Window.grow(edit self, world: World, edit video: Video, side: Side) fails
     @entries.store_le16(at * entry_bytes, entry_for(cell, slot))
   }
 
+  spec loaded = video.memory
+  prove has_same_entries(@hardware, old video.memory, loaded, @ready)
   entries = @entries[..length * entry_bytes]
-  if not send_strip(@hardware, edit video, strip, is_column, entries, proof_only(grown)) {
+  is_sent = send_strip(@hardware, edit video, strip, is_column, entries, proof_only(grown))
+  proof map_is_ignored(@tiles, world, loaded, video.memory)
+  if not is_sent {
     @abandon_strip(proof_only(strip), length)
     fail :time
   }
@@ -73,16 +166,71 @@ pub fn Window.grow(edit self, world: World, edit video: Video, side: Side) fails
   @ready = grown
 }
 
+// The screen map is too small for a count of references to overflow.
+proof fn few_holders(tiles: TileCache, hardware: Hardware, area: Rect) {
+  require hardware.map_fits(area), every holder, _ in tiles.holders { area.has(holder) }
+  claim tiles.holders.size() <= 1 << 30
+
+  pigeonhole_in_range(
+    tiles.holders.keys(),
+    place => ((place.row - area.top) * 32_768) + (place.column - area.left),
+    0,
+    1 << 30,
+  )
+}
+
+// Gives back the references of a strip's first `length` cells.
 fn Window.abandon_strip(edit self, strip: ProofOnly<Rect>, length: Int) {
+  proved require strip.right == strip.left + 1 or strip.bottom == strip.top + 1
+  proved require strip.left < strip.right, strip.top < strip.bottom
+  proved require 0 <= length <= max(strip.right - strip.left, strip.bottom - strip.top)
+  proved require length * entry_bytes <= @entries.size
+  proved require every place: Place {
+    if strip.has(place) and strip.number_of(place) < length {
+      @tiles.holders.get(place) == slot_in(@entries.load_le16(strip.number_of(place) * entry_bytes))
+    }
+  }
+
+  claim never panics
+  claim @only_let_go(old self)
+  claim every place: Place {
+    @tiles.holders.get(place)
+      == if strip.has(place) and strip.number_of(place) < length {
+        none
+      } else {
+        (old @tiles).holders.get(place)
+      }
+  }
+
   for at in 0..length {
+    invariant @tiles.has_same_tiles(old @tiles)
+    invariant every place: Place {
+      @tiles.holders.get(place)
+        == if strip.has(place) and strip.number_of(place) < at {
+          none
+        } else {
+          (old @tiles).holders.get(place)
+        }
+    }
+
     slot = slot_in(@entries.load_le16(at * entry_bytes))
     @tiles.release(slot, proof_only(strip.place_number(at)))
   }
 }
 
+// Whether nothing has changed but the references.
+spec fn Window.only_let_go(self, earlier: Window) -> Bool {
+  @ready == earlier.ready and @hardware == earlier.hardware and @tiles.has_same_tiles(earlier.tiles)
+}
+
 // Lets go of the cells outside `keep`, which has to overlap the window. It moves no bytes.
-pub fn Window.shrink_to(edit self, video: Video, keep: Rect) {
-  claim @ready == (old @ready).intersection(keep)
+pub fn Window.shrink_to(edit self, world: ProofOnly<World>, video: Video, keep: Rect) {
+  spec overlap = (old @ready).intersection(keep)
+  proved require @is_sound(world, video.memory)
+  proved require overlap.left < overlap.right, overlap.top < overlap.bottom
+  claim never panics
+  claim @ready == overlap
+  claim @is_sound(world, video.memory) and @follows(old self)
 
   if keep.contains(@ready) { return }
 
@@ -94,19 +242,56 @@ pub fn Window.shrink_to(edit self, video: Video, keep: Rect) {
   @ready = kept
 }
 
+// Gives back the references of an area's cells, whose entries say which slots they hold.
 fn Window.release(edit self, video: Video, area: Rect) {
+  proved require video.memory.size == @hardware.memory_bytes()
+  proved require @ready.contains(area), area.left <= area.right, area.top <= area.bottom
+  proved require every place: Place {
+    if area.has(place) {
+      @tiles.holders.get(place) == slot_in(entry_at(@hardware, video.memory, place))
+    }
+  }
+
+  claim never panics
+  claim @only_let_go(old self)
+  claim every place: Place {
+    @tiles.holders.get(place)
+      == if area.has(place) { none } else { (old @tiles).holders.get(place) }
+  }
+
   if area.width() == 0 { return }
 
   first_column = area.left % @hardware.map_columns
   var map_row = area.top % @hardware.map_rows
   for _row in area.top..area.bottom {
+    invariant map_row == _row % @hardware.map_rows and @tiles.has_same_tiles(old @tiles)
+    invariant every place: Place {
+      @tiles.holders.get(place)
+        == if area.has(place) and place.row < _row { none } else { (old @tiles).holders.get(place) }
+    }
+
     var map_column = first_column
     for _column in area.left..area.right {
+      invariant map_column == _column % @hardware.map_columns and @tiles.has_same_tiles(old @tiles)
+      invariant every place: Place {
+        @tiles.holders.get(place)
+          == if area.has(place)
+              and (place.row < _row or (place.row == _row and place.column < _column)) {
+                none
+              } else {
+                (old @tiles).holders.get(place)
+              }
+      }
+
+      spec here = Place { column: _column, row: _row }
+      prove @hardware.entry_address(map_column, map_row) == @hardware.address_of(here)
       entry = video.memory.load_le16(@hardware.entry_address(map_column, map_row))
-      @tiles.release(slot_in(entry), proof_only(Place { column: _column, row: _row }))
+      @tiles.release(slot_in(entry), proof_only(here))
+      proof wrap_on(_column, 1, @hardware.map_columns)
       map_column = if map_column + 1 == @hardware.map_columns { 0 } else { map_column + 1 }
     }
 
+    proof wrap_on(_row, 1, @hardware.map_rows)
     map_row = if map_row + 1 == @hardware.map_rows { 0 } else { map_row + 1 }
   }
 }

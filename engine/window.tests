@@ -52,7 +52,9 @@ test "each ready cell has its tile, and holds exactly one reference" (steps: Lis
           :bottom => Rect { ..ready, bottom: ready.bottom - 1 }
         }
 
-        if keep.width() > 0 and keep.height() > 0 { window.shrink_to(video, keep) }
+        if keep.width() > 0 and keep.height() > 0 {
+          window.shrink_to(proof_only(world), video, keep)
+        }
       }
     }
 

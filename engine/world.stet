@@ -1,7 +1,7 @@
 // The map, as a cartridge stores it: a grid of chunks, each of 8 by 8 blocks, each of 2 by 2 cells.
 // A chunk or a block is stored once, however often it's used.
 
-import ./geometry { Place }
+import ./geometry { Place, Rect }
 
 pub const picture_bytes = 32
 
@@ -127,6 +127,10 @@ pub fn World.from_cells(
 // The world's size, in cells.
 pub fn World.columns(self) -> Int { @chunks_across * chunk_size }
 pub fn World.rows(self) -> Int { @chunks_down * chunk_size }
+
+internal fn World.bounds(self) -> Rect {
+  Rect { left: 0, top: 0, right: @columns(), bottom: @rows() }
+}
 
 pub inline fn World.cell(self, column: Int, row: Int) -> Cell {
   require 0 <= column < @columns(), 0 <= row < @rows()
