@@ -90,6 +90,12 @@ pub fn Hardware.screen_pixels(self) -> Int {
 
 // The cells that show, even in part, when the screen's top left corner is at `camera`.
 internal fn Hardware.view_at(self, camera: Point) -> Rect {
+  claim every place: Place {
+    result.has(place)
+      == (-8 < place.column * 8 - camera.x < @screen_columns * 8
+        and -8 < place.row * 8 - camera.y < @screen_rows * 8)
+  }
+
   Rect {
     left: camera.x.floor_div(tile_size),
     top: camera.y.floor_div(tile_size),
@@ -106,6 +112,12 @@ WorldTooSmall is Shown {
 
 internal fn Hardware.check_size(self, world: World) fails WorldTooSmall {
   if world.columns() < @screen_columns or world.rows() < @screen_rows { fail WorldTooSmall {} }
+}
+
+// Whether a camera's whole screen is inside the world.
+internal spec fn Hardware.is_inside(self, world: World, camera: Point) -> Bool {
+  0 <= camera.x <= (world.chunks_across * 16 - @screen_columns) * 8
+    and 0 <= camera.y <= (world.chunks_down * 16 - @screen_rows) * 8
 }
 
 // Where the camera is when the screen is in the world's bottom right corner.

@@ -4,8 +4,9 @@
 // is part of one of those, so they're the only ones to check. Such a view is known by its origin,
 // which is its top left cell, and the 256 whose origins are in one chunk are counted together.
 
-import ./geometry { Point, Rect, tile_size }
+import ./geometry { Place, Point, Rect, tile_size }
 import ./hardware { Hardware, WorldTooSmall }
+import ./variety { appears, counts_decide, is_animated, is_too_varied }
 import ./world { World, chunk_size }
 
 pub type Limit = slots | animated_tiles
@@ -190,13 +191,37 @@ fn Surveyor.report(
 
 // Checks a single view, which has to be inside the world.
 pub fn hotspot_at(world: World, hardware: Hardware, camera: Point) -> Hotspot? {
+  proved require hardware.is_inside(world, camera)
+  claim (result is not none) == is_too_varied(world, hardware, hardware.view_at(camera))
+  claim never panics
+
   view = hardware.view_at(camera)
   var tiles = Set<u32>()
   for row in view.top..view.bottom {
-    for column in view.left..view.right { tiles.add(world.cell(column, row).tile) }
+    invariant every tile in tiles { tile < world.tiles.size and appears(world, view, tile) }
+    invariant every place: Place {
+      if view.has(place) and place.row < row { tiles.has(world.cell_at(place).tile) }
+    }
+
+    invariant tiles.size <= (row - view.top) * 65_536
+
+    for column in view.left..view.right {
+      invariant every tile in tiles { tile < world.tiles.size and appears(world, view, tile) }
+      invariant every place: Place {
+        if view.has(place) and (place.row < row or (place.row == row and place.column < column)) {
+          tiles.has(world.cell_at(place).tile)
+        }
+      }
+
+      invariant tiles.size <= (row - view.top) * 65_536 + column - view.left
+
+      tiles.add(world.cell(column, row).tile)
+    }
   }
 
+  proof counts_decide(world, hardware, view, tiles.keys())
   animated = tiles.count(tile => world.tiles[tile].is_animated())
+  prove animated == tiles.keys().count(tile => is_animated(world, tile))
   if tiles.size > hardware.slots {
     Hotspot { camera, limit: :slots, needed: tiles.size, allowed: hardware.slots }
   } else if animated > hardware.max_animated() {

@@ -45,3 +45,31 @@ pub proof fn larger_is_too_varied(world: World, hardware: Hardware, area: Rect, 
     if all_appear(world, area, tiles) { all_appear(world, larger, tiles) }
   }
 }
+
+// Given a list of an area's different tiles, counting them says whether it's too varied.
+pub proof fn counts_decide(world: World, hardware: Hardware, area: Rect, seen: List<u32>) {
+  require seen.all_distinct(tile => tile), all_appear(world, area, seen)
+  require every place: Place {
+    if area.has(place) { seen.has(world.cell_at(place).tile) }
+  }
+
+  claim is_too_varied(world, hardware, area)
+    == (seen.size > hardware.slots
+      or seen.count(tile => is_animated(world, tile)) > hardware.max_animated())
+
+  animated = seen.filter(tile => is_animated(world, tile))
+  if seen.size > hardware.slots {
+    shown_by(world, hardware, area, seen)
+  } else {
+    if animated.size > hardware.max_animated() {
+      shown_by(world, hardware, area, animated)
+    } else {
+      prove every tiles: List<u32> {
+        if all_appear(world, area, tiles) { not are_too_many(world, hardware, tiles) }
+      } by {
+        pigeonhole(tiles, tile => tile, seen)
+        pigeonhole(tiles, tile => tile, animated)
+      }
+    }
+  }
+}
