@@ -15,6 +15,7 @@ pub type Slot = u16 where it < max_slots
 
 pub fn entry_for(cell: Cell, slot: Slot) -> u16 {
   claim slot_in(result) == slot by bits
+  claim result == slot + 1024 * (Int(cell.flip_x) + Int(cell.flip_y) * 2 + cell.palette * 4) by bits
 
   flips = (u16(cell.flip_x) * flip_x_bit) | (u16(cell.flip_y) * flip_y_bit)
   slot | flips | (u16(cell.palette) << palette_shift)

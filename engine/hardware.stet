@@ -90,18 +90,19 @@ pub fn Hardware.screen_pixels(self) -> Int {
 
 // The cells that show, even in part, when the screen's top left corner is at `camera`.
 internal fn Hardware.view_at(self, camera: Point) -> Rect {
-  claim every place: Place {
-    result.has(place)
-      == (-8 < place.column * 8 - camera.x < @screen_columns * 8
-        and -8 < place.row * 8 - camera.y < @screen_rows * 8)
-  }
-
   Rect {
     left: camera.x.floor_div(tile_size),
     top: camera.y.floor_div(tile_size),
     right: camera.x.ceil_div(tile_size) + @screen_columns,
     bottom: camera.y.ceil_div(tile_size) + @screen_rows,
   }
+}
+
+// A view has just the cells that overlap the screen's pixels.
+pub proof fn view_is_what_shows(hardware: Hardware, camera: Point, place: Place) {
+  claim hardware.view_at(camera).has(place)
+    == (-8 < place.column * 8 - camera.x < hardware.screen_columns * 8
+      and -8 < place.row * 8 - camera.y < hardware.screen_rows * 8)
 }
 
 pub data WorldTooSmall {}

@@ -7,6 +7,16 @@ import ./hardware { Hardware }
 // goes on making the same move.
 pub data Course { hardware: Hardware, camera: Point, move: Point }
 
+// Whether the camera is in a world that could exist, and the move is at a speed that could be set.
+pub spec fn Course.is_in_range(self) -> Bool {
+  0 <= @camera.x <= 1 << 55
+    and 0 <= @camera.y <= 1 << 55
+    and @move.x.abs() <= max_speed
+    and @move.y.abs() <= max_speed
+}
+
+const max_speed = 65_535
+
 // A strip to fetch. The camera can go `clearance` pixels without it, which lasts `deadline` frames.
 pub data Job { side: Side, deadline: Int, clearance: Int }
 
@@ -41,6 +51,10 @@ pub fn Course.swept(self, pixels: Int) -> Rect {
 // that direction, and one on each other side in case the camera turns. Where the screen map is too
 // small for all that, the strips ahead come first.
 pub fn Course.wanted(self, world: Rect, lookahead: u16) -> Rect {
+  proved require @is_in_range(), world.contains(@hardware.view_at(@camera))
+  claim result.contains(@hardware.view_at(@camera))
+  claim world.contains(result) and @hardware.map_fits(result)
+
   view = @hardware.view_at(@camera)
   swept = view.union(@hardware.view_at(@camera.plus(@move)))
   ideal = world.intersection(Rect {

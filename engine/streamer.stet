@@ -3,11 +3,13 @@
 import ./display
 import ./geometry { Point, Rect, tile_size }
 import ./hardware { Hardware, WorldTooSmall }
+import ./promises { shows }
 import ./schedule { Course }
 import ./survey { Hotspot, hotspot_at }
 import ./tile_cache { Shortage }
+import ./variety { is_too_varied }
 import ./video { Video }
-import ./window { Window }
+import ./window { Window, has_same_entries, ready_cells_are_right }
 import ./world { World }
 
 pub type Speed = u16 where it >= 1
@@ -59,6 +61,26 @@ pub type Streamer {
   window: Window,
   frames: Size = 0,
 }
+  claim @hardware.is_inside(@world, @camera)
+  claim @window.hardware == @hardware and @video.setup_cost == @hardware.setup_cost
+  claim @window.is_sound(@world, @video.memory) and @window.tiles.frame == max(@frames - 1, 0)
+
+  // While the screen is dark, the window is the left part of a view that's known to fit.
+  claim @window.ready.contains(@hardware.view_at(@camera))
+    or is_loading(@world, @hardware, @window.ready, @hardware.view_at(@camera))
+
+spec fn is_loading(world: World, hardware: Hardware, ready: Rect, view: Rect) -> Bool {
+  ready == Rect { ..view, right: ready.right } and not is_too_varied(world, hardware, view)
+}
+
+// Whether it's later in the same pause.
+spec fn Streamer.follows(self, earlier: Streamer) -> Bool {
+  identical(@world, earlier.world)
+    and @hardware == earlier.hardware
+    and @scrolling == earlier.scrolling
+    and @frames == earlier.frames
+    and @video.follows(earlier.video)
+}
 
 // `camera` is the screen's top left corner, in pixels.
 pub fn Streamer.new(
@@ -67,6 +89,18 @@ pub fn Streamer.new(
   camera: Point,
   scrolling: Scrolling = Scrolling {},
 ) -> Streamer fails WorldTooSmall | BadView {
+  claim if succeeds {
+    result.camera == camera and result.frames == 0 and not result.is_lit()
+  }
+
+  claim if succeeds {
+    identical(result.world, old world)
+      and result.hardware == hardware
+      and result.scrolling == scrolling
+  }
+
+  claim succeeds == can_show(old world, hardware, camera)
+
   hardware.check_size(world)
   check_view(world, hardware, camera)
   window = Window.new(hardware, world, hardware.view_at(camera))
@@ -77,10 +111,15 @@ pub fn Streamer.new(
 // has arrived. A jump that's refused changes nothing.
 pub fn Streamer.jump_to(edit self, camera: Point) fails BadView {
   claim if succeeds { @camera == camera } else { identical(self, old self) }
+  claim succeeds == can_show(@world, @hardware, camera)
 
   check_view(@world, @hardware, camera)
   @window.restart(proof_only(@world), @video, @hardware.view_at(camera))
   @camera = camera
+}
+
+spec fn can_show(world: World, hardware: Hardware, camera: Point) -> Bool {
+  hardware.is_inside(world, camera) and not is_too_varied(world, hardware, hardware.view_at(camera))
 }
 
 fn check_view(world: World, hardware: Hardware, camera: Point) fails BadView {
@@ -101,15 +140,34 @@ pub fn Streamer.advance(edit self, target: Point, extra_bytes: u32 = 0) -> Frame
     @window.ready.contains(@hardware.view_at(result.camera))
   }
 
-  @video.begin_pause(Int(@hardware.budget) + extra_bytes)
-  @window.begin_frame(@world, edit @video, @frames)
-  status = if @load_view() { @scroll_toward(target) } else { :loading }
+  // Every visible tile is the right one, and all its copies have this frame's picture.
+  claim result.number == old @frames and @frames == old @frames + 1 and result.camera == @camera
+  claim (result.status is not :loading) == @is_lit()
+  claim if @is_lit() {
+    shows(@world, @hardware, @video.memory, @view(), result.number)
+  }
+
+  claim result.scroll.x == result.camera.x % (@hardware.map_columns * 8)
+    and result.scroll.y == result.camera.y % (@hardware.map_rows * 8)
+
+  // A tile that was on screen isn't replaced: its entry names the same slot, which still has it.
+  claim if (old self).is_lit() {
+    @is_lit()
+      and has_same_entries(@hardware, old @video.memory, @video.memory, (old self).view())
+      and shows(@world, @hardware, @video.memory, (old self).view(), result.number)
+  }
+
   number = @frames
   @frames += 1
+  @video.begin_pause(Int(@hardware.budget) + extra_bytes)
+  @window.begin_frame(@world, edit @video, number)
+  status = if @load_view() { @scroll_toward(target) } else { :loading }
+  proof ready_cells_are_right(@window, @world, @video.memory)
   Frame { number, status, camera: @camera, scroll: @scroll(), spent: @video.spent }
 }
 
-fn Streamer.is_lit(self) -> Bool { @window.ready.contains(@hardware.view_at(@camera)) }
+fn Streamer.view(self) -> Rect { @hardware.view_at(@camera) }
+fn Streamer.is_lit(self) -> Bool { @window.ready.contains(@view()) }
 
 fn Streamer.scroll(self) -> Point {
   Point {
@@ -120,7 +178,13 @@ fn Streamer.scroll(self) -> Point {
 
 // Fetches what's missing of the view after a start or a jump. Returns whether it's all there.
 fn Streamer.load_view(edit self) -> Bool {
+  claim @follows(old self) and @camera == old @camera and result == @is_lit()
+  claim if (old self).is_lit() { identical(self, old self) }
+
   while not @is_lit() {
+    invariant @follows(old self) and @camera == old @camera
+    invariant if (old self).is_lit() { identical(self, old self) }
+
     @window.grow(@world, edit @video, :right) catch shortage {
       match shortage {
         :time => return false
@@ -133,6 +197,11 @@ fn Streamer.load_view(edit self) -> Bool {
 }
 
 fn Streamer.scroll_toward(edit self, target: Point) -> Status {
+  proved require @is_lit()
+  claim @follows(old self) and @is_lit() and result is not :loading
+  claim @window.ready.contains((old self).view())
+  claim has_same_entries(@hardware, old @video.memory, @video.memory, (old self).view())
+
   last = @hardware.last_camera(@world)
   distance = Point {
     x: target.x.clamp(0, last.x) - @camera.x,
@@ -156,9 +225,18 @@ fn Streamer.scroll_toward(edit self, target: Point) -> Status {
 // Fetches strips, earliest deadline first, and returns what stopped it, if anything did. The view
 // that's on screen stays in the window throughout, so none of its tiles can be replaced.
 fn Streamer.fetch(edit self, course: Course) -> Shortage? {
+  proved require @is_lit(), course.hardware == @hardware, course.camera == @camera
+  proved require course.is_in_range()
+  claim @follows(old self) and @camera == old @camera and @is_lit()
+  claim has_same_entries(@hardware, old @video.memory, @video.memory, @view())
+
   wanted = course.wanted(@world.bounds(), @scrolling.lookahead)
   @window.shrink_to(proof_only(@world), @video, wanted)
   while course.most_urgent(@window.ready, wanted) is some(job) {
+    invariant @follows(old self) and @camera == old @camera and @is_lit()
+    invariant wanted.contains(@window.ready)
+    invariant has_same_entries(@hardware, old @video.memory, @video.memory, @view())
+
     // No later strip is tried after a failure, as it could evict the tiles that this one has got.
     @window.grow(@world, edit @video, job.side) catch shortage {
       if shortage is :time or job.deadline > 0 { return shortage }

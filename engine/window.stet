@@ -4,7 +4,10 @@
 import ./display { entry_at, entry_for, slot_in }
 import ./geometry { Place, Rect, Side }
 import ./hardware { Hardware, entries_are_apart, entry_bytes, video_memory_bytes, wrap_on }
-import ./tile_cache { Shortage, TileCache, map_is_ignored, no_room_is_too_varied }
+import ./promises { shows, shows_cell }
+import ./tile_cache {
+  Shortage, TileCache, holder_has_picture, map_is_ignored, no_room_is_too_varied,
+}
 import ./variety { is_too_varied }
 import ./video { Video, is_inside, misses, same_bytes, word_address }
 import ./world { World, picture_bytes }
@@ -32,6 +35,20 @@ pub spec fn Window.is_sound(self, world: World, memory: [u8]) -> Bool {
         entry_at(@hardware, memory, place) == entry_for(world.cell_at(place), @tiles.holders[place])
       }
     }
+}
+
+pub proof fn ready_cells_are_right(window: Window, world: World, memory: [u8]) {
+  require window.is_sound(world, memory)
+  claim shows(world, window.hardware, memory, window.ready, window.tiles.frame)
+
+  prove every place: Place {
+    if window.ready.has(place) {
+      shows_cell(world, window.hardware, memory, place, window.tiles.frame)
+    }
+  } by {
+    holder_has_picture(window.tiles, world, memory, place)
+    unfold shows_cell(world, window.hardware, memory, place, window.tiles.frame)
+  }
 }
 
 // Whether it's on the same hardware and the same frame.
