@@ -23,7 +23,7 @@ pub data Job { side: Side, deadline: Int, clearance: Int }
 // The deadline of a strip that the camera isn't heading for.
 pub const no_deadline = Int.max_value()
 
-fn Course.speed_toward(self, side: Side) -> Int {
+pub fn Course.speed_toward(self, side: Side) -> Int {
   match side {
     :left => -@move.x
     :right => @move.x
@@ -33,7 +33,7 @@ fn Course.speed_toward(self, side: Side) -> Int {
 }
 
 // How many pixels lie between one side of the screen and that side of `area`.
-fn Course.clearance(self, area: Rect, side: Side) -> Int {
+pub fn Course.clearance(self, area: Rect, side: Side) -> Int {
   match side {
     :left => @camera.x - area.left * tile_size
     :right => (area.right - @hardware.screen_columns) * tile_size - @camera.x
@@ -53,6 +53,7 @@ pub fn Course.swept(self, pixels: Int) -> Rect {
 pub fn Course.wanted(self, world: Rect, lookahead: u16) -> Rect {
   proved require @is_in_range(), world.contains(@hardware.view_at(@camera))
   claim result.contains(@hardware.view_at(@camera))
+  claim never panics
   claim world.contains(result) and @hardware.map_fits(result)
 
   view = @hardware.view_at(@camera)
@@ -101,9 +102,45 @@ fn share(spare: Int, before: Int, after: Int, direction: Int) -> (Int, Int) {
   }
 }
 
+// Whether an area has the view, and fits in the screen map.
+pub spec fn Course.is_near(self, area: Rect) -> Bool {
+  area.contains(@hardware.view_at(@camera)) and @hardware.map_fits(area)
+}
+
+// Whether a job is for a strip that's missing, and no other is needed sooner.
+pub spec fn Course.is_most_urgent(self, job: Job, ready: Rect, wanted: Rect) -> Bool {
+  @lacks(ready, wanted, job.side)
+    and job.clearance == @clearance(ready, job.side)
+    and job.deadline == @frames_left(ready, job.side)
+    and (job.deadline <= 0) == (job.clearance < @speed_toward(job.side))
+    and @yields_to(job, ready, wanted, :left)
+    and @yields_to(job, ready, wanted, :right)
+    and @yields_to(job, ready, wanted, :top)
+    and @yields_to(job, ready, wanted, :bottom)
+}
+
+spec fn Course.lacks(self, ready: Rect, wanted: Rect, side: Side) -> Bool {
+  @clearance(ready, side) < @clearance(wanted, side)
+}
+
+spec fn Course.frames_left(self, ready: Rect, side: Side) -> Int {
+  if @speed_toward(side) > 0 { @clearance(ready, side) / @speed_toward(side) } else { no_deadline }
+}
+
+spec fn Course.yields_to(self, job: Job, ready: Rect, wanted: Rect, side: Side) -> Bool {
+  not @lacks(ready, wanted, side)
+    or job.deadline < @frames_left(ready, side)
+    or (job.deadline == @frames_left(ready, side) and job.clearance <= @clearance(ready, side))
+}
+
 // Of the strips that would grow `ready` toward `wanted`, returns the one with the earliest
 // deadline. The nearest wins a tie.
 pub fn Course.most_urgent(self, ready: Rect, wanted: Rect) -> Job? {
+  proved require @is_in_range(), @is_near(ready), @is_near(wanted)
+  claim never panics
+  claim (result is none) == ready.contains(wanted)
+  claim if result is some(job) { @is_most_urgent(job, ready, wanted) }
+
   var best: Job? = none
   for side in Side.all {
     clearance = @clearance(ready, side)
@@ -134,4 +171,83 @@ pub fn Course.safe_move(self, ready: Rect) -> Point {
   if across < move.x.abs() { move = move.limited_to(across) }
   if down < move.y.abs() { move = move.limited_to(down) }
   move
+}
+
+// How far the camera can go before it needs a strip that's wanted and isn't ready. It's `max_speed`
+// if this frame's move needs none.
+pub spec fn Course.first_need(self, ready: Rect, wanted: Rect) -> Int {
+  min(
+    min(@need_at(ready, wanted, :left), @need_at(ready, wanted, :right)),
+    min(@need_at(ready, wanted, :top), @need_at(ready, wanted, :bottom)),
+  )
+}
+
+spec fn Course.need_at(self, ready: Rect, wanted: Rect, side: Side) -> Int {
+  clearance = @clearance(ready, side)
+  if @lacks(ready, wanted, side) and clearance < @speed_toward(side) {
+    clearance
+  } else {
+    max_speed
+  }
+}
+
+// Why fetching ends. Each pass lets the camera go farther, or else drops the cells that aren't on
+// its way to the strip that it needs, which happens once, or else adds a strip.
+pub spec fn Course.work_left(self, ready: Rect, wanted: Rect) -> Int {
+  opaque
+
+  need = @first_need(ready, wanted)
+  can_drop = 0 <= need < max_speed and not @swept(need + 1).contains(ready)
+  strips = ready.left
+    - wanted.left
+    + ready.top
+    - wanted.top
+    + wanted.right
+    - ready.right
+    + wanted.bottom
+    - ready.bottom
+  ((max_speed - need) * 2 + Int(can_drop)) * 65_536 + strips
+}
+
+pub proof fn most_urgent_is_first_need(course: Course, job: Job, ready: Rect, wanted: Rect) {
+  require course.is_in_range(), course.is_near(ready), course.is_near(wanted)
+  require course.is_most_urgent(job, ready, wanted)
+  claim course.first_need(ready, wanted) == if job.deadline > 0 { max_speed } else { job.clearance }
+
+  cases job.side
+}
+
+pub proof fn growing_is_progress(course: Course, job: Job, ready: Rect, wanted: Rect) {
+  spec grown = ready.union(ready.strip_beyond(job.side))
+
+  require course.is_in_range(),
+    course.is_near(ready),
+    course.is_near(wanted),
+    wanted.contains(ready)
+  require course.is_most_urgent(job, ready, wanted)
+
+  claim wanted.contains(grown)
+  claim 0 <= course.work_left(grown, wanted) < course.work_left(ready, wanted)
+
+  most_urgent_is_first_need(course, job, ready, wanted)
+  unfold course.work_left(grown, wanted)
+  unfold course.work_left(ready, wanted)
+  cases job.side
+}
+
+pub proof fn dropping_is_progress(course: Course, job: Job, ready: Rect, wanted: Rect) {
+  spec needed = course.swept(job.clearance + 1)
+
+  require course.is_in_range(),
+    course.is_near(ready),
+    course.is_near(wanted),
+    wanted.contains(ready)
+  require course.is_most_urgent(job, ready, wanted), job.deadline <= 0, not needed.contains(ready)
+
+  claim 0 <= course.work_left(ready.intersection(needed), wanted) < course.work_left(ready, wanted)
+
+  most_urgent_is_first_need(course, job, ready, wanted)
+  prove course.first_need(ready.intersection(needed), wanted) == job.clearance
+  unfold course.work_left(ready.intersection(needed), wanted)
+  unfold course.work_left(ready, wanted)
 }

@@ -4,10 +4,10 @@ import ./display
 import ./geometry { Point, Rect, tile_size }
 import ./hardware { Hardware, WorldTooSmall }
 import ./promises { shows }
-import ./schedule { Course }
+import ./schedule { Course, dropping_is_progress, growing_is_progress }
 import ./survey { Hotspot, hotspot_at }
 import ./tile_cache { Shortage }
-import ./variety { is_too_varied }
+import ./variety { is_too_varied, larger_is_too_varied }
 import ./video { Video }
 import ./window { Window, has_same_entries, ready_cells_are_right }
 import ./world { World }
@@ -100,6 +100,8 @@ pub fn Streamer.new(
   }
 
   claim succeeds == can_show(old world, hardware, camera)
+  claim never panics
+  claim terminates
 
   hardware.check_size(world)
   check_view(world, hardware, camera)
@@ -112,6 +114,8 @@ pub fn Streamer.new(
 pub fn Streamer.jump_to(edit self, camera: Point) fails BadView {
   claim if succeeds { @camera == camera } else { identical(self, old self) }
   claim succeeds == can_show(@world, @hardware, camera)
+  claim never panics
+  claim terminates
 
   check_view(@world, @hardware, camera)
   @window.restart(proof_only(@world), @video, @hardware.view_at(camera))
@@ -131,6 +135,8 @@ fn check_view(world: World, hardware: Hardware, camera: Point) fails BadView {
 // Runs one pause, and returns the frame that follows it. The camera heads for `target`, and stops
 // at the world's edge. `extra_bytes` is added to this pause's budget.
 pub fn Streamer.advance(edit self, target: Point, extra_bytes: u32 = 0) -> Frame {
+  claim never panics except [out_of_frame_numbers]
+  claim terminates
   claim result.spent == @video.spent and result.spent <= Int(old @hardware.budget) + extra_bytes
 
   // The camera never shows a cell that isn't ready.
@@ -158,13 +164,16 @@ pub fn Streamer.advance(edit self, target: Point, extra_bytes: u32 = 0) -> Frame
   }
 
   number = @frames
-  @frames += 1
+  @frames = Size.of(number + 1) else out_of_frame_numbers()
   @video.begin_pause(Int(@hardware.budget) + extra_bytes)
   @window.begin_frame(@world, edit @video, number)
   status = if @load_view() { @scroll_toward(target) } else { :loading }
   proof ready_cells_are_right(@window, @world, @video.memory)
   Frame { number, status, camera: @camera, scroll: @scroll(), spent: @video.spent }
 }
+
+// At 60 frames a second, this takes 38 million years.
+fn out_of_frame_numbers() -> never { panic("the game has run for 2^56 frames") }
 
 fn Streamer.view(self) -> Rect { @hardware.view_at(@camera) }
 fn Streamer.is_lit(self) -> Bool { @window.ready.contains(@view()) }
@@ -178,14 +187,26 @@ fn Streamer.scroll(self) -> Point {
 
 // Fetches what's missing of the view after a start or a jump. Returns whether it's all there.
 fn Streamer.load_view(edit self) -> Bool {
+  claim never panics
+  claim terminates
   claim @follows(old self) and @camera == old @camera and result == @is_lit()
   claim if (old self).is_lit() { identical(self, old self) }
 
   while not @is_lit() {
     invariant @follows(old self) and @camera == old @camera
     invariant if (old self).is_lit() { identical(self, old self) }
+    decreases @view().right - @window.ready.right
 
     @window.grow(@world, edit @video, :right) catch shortage {
+      proof if shortage is :room {
+        larger_is_too_varied(
+          @world,
+          @hardware,
+          @window.ready.union(@window.ready.strip_beyond(:right)),
+          @view(),
+        )
+      }
+
       match shortage {
         :time => return false
         :room => panic("check_view found that this view fits")
@@ -198,6 +219,8 @@ fn Streamer.load_view(edit self) -> Bool {
 
 fn Streamer.scroll_toward(edit self, target: Point) -> Status {
   proved require @is_lit()
+  claim never panics
+  claim terminates
   claim @follows(old self) and @is_lit() and result is not :loading
   claim @window.ready.contains((old self).view())
   claim has_same_entries(@hardware, old @video.memory, @video.memory, (old self).view())
@@ -227,6 +250,8 @@ fn Streamer.scroll_toward(edit self, target: Point) -> Status {
 fn Streamer.fetch(edit self, course: Course) -> Shortage? {
   proved require @is_lit(), course.hardware == @hardware, course.camera == @camera
   proved require course.is_in_range()
+  claim never panics
+  claim terminates
   claim @follows(old self) and @camera == old @camera and @is_lit()
   claim has_same_entries(@hardware, old @video.memory, @video.memory, @view())
 
@@ -236,6 +261,10 @@ fn Streamer.fetch(edit self, course: Course) -> Shortage? {
     invariant @follows(old self) and @camera == old @camera and @is_lit()
     invariant wanted.contains(@window.ready)
     invariant has_same_entries(@hardware, old @video.memory, @video.memory, @view())
+    decreases course.work_left(@window.ready, wanted)
+
+    spec before = course.work_left(@window.ready, wanted)
+    proof growing_is_progress(course, job, @window.ready, wanted)
 
     // No later strip is tried after a failure, as it could evict the tiles that this one has got.
     @window.grow(@world, edit @video, job.side) catch shortage {
@@ -244,8 +273,11 @@ fn Streamer.fetch(edit self, course: Course) -> Shortage? {
       // The camera needs this strip now, so it takes the slots of any cell that isn't on its way.
       needed = course.swept(job.clearance + 1)
       if needed.contains(@window.ready) { return shortage }
+      proof dropping_is_progress(course, job, @window.ready, wanted)
       @window.shrink_to(proof_only(@world), @video, needed)
     }
+
+    prove 0 <= course.work_left(@window.ready, wanted) < before
   }
 
   none
