@@ -1,7 +1,7 @@
 // The words that the streamer's claims use for what a player and a console can see.
 
 import ./display { entry_at, picture_in }
-import ./geometry { Place, Rect }
+import ./geometry { Place, Point, Rect }
 import ./hardware { Hardware }
 import ./world { World }
 
@@ -28,4 +28,91 @@ pub spec fn shows_cell(
     and entry % 1024 < hardware.slots
     and cell.tile < world.tiles.size
     and picture_in(memory, entry % 1024) == world.tiles[cell.tile].picture_at(frame)
+}
+
+// Where one frame at top speed would take the camera, if nothing held it up.
+pub spec fn asked_for(
+  world: World,
+  hardware: Hardware,
+  from: Point,
+  target: Point,
+  speed: u16,
+) -> Point {
+  require hardware.is_inside(world, from)
+  claim hardware.is_inside(world, result)
+
+  Point {
+    x: step_toward(
+      from.x,
+      min(max(target.x, 0), (world.chunks_across * 16 - hardware.screen_columns) * 8),
+      speed,
+    ),
+    y: step_toward(
+      from.y,
+      min(max(target.y, 0), (world.chunks_down * 16 - hardware.screen_rows) * 8),
+      speed,
+    ),
+  }
+}
+
+spec fn step_toward(from: Int, to: Int, pixels: Int) -> Int {
+  min(max(to, from - pixels), from + pixels)
+}
+
+pub spec fn is_between(from: Point, point: Point, to: Point) -> Bool {
+  min(from.x, to.x) <= point.x <= max(from.x, to.x)
+    and min(from.y, to.y) <= point.y <= max(from.y, to.y)
+}
+
+// The cells that a camera needed in order to get one pixel farther than it did.
+pub spec fn way_on(hardware: Hardware, from: Point, stopped: Point, to: Point) -> Rect {
+  next = Point { x: step_toward(stopped.x, to.x, 1), y: step_toward(stopped.y, to.y, 1) }
+  hardware.view_at(from).union(hardware.view_at(next))
+}
+
+// The cells that a move crosses, and `lookahead` more columns and rows in its direction, as far as
+// the screen map and the world go.
+pub spec fn strips_ahead(
+  bounds: Rect,
+  hardware: Hardware,
+  from: Point,
+  to: Point,
+  lookahead: u16,
+) -> Rect {
+  here = hardware.view_at(from)
+  there = hardware.view_at(to)
+  Rect {
+    left: if to.x < from.x {
+      max(max(there.left - lookahead, here.right - hardware.map_columns), bounds.left)
+    } else {
+      here.left
+    },
+    top: if to.y < from.y {
+      max(max(there.top - lookahead, here.bottom - hardware.map_rows), bounds.top)
+    } else {
+      here.top
+    },
+    right: if to.x > from.x {
+      min(min(there.right + lookahead, here.left + hardware.map_columns), bounds.right)
+    } else {
+      here.right
+    },
+    bottom: if to.y > from.y {
+      min(min(there.bottom + lookahead, here.top + hardware.map_rows), bounds.bottom)
+    } else {
+      here.bottom
+    },
+  }
+}
+
+// An area and the cells that touch it.
+pub spec fn with_border(bounds: Rect, area: Rect) -> Rect {
+  require bounds.contains(area), area.left <= area.right, area.top <= area.bottom
+
+  Rect {
+    left: max(area.left - 1, bounds.left),
+    top: max(area.top - 1, bounds.top),
+    right: min(area.right + 1, bounds.right),
+    bottom: min(area.bottom + 1, bounds.bottom),
+  }
 }

@@ -2,6 +2,7 @@
 
 import ./geometry { Point, Rect, Side, tile_size }
 import ./hardware { Hardware }
+import ./promises { strips_ahead, way_on, with_border }
 
 // Where the camera is, and the move that it wants to make in this frame. Deadlines suppose that it
 // goes on making the same move.
@@ -15,7 +16,7 @@ pub spec fn Course.is_in_range(self) -> Bool {
     and @move.y.abs() <= max_speed
 }
 
-const max_speed = 65_535
+pub const max_speed = 65_535
 
 // A strip to fetch. The camera can go `clearance` pixels without it, which lasts `deadline` frames.
 pub data Job { side: Side, deadline: Int, clearance: Int }
@@ -51,10 +52,12 @@ pub fn Course.swept(self, pixels: Int) -> Rect {
 // that direction, and one on each other side in case the camera turns. Where the screen map is too
 // small for all that, the strips ahead come first.
 pub fn Course.wanted(self, world: Rect, lookahead: u16) -> Rect {
+  spec ahead = strips_ahead(world, @hardware, @camera, @camera.plus(@move), lookahead)
   proved require @is_in_range(), world.contains(@hardware.view_at(@camera))
   claim result.contains(@hardware.view_at(@camera))
   claim never panics
   claim world.contains(result) and @hardware.map_fits(result)
+  claim result.contains(ahead) and with_border(world, ahead).contains(result)
 
   view = @hardware.view_at(@camera)
   swept = view.union(@hardware.view_at(@camera.plus(@move)))
@@ -162,6 +165,9 @@ pub fn Course.most_urgent(self, ready: Rect, wanted: Rect) -> Job? {
 // doesn't slide the camera sideways.
 pub fn Course.safe_move(self, ready: Rect) -> Point {
   require ready.contains(@hardware.view_at(@camera))
+  proved require @is_in_range(), @hardware.map_fits(ready)
+  claim never panics
+  claim result == @move.limited_to(@reach(ready))
   claim ready.contains(@hardware.view_at(@camera.plus(result)))
   claim if ready.contains(@hardware.view_at(@camera.plus(@move))) { result == @move }
 
@@ -171,6 +177,36 @@ pub fn Course.safe_move(self, ready: Rect) -> Point {
   if across < move.x.abs() { move = move.limited_to(across) }
   if down < move.y.abs() { move = move.limited_to(down) }
   move
+}
+
+// How far the camera can go before it leaves `ready`. It's `max_speed` if this frame's move
+// doesn't.
+pub spec fn Course.reach(self, ready: Rect) -> Int {
+  min(
+    min(@reach_at(ready, :left), @reach_at(ready, :right)),
+    min(@reach_at(ready, :top), @reach_at(ready, :bottom)),
+  )
+}
+
+spec fn Course.reach_at(self, ready: Rect, side: Side) -> Int {
+  if @clearance(ready, side) < @speed_toward(side) { @clearance(ready, side) } else { max_speed }
+}
+
+// A camera that stops short is waiting for the most urgent strip, unless the screen map can't hold
+// it.
+pub proof fn why_it_stops(course: Course, world: Rect, lookahead: u16, ready: Rect, wanted: Rect) {
+  spec to = course.camera.plus(course.move)
+  spec reach = course.reach(ready)
+  spec way =
+    way_on(course.hardware, course.camera, course.camera.plus(course.move.limited_to(reach)), to)
+
+  require course.is_in_range(), course.is_near(ready), course.is_near(wanted)
+  require world.contains(course.hardware.view_at(to))
+  require wanted.contains(strips_ahead(world, course.hardware, course.camera, to, lookahead))
+  require course.move.limited_to(reach) != course.move
+
+  claim 0 <= reach < max_speed and way == course.swept(reach + 1)
+  claim course.first_need(ready, wanted) == reach or not course.hardware.map_fits(way)
 }
 
 // How far the camera can go before it needs a strip that's wanted and isn't ready. It's `max_speed`

@@ -3,14 +3,17 @@
 import ./display
 import ./geometry { Point, Rect, tile_size }
 import ./hardware { Hardware, WorldTooSmall }
-import ./promises { shows }
-import ./schedule { Course, dropping_is_progress, growing_is_progress }
+import ./promises { asked_for, is_between, shows, strips_ahead, way_on, with_border }
+import ./schedule {
+  Course, dropping_is_progress, growing_is_progress, max_speed, most_urgent_is_first_need,
+  why_it_stops,
+}
 import ./survey { Hotspot, hotspot_at }
 import ./tile_cache { Shortage }
 import ./variety { is_too_varied, larger_is_too_varied }
 import ./video { Video }
 import ./window { Window, has_same_entries, ready_cells_are_right }
-import ./world { World }
+import ./world { World, picture_bytes }
 
 pub type Speed = u16 where it >= 1
 
@@ -135,6 +138,10 @@ fn check_view(world: World, hardware: Hardware, camera: Point) fails BadView {
 // Runs one pause, and returns the frame that follows it. The camera heads for `target`, and stops
 // at the world's edge. `extra_bytes` is added to this pause's budget.
 pub fn Streamer.advance(edit self, target: Point, extra_bytes: u32 = 0) -> Frame {
+  spec from = old @camera
+  spec asked = asked_for(old @world, old @hardware, from, target, old @scrolling.top_speed)
+  spec ahead =
+    strips_ahead((old @world).bounds(), old @hardware, from, asked, old @scrolling.lookahead)
   claim never panics except [out_of_frame_numbers]
   claim terminates
   claim result.spent == @video.spent and result.spent <= Int(old @hardware.budget) + extra_bytes
@@ -163,6 +170,22 @@ pub fn Streamer.advance(edit self, target: Point, extra_bytes: u32 = 0) -> Frame
       and shows(@world, @hardware, @video.memory, (old self).view(), result.number)
   }
 
+  // The camera heads for its target, and the status is true.
+  claim is_between(from, result.camera, asked)
+  claim if @is_lit() { (result.status is :on_time) == (result.camera == asked) }
+  claim if result.status is :too_varied {
+    result.camera == from and is_too_varied(@world, @hardware, way_on(@hardware, from, from, asked))
+  }
+
+  // If the pause had time for one more tile, then the screen is lit, the camera stopped only where
+  // the console can't hold its way on, and the strips ahead are there unless the art is too varied.
+  claim if result.spent + @hardware.setup_cost + 32 <= Int(@hardware.budget) + extra_bytes {
+    @is_lit()
+      and (result.camera == asked or @cannot_hold(way_on(@hardware, from, result.camera, asked)))
+      and (shows(@world, @hardware, @video.memory, ahead, result.number)
+        or is_too_varied(@world, @hardware, with_border(@world.bounds(), ahead)))
+  }
+
   number = @frames
   @frames = Size.of(number + 1) else out_of_frame_numbers()
   @video.begin_pause(Int(@hardware.budget) + extra_bytes)
@@ -170,6 +193,10 @@ pub fn Streamer.advance(edit self, target: Point, extra_bytes: u32 = 0) -> Frame
   status = if @load_view() { @scroll_toward(target) } else { :loading }
   proof ready_cells_are_right(@window, @world, @video.memory)
   Frame { number, status, camera: @camera, scroll: @scroll(), spent: @video.spent }
+}
+
+spec fn Streamer.cannot_hold(self, area: Rect) -> Bool {
+  not @hardware.map_fits(area) or is_too_varied(@world, @hardware, area)
 }
 
 // At 60 frames a second, this takes 38 million years.
@@ -190,6 +217,7 @@ fn Streamer.load_view(edit self) -> Bool {
   claim never panics
   claim terminates
   claim @follows(old self) and @camera == old @camera and result == @is_lit()
+  claim result or @video.room() < picture_bytes
   claim if (old self).is_lit() { identical(self, old self) }
 
   while not @is_lit() {
@@ -218,12 +246,26 @@ fn Streamer.load_view(edit self) -> Bool {
 }
 
 fn Streamer.scroll_toward(edit self, target: Point) -> Status {
+  spec from = old @camera
+  spec asked = asked_for(old @world, old @hardware, from, target, old @scrolling.top_speed)
+  spec ahead =
+    strips_ahead((old @world).bounds(), old @hardware, from, asked, old @scrolling.lookahead)
   proved require @is_lit()
   claim never panics
   claim terminates
   claim @follows(old self) and @is_lit() and result is not :loading
   claim @window.ready.contains((old self).view())
   claim has_same_entries(@hardware, old @video.memory, @video.memory, (old self).view())
+  claim is_between(from, @camera, asked) and (result is :on_time) == (@camera == asked)
+  claim if result is :too_varied {
+    @camera == from and is_too_varied(@world, @hardware, way_on(@hardware, from, from, asked))
+  }
+
+  claim if @video.room() >= picture_bytes {
+    (@camera == asked or @cannot_hold(way_on(@hardware, from, @camera, asked)))
+      and (@window.ready.contains(ahead)
+        or is_too_varied(@world, @hardware, with_border(@world.bounds(), ahead)))
+  }
 
   last = @hardware.last_camera(@world)
   distance = Point {
@@ -233,8 +275,20 @@ fn Streamer.scroll_toward(edit self, target: Point) -> Status {
 
   move = distance.limited_to(@scrolling.top_speed)
   course = Course { hardware: @hardware, camera: @camera, move }
+  prove @camera.plus(move) == asked
   shortage = @fetch(course)
   made = course.safe_move(@window.ready)
+  proof {
+    wanted = course.wanted(@world.bounds(), @scrolling.lookahead)
+    if made != move {
+      why_it_stops(course, @world.bounds(), @scrolling.lookahead, @window.ready, wanted)
+    }
+
+    if shortage == :room {
+      larger_is_too_varied(@world, @hardware, wanted, with_border(@world.bounds(), ahead))
+    }
+  }
+
   @camera = @camera.plus(made)
   if made == move {
     :on_time
@@ -248,12 +302,21 @@ fn Streamer.scroll_toward(edit self, target: Point) -> Status {
 // Fetches strips, earliest deadline first, and returns what stopped it, if anything did. The view
 // that's on screen stays in the window throughout, so none of its tiles can be replaced.
 fn Streamer.fetch(edit self, course: Course) -> Shortage? {
+  spec goal = course.wanted((old @world).bounds(), old @scrolling.lookahead)
   proved require @is_lit(), course.hardware == @hardware, course.camera == @camera
   proved require course.is_in_range()
   claim never panics
   claim terminates
   claim @follows(old self) and @camera == old @camera and @is_lit()
   claim has_same_entries(@hardware, old @video.memory, @video.memory, @view())
+
+  // It stops early only if it has to.
+  claim if result is none { @window.ready == goal }
+  claim if result == :time { @video.room() < picture_bytes }
+  claim if result == :room { is_too_varied(@world, @hardware, goal) }
+  claim if result == :room and course.first_need(@window.ready, goal) < max_speed {
+    is_too_varied(@world, @hardware, course.swept(course.first_need(@window.ready, goal) + 1))
+  }
 
   wanted = course.wanted(@world.bounds(), @scrolling.lookahead)
   @window.shrink_to(proof_only(@world), @video, wanted)
@@ -264,14 +327,21 @@ fn Streamer.fetch(edit self, course: Course) -> Shortage? {
     decreases course.work_left(@window.ready, wanted)
 
     spec before = course.work_left(@window.ready, wanted)
+    spec grown = @window.ready.union(@window.ready.strip_beyond(job.side))
     proof growing_is_progress(course, job, @window.ready, wanted)
+    proof most_urgent_is_first_need(course, job, @window.ready, wanted)
 
     // No later strip is tried after a failure, as it could evict the tiles that this one has got.
     @window.grow(@world, edit @video, job.side) catch shortage {
+      proof if shortage is :room { larger_is_too_varied(@world, @hardware, grown, wanted) }
       if shortage is :time or job.deadline > 0 { return shortage }
 
       // The camera needs this strip now, so it takes the slots of any cell that isn't on its way.
       needed = course.swept(job.clearance + 1)
+      proof if needed.contains(@window.ready) {
+        larger_is_too_varied(@world, @hardware, grown, needed)
+      }
+
       if needed.contains(@window.ready) { return shortage }
       proof dropping_is_progress(course, job, @window.ready, wanted)
       @window.shrink_to(proof_only(@world), @video, needed)
