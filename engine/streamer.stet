@@ -1,5 +1,7 @@
 // Runs the camera, the window of ready cells and the transfer unit together, a frame at a time.
 
+part console
+
 import ./display
 import ./geometry { Point, Rect, tile_size }
 import ./hardware { Hardware, WorldTooSmall }
@@ -11,7 +13,7 @@ import ./schedule {
 import ./survey { Hotspot, hotspot_at }
 import ./tile_cache { Shortage }
 import ./variety { is_too_varied, larger_is_too_varied }
-import ./video { Video }
+import ./video { Video, is_inside, replayed, word_address, written }
 import ./window { Window, has_same_entries, ready_cells_are_right }
 import ./world { World, picture_bytes }
 
@@ -102,6 +104,10 @@ pub fn Streamer.new(
       and result.scrolling == scrolling
   }
 
+  claim if succeeds {
+    every byte in result.video.memory { byte == 0 }
+  }
+
   claim succeeds == can_show(old world, hardware, camera)
   claim never panics
   claim terminates
@@ -117,6 +123,7 @@ pub fn Streamer.new(
 pub fn Streamer.jump_to(edit self, camera: Point) fails BadView {
   claim if succeeds { @camera == camera } else { identical(self, old self) }
   claim succeeds == can_show(@world, @hardware, camera)
+  claim identical(self, Streamer { ..old self, camera: @camera, window: @window })
   claim never panics
   claim terminates
 
@@ -144,6 +151,10 @@ pub fn Streamer.advance(edit self, target: Point, extra_bytes: u32 = 0) -> Frame
     strips_ahead((old @world).bounds(), old @hardware, from, asked, old @scrolling.lookahead)
   claim never panics except [out_of_frame_numbers]
   claim terminates
+  claim identical(@world, old @world)
+    and @hardware == old @hardware
+    and @scrolling == old @scrolling
+  claim @video.before_pause == old @video.memory
   claim result.spent == @video.spent and result.spent <= Int(old @hardware.budget) + extra_bytes
 
   // The camera never shows a cell that isn't ready.

@@ -23,6 +23,9 @@ pub type Video {
   // The record is complete: nothing else has changed the memory since the pause began.
   claim @payload.size == @transfers.sum(transfer => transfer.size)
   claim @memory == replayed(@before_pause, @transfers, @payload)
+  claim every transfer in @transfers {
+    is_inside(@memory.size, transfer.address, transfer.stride, transfer.size / 2)
+  }
 
 pub spec fn same_bytes(before: [u8], after: [u8], from: Int, to: Int) -> Bool {
   0 <= from and to <= before.size == after.size and every at in from..to { after[at] == before[at] }
