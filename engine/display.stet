@@ -4,7 +4,7 @@
 // palette.
 
 import ./geometry { Place, Point, tile_size }
-import ./hardware { Hardware, max_slots }
+import ./hardware { Hardware, max_slots, wrap_on }
 import ./world { Cell, picture_bytes }
 
 const flip_x_bit: u16 = 1 << 10
@@ -37,45 +37,156 @@ pub spec fn picture_in(memory: [u8], slot: Slot) -> [u8] {
   if start + picture_bytes <= memory.size { memory[start..start + picture_bytes] } else { [] }
 }
 
+// One pixel of the tile that an entry names, counting from the top left of its cell.
+pub spec fn pixel_of(memory: [u8], entry: u16, x: Int, y: Int) -> Int {
+  opaque
+
+  across = if entry / 1024 % 2 == 1 { 7 - x } else { x }
+  down = if entry / 2048 % 2 == 1 { 7 - y } else { y }
+  byte = memory.get(entry % 1024 * 32 + down * 4 + across / 2) else 0
+  entry / 4096 * 16 + if across % 2 == 0 { byte % 16 } else { byte / 16 }
+}
+
+// The pixel at a position in the screen map, which wraps around.
+pub spec fn pixel_at(hardware: Hardware, memory: [u8], x: Int, y: Int) -> Int {
+  opaque
+
+  place = Place { column: Int.of(x / 8) else 0, row: Int.of(y / 8) else 0 }
+  pixel_of(memory, entry_at(hardware, memory, place), x % 8, y % 8)
+}
+
+// Whether a word has one line of an entry's tile, with the leftmost pixel in the lowest byte.
+spec fn is_tile_line(word: u64, memory: [u8], entry: u16, line: Int) -> Bool {
+  every x in 0..8 { byte_of(word, x) == pixel_of(memory, entry, x, line) }
+}
+
+spec fn byte_of(word: u64, at: Int) -> Int {
+  if 0 <= at < 8 { (word >> (at * 8)) & 0xff } else { 0 }
+}
+
 // Draws the screen whose top left corner is at `scroll` in the screen map. Each pixel is a byte,
 // which is 16 times its palette plus its color.
 pub fn draw(hardware: Hardware, memory: [u8], scroll: Point, edit pixels: [u8]) {
+  spec screen_width = hardware.screen_columns * 8
   require pixels.size == hardware.screen_pixels(), scroll.x >= 0, scroll.y >= 0
-
-  width = hardware.screen_columns * tile_size
-  hidden_bits = scroll.x % tile_size * 8
-  first_column = scroll.x / tile_size % hardware.map_columns
-  for line in 0..hardware.screen_rows * tile_size {
-    y = scroll.y + line
-    map_row = y / tile_size % hardware.map_rows
-    entries = memory[hardware.entry_address(0, map_row)..hardware.entry_address(0, map_row + 1)]
-    edit out = pixels[line * width..(line + 1) * width]
-
-    // Eight pixels of the screen are the end of one tile's line and the start of the next one's.
-    var column = first_column
-    var left = tile_line(memory, entries.load_le16(column * 2), y % tile_size)
-    for x in 0..width by tile_size {
-      column = if column + 1 == hardware.map_columns { 0 } else { column + 1 }
-      right = tile_line(memory, entries.load_le16(column * 2), y % tile_size)
-
-      // It takes two shifts to lose all 64 bits, as it must when nothing is hidden.
-      out.store_le64(x, (left >> hidden_bits) | ((right <<% 8) <<% (56 - hidden_bits)))
-      left = right
+  proved require memory.size == hardware.memory_bytes(), scroll.x < 1 << 18, scroll.y < 1 << 18
+  claim every line in 0..hardware.screen_rows * 8 {
+    every x in 0..screen_width {
+      pixels[line * screen_width + x] == pixel_at(hardware, memory, scroll.x + x, scroll.y + line)
     }
   }
+
+  width = hardware.screen_columns * tile_size
+  for line in 0..hardware.screen_rows * tile_size {
+    invariant every done in 0..line {
+      every x in 0..width {
+        pixels[done * width + x] == pixel_at(hardware, memory, scroll.x + x, scroll.y + done)
+      }
+    }
+
+    draw_line(
+      hardware,
+      memory,
+      scroll.x,
+      scroll.y + line,
+      edit pixels[line * width..(line + 1) * width],
+    )
+  }
+}
+
+// Draws the line of pixels that starts at a position in the screen map.
+inline fn draw_line(hardware: Hardware, memory: [u8], start: Int, y: Int, edit out: [u8]) {
+  require out.size == hardware.screen_columns * tile_size, start >= 0, y >= 0
+  proved require memory.size == hardware.memory_bytes(), start < 1 << 18
+  claim every x in 0..out.size { out[x] == pixel_at(hardware, memory, start + x, y) }
+
+  hidden = start % tile_size
+  map_row = y / tile_size % hardware.map_rows
+  entries = memory[hardware.entry_address(0, map_row)..hardware.entry_address(0, map_row + 1)]
+  prove every world_column in 0..1 << 20 {
+    entry_at(hardware, memory, Place { column: world_column, row: y / 8 })
+      == entries.load_le16(world_column % hardware.map_columns * 2)
+  } by {
+    unfold hardware.address_of(Place { column: world_column, row: y / 8 })
+  }
+
+  // Eight pixels of the screen are the end of one tile's line and the start of the next one's.
+  var column = start / tile_size % hardware.map_columns
+  var left = tile_line(memory, entries.load_le16(column * 2), y % tile_size)
+  for step in 0..hardware.screen_columns {
+    spec here = Place { column: start / 8 + step, row: y / 8 }
+
+    invariant column == here.column % hardware.map_columns
+    invariant is_tile_line(left, memory, entry_at(hardware, memory, here), y % 8)
+    invariant every x in 0..step * 8 { out[x] == pixel_at(hardware, memory, start + x, y) }
+
+    proof wrap_on(here.column, 1, hardware.map_columns)
+    column = if column + 1 == hardware.map_columns { 0 } else { column + 1 }
+    right = tile_line(memory, entries.load_le16(column * 2), y % tile_size)
+    prove is_tile_line(
+      right,
+      memory,
+      entry_at(hardware, memory, Place { ..here, column: here.column + 1 }),
+      y % 8,
+    )
+    eight = joined(left, right, hidden)
+    prove every at in 0..8 {
+      byte_of(eight, at) == pixel_at(hardware, memory, start + step * 8 + at, y)
+    } by {
+      unfold pixel_at(hardware, memory, start + step * 8 + at, y)
+      cases hidden + at < 8
+    }
+
+    out.store_le64(step * tile_size, eight)
+    prove every at in 0..8 { out[step * 8 + at] == byte_of(eight, at) } by { cases at }
+    prove every x in step * 8..step * 8 + 8 { out[x] == byte_of(eight, x - step * 8) }
+    left = right
+  }
+}
+
+// Drops the first `hidden` bytes of `left`, and fills up with the first bytes of `right`.
+inline fn joined(left: u64, right: u64, hidden: Int) -> u64 {
+  require 0 <= hidden < 8
+  claim every at in 0..8 {
+    byte_of(result, at)
+      == if hidden + at < 8 { byte_of(left, hidden + at) } else { byte_of(right, hidden + at - 8) }
+  } by bits
+
+  // It takes two shifts to lose all 64 bits, as it must when nothing is hidden.
+  (left >> (hidden * 8)) | ((right <<% 8) <<% (56 - hidden * 8))
 }
 
 // Returns one line of an entry's tile, with the leftmost pixel in the lowest byte.
 inline fn tile_line(memory: [u8], entry: u16, line: Int) -> u64 {
   require 0 <= line < tile_size
+  claim is_tile_line(result, memory, entry, line)
 
   row = if entry & flip_y_bit == 0 { line } else { tile_size - 1 - line }
-  var word = u64(memory.load_le32(Int(slot_in(entry)) * picture_bytes + row * 4))
+  start = Int(slot_in(entry)) * picture_bytes + row * 4
+  colors = memory.load_le32(start)
+  word = spread(colors) | (u64(entry >> palette_shift) * 0x1010_1010_1010_1010)
+  prove every at in 0..8 {
+    byte_of(word, at) == entry / 4096 * 16 + ((colors >> (at * 4)) & 15)
+  } by bits
 
-  // Spreads eight half bytes over eight bytes.
+  prove every at in 0..8 {
+    (colors >> (at * 4)) & 15
+      == if at % 2 == 0 { memory[start + at / 2] % 16 } else { memory[start + at / 2] / 16 }
+  } by {
+    cases at
+  }
+
+  prove every at in 0..8 { byte_of(word.swap_bytes(), at) == byte_of(word, 7 - at) } by bits
+  prove (entry & flip_x_bit == 0) == (entry / 1024 % 2 == 0)
+    and (entry & flip_y_bit == 0) == (entry / 2048 % 2 == 0)
+    and slot_in(entry) == entry % 1024 by bits
+  if entry & flip_x_bit == 0 { word } else { word.swap_bytes() }
+}
+
+// Spreads eight half bytes over eight bytes.
+inline fn spread(colors: u32) -> u64 {
+  var word = u64(colors)
   word = (word | (word << 16)) & 0x0000_ffff_0000_ffff
   word = (word | (word << 8)) & 0x00ff_00ff_00ff_00ff
-  word = (word | (word << 4)) & 0x0f0f_0f0f_0f0f_0f0f
-  word |= u64(entry >> palette_shift) * 0x1010_1010_1010_1010
-  if entry & flip_x_bit == 0 { word } else { word.swap_bytes() }
+  (word | (word << 4)) & 0x0f0f_0f0f_0f0f_0f0f
 }

@@ -5,7 +5,9 @@ part console
 import ./display
 import ./geometry { Point, Rect, tile_size }
 import ./hardware { Hardware, WorldTooSmall }
-import ./promises { asked_for, is_between, shows, strips_ahead, way_on, with_border }
+import ./promises {
+  asked_for, draws_the_map, map_pixel, is_between, shows, strips_ahead, way_on, with_border,
+}
 import ./schedule {
   Course, dropping_is_progress, growing_is_progress, max_speed, most_urgent_is_first_need,
   why_it_stops,
@@ -69,6 +71,7 @@ pub type Streamer {
   claim @hardware.is_inside(@world, @camera)
   claim @window.hardware == @hardware and @video.setup_cost == @hardware.setup_cost
   claim @window.is_sound(@world, @video.memory) and @window.tiles.frame == max(@frames - 1, 0)
+  claim @frames > 0 or @window.ready.left == @window.ready.right
 
   // While the screen is dark, the window is the left part of a view that's known to fit.
   claim @window.ready.contains(@hardware.view_at(@camera))
@@ -225,6 +228,7 @@ fn Streamer.scroll(self) -> Point {
 
 // Fetches what's missing of the view after a start or a jump. Returns whether it's all there.
 fn Streamer.load_view(edit self) -> Bool {
+  proved require @frames > 0
   claim never panics
   claim terminates
   claim @follows(old self) and @camera == old @camera and result == @is_lit()
@@ -368,16 +372,44 @@ fn Streamer.fetch(edit self, course: Course) -> Shortage? {
 // palette plus its color. A dark screen is all zeros.
 pub fn Streamer.draw(self, edit pixels: [u8]) {
   require pixels.size == @hardware.screen_pixels()
+  claim @is_drawn(pixels)
 
   if @is_lit() {
+    proof ready_cells_are_right(@window, @world, @video.memory)
+    prove every y in 0..@hardware.screen_rows * 8 {
+      every x in 0..@hardware.screen_columns * 8 {
+        display.pixel_at(@hardware, @video.memory, @scroll().x + x, @scroll().y + y)
+          == map_pixel(@world, @camera.x + x, @camera.y + y, @window.tiles.frame)
+      }
+    } by {
+      draws_the_map(@world, @hardware, @video.memory, @camera, @window.tiles.frame, x, y)
+    }
+
     display.draw(@hardware, @video.memory, @scroll(), edit pixels)
   } else {
     pixels.fill(0)
   }
 }
 
+// Whether each pixel is the map's for the latest frame, or is 0 if the screen is dark.
+spec fn Streamer.is_drawn(self, pixels: [u8]) -> Bool {
+  width = @hardware.screen_columns * 8
+  pixels.size == width * @hardware.screen_rows * 8
+    and if @is_lit() {
+      every y in 0..@hardware.screen_rows * 8 {
+        every x in 0..width {
+          pixels[y * width + x] == map_pixel(@world, @camera.x + x, @camera.y + y, @frames - 1)
+        }
+      }
+    } else {
+      every pixel in pixels { pixel == 0 }
+    }
+}
+
 // Returns what `draw` draws, in a new list.
 pub fn Streamer.pixels(self) -> List<u8> {
+  claim @is_drawn(result)
+
   var pixels = List.filled(@hardware.screen_pixels(), u8(0))
   @draw(edit pixels)
   pixels
