@@ -29,6 +29,11 @@ pub spec fn entry_at(hardware: Hardware, memory: [u8], place: Place) -> u16 {
   if address + 2 <= memory.size { memory.load_le16(address) } else { 0 }
 }
 
+// Whether every entry of the screen map names a slot that exists, even the ones that aren't in use.
+pub spec fn names_only_slots(hardware: Hardware, memory: [u8]) -> Bool {
+  every place: Place { slot_in(entry_at(hardware, memory, place)) < hardware.slots }
+}
+
 // The picture that video memory has in a slot.
 pub spec fn picture_in(memory: [u8], slot: Slot) -> [u8] {
   opaque
@@ -70,6 +75,8 @@ pub fn draw(hardware: Hardware, memory: [u8], scroll: Point, edit pixels: [u8]) 
   spec screen_width = hardware.screen_columns * 8
   require pixels.size == hardware.screen_pixels(), scroll.x >= 0, scroll.y >= 0
   proved require memory.size == hardware.memory_bytes(), scroll.x < 1 << 18, scroll.y < 1 << 18
+  proved require names_only_slots(hardware, memory)
+  claim never panics
   claim every line in 0..hardware.screen_rows * 8 {
     every x in 0..screen_width {
       pixels[line * screen_width + x] == pixel_at(hardware, memory, scroll.x + x, scroll.y + line)
@@ -98,6 +105,8 @@ pub fn draw(hardware: Hardware, memory: [u8], scroll: Point, edit pixels: [u8]) 
 inline fn draw_line(hardware: Hardware, memory: [u8], start: Int, y: Int, edit out: [u8]) {
   require out.size == hardware.screen_columns * tile_size, start >= 0, y >= 0
   proved require memory.size == hardware.memory_bytes(), start < 1 << 18
+  proved require names_only_slots(hardware, memory)
+  claim never panics
   claim every x in 0..out.size { out[x] == pixel_at(hardware, memory, start + x, y) }
 
   hidden = start % tile_size
@@ -112,6 +121,8 @@ inline fn draw_line(hardware: Hardware, memory: [u8], start: Int, y: Int, edit o
 
   // Eight pixels of the screen are the end of one tile's line and the start of the next one's.
   var column = start / tile_size % hardware.map_columns
+  prove entries.load_le16(column * 2)
+    == entry_at(hardware, memory, Place { column: start / 8, row: y / 8 })
   var left = tile_line(memory, entries.load_le16(column * 2), y % tile_size)
   for step in 0..hardware.screen_columns {
     spec here = Place { column: start / 8 + step, row: y / 8 }
@@ -122,13 +133,9 @@ inline fn draw_line(hardware: Hardware, memory: [u8], start: Int, y: Int, edit o
 
     proof wrap_on(here.column, 1, hardware.map_columns)
     column = if column + 1 == hardware.map_columns { 0 } else { column + 1 }
+    spec next = Place { ..here, column: here.column + 1 }
+    prove entries.load_le16(column * 2) == entry_at(hardware, memory, next)
     right = tile_line(memory, entries.load_le16(column * 2), y % tile_size)
-    prove is_tile_line(
-      right,
-      memory,
-      entry_at(hardware, memory, Place { ..here, column: here.column + 1 }),
-      y % 8,
-    )
     eight = joined(left, right, hidden)
     prove every at in 0..8 {
       byte_of(eight, at) == pixel_at(hardware, memory, start + step * 8 + at, y)
@@ -159,6 +166,8 @@ inline fn joined(left: u64, right: u64, hidden: Int) -> u64 {
 // Returns one line of an entry's tile, with the leftmost pixel in the lowest byte.
 inline fn tile_line(memory: [u8], entry: u16, line: Int) -> u64 {
   require 0 <= line < tile_size
+  proved require (slot_in(entry) + 1) * picture_bytes <= memory.size
+  claim never panics
   claim is_tile_line(result, memory, entry, line)
 
   row = if entry & flip_y_bit == 0 { line } else { tile_size - 1 - line }

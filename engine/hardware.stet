@@ -52,7 +52,7 @@ internal fn Hardware.entry_address(self, map_column: Int, map_row: Int) -> Int {
 internal spec fn Hardware.address_of(self, place: Place) -> Int {
   opaque
 
-  claim @slots * picture_bytes <= result <= @memory_bytes() - entry_bytes
+  claim @slots * picture_bytes <= result <= @memory_bytes() - entry_bytes and result % 2 == 0
 
   position = place.row.floor_mod(@map_rows) * @map_columns + place.column.floor_mod(@map_columns)
   @slots * picture_bytes + position * entry_bytes

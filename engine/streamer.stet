@@ -373,6 +373,8 @@ fn Streamer.fetch(edit self, course: Course) -> Shortage? {
 pub fn Streamer.draw(self, edit pixels: [u8]) {
   require pixels.size == @hardware.screen_pixels()
   claim @is_drawn(pixels)
+  claim never panics
+  claim terminates
 
   if @is_lit() {
     proof ready_cells_are_right(@window, @world, @video.memory)
@@ -409,6 +411,8 @@ spec fn Streamer.is_drawn(self, pixels: [u8]) -> Bool {
 // Returns what `draw` draws, in a new list.
 pub fn Streamer.pixels(self) -> List<u8> {
   claim @is_drawn(result)
+  claim never panics
+  claim terminates
 
   var pixels = List.filled(@hardware.screen_pixels(), u8(0))
   @draw(edit pixels)

@@ -1,7 +1,7 @@
 // The rectangle of the world that's ready to be shown. Each of its cells has an entry in the screen
 // map, at its own position wrapped around the map's size, and holds one reference to its slot.
 
-import ./display { entry_at, entry_for, slot_in }
+import ./display { entry_at, entry_for, names_only_slots, slot_in }
 import ./geometry { Place, Rect, Side }
 import ./hardware { Hardware, entries_are_apart, entry_bytes, video_memory_bytes, wrap_on }
 import ./promises { shows, shows_cell }
@@ -29,6 +29,7 @@ pub spec fn Window.is_sound(self, world: World, memory: [u8]) -> Bool {
   memory.size == @hardware.memory_bytes()
     and world.bounds().contains(@ready)
     and @tiles.matches(world, memory)
+    and names_only_slots(@hardware, memory)
     and (every place: Place { @tiles.holders.has(place) == @ready.has(place) })
     and every place: Place {
       if @ready.has(place) {
@@ -78,7 +79,9 @@ pub fn Window.new(hardware: Hardware, world: World, view: Rect) -> Window {
   claim result.ready == Rect { ..view, right: view.left }
   claim result.hardware == hardware and result.tiles.frame == 0
   claim every memory: List<u8> {
-    if memory.size == hardware.memory_bytes() { result.is_sound(world, memory) }
+    if memory.size == hardware.memory_bytes() and memory.all(byte => byte == 0) {
+      result.is_sound(world, memory)
+    }
   }
 
   Window {
@@ -173,6 +176,10 @@ pub fn Window.grow(edit self, world: World, edit video: Video, side: Side) fails
   spec loaded = video.memory
   prove has_same_entries(@hardware, old video.memory, loaded, @ready)
   entries = @entries[..length * entry_bytes]
+  prove every at in 0..length {
+    @tiles.holders.get(strip.place_number(at)) == slot_in(entries.load_le16(at * entry_bytes))
+  }
+
   is_sent = send_strip(@hardware, edit video, strip, is_column, entries, proof_only(grown))
   proof map_is_ignored(@tiles, world, loaded, video.memory)
   if not is_sent {
@@ -333,8 +340,13 @@ fn send_strip(
     strip.bottom == strip.top + 1
   }
 
+  proved require names_only_slots(hardware, video.memory)
+  proved require every at in 0..length {
+    slot_in(entries.load_le16(at * entry_bytes)) < hardware.slots
+  }
+
   claim never panics
-  claim video.follows(old video)
+  claim video.follows(old video) and names_only_slots(hardware, video.memory)
   claim same_bytes(old video.memory, video.memory, 0, hardware.slots * picture_bytes)
   claim result or video.room() < entry_bytes
   claim every place: Place {
@@ -391,8 +403,73 @@ fn send_strip(
 
   proof part_of_strip(hardware, area, strip, length, 0, split, start, stride)
   proof part_of_strip(hardware, area, strip, length, split, length, wrapped, stride)
-  send_changes(edit video, start, stride, entries[..split * entry_bytes])
-    and send_changes(edit video, wrapped, stride, entries[split * entry_bytes..])
+  is_sent = send_changes(edit video, start, stride, entries[..split * entry_bytes])
+  proof still_names_slots(
+    hardware,
+    old video.memory,
+    video.memory,
+    start,
+    stride,
+    entries[..split * entry_bytes],
+  )
+  if not is_sent { return false }
+
+  spec halfway = video.memory
+  is_whole = send_changes(edit video, wrapped, stride, entries[split * entry_bytes..])
+  proof still_names_slots(
+    hardware,
+    halfway,
+    video.memory,
+    wrapped,
+    stride,
+    entries[split * entry_bytes..],
+  )
+  is_whole
+}
+
+proof fn still_names_slots(
+  hardware: Hardware,
+  before: [u8],
+  after: [u8],
+  address: Int,
+  stride: Int,
+  entries: [u8],
+) {
+  spec words = entries.size / entry_bytes
+
+  require names_only_slots(hardware, before), before.size == after.size
+  require address % 2 == 0, stride % 2 == 0
+  require every word in 0..words {
+    slot_in(entries.load_le16(word * entry_bytes)) < hardware.slots
+  }
+
+  require every word in 0..words {
+    is_old_or_new(
+      before,
+      after,
+      word_address(address, stride, word),
+      entries.load_le16(word * entry_bytes),
+    )
+  }
+
+  require every at in 0..after.size {
+    if misses(address, stride, words, at) { after[at] == before[at] }
+  }
+
+  claim names_only_slots(hardware, after)
+
+  prove every word in 0..words { word_address(address, stride, word) % 2 == 0 }
+  prove every place: Place { slot_in(entry_at(hardware, after, place)) < hardware.slots } by {
+    prove slot_in(entry_at(hardware, before, place)) < hardware.slots
+    cases misses(address, stride, words, hardware.address_of(place)),
+      misses(address, stride, words, hardware.address_of(place) + 1)
+  }
+}
+
+spec fn is_old_or_new(before: [u8], after: [u8], at: Int, entry: u16) -> Bool {
+  0 <= at <= after.size - 2
+    and before.size == after.size
+    and (after.load_le16(at) == before.load_le16(at) or after.load_le16(at) == entry)
 }
 
 // Whether a rectangle is a single column or row of `length` cells.
@@ -475,6 +552,15 @@ fn send_changes(edit video: Video, address: Int, stride: Int, entries: [u8]) -> 
   claim result or video.room() < entry_bytes
   claim if result {
     are_in_place(video.memory, address, stride, entries, 0, words)
+  }
+
+  claim every word in 0..words {
+    is_old_or_new(
+      old video.memory,
+      video.memory,
+      word_address(address, stride, word),
+      entries.load_le16(word * entry_bytes),
+    )
   }
 
   claim every at in 0..video.memory.size {
