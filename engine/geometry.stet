@@ -64,6 +64,13 @@ pub fn Rect.union(self, other: Rect) -> Rect {
   }
 }
 
+// Other claims use `contains` and `union`, so this says what those mean.
+pub proof fn what_rectangles_hold(a: Rect, b: Rect, outer: Rect, place: Place) {
+  claim if outer.contains(a) and a.has(place) { outer.has(place) }
+  claim a.union(b).contains(a) and a.union(b).contains(b)
+  claim if outer.contains(a) and outer.contains(b) { outer.contains(a.union(b)) }
+}
+
 // The column or row that lies just outside one side.
 pub fn Rect.strip_beyond(self, side: Side) -> Rect {
   match side {

@@ -42,6 +42,12 @@ pub data Hardware {
 // and that pause has to have time for one more tile too, or the camera could starve.
 pub fn Hardware.max_animated(self) -> Int { Int(@budget) / (Int(@setup_cost) + picture_bytes) - 1 }
 
+pub proof fn max_animated_leaves_one_tile(hardware: Hardware) {
+  spec per_tile = hardware.setup_cost + 32
+  claim (hardware.max_animated() + 1) * per_tile <= hardware.budget
+  claim (hardware.max_animated() + 2) * per_tile > hardware.budget
+}
+
 internal fn Hardware.memory_bytes(self) -> Int { @entry_address(0, @map_rows) }
 
 internal fn Hardware.entry_address(self, map_column: Int, map_row: Int) -> Int {

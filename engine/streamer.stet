@@ -124,7 +124,7 @@ pub fn Streamer.new(
 // Puts the camera somewhere else, as a door or a spell does. The screen is dark until the new view
 // has arrived. A jump that's refused changes nothing.
 pub fn Streamer.jump_to(edit self, camera: Point) fails BadView {
-  claim if succeeds { @camera == camera } else { identical(self, old self) }
+  claim if succeeds { @camera == camera and not @is_lit() } else { identical(self, old self) }
   claim succeeds == can_show(@world, @hardware, camera)
   claim identical(self, Streamer { ..old self, camera: @camera, window: @window })
   claim never panics

@@ -83,6 +83,16 @@ pub fn World.new(
   take map: List<u32>,
   chunks_across: Int,
 ) -> World fails BadWorld {
+  claim if succeeds {
+    result.tiles == old tiles
+      and result.blocks == old blocks
+      and result.chunks == old chunks
+      and result.map == old map
+      and result.chunks_across == chunks_across
+  }
+
+  claim never panics
+
   if not 1 <= chunks_across <= map.size or map.size % chunks_across != 0 { fail :not_rectangular }
   if tiles.find_where(tile => tile.pictures.is_empty()) is some(at) { fail :no_pictures(at) }
 
