@@ -38,7 +38,6 @@ fn make_transfers(streamer: Streamer, edit memory: [u8]) -> Int {
   spec var moved = 0
   streamer.each_transfer((address, stride, bytes) => {
     invariant 0 <= done <= transfers.size and moved == transfers[..done].sum(each => each.size)
-    invariant moved <= payload.size
     invariant cost == moved + done * streamer.hardware.setup_cost
     invariant memory == replayed(old memory, transfers[..done], payload[..moved])
 
@@ -57,8 +56,6 @@ fn write_words(edit memory: [u8], address: Int, stride: Int, bytes: [u8]) {
   claim never panics
 
   for word in 0..bytes.size / 2 {
-    invariant memory == written(old memory, address, stride, bytes, word)
-
     prove 0 <= word_address(address, stride, word) <= memory.size - 2
     memory[address + word * stride] = bytes[word * 2]
     memory[address + word * stride + 1] = bytes[word * 2 + 1]

@@ -85,12 +85,6 @@ pub fn draw(hardware: Hardware, memory: [u8], scroll: Point, edit pixels: [u8]) 
 
   width = hardware.screen_columns * tile_size
   for line in 0..hardware.screen_rows * tile_size {
-    invariant every done in 0..line {
-      every x in 0..width {
-        pixels[done * width + x] == pixel_at(hardware, memory, scroll.x + x, scroll.y + done)
-      }
-    }
-
     draw_line(
       hardware,
       memory,
@@ -115,8 +109,6 @@ inline fn draw_line(hardware: Hardware, memory: [u8], start: Int, y: Int, edit o
   prove every world_column in 0..1 << 20 {
     entry_at(hardware, memory, Place { column: world_column, row: y / 8 })
       == entries.load_le16(world_column % hardware.map_columns * 2)
-  } by {
-    unfold hardware.address_of(Place { column: world_column, row: y / 8 })
   }
 
   // Eight pixels of the screen are the end of one tile's line and the start of the next one's.
@@ -129,7 +121,6 @@ inline fn draw_line(hardware: Hardware, memory: [u8], start: Int, y: Int, edit o
 
     invariant column == here.column % hardware.map_columns
     invariant is_tile_line(left, memory, entry_at(hardware, memory, here), y % 8)
-    invariant every x in 0..step * 8 { out[x] == pixel_at(hardware, memory, start + x, y) }
 
     proof wrap_on(here.column, 1, hardware.map_columns)
     column = if column + 1 == hardware.map_columns { 0 } else { column + 1 }
@@ -139,14 +130,10 @@ inline fn draw_line(hardware: Hardware, memory: [u8], start: Int, y: Int, edit o
     eight = joined(left, right, hidden)
     prove every at in 0..8 {
       byte_of(eight, at) == pixel_at(hardware, memory, start + step * 8 + at, y)
-    } by {
-      unfold pixel_at(hardware, memory, start + step * 8 + at, y)
-      cases hidden + at < 8
     }
 
     out.store_le64(step * tile_size, eight)
-    prove every at in 0..8 { out[step * 8 + at] == byte_of(eight, at) } by { cases at }
-    prove every x in step * 8..step * 8 + 8 { out[x] == byte_of(eight, x - step * 8) }
+    prove every at in 0..8 { out[step * 8 + at] == byte_of(eight, at) }
     left = right
   }
 }
@@ -181,11 +168,8 @@ inline fn tile_line(memory: [u8], entry: u16, line: Int) -> u64 {
   prove every at in 0..8 {
     (colors >> (at * 4)) & 15
       == if at % 2 == 0 { memory[start + at / 2] % 16 } else { memory[start + at / 2] / 16 }
-  } by {
-    cases at
   }
 
-  prove every at in 0..8 { byte_of(word.swap_bytes(), at) == byte_of(word, 7 - at) } by bits
   prove (entry & flip_x_bit == 0) == (entry / 1024 % 2 == 0)
     and (entry & flip_y_bit == 0) == (entry / 2048 % 2 == 0)
     and slot_in(entry) == entry % 1024 by bits

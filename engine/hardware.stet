@@ -73,7 +73,6 @@ internal proof fn entries_are_apart(hardware: Hardware, area: Rect, a: Place, b:
   require hardware.map_fits(area), area.has(a), area.has(b), a != b
   claim (hardware.address_of(a) - hardware.address_of(b)).abs() >= entry_bytes
 
-  if a.column != b.column { wrap_apart(a.column, b.column, hardware.map_columns) }
   if a.row != b.row { wrap_apart(a.row, b.row, hardware.map_rows) }
 }
 

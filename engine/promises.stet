@@ -69,11 +69,7 @@ pub proof fn draws_the_map(
   prove hardware.address_of(wrapped) == hardware.address_of(place)
   prove shows_cell(world, hardware, memory, place, frame)
   entry = entry_at(hardware, memory, place)
-  prove pixel_at(hardware, memory, scroll_x + x, scroll_y + y)
-    == pixel_of(memory, entry, (camera.x + x) % 8, (camera.y + y) % 8)
-  unfold shows_cell(world, hardware, memory, place, frame)
   unfold pixel_of(memory, entry, (camera.x + x) % 8, (camera.y + y) % 8)
-  unfold map_pixel(world, camera.x + x, camera.y + y, frame)
   unfold picture_in(memory, entry % 1024)
 }
 

@@ -266,9 +266,6 @@ pub proof fn growing_is_progress(course: Course, job: Job, ready: Rect, wanted: 
   claim 0 <= course.work_left(grown, wanted) < course.work_left(ready, wanted)
 
   most_urgent_is_first_need(course, job, ready, wanted)
-  unfold course.work_left(grown, wanted)
-  unfold course.work_left(ready, wanted)
-  cases job.side
 }
 
 pub proof fn dropping_is_progress(course: Course, job: Job, ready: Rect, wanted: Rect) {

@@ -203,8 +203,6 @@ pub fn hotspot_at(world: World, hardware: Hardware, camera: Point) -> Hotspot? {
       if view.has(place) and place.row < row { tiles.has(world.cell_at(place).tile) }
     }
 
-    invariant tiles.size <= (row - view.top) * 65_536
-
     for column in view.left..view.right {
       invariant every tile in tiles { tile < world.tiles.size and appears(world, view, tile) }
       invariant every place: Place {

@@ -296,10 +296,6 @@ pub proof fn map_is_ignored(cache: TileCache, world: World, before: [u8], after:
   require cache.matches(world, before)
   require same_bytes(before, after, 0, cache.slots.count() * picture_bytes)
   claim cache.matches(world, after)
-
-  prove every slot: Slot {
-    if slot < cache.slots.count() { picture_in(after, slot) == picture_in(before, slot) }
-  }
 }
 
 // The cache runs out of room only where the art really is too varied.
@@ -319,7 +315,6 @@ pub proof fn no_room_is_too_varied(
 
   claim is_too_varied(world, hardware, area)
 
-  prove appears(world, area, tile)
   prove every slot: Slot {
     if slot < cache.slots.count() and cache.slots.references(slot) > 0 {
       cache.slots.tile_in(slot) is some(held) and appears(world, area, held)

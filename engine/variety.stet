@@ -40,10 +40,6 @@ pub proof fn shown_by(world: World, hardware: Hardware, area: Rect, tiles: List<
 pub proof fn larger_is_too_varied(world: World, hardware: Hardware, area: Rect, larger: Rect) {
   require is_too_varied(world, hardware, area), larger.contains(area)
   claim is_too_varied(world, hardware, larger)
-
-  prove every tiles: List<u32> {
-    if all_appear(world, area, tiles) { all_appear(world, larger, tiles) }
-  }
 }
 
 // Given a list of an area's different tiles, counting them says whether it's too varied.
@@ -58,18 +54,14 @@ pub proof fn counts_decide(world: World, hardware: Hardware, area: Rect, seen: L
       or seen.count(tile => is_animated(world, tile)) > hardware.max_animated())
 
   animated = seen.filter(tile => is_animated(world, tile))
-  if seen.size > hardware.slots {
-    shown_by(world, hardware, area, seen)
-  } else {
-    if animated.size > hardware.max_animated() {
-      shown_by(world, hardware, area, animated)
-    } else {
-      prove every tiles: List<u32> {
-        if all_appear(world, area, tiles) { not are_too_many(world, hardware, tiles) }
-      } by {
-        pigeonhole(tiles, tile => tile, seen)
-        pigeonhole(tiles, tile => tile, animated)
-      }
+  if animated.size > hardware.max_animated() {
+    shown_by(world, hardware, area, animated)
+  } else if seen.size <= hardware.slots {
+    prove every tiles: List<u32> {
+      if all_appear(world, area, tiles) { not are_too_many(world, hardware, tiles) }
+    } by {
+      pigeonhole(tiles, tile => tile, seen)
+      pigeonhole(tiles, tile => tile, animated)
     }
   }
 }

@@ -85,15 +85,6 @@ proof fn what_is_written(memory: [u8], address: Int, stride: Int, bytes: [u8], w
   if words > 0 { what_is_written(memory, address, stride, bytes, words - 1) }
 }
 
-proof fn written_in_a_row(memory: [u8], address: Int, bytes: [u8], words: Int) {
-  require 0 <= words * 2 <= bytes.size, 0 <= address <= memory.size - words * 2
-  claim written(memory, address, 2, bytes, words)
-    == memory[..address] + bytes[..words * 2] + memory[address + words * 2..]
-  decreases words
-
-  if words > 0 { written_in_a_row(memory, address, bytes, words - 1) }
-}
-
 pub fn Video.new(hardware: Hardware) -> Video {
   claim result.setup_cost == hardware.setup_cost and result.memory.size == hardware.memory_bytes()
   claim every byte in result.memory { byte == 0 }
@@ -156,10 +147,8 @@ pub fn Video.send(edit self, address: Int, stride: Int, bytes: [u8]) -> Bool {
   if bytes.size > @room() { return false }
 
   prove word_address(address, stride, 0) >= 0
-  prove word_address(address, stride, words - 1) <= @memory.size - 2
   proof what_is_written(@memory, address, stride, bytes, words)
   if stride == 2 {
-    proof written_in_a_row(@memory, address, bytes, words)
     @memory[address..address + bytes.size].copy_from(bytes)
   } else {
     for word in 0..bytes.size / 2 {
@@ -170,7 +159,6 @@ pub fn Video.send(edit self, address: Int, stride: Int, bytes: [u8]) -> Bool {
     }
   }
 
-  prove @memory == written(old @memory, address, stride, bytes, words)
   @transfers.push(Transfer { address: u16(address), stride: u16(stride), size: u16(bytes.size) })
   @payload.extend(bytes)
   @spent += @setup_cost + bytes.size
@@ -180,9 +168,7 @@ pub fn Video.send(edit self, address: Int, stride: Int, bytes: [u8]) -> Bool {
 // Calls `visit` with the address, the stride and the bytes of each transfer of the latest pause.
 pub fn Video.each_transfer<E>(self, visit: fn(Int, Int, [u8]) fails E) fails E {
   var start = 0
-  for _done, transfer in @transfers {
-    invariant start == @transfers[.._done].sum(earlier => earlier.size)
-
+  for transfer in @transfers {
     visit(transfer.address, transfer.stride, @payload[start..start + transfer.size])
     start += transfer.size
   }

@@ -48,7 +48,6 @@ pub proof fn ready_cells_are_right(window: Window, world: World, memory: [u8]) {
     }
   } by {
     holder_has_picture(window.tiles, world, memory, place)
-    unfold shows_cell(world, window.hardware, memory, place, window.tiles.frame)
   }
 }
 
@@ -227,7 +226,6 @@ fn Window.abandon_strip(edit self, strip: ProofOnly<Rect>, length: Int) {
   }
 
   for at in 0..length {
-    invariant @tiles.has_same_tiles(old @tiles)
     invariant every place: Place {
       @tiles.holders.get(place)
         == if strip.has(place) and strip.number_of(place) < at {
@@ -311,11 +309,9 @@ fn Window.release(edit self, video: Video, area: Rect) {
       prove @hardware.entry_address(map_column, map_row) == @hardware.address_of(here)
       entry = video.memory.load_le16(@hardware.entry_address(map_column, map_row))
       @tiles.release(slot_in(entry), proof_only(here))
-      proof wrap_on(_column, 1, @hardware.map_columns)
       map_column = if map_column + 1 == @hardware.map_columns { 0 } else { map_column + 1 }
     }
 
-    proof wrap_on(_row, 1, @hardware.map_rows)
     map_row = if map_row + 1 == @hardware.map_rows { 0 } else { map_row + 1 }
   }
 }
@@ -373,31 +369,14 @@ fn send_strip(
   start = hardware.entry_address(map_column, map_row)
   stride = step * entry_bytes
   split = min(to_edge, entries.size / entry_bytes)
-  prove runs_along(hardware, strip, 0, split, start, stride) by {
-    prove every at in 0..split {
-      hardware.address_of(strip.place_number(at)) == word_address(start, stride, at)
-    } by {
-      if is_column {
-        wrap_on(strip.top, at, hardware.map_rows)
-      } else {
-        wrap_on(strip.left, at, hardware.map_columns)
-      }
-
-      unfold hardware.address_of(strip.place_number(at))
-    }
-  }
-
-  prove runs_along(hardware, strip, split, length, wrapped, stride) by {
-    prove every at in split..length {
-      hardware.address_of(strip.place_number(at)) == word_address(wrapped, stride, at - split)
-    } by {
-      if is_column {
-        wrap_on(strip.top, at, hardware.map_rows)
-      } else {
-        wrap_on(strip.left, at, hardware.map_columns)
-      }
-
-      unfold hardware.address_of(strip.place_number(at))
+  prove runs_along(hardware, strip, 0, split, start, stride)
+  prove every at in split..length {
+    hardware.address_of(strip.place_number(at)) == word_address(wrapped, stride, at - split)
+  } by {
+    if is_column {
+      wrap_on(strip.top, at, hardware.map_rows)
+    } else {
+      wrap_on(strip.left, at, hardware.map_columns)
     }
   }
 
@@ -457,13 +436,6 @@ proof fn still_names_slots(
   }
 
   claim names_only_slots(hardware, after)
-
-  prove every word in 0..words { word_address(address, stride, word) % 2 == 0 }
-  prove every place: Place { slot_in(entry_at(hardware, after, place)) < hardware.slots } by {
-    prove slot_in(entry_at(hardware, before, place)) < hardware.slots
-    cases misses(address, stride, words, hardware.address_of(place)),
-      misses(address, stride, words, hardware.address_of(place) + 1)
-  }
 }
 
 spec fn is_old_or_new(before: [u8], after: [u8], at: Int, entry: u16) -> Bool {
@@ -518,14 +490,6 @@ proof fn part_of_strip(
     }
   }
 
-  prove every word in 0..to - from {
-    word_address(address, stride, word) == hardware.address_of(strip.place_number(from + word))
-  }
-
-  prove every place: Place {
-    if strip.has(place) { strip.place_number(strip.number_of(place)) == place }
-  }
-
   prove every place: Place {
     if area.has(place) and not (strip.has(place) and from <= strip.number_of(place) < to) {
       every word in 0..to - from {
@@ -574,11 +538,7 @@ fn send_changes(edit video: Video, address: Int, stride: Int, entries: [u8]) -> 
     first += 1
   }
 
-  while first < end and is_in_place(video, address, stride, entries, end - 1) {
-    invariant are_in_place(video.memory, address, stride, entries, end, words)
-
-    end -= 1
-  }
+  while first < end and is_in_place(video, address, stride, entries, end - 1) { end -= 1 }
 
   if first == end { return true }
 
