@@ -1,6 +1,8 @@
 // The rectangle of the world that's ready to be shown. Each of its cells has an entry in the screen
 // map, at its own position wrapped around the map's size, and holds one reference to its slot.
 
+part proofs/window
+
 import ./display { entry_at, entry_for, names_only_slots, slot_in }
 import ./geometry { Place, Rect, Side }
 import ./hardware { Hardware, entries_are_apart, entry_bytes, video_memory_bytes, wrap_on }
@@ -36,19 +38,6 @@ pub spec fn Window.is_sound(self, world: World, memory: [u8]) -> Bool {
         entry_at(@hardware, memory, place) == entry_for(world.cell_at(place), @tiles.holders[place])
       }
     }
-}
-
-pub proof fn ready_cells_are_right(window: Window, world: World, memory: [u8]) {
-  require window.is_sound(world, memory)
-  claim shows(world, window.hardware, memory, window.ready, window.tiles.frame)
-
-  prove every place: Place {
-    if window.ready.has(place) {
-      shows_cell(world, window.hardware, memory, place, window.tiles.frame)
-    }
-  } by {
-    holder_has_picture(window.tiles, world, memory, place)
-  }
 }
 
 // Whether it's on the same hardware and the same frame.
@@ -187,19 +176,6 @@ pub fn Window.grow(edit self, world: World, edit video: Video, side: Side) fails
   }
 
   @ready = grown
-}
-
-// The screen map is too small for a count of references to overflow.
-proof fn few_holders(tiles: TileCache, hardware: Hardware, area: Rect) {
-  require hardware.map_fits(area), every holder, _ in tiles.holders { area.has(holder) }
-  claim tiles.holders.size() <= 1 << 30
-
-  pigeonhole_in_range(
-    tiles.holders.keys(),
-    place => ((place.row - area.top) * 32_768) + (place.column - area.left),
-    0,
-    1 << 30,
-  )
 }
 
 // Gives back the references of a strip's first `length` cells.
@@ -406,38 +382,6 @@ fn send_strip(
   is_whole
 }
 
-proof fn still_names_slots(
-  hardware: Hardware,
-  before: [u8],
-  after: [u8],
-  address: Int,
-  stride: Int,
-  entries: [u8],
-) {
-  spec words = entries.size / entry_bytes
-
-  require names_only_slots(hardware, before), before.size == after.size
-  require address % 2 == 0, stride % 2 == 0
-  require every word in 0..words {
-    slot_in(entries.load_le16(word * entry_bytes)) < hardware.slots
-  }
-
-  require every word in 0..words {
-    is_old_or_new(
-      before,
-      after,
-      word_address(address, stride, word),
-      entries.load_le16(word * entry_bytes),
-    )
-  }
-
-  require every at in 0..after.size {
-    if misses(address, stride, words, at) { after[at] == before[at] }
-  }
-
-  claim names_only_slots(hardware, after)
-}
-
 spec fn is_old_or_new(before: [u8], after: [u8], at: Int, entry: u16) -> Bool {
   0 <= at <= after.size - 2
     and before.size == after.size
@@ -449,60 +393,6 @@ spec fn is_strip(strip: Rect, length: Int) -> Bool {
   length >= 1
     and ((strip.right == strip.left + 1 and strip.bottom == strip.top + length)
       or (strip.bottom == strip.top + 1 and strip.right == strip.left + length))
-}
-
-// Whether the words of a transfer are the entries of a strip's cells from `from` to `to`.
-spec fn runs_along(
-  hardware: Hardware,
-  strip: Rect,
-  from: Int,
-  to: Int,
-  address: Int,
-  stride: Int,
-) -> Bool {
-  every at in from..to {
-    hardware.address_of(strip.place_number(at)) == word_address(address, stride, at - from)
-  }
-}
-
-// Such a transfer writes to those entries, and to no other part of the area and no slot.
-proof fn part_of_strip(
-  hardware: Hardware,
-  area: Rect,
-  strip: Rect,
-  length: Int,
-  from: Int,
-  to: Int,
-  address: Int,
-  stride: Int,
-) {
-  require is_strip(strip, length), area.contains(strip), hardware.map_fits(area)
-  require 0 <= from <= to <= length, stride >= 2
-  require runs_along(hardware, strip, from, to, address, stride)
-  claim is_inside(hardware.memory_bytes(), address, stride, to - from)
-  claim every at in 0..hardware.slots * picture_bytes { misses(address, stride, to - from, at) }
-  claim every place: Place {
-    if strip.has(place) and from <= strip.number_of(place) < to {
-      hardware.address_of(place) == word_address(address, stride, strip.number_of(place) - from)
-    } else if area.has(place) {
-      misses(address, stride, to - from, hardware.address_of(place))
-        and misses(address, stride, to - from, hardware.address_of(place) + 1)
-    }
-  }
-
-  prove every place: Place {
-    if area.has(place) and not (strip.has(place) and from <= strip.number_of(place) < to) {
-      every word in 0..to - from {
-        (hardware.address_of(place) - word_address(address, stride, word)).abs() >= entry_bytes
-      }
-    }
-  } by {
-    prove every word in 0..to - from {
-      (hardware.address_of(place) - word_address(address, stride, word)).abs() >= entry_bytes
-    } by {
-      entries_are_apart(hardware, area, place, strip.place_number(from + word))
-    }
-  }
 }
 
 // Sends the entries from the first that's wrong in video memory to the last, or as many of those as
@@ -548,24 +438,6 @@ fn send_changes(edit video: Video, address: Int, stride: Int, entries: [u8]) -> 
   changes = entries[first * entry_bytes..stop * entry_bytes]
   proof part_of_transfer(address, stride, words, first, stop)
   video.send(address + first * stride, stride, changes) and stop == end
-}
-
-proof fn part_of_transfer(address: Int, stride: Int, words: Int, first: Int, stop: Int) {
-  require stride >= 2, 0 <= first <= stop <= words
-
-  spec start = word_address(address, stride, first)
-  claim every word in 0..stop - first {
-    word_address(start, stride, word) == word_address(address, stride, first + word)
-  }
-
-  claim every word in 0..words {
-    if first <= word < stop {
-      word_address(address, stride, word) == word_address(start, stride, word - first)
-    } else {
-      misses(start, stride, stop - first, word_address(address, stride, word))
-        and misses(start, stride, stop - first, word_address(address, stride, word) + 1)
-    }
-  }
 }
 
 spec fn are_in_place(

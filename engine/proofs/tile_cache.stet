@@ -1,0 +1,53 @@
+// What follows from the cache's claims.
+
+part of tile_cache
+
+// A cell that holds a reference has its own tile's picture for this frame in its slot.
+pub proof fn holder_has_picture(cache: TileCache, world: World, memory: [u8], place: Place) {
+  require cache.matches(world, memory), cache.holders.has(place)
+
+  spec tile = world.cell_at(place).tile
+  claim cache.holders[place] < cache.slots.count() and tile < world.tiles.size
+  claim picture_in(memory, cache.holders[place]) == world.tiles[tile].picture_at(cache.frame)
+}
+
+pub proof fn map_is_ignored(cache: TileCache, world: World, before: [u8], after: [u8]) {
+  require cache.matches(world, before)
+  require same_bytes(before, after, 0, cache.slots.count() * picture_bytes)
+  claim cache.matches(world, after)
+}
+
+// The cache runs out of room only where the art really is too varied.
+pub proof fn no_room_is_too_varied(
+  cache: TileCache,
+  world: World,
+  hardware: Hardware,
+  memory: [u8],
+  place: Place,
+  area: Rect,
+) {
+  spec tile = world.cell_at(place).tile
+
+  require cache.matches(world, memory), cache.has_limits(hardware)
+  require cache.has_no_room_for(world, tile)
+  require area.has(place), every holder, _ in cache.holders { area.has(holder) }
+
+  claim is_too_varied(world, hardware, area)
+
+  prove every slot: Slot {
+    if slot < cache.slots.count() and cache.slots.references(slot) > 0 {
+      cache.slots.tile_in(slot) is some(held) and appears(world, area, held)
+    }
+  }
+
+  in_use = if world.tiles[tile].is_animated() and cache.animated.size >= cache.max_animated {
+    cache.animated
+  } else {
+    range_list(0, cache.slots.count()).map(slot => u16(slot))
+  }
+
+  tiles = in_use.map(slot => cache.slots.tile_in(slot) else 0) + [tile]
+  prove are_too_many(world, hardware, tiles)
+  prove all_appear(world, area, tiles)
+  shown_by(world, hardware, area, tiles)
+}
