@@ -14,7 +14,8 @@ SPEC.md is a brief, so these were decided here.
 ## Rules that always hold
 1. Every tile that I see is the one that the map has there.
 2. The camera waits if its next column or row isn't ready, and never waits for good unless the art
-   ahead is too varied.
+   ahead is too varied. While a pause has time for another tile and the console has room, the camera
+   doesn't wait, and the strips ahead of it are fetched.
 3. A tile that's still on screen is never replaced.
 4. All copies of an animated tile change on the same frame.
 5. No frame moves more bytes than it allows.
@@ -27,6 +28,8 @@ SPEC.md is a brief, so these were decided here.
 - A view may have one fewer different animated tiles than a pause has time for, whatever their
   periods. The time that's left over is what keeps the camera moving. Extra bytes don't raise this.
 - A target outside the world takes the camera to the world's edge. The world doesn't wrap.
+- One frame's move has to fit in the screen map along with the view that it starts from. A faster
+  camera goes as far as fits, and is `:waiting` even if the pause had time.
 - When the camera waits, both axes stop together. It doesn't slide along art that's too varied.
 - A diagonal step needs the rectangle around both views, so it can be refused at the very corner of
   a hotspot, where two straight steps would get by.

@@ -80,17 +80,46 @@ bench/main.stet times worlds of 16,384 by 16,384 cells. On one core of a server:
 | Random cells of 4,096 tiles, where no chunk can be skipped | 0.8 µs | 21 µs | 27 s |
 
 ## What's proved, and what's tested
-These are proved, for calls that return:
-- The transfers of a pause, with their setup costs, never add up to more than it allows.
-- Unless the screen is dark, the view after each frame is inside the ready rectangle. That a ready
-  cell has the right entry and picture is only tested.
-- The slot that's chosen for a new tile has no references. That each cell on screen holds one is only
-  tested.
+These are proved for every world, every `Hardware` and any order of calls. The claims are on the
+streamer's methods in engine/streamer.stet, and engine/promises.stet and engine/variety.stet define
+their words.
 
-The rest is tested. A referee replays the transfers on a memory of its own, over random maps, tight
-hardware and a wandering camera. On every frame it checks that each visible tile is the map's, in the
-picture for that frame, and that nothing on screen was overwritten except by its own animation. Other
-tests check that the camera arrives unless the art is too varied, and compare `draw` and `survey` with
-plain versions.
+- **Every visible tile is the right one.** After each frame that isn't dark, video memory has the
+  map's flips, palette and picture for every cell on screen. `draw` and `pixels` give exactly the
+  map's pixels, or all zeros on a dark screen, whatever the buffer held.
+- **All copies of an animated tile change together.** Each shows the picture for the frame's number,
+  however long the game has run.
+- **A tile on screen is never replaced.** After a pause, each cell that was on screen has the same
+  entry, and its slot still has its tile. This compares memory before and after. That nothing is
+  overwritten and put back within one pause is only tested.
+- **No frame moves more bytes than it allows.** The transfers that `each_transfer` hands over, each
+  with the hardware's `setup_cost`, add up to the frame's `spent`, which is within the budget and the
+  extra bytes. A console that makes them after each frame has the streamer's video memory
+  (engine/console.stet).
+- **The camera waits only when it has to.** If a pause had time left for one more tile, the screen is
+  lit, and the camera went as far as it was asked, unless the cells up to its next pixel are too
+  varied or don't fit in the screen map. It's `:on_time` exactly when it went that far, and
+  `:too_varied` only if the cells for its next pixel are.
+- **Strips are fetched ahead.** After such a pause, the `lookahead` columns and rows ahead are in
+  video memory, as far as the screen map and the world go, unless they, the view and a border of one
+  cell are too varied together. The strip that's picked next is the one with the earliest deadline.
+- **A start or a jump is refused** exactly when its view is outside the world or too varied.
+- **Nothing panics or hangs** in `Streamer.new`, `advance`, `jump_to`, `draw` or `pixels`, short of
+  running out of memory. Two things are checked at run time: that `draw`'s buffer has the screen's
+  size, and that a game stays under 2^56 frames. The other guards and calls of `panic` that these
+  reach are still in the code, and are proved never to fire.
 
-Indexes and arithmetic aren't all proved safe. The rest are checked at run time.
+These are only tested:
+- **That the camera gets there in the end.** The proofs are about one pause, and don't say that a
+  full pause was well spent. Tests check that the camera arrives unless the art is too varied, and
+  count the bytes on a few known trips.
+- **`survey`,** against a plain version that counts each view.
+- **`World.from_cells`,** and which worlds `World.new` refuses. The proofs start from the nested map.
+- **The reason that's given** when a start or a jump is refused.
+
+The indexes and arithmetic in `survey` and `World.from_cells` are checked at run time, as are the
+limits of a `Hardware`.
+
+The tests also check the proved rules, with none of the claims' words. A referee replays the transfers
+on a memory of its own, over random maps, tight hardware and a wandering camera. On every frame it
+checks the screen, the budget, each wait and the strips ahead.
