@@ -30,6 +30,20 @@ test "nesting a flat map changes no cell" (pattern: List<Cell>) {
   }
 }
 
+test "nesting keeps more than 65,536 different blocks apart" {
+  set_time_limit(120s)
+  world = World.from_cells(blank_tiles(528), 33, 32, (x, y) => Cell {
+    tile: u32(if x % 2 == 0 { x } else { y }),
+  })
+
+  expect world.blocks.size == 33 * 32 * 64
+  for y in 0..512 {
+    for x in 0..528 {
+      expect world.cell(x, y).tile == if x % 2 == 0 { x } else { y }
+    }
+  }
+}
+
 test "blocks and chunks that repeat are stored once" {
   world = World.from_cells(blank_tiles(2), 4, 4, (x, y) => Cell { tile: u32(x == 20 and y == 9) })
   expect world.blocks.size == 2 and world.chunks.size == 2 and world.map.size == 16

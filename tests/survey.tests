@@ -1,4 +1,6 @@
-import overworld { Cell, Hardware, Hotspot, Limit, Point, WorldTooSmall, survey }
+import overworld {
+  Block, Cell, Chunk, Hardware, Hotspot, Limit, Point, World, WorldTooSmall, survey,
+}
 import random
 import ./referee { Referee }
 import ./scenes { Scene, random_scene, random_tile }
@@ -43,6 +45,41 @@ test "it agrees for screens that span several chunks, or the whole world" {
   (screen_columns, screen_rows) = each((15, 16), (16, 15), (32, 28), (48, 3), (2, 32), (48, 32))
   hardware = Hardware { screen_columns, screen_rows, map_rows: 64, slots: 60 }
   expect_plain_answer(Scene { hardware, tiles, columns: 48, rows: 32, cells })
+}
+
+test "it counts a view with more tiles than any console has slots" {
+  var rng = random.new(7)
+  tiles = List.filled(48 * 32, random_tile(edit rng))
+  cells = List.filled_by(48 * 32, at => Cell { tile: u32(at) })
+  hardware = Hardware { screen_columns: 46, screen_rows: 30, slots: 1024 }
+  expect_plain_answer(Scene { hardware, tiles, columns: 48, rows: 32, cells })
+}
+
+test "it finds each hotspot of a continent, out to the last chunk" {
+  set_time_limit(120s)
+  var rng = random.new(8)
+  tiles = List.filled(5, random_tile(edit rng))
+
+  // A shrine is one block of four rare tiles, at cells 8 and 9 of its chunk each way.
+  grass: Block = [Cell { tile: 0 }; 4]
+  rare: Block = [Cell { tile: 1 }, Cell { tile: 2 }, Cell { tile: 3 }, Cell { tile: 4 }]
+  var shrine: Chunk = [0; 64]
+  shrine[4 * 8 + 4] = 1
+
+  (across, down) = each((260, 260), (4100, 2), (2, 4100))
+  map = List.filled_by(across * down, at => u32(at == across * down - 1 or rng.chance(0.02)))
+  world = World.new(tiles, [grass, rare], [[0; 64], shrine], map, across)
+
+  // The first view that has the whole shrine starts at cell 5.
+  var expected = List<Hotspot>()
+  for at, chunk in map {
+    camera = Point { x: at % across * 128 + 41, y: at / across * 128 + 41 }
+    if chunk == 1 {
+      expected.push(Hotspot { camera, limit: :slots, needed: 5, allowed: 4 })
+    }
+  }
+
+  expect survey(world, Hardware { screen_columns: 4, screen_rows: 4, slots: 4 }) == expected
 }
 
 test "with just enough room for the worst view, the camera goes everywhere" (seed: u64) {
