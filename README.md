@@ -123,3 +123,6 @@ limits of a `Hardware`.
 The tests also check the proved rules, with none of the claims' words. A referee replays the transfers
 on a memory of its own, over random maps, tight hardware and a wandering camera. On every frame it
 checks the screen, the budget, each wait and the strips ahead.
+
+test/import.sh runs the example above in a project of its own. A program that imports the package
+proves some of its claims again, which adds some seconds to that program's first `stet prove`.

@@ -33,6 +33,7 @@ pub spec fn appears(world: World, area: Rect, tile: u32) -> Bool {
 }
 
 pub proof fn shown_by(world: World, hardware: Hardware, area: Rect, tiles: List<u32>) {
+  require tiles.size <= Size.max_items()
   require are_too_many(world, hardware, tiles), all_appear(world, area, tiles)
   claim is_too_varied(world, hardware, area)
 }
@@ -44,7 +45,9 @@ pub proof fn larger_is_too_varied(world: World, hardware: Hardware, area: Rect, 
 
 // Given a list of an area's different tiles, counting them says whether it's too varied.
 pub proof fn counts_decide(world: World, hardware: Hardware, area: Rect, seen: List<u32>) {
-  require seen.all_distinct(tile => tile), all_appear(world, area, seen)
+  require seen.size <= Size.max_items(),
+    seen.all_distinct(tile => tile),
+    all_appear(world, area, seen)
   require every place: Place {
     if area.has(place) { seen.has(world.cell_at(place).tile) }
   }
@@ -54,9 +57,12 @@ pub proof fn counts_decide(world: World, hardware: Hardware, area: Rect, seen: L
       or seen.count(tile => is_animated(world, tile)) > hardware.max_animated())
 
   animated = seen.filter(tile => is_animated(world, tile))
-  if animated.size > hardware.max_animated() {
+  if seen.size > hardware.slots {
+    // These tiles are the ones that show it, and so are the animated ones below.
+    shown_by(world, hardware, area, seen)
+  } else if animated.size > hardware.max_animated() {
     shown_by(world, hardware, area, animated)
-  } else if seen.size <= hardware.slots {
+  } else {
     prove every tiles: List<u32> {
       if all_appear(world, area, tiles) { not are_too_many(world, hardware, tiles) }
     } by {

@@ -60,7 +60,7 @@ pub type World {
   pub readonly chunks_across: Size,
   pub readonly chunks_down: Size,
 }
-  claim 1 <= @chunks_across <= max_list_size and 1 <= @chunks_down <= max_list_size
+  claim 1 <= @chunks_across <= Size.max_items() and 1 <= @chunks_down <= Size.max_items()
   claim @map.size == @chunks_across * @chunks_down
 
   // Each number names something that exists.
@@ -72,8 +72,6 @@ pub type World {
     every cell in block { cell.tile < @tiles.size }
   }
   claim every tile in @tiles { tile.pictures.size > 0 }
-
-const max_list_size = 1 << 48
 
 // Makes a world from parts that are already nested. `map` has the chunks' numbers, row by row.
 pub fn World.new(
