@@ -67,6 +67,26 @@ test "fetching ahead spares the camera a wait" {
   expect frames_waited(4) == 0
 }
 
+test "busy art that's beside the screen doesn't hold the camera up" {
+  var rng = random.new(9)
+
+  // The screen is on a road that takes no bytes, between two rows whose tiles are all different.
+  scene = Scene {
+    hardware: Hardware { screen_columns: 8, screen_rows: 8, budget: 40 },
+    tiles: List.filled_by(48 * 16, _ => random_tile(edit rng)),
+    columns: 48,
+    rows: 16,
+    cells: List.filled_by(48 * 16, at => Cell { tile: u32(if at / 48 is 0 | 9 { at } else { 0 }) }),
+  }
+
+  start = Point { x: 0, y: 8 }
+  var referee = Referee.new(scene, start)
+  for _ in 0..30 { _ = referee.advance(start) }
+  for _ in 0..80 {
+    expect referee.advance(Point { x: 320, y: 8 }).status == :on_time
+  }
+}
+
 test "with time and room, every direction is fetched ahead and the camera never waits" {
   var rng = random.new(6)
   scene = Scene {

@@ -67,3 +67,26 @@ test "water is still in step after 65,536 frames, on screen and off" {
     }
   }
 }
+
+test "water that's beside the screen doesn't hold the camera up" {
+  var rng = random.new(9)
+
+  // Row 0 is a sea that takes 120 bytes on every frame, and the screen passes just below it. Each
+  // column on screen has two new tiles, and takes at most 104 bytes with its entries.
+  scene = Scene {
+    hardware: Hardware { screen_columns: 8, screen_rows: 8, budget: 160 },
+    tiles: List.filled_by(100, tile => random_tile(edit rng, if 1 <= tile <= 3 { 2 } else { 1 })),
+    columns: 48,
+    rows: 16,
+    cells: List.filled_by(48 * 16, at => Cell {
+      tile: u32(if at < 48 { 1 + at % 3 } else if at < 3 * 48 { 4 + at - 48 } else { 0 }),
+    }),
+  }
+
+  start = Point { x: 0, y: 8 }
+  var referee = Referee.new(scene, start)
+  for _ in 0..30 { _ = referee.advance(start) }
+  for _ in 0..80 {
+    expect referee.advance(Point { x: 320, y: 8 }).status == :on_time
+  }
+}
