@@ -40,10 +40,12 @@ pub fn Referee.advance(edit self, target: Point, extra_bytes: u32 = 0) -> Frame 
   has_time = frame.spent + @scene.hardware.setup_cost + 32 <= @scene.hardware.budget + extra_bytes
   if frame.status is :loading {
     expect frame.camera == before and @slots_on_screen.is_empty() and not has_time
+    @check_spending(before, before, frame)
   } else {
     asked = @asked_for(before, target)
     @check_move(before, asked, frame)
     @check_screen(frame)
+    if frame.camera != asked { @check_spending(before, asked, frame) }
     if has_time {
       @check_wait(before, asked, frame)
       @check_lookahead(before, asked, frame)
@@ -114,6 +116,26 @@ fn Referee.check_move(self, before: Point, asked: Point, frame: Frame) {
   }
 }
 
+// A pause that the camera had to wait for carries nothing but the cells that its move crosses,
+// unless it's the screen map that's too small for the move.
+fn Referee.check_spending(self, before: Point, asked: Point, frame: Frame) {
+  hardware = @scene.hardware
+  columns = crossed(before.x, asked.x, hardware.screen_columns)
+  rows = crossed(before.y, asked.y, hardware.screen_rows)
+  if columns.size() > hardware.map_columns or rows.size() > hardware.map_rows { return }
+
+  way = cells_in(columns, rows)
+  tiles = Set.of(way.map(((column, row)) => @scene.cell(column, row).tile))
+  entries = Set.of(way.map(((column, row)) => @entry_address(column, row)))
+  @streamer.each_transfer((address, stride, bytes) => {
+    if address < hardware.slots * 32 {
+      expect tiles.any(tile => bytes == @scene.picture(tile, frame.number))
+    } else {
+      for word in 0..bytes.size / 2 { expect entries.has(address + word * stride) }
+    }
+  })
+}
+
 // With time to spare, the camera stops only where the way to its next pixel doesn't fit the
 // console.
 fn Referee.check_wait(self, before: Point, asked: Point, frame: Frame) {
@@ -175,13 +197,17 @@ fn Referee.check_screen(edit self, frame: Frame) {
 fn Referee.check_cell(self, column: Int, row: Int, frame: Int) -> (Int, Int) {
   hardware = @scene.hardware
   cell = @scene.cell(column, row)
-  position = row % hardware.map_rows * hardware.map_columns + column % hardware.map_columns
-  address = hardware.slots * 32 + position * 2
+  address = @entry_address(column, row)
   entry = Int(@memory.load_le16(address))
   slot = entry % 1024
   expect entry / 1024 == Int(cell.flip_x) + Int(cell.flip_y) * 2 + Int(cell.palette) * 4
   expect slot < hardware.slots and @memory[slot * 32..][..32] == @scene.picture(cell.tile, frame)
   (address, slot)
+}
+
+fn Referee.entry_address(self, column: Int, row: Int) -> Int {
+  Hardware { slots, map_columns, map_rows, .. } = @scene.hardware
+  slots * 32 + (row % map_rows * map_columns + column % map_columns) * 2
 }
 
 // Heads for a camera position until it gets there or is told that it can't, and returns the last
