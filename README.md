@@ -67,10 +67,11 @@ camera. It saves six screens from the trip.
 
 ## How it works
 The streamer keeps a rectangle of *ready* cells around the view. Each has its entry in the screen map
-and holds a reference to its tile's slot. A pause first redraws the animated tiles that are due, each
-in the one slot that all its copies share. It then adds columns and rows, starting with the one that
-the camera will reach first. Last, the camera moves as far as is ready. A slot with no references
-keeps its tile until it's needed for another, so turning back costs few bytes or none.
+and holds a reference to its tile's slot. If this frame's move isn't ready, a pause begins by letting
+go of the cells that aren't on its way. It redraws the animated tiles that are due, each in the one
+slot that all its copies share. It then adds columns and rows, starting with the one that the camera
+will reach first. Last, the camera moves as far as is ready. A slot with no references keeps its
+tile until it's needed for another, so turning back costs few bytes or none.
 
 bench/main.stet times worlds of 16,384 by 16,384 cells. On one core of a server:
 

@@ -92,6 +92,17 @@ pub fn Course.wanted(self, world: Rect, lookahead: u16) -> Rect {
   }
 }
 
+// The cells to hold on to as a pause begins. A ready cell takes time, since its water is redrawn
+// and it makes each new strip longer. So if the move isn't ready, only the cells on its way stay.
+pub fn Course.worth_keeping(self, ready: Rect, world: Rect, lookahead: u16) -> Rect {
+  proved require @is_in_range(), world.contains(@hardware.view_at(@camera))
+  claim never panics
+  claim result.contains(@hardware.view_at(@camera)) and @wanted(world, lookahead).contains(result)
+
+  way = @wanted(world, 0)
+  if ready.contains(way) { @wanted(world, lookahead) } else { way }
+}
+
 fn Course.margin(self, side: Side, lookahead: u16) -> Int {
   if @speed_toward(side) > 0 { lookahead } else { min(lookahead, 1) }
 }

@@ -200,11 +200,17 @@ pub fn Streamer.advance(edit self, target: Point, extra_bytes: u32 = 0) -> Frame
         or is_too_varied(@world, @hardware, with_border(@world.bounds(), ahead)))
   }
 
+  course = @course_toward(target)
+  if @is_lit() {
+    keep = course.worth_keeping(@window.ready, @world.bounds(), @scrolling.lookahead)
+    @window.shrink_to(proof_only(@world), @video, keep)
+  }
+
   number = @frames
   @frames = Size.of(number + 1) else out_of_frame_numbers()
   @video.begin_pause(Int(@hardware.budget) + extra_bytes)
   @window.begin_frame(@world, edit @video, number)
-  status = if @load_view() { @scroll_toward(target) } else { :loading }
+  status = if @load_view() { @scroll_along(course) } else { :loading }
   proof ready_cells_are_right(@window, @world, @video.memory)
   Frame { number, status, camera: @camera, scroll: @scroll(), spent: @video.spent }
 }
@@ -233,11 +239,20 @@ fn Streamer.load_view(edit self) -> Bool {
   claim terminates
   claim @follows(old self) and @camera == old @camera and result == @is_lit()
   claim result or @video.room() < picture_bytes
-  claim if (old self).is_lit() { identical(self, old self) }
+  claim if (old self).is_lit() {
+    identical(self, old self)
+  } else {
+    @view().contains(@window.ready)
+  }
 
   while not @is_lit() {
     invariant @follows(old self) and @camera == old @camera
-    invariant if (old self).is_lit() { identical(self, old self) }
+    invariant if (old self).is_lit() {
+      identical(self, old self)
+    } else {
+      @view().contains(@window.ready)
+    }
+
     decreases @view().right - @window.ready.right
 
     @window.grow(@world, edit @video, :right) catch shortage {
@@ -260,12 +275,40 @@ fn Streamer.load_view(edit self) -> Bool {
   true
 }
 
-fn Streamer.scroll_toward(edit self, target: Point) -> Status {
+fn Streamer.course_toward(self, target: Point) -> Course {
+  claim never panics
+  claim @is_on(result)
+  claim @camera.plus(result.move)
+    == asked_for(@world, @hardware, @camera, target, @scrolling.top_speed)
+
+  last = @hardware.last_camera(@world)
+  distance = Point {
+    x: target.x.clamp(0, last.x) - @camera.x,
+    y: target.y.clamp(0, last.y) - @camera.y,
+  }
+
+  Course { hardware: @hardware, camera: @camera, move: distance.limited_to(@scrolling.top_speed) }
+}
+
+// Whether a course starts from this camera, and ends inside the world.
+spec fn Streamer.is_on(self, course: Course) -> Bool {
+  course.hardware == @hardware
+    and course.camera == @camera
+    and course.is_in_range()
+    and @hardware.is_inside(@world, @camera.plus(course.move))
+}
+
+// Whether every ready cell is one that the course wants.
+spec fn Streamer.has_made_way(self, course: Course) -> Bool {
+  @is_on(course) and course.wanted(@world.bounds(), @scrolling.lookahead).contains(@window.ready)
+}
+
+fn Streamer.scroll_along(edit self, course: Course) -> Status {
   spec from = old @camera
-  spec asked = asked_for(old @world, old @hardware, from, target, old @scrolling.top_speed)
+  spec asked = course.camera.plus(course.move)
   spec ahead =
     strips_ahead((old @world).bounds(), old @hardware, from, asked, old @scrolling.lookahead)
-  proved require @is_lit()
+  proved require @is_lit(), @has_made_way(course)
   claim never panics
   claim terminates
   claim @follows(old self) and @is_lit() and result is not :loading
@@ -282,20 +325,11 @@ fn Streamer.scroll_toward(edit self, target: Point) -> Status {
         or is_too_varied(@world, @hardware, with_border(@world.bounds(), ahead)))
   }
 
-  last = @hardware.last_camera(@world)
-  distance = Point {
-    x: target.x.clamp(0, last.x) - @camera.x,
-    y: target.y.clamp(0, last.y) - @camera.y,
-  }
-
-  move = distance.limited_to(@scrolling.top_speed)
-  course = Course { hardware: @hardware, camera: @camera, move }
-  prove @camera.plus(move) == asked
   shortage = @fetch(course)
   made = course.safe_move(@window.ready)
   proof {
     wanted = course.wanted(@world.bounds(), @scrolling.lookahead)
-    if made != move {
+    if made != course.move {
       why_it_stops(course, @world.bounds(), @scrolling.lookahead, @window.ready, wanted)
     }
 
@@ -305,7 +339,7 @@ fn Streamer.scroll_toward(edit self, target: Point) -> Status {
   }
 
   @camera = @camera.plus(made)
-  if made == move {
+  if made == course.move {
     :on_time
   } else if made == Point { x: 0, y: 0 } and shortage == :room {
     :too_varied
@@ -318,8 +352,7 @@ fn Streamer.scroll_toward(edit self, target: Point) -> Status {
 // that's on screen stays in the window throughout, so none of its tiles can be replaced.
 fn Streamer.fetch(edit self, course: Course) -> Shortage? {
   spec goal = course.wanted((old @world).bounds(), old @scrolling.lookahead)
-  proved require @is_lit(), course.hardware == @hardware, course.camera == @camera
-  proved require course.is_in_range()
+  proved require @is_lit(), @has_made_way(course)
   claim never panics
   claim terminates
   claim @follows(old self) and @camera == old @camera and @is_lit()
@@ -334,7 +367,6 @@ fn Streamer.fetch(edit self, course: Course) -> Shortage? {
   }
 
   wanted = course.wanted(@world.bounds(), @scrolling.lookahead)
-  @window.shrink_to(proof_only(@world), @video, wanted)
   while course.most_urgent(@window.ready, wanted) is some(job) {
     invariant @follows(old self) and @camera == old @camera and @is_lit()
     invariant wanted.contains(@window.ready)
