@@ -67,6 +67,19 @@ test "fetching ahead spares the camera a wait" {
   expect frames_waited(4) == 0
 }
 
+test "art that's beside the screen doesn't take the slots that fetching ahead needs" {
+  // The road and the wall fill nine slots. Just above the screen is a row of two other tiles.
+  var scene = walled_road(9)
+  for column in 0..48 { scene.cells[column] = Cell { tile: u32(15 + column % 2) } }
+
+  start = Point { x: 0, y: 8 }
+  var referee = Referee.new(scene, start, Scrolling { top_speed: 2 })
+  _ = referee.travel(start)
+  for _ in 0..160 {
+    expect referee.advance(Point { x: 320, y: 8 }).status == :on_time
+  }
+}
+
 test "busy art that's beside the screen doesn't hold the camera up" {
   var rng = random.new(9)
 
