@@ -192,12 +192,12 @@ pub fn Streamer.advance(edit self, target: Point, extra_bytes: u32 = 0) -> Frame
   }
 
   // If the pause had time for one more tile, then the screen is lit, the camera stopped only where
-  // the console can't hold its way on, and the strips ahead are there unless the art is too varied.
+  // the console can't hold its way on, and the strips ahead are there unless they're too varied.
   claim if result.spent + @hardware.setup_cost + 32 <= Int(@hardware.budget) + extra_bytes {
     @is_lit()
       and (result.camera == asked or @cannot_hold(way_on(@hardware, from, result.camera, asked)))
       and (shows(@world, @hardware, @video.memory, ahead, result.number)
-        or is_too_varied(@world, @hardware, with_border(@world.bounds(), ahead)))
+        or is_too_varied(@world, @hardware, ahead))
   }
 
   course = @course_toward(target)

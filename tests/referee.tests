@@ -152,15 +152,15 @@ fn Referee.check_wait(self, before: Point, asked: Point, frame: Frame) {
   expect frame.camera != before or frame.status is :too_varied
 }
 
-// With time to spare, the strips ahead are in video memory, unless the art nearby is too varied.
+// With time to spare, the strips ahead are in video memory, unless their art is too varied.
 fn Referee.check_lookahead(self, before: Point, asked: Point, frame: Frame) {
   Hardware { screen_columns, screen_rows, map_columns, map_rows, .. } = @scene.hardware
   columns = @ahead(before.x, asked.x, screen_columns, map_columns, @scene.columns)
   rows = @ahead(before.y, asked.y, screen_rows, map_rows, @scene.rows)
-  nearby = cells_in(widened(columns, @scene.columns), widened(rows, @scene.rows))
-  if not @scene.can_hold(nearby) { return }
+  cells = cells_in(columns, rows)
+  if not @scene.can_hold(cells) { return }
 
-  for (column, row) in cells_in(columns, rows) { _ = @check_cell(column, row, frame.number) }
+  for (column, row) in cells { _ = @check_cell(column, row, frame.number) }
 }
 
 // Along one axis: the view, the move and the lookahead, as far as the screen map and the world go.
@@ -173,10 +173,6 @@ fn Referee.ahead(self, from: Int, to: Int, screen: Int, map: Int, world: Int) ->
   } else {
     Span { first, last }
   }
-}
-
-fn widened(span: Span, world: Int) -> Span {
-  Span { first: max(span.first - 1, 0), last: min(span.last + 1, world - 1) }
 }
 
 fn Referee.check_screen(edit self, frame: Frame) {
