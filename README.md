@@ -67,18 +67,21 @@ camera. It saves six screens from the trip.
 
 ## How it works
 The streamer keeps a rectangle of *ready* cells around the view. Each has its entry in the screen map
-and holds a reference to its tile's slot. If this frame's move isn't ready, a pause begins by letting
-go of the cells that aren't on its way. It redraws the animated tiles that are due, each in the one
-slot that all its copies share. It then adds columns and rows, starting with the one that the camera
-will reach first. Last, the camera moves as far as is ready. A slot with no references keeps its
-tile until it's needed for another, so turning back costs few bytes or none.
+and holds a reference to its tile's slot. It wants the cells that this frame's move crosses, then the
+strips ahead, and then a border of one cell in case the camera turns. While one of those is missing,
+a pause begins by letting go of the ones after it.
+
+The pause redraws the animated tiles that are due, each in the one slot that all its copies share. It
+then adds columns and rows, starting with the one that the camera will reach first. Last, the camera
+moves as far as is ready. A slot with no references keeps its tile until it's needed for another, so
+taking a cell back costs few bytes or none.
 
 bench/main.stet times worlds of 16,384 by 16,384 cells. On one core of a server:
 
 | World | `advance` | `draw` | `survey` |
 |-|-|-|-|
-| The demo's continent, repeated | 0.25 µs | 21 µs | 0.06 s |
-| Random cells of 4,096 tiles, where no chunk can be skipped | 0.8 µs | 21 µs | 27 s |
+| The demo's continent, repeated | 0.8 µs | 22 µs | 0.08 s |
+| Random cells of 4,096 tiles, where no chunk can be skipped | 1.5 µs | 24 µs | 39 s |
 
 ## What's proved, and what's tested
 These are proved for every world, every `Hardware` and any order of calls. The claims are on the
@@ -102,8 +105,8 @@ their words.
   varied or don't fit in the screen map. It's `:on_time` exactly when it went that far, and
   `:too_varied` only if the cells for its next pixel are.
 - **Strips are fetched ahead.** After such a pause, the `lookahead` columns and rows ahead are in
-  video memory, as far as the screen map and the world go, unless they, the view and a border of one
-  cell are too varied together. The strip that's picked next is the one with the earliest deadline.
+  video memory, as far as the screen map and the world go, unless they and the view are too varied
+  together. The strip that's picked next is the one with the earliest deadline.
 - **A start or a jump is refused** exactly when its view is outside the world or too varied.
 - **Nothing panics or hangs** in `Streamer.new`, `advance`, `jump_to`, `draw` or `pixels`, short of
   running out of memory. Two things are checked at run time: that `draw`'s buffer has the screen's

@@ -50,9 +50,31 @@ pub fn Course.swept(self, pixels: Int) -> Rect {
   @hardware.view_at(@camera).union(@hardware.view_at(@camera.plus(@move.limited_to(pixels))))
 }
 
-// The cells that are worth having ready: the view, this frame's move, `lookahead` more strips in
-// that direction, and one on each other side in case the camera turns. Where the screen map is too
-// small for all that, the strips ahead come first.
+// The cells to hold on to as a pause begins. A ready cell takes a slot, and it takes time, since
+// its water is redrawn and it makes each new strip longer. So it's let go while a more urgent one
+// is missing: the move comes first, then the strips ahead, and then the border.
+pub fn Course.worth_keeping(self, ready: Rect, world: Rect, lookahead: u16) -> Rect {
+  proved require @is_in_range(), world.contains(@hardware.view_at(@camera))
+  claim never panics
+  claim result.contains(@hardware.view_at(@camera))
+  claim @is_in_order(ready.intersection(result), world, lookahead)
+
+  way = @around(world, lookahead: 0, border: 0)
+  if not ready.contains(way) { return way }
+
+  ahead = @around(world, lookahead, border: 0)
+  if not ready.contains(ahead) { return ahead }
+
+  @wanted(world, lookahead)
+}
+
+// Whether each ready cell is wanted, and none is in the border while a strip ahead is missing.
+pub spec fn Course.is_in_order(self, ready: Rect, world: Rect, lookahead: u16) -> Bool {
+  ahead = strips_ahead(world, @hardware, @camera, @camera.plus(@move), lookahead)
+  @wanted(world, lookahead).contains(ready) and (ready.contains(ahead) or ahead.contains(ready))
+}
+
+// The cells that are worth having ready. The border is there in case the camera turns.
 pub fn Course.wanted(self, world: Rect, lookahead: u16) -> Rect {
   spec ahead = strips_ahead(world, @hardware, @camera, @camera.plus(@move), lookahead)
   proved require @is_in_range(), world.contains(@hardware.view_at(@camera))
@@ -61,13 +83,19 @@ pub fn Course.wanted(self, world: Rect, lookahead: u16) -> Rect {
   claim world.contains(result) and @hardware.map_fits(result)
   claim result.contains(ahead) and with_border(world, ahead).contains(result)
 
+  @around(world, lookahead, border: min(lookahead, 1))
+}
+
+// The view, this frame's move, `lookahead` more strips in that direction, and `border` on each
+// other side. Where the screen map is too small for all that, the strips ahead come first.
+fn Course.around(self, world: Rect, lookahead: u16, border: u16) -> Rect {
   view = @hardware.view_at(@camera)
   swept = view.union(@hardware.view_at(@camera.plus(@move)))
   ideal = world.intersection(Rect {
-    left: swept.left - @margin(:left, lookahead),
-    top: swept.top - @margin(:top, lookahead),
-    right: swept.right + @margin(:right, lookahead),
-    bottom: swept.bottom + @margin(:bottom, lookahead),
+    left: swept.left - @margin(:left, lookahead, border),
+    top: swept.top - @margin(:top, lookahead, border),
+    right: swept.right + @margin(:right, lookahead, border),
+    bottom: swept.bottom + @margin(:bottom, lookahead, border),
   })
 
   (left, right) = share(
@@ -92,19 +120,8 @@ pub fn Course.wanted(self, world: Rect, lookahead: u16) -> Rect {
   }
 }
 
-// The cells to hold on to as a pause begins. A ready cell takes time, since its water is redrawn
-// and it makes each new strip longer. So if the move isn't ready, only the cells on its way stay.
-pub fn Course.worth_keeping(self, ready: Rect, world: Rect, lookahead: u16) -> Rect {
-  proved require @is_in_range(), world.contains(@hardware.view_at(@camera))
-  claim never panics
-  claim result.contains(@hardware.view_at(@camera)) and @wanted(world, lookahead).contains(result)
-
-  way = @wanted(world, 0)
-  if ready.contains(way) { @wanted(world, lookahead) } else { way }
-}
-
-fn Course.margin(self, side: Side, lookahead: u16) -> Int {
-  if @speed_toward(side) > 0 { lookahead } else { min(lookahead, 1) }
+fn Course.margin(self, side: Side, lookahead: u16, border: u16) -> Int {
+  if @speed_toward(side) > 0 { lookahead } else { border }
 }
 
 // Shares out one axis's spare strips between the two sides that ask for them.

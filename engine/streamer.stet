@@ -5,12 +5,10 @@ part console
 import ./display
 import ./geometry { Point, Rect, tile_size }
 import ./hardware { Hardware, WorldTooSmall }
-import ./promises {
-  asked_for, draws_the_map, map_pixel, is_between, shows, strips_ahead, way_on, with_border,
-}
+import ./promises { asked_for, draws_the_map, map_pixel, is_between, shows, strips_ahead, way_on }
 import ./schedule {
-  Course, dropping_is_progress, growing_is_progress, max_speed, most_urgent_is_first_need,
-  why_it_stops,
+  Course, border_comes_last, dropping_is_progress, growing_is_progress, max_speed,
+  most_urgent_is_first_need, why_it_stops,
 }
 import ./survey { Hotspot, hotspot_at }
 import ./tile_cache { Shortage }
@@ -298,9 +296,9 @@ spec fn Streamer.is_on(self, course: Course) -> Bool {
     and @hardware.is_inside(@world, @camera.plus(course.move))
 }
 
-// Whether every ready cell is one that the course wants.
+// Whether the window has let go of what would hold the course up.
 spec fn Streamer.has_made_way(self, course: Course) -> Bool {
-  @is_on(course) and course.wanted(@world.bounds(), @scrolling.lookahead).contains(@window.ready)
+  @is_on(course) and course.is_in_order(@window.ready, @world.bounds(), @scrolling.lookahead)
 }
 
 fn Streamer.scroll_along(edit self, course: Course) -> Status {
@@ -321,8 +319,7 @@ fn Streamer.scroll_along(edit self, course: Course) -> Status {
 
   claim if @video.room() >= picture_bytes {
     (@camera == asked or @cannot_hold(way_on(@hardware, from, @camera, asked)))
-      and (@window.ready.contains(ahead)
-        or is_too_varied(@world, @hardware, with_border(@world.bounds(), ahead)))
+      and (@window.ready.contains(ahead) or is_too_varied(@world, @hardware, ahead))
   }
 
   shortage = @fetch(course)
@@ -331,10 +328,6 @@ fn Streamer.scroll_along(edit self, course: Course) -> Status {
     wanted = course.wanted(@world.bounds(), @scrolling.lookahead)
     if made != course.move {
       why_it_stops(course, @world.bounds(), @scrolling.lookahead, @window.ready, wanted)
-    }
-
-    if shortage == :room {
-      larger_is_too_varied(@world, @hardware, wanted, with_border(@world.bounds(), ahead))
     }
   }
 
@@ -352,6 +345,13 @@ fn Streamer.scroll_along(edit self, course: Course) -> Status {
 // that's on screen stays in the window throughout, so none of its tiles can be replaced.
 fn Streamer.fetch(edit self, course: Course) -> Shortage? {
   spec goal = course.wanted((old @world).bounds(), old @scrolling.lookahead)
+  spec ahead = strips_ahead(
+    (old @world).bounds(),
+    old @hardware,
+    course.camera,
+    course.camera.plus(course.move),
+    old @scrolling.lookahead,
+  )
   proved require @is_lit(), @has_made_way(course)
   claim never panics
   claim terminates
@@ -361,7 +361,10 @@ fn Streamer.fetch(edit self, course: Course) -> Shortage? {
   // It stops early only if it has to.
   claim if result is none { @window.ready == goal }
   claim if result == :time { @video.room() < picture_bytes }
-  claim if result == :room { is_too_varied(@world, @hardware, goal) }
+  claim if result == :room {
+    is_too_varied(@world, @hardware, if @window.ready.contains(ahead) { goal } else { ahead })
+  }
+
   claim if result == :room and course.first_need(@window.ready, goal) < max_speed {
     is_too_varied(@world, @hardware, course.swept(course.first_need(@window.ready, goal) + 1))
   }
@@ -370,6 +373,7 @@ fn Streamer.fetch(edit self, course: Course) -> Shortage? {
   while course.most_urgent(@window.ready, wanted) is some(job) {
     invariant @follows(old self) and @camera == old @camera and @is_lit()
     invariant wanted.contains(@window.ready)
+    invariant @window.ready.contains(ahead) or ahead.contains(@window.ready)
     invariant has_same_entries(@hardware, old @video.memory, @video.memory, @view())
     decreases course.work_left(@window.ready, wanted)
 
@@ -377,10 +381,19 @@ fn Streamer.fetch(edit self, course: Course) -> Shortage? {
     spec grown = @window.ready.union(@window.ready.strip_beyond(job.side))
     proof growing_is_progress(course, job, @window.ready, wanted)
     proof most_urgent_is_first_need(course, job, @window.ready, wanted)
+    proof border_comes_last(course, job, @window.ready, @world.bounds(), @scrolling.lookahead)
 
     // No later strip is tried after a failure, as it could evict the tiles that this one has got.
     @window.grow(@world, edit @video, job.side) catch shortage {
-      proof if shortage is :room { larger_is_too_varied(@world, @hardware, grown, wanted) }
+      proof if shortage is :room {
+        larger_is_too_varied(
+          @world,
+          @hardware,
+          grown,
+          if @window.ready.contains(ahead) { wanted } else { ahead },
+        )
+      }
+
       if shortage is :time or job.deadline > 0 { return shortage }
 
       // The camera needs this strip now, so it takes the slots of any cell that isn't on its way.
