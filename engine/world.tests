@@ -60,3 +60,9 @@ test "a broken world is refused, with the place that's wrong" {
   expect World.new(tiles, blocks, [[0; 64], [1; 64]], [0], 1) fails :unknown_block(1)
   expect World.new(tiles, blocks, chunks, [0, 0, 1], 1) fails :unknown_chunk(2)
 }
+
+test "a flat map with no columns is refused at once, however tall it is" {
+  expect World.from_cells(blank_tiles(1), 0, 1 << 56, (_, _) => Cell {
+    tile: 0,
+  }) fails :not_rectangular
+}
