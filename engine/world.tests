@@ -66,3 +66,18 @@ test "a flat map with no columns is refused at once, however tall it is" {
     tile: 0,
   }) fails :not_rectangular
 }
+
+test "a flat map is refused exactly if it has no cells" (long: Size, short: u8) {
+  (across, down) = each((0, long), (long, 0), (short % 4, short / 4 % 4))
+  if across == 0 or down == 0 {
+    expect World.from_cells(
+      blank_tiles(1),
+      across,
+      down,
+      (_, _) => panic("it has no cells"),
+    ) fails :not_rectangular
+  } else {
+    world = World.from_cells(blank_tiles(1), across, down, (_, _) => Cell { tile: 0 })
+    expect world.columns() == across * 16 and world.rows() == down * 16
+  }
+}
