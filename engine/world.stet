@@ -114,6 +114,8 @@ pub fn World.from_cells(
   chunks_down: Size,
   cell_at: fn(Int, Int) -> Cell,
 ) -> World fails BadWorld {
+  if chunks_across == 0 or chunks_down == 0 { fail :not_rectangular }
+
   var blocks = Map<Block, u32>(), chunks = Map<Chunk, u32>(), map = List<u32>()
   for top in 0..chunks_down * chunk_size by chunk_size {
     for left in 0..chunks_across * chunk_size by chunk_size {
