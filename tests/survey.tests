@@ -82,6 +82,24 @@ test "it finds each hotspot of a continent, out to the last chunk" {
   expect survey(world, Hardware { screen_columns: 4, screen_rows: 4, slots: 4 }) == expected
 }
 
+test "a rare tile is found again, however many chunks ago it was last seen" {
+  set_time_limit(120s)
+  var rng = random.new(10)
+  tiles = List.filled(2, random_tile(edit rng))
+
+  // A shrine has its rare tile in its first cell, so views from the chunk before it see that too.
+  grass: Block = [Cell { tile: 0 }; 4]
+  rare: Block = [Cell { tile: 1 }, Cell { tile: 0 }, Cell { tile: 0 }, Cell { tile: 0 }]
+  var shrine: Chunk = [0; 64]
+  shrine[0] = 1
+
+  gap = each(1, 2, 3, 7, 8, 256, 65_536)
+  map = List.filled_by(gap + 2, at => u32(at == 0 or at == gap + 1))
+  world = World.new(tiles, [grass, rare], [[0; 64], shrine], map, map.size)
+  hotspots = survey(world, Hardware { screen_columns: 4, screen_rows: 4, slots: 1 })
+  expect hotspots.map(hotspot => hotspot.camera.x) == [1, gap * 128 + 97, gap * 128 + 129]
+}
+
 test "with just enough room for the worst view, the camera goes everywhere" (seed: u64) {
   var rng = random.new(seed)
   var scene = random_scene(edit rng)
