@@ -102,8 +102,9 @@ their words.
   (engine/console.stet).
 - **The camera waits only when it has to.** If a pause had time left for one more tile, the screen is
   lit, and the camera went as far as it was asked, unless the cells up to its next pixel are too
-  varied or don't fit in the screen map. It's `:on_time` exactly when it went that far, and
-  `:too_varied` only if the cells for its next pixel are.
+  varied or don't fit in the screen map. If it couldn't move at all then, it's `:too_varied`. On any
+  lit frame, it's `:on_time` exactly when it went as far as it was asked, and `:too_varied` only if
+  the cells for its next pixel are.
 - **Strips are fetched ahead.** After such a pause, the `lookahead` columns and rows ahead are in
   video memory, as far as the screen map and the world go, unless they and the view are too varied
   together. The strip that's picked next is the one with the earliest deadline.

@@ -198,6 +198,11 @@ pub fn Streamer.advance(edit self, target: Point, extra_bytes: u32 = 0) -> Frame
         or is_too_varied(@world, @hardware, ahead))
   }
 
+  // After such a pause, a camera that hasn't moved isn't told to go on waiting.
+  claim if result.spent + @hardware.setup_cost + 32 <= Int(@hardware.budget) + extra_bytes {
+    result.camera != from or result.status is not :waiting
+  }
+
   course = @course_toward(target)
   if @is_lit() {
     keep = course.worth_keeping(@window.ready, @world.bounds(), @scrolling.lookahead)
@@ -321,6 +326,8 @@ fn Streamer.scroll_along(edit self, course: Course) -> Status {
     (@camera == asked or @cannot_hold(way_on(@hardware, from, @camera, asked)))
       and (@window.ready.contains(ahead) or is_too_varied(@world, @hardware, ahead))
   }
+
+  claim if @video.room() >= picture_bytes { @camera != from or result is not :waiting }
 
   shortage = @fetch(course)
   made = course.safe_move(@window.ready)
