@@ -109,6 +109,7 @@ their words.
   video memory, as far as the screen map and the world go, unless they and the view are too varied
   together. The strip that's picked next is the one with the earliest deadline.
 - **A start or a jump is refused** exactly when its view is outside the world or too varied.
+- **`World.new` refuses a map** only for a fault that it has, and names an item that has it.
 - **Nothing panics or hangs** in `Streamer.new`, `advance`, `jump_to`, `draw` or `pixels`, short of
   running out of memory. Two things are checked at run time: that `draw`'s buffer has the screen's
   size, and that a game stays under 2^56 frames. The other guards and calls of `panic` that these
@@ -119,7 +120,7 @@ These are only tested:
   full pause was well spent. Tests check that the camera arrives unless the art is too varied, and
   count the bytes on a few known trips.
 - **`survey`,** against a plain version that counts each view.
-- **`World.from_cells`,** and which worlds `World.new` refuses. The proofs start from the nested map.
+- **`World.from_cells`.** The proofs start from the nested map.
 - **The reason that's given** when a start or a jump is refused.
 
 The indexes and arithmetic in `survey` and `World.from_cells` are checked at run time, as are the

@@ -89,6 +89,24 @@ pub fn World.new(
       and result.chunks_across == chunks_across
   }
 
+  // A world is refused only for a fault that it has, at the position that's given.
+  claim if fails :not_rectangular {
+    chunks_across < 1 or (old map).is_empty() or (old map).size % chunks_across != 0
+  }
+
+  claim if fails :no_pictures(at) {
+    at < (old tiles).size and (old tiles)[at].pictures.is_empty()
+  }
+
+  claim if fails :unknown_tile(at) {
+    at < (old blocks).size and any cell in (old blocks)[at] { cell.tile >= (old tiles).size }
+  }
+
+  claim if fails :unknown_block(at) {
+    at < (old chunks).size and any block in (old chunks)[at] { block >= (old blocks).size }
+  }
+
+  claim if fails :unknown_chunk(at) { at < (old map).size and (old map)[at] >= (old chunks).size }
   claim never panics
 
   if not 1 <= chunks_across <= map.size or map.size % chunks_across != 0 { fail :not_rectangular }
