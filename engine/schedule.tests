@@ -19,6 +19,15 @@ test "the world's edge and the screen map's size limit what's wanted" {
   expect course(0, 2).wanted(everywhere, 4) == Rect { left: 9, top: 10, right: 44, bottom: 42 }
 }
 
+test "cells are let go only while a more urgent one is missing" {
+  wanted = Rect { left: 9, top: 9, right: 47, bottom: 40 }
+  expect course(2, 0).worth_keeping(wanted, everywhere, 4) == wanted
+  expect course(2, 0).worth_keeping(Rect { ..wanted, right: 46 }, everywhere, 4)
+    == Rect { left: 10, top: 10, right: 47, bottom: 39 }
+  expect course(5, 0).worth_keeping(Rect { ..wanted, right: 43 }, everywhere, 4)
+    == Rect { left: 10, top: 10, right: 44, bottom: 39 }
+}
+
 test "the earliest deadline comes first, even if its strip is farther away" {
   ready = Rect { left: 10, top: 10, right: 44, bottom: 39 }
   expect course(6, 1).most_urgent(ready, everywhere)
