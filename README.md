@@ -43,7 +43,9 @@ fn main() {
 | `each_transfer(visit)` | Gives the latest pause's transfers, for a console of your own whose video memory starts as zeros. |
 
 A frame's `status` is `:on_time`, `:waiting` if the next column or row wasn't ready, `:too_varied` if
-the camera can't go that way at all, or `:loading` while the screen is dark.
+the camera can't go that way at all, or `:loading` while the screen is dark. A console of your own has
+to blank its screen on those frames, since video memory then has only part of a view, and on the
+others put the screen at the frame's `scroll`.
 
 | Setting | Default | Meaning |
 |-|-|-|
@@ -117,8 +119,11 @@ their words.
 
 These are only tested:
 - **That the camera gets there in the end.** The proofs are about one pause, and don't say that a
-  full pause was well spent. Tests check that the camera arrives unless the art is too varied, and
-  count the bytes on a few known trips.
+  full pause was well spent. Tests check that the camera reaches a target that holds still, unless the
+  art is too varied, and count the bytes on a few known trips. NOTES.md says how a target that
+  wobbles can hold it up.
+- **That a pause which the camera waited for carried only the cells on its way,** where the move
+  fits in the screen map.
 - **`survey`,** against a plain version that counts each view.
 - **`World.from_cells`.** The proofs start from the nested map.
 - **The reason that's given** when a start or a jump is refused.
@@ -128,7 +133,7 @@ limits of a `Hardware`.
 
 The tests also check the proved rules, with none of the claims' words. A referee replays the transfers
 on a memory of its own, over random maps, tight hardware and a wandering camera. On every frame it
-checks the screen, the budget, each wait and the strips ahead.
+checks the screen, the budget, each wait, what that pause was spent on, and the strips ahead.
 
 test/import.sh runs the example above in a project of its own. A program that imports the package
 proves some of its claims again, which adds some seconds to that program's first `stet prove`.

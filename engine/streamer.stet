@@ -473,7 +473,8 @@ pub fn Streamer.pixels(self) -> List<u8> {
 
 // Calls `visit` with the address, the stride and the bytes of each transfer of the latest pause. A
 // transfer writes 16-bit words that are `stride` bytes apart. To drive a console of your own, clear
-// its video memory once, and then make these transfers in order.
+// its video memory once, and then make these transfers in order. Blank its screen while the frames
+// are :loading.
 pub fn Streamer.each_transfer<E>(self, visit: fn(Int, Int, [u8]) fails E) fails E {
   @video.each_transfer(visit)
 }

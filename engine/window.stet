@@ -105,8 +105,8 @@ pub fn Window.begin_frame(edit self, world: World, edit video: Video, frame: Siz
 }
 
 // Adds the next column or row on one side. A strip that can't be finished gives its references
-// back, so there's never half of one to track. No transfer is wasted by that: the next try finds
-// the tiles still in their slots and the entries still in the screen map.
+// back, so there's never half of one to track. If the same strip is tried next, it finds the tiles
+// still in their slots and the entries still in the screen map.
 pub fn Window.grow(edit self, world: World, edit video: Video, side: Side) fails Shortage {
   spec larger = (old @ready).union((old @ready).strip_beyond(side))
   proved require @is_sound(world, video.memory), world.bounds().contains(larger)
