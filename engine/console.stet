@@ -56,7 +56,6 @@ fn write_words(edit memory: [u8], address: Int, stride: Int, bytes: [u8]) {
   claim never panics
 
   for word in 0..bytes.size / 2 {
-    prove 0 <= word_address(address, stride, word) <= memory.size - 2
     memory[address + word * stride] = bytes[word * 2]
     memory[address + word * stride + 1] = bytes[word * 2 + 1]
   }

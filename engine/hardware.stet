@@ -73,6 +73,7 @@ internal proof fn entries_are_apart(hardware: Hardware, area: Rect, a: Place, b:
   require hardware.map_fits(area), area.has(a), area.has(b), a != b
   claim (hardware.address_of(a) - hardware.address_of(b)).abs() >= entry_bytes
 
+  // Different rows of the area wrap to different rows of the screen map.
   if a.row != b.row { wrap_apart(a.row, b.row, hardware.map_rows) }
 }
 

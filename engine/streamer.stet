@@ -378,6 +378,7 @@ fn Streamer.fetch(edit self, course: Course) -> Shortage? {
 
   wanted = course.wanted(@world.bounds(), @scrolling.lookahead)
   while course.most_urgent(@window.ready, wanted) is some(job) {
+    // The window grows only into what's wanted, the border last, and leaves the view alone.
     invariant @follows(old self) and @camera == old @camera and @is_lit()
     invariant wanted.contains(@window.ready)
     invariant @window.ready.contains(ahead) or ahead.contains(@window.ready)

@@ -198,6 +198,7 @@ pub fn hotspot_at(world: World, hardware: Hardware, camera: Point) -> Hotspot? {
   view = hardware.view_at(camera)
   var tiles = Set<u32>()
   for row in view.top..view.bottom {
+    // The set has the tiles of the cells so far, and no others.
     invariant every tile in tiles { tile < world.tiles.size and appears(world, view, tile) }
     invariant every place: Place {
       if view.has(place) and place.row < row { tiles.has(world.cell_at(place).tile) }

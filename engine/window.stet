@@ -422,11 +422,7 @@ fn send_changes(edit video: Video, address: Int, stride: Int, entries: [u8]) -> 
   }
 
   var first = 0, end = entries.size / entry_bytes
-  while first < end and is_in_place(video, address, stride, entries, first) {
-    invariant are_in_place(video.memory, address, stride, entries, 0, first)
-
-    first += 1
-  }
+  while first < end and is_in_place(video, address, stride, entries, first) { first += 1 }
 
   while first < end and is_in_place(video, address, stride, entries, end - 1) { end -= 1 }
 

@@ -34,6 +34,7 @@ pub proof fn no_room_is_too_varied(
 
   claim is_too_varied(world, hardware, area)
 
+  // The tiles in use all appear in the area, and with the new one they show that it's too varied.
   prove every slot: Slot {
     if slot < cache.slots.count() and cache.slots.references(slot) > 0 {
       cache.slots.tile_in(slot) is some(held) and appears(world, area, held)
