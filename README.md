@@ -111,7 +111,7 @@ their words.
   video memory, as far as the screen map and the world go, unless they and the view are too varied
   together. The strip that's picked next is the one with the earliest deadline.
 - **A start or a jump is refused** exactly when its view is outside the world or too varied.
-- **`World.new` refuses a map** only for a fault that it has, and names an item that has it.
+- **`World.new` refuses a map** only for a fault that it has. An item that it names is at fault.
 - **Nothing panics or hangs** in `Streamer.new`, `advance`, `jump_to`, `draw` or `pixels`, short of
   running out of memory. Two things are checked at run time: that `draw`'s buffer has the screen's
   size, and that a game stays under 2^56 frames. The other guards and calls of `panic` that these
