@@ -81,3 +81,19 @@ test "a flat map is refused exactly if it has no cells" (long: Size, short: u8) 
     expect world.columns() == across * 16 and world.rows() == down * 16
   }
 }
+
+fn two_bad_cells(column: Int, row: Int) -> Cell {
+  Cell { tile: if (column, row) is (3, 6) | (37, 5) { 2 } else { 0 } }
+}
+
+test "a flat map's bad tile is reported by its cell" {
+  var message = ""
+  _ = World.from_cells(blank_tiles(2), 4, 2, two_bad_cells) catch reason { message = "{reason}" }
+  expect message == "the cell at column 37, row 5 uses a tile that doesn't exist"
+}
+
+test "an empty map, and then a tile with no pictures, are reported before a bad cell" {
+  tiles = blank_tiles(1) + [Tile { pictures: [] }]
+  expect World.from_cells(tiles, 4, 0, two_bad_cells) fails :not_rectangular
+  expect World.from_cells(tiles, 4, 2, two_bad_cells) fails :no_pictures(1)
+}
