@@ -97,3 +97,21 @@ test "an empty map, and then a tile with no pictures, are reported before a bad 
   expect World.from_cells(tiles, 4, 0, two_bad_cells) fails :not_rectangular
   expect World.from_cells(tiles, 4, 2, two_bad_cells) fails :no_pictures(1)
 }
+
+test "a flat map is refused for its first bad cell in reading order" (marks: List<(u8, u8, u32)>) {
+  // The marks are close enough to share a block, or a chunk, or are all over the map.
+  spread = each(2, 18, 48)
+  var tiles = List.filled(48 * 48, u32(0))
+  for (x, y, tile) in marks { tiles[Int(y) % spread * 48 + Int(x) % spread] = tile }
+
+  var message: Text? = none
+  _ = World.from_cells(blank_tiles(2), 3, 3, (x, y) => Cell {
+    tile: tiles[y * 48 + x],
+  }) catch reason {
+    message = "{reason}"
+  }
+
+  first = tiles.find_where(tile => tile >= 2)
+  expect message
+    == first.map(at => "the cell at column {at % 48}, row {at / 48} uses a tile that doesn't exist")
+}
