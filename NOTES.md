@@ -45,5 +45,3 @@ SPEC.md is a brief, so these were decided here.
 - A target outside the world takes the camera to the world's edge. The world doesn't wrap.
 - A start or a jump is refused if its view is too varied, or isn't all inside the world.
 - A world that's smaller than the screen is refused.
-- If `World.from_cells` is given a tile that doesn't exist, `:unknown_tile` has the number of a block
-  that it made itself, and not the cell's position.

@@ -34,7 +34,7 @@ fn main() {
 | Call | What it does |
 |-|-|
 | `World.new(tiles, blocks, chunks, map, chunks_across)` | Checks a nested map: chunks of 8 by 8 blocks, each of 2 by 2 cells. A cell names a tile, a palette and two flips. |
-| `World.from_cells(tiles, chunks_across, chunks_down, cell_at)` | Nests a flat map, and stores what repeats once. |
+| `World.from_cells(tiles, chunks_across, chunks_down, cell_at)` | Nests a flat map, and stores what repeats once. A tile that doesn't exist is refused with `:unknown_tile_at(column, row)`, for the topmost such cell, and of those the leftmost. An empty map, and then a tile with no pictures, are reported first. |
 | `survey(world, hardware)` | Lists the places with too many different tiles, or too many animated ones: the worst view that starts in each chunk. |
 | `Streamer.new(world, hardware, camera, scrolling)` | Starts with the screen's top left corner at `camera`, in pixels. `scrolling` is optional. |
 | `advance(target, extra_bytes)` | Runs one pause, moves the camera toward `target`, and returns the `Frame`. `extra_bytes` is optional, and adds to this pause's budget. |

@@ -32,13 +32,14 @@ pub data Cell { tile: u32, palette: Palette = 0, flip_x: Bool = false, flip_y: B
 pub type Block = [Cell; 4]
 pub type Chunk = [u32; 64]
 
-// Each case but the first has the position, in its list, of the item that's wrong.
+// Each case but the first has the position of the item that's wrong, in its list or in a flat map.
 pub type BadWorld =
   | not_rectangular
   | no_pictures(Size)
   | unknown_tile(Size)
   | unknown_block(Size)
   | unknown_chunk(Size)
+  | unknown_tile_at(column: Int, row: Int)
 
 BadWorld is Shown {
   fn text(self) -> Text {
@@ -48,6 +49,8 @@ BadWorld is Shown {
       :unknown_tile(at) => "block {at} uses a tile that doesn't exist"
       :unknown_block(at) => "chunk {at} uses a block that doesn't exist"
       :unknown_chunk(at) => "map entry {at} uses a chunk that doesn't exist"
+      :unknown_tile_at(column, row) =>
+        "the cell at column {column}, row {row} uses a tile that doesn't exist"
     }
   }
 }
@@ -110,7 +113,7 @@ pub fn World.new(
   claim never panics
 
   if not 1 <= chunks_across <= map.size or map.size % chunks_across != 0 { fail :not_rectangular }
-  if tiles.find_where(tile => tile.pictures.is_empty()) is some(at) { fail :no_pictures(at) }
+  check_pictures(tiles)
 
   if blocks.find_where(block => block.any(cell => cell.tile >= tiles.size)) is some(at) {
     fail :unknown_tile(at)
@@ -125,7 +128,12 @@ pub fn World.new(
   World { tiles, blocks, chunks, map, chunks_across, chunks_down }
 }
 
-// Makes a world by asking for each cell, and finds the blocks and chunks that repeat.
+fn check_pictures(tiles: [Tile]) fails BadWorld {
+  if tiles.find_where(tile => tile.pictures.is_empty()) is some(at) { fail :no_pictures(at) }
+}
+
+// Makes a world by asking for each cell, and finds the blocks and chunks that repeat. Of the cells
+// whose tile doesn't exist, it reports the topmost, and of those the leftmost.
 pub fn World.from_cells(
   take tiles: List<Tile>,
   chunks_across: Size,
@@ -135,6 +143,9 @@ pub fn World.from_cells(
   if chunks_across == 0 or chunks_down == 0 { fail :not_rectangular }
 
   var blocks = Map<Block, u32>(), chunks = Map<Chunk, u32>(), map = List<u32>()
+
+  // A row and a column. Cells come a chunk at a time, so the first one found may not be topmost.
+  var first_bad: (Int, Int)? = none
   for top in 0..chunks_down * chunk_size by chunk_size {
     for left in 0..chunks_across * chunk_size by chunk_size {
       var chunk = [u32(0); 64]
@@ -142,6 +153,12 @@ pub fn World.from_cells(
         x = left + at % 8 * 2
         y = top + at / 8 * 2
         block = [cell_at(x, y), cell_at(x + 1, y), cell_at(x, y + 1), cell_at(x + 1, y + 1)]
+        for corner, cell in block {
+          if cell.tile < tiles.size { continue }
+          place = (y + corner / 2, x + corner % 2)
+          first_bad = min(first_bad else place, place)
+        }
+
         chunk[at] = blocks.get_or_insert(block, u32(blocks.size))
       }
 
@@ -149,6 +166,8 @@ pub fn World.from_cells(
     }
   }
 
+  check_pictures(tiles)
+  if first_bad is some((row, column)) { fail :unknown_tile_at(column, row) }
   World.new(tiles, blocks.keys(), chunks.keys(), map, chunks_across)
 }
 

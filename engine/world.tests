@@ -87,6 +87,8 @@ fn two_bad_cells(column: Int, row: Int) -> Cell {
 }
 
 test "a flat map's bad tile is reported by its cell" {
+  expect World.from_cells(blank_tiles(2), 4, 2, two_bad_cells) fails :unknown_tile_at(37, 5)
+
   var message = ""
   _ = World.from_cells(blank_tiles(2), 4, 2, two_bad_cells) catch reason { message = "{reason}" }
   expect message == "the cell at column 37, row 5 uses a tile that doesn't exist"
