@@ -8,8 +8,14 @@ import ./hardware { SlotCount, max_slots }
 type Node { tile: u32?, references: u32, older: u16, newer: u16 }
 
 // The spares form a ring through the last node, which isn't a slot.
-pub type Slots { nodes: List<Node>, slot_of_tile: List<Slot?>, turns: ProofOnly<List<Turn>> }
+pub type Slots {
+  nodes: List<Node>,
+  slot_of_tile: List<Slot?>,
+  pub readonly in_use: Int = 0,
+  turns: ProofOnly<List<Turn>>,
+}
   claim 2 <= @nodes.size <= max_slots + 1 and @nodes[@nodes.size - 1].references == 0
+  claim @in_use == @nodes.count(node => node.references > 0)
 
   // The ring's links match, and never lead to a slot that's in use.
   claim every at in 0..@nodes.size {
@@ -135,6 +141,7 @@ pub fn Slots.retain(edit self, slot: Slot) {
   if references == 0 {
     @nodes[older].newer = newer
     @nodes[newer].older = older
+    @in_use += 1
   }
 
   @nodes[slot].references = references + 1
@@ -149,6 +156,7 @@ pub fn Slots.release(edit self, slot: Slot) {
   @nodes[slot].references -= 1
   if @nodes[slot].references > 0 { return }
 
+  @in_use -= 1
   newest = @nodes[anchor].older
   @nodes[slot].older = newest
   @nodes[slot].newer = anchor

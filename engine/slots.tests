@@ -25,7 +25,7 @@ test "slots agree with a list of uses and a queue of spares" (steps: List<Step>)
       }
     }
 
-    expect slots.oldest_spare() == spares.first()
+    expect slots.oldest_spare() == spares.first() and slots.in_use == 3 - spares.size
     for slot in 0..3 {
       expect slots.references(u16(slot)) == in_use.count(used => used == slot)
     }

@@ -161,6 +161,25 @@ pub fn TileCache.begin_frame(edit self, world: World, edit video: Video, frame: 
   }
 }
 
+// Whether an area's tiles would fit along with those in use. Unlike `acquire`, it finds that out
+// without spending time or evicting a spare.
+pub fn TileCache.has_room_for(self, world: World, area: Rect) -> Bool {
+  var missing = Set<u32>()
+  for row in area.top..area.bottom {
+    for column in area.left..area.right {
+      tile = world.cell(column, row).tile
+      if not @is_in_use(tile) { missing.add(tile) }
+    }
+  }
+
+  animated = missing.count(tile => world.tiles[tile].is_animated())
+  @slots.in_use + missing.size <= @slots.count() and @animated.size + animated <= @max_animated
+}
+
+fn TileCache.is_in_use(self, tile: u32) -> Bool {
+  @slots.find(tile) is some(slot) and @slots.references(slot) > 0
+}
+
 // Adds a reference to a tile's slot for the cell at `holder`, and first loads the tile if it has
 // to.
 pub inline fn TileCache.acquire(

@@ -21,3 +21,26 @@ test "water keeps exact time, however long the game has run" {
     expect video.spent == if frame % period == 0 { 40 } else { 0 }
   }
 }
+
+test "there's room for some cells exactly if they can all be acquired" (row: [u8; 8]) {
+  // There are four slots, and a pause has time for two of the three animated tiles.
+  hardware = Hardware { slots: 4, budget: 120 }
+  tiles = List.filled_by(7, tile => Tile { pictures: List.filled(1 + tile % 2, [u8(0); 32]) })
+  world = World.from_cells(tiles, 1, 1, (x, _) => Cell { tile: row[x % 8] % 7 })
+  var video = Video.new(hardware), cache = TileCache.new(hardware, world)
+  video.begin_pause(9999)
+
+  // The cache is asked before each cell, about those that are left.
+  end = each(3, 5, 8)
+  var answers = List<Bool>(), fits = true
+  for column in 0..end {
+    answers.push(cache.has_room_for(world, Rect { left: column, top: 0, right: end, bottom: 1 }))
+    tile = world.cell(column, 0).tile
+    _ = cache.acquire(world, edit video, tile, proof_only(Place { column, row: 0 })) catch :room {
+      fits = false
+      break
+    }
+  }
+
+  expect answers.all(answer => answer == fits)
+}

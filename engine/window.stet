@@ -104,6 +104,11 @@ pub fn Window.begin_frame(edit self, world: World, edit video: Video, frame: Siz
   @tiles.begin_frame(world, edit video, frame)
 }
 
+// Whether `grow` would succeed, given enough time.
+pub fn Window.has_room(self, world: World, side: Side) -> Bool {
+  @tiles.has_room_for(world, @ready.strip_beyond(side))
+}
+
 // Adds the next column or row on one side. A strip that can't be finished gives its references
 // back, so there's never half of one to track. If the same strip is tried next, it finds the tiles
 // still in their slots and the entries still in the screen map.

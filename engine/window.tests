@@ -42,7 +42,12 @@ test "each ready cell has its tile, and holds exactly one reference" (steps: Lis
         is_inside = Rect { left: 0, top: 0, right: 16, bottom: 16 }.contains(grown)
         if not is_inside or grown.width() > 5 or grown.height() > 4 { continue }
         video.begin_pause(allowance)
-        window.grow(world, edit video, side) catch _ {}
+        has_room = window.has_room(world, side)
+        window.grow(world, edit video, side) catch shortage {
+          expect shortage is :time or not has_room
+        }
+
+        expect has_room or window.ready == ready
       }
       :shrink(side) => {
         keep = match side {
@@ -82,6 +87,7 @@ test "a strip is refused when every slot is in use" {
   var window = Window.new(small, world, Rect { left: 0, top: 0, right: 4, bottom: 4 })
   video.begin_pause(9999)
   for _ in 0..3 { window.grow(world, edit video, :right) }
+  expect not window.has_room(world, :right)
   expect window.grow(world, edit video, :right) fails :room
   window.expect_sound(world, video)
 }
