@@ -1,0 +1,81 @@
+// The camera goes on along one axis while the other waits.
+
+import overworld { Cell, Hardware, Point, Scrolling }
+import random
+import ./referee { Referee }
+import ./scenes { Scene, random_tile }
+
+const origin = Point { x: 0, y: 0 }
+
+// A map of still tiles, each with a picture of its own.
+fn still_scene(
+  hardware: Hardware,
+  chunks_across: Int,
+  chunks_down: Int,
+  tile_at: fn(Int, Int) -> Int,
+) -> Scene {
+  var rng = random.new(11)
+  (columns, rows) = (chunks_across * 16, chunks_down * 16)
+  cells =
+    List.filled_by(columns * rows, at => Cell { tile: u32(tile_at(at % columns, at / columns)) })
+  Scene { hardware, tiles: List.filled_by(65, _ => random_tile(edit rng)), columns, rows, cells }
+}
+
+test "a diagonal move gets around a hotspot's corner" {
+  scene = still_scene(Hardware { slots: 1 }, 4, 4, (column, row) => Int(column == 0 and row == 28))
+  target = Point { x: 47, y: 40 }
+  var referee = Referee.new(scene, Point { x: 7, y: 0 })
+  frames = List.filled_by(11, _ => referee.advance(target))
+  expect frames.all(frame => frame.status is not :too_varied)
+  expect frames[10].status == :on_time and frames[10].camera == target
+}
+
+test "the camera slides along a wall, and is refused only when it can't move at all" {
+  scene = still_scene(Hardware { slots: 1 }, 4, 4, (column, _) => Int(column == 40))
+  var referee = Referee.new(scene, origin)
+  for number in 0..55 {
+    frame = referee.advance(Point { x: 200, y: 200 })
+    expect frame.camera == Point { x: min(4 * number + 4, 64), y: min(4 * number + 4, 200) }
+    expect frame.status == match number {
+      0..=15 => :on_time
+      16..=49 => :waiting
+      else => :too_varied
+    }
+  }
+}
+
+test "a narrow screen map doesn't slow the camera on its way down" {
+  scene = still_scene(Hardware { map_columns: 33 }, 4, 4, (_, _) => 0)
+  var referee = Referee.new(scene, origin, Scrolling { top_speed: 3 })
+  for number, (x, y) in [(3, 3), (6, 6), (8, 9), (11, 12), (14, 15), (16, 18)] {
+    frame = referee.advance(Point { x: 200, y: 200 })
+    expect frame.camera == Point { x, y }
+    expect frame.status == if number is 2 | 5 { :waiting } else { :on_time }
+  }
+}
+
+// A pause carries one tile, and there are slots for the road and four more.
+const slow_console = Hardware { screen_columns: 8, screen_rows: 8, slots: 5, budget: 40 }
+
+test "a camera between two walls is told so, though each would take many pauses to load" {
+  scene = still_scene(slow_console, 1, 1, (column, row) => {
+    if column == 8 { 1 + row } else if row == 8 { 17 + column } else { 0 }
+  })
+
+  var referee = Referee.new(scene, origin)
+  frame = referee.travel(Point { x: 64, y: 64 })
+  expect frame.status == :too_varied and frame.camera == origin
+}
+
+test "a wall takes none of the time of a camera that slides along it" {
+  // Every fourth row on the way down brings a new tile, which takes a whole pause.
+  scene = still_scene(slow_console, 1, 4, (column, row) => {
+    if column == 8 { 1 + row % 8 } else if row >= 8 { 9 + row / 4 } else { 0 }
+  })
+
+  var referee = Referee.new(scene, origin, Scrolling { lookahead: 0 })
+  _ = referee.travel(origin)
+  for y in 4..=400 by 4 {
+    expect referee.advance(Point { x: 64, y: 400 }).camera == Point { x: 0, y }
+  }
+}
