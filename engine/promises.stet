@@ -5,6 +5,7 @@ part proofs/promises
 import ./display { entry_at, picture_in, pixel_at, pixel_of }
 import ./geometry { Place, Point, Rect }
 import ./hardware { Hardware }
+import ./variety { is_too_varied }
 import ./world { World }
 
 // Whether video memory has each cell of an area as the map has it: its flips, its palette, and a
@@ -78,10 +79,32 @@ pub spec fn is_between(from: Point, point: Point, to: Point) -> Bool {
     and min(from.y, to.y) <= point.y <= max(from.y, to.y)
 }
 
-// The cells that a camera needed in order to get one pixel farther than it did.
-pub spec fn way_on(hardware: Hardware, from: Point, stopped: Point, to: Point) -> Rect {
-  next = Point { x: step_toward(stopped.x, to.x, 1), y: step_toward(stopped.y, to.y, 1) }
-  hardware.view_at(from).union(hardware.view_at(next))
+// Whether each axis went as far as it was asked, or else one more pixel along it wouldn't fit.
+pub spec fn went_as_far_as_fits(
+  world: World,
+  hardware: Hardware,
+  from: Point,
+  stopped: Point,
+  asked: Point,
+) -> Bool {
+  across = Point { ..stopped, x: step_toward(stopped.x, asked.x, 1) }
+  down = Point { ..stopped, y: step_toward(stopped.y, asked.y, 1) }
+  (stopped.x == asked.x or cannot_hold(world, hardware, from, across))
+    and (stopped.y == asked.y or cannot_hold(world, hardware, from, down))
+}
+
+// Whether the rectangle around two views is too large for the screen map, or too varied.
+spec fn cannot_hold(world: World, hardware: Hardware, from: Point, to: Point) -> Bool {
+  area = hardware.view_at(from).union(hardware.view_at(to))
+  not hardware.map_fits(area) or is_too_varied(world, hardware, area)
+}
+
+// Whether a straight step of one pixel is too varied, along each axis that's asked to move.
+pub spec fn is_walled_in(world: World, hardware: Hardware, from: Point, asked: Point) -> Bool {
+  across = Point { ..from, x: step_toward(from.x, asked.x, 1) }
+  down = Point { ..from, y: step_toward(from.y, asked.y, 1) }
+  (from.x == asked.x or is_too_varied(world, hardware, hardware.view_at(across)))
+    and (from.y == asked.y or is_too_varied(world, hardware, hardware.view_at(down)))
 }
 
 // The cells that a move crosses, and `lookahead` more columns and rows in its direction, as far as

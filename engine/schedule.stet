@@ -4,7 +4,7 @@ part proofs/schedule
 
 import ./geometry { Point, Rect, Side, tile_size }
 import ./hardware { Hardware }
-import ./promises { strips_ahead, way_on, with_border }
+import ./promises { strips_ahead, with_border }
 
 // Where the camera is, and the move that it wants to make in this frame. Deadlines suppose that it
 // goes on making the same move.

@@ -5,7 +5,10 @@ part console
 import ./display
 import ./geometry { Point, Rect, tile_size }
 import ./hardware { Hardware, WorldTooSmall }
-import ./promises { asked_for, draws_the_map, map_pixel, is_between, shows, strips_ahead, way_on }
+import ./promises {
+  asked_for, draws_the_map, map_pixel, is_between, is_walled_in, shows, strips_ahead,
+  went_as_far_as_fits,
+}
 import ./schedule {
   Course, border_comes_last, dropping_is_progress, growing_is_progress, max_speed,
   most_urgent_is_first_need, why_it_stops,
@@ -186,14 +189,14 @@ pub fn Streamer.advance(edit self, target: Point, extra_bytes: u32 = 0) -> Frame
   claim is_between(from, result.camera, asked)
   claim if @is_lit() { (result.status is :on_time) == (result.camera == asked) }
   claim if result.status is :too_varied {
-    result.camera == from and is_too_varied(@world, @hardware, way_on(@hardware, from, from, asked))
+    result.camera == from and is_walled_in(@world, @hardware, from, asked)
   }
 
-  // If the pause had time for one more tile, then the screen is lit, the camera stopped only where
+  // If the pause had time for one more tile, then the screen is lit, each axis stopped only where
   // the console can't hold its way on, and the strips ahead are there unless they're too varied.
   claim if result.spent + @hardware.setup_cost + 32 <= Int(@hardware.budget) + extra_bytes {
     @is_lit()
-      and (result.camera == asked or @cannot_hold(way_on(@hardware, from, result.camera, asked)))
+      and went_as_far_as_fits(@world, @hardware, from, result.camera, asked)
       and (shows(@world, @hardware, @video.memory, ahead, result.number)
         or is_too_varied(@world, @hardware, ahead))
   }
@@ -216,10 +219,6 @@ pub fn Streamer.advance(edit self, target: Point, extra_bytes: u32 = 0) -> Frame
   status = if @load_view() { @scroll_along(course) } else { :loading }
   proof ready_cells_are_right(@window, @world, @video.memory)
   Frame { number, status, camera: @camera, scroll: @scroll(), spent: @video.spent }
-}
-
-spec fn Streamer.cannot_hold(self, area: Rect) -> Bool {
-  not @hardware.map_fits(area) or is_too_varied(@world, @hardware, area)
 }
 
 // At 60 frames a second, this takes 38 million years.
@@ -319,11 +318,11 @@ fn Streamer.scroll_along(edit self, course: Course) -> Status {
   claim has_same_entries(@hardware, old @video.memory, @video.memory, (old self).view())
   claim is_between(from, @camera, asked) and (result is :on_time) == (@camera == asked)
   claim if result is :too_varied {
-    @camera == from and is_too_varied(@world, @hardware, way_on(@hardware, from, from, asked))
+    @camera == from and is_walled_in(@world, @hardware, from, asked)
   }
 
   claim if @video.room() >= picture_bytes {
-    (@camera == asked or @cannot_hold(way_on(@hardware, from, @camera, asked)))
+    went_as_far_as_fits(@world, @hardware, from, @camera, asked)
       and (@window.ready.contains(ahead) or is_too_varied(@world, @hardware, ahead))
   }
 

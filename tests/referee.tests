@@ -122,12 +122,16 @@ fn Referee.check_move(self, before: Point, asked: Point, frame: Frame) {
   expect min(before.x, asked.x) <= frame.camera.x <= max(before.x, asked.x)
   expect min(before.y, asked.y) <= frame.camera.y <= max(before.y, asked.y)
   if frame.status is :too_varied {
-    // A diagonal step needs the cells of the straight steps beside it too.
-    x = before.x + (asked.x - before.x).sign()
-    y = before.y + (asked.y - before.y).sign()
-    near = [Point { x, y }, Point { ..before, x }, Point { ..before, y }]
-    expect frame.camera == before and near.any(camera => not @scene.can_show(camera))
+    expect frame.camera == before
+    for next in straight_steps(before, asked) { expect not @scene.can_show(next) }
   }
+}
+
+// One pixel on, along each axis that has farther to go.
+fn straight_steps(from: Point, to: Point) -> List<Point> {
+  across = Point { ..from, x: from.x + (to.x - from.x).sign() }
+  down = Point { ..from, y: from.y + (to.y - from.y).sign() }
+  [across, down].filter(next => next != from)
 }
 
 // A pause that the camera had to wait for carries nothing but the cells that its move crosses,
@@ -150,19 +154,19 @@ fn Referee.check_spending(self, before: Point, asked: Point, frame: Frame) {
   })
 }
 
-// With time to spare, the camera stops only where the way to its next pixel doesn't fit the
-// console.
+// With time to spare, an axis stops only where the way to its next pixel doesn't fit the console.
 fn Referee.check_wait(self, before: Point, asked: Point, frame: Frame) {
   if frame.camera == asked { return }
 
   hardware = @scene.hardware
-  x = frame.camera.x + (asked.x - frame.camera.x).sign()
-  y = frame.camera.y + (asked.y - frame.camera.y).sign()
-  columns = crossed(before.x, x, hardware.screen_columns)
-  rows = crossed(before.y, y, hardware.screen_rows)
-  expect columns.size() > hardware.map_columns
-    or rows.size() > hardware.map_rows
-    or not @scene.can_hold(cells_in(columns, rows))
+  for next in straight_steps(frame.camera, asked) {
+    columns = crossed(before.x, next.x, hardware.screen_columns)
+    rows = crossed(before.y, next.y, hardware.screen_rows)
+    expect columns.size() > hardware.map_columns
+      or rows.size() > hardware.map_rows
+      or not @scene.can_hold(cells_in(columns, rows))
+  }
+
   expect frame.camera != before or frame.status is :too_varied
 }
 

@@ -7,15 +7,14 @@ part of schedule
 pub proof fn why_it_stops(course: Course, world: Rect, lookahead: u16, ready: Rect, wanted: Rect) {
   spec to = course.camera.plus(course.move)
   spec reach = course.reach(ready)
-  spec way =
-    way_on(course.hardware, course.camera, course.camera.plus(course.move.limited_to(reach)), to)
+  spec way = course.swept(reach + 1)
 
   require course.is_in_range(), course.is_near(ready), course.is_near(wanted)
   require world.contains(course.hardware.view_at(to))
   require wanted.contains(strips_ahead(world, course.hardware, course.camera, to, lookahead))
   require course.move.limited_to(reach) != course.move
 
-  claim 0 <= reach < max_speed and way == course.swept(reach + 1)
+  claim 0 <= reach < max_speed
   claim course.first_need(ready, wanted) == reach or not course.hardware.map_fits(way)
 }
 
