@@ -42,10 +42,15 @@ fn main() {
 | `draw(edit pixels)`, `pixels()` | Draws the latest frame from video memory. |
 | `each_transfer(visit)` | Gives the latest pause's transfers, for a console of your own whose video memory starts as zeros. |
 
-A frame's `status` is `:on_time`, `:waiting` if the next column or row wasn't ready, `:too_varied` if
-the camera can't go that way at all, or `:loading` while the screen is dark. A console of your own has
-to blank its screen on those frames, since video memory then has only part of a view, and on the
-others put the screen at the frame's `scroll`.
+| A frame's `status` | Meaning |
+|-|-|
+| `:on_time` | The camera went as far as it was asked, along both axes. |
+| `:waiting` | It stopped short along an axis. It may have slid along the other. |
+| `:too_varied` | It didn't move, and a straight step of one pixel is too varied along each axis that it was asked to move on. |
+| `:loading` | The screen is dark. |
+
+A console of your own has to blank its screen on `:loading` frames, since video memory then has only
+part of a view, and on the others put the screen at the frame's `scroll`.
 
 | Setting | Default | Meaning |
 |-|-|-|
@@ -74,9 +79,10 @@ strips ahead, and then a border of one cell in case the camera turns. While one 
 a pause begins by letting go of the ones after it.
 
 The pause redraws the animated tiles that are due, each in the one slot that all its copies share. It
-then adds columns and rows, starting with the one that the camera will reach first. Last, the camera
-moves as far as is ready. A slot with no references keeps its tile until it's needed for another, so
-taking a cell back costs few bytes or none.
+then adds columns and rows, starting with the one that the camera will reach first. A strip that a
+diagonal move needs has its tiles counted first, so one that can't fit takes no time from the other
+axis. Last, the camera moves as far as is ready along each axis. A slot with no references keeps its
+tile until it's needed for another, so taking a cell back costs few bytes or none.
 
 bench/main.stet times worlds of 16,384 by 16,384 cells. On one core of a server:
 

@@ -15,6 +15,20 @@ internal fn Point.limited_to(self, pixels: Int) -> Point {
   Point { x: @x.clamp(-pixels, pixels), y: @y.clamp(-pixels, pixels) }
 }
 
+pub type Axis = x | y
+
+pub fn Axis.other(self) -> Axis {
+  if self is :x { :y } else { :x }
+}
+
+internal fn Point.along(self, axis: Axis) -> Int {
+  if axis is :x { @x } else { @y }
+}
+
+internal fn Point.replacing(self, axis: Axis, pixels: Int) -> Point {
+  if axis is :x { Point { ..self, x: pixels } } else { Point { ..self, y: pixels } }
+}
+
 pub type Side = left | right | top | bottom
 
 // A rectangle of cells. `right` and `bottom` are just outside it.

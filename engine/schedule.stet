@@ -2,7 +2,7 @@
 
 part proofs/schedule
 
-import ./geometry { Point, Rect, Side, tile_size }
+import ./geometry { Axis, Point, Rect, Side, tile_size }
 import ./hardware { Hardware }
 import ./promises { strips_ahead, with_border }
 
@@ -35,6 +35,14 @@ pub fn Course.speed_toward(self, side: Side) -> Int {
   }
 }
 
+// The side that the move heads for along an axis, if it goes along it at all.
+pub fn Course.heading(self, axis: Axis) -> Side {
+  match axis {
+    :x => if @move.x < 0 { :left } else { :right }
+    :y => if @move.y < 0 { :top } else { :bottom }
+  }
+}
+
 // How many pixels lie between one side of the screen and that side of `area`.
 pub fn Course.clearance(self, area: Rect, side: Side) -> Int {
   match side {
@@ -45,9 +53,9 @@ pub fn Course.clearance(self, area: Rect, side: Side) -> Int {
   }
 }
 
-// The cells that the screen crosses in the first `pixels` of the move.
-pub fn Course.swept(self, pixels: Int) -> Rect {
-  @hardware.view_at(@camera).union(@hardware.view_at(@camera.plus(@move.limited_to(pixels))))
+// The cells that the screen crosses in a part of the move.
+pub fn Course.swept(self, part: Point) -> Rect {
+  @hardware.view_at(@camera).union(@hardware.view_at(@camera.plus(part)))
 }
 
 // The cells to hold on to as a pause begins. A ready cell takes a slot, and it takes time, since
@@ -191,51 +199,16 @@ pub fn Course.most_urgent(self, ready: Rect, wanted: Rect) -> Job? {
   best
 }
 
-// As much of the move as keeps the screen inside `ready`. Both axes stop together, so that a wait
-// doesn't slide the camera sideways.
-pub fn Course.safe_move(self, ready: Rect) -> Point {
-  require ready.contains(@hardware.view_at(@camera))
-  proved require @is_in_range(), @hardware.map_fits(ready)
+// As much of the move, along each axis, as keeps the screen inside `area`.
+pub fn Course.safe_move(self, area: Rect) -> Point {
+  require area.contains(@hardware.view_at(@camera))
+  proved require @is_in_range(), @hardware.map_fits(area)
   claim never panics
-  claim result == @move.limited_to(@reach(ready))
-  claim ready.contains(@hardware.view_at(@camera.plus(result)))
-  claim if ready.contains(@hardware.view_at(@camera.plus(@move))) { result == @move }
+  claim area.contains(@hardware.view_at(@camera.plus(result)))
+  claim if area.contains(@hardware.view_at(@camera.plus(@move))) { result == @move }
 
-  across = @clearance(ready, if @move.x < 0 { :left } else { :right })
-  down = @clearance(ready, if @move.y < 0 { :top } else { :bottom })
-  var move = @move
-  if across < move.x.abs() { move = move.limited_to(across) }
-  if down < move.y.abs() { move = move.limited_to(down) }
-  move
-}
-
-// How far the camera can go before it leaves `ready`. It's `max_speed` if this frame's move
-// doesn't.
-pub spec fn Course.reach(self, ready: Rect) -> Int {
-  min(
-    min(@reach_at(ready, :left), @reach_at(ready, :right)),
-    min(@reach_at(ready, :top), @reach_at(ready, :bottom)),
-  )
-}
-
-spec fn Course.reach_at(self, ready: Rect, side: Side) -> Int {
-  if @clearance(ready, side) < @speed_toward(side) { @clearance(ready, side) } else { max_speed }
-}
-
-// How far the camera can go before it needs a strip that's wanted and isn't ready. It's `max_speed`
-// if this frame's move needs none.
-pub spec fn Course.first_need(self, ready: Rect, wanted: Rect) -> Int {
-  min(
-    min(@need_at(ready, wanted, :left), @need_at(ready, wanted, :right)),
-    min(@need_at(ready, wanted, :top), @need_at(ready, wanted, :bottom)),
-  )
-}
-
-spec fn Course.need_at(self, ready: Rect, wanted: Rect, side: Side) -> Int {
-  clearance = @clearance(ready, side)
-  if @lacks(ready, wanted, side) and clearance < @speed_toward(side) {
-    clearance
-  } else {
-    max_speed
+  Point {
+    x: @move.x.clamp(-@clearance(area, :left), @clearance(area, :right)),
+    y: @move.y.clamp(-@clearance(area, :top), @clearance(area, :bottom)),
   }
 }

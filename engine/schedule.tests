@@ -39,9 +39,9 @@ test "the earliest deadline comes first, even if its strip is farther away" {
   expect course(1, 1).most_urgent(ready, ready) is none
 }
 
-test "the camera goes up to the edge of what's ready, and both axes stop there" {
+test "the camera goes up to the edge of what's ready, along each axis" {
   ready = Rect { left: 10, top: 10, right: 44, bottom: 39 }
   expect course(12, 4).safe_move(ready) == Point { x: 12, y: 4 }
-  expect course(12, 5).safe_move(ready) == Point { x: 4, y: 4 }
+  expect course(12, 5).safe_move(ready) == Point { x: 12, y: 4 }
   expect course(-9, 2).safe_move(ready) == Point { x: -4, y: 2 }
 }

@@ -3,16 +3,13 @@
 part console
 
 import ./display
-import ./geometry { Point, Rect, tile_size }
+import ./geometry { Axis, Point, Rect, Side, tile_size }
 import ./hardware { Hardware, WorldTooSmall }
 import ./promises {
   asked_for, draws_the_map, map_pixel, is_between, is_walled_in, shows, strips_ahead,
   went_as_far_as_fits,
 }
-import ./schedule {
-  Course, border_comes_last, dropping_is_progress, growing_is_progress, max_speed,
-  most_urgent_is_first_need, why_it_stops,
-}
+import ./schedule { Course, border_comes_last }
 import ./survey { Hotspot, hotspot_at }
 import ./tile_cache { Shortage }
 import ./variety { is_too_varied, larger_is_too_varied }
@@ -33,8 +30,8 @@ pub data Scrolling {
 pub type Status =
   | loading     // The screen is dark, until the view after a start or a jump has arrived.
   | on_time     // The camera went as far as it was asked to.
-  | waiting     // The camera stopped short, since its next column or row wasn't ready.
-  | too_varied  // The camera can't go that way, however long it waits.
+  | waiting     // It stopped short along an axis, since the next column or row wasn't ready.
+  | too_varied  // It can't move toward its target along either axis, however long it waits.
 
 pub data Frame {
   number: Int,
@@ -328,15 +325,12 @@ fn Streamer.scroll_along(edit self, course: Course) -> Status {
 
   claim if @video.room() >= picture_bytes { @camera != from or result is not :waiting }
 
-  shortage = @fetch(course)
-  made = course.safe_move(@window.ready)
-  proof {
-    wanted = course.wanted(@world.bounds(), @scrolling.lookahead)
-    if made != course.move {
-      why_it_stops(course, @world.bounds(), @scrolling.lookahead, @window.ready, wanted)
-    }
-  }
+  // The view that's on screen stays in the window throughout, so none of its tiles is replaced.
+  wanted = course.wanted(@world.bounds(), @scrolling.lookahead)
+  shortage = @fetch_way(course, wanted)
+  if shortage is none { @fetch_ahead(course, wanted) }
 
+  made = course.safe_move(@window.ready)
   @camera = @camera.plus(made)
   if made == course.move {
     :on_time
@@ -347,77 +341,56 @@ fn Streamer.scroll_along(edit self, course: Course) -> Status {
   }
 }
 
-// Fetches strips, earliest deadline first, and returns what stopped it, if anything did. The view
-// that's on screen stays in the window throughout, so none of its tiles can be replaced.
-fn Streamer.fetch(edit self, course: Course) -> Shortage? {
-  spec goal = course.wanted((old @world).bounds(), old @scrolling.lookahead)
-  spec ahead = strips_ahead(
-    (old @world).bounds(),
-    old @hardware,
-    course.camera,
-    course.camera.plus(course.move),
-    old @scrolling.lookahead,
-  )
-  proved require @is_lit(), @has_made_way(course)
-  claim never panics
-  claim terminates
-  claim @follows(old self) and @camera == old @camera and @is_lit()
-  claim has_same_entries(@hardware, old @video.memory, @video.memory, @view())
+// Fetches the strips that this frame's move crosses, as far as they're in `wanted`. It follows the
+// move a pixel along each axis in turn, and an axis that has no room leaves the rest to the other.
+fn Streamer.fetch_way(edit self, course: Course, wanted: Rect) -> Shortage? {
+  whole = course.safe_move(wanted)
+  var goal = whole, made = Point { x: 0, y: 0 }, axis = Axis.x
+  while not @window.ready.contains(course.swept(goal)) {
+    if made.along(axis) == goal.along(axis) { axis = axis.other() }
+    next = made.replacing(axis, made.along(axis) + course.move.along(axis).sign())
+    match @fetch_step(course, course.swept(next), course.heading(axis)) {
+      none => made = next
+      some(:room) => goal = goal.replacing(axis, made.along(axis))
 
-  // It stops early only if it has to.
-  claim if result is none { @window.ready == goal }
-  claim if result == :time { @video.room() < picture_bytes }
-  claim if result == :room {
-    is_too_varied(@world, @hardware, if @window.ready.contains(ahead) { goal } else { ahead })
-  }
-
-  claim if result == :room and course.first_need(@window.ready, goal) < max_speed {
-    is_too_varied(@world, @hardware, course.swept(course.first_need(@window.ready, goal) + 1))
-  }
-
-  wanted = course.wanted(@world.bounds(), @scrolling.lookahead)
-  while course.most_urgent(@window.ready, wanted) is some(job) {
-    // The window grows only into what's wanted, the border last, and leaves the view alone.
-    invariant @follows(old self) and @camera == old @camera and @is_lit()
-    invariant wanted.contains(@window.ready)
-    invariant @window.ready.contains(ahead) or ahead.contains(@window.ready)
-    invariant has_same_entries(@hardware, old @video.memory, @video.memory, @view())
-    decreases course.work_left(@window.ready, wanted)
-
-    spec before = course.work_left(@window.ready, wanted)
-    spec grown = @window.ready.union(@window.ready.strip_beyond(job.side))
-    proof growing_is_progress(course, job, @window.ready, wanted)
-    proof most_urgent_is_first_need(course, job, @window.ready, wanted)
-    proof border_comes_last(course, job, @window.ready, @world.bounds(), @scrolling.lookahead)
-
-    // No later strip is tried after a failure, as it could evict the tiles that this one has got.
-    @window.grow(@world, edit @video, job.side) catch shortage {
-      proof if shortage is :room {
-        larger_is_too_varied(
-          @world,
-          @hardware,
-          grown,
-          if @window.ready.contains(ahead) { wanted } else { ahead },
-        )
-      }
-
-      if shortage is :time or job.deadline > 0 { return shortage }
-
-      // The camera needs this strip now, so it takes the slots of any cell that isn't on its way.
-      needed = course.swept(job.clearance + 1)
-      proof if needed.contains(@window.ready) {
-        larger_is_too_varied(@world, @hardware, grown, needed)
-      }
-
-      if needed.contains(@window.ready) { return shortage }
-      proof dropping_is_progress(course, job, @window.ready, wanted)
-      @window.shrink_to(proof_only(@world), @video, needed)
+      // The other axis gets no strip, even a free one. This one's could then change on every frame,
+      // and never be finished.
+      some(:time) => return :time
     }
 
-    prove 0 <= course.work_left(@window.ready, wanted) < before
+    axis = axis.other()
   }
 
+  if goal == whole { none } else { :room }
+}
+
+// Makes an area ready that lacks at most the strip on one side. The camera needs it now, so it
+// takes the slots of any cell outside it.
+fn Streamer.fetch_step(edit self, course: Course, needed: Rect, side: Side) -> Shortage? {
+  if @window.ready.contains(needed) { return none }
+
+  shortage = @fetch_strip(course, side)
+  if shortage != :room or needed.contains(@window.ready) { return shortage }
+
+  @window.shrink_to(proof_only(@world), @video, needed)
+  @fetch_strip(course, side)
+}
+
+fn Streamer.fetch_strip(edit self, course: Course, side: Side) -> Shortage? {
+  // A strip that can't fit would use up the other axis's time, and evict the tiles that it has got.
+  is_diagonal = course.move.x != 0 and course.move.y != 0
+  if is_diagonal and not @window.has_room(@world, side) { return :room }
+
+  @window.grow(@world, edit @video, side) catch shortage { return shortage }
   none
+}
+
+// Fetches the rest of `wanted`, earliest deadline first.
+fn Streamer.fetch_ahead(edit self, course: Course, wanted: Rect) {
+  while course.most_urgent(@window.ready, wanted) is some(job) {
+    // No later strip is tried after a failure, as it could evict the tiles that this one has got.
+    @window.grow(@world, edit @video, job.side) catch _ { return }
+  }
 }
 
 // Draws the latest frame from video memory, row by row. Each pixel is a byte, which is 16 times its

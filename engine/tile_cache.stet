@@ -164,16 +164,26 @@ pub fn TileCache.begin_frame(edit self, world: World, edit video: Video, frame: 
 // Whether an area's tiles would fit along with those in use. Unlike `acquire`, it finds that out
 // without spending time or evicting a spare.
 pub fn TileCache.has_room_for(self, world: World, area: Rect) -> Bool {
-  var missing = Set<u32>()
+  var missing = List<u32>()
+  missing.reserve(area.width() * area.height())
   for row in area.top..area.bottom {
     for column in area.left..area.right {
       tile = world.cell(column, row).tile
-      if not @is_in_use(tile) { missing.add(tile) }
+      if not @is_in_use(tile) { missing.push(tile) }
     }
   }
 
-  animated = missing.count(tile => world.tiles[tile].is_animated())
-  @slots.in_use + missing.size <= @slots.count() and @animated.size + animated <= @max_animated
+  // There's usually room even if a tile is counted once for each of its cells.
+  if @can_add(world, missing) { return true }
+
+  missing.sort()
+  missing.dedup()
+  @can_add(world, missing)
+}
+
+fn TileCache.can_add(self, world: World, tiles: [u32]) -> Bool {
+  @slots.in_use + tiles.size <= @slots.count()
+    and @animated.size + tiles.count(tile => world.tiles[tile].is_animated()) <= @max_animated
 }
 
 fn TileCache.is_in_use(self, tile: u32) -> Bool {

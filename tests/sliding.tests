@@ -54,8 +54,8 @@ test "a narrow screen map doesn't slow the camera on its way down" {
   }
 }
 
-// A pause carries one tile, and there are slots for the road and four more.
-const slow_console = Hardware { screen_columns: 8, screen_rows: 8, slots: 5, budget: 40 }
+// A pause carries one tile and one strip's entries. There are slots for the road and four more.
+const slow_console = Hardware { screen_columns: 8, screen_rows: 8, slots: 5, budget: 64 }
 
 test "a camera between two walls is told so, though each would take many pauses to load" {
   scene = still_scene(slow_console, 1, 1, (column, row) => {
