@@ -1,6 +1,6 @@
 // The camera goes on along one axis while the other waits.
 
-import overworld { Cell, Hardware, Point, Scrolling }
+import overworld { Cell, Hardware, Point, Scrolling, survey }
 import random
 import ./referee { Referee }
 import ./scenes { Scene, random_tile }
@@ -78,4 +78,56 @@ test "a wall takes none of the time of a camera that slides along it" {
   for y in 4..=400 by 4 {
     expect referee.advance(Point { x: 64, y: 400 }).camera == Point { x: 0, y }
   }
+}
+
+// Runs some frames with a target that swings to each side of `middle`, left or up first.
+fn shake(edit referee: Referee, middle: Point, swing: Point, frames: Int) {
+  for number in 0..frames {
+    sign = if number % 2 == 0 { -1 } else { 1 }
+    _ = referee.advance(Point { x: middle.x + sign * swing.x, y: middle.y + sign * swing.y })
+  }
+}
+
+test "a target that bobs doesn't stop the camera going east" {
+  set_time_limit(120s)
+  (hardware, last_frame) =
+    each((Hardware { slots: 33 }, 600), (Hardware { map_rows: 29, budget: 64 }, 999))
+  scene = still_scene(hardware, 16, 4, (column, row) => {
+    if row == 9 { 1 + column % 32 } else if row == 38 { 33 + column % 32 } else { 0 }
+  })
+
+  expect survey(scene.world(), hardware).is_empty()
+  var referee = Referee.new(scene, Point { x: 0, y: 80 })
+  shake(edit referee, Point { x: 800, y: 80 }, Point { x: 0, y: 1 }, last_frame + 1)
+  expect referee.streamer.camera.x == 800
+}
+
+test "a target that sways doesn't stop the camera going south" {
+  set_time_limit(120s)
+  scene = still_scene(Hardware { slots: 29 }, 4, 16, (column, row) => {
+    if column == 9 { 1 + row % 28 } else if column == 42 { 29 + row % 28 } else { 0 }
+  })
+
+  var referee = Referee.new(scene, Point { x: 80, y: 0 })
+  shake(edit referee, Point { x: 80, y: 800 }, Point { x: 1, y: 0 }, 601)
+  expect referee.streamer.camera.y == 800
+}
+
+test "where there's room for either axis but not both, the shaking one doesn't always get it" {
+  // There's one spare slot, and the next column and the next row each have a tile that wants it.
+  hardware = Hardware { screen_columns: 8, screen_rows: 8, slots: 2, budget: each(40, 512) }
+  scene = still_scene(hardware, 2, 2, (column, row) => {
+    if (column, row) == (8, 0) { 1 } else if (column, row) == (0, 8) { 2 } else { 0 }
+  })
+
+  (is_east, phase) = (each(true, false), each(0, 1))
+  var referee = Referee.new(scene, origin, Scrolling { lookahead: each(0, 4) })
+  _ = referee.travel(origin)
+  for number in phase..40 {
+    _ = referee.advance(
+      if is_east { Point { x: 64, y: number % 2 } } else { Point { x: number % 2, y: 64 } }
+    )
+  }
+
+  expect max(referee.streamer.camera.x, referee.streamer.camera.y) == 64
 }
