@@ -224,10 +224,14 @@ fn Referee.entry_address(self, column: Int, row: Int) -> Int {
   slots * 32 + (row % map_rows * map_columns + column % map_columns) * 2
 }
 
+// Even the slowest console has to manage a pixel in the frames that a whole view would take.
+pub fn Referee.patience(self) -> Int {
+  2 * (@scene.hardware.map_columns + 1) * (@scene.hardware.map_rows + 1)
+}
+
 // Heads for a camera position until it gets there or is told that it can't, and returns the last
-// frame. Even the slowest console has to manage a pixel in the time that a whole view would take.
+// frame.
 pub fn Referee.travel(edit self, target: Point) -> Frame {
-  patience = 2 * (@scene.hardware.map_columns + 1) * (@scene.hardware.map_rows + 1)
   var idle = 0
   loop {
     before = @streamer.camera
@@ -237,6 +241,6 @@ pub fn Referee.travel(edit self, target: Point) -> Frame {
     }
 
     idle = if frame.camera == before { idle + 1 } else { 0 }
-    expect idle <= patience
+    expect idle <= @patience()
   }
 }

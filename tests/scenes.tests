@@ -1,6 +1,6 @@
 // Flat maps for the tests, and plain answers about them that use none of the engine's code.
 
-import overworld { Cell, Hardware, Picture, Point, Tile, World }
+import overworld { Cell, Hardware, Picture, Point, Scrolling, Tile, World }
 import random
 
 pub data Scene { hardware: Hardware, tiles: List<Tile>, columns: Int, rows: Int, cells: List<Cell> }
@@ -78,6 +78,10 @@ pub fn random_tile(edit rng: random.Rng, picture_count: Size = 1, period: u32 = 
   var pictures = List.filled(picture_count, [u8(0); 32])
   for edit picture in pictures { picture.copy_from(rng.bytes(32)) }
   Tile { pictures, period }
+}
+
+pub fn random_scrolling(edit rng: random.Rng) -> Scrolling {
+  Scrolling { top_speed: u16(1 + rng.below(4) * rng.below(8)), lookahead: u16(rng.below(6)) }
 }
 
 // A small console whose limits are all tight, and a map that's plain in some parts and busy in

@@ -1,13 +1,9 @@
 import overworld { Cell, Hardware, Point, Scrolling, Streamer, WorldTooSmall }
 import random
 import ./referee { Referee }
-import ./scenes { Scene, random_scene, random_tile }
+import ./scenes { Scene, random_scene, random_scrolling, random_tile }
 
 const origin = Point { x: 0, y: 0 }
-
-fn random_scrolling(edit rng: random.Rng) -> Scrolling {
-  Scrolling { top_speed: u16(1 + rng.below(4) * rng.below(8)), lookahead: u16(rng.below(6)) }
-}
 
 test "the rules hold while the camera keeps changing its mind" (seed: u64) {
   var rng = random.new(seed)

@@ -3,7 +3,7 @@
 import overworld { Cell, Hardware, Point, Scrolling, survey }
 import random
 import ./referee { Referee }
-import ./scenes { Scene, random_tile }
+import ./scenes { Scene, random_scrolling, random_tile }
 
 const origin = Point { x: 0, y: 0 }
 
@@ -130,4 +130,74 @@ test "where there's room for either axis but not both, the shaking one doesn't a
   }
 
   expect max(referee.streamer.camera.x, referee.streamer.camera.y) == 64
+}
+
+// A map that's busy all over, with just enough slots for its worst view and time for its wettest.
+// The screen is often long and thin, so that a strip takes many pauses and two don't fit at once.
+fn scene_without_hotspots(edit rng: random.Rng) -> Scene {
+  (long, short) = (1 + rng.below(20), 1 + rng.below(3))
+  (screen_columns, screen_rows) = if rng.chance(0.5) { (long, short) } else { (short, long) }
+  var hardware = Hardware {
+    screen_columns,
+    screen_rows,
+    map_columns: screen_columns + 1 + rng.below(2) * rng.below(4),
+    map_rows: screen_rows + 1 + rng.below(2) * rng.below(4),
+    slots: 1,
+    budget: u32(40 + rng.below(2) * rng.below(100)),
+  }
+
+  wetness = F64(rng.below(2)) / 10.0
+  tiles =
+    List.filled_by(1 + rng.below(300), _ => random_tile(edit rng, 1 + Int(rng.chance(wetness))))
+  cells = List.filled_by(32 * 32, _ => Cell { tile: u32(rng.below(tiles.size)) })
+  scene = Scene { hardware, tiles, columns: 32, rows: 32, cells }
+  world = scene.world()
+  for hotspot in survey(world, hardware).sorted_by(hotspot => hotspot.needed) {
+    match hotspot.limit {
+      :slots => hardware.slots = hotspot.needed
+      :animated_tiles => hardware.budget = u32((hotspot.needed + 1) * (32 + hardware.setup_cost))
+    }
+  }
+
+  expect survey(world, hardware).is_empty()
+  Scene { ..scene, hardware }
+}
+
+test "the camera arrives along one axis, whatever the target does along the other" (seed: u64) {
+  var rng = random.new(seed)
+  scene = scene_without_hotspots(edit rng)
+  last = scene.last_camera()
+
+  // From a tile's corner, a pixel in any direction needs a new strip.
+  start = Point { x: rng.below(last.x + 1) / 8 * 8, y: rng.below(last.y + 1) / 8 * 8 }
+  var referee = Referee.new(scene, start, random_scrolling(edit rng))
+
+  // The shake repeats, so the camera can't get through by luck. It may follow the camera.
+  offsets: List<Int> = if rng.chance(0.5) {
+    [-1 - rng.below(9), 1 + rng.below(9)]
+  } else {
+    List.filled_by(2 + rng.below(5), _ => (rng.below(3) - 1) * (1 + rng.below(2) * rng.below(20)))
+  }
+
+  follows = rng.chance(0.5)
+
+  is_across = each(true, false)
+  goal = rng.below(1 + if is_across { last.x } else { last.y })
+  var camera = start, number = 0, idle = 0
+  while goal != if is_across { camera.x } else { camera.y } {
+    middle = if follows { camera } else { start }
+    offset = offsets[number % offsets.size]
+    frame = referee.advance(
+      if is_across {
+        Point { x: goal, y: middle.y + offset }
+      } else {
+        Point { x: middle.x + offset, y: goal }
+      }
+    )
+    has_moved = if is_across { frame.camera.x != camera.x } else { frame.camera.y != camera.y }
+    idle = if has_moved { 0 } else { idle + 1 }
+    expect idle <= referee.patience()
+    camera = frame.camera
+    number += 1
+  }
 }
