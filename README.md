@@ -52,6 +52,13 @@ fn main() {
 A console of your own has to blank its screen on `:loading` frames, since video memory then has only
 part of a view, and on the others put the screen at the frame's `scroll`.
 
+The camera slides along one axis while the other waits. A pause serves the move a pixel along each
+axis in turn, and where there's time or room for either pixel but not both, this is who goes first:
+- An axis that was asked to move in the last frame, and stood still. If both did, the one that went
+  first then.
+- The other axis instead, if that one is no longer asked to go the same way.
+- Otherwise, x.
+
 | Setting | Default | Meaning |
 |-|-|-|
 | `Hardware.screen_columns`, `screen_rows` | 32, 28 | The screen, in tiles |

@@ -31,6 +31,10 @@ internal fn Point.replacing(self, axis: Axis, pixels: Int) -> Point {
 
 pub type Side = left | right | top | bottom
 
+pub fn Side.axis(self) -> Axis {
+  if self is :left | :right { :x } else { :y }
+}
+
 // A rectangle of cells. `right` and `bottom` are just outside it.
 pub data Rect { left: Int, top: Int, right: Int, bottom: Int }
 

@@ -43,6 +43,24 @@ pub fn Course.heading(self, axis: Axis) -> Side {
   }
 }
 
+// The axis that gets a pause's time and room first. `stalled` is the side that the camera stood
+// waiting for in the last frame. Its axis goes last if it has stopped or turned around since, or a
+// shaking target would spend every pause on a strip that's never finished.
+pub fn Course.first_axis(self, stalled: Side?) -> Axis {
+  side = stalled else return :x
+  if @speed_toward(side) > 0 { side.axis() } else { side.axis().other() }
+}
+
+// The side that the camera stands waiting for, if `made` is all that it makes of the move. If both
+// axes stand, the one that went first keeps its turn, so that its strip gets finished.
+pub fn Course.stalled_side(self, first: Axis, made: Point) -> Side? {
+  for axis in [first, first.other()] {
+    if @move.along(axis) != 0 and made.along(axis) == 0 { return @heading(axis) }
+  }
+
+  none
+}
+
 // How many pixels lie between one side of the screen and that side of `area`.
 pub fn Course.clearance(self, area: Rect, side: Side) -> Int {
   match side {

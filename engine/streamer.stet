@@ -65,6 +65,9 @@ pub type Streamer {
   video: Video,
   window: Window,
   frames: Size = 0,
+
+  // The side that the camera stood waiting for in the last lit frame.
+  stalled: Side? = none,
 }
   claim @hardware.is_inside(@world, @camera)
   claim @window.hardware == @hardware and @video.setup_cost == @hardware.setup_cost
@@ -327,11 +330,13 @@ fn Streamer.scroll_along(edit self, course: Course) -> Status {
 
   // The view that's on screen stays in the window throughout, so none of its tiles is replaced.
   wanted = course.wanted(@world.bounds(), @scrolling.lookahead)
-  shortage = @fetch_way(course, wanted)
+  first = course.first_axis(@stalled)
+  shortage = @fetch_way(course, wanted, first)
   if shortage is none { @fetch_ahead(course, wanted) }
 
   made = course.safe_move(@window.ready)
   @camera = @camera.plus(made)
+  @stalled = course.stalled_side(first, made)
   if made == course.move {
     :on_time
   } else if made == Point { x: 0, y: 0 } and shortage == :room {
@@ -343,9 +348,9 @@ fn Streamer.scroll_along(edit self, course: Course) -> Status {
 
 // Fetches the strips that this frame's move crosses, as far as they're in `wanted`. It follows the
 // move a pixel along each axis in turn, and an axis that has no room leaves the rest to the other.
-fn Streamer.fetch_way(edit self, course: Course, wanted: Rect) -> Shortage? {
+fn Streamer.fetch_way(edit self, course: Course, wanted: Rect, first: Axis) -> Shortage? {
   whole = course.safe_move(wanted)
-  var goal = whole, made = Point { x: 0, y: 0 }, axis = Axis.x
+  var goal = whole, made = Point { x: 0, y: 0 }, axis = first
   while not @window.ready.contains(course.swept(goal)) {
     if made.along(axis) == goal.along(axis) { axis = axis.other() }
     next = made.replacing(axis, made.along(axis) + course.move.along(axis).sign())
