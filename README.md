@@ -115,14 +115,15 @@ their words.
   with the hardware's `setup_cost`, add up to the frame's `spent`, which is within the budget and the
   extra bytes. A console that makes them after each frame has the streamer's video memory
   (engine/console.stet).
-- **The camera waits only when it has to.** If a pause had time left for one more tile, the screen is
-  lit, and the camera went as far as it was asked, unless the cells up to its next pixel are too
-  varied or don't fit in the screen map. If it couldn't move at all then, it's `:too_varied`. On any
-  lit frame, it's `:on_time` exactly when it went as far as it was asked, and `:too_varied` only if
-  the cells for its next pixel are.
+- **The camera waits only when it has to.** Along each axis, it ends between where it was and where
+  it was asked to go. If a pause had time left for one more tile, the screen is lit, and an axis
+  stopped short only if one more pixel along it won't fit: the rectangle around that view and the
+  frame's first is too varied, or too large for the screen map. If the camera couldn't move at all
+  then, it's `:too_varied`. On any lit frame, it's `:on_time` exactly when it went as far as it was
+  asked, and `:too_varied` only if it didn't move and each straight step toward its target is.
 - **Strips are fetched ahead.** After such a pause, the `lookahead` columns and rows ahead are in
   video memory, as far as the screen map and the world go, unless they and the view are too varied
-  together. The strip that's picked next is the one with the earliest deadline.
+  together. Of those, the strip that's picked next is the one with the earliest deadline.
 - **A start or a jump is refused** exactly when its view is outside the world or too varied.
 - **`World.new` refuses a map** only for a fault that it has. An item that it names is at fault.
 - **Nothing panics or hangs** in `Streamer.new`, `advance`, `jump_to`, `draw` or `pixels`, short of
@@ -132,9 +133,9 @@ their words.
 
 These are only tested:
 - **That the camera gets there in the end.** The proofs are about one pause, and don't say that a
-  full pause was well spent. Tests check that the camera reaches a target that holds still, unless the
-  art is too varied, and count the bytes on a few known trips. NOTES.md says how a target that
-  wobbles can hold it up.
+  full pause was well spent, or whose turn it was. Tests check that the camera reaches a target that
+  holds still, unless it's told `:too_varied`, and that with a clean survey it arrives along one axis
+  while the target shakes along the other. They also count the bytes on a few known trips.
 - **That a pause which the camera waited for carried only the cells on its way,** where the move
   fits in the screen map.
 - **`survey`,** against a plain version that counts each view.

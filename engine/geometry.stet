@@ -6,6 +6,8 @@ pub const tile_size = 8
 // A position or a movement, in pixels.
 pub data Point { x: Int, y: Int }
 
+pub const no_move = Point { x: 0, y: 0 }
+
 internal fn Point.plus(self, move: Point) -> Point { Point { x: @x + move.x, y: @y + move.y } }
 
 // Cuts a movement to at most `pixels` along each axis.

@@ -2,9 +2,11 @@
 
 part proofs/schedule
 
-import ./geometry { Axis, Point, Rect, Side, tile_size }
+import ./geometry { Axis, Point, Rect, Side, no_move, tile_size }
 import ./hardware { Hardware }
-import ./promises { strips_ahead, with_border }
+import ./promises { is_between, is_walled_in, strips_ahead, went_as_far_as_fits, with_border }
+import ./variety { is_too_varied, larger_is_too_varied }
+import ./world { World }
 
 // Where the camera is, and the move that it wants to make in this frame. Deadlines suppose that it
 // goes on making the same move.
@@ -74,6 +76,11 @@ pub fn Course.clearance(self, area: Rect, side: Side) -> Int {
 // The cells that the screen crosses in a part of the move.
 pub fn Course.swept(self, part: Point) -> Rect {
   @hardware.view_at(@camera).union(@hardware.view_at(@camera.plus(part)))
+}
+
+// A part of the move, and one more pixel of it along an axis.
+pub fn Course.pixel_on(self, part: Point, axis: Axis) -> Point {
+  part.replacing(axis, part.along(axis) + @move.along(axis).sign())
 }
 
 // The cells to hold on to as a pause begins. A ready cell takes a slot, and it takes time, since
@@ -229,4 +236,14 @@ pub fn Course.safe_move(self, area: Rect) -> Point {
     x: @move.x.clamp(-@clearance(area, :left), @clearance(area, :right)),
     y: @move.y.clamp(-@clearance(area, :top), @clearance(area, :bottom)),
   }
+}
+
+// Whether the pixel after a part of the move isn't ready, and can't be.
+pub spec fn Course.is_blocked(self, world: World, ready: Rect, part: Point, axis: Axis) -> Bool {
+  opaque
+
+  require @is_in_range(), is_between(no_move, part, @move)
+
+  needed = @swept(@pixel_on(part, axis))
+  not ready.contains(needed) and is_too_varied(world, @hardware, needed)
 }

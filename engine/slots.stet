@@ -75,6 +75,14 @@ pub fn Slots.find(self, tile: u32) -> Slot? { @slot_of_tile[tile] }
 pub fn Slots.tile_in(self, slot: Slot) -> u32? { @nodes[slot].tile }
 pub fn Slots.references(self, slot: Slot) -> Int { @nodes[slot].references }
 
+// The slots that have references.
+pub spec fn Slots.used(self) -> [Slot] {
+  claim result.size == @in_use and result.all_distinct(slot => slot)
+  claim every slot in result { slot < @count() and @references(slot) > 0 }
+
+  range_list(0, @count()).filter(at => @nodes[at].references > 0).map(at => u16(at))
+}
+
 pub fn Slots.oldest_spare(self) -> Slot? {
   claim if result is some(slot) { slot < @count() and @references(slot) == 0 }
   claim if result is none {

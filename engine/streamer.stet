@@ -3,18 +3,18 @@
 part console
 
 import ./display
-import ./geometry { Axis, Point, Rect, Side, tile_size }
+import ./geometry { Axis, Point, Rect, Side, no_move, tile_size }
 import ./hardware { Hardware, WorldTooSmall }
 import ./promises {
   asked_for, draws_the_map, map_pixel, is_between, is_walled_in, shows, strips_ahead,
   went_as_far_as_fits,
 }
-import ./schedule { Course, border_comes_last }
+import ./schedule { Course, border_comes_last, ends_at_goal, stays_blocked, why_it_stops }
 import ./survey { Hotspot, hotspot_at }
 import ./tile_cache { Shortage }
 import ./variety { is_too_varied, larger_is_too_varied }
 import ./video { Video, is_inside, replayed, word_address, written }
-import ./window { Window, has_same_entries, ready_cells_are_right }
+import ./window { Window, can_cover, has_same_entries, ready_cells_are_right }
 import ./world { World, picture_bytes }
 
 pub type Speed = u16 where it >= 1
@@ -331,29 +331,84 @@ fn Streamer.scroll_along(edit self, course: Course) -> Status {
   // The view that's on screen stays in the window throughout, so none of its tiles is replaced.
   wanted = course.wanted(@world.bounds(), @scrolling.lookahead)
   first = course.first_axis(@stalled)
-  shortage = @fetch_way(course, wanted, first)
+  shortage = @fetch_way(course, course.safe_move(wanted), first)
   if shortage is none { @fetch_ahead(course, wanted) }
 
   made = course.safe_move(@window.ready)
+  proof if shortage != :time {
+    why_it_stops(@world, course, @scrolling.lookahead, @window.ready, wanted)
+  }
+
+  proof if shortage == :room {
+    larger_is_too_varied(@world, @hardware, course.swept(course.safe_move(wanted)), ahead)
+  }
+
   @camera = @camera.plus(made)
   @stalled = course.stalled_side(first, made)
   if made == course.move {
     :on_time
-  } else if made == Point { x: 0, y: 0 } and shortage == :room {
+  } else if made == no_move and shortage == :room {
     :too_varied
   } else {
     :waiting
   }
 }
 
-// Fetches the strips that this frame's move crosses, as far as they're in `wanted`. It follows the
-// move a pixel along each axis in turn, and an axis that has no room leaves the rest to the other.
-fn Streamer.fetch_way(edit self, course: Course, wanted: Rect, first: Axis) -> Shortage? {
-  whole = course.safe_move(wanted)
-  var goal = whole, made = Point { x: 0, y: 0 }, axis = first
+// Whether it's later in the same pause, and the view that's on screen has been left alone.
+spec fn Streamer.keeps_view(self, earlier: Streamer) -> Bool {
+  @follows(earlier)
+    and @camera == earlier.camera
+    and @is_lit()
+    and has_same_entries(@hardware, earlier.video.memory, @video.memory, @view())
+}
+
+// Whether it really is short of that, for making an area ready.
+spec fn Streamer.is_short_of(self, shortage: Shortage, area: Rect) -> Bool {
+  match shortage {
+    :time => @video.room() < picture_bytes
+    :room => is_too_varied(@world, @hardware, area)
+  }
+}
+
+// Fetches the strips that `whole` crosses, which is as much of the move as the screen map holds. It
+// goes a pixel along each axis in turn, and an axis that has no room leaves the rest to the other.
+fn Streamer.fetch_way(edit self, course: Course, whole: Point, first: Axis) -> Shortage? {
+  spec limit = (old @window.ready).union(course.swept(whole))
+  proved require @is_lit(), @is_on(course), is_between(no_move, whole, course.move)
+  proved require can_cover(@hardware, @world, limit), course.safe_move(limit) == whole
+  claim never panics
+  claim terminates
+  claim @keeps_view(old self) and limit.contains(@window.ready)
+  claim if (old @window.ready).contains(course.swept(whole)) { @window.ready == old @window.ready }
+
+  // It stops early only if it has to.
+  claim if result is none { @window.ready.contains(course.swept(whole)) }
+  claim if result is some(shortage) { @is_short_of(shortage, course.swept(whole)) }
+  claim if result == :room {
+    stop = course.safe_move(@window.ready)
+    (stop.x == whole.x or course.is_blocked(@world, @window.ready, stop, :x))
+      and (stop.y == whole.y or course.is_blocked(@world, @window.ready, stop, :y))
+  }
+
+  var goal = whole, made = no_move, axis = first
   while not @window.ready.contains(course.swept(goal)) {
+    invariant @keeps_view(old self) and limit.contains(@window.ready)
+    invariant is_between(no_move, made, goal) and is_between(no_move, goal, whole)
+    invariant @window.ready.contains(course.swept(made))
+    invariant if (old @window.ready).contains(course.swept(whole)) {
+      @window.ready == old @window.ready
+    }
+
+    invariant goal.x == whole.x
+      or (goal.x == made.x and course.is_blocked(@world, @window.ready, made, :x))
+    invariant goal.y == whole.y
+      or (goal.y == made.y and course.is_blocked(@world, @window.ready, made, :y))
+    decreases (goal.x - made.x).abs() + (goal.y - made.y).abs()
+
     if made.along(axis) == goal.along(axis) { axis = axis.other() }
-    next = made.replacing(axis, made.along(axis) + course.move.along(axis).sign())
+    next = course.pixel_on(made, axis)
+    spec before = @window.ready
+    spec last = made
     match @fetch_step(course, course.swept(next), course.heading(axis)) {
       none => made = next
       some(:room) => goal = goal.replacing(axis, made.along(axis))
@@ -363,15 +418,26 @@ fn Streamer.fetch_way(edit self, course: Course, wanted: Rect, first: Axis) -> S
       some(:time) => return :time
     }
 
+    proof stays_blocked(@world, course, before, @window.ready, last, axis)
     axis = axis.other()
   }
 
+  proof ends_at_goal(@world, course, @window.ready, made, goal, whole)
   if goal == whole { none } else { :room }
 }
 
 // Makes an area ready that lacks at most the strip on one side. The camera needs it now, so it
 // takes the slots of any cell outside it.
 fn Streamer.fetch_step(edit self, course: Course, needed: Rect, side: Side) -> Shortage? {
+  spec grown = (old @window.ready).union(needed)
+  proved require @is_lit(), needed.contains(@view()), can_cover(@hardware, @world, grown)
+  proved require @window.ready.union(@window.ready.strip_beyond(side)).contains(needed)
+  claim never panics
+  claim @keeps_view(old self) and grown.contains(@window.ready)
+  claim @window.ready.contains((old @window.ready).intersection(needed))
+  claim (result is none) == @window.ready.contains(needed)
+  claim if result is some(shortage) { @is_short_of(shortage, needed) }
+
   if @window.ready.contains(needed) { return none }
 
   shortage = @fetch_strip(course, side)
@@ -382,9 +448,16 @@ fn Streamer.fetch_step(edit self, course: Course, needed: Rect, side: Side) -> S
 }
 
 fn Streamer.fetch_strip(edit self, course: Course, side: Side) -> Shortage? {
+  spec grown = (old @window.ready).union((old @window.ready).strip_beyond(side))
+  proved require @is_lit(), can_cover(@hardware, @world, grown)
+  claim never panics
+  claim @keeps_view(old self)
+  claim @window.ready == if result is none { grown } else { old @window.ready }
+  claim if result is some(shortage) { @is_short_of(shortage, grown) }
+
   // A strip that can't fit would use up the other axis's time, and evict the tiles that it has got.
   is_diagonal = course.move.x != 0 and course.move.y != 0
-  if is_diagonal and not @window.has_room(@world, side) { return :room }
+  if is_diagonal and not @window.has_room(@world, proof_only(@video), side) { return :room }
 
   @window.grow(@world, edit @video, side) catch shortage { return shortage }
   none
@@ -392,9 +465,39 @@ fn Streamer.fetch_strip(edit self, course: Course, side: Side) -> Shortage? {
 
 // Fetches the rest of `wanted`, earliest deadline first.
 fn Streamer.fetch_ahead(edit self, course: Course, wanted: Rect) {
+  spec ahead = strips_ahead(
+    (old @world).bounds(),
+    old @hardware,
+    course.camera,
+    course.camera.plus(course.move),
+    old @scrolling.lookahead,
+  )
+  proved require @is_lit(), @has_made_way(course)
+  proved require wanted == course.wanted(@world.bounds(), @scrolling.lookahead)
+  claim never panics
+  claim terminates
+  claim @keeps_view(old self)
+  claim @window.ready.contains(old @window.ready) and wanted.contains(@window.ready)
+  claim @window.ready.contains(ahead) or @is_short_of(:time, ahead) or @is_short_of(:room, ahead)
+
   while course.most_urgent(@window.ready, wanted) is some(job) {
+    // The window grows only into what's wanted, the border last, and leaves the view alone.
+    invariant @keeps_view(old self)
+    invariant @window.ready.contains(old @window.ready) and wanted.contains(@window.ready)
+    invariant @window.ready.contains(ahead) or ahead.contains(@window.ready)
+    decreases wanted.width() + wanted.height() - @window.ready.width() - @window.ready.height()
+
+    spec grown = @window.ready.union(@window.ready.strip_beyond(job.side))
+    proof border_comes_last(course, job, @window.ready, @world.bounds(), @scrolling.lookahead)
+
     // No later strip is tried after a failure, as it could evict the tiles that this one has got.
-    @window.grow(@world, edit @video, job.side) catch _ { return }
+    @window.grow(@world, edit @video, job.side) catch _shortage {
+      proof if _shortage is :room and ahead.contains(grown) {
+        larger_is_too_varied(@world, @hardware, grown, ahead)
+      }
+
+      return
+    }
   }
 }
 

@@ -8,7 +8,7 @@ import ./display { Slot, picture_in }
 import ./geometry { Place, Rect }
 import ./hardware { Hardware }
 import ./slots { Slots }
-import ./variety { all_appear, appears, are_too_many, is_too_varied, shown_by }
+import ./variety { all_appear, appears, are_too_many, is_animated, is_too_varied, shown_by }
 import ./video { Video, misses, same_bytes, word_address }
 import ./world { Tile, World, picture_bytes }
 
@@ -164,10 +164,20 @@ pub fn TileCache.begin_frame(edit self, world: World, edit video: Video, frame: 
 // Whether an area's tiles would fit along with those in use. Unlike `acquire`, it finds that out
 // without spending time or evicting a spare.
 pub fn TileCache.has_room_for(self, world: World, area: Rect) -> Bool {
+  proved require @slots.tile_count() == world.tiles.size, world.bounds().contains(area)
+  proved require 0 <= area.right - area.left <= 1 << 16, 0 <= area.bottom - area.top <= 1 << 16
+  claim never panics
+  claim result or any tiles: List<u32> { @are_too_many_more(world, area, tiles) }
+
   var missing = List<u32>()
   missing.reserve(area.width() * area.height())
   for row in area.top..area.bottom {
+    invariant @are_missing(world, area, missing) and missing.size <= (row - area.top) * 65_536
+
     for column in area.left..area.right {
+      invariant @are_missing(world, area, missing)
+      invariant missing.size <= (row - area.top) * 65_536 + column - area.left
+
       tile = world.cell(column, row).tile
       if not @is_in_use(tile) { missing.push(tile) }
     }
@@ -178,10 +188,29 @@ pub fn TileCache.has_room_for(self, world: World, area: Rect) -> Bool {
 
   missing.sort()
   missing.dedup()
+  prove @can_add(world, missing) or @are_too_many_more(world, area, missing)
   @can_add(world, missing)
 }
 
+// Whether each tile is in an area, and isn't in use.
+spec fn TileCache.are_missing(self, world: World, area: Rect, tiles: [u32]) -> Bool {
+  @slots.tile_count() == world.tiles.size and every tile in tiles {
+    tile < world.tiles.size and appears(world, area, tile) and not @is_in_use(tile)
+  }
+}
+
+pub spec fn TileCache.are_too_many_more(self, world: World, area: Rect, tiles: [u32]) -> Bool {
+  @are_missing(world, area, tiles)
+    and tiles.size <= 1 << 32
+    and tiles.all_distinct(tile => tile)
+    and (@slots.in_use + tiles.size > @slots.count()
+      or @animated.size + tiles.count(tile => is_animated(world, tile)) > @max_animated)
+}
+
 fn TileCache.can_add(self, world: World, tiles: [u32]) -> Bool {
+  proved require every tile in tiles { tile < world.tiles.size }
+  claim never panics
+
   @slots.in_use + tiles.size <= @slots.count()
     and @animated.size + tiles.count(tile => world.tiles[tile].is_animated()) <= @max_animated
 }

@@ -9,6 +9,7 @@ import ./hardware { Hardware, entries_are_apart, entry_bytes, video_memory_bytes
 import ./promises { shows, shows_cell }
 import ./tile_cache {
   Shortage, TileCache, holder_has_picture, map_is_ignored, no_room_is_too_varied,
+  too_many_more_is_too_varied,
 }
 import ./variety { is_too_varied }
 import ./video { Video, is_inside, misses, same_bytes, word_address }
@@ -105,8 +106,20 @@ pub fn Window.begin_frame(edit self, world: World, edit video: Video, frame: Siz
 }
 
 // Whether `grow` would succeed, given enough time.
-pub fn Window.has_room(self, world: World, side: Side) -> Bool {
-  @tiles.has_room_for(world, @ready.strip_beyond(side))
+pub fn Window.has_room(self, world: World, video: ProofOnly<Video>, side: Side) -> Bool {
+  spec larger = @ready.union(@ready.strip_beyond(side))
+  proved require @is_sound(world, video.memory), world.bounds().contains(larger)
+  claim never panics
+  claim result or is_too_varied(world, @hardware, larger)
+
+  strip = @ready.strip_beyond(side)
+  prove every more: List<u32> {
+    if @tiles.are_too_many_more(world, strip, more) { is_too_varied(world, @hardware, larger) }
+  } by {
+    too_many_more_is_too_varied(@tiles, world, @hardware, video.memory, strip, larger, more)
+  }
+
+  @tiles.has_room_for(world, strip)
 }
 
 // Adds the next column or row on one side. A strip that can't be finished gives its references

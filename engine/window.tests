@@ -42,7 +42,7 @@ test "each ready cell has its tile, and holds exactly one reference" (steps: Lis
         is_inside = Rect { left: 0, top: 0, right: 16, bottom: 16 }.contains(grown)
         if not is_inside or grown.width() > 5 or grown.height() > 4 { continue }
         video.begin_pause(allowance)
-        has_room = window.has_room(world, side)
+        has_room = window.has_room(world, proof_only(video), side)
         window.grow(world, edit video, side) catch shortage {
           expect shortage is :time or not has_room
         }
@@ -87,7 +87,7 @@ test "a strip is refused when every slot is in use" {
   var window = Window.new(small, world, Rect { left: 0, top: 0, right: 4, bottom: 4 })
   video.begin_pause(9999)
   for _ in 0..3 { window.grow(world, edit video, :right) }
-  expect not window.has_room(world, :right)
+  expect not window.has_room(world, proof_only(video), :right)
   expect window.grow(world, edit video, :right) fails :room
   window.expect_sound(world, video)
 }

@@ -52,3 +52,41 @@ pub proof fn no_room_is_too_varied(
   prove all_appear(world, area, tiles)
   shown_by(world, hardware, area, tiles)
 }
+
+// Nor does counting a strip's tiles refuse it unless the art really is too varied.
+pub proof fn too_many_more_is_too_varied(
+  cache: TileCache,
+  world: World,
+  hardware: Hardware,
+  memory: [u8],
+  strip: Rect,
+  area: Rect,
+  more: List<u32>,
+) {
+  require cache.matches(world, memory), cache.has_limits(hardware)
+  require cache.are_too_many_more(world, strip, more)
+  require area.contains(strip), every holder, _ in cache.holders { area.has(holder) }
+
+  claim is_too_varied(world, hardware, area)
+
+  prove every slot: Slot {
+    if slot < cache.slots.count() and cache.slots.references(slot) > 0 {
+      cache.slots.tile_in(slot) is some(held) and appears(world, area, held)
+    }
+  }
+
+  prove all_appear(world, area, more)
+
+  if cache.slots.in_use + more.size > cache.slots.count() {
+    tiles = cache.slots.used().map(slot => cache.slots.tile_in(slot) else 0) + more
+    prove are_too_many(world, hardware, tiles)
+    prove all_appear(world, area, tiles)
+    shown_by(world, hardware, area, tiles)
+  } else {
+    tiles = cache.animated.map(slot => cache.slots.tile_in(slot) else 0)
+      + more.filter(tile => is_animated(world, tile))
+    prove are_too_many(world, hardware, tiles)
+    prove all_appear(world, area, tiles)
+    shown_by(world, hardware, area, tiles)
+  }
+}
