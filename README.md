@@ -69,6 +69,14 @@ axis in turn, and where there's time or room for either pixel but not both, this
 | `Scrolling.top_speed` | 4 | Pixels a frame, along each axis |
 | `Scrolling.lookahead` | 4 | Columns or rows to fetch ahead |
 
+A tile is still on screen in the pause before it scrolls off, so the screen map has to hold a frame's
+move along with the view that it starts from. If it's never to make the camera wait, it needs
+`(top_speed + 14) / 8` spare columns, rounded down, and as many spare rows:
+
+| `top_speed` | 1 | 2 to 9 | 10 to 17 | 18 to 25 |
+|-|-|-|-|-|
+| `map_columns - screen_columns`, and `map_rows - screen_rows` | 1 | 2 | 3 | 4 |
+
 Video memory has the slots first, at 32 bytes each, and then the screen map, row by row. They have to
 fit in 64 KB. An entry is 16 bits, little-endian: from the lowest, 10 for the slot, a flip of x, a
 flip of y, and 4 for the palette. A `Hardware` that breaks one of these limits panics where it's made.
@@ -121,6 +129,7 @@ their words.
   frame's first is too varied, or too large for the screen map. If the camera couldn't move at all
   then, it's `:too_varied`. On any lit frame, it's `:on_time` exactly when it went as far as it was
   asked, and `:too_varied` only if it didn't move and each straight step toward its target is.
+- **The spare columns and rows above are enough** for the screen map to hold any one frame's move.
 - **Strips are fetched ahead.** After such a pause, the `lookahead` columns and rows ahead are in
   video memory, as far as the screen map and the world go, unless they and the view are too varied
   together. Of those, the strip that's picked next is the one with the earliest deadline.

@@ -111,6 +111,15 @@ pub proof fn view_is_what_shows(hardware: Hardware, camera: Point, place: Place)
       and -8 < place.row * 8 - camera.y < hardware.screen_rows * 8)
 }
 
+// With this many spare columns and rows, the screen map holds any move at a speed.
+pub proof fn spare_strips_hold_a_move(hardware: Hardware, speed: u16, from: Point, to: Point) {
+  require 0 <= from.x <= 1 << 55, 0 <= from.y <= 1 << 55
+  require (to.x - from.x).abs() <= speed, (to.y - from.y).abs() <= speed
+  require hardware.map_columns - hardware.screen_columns >= (speed + 14) / 8
+  require hardware.map_rows - hardware.screen_rows >= (speed + 14) / 8
+  claim hardware.map_fits(hardware.view_at(from).union(hardware.view_at(to)))
+}
+
 pub data WorldTooSmall {}
 
 WorldTooSmall is Shown {

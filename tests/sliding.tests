@@ -1,6 +1,6 @@
 // The camera goes on along one axis while the other waits.
 
-import overworld { Cell, Hardware, Point, Scrolling, survey }
+import overworld { Cell, Hardware, Point, Scrolling, Streamer, survey }
 import random
 import ./referee { Referee }
 import ./scenes { Scene, random_scrolling, random_tile }
@@ -52,6 +52,34 @@ test "a narrow screen map doesn't slow the camera on its way down" {
     expect frame.camera == Point { x, y }
     expect frame.status == if number is 2 | 5 { :waiting } else { :on_time }
   }
+}
+
+test "a speed needs just the spare columns and rows that README.md gives" {
+  (top_speed, needed) = each((1, 1), (2, 2), (9, 2), (10, 3), (17, 3), (18, 4), (25, 4), (26, 5))
+  (spare_columns, spare_rows) = (each(1..=4), each(1..=4))
+  hardware = Hardware {
+    screen_columns: 2,
+    screen_rows: 2,
+    map_columns: 2 + spare_columns,
+    map_rows: 2 + spare_rows,
+  }
+
+  world = still_scene(hardware, 1, 1, (_, _) => 0).world()
+
+  var has_waited = false
+  for start in 48..56 {
+    for end in [0, 112] {
+      var streamer = Streamer.new(
+        copy world,
+        hardware,
+        Point { x: start, y: start },
+        Scrolling { top_speed: u16(top_speed) },
+      )
+      if streamer.advance(Point { x: end, y: end }).status is not :on_time { has_waited = true }
+    }
+  }
+
+  expect has_waited == (min(spare_columns, spare_rows) < needed)
 }
 
 // A pause carries one tile and one strip's entries. There are slots for the road and four more.
