@@ -59,6 +59,8 @@ axis in turn, and where there's time or room for either pixel but not both, this
 - The other axis instead, if that one is no longer asked to go the same way.
 - Otherwise, x.
 
+Once the pause runs out of time, each axis goes only as far as is ready.
+
 | Setting | Default | Meaning |
 |-|-|-|
 | `Hardware.screen_columns`, `screen_rows` | 32, 28 | The screen, in tiles |

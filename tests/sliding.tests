@@ -95,6 +95,17 @@ test "a camera between two walls is told so, though each would take many pauses 
   expect frame.status == :too_varied and frame.camera == origin
 }
 
+test "two slow strips that need the same slots don't evict each other for good" {
+  // Each has four tiles, so either fits without the other.
+  scene = still_scene(slow_console, 1, 1, (column, row) => {
+    if column == 8 { 1 + row % 4 } else if row == 8 { 5 + column % 4 } else { 0 }
+  })
+
+  var referee = Referee.new(scene, origin)
+  frame = referee.travel(Point { x: 8, y: 8 })
+  expect frame.status == :too_varied and frame.camera == Point { x: 8, y: 0 }
+}
+
 test "a wall takes none of the time of a camera that slides along it" {
   // Every fourth row on the way down brings a new tile, which takes a whole pause.
   scene = still_scene(slow_console, 1, 4, (column, row) => {
