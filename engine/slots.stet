@@ -77,10 +77,24 @@ pub fn Slots.references(self, slot: Slot) -> Int { @nodes[slot].references }
 
 // The slots that have references.
 pub spec fn Slots.used(self) -> [Slot] {
+  opaque
+
   claim result.size == @in_use and result.all_distinct(slot => slot)
   claim every slot in result { slot < @count() and @references(slot) > 0 }
 
-  range_list(0, @count()).filter(at => @nodes[at].references > 0).map(at => u16(at))
+  used_before(@nodes, @count())
+}
+
+spec fn used_before(nodes: [Node], end: Int) -> [Slot] {
+  require 0 <= end <= min(nodes.size, max_slots)
+  claim result.size == nodes[..end].count(node => node.references > 0)
+  claim every slot in result { slot < end and nodes[slot].references > 0 }
+  claim result.all_distinct(slot => slot)
+  decreases end
+
+  if end == 0 { return [] }
+  earlier = used_before(nodes, end - 1)
+  if nodes[end - 1].references > 0 { earlier + [u16(end - 1)] } else { earlier }
 }
 
 pub fn Slots.oldest_spare(self) -> Slot? {
