@@ -1,5 +1,10 @@
 # Notes
 
+## Open questions
+- **Should a camera that slides along varied art fetch ahead along its free axis?** It doesn't. The
+  strips ahead are too varied together, and a pause in which the camera stops short carries only the
+  cells of its move. So until it's past, it gets each strip as it needs it, and may wait for one.
+
 ## Rules that always hold
 1. Every tile that I see is the one that the map has there.
 2. The camera waits if its next column or row isn't ready, and slides along the other axis meanwhile.
@@ -19,8 +24,6 @@
 ## Other rules
 - The budget holds from the first frame, so the screen is dark until the first view has arrived.
 - The camera stops short of art that's too varied. No wrong tile is shown to get it through.
-- While such art stops one axis, the strips ahead are too varied together. So the other axis gets
-  each strip as it needs it, until the camera is past.
 - An animated tile's picture depends only on the frame's number, which counts from 0 and includes
   dark frames. So tiles with the same period stay in step, on screen or off.
 - Water never runs late. So a view may have one fewer different animated tiles than a pause has time
