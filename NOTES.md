@@ -1,12 +1,14 @@
 # Notes
 
 ## Open questions
-- **Should a camera that slides along varied art fetch ahead along its free axis?** It doesn't. The
-  strips ahead are too varied together, and a pause in which the camera stops short carries only the
-  cells of its move. So until it's past, it gets each strip as it needs it, and may wait for one.
+- **Which cell is blamed when a change has a bad tile, and later a cell outside the world?** The
+  first cell with either fault, so here the bad tile. A cell with both is outside the world.
+- **Is a listed cell "changed" if the map already has it?** A change's entries are counted with all
+  such cells and with none, and it's sent the cheaper way. So it's stuck for time only if it is on
+  both readings.
 
 ## Rules that always hold
-1. Every tile that I see is the one that the map has there.
+1. Every tile that I see is the one that the map has there, with the changes that have landed.
 2. The camera waits if its next column or row isn't ready, and slides along the other axis meanwhile.
    - If the survey finds nothing, and the target stays on one side of the camera along an axis, the
      camera never waits for good along that axis, whatever the target does along the other.
@@ -15,11 +17,21 @@
    - While a pause has time for another tile and the console has room, neither axis waits, and the
      strips ahead are fetched.
    - The camera never waits for time that went to cells that its move doesn't cross.
-3. A tile that's still on screen is never replaced, even in the pause before it scrolls off.
-4. All copies of an animated tile change on the same frame.
+3. A tile that's still on screen is never replaced, even in the pause before it scrolls off, or the
+   one in which its last cell changes.
+4. All copies of an animated tile change on the same frame, including those that a change brings.
 5. No frame moves more bytes than it allows.
 6. If the survey finds nothing, the camera can go everywhere. Each place that it reports is one that
    really can't be shown.
+7. No frame shows part of a change. Changes land in order, each in the first pause that has time and
+   room to finish it. One with no cell on screen needs neither.
+   - If the target stays at the camera, the oldest waiting change lands or is called stuck.
+   - A change is called stuck only for room or for time, as README.md defines them. It holds up
+     later changes, but not the camera or the strips ahead.
+8. A change touches only the places that it lists, and a refused one touches nothing. No accepted
+   change makes a view too varied that could be shown without it.
+9. A small change takes no longer in a huge world than in a small one, and changing the same places
+   again and again doesn't make the stored map keep growing.
 
 ## Other rules
 - The budget holds from the first frame, so the screen is dark until the first view has arrived.
@@ -30,5 +42,7 @@
   for, whatever their periods, and is too varied with more. The time that's left over is what keeps
   the camera moving. Extra bytes don't raise this.
 - A target outside the world takes the camera to the world's edge. The world doesn't wrap.
-- A start or a jump is refused if its view is too varied, or isn't all inside the world.
+- A start or a jump is refused if its view is too varied, or isn't all inside the world. A jump is
+  judged with every waiting change made, and lands them all unless it's refused.
+- A camera that slides along varied art doesn't fetch ahead. It gets each strip as it needs it.
 - A world that's smaller than the screen is refused.
