@@ -47,7 +47,7 @@ pub fn Rect.contains(self, other: Rect) -> Bool {
   @left <= other.left and @top <= other.top and other.right <= @right and other.bottom <= @bottom
 }
 
-// A cell's column and row, for claims.
+// A cell's column and row.
 pub data Place { column: Int, row: Int }
 
 pub spec fn Rect.has(self, place: Place) -> Bool {

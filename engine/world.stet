@@ -1,6 +1,8 @@
 // The map, as a cartridge stores it: a grid of chunks, each of 8 by 8 blocks, each of 2 by 2 cells.
 // A chunk or a block is stored once, however often it's used.
 
+part editing
+
 import ./geometry { Place, Rect }
 
 pub const picture_bytes = 32
@@ -62,6 +64,10 @@ pub type World {
   pub readonly map: List<u32>,
   pub readonly chunks_across: Size,
   pub readonly chunks_down: Size,
+
+  // How many of the map's entries name each chunk, and how many of the chunks' name each block.
+  chunk_uses: List<Int>,
+  block_uses: List<Int>,
 }
   claim 1 <= @chunks_across <= Size.max_items() and 1 <= @chunks_down <= Size.max_items()
   claim @map.size == @chunks_across * @chunks_down
@@ -75,6 +81,8 @@ pub type World {
     every cell in block { cell.tile < @tiles.size }
   }
   claim every tile in @tiles { tile.pictures.size > 0 }
+
+pub World is Equal
 
 // Makes a world from parts that are already nested. `map` has the chunks' numbers, row by row.
 pub fn World.new(
@@ -125,7 +133,14 @@ pub fn World.new(
 
   if map.find_where(chunk => chunk >= chunks.size) is some(at) { fail :unknown_chunk(at) }
   chunks_down = map.size / chunks_across
-  World { tiles, blocks, chunks, map, chunks_across, chunks_down }
+  var chunk_uses = List.filled(chunks.size, 0), block_uses = List.filled(blocks.size, 0)
+  count_uses(map, edit chunk_uses)
+  for chunk in chunks { count_uses(chunk, edit block_uses) }
+  World { tiles, blocks, chunks, map, chunks_across, chunks_down, chunk_uses, block_uses }
+}
+
+fn count_uses(numbers: [u32], edit uses: [Int]) {
+  for number in numbers { uses[number] += 1 }
 }
 
 fn check_pictures(tiles: [Tile]) fails BadWorld {

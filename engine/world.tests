@@ -117,3 +117,32 @@ test "a flat map is refused for its first bad cell in reading order" (marks: Lis
   expect message
     == first.map(at => "the cell at column {at % 48}, row {at / 48} uses a tile that doesn't exist")
 }
+
+fn saved_and_opened(world: World) -> World {
+  World.new(world.tiles, world.blocks, world.chunks, world.map, world.chunks_across)
+}
+
+test "a change touches only its places, whatever they share" (marks: List<(u8, u8, u8)>) {
+  // The map's blocks are all the same, or its chunks are, or few of either.
+  period = each(1, 16, 7)
+  var tiles = List.filled_by(32 * 32, at => u32((at % 32 + at / 32 * 3) % period))
+  var world = World.from_cells(blank_tiles(16), 2, 2, (x, y) => Cell { tile: tiles[y * 32 + x] })
+  for (x, y, tile) in marks {
+    place = Place { column: x % 32, row: y % 32 }
+    world.apply(Map.of_pairs([(place, Cell { tile: tile % 16 })]))
+    tiles[place.row * 32 + place.column] = tile % 16
+  }
+
+  for at, tile in tiles { expect world.cell(at % 32, at / 32).tile == tile }
+  expect world == saved_and_opened(world)
+}
+
+test "only the first change to a place adds to the map, even if it's saved in between" {
+  var world = World.from_cells(blank_tiles(3), 4, 4, (_, _) => Cell { tile: 0 })
+  for turn in 0..9 {
+    world.apply(Map.of_pairs([(Place { column: 20, row: 9 }, Cell { tile: u32(turn % 3) })]))
+    stored = if turn == 0 { 1 } else { 2 }
+    expect world.blocks.size == stored and world.chunks.size == stored
+    world = saved_and_opened(world)
+  }
+}

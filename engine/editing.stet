@@ -1,0 +1,53 @@
+// Changes the map's cells. A chunk or a block that's used more than once is copied first, and one
+// that's used once is changed where it is. So only the first change to a place can add to the map.
+
+part of world
+
+// The new cell for each of some places.
+pub type Change = Map<Place, Cell>
+
+// What a place would have once a change was made.
+internal inline fn World.cell_with(self, change: Change, place: Place) -> Cell {
+  change.get(place) else @cell(place.column, place.row)
+}
+
+internal fn World.apply(edit self, change: Change) {
+  for place, cell in change { @set(place, cell) }
+}
+
+fn World.set(edit self, place: Place, cell: Cell) {
+  Place { column, row } = place
+  if @cell(column, row) == cell { return }
+
+  chunk = @own_chunk(row / chunk_size * @chunks_across + column / chunk_size)
+  block = @own_block(chunk, row / 2 % 8 * 8 + column / 2 % 8)
+  @blocks[block][row % 2 * 2 + column % 2] = cell
+}
+
+// Gives an entry of the map a chunk that no other uses, and returns its number.
+fn World.own_chunk(edit self, at: Int) -> u32 {
+  shared = @map[at]
+  if @chunk_uses[shared] == 1 { return shared }
+
+  own = u32(@chunks.size)
+  chunk = @chunks[shared]
+  count_uses(chunk, edit @block_uses)
+  @chunks.push(chunk)
+  @chunk_uses.push(1)
+  @chunk_uses[shared] -= 1
+  @map[at] = own
+  own
+}
+
+// Gives an entry of a chunk a block that no other uses, and returns its number.
+fn World.own_block(edit self, chunk: u32, at: Int) -> u32 {
+  shared = @chunks[chunk][at]
+  if @block_uses[shared] == 1 { return shared }
+
+  own = u32(@blocks.size)
+  @blocks.push(@blocks[shared])
+  @block_uses.push(1)
+  @block_uses[shared] -= 1
+  @chunks[chunk][at] = own
+  own
+}
