@@ -16,6 +16,7 @@ pub type Picture = world.Picture
 pub type Cell = world.Cell
 pub type Block = world.Block
 pub type Chunk = world.Chunk
+pub type NewCell = world.NewCell
 
 pub type Hardware = hardware.Hardware
 pub type Point = geometry.Point

@@ -3,8 +3,21 @@
 
 part of world
 
+// One cell of a change, and where it goes.
+pub data NewCell { column: Int, row: Int, cell: Cell }
+
 // The new cell for each of some places.
 pub type Change = Map<Place, Cell>
+
+// If a place is listed twice, its last cell wins.
+internal fn change_of(cells: [NewCell]) -> Change {
+  var change = Map<Place, Cell>()
+  for new in cells {
+    change[Place { column: new.column, row: new.row }] = new.cell
+  }
+
+  change
+}
 
 // What a place would have once a change was made.
 internal inline fn World.cell_with(self, change: Change, place: Place) -> Cell {

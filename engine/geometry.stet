@@ -54,6 +54,21 @@ pub spec fn Rect.has(self, place: Place) -> Bool {
   @left <= place.column < @right and @top <= place.row < @bottom
 }
 
+pub fn Place.rect(self) -> Rect {
+  Rect { left: @column, top: @row, right: @column + 1, bottom: @row + 1 }
+}
+
+// Each place in the rectangle, row by row.
+pub fn Rect.places(self) -> List<Place> {
+  var places = List<Place>()
+  places.reserve(@width() * @height())
+  for row in @top..@bottom {
+    for column in @left..@right { places.push(Place { column, row }) }
+  }
+
+  places
+}
+
 // The cells of a single column or row are numbered from 0.
 pub spec fn Rect.number_of(self, place: Place) -> Int { place.column - @left + place.row - @top }
 

@@ -221,8 +221,13 @@ pub fn hotspot_at(world: World, hardware: Hardware, camera: Point) -> Hotspot? {
   proof counts_decide(world, hardware, view, tiles.keys())
   animated = tiles.count(tile => world.tiles[tile].is_animated())
   prove animated == tiles.keys().count(tile => is_animated(world, tile))
-  if tiles.size > hardware.slots {
-    Hotspot { camera, limit: :slots, needed: tiles.size, allowed: hardware.slots }
+  judge(hardware, camera, tiles.size, animated)
+}
+
+// What's wrong with a view that has this many different tiles, and animated ones.
+pub fn judge(hardware: Hardware, camera: Point, tiles: Int, animated: Int) -> Hotspot? {
+  if tiles > hardware.slots {
+    Hotspot { camera, limit: :slots, needed: tiles, allowed: hardware.slots }
   } else if animated > hardware.max_animated() {
     Hotspot { camera, limit: :animated_tiles, needed: animated, allowed: hardware.max_animated() }
   } else {

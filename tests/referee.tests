@@ -1,7 +1,7 @@
 // Plays the console's part. It applies a streamer's transfers to a memory of its own, and checks
 // the rules in NOTES.md on every frame.
 
-import overworld { BadView, Frame, Hardware, Hotspot, Point, Scrolling, Streamer }
+import overworld { BadView, Frame, Hardware, Point, Scrolling, Streamer }
 import ./scenes { Scene, Span, cells_in, crossed }
 
 pub type Referee {
@@ -63,25 +63,13 @@ pub fn Referee.try_jump(edit self, camera: Point) {
   } else if not @scene.can_show(camera) {
     var refusal: BadView? = none
     @streamer.jump_to(camera) catch reason { refusal = reason }
-    expect refusal == BadView.too_varied(@hotspot_at(camera))
+    expect refusal == BadView.too_varied(@scene.hotspot_at(camera))
   } else {
     @streamer.jump_to(camera)
     expect @streamer.camera == camera
     @slots_on_screen.clear()
     @entries_on_screen.clear()
   }
-}
-
-// What's wrong with a view that can't be shown. If it breaks both limits, that's the slots.
-fn Referee.hotspot_at(self, camera: Point) -> Hotspot {
-  Hardware { slots, budget, setup_cost, .. } = @scene.hardware
-  (tiles, animated) = @scene.variety(@scene.visible(camera))
-  if tiles > slots {
-    return Hotspot { camera, limit: :slots, needed: tiles, allowed: slots }
-  }
-
-  allowed = Int(budget) / (32 + setup_cost) - 1
-  Hotspot { camera, limit: :animated_tiles, needed: animated, allowed }
 }
 
 // Returns what they cost.

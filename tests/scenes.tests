@@ -1,6 +1,6 @@
 // Flat maps for the tests, and plain answers about them that use none of the engine's code.
 
-import overworld { Cell, Hardware, Picture, Point, Scrolling, Tile, World }
+import overworld { Cell, Hardware, Hotspot, NewCell, Picture, Point, Scrolling, Tile, World }
 import random
 
 pub data Scene { hardware: Hardware, tiles: List<Tile>, columns: Int, rows: Int, cells: List<Cell> }
@@ -73,6 +73,58 @@ pub fn Scene.can_hold(self, places: [(Int, Int)]) -> Bool {
 }
 
 pub fn Scene.can_show(self, camera: Point) -> Bool { @can_hold(@visible(camera)) }
+
+// What's wrong with a view that can't be shown. If it breaks both limits, that's the slots.
+pub fn Scene.hotspot_at(self, camera: Point) -> Hotspot {
+  Hardware { slots, budget, setup_cost, .. } = @hardware
+  (tiles, animated) = @variety(@visible(camera))
+  if tiles > slots {
+    return Hotspot { camera, limit: :slots, needed: tiles, allowed: slots }
+  }
+
+  allowed = Int(budget) / (32 + setup_cost) - 1
+  Hotspot { camera, limit: :animated_tiles, needed: animated, allowed }
+}
+
+pub fn Scene.changed(self, cells: [NewCell]) -> Scene {
+  var scene = copy self
+  for new in cells { scene.cells[new.row * @columns + new.column] = new.cell }
+  scene
+}
+
+// Whether some view of these cells can be shown without them, and not with them.
+pub fn Scene.is_spoiled_by(self, cells: [NewCell]) -> Bool {
+  last = @last_camera()
+  var cameras = Set<Point>()
+  for new in cells {
+    columns = Span { first: max(new.column - @hardware.screen_columns, 0), last: new.column }
+    rows = Span { first: max(new.row - @hardware.screen_rows, 0), last: new.row }
+    for (column, row) in cells_in(columns, rows) {
+      for (x, y) in [(0, 0), (7, 0), (0, 7), (7, 7)] {
+        cameras.add(Point { x: min(column * 8 + x, last.x), y: min(row * 8 + y, last.y) })
+      }
+    }
+  }
+
+  after = @changed(cells)
+  cameras.any(camera => not after.can_show(camera) and @can_show(camera))
+}
+
+// A few cells, or none, on or just beside the screen of a camera. Some keep the tile that they had.
+pub fn random_cells(edit rng: random.Rng, scene: Scene, camera: Point) -> List<NewCell> {
+  Hardware { screen_columns, screen_rows, .. } = scene.hardware
+  List.filled_by(rng.below(5) * (1 + rng.below(5)), _ => {
+    column = (camera.x / 8 - 2 + rng.below(screen_columns + 5)).clamp(0, scene.columns - 1)
+    row = (camera.y / 8 - 2 + rng.below(screen_rows + 5)).clamp(0, scene.rows - 1)
+    tile = if rng.chance(0.5) {
+      scene.cell(column, row).tile
+    } else {
+      u32(rng.below(scene.tiles.size))
+    }
+
+    NewCell { column, row, cell: Cell { tile, palette: u8(rng.below(3)), flip_y: rng.chance(0.2) } }
+  })
+}
 
 pub fn random_tile(edit rng: random.Rng, picture_count: Size = 1, period: u32 = 1) -> Tile {
   var pictures = List.filled(picture_count, [u8(0); 32])
