@@ -26,6 +26,7 @@ pub type Scrolling = streamer.Scrolling
 pub type Frame = streamer.Frame
 pub type Status = streamer.Status
 pub type BadView = streamer.BadView
+pub type BadChange = streamer.BadChange
 pub type WorldTooSmall = hardware.WorldTooSmall
 
 pub type Hotspot = surveying.Hotspot

@@ -19,6 +19,10 @@ internal fn change_of(cells: [NewCell]) -> Change {
   change
 }
 
+internal fn touches(change: Change, area: Rect) -> Bool {
+  change.any((place, _) => area.includes(place))
+}
+
 // What a place would have once a change was made.
 internal inline fn World.cell_with(self, change: Change, place: Place) -> Cell {
   change.get(place) else @cell(place.column, place.row)

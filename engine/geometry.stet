@@ -54,6 +54,12 @@ pub spec fn Rect.has(self, place: Place) -> Bool {
   @left <= place.column < @right and @top <= place.row < @bottom
 }
 
+pub fn Rect.includes(self, place: Place) -> Bool {
+  claim result == @has(place)
+
+  @left <= place.column < @right and @top <= place.row < @bottom
+}
+
 pub fn Place.rect(self) -> Rect {
   Rect { left: @column, top: @row, right: @column + 1, bottom: @row + 1 }
 }

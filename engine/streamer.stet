@@ -1,10 +1,12 @@
 // Runs the camera, the window of ready cells and the transfer unit together, a frame at a time.
 
-part console
+part changes, console
 
+import ./backlog { Backlog }
 import ./display
-import ./geometry { Axis, Point, Rect, Side, no_move, tile_size }
+import ./geometry { Axis, Place, Point, Rect, Side, no_move, tile_size }
 import ./hardware { Hardware, WorldTooSmall }
+import ./impact { new_hotspot }
 import ./promises {
   asked_for, draws_the_map, map_pixel, is_between, is_walled_in, shows, strips_ahead,
   went_as_far_as_fits,
@@ -15,7 +17,7 @@ import ./tile_cache { Shortage }
 import ./variety { is_too_varied, larger_is_too_varied }
 import ./video { Video, is_inside, replayed, word_address, written }
 import ./window { Window, can_cover, has_same_entries, ready_cells_are_right }
-import ./world { World, picture_bytes }
+import ./world { Change, NewCell, World, change_of, picture_bytes, touches }
 
 pub type Speed = u16 where it >= 1
 
@@ -43,6 +45,9 @@ pub data Frame {
 
   // How much of the pause before this frame was used, in bytes, including each transfer's setup.
   spent: Int,
+
+  // How many changes have landed so far, including any in this frame's pause.
+  landed: Int = 0,
 }
 
 // Why the camera can't be put somewhere.
@@ -64,6 +69,7 @@ pub type Streamer {
   scrolling: Scrolling,
   video: Video,
   window: Window,
+  backlog: Backlog = Backlog.new(),
   frames: Size = 0,
 
   // The side that the camera stood waiting for in the last lit frame.
@@ -117,13 +123,13 @@ pub fn Streamer.new(
   claim terminates
 
   hardware.check_size(world)
-  check_view(world, hardware, camera)
+  check_view(world, Map(), hardware, camera)
   window = Window.new(hardware, world, hardware.view_at(camera))
   Streamer { world, hardware, camera, scrolling, video: Video.new(hardware), window }
 }
 
 // Puts the camera somewhere else, as a door or a spell does. The screen is dark until the new view
-// has arrived. A jump that's refused changes nothing.
+// has arrived. A jump lands every waiting change, and one that's refused changes nothing.
 pub fn Streamer.jump_to(edit self, camera: Point) fails BadView {
   claim if succeeds { @camera == camera and not @is_lit() } else { identical(self, old self) }
   claim succeeds == can_show(@world, @hardware, camera)
@@ -131,8 +137,9 @@ pub fn Streamer.jump_to(edit self, camera: Point) fails BadView {
   claim never panics
   claim terminates
 
-  check_view(@world, @hardware, camera)
+  check_view(@world, @backlog.planned, @hardware, camera)
   @window.restart(proof_only(@world), @video, @hardware.view_at(camera))
+  @backlog.land_all(edit @world)
   @camera = camera
 }
 
@@ -140,10 +147,10 @@ spec fn can_show(world: World, hardware: Hardware, camera: Point) -> Bool {
   hardware.is_inside(world, camera) and not is_too_varied(world, hardware, hardware.view_at(camera))
 }
 
-fn check_view(world: World, hardware: Hardware, camera: Point) fails BadView {
+fn check_view(world: World, planned: Change, hardware: Hardware, camera: Point) fails BadView {
   last = hardware.last_camera(world)
   if not (0 <= camera.x <= last.x and 0 <= camera.y <= last.y) { fail :outside_world }
-  if hotspot_at(world, hardware, camera) is some(hotspot) { fail :too_varied(hotspot) }
+  if hotspot_at(world, planned, hardware, camera) is some(hotspot) { fail :too_varied(hotspot) }
 }
 
 // Runs one pause, and returns the frame that follows it. The camera heads for `target`, and stops
@@ -217,8 +224,16 @@ pub fn Streamer.advance(edit self, target: Point, extra_bytes: u32 = 0) -> Frame
   @video.begin_pause(Int(@hardware.budget) + extra_bytes)
   @window.begin_frame(@world, edit @video, number)
   status = if @load_view() { @scroll_along(course) } else { :loading }
+  if status is :loading { @land_in_the_dark() } else { @land_changes() }
   proof ready_cells_are_right(@window, @world, @video.memory)
-  Frame { number, status, camera: @camera, scroll: @scroll(), spent: @video.spent }
+  Frame {
+    number,
+    status,
+    camera: @camera,
+    scroll: @scroll(),
+    spent: @video.spent,
+    landed: @backlog.landed,
+  }
 }
 
 // At 60 frames a second, this takes 38 million years.

@@ -7,7 +7,7 @@
 import ./geometry { Place, Point, Rect, tile_size }
 import ./hardware { Hardware, WorldTooSmall }
 import ./variety { appears, counts_decide, is_animated, is_too_varied }
-import ./world { World, chunk_size }
+import ./world { Change, World, chunk_size }
 
 pub type Limit = slots | animated_tiles
 
@@ -189,8 +189,8 @@ fn Surveyor.report(
   hotspots.push(Hotspot { camera, limit, needed, allowed })
 }
 
-// Checks a single view, which has to be inside the world.
-pub fn hotspot_at(world: World, hardware: Hardware, camera: Point) -> Hotspot? {
+// Checks a single view, which has to be inside the world, as it would be after a change.
+pub fn hotspot_at(world: World, change: Change, hardware: Hardware, camera: Point) -> Hotspot? {
   proved require hardware.is_inside(world, camera)
   claim (result is not none) == is_too_varied(world, hardware, hardware.view_at(camera))
   claim never panics
@@ -214,7 +214,7 @@ pub fn hotspot_at(world: World, hardware: Hardware, camera: Point) -> Hotspot? {
 
       invariant tiles.size <= (row - view.top) * 65_536 + column - view.left
 
-      tiles.add(world.cell(column, row).tile)
+      tiles.add(world.cell_with(change, Place { column, row }).tile)
     }
   }
 

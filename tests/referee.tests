@@ -1,15 +1,17 @@
 // Plays the console's part. It applies a streamer's transfers to a memory of its own, and checks
 // the rules in NOTES.md on every frame.
 
-import overworld { BadView, Frame, Hardware, Point, Scrolling, Streamer }
+import overworld { BadChange, BadView, Frame, Hardware, NewCell, Point, Scrolling, Streamer }
 import ./scenes { Scene, Span, cells_in, crossed }
 
 pub type Referee {
-  pub readonly scene: Scene,
+  pub readonly scene: Scene,  // It has the changes that have landed.
   pub readonly streamer: Streamer,
   scrolling: Scrolling,
   memory: List<u8>,
   frames: Int = 0,
+  pub readonly waiting: List<List<NewCell>> = [],
+  landed: Int = 0,
 
   // The tile in each slot that the last frame showed, and the entries that it showed them by.
   slots_on_screen: Map<Int, u32> = Map(),
@@ -33,6 +35,8 @@ pub fn Referee.advance(edit self, target: Point, extra_bytes: u32 = 0) -> Frame 
   expect frame.number == @frames
   @frames += 1
 
+  while @landed < frame.landed { @land_oldest() }
+  expect frame.landed == @landed
   expect frame.spent == @apply_transfers(frame.number)
   expect frame.spent <= @scene.hardware.budget + extra_bytes
 
@@ -55,18 +59,49 @@ pub fn Referee.advance(edit self, target: Point, extra_bytes: u32 = 0) -> Frame 
   frame
 }
 
+// The map with every accepted change made.
+fn Referee.planned(self) -> Scene { @scene.changed(@waiting.flat_map(cells => cells)) }
+
+pub fn Referee.change(edit self, cells: [NewCell]) -> Int fails BadChange {
+  number = @streamer.change(cells)
+  @waiting.push(copy cells)
+  expect number == @landed + @waiting.size
+  number
+}
+
+// Expects a change of real places and tiles to be refused exactly if it spoils a view.
+pub fn Referee.try_change(edit self, cells: [NewCell]) -> BadChange? {
+  before = @planned()
+  _ = @change(cells) catch reason {
+    expect reason is :too_varied(hotspot)
+      and before.can_show(hotspot.camera)
+      and hotspot.needed > hotspot.allowed
+      and hotspot == before.changed(cells).hotspot_at(hotspot.camera)
+    return reason
+  }
+
+  expect not before.is_spoiled_by(cells)
+  none
+}
+
+fn Referee.land_oldest(edit self) {
+  @scene = @scene.changed(@waiting.remove(0))
+  @landed += 1
+}
+
 // Expects the jump to be refused exactly if the view is outside the world or can't be shown.
 pub fn Referee.try_jump(edit self, camera: Point) {
   last = @scene.last_camera()
   if not (0 <= camera.x <= last.x and 0 <= camera.y <= last.y) {
     expect @streamer.jump_to(camera) fails :outside_world
-  } else if not @scene.can_show(camera) {
+  } else if not @planned().can_show(camera) {
     var refusal: BadView? = none
     @streamer.jump_to(camera) catch reason { refusal = reason }
-    expect refusal == BadView.too_varied(@scene.hotspot_at(camera))
+    expect refusal == BadView.too_varied(@planned().hotspot_at(camera))
   } else {
     @streamer.jump_to(camera)
     expect @streamer.camera == camera
+    while not @waiting.is_empty() { @land_oldest() }
     @slots_on_screen.clear()
     @entries_on_screen.clear()
   }

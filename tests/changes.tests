@@ -1,0 +1,87 @@
+import overworld { BadChange, Cell, Frame, Hardware, NewCell, Point, survey }
+import random
+import ./referee { Referee }
+import ./scenes { Scene, random_tile }
+
+const origin = Point { x: 0, y: 0 }
+
+fn put(column: Int, row: Int, tile: u32) -> NewCell { NewCell { column, row, cell: Cell { tile } } }
+
+// A map of 8 by 4 chunks and five tiles, which has tile 0 everywhere but at `marks`.
+fn plain(hardware: Hardware = Hardware {}, marks: [NewCell] = []) -> Scene {
+  var rng = random.new(1)
+  tiles = List.filled_by(5, _ => random_tile(edit rng))
+  cells = List.filled(128 * 64, Cell { tile: 0 })
+  Scene { hardware, tiles, columns: 128, rows: 64, cells }.changed(marks)
+}
+
+// A game that has run for 20 frames.
+fn settled(take scene: Scene, camera: Point = origin) -> Referee {
+  var referee = Referee.new(scene, camera)
+  _ = stand(edit referee, 20)
+  referee
+}
+
+// Runs some frames with the target at the camera, and returns the last.
+fn stand(edit referee: Referee, frames: Int = 1) -> Frame {
+  for _ in 1..frames { _ = referee.advance(referee.streamer.camera) }
+  referee.advance(referee.streamer.camera)
+}
+
+test "a change is judged with the earlier ones made, and is refused whole" {
+  var referee = settled(plain(Hardware { slots: 2 }, [put(60, 5, 1)]))
+  expect referee.try_change([put(92, 5, 2)]) is some(:too_varied(hotspot))
+    and (hotspot.limit, hotspot.needed, hotspot.allowed) == (:slots, 3, 2)
+    and 481 <= hotspot.camera.x <= 487
+    and 0 <= hotspot.camera.y <= 47
+
+  expect referee.change([put(93, 5, 2)]) == 1
+  expect referee.change([put(94, 5, 3)]) fails :too_varied(_)
+  expect referee.change([put(3, 3, 1), put(128, 0, 0), put(4, 4, 5)]) fails :outside_world(128, 0)
+  expect stand(edit referee).landed == 1
+  expect referee.streamer.world.cell(3, 3).tile == 0
+  expect survey(referee.streamer.world, referee.streamer.hardware).is_empty()
+}
+
+test "a change is refused for its first bad cell, even if a later one replaces it" {
+  var referee = settled(plain(Hardware { slots: 1 }))
+  (column, row) = each((-1, 0), (0, -1), (0, 64), (Int.max_value(), Int.min_value()))
+  expect referee.change([put(1, 1, 1), put(column, row, 5)]) fails :outside_world(x, y)
+    and (x, y) == (column, row)
+  expect referee.change([put(4, 3, 5), put(column, row, 0)]) fails :unknown_tile(4, 3)
+  expect referee.change([put(4, 3, 5), put(4, 3, 0)]) fails :unknown_tile(4, 3)
+  expect referee.change([put(127, 63, 0)]) == 1
+}
+
+test "a refusal says which cell is wrong" {
+  expect "{BadChange.outside_world(128, 0)}" == "the cell at column 128, row 0 is outside the world"
+  expect "{BadChange.unknown_tile(4, 3)}"
+    == "the cell at column 4, row 3 uses a tile that doesn't exist"
+}
+
+test "an empty change has a number, and lands" {
+  var referee = settled(plain())
+  expect referee.change([]) == 1 and referee.change([]) == 2
+  frame = stand(edit referee)
+  expect frame.landed == 2 and frame.spent == 0
+}
+
+test "a jump is judged with the waiting changes made, and lands them unless it's refused" {
+  var referee = settled(plain(Hardware { slots: 1 }, [put(60, 5, 1), put(120, 5, 1)]))
+  _ = referee.change([put(60, 5, 0)])
+  referee.try_jump(Point { x: 760, y: 0 })
+  expect referee.streamer.camera == origin and referee.streamer.world.cell(60, 5).tile == 1
+
+  referee.try_jump(Point { x: 400, y: 0 })
+  expect referee.streamer.camera.x == 400 and referee.streamer.world.cell(60, 5).tile == 0
+  expect stand(edit referee).landed == 1
+}
+
+test "a change lands at once on a dark screen, even in a column that has arrived" {
+  var referee = Referee.new(plain(Hardware { budget: 40 }, [put(20, 0, 1), put(21, 0, 2)]), origin)
+  _ = stand(edit referee)
+  _ = referee.change([put(3, 3, 4)])
+  frame = stand(edit referee)
+  expect frame.status == :loading and frame.landed == 1
+  expect referee.travel(origin).status == :on_time
+}
