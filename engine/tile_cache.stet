@@ -17,6 +17,9 @@ pub type Shortage = time | room
 
 const never_stale = Int.max_value()
 
+// A reference that no cell holds. It keeps a tile in its slot while a change lands.
+pub data Pin { slot: Slot, tile: u32 }
+
 pub type TileCache {
   pub readonly slots: Slots,
   pub readonly frame: Size = 0,
@@ -30,13 +33,19 @@ pub type TileCache {
 
   // Each cell that holds a reference, and its slot.
   pub readonly holders: ProofOnly<SpecMap<Place, Slot>> = proof_only(SpecMap<Place, Slot>()),
+  pub readonly pins: List<Pin> = [],
 }
   claim @stale_at.size == @slots.count()
 
-  // A slot has one reference for each cell that holds it.
+  // A slot has one reference for each cell that holds it, and one for each pin.
   claim every _, slot in @holders { slot < @slots.count() }
+  claim every pin in @pins {
+    pin.slot < @slots.count() and @slots.tile_in(pin.slot) == pin.tile
+  }
   claim every slot: Slot {
-    if slot < @slots.count() { @slots.references(slot) == holder_count(@holders, slot) }
+    if slot < @slots.count() {
+      @slots.references(slot) == holder_count(@holders, slot) + @pins.count(pin => pin.slot == slot)
+    }
   }
 
   // A slot that's in use has a tile, whose picture isn't out of date.
@@ -269,6 +278,16 @@ fn TileCache.acquire_spare(
   proved require tile == world.cell_at(holder).tile, not @holders.has(holder)
   proved require if @slots.find(tile) is some(slot) { @slots.references(slot) == 0 }
 
+  slot = @load_spare(world, edit video, tile)
+  if world.tiles[tile].is_animated() { @animated.push(slot) }
+  @slots.retain(slot)
+  @holders = proof_only(@holders.with_entry(holder, slot))
+  slot
+}
+
+// Returns a spare slot with the current picture of a tile that isn't in use, but has room to be.
+inline fn TileCache.load_spare(edit self, world: World, edit video: Video, tile: u32) -> Slot
+    fails Shortage {
   art = world.tiles[tile]
   if art.is_animated() and @animated.size >= @max_animated { fail :room }
 
@@ -279,10 +298,42 @@ fn TileCache.acquire_spare(
   }
 
   if found is none { @slots.assign(slot, tile) }
-  if art.is_animated() { @animated.push(slot) }
-  @slots.retain(slot)
-  @holders = proof_only(@holders.with_entry(holder, slot))
   slot
+}
+
+// Whether a slot has the tile's picture for this frame, so that it takes no time to load.
+pub fn TileCache.is_loaded(self, tile: u32) -> Bool {
+  @slots.find(tile) is some(slot) and @stale_at[slot] > @frame
+}
+
+// Loads and pins some tiles, or as many as it can. Those that are here go first, so that the others
+// don't evict them. Animated ones go last, since they may be stale by the next pause.
+pub fn TileCache.pin_all(edit self, world: World, edit video: Video, tiles: [u32]) fails Shortage {
+  in_order = tiles.sorted_by(tile => (not @is_loaded(tile), world.tiles[tile].is_animated()))
+  for tile in in_order { @pin(world, edit video, tile) }
+}
+
+fn TileCache.pin(edit self, world: World, edit video: Video, tile: u32) fails Shortage {
+  if @slots.find(tile) is some(slot) and @slots.references(slot) > 0 {
+    @slots.retain(slot)
+    @pins.push(Pin { slot, tile })
+    return
+  }
+
+  slot = @load_spare(world, edit video, tile)
+  if world.tiles[tile].is_animated() { @animated.push(slot) }
+  @slots.retain(slot)
+  @pins.push(Pin { slot, tile })
+}
+
+// Takes out all but the first `count` pins.
+pub fn TileCache.unpin(edit self, count: Size) {
+  while @pins.size > count and @pins.pop() is some(pin) {
+    @slots.release(pin.slot)
+    if @slots.references(pin.slot) == 0 and @stale_at[pin.slot] != never_stale {
+      _ = @animated.swap_remove(@animated.find(pin.slot) else panic("it was listed while in use"))
+    }
+  }
 }
 
 pub inline fn TileCache.release(edit self, slot: Slot, holder: ProofOnly<Place>) {

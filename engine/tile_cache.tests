@@ -44,3 +44,38 @@ test "there's room for some cells exactly if they can all be acquired" (row: [u8
 
   expect answers.all(answer => answer == fits)
 }
+
+test "a pinned tile keeps its slot until it's unpinned, though no cell holds it" {
+  hardware = Hardware { slots: 1 }
+  world = row_of_tiles([1, 1])
+  var video = Video.new(hardware), cache = TileCache.new(hardware, world)
+  video.begin_pause(512)
+  slot = cache.acquire(world, edit video, 0, proof_only(Place { column: 0, row: 0 }))
+  cache.pin_all(world, edit video, [0])
+  cache.release(slot, proof_only(Place { column: 0, row: 0 }))
+  expect cache.pin_all(world, edit video, [1]) fails :room
+
+  cache.unpin(0)
+  expect cache.pin_all(world, edit video, [1]) succeeds
+}
+
+test "tiles that are pinned over several pauses are each sent once" {
+  // Tile 0 goes stale on every frame, and tile 4 is in the oldest spare.
+  hardware = Hardware { slots: 5 }
+  world = row_of_tiles([2, 1, 1, 1, 1, 1, 1, 1, 1])
+  var video = Video.new(hardware), cache = TileCache.new(hardware, world)
+  video.begin_pause(512)
+  cache.pin_all(world, edit video, [8, 7, 6, 5, 4])
+  for frame in 1..=4 {
+    cache.unpin(0)
+    video.begin_pause(40)
+    cache.begin_frame(world, edit video, frame)
+    cache.pin_all(world, edit video, [0, 1, 2, 3, 4]) catch :time {}
+    expect cache.pins.size == 1 + frame
+  }
+}
+
+fn row_of_tiles(picture_counts: [Size]) -> World {
+  tiles = picture_counts.map(count => Tile { pictures: List.filled(count, [u8(0); 32]) })
+  World.from_cells(tiles, 1, 1, (x, _) => Cell { tile: u32(x % picture_counts.size) })
+}
