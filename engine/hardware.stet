@@ -64,6 +64,13 @@ internal spec fn Hardware.address_of(self, place: Place) -> Int {
   @slots * picture_bytes + position * entry_bytes
 }
 
+internal fn Hardware.address_for(self, place: Place) -> Int {
+  claim result == @address_of(place)
+  claim never panics
+
+  @entry_address(place.column.floor_mod(@map_columns), place.row.floor_mod(@map_rows))
+}
+
 // Whether an area is small enough not to wrap around onto itself in the screen map.
 internal spec fn Hardware.map_fits(self, area: Rect) -> Bool {
   area.right - area.left <= @map_columns and area.bottom - area.top <= @map_rows
