@@ -326,6 +326,25 @@ fn TileCache.pin(edit self, world: World, edit video: Video, tile: u32) fails Sh
   @pins.push(Pin { slot, tile })
 }
 
+pub fn TileCache.pin_those_in_use(edit self) {
+  for at in 0..@slots.count() {
+    slot = u16(at)
+    if @slots.references(slot) == 0 { continue }
+
+    tile = @slots.tile_in(slot) else panic("a slot with references has a tile")
+    @slots.retain(slot)
+    @pins.push(Pin { slot, tile })
+  }
+}
+
+// Does what `acquire` does, for a tile that's pinned.
+pub fn TileCache.share(edit self, tile: u32, holder: ProofOnly<Place>) -> Slot {
+  slot = @slots.find(tile) else panic("a pinned tile has a slot")
+  @slots.retain(slot)
+  @holders = proof_only(@holders.with_entry(holder, slot))
+  slot
+}
+
 // Takes out all but the first `count` pins.
 pub fn TileCache.unpin(edit self, count: Size) {
   while @pins.size > count and @pins.pop() is some(pin) {

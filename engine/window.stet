@@ -1,12 +1,13 @@
 // The rectangle of the world that's ready to be shown. Each of its cells has an entry in the screen
 // map, at its own position wrapped around the map's size, and holds one reference to its slot.
 
-part proofs/window
+part repainting, proofs/window
 
 import ./display { entry_at, entry_for, names_only_slots, slot_in }
 import ./geometry { Place, Rect, Side }
 import ./hardware { Hardware, entries_are_apart, entry_bytes, video_memory_bytes, wrap_on }
 import ./promises { shows, shows_cell }
+import ./runs { send_runs }
 import ./tile_cache {
   Shortage, TileCache, holder_has_picture, map_is_ignored, no_room_is_too_varied,
   too_many_more_is_too_varied,
@@ -92,7 +93,8 @@ pub fn Window.restart(edit self, world: ProofOnly<World>, video: Video, view: Re
   @ready = Rect { ..view, right: view.left }
 }
 
-// Brings the animated tiles up to date. It has to come first in the frame's pause.
+// Takes out the last pause's pins, and brings the animated tiles up to date. It has to come first
+// in the frame's pause.
 pub fn Window.begin_frame(edit self, world: World, edit video: Video, frame: Size) {
   proved require @is_sound(world, video.memory), frame >= @tiles.frame
   proved require video.spent == 0, video.allowance >= @hardware.budget
@@ -102,6 +104,7 @@ pub fn Window.begin_frame(edit self, world: World, edit video: Video, frame: Siz
   claim @tiles.frame == frame and @ready == old @ready and @hardware == old @hardware
   claim has_same_entries(@hardware, old video.memory, video.memory, @ready)
 
+  @tiles.unpin(0)
   @tiles.begin_frame(world, edit video, frame)
 }
 

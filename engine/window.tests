@@ -91,3 +91,28 @@ test "a strip is refused when every slot is in use" {
   expect window.grow(world, edit video, :right) fails :room
   window.expect_sound(world, video)
 }
+
+test "a gap whose cell has changed is filled if there's time, and otherwise left outside" {
+  var world = striped_world(), video = Video.new(small)
+  whole = Rect { left: 0, top: 0, right: 3, bottom: 3 }
+  var window = Window.new(small, world, whole)
+  video.begin_pause(9999)
+  for _ in 0..3 { window.grow(world, edit video, :right) }
+
+  // Each of the two cells takes a tile and an entry.
+  allowance = each(34, 66, 68)
+  video.begin_pause(allowance)
+  door = Place { column: 1, row: 1 }
+  gaps = [Place { column: 2, row: 0 }, Place { column: 0, row: 2 }]
+  window.open(proof_only(world), video, gaps)
+  expect window.pin_all(world, edit video, [1])
+  window.let_go(proof_only(world), video, [door])
+  world.apply(Map.of_pairs([(door, Cell { tile: 1 }), (gaps[1], Cell { tile: 2 })]))
+  window.repaint(world, edit video, [door])
+
+  view = Rect { ..whole, left: 1, top: 1 }
+  window.close(world, edit video, gaps, view)
+  window.unpin(0)
+  expect window.ready == if allowance == 68 { whole } else { view }
+  window.expect_sound(world, video)
+}
