@@ -19,9 +19,16 @@ internal fn change_of(cells: [NewCell]) -> Change {
   change
 }
 
-internal fn touches(change: Change, area: Rect) -> Bool {
-  change.any((place, _) => area.includes(place))
+// The places of a change that are in an area. It looks through whichever of the two is smaller.
+internal fn places_in(change: Change, area: Rect) -> List<Place> {
+  if change.size <= area.width() * area.height() {
+    change.keys().filter(place => area.includes(place))
+  } else {
+    area.places().filter(place => change.has(place))
+  }
 }
+
+internal fn touches(change: Change, area: Rect) -> Bool { not places_in(change, area).is_empty() }
 
 // What a place would have once a change was made.
 internal inline fn World.cell_with(self, change: Change, place: Place) -> Cell {
