@@ -5,6 +5,7 @@ pub module
 
 import ./engine/geometry
 import ./engine/hardware
+import ./engine/patch
 import ./engine/streamer
 import ./engine/survey as surveying
 import ./engine/world
@@ -25,6 +26,7 @@ pub type Streamer = streamer.Streamer
 pub type Scrolling = streamer.Scrolling
 pub type Frame = streamer.Frame
 pub type Status = streamer.Status
+pub type Stuck = patch.Stuck
 pub type BadView = streamer.BadView
 pub type BadChange = streamer.BadChange
 pub type WorldTooSmall = hardware.WorldTooSmall

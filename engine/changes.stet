@@ -48,9 +48,25 @@ fn Streamer.land_in_the_dark(edit self) {
   @backlog.land_all(edit @world)
 }
 
-// Lands the changes that have no cell in the window.
-fn Streamer.land_changes(edit self) {
-  while @backlog.waiting.first() is some(change) and not touches(change, @window.ready) {
-    @backlog.land_oldest(edit @world)
+// Whether the coming pause will have a change to spend time on, going by the cells that are ready.
+fn Streamer.has_change_to_serve(self, course: Course, allowance: Int) -> Bool {
+  for change in @backlog.waiting {
+    after = @hardware.view_at(@camera.plus(course.safe_move(@window.ready)))
+    screen = Screen { before: @view(), after }
+    patch = Patch.of(@world, @hardware, change, screen)
+    if patch.places.is_empty() { continue }
+
+    return patch.obstacle(@world, @hardware, screen, allowance) is none
   }
+
+  false
+}
+
+// Lands what it can, once the camera has made its move from the view `from`.
+fn Streamer.land_changes(edit self, from: Rect, was_lit: Bool) -> Stuck? {
+  if @backlog.is_empty() { return none }
+
+  screen = Screen { before: if was_lit { from } else { @view() }, after: @view() }
+  way = from.union(@view())
+  land(edit @backlog, edit @world, edit @window, edit @video, screen, way)
 }

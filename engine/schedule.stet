@@ -85,15 +85,21 @@ pub fn Course.pixel_on(self, part: Point, axis: Axis) -> Point {
 
 // The cells to hold on to as a pause begins. A ready cell takes a slot, and it takes time, since
 // its water is redrawn and it makes each new strip longer. So it's let go while a more urgent one
-// is missing: the move comes first, then the strips ahead, and then the border.
-pub fn Course.worth_keeping(self, ready: Rect, world: Rect, lookahead: u16) -> Rect {
+// is missing: the move comes first, then a change, then the strips ahead, and then the border.
+pub fn Course.worth_keeping(
+  self,
+  ready: Rect,
+  world: Rect,
+  lookahead: u16,
+  is_changing: Bool = false,
+) -> Rect {
   proved require @is_in_range(), world.contains(@hardware.view_at(@camera))
   claim never panics
   claim result.contains(@hardware.view_at(@camera))
   claim @is_in_order(ready.intersection(result), world, lookahead)
 
   way = @around(world, lookahead: 0, border: 0)
-  if not ready.contains(way) { return way }
+  if is_changing or not ready.contains(way) { return way }
 
   ahead = @around(world, lookahead, border: 0)
   if not ready.contains(ahead) { return ahead }

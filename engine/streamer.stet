@@ -7,11 +7,15 @@ import ./display
 import ./geometry { Axis, Place, Point, Rect, Side, no_move, tile_size }
 import ./hardware { Hardware, WorldTooSmall }
 import ./impact { new_hotspot }
+import ./landing { land }
+import ./patch { Patch, Screen, Stuck }
 import ./promises {
   asked_for, draws_the_map, map_pixel, is_between, is_walled_in, shows, strips_ahead,
   went_as_far_as_fits,
 }
-import ./schedule { Course, border_comes_last, ends_at_goal, stays_blocked, why_it_stops }
+import ./schedule {
+  Course, border_comes_last, ends_at_goal, no_deadline, stays_blocked, why_it_stops,
+}
 import ./survey { Hotspot, hotspot_at }
 import ./tile_cache { Shortage }
 import ./variety { is_too_varied, larger_is_too_varied }
@@ -48,6 +52,9 @@ pub data Frame {
 
   // How many changes have landed so far, including any in this frame's pause.
   landed: Int = 0,
+
+  // Why the oldest change that's still waiting is stuck, if it is.
+  stuck: Stuck? = none,
 }
 
 // Why the camera can't be put somewhere.
@@ -74,6 +81,9 @@ pub type Streamer {
 
   // The side that the camera stood waiting for in the last lit frame.
   stalled: Side? = none,
+
+  // Whether this pause began with a change on screen that isn't stuck.
+  is_changing: Bool = false,
 }
   claim @hardware.is_inside(@world, @camera)
   claim @window.hardware == @hardware and @video.setup_cost == @hardware.setup_cost
@@ -214,17 +224,25 @@ pub fn Streamer.advance(edit self, target: Point, extra_bytes: u32 = 0) -> Frame
   }
 
   course = @course_toward(target)
-  if @is_lit() {
-    keep = course.worth_keeping(@window.ready, @world.bounds(), @scrolling.lookahead)
+  allowance = Int(@hardware.budget) + extra_bytes
+  was_lit = @is_lit()
+  @is_changing = was_lit and @has_change_to_serve(course, allowance)
+  if was_lit {
+    keep = course.worth_keeping(@window.ready, @world.bounds(), @scrolling.lookahead, @is_changing)
     @window.shrink_to(proof_only(@world), @video, keep)
   }
 
   number = @frames
   @frames = Size.of(number + 1) else out_of_frame_numbers()
-  @video.begin_pause(Int(@hardware.budget) + extra_bytes)
+  @video.begin_pause(allowance)
   @window.begin_frame(@world, edit @video, number)
-  status = if @load_view() { @scroll_along(course) } else { :loading }
-  if status is :loading { @land_in_the_dark() } else { @land_changes() }
+  (status, stuck) = if @load_view() {
+    @serve(course, was_lit)
+  } else {
+    @land_in_the_dark()
+    (:loading, none)
+  }
+
   proof ready_cells_are_right(@window, @world, @video.memory)
   Frame {
     number,
@@ -233,6 +251,7 @@ pub fn Streamer.advance(edit self, target: Point, extra_bytes: u32 = 0) -> Frame
     scroll: @scroll(),
     spent: @video.spent,
     landed: @backlog.landed,
+    stuck,
   }
 }
 
@@ -320,7 +339,34 @@ spec fn Streamer.has_made_way(self, course: Course) -> Bool {
   @is_on(course) and course.is_in_order(@window.ready, @world.bounds(), @scrolling.lookahead)
 }
 
-fn Streamer.scroll_along(edit self, course: Course) -> Status {
+// Spends the rest of a pause on the camera's move, then on changes, and then on the strips ahead.
+fn Streamer.serve(edit self, course: Course, was_lit: Bool) -> (Status, Stuck?) {
+  first_view = @view()
+  wanted = course.wanted(@world.bounds(), @scrolling.lookahead)
+  (status, shortage) = @scroll_along(course, wanted)
+  landed_before = @backlog.landed
+  stuck = @land_changes(first_view, was_lit)
+
+  // The first view has left the window only if there wasn't the time or the room to keep it.
+  if shortage is none and @window.ready.contains(first_view) {
+    // The border could evict the tiles of a change that's under way, in pause after pause.
+    @fetch_ahead(course, wanted, with_border: @backlog.is_empty() or stuck is not none)
+  }
+
+  // A change may have taken down the very art that stopped the camera.
+  is_freed = status is :too_varied and @backlog.landed > landed_before and not @is_blocked(course)
+  (if is_freed { :waiting } else { status }, stuck)
+}
+
+// Whether a straight step of one pixel is too varied, along each axis that the course moves on.
+fn Streamer.is_blocked(self, course: Course) -> Bool {
+  Axis.all.all(axis => {
+    step = course.pixel_on(no_move, axis)
+    step == no_move or hotspot_at(@world, Map(), @hardware, @camera.plus(step)) is not none
+  })
+}
+
+fn Streamer.scroll_along(edit self, course: Course, wanted: Rect) -> (Status, Shortage?) {
   spec from = old @camera
   spec asked = course.camera.plus(course.move)
   spec ahead =
@@ -328,11 +374,11 @@ fn Streamer.scroll_along(edit self, course: Course) -> Status {
   proved require @is_lit(), @has_made_way(course)
   claim never panics
   claim terminates
-  claim @follows(old self) and @is_lit() and result is not :loading
+  claim @follows(old self) and @is_lit() and result.0 is not :loading
   claim @window.ready.contains((old self).view())
   claim has_same_entries(@hardware, old @video.memory, @video.memory, (old self).view())
-  claim is_between(from, @camera, asked) and (result is :on_time) == (@camera == asked)
-  claim if result is :too_varied {
+  claim is_between(from, @camera, asked) and (result.0 is :on_time) == (@camera == asked)
+  claim if result.0 is :too_varied {
     @camera == from and is_walled_in(@world, @hardware, from, asked)
   }
 
@@ -341,14 +387,11 @@ fn Streamer.scroll_along(edit self, course: Course) -> Status {
       and (@window.ready.contains(ahead) or is_too_varied(@world, @hardware, ahead))
   }
 
-  claim if @video.room() >= picture_bytes { @camera != from or result is not :waiting }
+  claim if @video.room() >= picture_bytes { @camera != from or result.0 is not :waiting }
 
   // The view that's on screen stays in the window throughout, so none of its tiles is replaced.
-  wanted = course.wanted(@world.bounds(), @scrolling.lookahead)
   first = course.first_axis(@stalled)
   shortage = @fetch_way(course, course.safe_move(wanted), first)
-  if shortage is none { @fetch_ahead(course, wanted) }
-
   made = course.safe_move(@window.ready)
   proof if shortage != :time {
     why_it_stops(@world, course, @scrolling.lookahead, @window.ready, wanted)
@@ -360,13 +403,15 @@ fn Streamer.scroll_along(edit self, course: Course) -> Status {
 
   @camera = @camera.plus(made)
   @stalled = course.stalled_side(first, made)
-  if made == course.move {
+  status: Status = if made == course.move {
     :on_time
   } else if made == no_move and shortage == :room {
     :too_varied
   } else {
     :waiting
   }
+
+  (status, shortage)
 }
 
 // Whether it's later in the same pause, and the view that's on screen has been left alone.
@@ -479,7 +524,7 @@ fn Streamer.fetch_strip(edit self, course: Course, side: Side) -> Shortage? {
 }
 
 // Fetches the rest of `wanted`, earliest deadline first.
-fn Streamer.fetch_ahead(edit self, course: Course, wanted: Rect) {
+fn Streamer.fetch_ahead(edit self, course: Course, wanted: Rect, with_border: Bool) {
   spec ahead = strips_ahead(
     (old @world).bounds(),
     old @hardware,
@@ -504,6 +549,7 @@ fn Streamer.fetch_ahead(edit self, course: Course, wanted: Rect) {
 
     spec grown = @window.ready.union(@window.ready.strip_beyond(job.side))
     proof border_comes_last(course, job, @window.ready, @world.bounds(), @scrolling.lookahead)
+    if job.deadline == no_deadline and not with_border { return }
 
     // No later strip is tried after a failure, as it could evict the tiles that this one has got.
     @window.grow(@world, edit @video, job.side) catch _shortage {

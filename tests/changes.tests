@@ -1,7 +1,7 @@
 import overworld { BadChange, Cell, Frame, Hardware, NewCell, Point, survey }
 import random
 import ./referee { Referee }
-import ./scenes { Scene, random_tile }
+import ./scenes { Scene, random_cells, random_scene, random_scrolling, random_tile }
 
 const origin = Point { x: 0, y: 0 }
 
@@ -84,4 +84,56 @@ test "a change lands at once on a dark screen, even in a column that has arrived
   frame = stand(edit referee)
   expect frame.status == :loading and frame.landed == 1
   expect referee.travel(origin).status == :on_time
+}
+
+fn door() -> List<NewCell> {
+  [put(10, 10, 1), put(11, 10, 2), put(10, 11, 3), put(11, 11, 4)]
+}
+
+test "a door opens on the first frame" {
+  var referee = settled(plain())
+  expect referee.change(door()) == 1
+  frame = stand(edit referee)
+  expect frame.status == :on_time and frame.spent <= 184 and frame.landed == 1
+  expect referee.streamer.pixels() == plain(marks: door()).pixels(origin, frame.number)
+
+  world = referee.streamer.world
+  expect [10, 12, 26].map(column => world.cell(column, 10).tile) == [1, 0, 0]
+}
+
+test "the rules hold while the map and the camera's target keep changing" (seed: u64) {
+  var rng = random.new(seed)
+  var referee = Referee.new(random_scene(edit rng), origin, random_scrolling(edit rng))
+  var target = origin
+  for _ in 0..150 {
+    if rng.chance(0.15) {
+      target = Point { x: rng.below(500) - 50, y: rng.below(350) - 50 }
+    }
+
+    if rng.chance(0.05) { target = referee.streamer.camera }
+    if rng.chance(0.03) { referee.try_jump(target) }
+    while rng.chance(0.2) {
+      _ = referee.try_change(random_cells(edit rng, referee.scene, referee.streamer.camera))
+    }
+
+    _ = referee.advance(target, u32(rng.below(2) * rng.below(60)))
+  }
+
+  scene = referee.scene
+  for at, cell in scene.cells {
+    expect referee.streamer.world.cell(at % scene.columns, at / scene.columns) == cell
+  }
+}
+
+test "a camera isn't told that it can't move by the frame that takes its wall down" {
+  var referee = settled(plain(Hardware { slots: 1 }, [put(32, 5, 1)]))
+  target = Point { x: 8, y: 0 }
+  expect referee.advance(target).status == :too_varied
+
+  _ = referee.change([put(32, 4, 1)])
+  expect referee.advance(target).status == :too_varied
+
+  _ = referee.change([put(32, 5, 0), put(32, 4, 0)])
+  expect referee.advance(target).status == :waiting
+  expect referee.advance(target).status == :on_time
 }

@@ -16,6 +16,7 @@ pub type Referee {
   // The tile in each slot that the last frame showed, and the entries that it showed them by.
   slots_on_screen: Map<Int, u32> = Map(),
   entries_on_screen: Set<Int> = Set(),
+  places_on_screen: List<(Int, Int)> = [],
 }
 
 pub fn Referee.new(
@@ -35,28 +36,88 @@ pub fn Referee.advance(edit self, target: Point, extra_bytes: u32 = 0) -> Frame 
   expect frame.number == @frames
   @frames += 1
 
+  // A pause that could have carried one more tile has no excuse for work that it left undone.
+  has_time = frame.spent + @scene.hardware.setup_cost + 32 <= @scene.hardware.budget + extra_bytes
+  asked = if frame.status is :loading { before } else { @asked_for(before, target) }
+
+  // The camera's move comes before the changes, so it's judged on the map that the pause began
+  // with.
+  was_lit = not @slots_on_screen.is_empty()
+  if frame.status is :loading or frame.camera != asked { @check_spending(before, asked, frame) }
+  if has_time and frame.status is not :loading { @check_wait(before, asked, frame) }
+  old_tiles = @scene.tiles_at(@cells_ahead(before, asked))
+  is_first_in_line = frame.landed == @landed
+
   while @landed < frame.landed { @land_oldest() }
   expect frame.landed == @landed
   expect frame.spent == @apply_transfers(frame.number)
   expect frame.spent <= @scene.hardware.budget + extra_bytes
 
-  // A pause that could have carried one more tile has no excuse for work that it left undone.
-  has_time = frame.spent + @scene.hardware.setup_cost + 32 <= @scene.hardware.budget + extra_bytes
   if frame.status is :loading {
-    expect frame.camera == before and @slots_on_screen.is_empty() and not has_time
-    @check_spending(before, before, frame)
+    expect frame.camera == before and not was_lit and not has_time
+    expect @waiting.is_empty() and frame.stuck is none
   } else {
-    asked = @asked_for(before, target)
     @check_move(before, asked, frame)
     @check_screen(frame)
-    if frame.camera != asked { @check_spending(before, asked, frame) }
-    if has_time {
-      @check_wait(before, asked, frame)
-      @check_lookahead(before, asked, frame)
+    if has_time { @check_lookahead(before, asked, frame, old_tiles) }
+
+    // With time to spare, a camera that stood is told to wait only if a change has just freed it.
+    if has_time and frame.camera == before and frame.status is :waiting {
+      expect not is_first_in_line
+        and straight_steps(before, asked).any(next => @scene.can_show(next))
     }
+
+    // With the camera still, the whole pause is for the water on screen and the oldest change.
+    allowance = Int(@scene.hardware.budget) + extra_bytes
+    offered = if was_lit and asked == before { allowance } else { allowance - frame.spent }
+    on_screen =
+      @scene.visible(if was_lit { before } else { frame.camera }) + @scene.visible(frame.camera)
+    @check_waiting(on_screen, frame, allowance, if is_first_in_line { offered } else { 0 })
   }
 
   frame
+}
+
+// The oldest waiting change has to have a reason to wait, if it was `offered` some bytes.
+fn Referee.check_waiting(
+  self,
+  on_screen: [(Int, Int)],
+  frame: Frame,
+  allowance: Int,
+  offered: Int,
+) {
+  cells = @waiting.first() else {
+    expect frame.stuck is none
+    return
+  }
+
+  after = @scene.changed(cells)
+  listed = cells.map(new => (new.column, new.row)).filter(place => on_screen.has(place))
+  different = listed.filter(((column, row)) => after.cell(column, row) != @scene.cell(column, row))
+  expect not different.is_empty()
+
+  old_tiles = @scene.tiles_at(on_screen)
+  tiles = after.tiles_at(on_screen).union(old_tiles)
+  if not @scene.has_room_for(tiles) {
+    expect frame.stuck == :room
+    return
+  }
+
+  per_tile = Int(@scene.hardware.setup_cost) + 32
+  last_pause =
+    min(@entry_cost(listed), @entry_cost(different)) + @scene.count_animated(tiles) * per_tile
+  expect if last_pause > allowance { frame.stuck == :time } else { frame.stuck is none }
+
+  arrivals = tiles.difference(old_tiles)
+  expect last_pause + (arrivals.size - @scene.count_animated(arrivals)) * per_tile > offered
+}
+
+// One transfer for each run in a row of the screen map.
+fn Referee.entry_cost(self, places: [(Int, Int)]) -> Int {
+  Hardware { map_columns, setup_cost, .. } = @scene.hardware
+  entries = Set.of(places.map(((column, row)) => (column % map_columns, row)))
+  entries.size * 2
+    + entries.count(((column, row)) => not entries.has((column - 1, row))) * setup_cost
 }
 
 // The map with every accepted change made.
@@ -85,7 +146,14 @@ pub fn Referee.try_change(edit self, cells: [NewCell]) -> BadChange? {
 }
 
 fn Referee.land_oldest(edit self) {
-  @scene = @scene.changed(@waiting.remove(0))
+  cells = @waiting.remove(0)
+  for new in cells {
+    if @places_on_screen.has((new.column, new.row)) {
+      @entries_on_screen.swap_remove(@entry_address(new.column, new.row))
+    }
+  }
+
+  @scene = @scene.changed(cells)
   @landed += 1
 }
 
@@ -158,7 +226,7 @@ fn straight_steps(from: Point, to: Point) -> List<Point> {
 }
 
 // A pause that the camera had to wait for carries nothing but the cells that its move crosses,
-// unless it's the screen map that's too small for the move.
+// and changes to those, unless it's the screen map that's too small for the move.
 fn Referee.check_spending(self, before: Point, asked: Point, frame: Frame) {
   hardware = @scene.hardware
   columns = crossed(before.x, asked.x, hardware.screen_columns)
@@ -166,7 +234,11 @@ fn Referee.check_spending(self, before: Point, asked: Point, frame: Frame) {
   if columns.size() > hardware.map_columns or rows.size() > hardware.map_rows { return }
 
   way = cells_in(columns, rows)
-  tiles = Set.of(way.map(((column, row)) => @scene.cell(column, row).tile))
+  var tiles = @scene.tiles_at(way)
+  for new in @waiting.flat_map(cells => cells) {
+    if way.has((new.column, new.row)) { tiles.add(new.cell.tile) }
+  }
+
   entries = Set.of(way.map(((column, row)) => @entry_address(column, row)))
   @streamer.each_transfer((address, stride, bytes) => {
     if address < hardware.slots * 32 {
@@ -189,19 +261,22 @@ fn Referee.check_wait(self, before: Point, asked: Point, frame: Frame) {
       or rows.size() > hardware.map_rows
       or not @scene.can_hold(cells_in(columns, rows))
   }
-
-  expect frame.camera != before or frame.status is :too_varied
 }
 
-// With time to spare, the strips ahead are in video memory, unless their art is too varied.
-fn Referee.check_lookahead(self, before: Point, asked: Point, frame: Frame) {
+// With time to spare, the strips ahead are in video memory, unless their art is too varied. If they
+// changed in this pause, that counts the tiles that they had too.
+fn Referee.check_lookahead(self, before: Point, asked: Point, frame: Frame, old_tiles: Set<u32>) {
+  cells = @cells_ahead(before, asked)
+  if not @scene.has_room_for(@scene.tiles_at(cells).union(old_tiles)) { return }
+
+  for (column, row) in cells { _ = @check_cell(column, row, frame.number) }
+}
+
+fn Referee.cells_ahead(self, before: Point, asked: Point) -> List<(Int, Int)> {
   Hardware { screen_columns, screen_rows, map_columns, map_rows, .. } = @scene.hardware
   columns = @ahead(before.x, asked.x, screen_columns, map_columns, @scene.columns)
   rows = @ahead(before.y, asked.y, screen_rows, map_rows, @scene.rows)
-  cells = cells_in(columns, rows)
-  if not @scene.can_hold(cells) { return }
-
-  for (column, row) in cells { _ = @check_cell(column, row, frame.number) }
+  cells_in(columns, rows)
 }
 
 // Along one axis: the view, the move and the lookahead, as far as the screen map and the world go.
@@ -223,7 +298,8 @@ fn Referee.check_screen(edit self, frame: Frame) {
 
   @slots_on_screen.clear()
   @entries_on_screen.clear()
-  for (column, row) in @scene.visible(frame.camera) {
+  @places_on_screen = @scene.visible(frame.camera)
+  for (column, row) in @places_on_screen {
     (address, slot) = @check_cell(column, row, frame.number)
     @slots_on_screen[slot] = @scene.cell(column, row).tile
     @entries_on_screen.add(address)

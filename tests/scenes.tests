@@ -61,17 +61,26 @@ pub fn Scene.pixels(self, camera: Point, frame: Int) -> List<u8> {
   })
 }
 
+pub fn Scene.tiles_at(self, places: [(Int, Int)]) -> Set<u32> {
+  Set.of(places.map(((column, row)) => @cell(column, row).tile))
+}
+
+pub fn Scene.count_animated(self, tiles: Set<u32>) -> Int {
+  tiles.count(tile => @tiles[tile].pictures.size > 1)
+}
+
 // How many different tiles some cells have, and how many of those are animated.
 pub fn Scene.variety(self, places: [(Int, Int)]) -> (Int, Int) {
-  tiles = Set.of(places.map(((column, row)) => @cell(column, row).tile))
-  (tiles.size, tiles.count(tile => @tiles[tile].pictures.size > 1))
+  tiles = @tiles_at(places)
+  (tiles.size, @count_animated(tiles))
 }
 
-pub fn Scene.can_hold(self, places: [(Int, Int)]) -> Bool {
-  (tiles, animated) = @variety(places)
-  tiles <= @hardware.slots and (animated + 1) * (32 + @hardware.setup_cost) <= @hardware.budget
+pub fn Scene.has_room_for(self, tiles: Set<u32>) -> Bool {
+  tiles.size <= @hardware.slots
+    and (@count_animated(tiles) + 1) * (32 + @hardware.setup_cost) <= @hardware.budget
 }
 
+pub fn Scene.can_hold(self, places: [(Int, Int)]) -> Bool { @has_room_for(@tiles_at(places)) }
 pub fn Scene.can_show(self, camera: Point) -> Bool { @can_hold(@visible(camera)) }
 
 // What's wrong with a view that can't be shown. If it breaks both limits, that's the slots.
