@@ -1,4 +1,4 @@
-import overworld { BadChange, Cell, Frame, Hardware, NewCell, Point, survey }
+import overworld { BadChange, Cell, Frame, Hardware, NewCell, Point, Streamer, World, survey }
 import random
 import ./referee { Referee }
 import ./scenes { Scene, random_cells, random_scene, random_scrolling, random_tile }
@@ -136,4 +136,154 @@ test "a camera isn't told that it can't move by the frame that takes its wall do
   _ = referee.change([put(32, 5, 0), put(32, 4, 0)])
   expect referee.advance(target).status == :waiting
   expect referee.advance(target).status == :on_time
+}
+
+test "a door's tiles arrive over several pauses, and it opens all at once" {
+  scene = plain(Hardware { budget: 80 })
+  var referee = settled(scene)
+  _ = referee.change(door())
+  for landed in [0, 0, 1] {
+    frame = stand(edit referee)
+    expect frame.status == :on_time and frame.landed == landed and frame.stuck is none
+
+    shown = if landed == 0 { scene } else { scene.changed(door()) }
+    expect referee.streamer.pixels() == shown.pixels(origin, frame.number)
+    expect referee.streamer.world.cell(11, 11) == shown.cell(11, 11)
+  }
+}
+
+// Gives tile 1 to the screen's first rows.
+fn flood(rows: Size) -> List<NewCell> { List.filled_by(32 * rows, at => put(at % 32, at / 32, 1)) }
+
+test "entries that only just fit in a pause wait for their tile" {
+  var referee = settled(plain())
+  _ = referee.change(flood(7))
+  expect stand(edit referee).landed == 0
+  expect stand(edit referee).landed == 1
+}
+
+test "a change that's stuck for time holds up the next, until there are extra bytes" {
+  var referee = settled(plain())
+  expect referee.change(flood(8)) == 1 and referee.change([put(100, 50, 2)]) == 2
+  fifth = stand(edit referee, 5)
+  expect fifth.landed == 0 and fifth.stuck == :time
+  expect referee.advance(origin, extra_bytes: 104).landed == 2
+}
+
+// The fifth frame after a change that needs a third slot, of two.
+fn short_of_room() -> Referee {
+  scene = plain(Hardware { slots: 2 }, [put(5, 5, 1)])
+  var referee = settled(scene)
+  _ = referee.change([put(5, 5, 2)])
+  frame = stand(edit referee, 5)
+  expect frame.stuck == :room and referee.streamer.pixels() == scene.pixels(origin, frame.number)
+  referee
+}
+
+test "a change that's stuck for room lands by a jump" {
+  var referee = short_of_room()
+  referee.try_jump(origin)
+  frame = stand(edit referee)
+  expect frame.landed == 1 and frame.status == :on_time
+  expect referee.streamer.pixels() == plain(marks: [put(5, 5, 2)]).pixels(origin, frame.number)
+}
+
+test "a change that's stuck for room lands when the camera walks away" {
+  var referee = short_of_room()
+  frames = List.filled_by(50, _ => referee.advance(Point { x: 200, y: 0 }))
+  expect frames.all(frame => frame.status == :on_time and frame.landed == Int(frame.camera.x >= 52))
+}
+
+test "a strip that was fetched ahead shows a place's last new cell" {
+  var referee = settled(plain())
+  last = NewCell { column: 35, row: 3, cell: Cell { tile: 1, palette: 2, flip_x: true } }
+  for x in 4..=28 by 4 {
+    frame = referee.advance(Point { x: 800, y: 0 })
+    expect frame.status == :on_time and frame.camera.x == x and frame.landed == Int(x > 16)
+    if x == 16 { _ = referee.change([put(35, 3, 2), last]) }
+  }
+
+  expect referee.streamer.pixels() == plain(marks: [last]).pixels(Point { x: 28, y: 0 }, 26)
+}
+
+// Tiles 1 and 2 have two pictures each.
+fn watery(hardware: Hardware, marks: [NewCell], period: u32) -> Scene {
+  var scene = plain(hardware, marks), rng = random.new(2)
+  for tile in [1, 2] { scene.tiles[tile] = random_tile(edit rng, 2, period) }
+  scene
+}
+
+test "new water is in step with the old, and more than a pause has time for is refused" {
+  var referee = settled(watery(Hardware { budget: 80 }, [put(2, 2, 1)], 3))
+  _ = referee.change([put(20, 20, 1)])
+  for _ in 0..7 { expect stand(edit referee).landed == 1 }
+  expect referee.try_change([put(21, 20, 2)]) is some(:too_varied(hotspot))
+    and (hotspot.limit, hotspot.needed, hotspot.allowed) == (:animated_tiles, 2, 1)
+}
+
+test "a change that's stuck for time lands in a pause whose water isn't due" {
+  var referee = settled(watery(Hardware {}, [put(20, 20, 1)], 2))
+  _ = referee.change(flood(7))
+  expect stand(edit referee).stuck == :time
+  expect stand(edit referee).landed == 1
+}
+
+test "water that's beside the screen doesn't take a change's time" {
+  var referee = settled(watery(Hardware {}, [put(32, 0, 2), put(20, 20, 3)], 1))
+  _ = referee.change(flood(7).map(new => put(new.column, new.row, 3)))
+  expect stand(edit referee).landed == 1
+}
+
+test "a door that opens and shuts all day doesn't make a huge map grow" {
+  block = [Cell { tile: 0 }; 4]
+  world = World.new(plain().tiles, [block], [[0; 64]], List.filled(256 * 256, u32(0)), 256)
+  var streamer = Streamer.new(world, Hardware {}, origin)
+  for _ in 0..20 { _ = streamer.advance(origin) }
+
+  shut = door().map(new => put(new.column, new.row, 0))
+  for turn in 1..=2000 {
+    expect streamer.change(if turn % 2 == 1 { door() } else { shut }) == turn
+    expect streamer.advance(origin).landed == turn
+    expect streamer.world.blocks.size == 2 and streamer.world.chunks.size == 2
+  }
+}
+
+test "with the camera still, the oldest change lands or is called stuck" (seed: u64) {
+  var rng = random.new(seed)
+  var referee = Referee.new(random_scene(edit rng), origin, random_scrolling(edit rng))
+  for _ in 0..6 {
+    referee.try_jump(Point { x: rng.below(90), y: rng.below(90) })
+    for _ in 0..3 {
+      _ = referee.try_change(random_cells(edit rng, referee.scene, referee.streamer.camera))
+    }
+
+    var frames = 0
+    while stand(edit referee).stuck is none and not referee.waiting.is_empty() {
+      frames += 1
+      expect frames <= 4 * referee.patience()
+    }
+  }
+}
+
+fn transfers_of(streamer: Streamer) -> List<(Int, Int, List<u8>)> {
+  var transfers = List<(Int, Int, List<u8>)>()
+  streamer.each_transfer((address, stride, bytes) => transfers.push((address, stride, copy bytes)))
+  transfers
+}
+
+test "a change that's stuck, or far away, leaves the camera and the transfers as they were" {
+  // Each strip has entries to send, and some have water.
+  marks = List.filled_by(128 * 8, at => put(at % 128, at * 7 % 64, u32(at % 5)))
+  scene = watery(Hardware { budget: 120 }, marks, 3)
+  var referee = Referee.new(scene, origin)
+  _ = referee.travel(origin)
+  var changing = copy referee.streamer, unchanged = copy changing
+  is_stuck = each(true, false)
+  for step in 0..24 {
+    _ = changing.change(if is_stuck { flood(28) } else { [put(120, 60, u32(step % 5))] })
+    frame = changing.advance(Point { x: 200, y: 50 })
+    expect (frame.stuck is not none) == is_stuck
+    expect Frame { ..frame, landed: 0, stuck: none } == unchanged.advance(Point { x: 200, y: 50 })
+    expect transfers_of(changing) == transfers_of(unchanged)
+  }
 }
