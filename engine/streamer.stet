@@ -515,9 +515,10 @@ fn Streamer.fetch_strip(edit self, course: Course, side: Side) -> Shortage? {
   claim @window.ready == if result is none { grown } else { old @window.ready }
   claim if result is some(shortage) { @is_short_of(shortage, grown) }
 
-  // A strip that can't fit would use up the other axis's time, and evict the tiles that it has got.
-  is_diagonal = course.move.x != 0 and course.move.y != 0
-  if is_diagonal and not @window.has_room(@world, proof_only(@video), side) { return :room }
+  // A strip that can't fit would use up the time of the other axis or of a change, and evict the
+  // tiles that it has got.
+  has_rival = (course.move.x != 0 and course.move.y != 0) or @is_changing
+  if has_rival and not @window.has_room(@world, proof_only(@video), side) { return :room }
 
   @window.grow(@world, edit @video, side) catch shortage { return shortage }
   none

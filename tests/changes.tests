@@ -1,4 +1,6 @@
-import overworld { BadChange, Cell, Frame, Hardware, NewCell, Point, Streamer, World, survey }
+import overworld {
+  BadChange, Cell, Frame, Hardware, NewCell, Point, Scrolling, Streamer, Tile, World, survey,
+}
 import random
 import ./referee { Referee }
 import ./scenes { Scene, random_cells, random_scene, random_scrolling, random_tile }
@@ -286,4 +288,15 @@ test "a change that's stuck, or far away, leaves the camera and the transfers as
     expect Frame { ..frame, landed: 0, stuck: none } == unchanged.advance(Point { x: 200, y: 50 })
     expect transfers_of(changing) == transfers_of(unchanged)
   }
+}
+
+test "a camera that pushes against varied art doesn't evict a change's tiles" {
+  // Tiles 1 and 2 fill the slots that are left, and so do any two of the wall's three.
+  var scene =
+    plain(Hardware { slots: 3, budget: 40 }, [put(32, 2, 3), put(32, 3, 4), put(32, 4, 5)])
+  scene.tiles.push(Tile { pictures: [[5; 32]] })
+  var referee = settled(scene)
+  _ = referee.change([put(0, 0, 1), put(0, 1, 2)])
+  frames = List.filled_by(3, _ => referee.advance(Point { x: 8, y: 0 }))
+  expect frames.map(frame => frame.landed) == [0, 0, 1]
 }
