@@ -1,6 +1,11 @@
 # Notes
 
 ## Open questions
+- **May changes off screen keep the camera waiting for good?** They need no time, so they land at
+  once. But if they redo the cells that it waits for faster than a pause can send them, that breaks
+  rule 2. I kept rule 2. Once the camera has waited for one strip, or the screen has been dark, for
+  two pauses for each cell of a view (1,914 by default), no change lands until it gets on. Those
+  changes aren't called stuck.
 - **Which cell is blamed when a change has a bad tile, and later a cell outside the world?** The
   first cell with either fault, so here the bad tile. A cell with both is outside the world.
 - **Is a listed cell "changed" if the map already has it?** A change's entries are counted with all
@@ -24,7 +29,7 @@
 6. If the survey finds nothing, the camera can go everywhere. Each place that it reports is one that
    really can't be shown.
 7. No frame shows part of a change. Changes land in order, each in the first pause that has time and
-   room to finish it. One with no cell on screen needs neither.
+   room to finish it. One with no cell on screen needs neither. Rule 2 comes first, as above.
    - If the target stays at the camera, the oldest waiting change lands or is called stuck.
    - A change is called stuck only for room or for time, as README.md defines them. It holds up
      later changes, but not the camera or the strips ahead.
@@ -44,5 +49,7 @@
 - A target outside the world takes the camera to the world's edge. The world doesn't wrap.
 - A start or a jump is refused if its view is too varied, or isn't all inside the world. A jump is
   judged with every waiting change made, and lands them all unless it's refused.
+- The camera moves before a change lands. So in the frame that takes down the art that blocked it, it's
+  `:waiting`, and it moves in the next.
 - A camera that slides along varied art doesn't fetch ahead. It gets each strip as it needs it.
 - A world that's smaller than the screen is refused.

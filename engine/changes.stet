@@ -38,9 +38,17 @@ pub fn Streamer.change(edit self, cells: [NewCell]) -> Int fails BadChange {
   @backlog.accept(change)
 }
 
+// Cells that change on every frame while the camera waits for them might never all arrive. So once
+// it has waited a pause for each tile and entry of a view, no change lands until it has got on.
+fn Streamer.is_overdue(self) -> Bool {
+  @frames - @waiting_since > 2 * (@hardware.screen_columns + 1) * (@hardware.screen_rows + 1)
+}
+
 // No cell is on a dark screen, so every change lands. If one alters what has arrived of the view,
 // that's gone over again, which costs no bytes for the cells that are still in place.
 fn Streamer.land_in_the_dark(edit self) {
+  if @backlog.is_empty() or @is_overdue() { return }
+
   if touches(@backlog.planned, @window.ready) {
     @window.restart(proof_only(@world), @video, @view())
   }
@@ -64,7 +72,7 @@ fn Streamer.has_change_to_serve(self, course: Course, allowance: Int) -> Bool {
 
 // Lands what it can, once the camera has made its move from the view `from`.
 fn Streamer.land_changes(edit self, from: Rect, was_lit: Bool) -> Stuck? {
-  if @backlog.is_empty() { return none }
+  if @backlog.is_empty() or @is_overdue() { return none }
 
   screen = Screen { before: if was_lit { from } else { @view() }, after: @view() }
   way = from.union(@view())

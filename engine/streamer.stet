@@ -82,6 +82,9 @@ pub type Streamer {
   // The side that the camera stood waiting for in the last lit frame.
   stalled: Side? = none,
 
+  // How many frames there had been when the screen went dark, or the camera began to wait for time.
+  waiting_since: Size = 0,
+
   // Whether this pause began with a change on screen that isn't stuck.
   is_changing: Bool = false,
 }
@@ -151,6 +154,7 @@ pub fn Streamer.jump_to(edit self, camera: Point) fails BadView {
   @window.restart(proof_only(@world), @video, @hardware.view_at(camera))
   @backlog.land_all(edit @world)
   @camera = camera
+  @waiting_since = @frames
 }
 
 spec fn can_show(world: World, hardware: Hardware, camera: Point) -> Bool {
@@ -402,7 +406,9 @@ fn Streamer.scroll_along(edit self, course: Course, wanted: Rect) -> (Status, Sh
   }
 
   @camera = @camera.plus(made)
-  @stalled = course.stalled_side(first, made)
+  stalled = course.stalled_side(first, made)
+  if shortage != :time or stalled is none or stalled != @stalled { @waiting_since = @frames }
+  @stalled = stalled
   status: Status = if made == course.move {
     :on_time
   } else if made == no_move and shortage == :room {

@@ -300,3 +300,26 @@ test "a camera that pushes against varied art doesn't evict a change's tiles" {
   frames = List.filled_by(3, _ => referee.advance(Point { x: 8, y: 0 }))
   expect frames.map(frame => frame.landed) == [0, 0, 1]
 }
+
+// Before each frame, gives a column another palette. Its entries take longer than a pause.
+fn frames_until_on_time(edit referee: Referee, column: Int, target: Point) -> Int {
+  for turn in 0..2 * referee.patience() {
+    cell = Cell { tile: 0, palette: u8(1 + turn % 15) }
+    _ = referee.change(List.filled_by(20, row => NewCell { column, row, cell }))
+    if referee.advance(target).status is :on_time { return turn }
+  }
+
+  panic("the camera waits for good")
+}
+
+test "cells that keep changing off screen can't keep the camera waiting, or the screen dark" {
+  hardware = Hardware { screen_columns: 2, screen_rows: 20, map_columns: 4, budget: 40 }
+  scene = plain(hardware, [put(2, 0, 1), put(11, 0, 2)])
+  var referee = Referee.new(scene, origin, Scrolling { lookahead: 0 })
+  _ = stand(edit referee, 20)
+
+  // The changes go first for 2 * 3 * 21 pauses, and the last of them then takes two more.
+  expect frames_until_on_time(edit referee, 2, Point { x: 4, y: 0 }) == 128
+  referee.try_jump(Point { x: 88, y: 0 })
+  expect frames_until_on_time(edit referee, 11, Point { x: 88, y: 0 }) == 127
+}

@@ -13,6 +13,9 @@ pub type Referee {
   pub readonly waiting: List<List<NewCell>> = [],
   landed: Int = 0,
 
+  // For how many frames in a row the screen has been dark, or an axis has stood short of time.
+  waited: Int = 0,
+
   // The tile in each slot that the last frame showed, and the entries that it showed them by.
   slots_on_screen: Map<Int, u32> = Map(),
   entries_on_screen: Set<Int> = Set(),
@@ -53,9 +56,14 @@ pub fn Referee.advance(edit self, target: Point, extra_bytes: u32 = 0) -> Frame 
   expect frame.spent == @apply_transfers(frame.number)
   expect frame.spent <= @scene.hardware.budget + extra_bytes
 
+  stands = (asked.x != before.x and frame.camera.x == before.x)
+    or (asked.y != before.y and frame.camera.y == before.y)
+  @waited = if frame.status is :loading or (stands and not has_time) { @waited + 1 } else { 0 }
+  is_overdue =
+    @waited > 2 * (@scene.hardware.screen_columns + 1) * (@scene.hardware.screen_rows + 1)
   if frame.status is :loading {
     expect frame.camera == before and not was_lit and not has_time
-    expect @waiting.is_empty() and frame.stuck is none
+    expect (@waiting.is_empty() or is_overdue) and frame.stuck is none
   } else {
     @check_move(before, asked, frame)
     @check_screen(frame)
@@ -66,6 +74,8 @@ pub fn Referee.advance(edit self, target: Point, extra_bytes: u32 = 0) -> Frame 
       expect not is_first_in_line
         and straight_steps(before, asked).any(next => @scene.can_show(next))
     }
+
+    if is_overdue and frame.stuck is none { return frame }
 
     // With the camera still, the whole pause is for the water on screen and the oldest change.
     allowance = Int(@scene.hardware.budget) + extra_bytes
