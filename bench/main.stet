@@ -1,6 +1,6 @@
 // Times the engine on worlds of 16,384 by 16,384 cells, which is 512 screens across.
 
-import overworld { Cell, Hardware, Point, Scrolling, Streamer, Tile, World, survey }
+import overworld { Cell, Hardware, NewCell, Point, Scrolling, Streamer, Tile, World, survey }
 import random
 import ../demo/continent
 
@@ -56,4 +56,24 @@ fn time(name: Str, take world: World, hardware: Hardware) {
   }
 
   Console.print("  {drawings} drawn in {Clock.monotonic() - start}, with checksum {checksum}")
+  time_door(edit streamer)
+}
+
+// Opens and shuts a door that's on screen, with a frame after each.
+fn time_door(edit streamer: Streamer) {
+  camera = streamer.camera
+  changes = 10_000
+  start = Clock.monotonic()
+  var landed = 0
+  for turn in 0..changes {
+    _ = streamer.change(List.filled_by(4, at => NewCell {
+      column: camera.x / 8 + 10 + at % 2,
+      row: camera.y / 8 + 10 + at / 2,
+      cell: Cell { tile: u32(16 + turn % 2 * 4 + at) },
+    }))
+
+    landed = streamer.advance(camera).landed
+  }
+
+  Console.print("  {changes} changes in {Clock.monotonic() - start}, with {landed} landed")
 }

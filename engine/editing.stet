@@ -35,6 +35,17 @@ internal inline fn World.cell_with(self, change: Change, place: Place) -> Cell {
   change.get(place) else @cell(place.column, place.row)
 }
 
+// Leaves room for copies. Otherwise the first change in play would have to move all of the map.
+internal fn World.reserve(edit self) {
+  claim identical(self, old self)
+  claim never panics
+
+  @blocks.reserve(@blocks.size / 8)
+  @block_uses.reserve(@blocks.size / 8)
+  @chunks.reserve(@chunks.size / 8)
+  @chunk_uses.reserve(@chunks.size / 8)
+}
+
 internal fn World.apply(edit self, change: Change) {
   for place, cell in change { @set(place, cell) }
 }

@@ -137,6 +137,7 @@ pub fn Streamer.new(
 
   hardware.check_size(world)
   check_view(world, Map(), hardware, camera)
+  world.reserve()
   window = Window.new(hardware, world, hardware.view_at(camera))
   Streamer { world, hardware, camera, scrolling, video: Video.new(hardware), window }
 }
