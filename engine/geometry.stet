@@ -64,12 +64,34 @@ pub fn Place.rect(self) -> Rect {
   Rect { left: @column, top: @row, right: @column + 1, bottom: @row + 1 }
 }
 
+// Whether neither side is longer than a screen map's can be.
+pub spec fn Rect.is_small(self) -> Bool {
+  0 <= @right - @left <= 32_768 and 0 <= @bottom - @top <= 32_768
+}
+
 // Each place in the rectangle, row by row.
 pub fn Rect.places(self) -> List<Place> {
+  proved require @is_small()
+  claim never panics
+  claim result.size <= 1 << 30 and result.all_distinct(place => place)
+  claim every place: Place { result.has(place) == @has(place) }
+
   var places = List<Place>()
   places.reserve(@width() * @height())
   for row in @top..@bottom {
-    for column in @left..@right { places.push(Place { column, row }) }
+    invariant places.size <= (row - @top) * 32_768 and places.all_distinct(place => place)
+    invariant every place: Place { places.has(place) == (@has(place) and place.row < row) }
+
+    for column in @left..@right {
+      invariant places.size <= (row - @top) * 32_768 + column - @left
+      invariant places.all_distinct(place => place)
+      invariant every place: Place {
+        places.has(place)
+          == (@has(place) and (place.row < row or (place.row == row and place.column < column)))
+      }
+
+      places.push(Place { column, row })
+    }
   }
 
   places

@@ -59,8 +59,10 @@ type Region { area: Rect, tiles: List<Int>, is_animated: List<Bool> }
 
 fn Region.of(world: World, area: Rect, cell_at: fn(Place) -> Cell) -> Region {
   var numbers = Map<u32, Int>(), tiles = List<Int>()
-  for place in area.places() {
-    tiles.push(numbers.get_or_insert(cell_at(place).tile, numbers.size))
+  for row in area.top..area.bottom {
+    for column in area.left..area.right {
+      tiles.push(numbers.get_or_insert(cell_at(Place { column, row }).tile, numbers.size))
+    }
   }
 
   Region { area, tiles, is_animated: numbers.map((tile, _) => world.tiles[tile].is_animated()) }

@@ -1,7 +1,7 @@
 // The map, as a cartridge stores it: a grid of chunks, each of 8 by 8 blocks, each of 2 by 2 cells.
 // A chunk or a block is stored once, however often it's used.
 
-part editing
+part editing, proofs/world
 
 import ./geometry { Place, Rect }
 
@@ -82,6 +82,16 @@ pub type World {
   }
   claim every tile in @tiles { tile.pictures.size > 0 }
 
+  claim @chunk_uses.size == @chunks.size and @block_uses.size == @blocks.size
+  claim every chunk in 0..@chunk_uses.size { @chunk_uses[chunk] == uses_in(@map, chunk) }
+  claim every block in 0..@block_uses.size { @block_uses[block] == uses_in_all(@chunks, block) }
+
+spec fn uses_in(numbers: [u32], number: Int) -> Int { numbers.count(each => each == number) }
+
+spec fn uses_in_all(chunks: [Chunk], block: Int) -> Int {
+  chunks.sum(chunk => uses_in(chunk, block))
+}
+
 pub World is Equal
 
 // Makes a world from parts that are already nested. `map` has the chunks' numbers, row by row.
@@ -135,12 +145,30 @@ pub fn World.new(
   chunks_down = map.size / chunks_across
   var chunk_uses = List.filled(chunks.size, 0), block_uses = List.filled(blocks.size, 0)
   count_uses(map, edit chunk_uses)
-  for chunk in chunks { count_uses(chunk, edit block_uses) }
+  for _done, chunk in chunks {
+    invariant every block in 0..block_uses.size {
+      block_uses[block] == uses_in_all(chunks[.._done], block) and block_uses[block] <= 64 * _done
+    }
+
+    count_uses(chunk, edit block_uses)
+  }
+
   World { tiles, blocks, chunks, map, chunks_across, chunks_down, chunk_uses, block_uses }
 }
 
 fn count_uses(numbers: [u32], edit uses: [Int]) {
-  for number in numbers { uses[number] += 1 }
+  proved require every number in numbers { number < uses.size }
+  proved require every count in uses { count <= 1 << 60 }
+  claim never panics
+  claim every at in 0..uses.size { uses[at] == (old uses)[at] + uses_in(numbers, at) }
+
+  for _done, number in numbers {
+    invariant every at in 0..uses.size {
+      uses[at] == (old uses)[at] + uses_in(numbers[.._done], at)
+    }
+
+    uses[number] += 1
+  }
 }
 
 fn check_pictures(tiles: [Tile]) fails BadWorld {
