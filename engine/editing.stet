@@ -10,9 +10,23 @@ pub data NewCell { column: Int, row: Int, cell: Cell }
 pub type Change = Map<Place, Cell>
 
 // If a place is listed twice, its last cell wins.
+internal spec fn last_for(cells: [NewCell], place: Place) -> Cell? {
+  claim if result is some(cell) {
+    cells.has(NewCell { column: place.column, row: place.row, cell })
+  }
+
+  last = cells.last() else return none
+  if last.column == place.column and last.row == place.row { return last.cell }
+  last_for(cells[..cells.size - 1], place)
+}
+
 internal fn change_of(cells: [NewCell]) -> Change {
+  claim every place: Place { result.get(place) == last_for(cells, place) }
+
   var change = Map<Place, Cell>()
-  for new in cells {
+  for _done, new in cells {
+    invariant every place: Place { change.get(place) == last_for(cells[.._done], place) }
+
     change[Place { column: new.column, row: new.row }] = new.cell
   }
 
@@ -75,6 +89,8 @@ spec fn World.has_grown_by(self, earlier: World, most: Int) -> Bool {
 }
 
 internal inline fn World.cell_with(self, change: Change, place: Place) -> Cell {
+  claim result == @cell_after(change, place)
+
   change.get(place) else @cell(place.column, place.row)
 }
 

@@ -33,6 +33,41 @@ pub spec fn shows_cell(
     and picture_in(memory, entry % 1024) == world.tiles[cell.tile].picture_at(frame)
 }
 
+// Whether the slot that each cell of an area had in `before` still has that cell's tile in `after`.
+pub spec fn keeps_slots(
+  world: World,
+  hardware: Hardware,
+  before: [u8],
+  after: [u8],
+  area: Rect,
+  frame: Int,
+) -> Bool {
+  opaque
+
+  every place: Place {
+    if area.has(place) {
+      world.tiles.get(world.cell_at(place).tile) is some(tile)
+        and picture_in(after, entry_at(hardware, before, place) % 1024) == tile.picture_at(frame)
+    }
+  }
+}
+
+// Whether each cell of an area that's the same in both worlds has the same entry in both memories.
+pub spec fn keeps_entries(
+  old_world: World,
+  new_world: World,
+  hardware: Hardware,
+  before: [u8],
+  after: [u8],
+  area: Rect,
+) -> Bool {
+  every place: Place {
+    if area.has(place) and new_world.cell_at(place) == old_world.cell_at(place) {
+      entry_at(hardware, after, place) == entry_at(hardware, before, place)
+    }
+  }
+}
+
 // The pixel that the map has at a position in the world, on one frame.
 pub spec fn map_pixel(world: World, x: Int, y: Int, frame: Int) -> Int {
   opaque

@@ -1,5 +1,3 @@
-import ./geometry { Rect }
-
 const small = Hardware { screen_columns: 4, screen_rows: 2, map_columns: 5, map_rows: 3, slots: 1 }
 
 test "there's one transfer for each run in a row of the screen map" (
@@ -12,7 +10,13 @@ test "there's one transfer for each run in a row of the screen map" (
   places = in_map_order(small, area.places().filter(place => marks[position_of(place)]))
   var video = Video.new(small)
   video.begin_pause(cost_of_runs(small, places))
-  send_runs(small, edit video, places, places.flat_map(place => [u8(position_of(place)), 1]))
+  send_runs(
+    small,
+    edit video,
+    places,
+    places.flat_map(place => [u8(position_of(place)), 1]),
+    proof_only(area),
+  )
 
   var runs = 0
   for at, is_marked in marks {

@@ -7,21 +7,24 @@ import ./display
 import ./geometry { Axis, Place, Point, Rect, Side, no_move, tile_size }
 import ./hardware { Hardware, WorldTooSmall }
 import ./impact { new_hotspot }
-import ./landing { land }
+import ./landing { has_left_sound, land }
 import ./patch { Patch, Screen, Stuck }
 import ./promises {
-  asked_for, draws_the_map, map_pixel, is_between, is_walled_in, shows, strips_ahead,
-  went_as_far_as_fits,
+  asked_for, draws_the_map, map_pixel, is_between, is_walled_in, keeps_entries, keeps_slots, shows,
+  strips_ahead, went_as_far_as_fits,
 }
 import ./schedule {
   Course, border_comes_last, ends_at_goal, no_deadline, stays_blocked, why_it_stops,
 }
 import ./survey { Hotspot, hotspot_at }
-import ./tile_cache { Shortage }
-import ./variety { is_too_varied, larger_is_too_varied }
+import ./tile_cache { Shortage, crowded_by_old_tiles, is_crowded, larger_is_crowded }
+import ./variety {
+  are_too_varied, as_it_would_be, is_too_varied, larger_is_too_varied, old_tiles_count,
+  only_its_cells_count, would_be_too_varied,
+}
 import ./video { Video, is_inside, replayed, word_address, written }
-import ./window { Window, can_cover, has_same_entries, ready_cells_are_right }
-import ./world { Change, NewCell, World, change_of, picture_bytes, touches }
+import ./window { Window, can_cover, has_same_entries, held_slots_are_kept, ready_cells_are_right }
+import ./world { Cell, Change, NewCell, World, change_of, last_for, picture_bytes, touches }
 
 pub type Speed = u16 where it >= 1
 
@@ -76,7 +79,7 @@ pub type Streamer {
   scrolling: Scrolling,
   video: Video,
   window: Window,
-  backlog: Backlog = Backlog.new(),
+  backlog: Backlog,
   frames: Size = 0,
 
   // The side that the camera stood waiting for in the last lit frame.
@@ -92,18 +95,30 @@ pub type Streamer {
   claim @window.hardware == @hardware and @video.setup_cost == @hardware.setup_cost
   claim @window.is_sound(@world, @video.memory) and @window.tiles.frame == max(@frames - 1, 0)
   claim @frames > 0 or @window.ready.left == @window.ready.right
+  claim @backlog.suits(@world)
 
-  // While the screen is dark, the window is the left part of a view that's known to fit.
+  // While the screen is dark, the window is the left part of a view that's known to fit, both now
+  // and with the waiting changes made.
   claim @window.ready.contains(@hardware.view_at(@camera))
-    or is_loading(@world, @hardware, @window.ready, @hardware.view_at(@camera))
+    or is_loading(@world, @backlog.planned, @hardware, @window.ready, @hardware.view_at(@camera))
 
-spec fn is_loading(world: World, hardware: Hardware, ready: Rect, view: Rect) -> Bool {
-  ready == Rect { ..view, right: ready.right } and not is_too_varied(world, hardware, view)
+spec fn is_loading(
+  world: World,
+  planned: Change,
+  hardware: Hardware,
+  ready: Rect,
+  view: Rect,
+) -> Bool {
+  ready == Rect { ..view, right: ready.right }
+    and not is_too_varied(world, hardware, view)
+    and not would_be_too_varied(world, planned, hardware, view)
 }
 
-// Whether it's later in the same pause.
+// Whether it's later in the same pause, and no change has been served since.
 spec fn Streamer.follows(self, earlier: Streamer) -> Bool {
   identical(@world, earlier.world)
+    and identical(@backlog, earlier.backlog)
+    and @window.tiles.pins == earlier.window.tiles.pins
     and @hardware == earlier.hardware
     and @scrolling == earlier.scrolling
     and @frames == earlier.frames
@@ -125,6 +140,8 @@ pub fn Streamer.new(
     identical(result.world, old world)
       and result.hardware == hardware
       and result.scrolling == scrolling
+      and result.backlog.is_empty()
+      and result.backlog.landed == 0
   }
 
   claim if succeeds {
@@ -136,24 +153,49 @@ pub fn Streamer.new(
   claim terminates
 
   hardware.check_size(world)
-  check_view(world, Map(), hardware, camera)
+  backlog = Backlog.new()
+  proof if hardware.is_inside(world, camera) {
+    as_it_would_be(world, world, backlog.planned, hardware, hardware.view_at(camera))
+  }
+
+  check_view(world, backlog.planned, hardware, camera)
   world.reserve()
   window = Window.new(hardware, world, hardware.view_at(camera))
-  Streamer { world, hardware, camera, scrolling, video: Video.new(hardware), window }
+  Streamer { world, hardware, camera, scrolling, video: Video.new(hardware), window, backlog }
 }
 
 // Puts the camera somewhere else, as a door or a spell does. The screen is dark until the new view
 // has arrived. A jump lands every waiting change, and one that's refused changes nothing.
 pub fn Streamer.jump_to(edit self, camera: Point) fails BadView {
   claim if succeeds { @camera == camera and not @is_lit() } else { identical(self, old self) }
-  claim succeeds == can_show(@world, @hardware, camera)
-  claim identical(self, Streamer { ..old self, camera: @camera, window: @window })
+  claim succeeds == could_show(old @world, old @backlog.planned, @hardware, camera)
+  claim if succeeds or (old @backlog).is_empty() { succeeds == can_show(@world, @hardware, camera) }
+  claim if succeeds {
+    @backlog.is_empty() and @backlog.has_landed(old @backlog, old @world, @world)
+  }
+
+  claim identical(self, Streamer {
+    ..old self,
+    camera: @camera,
+    window: @window,
+    world: @world,
+    backlog: @backlog,
+    waiting_since: @waiting_since,
+  })
+
   claim never panics
   claim terminates
+
+  spec view = @hardware.view_at(camera)
+  proof if @backlog.is_empty() and @hardware.is_inside(@world, camera) {
+    as_it_would_be(@world, @world, @backlog.planned, @hardware, view)
+  }
 
   check_view(@world, @backlog.planned, @hardware, camera)
   @window.restart(proof_only(@world), @video, @hardware.view_at(camera))
   @backlog.land_all(edit @world)
+  proof as_it_would_be(@world, old @world, old @backlog.planned, @hardware, view)
+  proof as_it_would_be(@world, @world, @backlog.planned, @hardware, view)
   @camera = camera
   @waiting_since = @frames
 }
@@ -162,7 +204,16 @@ spec fn can_show(world: World, hardware: Hardware, camera: Point) -> Bool {
   hardware.is_inside(world, camera) and not is_too_varied(world, hardware, hardware.view_at(camera))
 }
 
+spec fn could_show(world: World, planned: Change, hardware: Hardware, camera: Point) -> Bool {
+  hardware.is_inside(world, camera)
+    and not would_be_too_varied(world, planned, hardware, hardware.view_at(camera))
+}
+
 fn check_view(world: World, planned: Change, hardware: Hardware, camera: Point) fails BadView {
+  proved require world.allows(planned)
+  claim never panics
+  claim succeeds == could_show(world, planned, hardware, camera)
+
   last = hardware.last_camera(world)
   if not (0 <= camera.x <= last.x and 0 <= camera.y <= last.y) { fail :outside_world }
   if hotspot_at(world, planned, hardware, camera) is some(hotspot) { fail :too_varied(hotspot) }
@@ -177,11 +228,13 @@ pub fn Streamer.advance(edit self, target: Point, extra_bytes: u32 = 0) -> Frame
     strips_ahead((old @world).bounds(), old @hardware, from, asked, old @scrolling.lookahead)
   claim never panics except [out_of_frame_numbers]
   claim terminates
-  claim identical(@world, old @world)
-    and @hardware == old @hardware
-    and @scrolling == old @scrolling
+  claim @hardware == old @hardware and @scrolling == old @scrolling
   claim @video.before_pause == old @video.memory
   claim result.spent == @video.spent and result.spent <= Int(old @hardware.budget) + extra_bytes
+
+  // The map gets the changes that the frame says have landed, whole and in order, and nothing else.
+  claim result.landed == @backlog.landed and @backlog.has_landed(old @backlog, old @world, @world)
+  claim if (old @backlog).is_empty() { identical(@world, old @world) }
 
   // The camera never shows a cell that isn't ready.
   claim if result.status is :loading {
@@ -200,12 +253,9 @@ pub fn Streamer.advance(edit self, target: Point, extra_bytes: u32 = 0) -> Frame
   claim result.scroll.x == result.camera.x % (@hardware.map_columns * 8)
     and result.scroll.y == result.camera.y % (@hardware.map_rows * 8)
 
-  // A tile that was on screen isn't replaced: its entry names the same slot, which still has it.
-  claim if (old self).is_lit() {
-    @is_lit()
-      and has_same_entries(@hardware, old @video.memory, @video.memory, (old self).view())
-      and shows(@world, @hardware, @video.memory, (old self).view(), result.number)
-  }
+  // A tile that was on screen isn't replaced. Its slot still has it, and its entry names the same
+  // slot unless its cell has changed.
+  claim if (old self).is_lit() { @is_lit() and @spares_screen(old self) }
 
   // The camera heads for its target, and the status is true.
   claim is_between(from, result.camera, asked)
@@ -216,16 +266,17 @@ pub fn Streamer.advance(edit self, target: Point, extra_bytes: u32 = 0) -> Frame
 
   // If the pause had time for one more tile, then the screen is lit, each axis stopped only where
   // the console can't hold its way on, and the strips ahead are there unless they're too varied.
+  // The move comes before any change, and the strips share their room with the tiles it replaced.
   claim if result.spent + @hardware.setup_cost + 32 <= Int(@hardware.budget) + extra_bytes {
     @is_lit()
-      and went_as_far_as_fits(@world, @hardware, from, result.camera, asked)
+      and went_as_far_as_fits(old @world, @hardware, from, result.camera, asked)
       and (shows(@world, @hardware, @video.memory, ahead, result.number)
-        or is_too_varied(@world, @hardware, ahead))
+        or are_too_varied(old @world, @world, @hardware, ahead))
   }
 
-  // After such a pause, a camera that hasn't moved isn't told to go on waiting.
+  // After such a pause, a camera that hasn't moved is told to wait only if a change has freed it.
   claim if result.spent + @hardware.setup_cost + 32 <= Int(@hardware.budget) + extra_bytes {
-    result.camera != from or result.status is not :waiting
+    result.camera != from or result.status is not :waiting or @is_freed(old self, asked)
   }
 
   course = @course_toward(target)
@@ -260,6 +311,19 @@ pub fn Streamer.advance(edit self, target: Point, extra_bytes: u32 = 0) -> Frame
   }
 }
 
+spec fn Streamer.spares_screen(self, earlier: Streamer) -> Bool {
+  (before, after, view) = (earlier.video.memory, @video.memory, earlier.view())
+  keeps_slots(earlier.world, @hardware, before, after, view, @frames - 1)
+    and keeps_entries(earlier.world, @world, @hardware, before, after, view)
+    and shows(@world, @hardware, after, view, @frames - 1)
+}
+
+// Whether the camera was walled in, and isn't on the map as it now stands.
+spec fn Streamer.is_freed(self, earlier: Streamer, asked: Point) -> Bool {
+  is_walled_in(earlier.world, @hardware, earlier.camera, asked)
+    and not is_walled_in(@world, @hardware, earlier.camera, asked)
+}
+
 // At 60 frames a second, this takes 38 million years.
 fn out_of_frame_numbers() -> never { panic("the game has run for 2^56 frames") }
 
@@ -275,7 +339,7 @@ fn Streamer.scroll(self) -> Point {
 
 // Fetches what's missing of the view after a start or a jump. Returns whether it's all there.
 fn Streamer.load_view(edit self) -> Bool {
-  proved require @frames > 0
+  proved require @frames > 0, @window.tiles.pins.is_empty()
   claim never panics
   claim terminates
   claim @follows(old self) and @camera == old @camera and result == @is_lit()
@@ -344,18 +408,58 @@ spec fn Streamer.has_made_way(self, course: Course) -> Bool {
   @is_on(course) and course.is_in_order(@window.ready, @world.bounds(), @scrolling.lookahead)
 }
 
+// Whether it's later in the same pause, in which changes may have landed.
+spec fn Streamer.is_later_than(self, earlier: Streamer) -> Bool {
+  @backlog.has_landed(earlier.backlog, earlier.world, @world)
+    and @world.follows(earlier.world)
+    and @hardware == earlier.hardware
+    and @scrolling == earlier.scrolling
+    and @frames == earlier.frames
+    and @video.follows(earlier.video)
+}
+
 // Spends the rest of a pause on the camera's move, then on changes, and then on the strips ahead.
 fn Streamer.serve(edit self, course: Course, was_lit: Bool) -> (Status, Stuck?) {
+  spec from = old @camera
+  spec asked = course.camera.plus(course.move)
+  spec ahead =
+    strips_ahead((old @world).bounds(), old @hardware, from, asked, old @scrolling.lookahead)
+  proved require @is_lit(), @has_made_way(course), @window.tiles.pins.is_empty()
+  claim never panics
+  claim terminates
+  claim @is_later_than(old self) and @is_lit() and result.0 is not :loading
+  claim if was_lit { @spares_screen(old self) }
+  claim is_between(from, @camera, asked) and (result.0 is :on_time) == (@camera == asked)
+  claim if result.0 is :too_varied {
+    @camera == from and is_walled_in(@world, @hardware, from, asked)
+  }
+
+  claim if @video.room() >= picture_bytes {
+    went_as_far_as_fits(old @world, @hardware, from, @camera, asked)
+      and (@window.ready.contains(ahead) or are_too_varied(old @world, @world, @hardware, ahead))
+      and (@camera != from or result.0 is not :waiting or @is_freed(old self, asked))
+  }
+
   first_view = @view()
   wanted = course.wanted(@world.bounds(), @scrolling.lookahead)
   (status, shortage) = @scroll_along(course, wanted)
   landed_before = @backlog.landed
-  stuck = @land_changes(first_view, was_lit)
+  way = first_view.union(@view())
+  screen = Screen { before: if was_lit { first_view } else { @view() }, after: @view() }
+  stuck = @land_changes(screen, way)
 
   // The first view has left the window only if there wasn't the time or the room to keep it.
   if shortage is none and @window.ready.contains(first_view) {
     // The border could evict the tiles of a change that's under way, in pause after pause.
     @fetch_ahead(course, wanted, with_border: @backlog.is_empty() or stuck is not none)
+  }
+
+  proof old_tiles_count(old @world, @world, @hardware, ahead)
+  proof crowded_by_old_tiles(old @world, @world, @hardware, way, ahead, @window.tiles.pins)
+  proof crowded_by_old_tiles(old @world, @world, @hardware, ahead, ahead, @window.tiles.pins)
+  proof ready_cells_are_right(@window, @world, @video.memory)
+  proof if was_lit {
+    held_slots_are_kept(@window, old @world, @world, old @video.memory, @video.memory, first_view)
   }
 
   // A change may have taken down the very art that stopped the camera.
@@ -365,10 +469,22 @@ fn Streamer.serve(edit self, course: Course, was_lit: Bool) -> (Status, Stuck?) 
 
 // Whether a straight step of one pixel is too varied, along each axis that the course moves on.
 fn Streamer.is_blocked(self, course: Course) -> Bool {
-  Axis.all.all(axis => {
-    step = course.pixel_on(no_move, axis)
-    step == no_move or hotspot_at(@world, Map(), @hardware, @camera.plus(step)) is not none
-  })
+  proved require @is_on(course)
+  claim never panics
+  claim result == is_walled_in(@world, @hardware, @camera, @camera.plus(course.move))
+
+  (course.move.x == 0 or @is_too_varied_at(@camera.plus(course.pixel_on(no_move, :x))))
+    and (course.move.y == 0 or @is_too_varied_at(@camera.plus(course.pixel_on(no_move, :y))))
+}
+
+fn Streamer.is_too_varied_at(self, camera: Point) -> Bool {
+  proved require @hardware.is_inside(@world, camera)
+  claim never panics
+  claim result == is_too_varied(@world, @hardware, @hardware.view_at(camera))
+
+  no_change = Map<Place, Cell>()
+  proof as_it_would_be(@world, @world, no_change, @hardware, @hardware.view_at(camera))
+  hotspot_at(@world, no_change, @hardware, camera) is not none
 }
 
 fn Streamer.scroll_along(edit self, course: Course, wanted: Rect) -> (Status, Shortage?) {
@@ -376,7 +492,8 @@ fn Streamer.scroll_along(edit self, course: Course, wanted: Rect) -> (Status, Sh
   spec asked = course.camera.plus(course.move)
   spec ahead =
     strips_ahead((old @world).bounds(), old @hardware, from, asked, old @scrolling.lookahead)
-  proved require @is_lit(), @has_made_way(course)
+  proved require @is_lit(), @has_made_way(course), @window.tiles.pins.is_empty()
+  proved require wanted == course.wanted(@world.bounds(), @scrolling.lookahead)
   claim never panics
   claim terminates
   claim @follows(old self) and @is_lit() and result.0 is not :loading
@@ -389,7 +506,13 @@ fn Streamer.scroll_along(edit self, course: Course, wanted: Rect) -> (Status, Sh
 
   claim if @video.room() >= picture_bytes {
     went_as_far_as_fits(@world, @hardware, from, @camera, asked)
-      and (@window.ready.contains(ahead) or is_too_varied(@world, @hardware, ahead))
+  }
+
+  claim ahead.contains((old self).view().union(@view()))
+  claim if result.1 is some(shortage) {
+    @is_short_of(shortage, ahead)
+  } else {
+    course.is_in_order(@window.ready, @world.bounds(), @scrolling.lookahead)
   }
 
   claim if @video.room() >= picture_bytes { @camera != from or result.0 is not :waiting }
@@ -443,6 +566,7 @@ fn Streamer.fetch_way(edit self, course: Course, whole: Point, first: Axis) -> S
   spec limit = (old @window.ready).union(course.swept(whole))
   proved require @is_lit(), @is_on(course), is_between(no_move, whole, course.move)
   proved require can_cover(@hardware, @world, limit), course.safe_move(limit) == whole
+  proved require @window.tiles.pins.is_empty()
   claim never panics
   claim terminates
   claim @keeps_view(old self) and limit.contains(@window.ready)
@@ -499,6 +623,7 @@ fn Streamer.fetch_step(edit self, course: Course, needed: Rect, side: Side) -> S
   spec grown = (old @window.ready).union(needed)
   proved require @is_lit(), needed.contains(@view()), can_cover(@hardware, @world, grown)
   proved require @window.ready.union(@window.ready.strip_beyond(side)).contains(needed)
+  proved require @window.tiles.pins.is_empty()
   claim never panics
   claim @keeps_view(old self) and grown.contains(@window.ready)
   claim @window.ready.contains((old @window.ready).intersection(needed))
@@ -516,7 +641,7 @@ fn Streamer.fetch_step(edit self, course: Course, needed: Rect, side: Side) -> S
 
 fn Streamer.fetch_strip(edit self, course: Course, side: Side) -> Shortage? {
   spec grown = (old @window.ready).union((old @window.ready).strip_beyond(side))
-  proved require @is_lit(), can_cover(@hardware, @world, grown)
+  proved require @is_lit(), can_cover(@hardware, @world, grown), @window.tiles.pins.is_empty()
   claim never panics
   claim @keeps_view(old self)
   claim @window.ready == if result is none { grown } else { old @window.ready }
@@ -540,18 +665,24 @@ fn Streamer.fetch_ahead(edit self, course: Course, wanted: Rect, with_border: Bo
     course.camera.plus(course.move),
     old @scrolling.lookahead,
   )
-  proved require @is_lit(), @has_made_way(course)
+  proved require @is_lit(), course.hardware == @hardware, course.is_in_range()
+  proved require course.is_near(@window.ready)
+  proved require course.is_in_order(@window.ready, @world.bounds(), @scrolling.lookahead)
   proved require wanted == course.wanted(@world.bounds(), @scrolling.lookahead)
   claim never panics
   claim terminates
   claim @keeps_view(old self)
   claim @window.ready.contains(old @window.ready) and wanted.contains(@window.ready)
-  claim @window.ready.contains(ahead) or @is_short_of(:time, ahead) or @is_short_of(:room, ahead)
+  claim has_same_entries(@hardware, old @video.memory, @video.memory, old @window.ready)
+  claim @window.ready.contains(ahead)
+    or @is_short_of(:time, ahead)
+    or is_crowded(@world, @hardware, ahead, @window.tiles.pins)
 
   while course.most_urgent(@window.ready, wanted) is some(job) {
     // The window grows only into what's wanted, the border last, and leaves the view alone.
     invariant @keeps_view(old self)
     invariant @window.ready.contains(old @window.ready) and wanted.contains(@window.ready)
+    invariant has_same_entries(@hardware, old @video.memory, @video.memory, old @window.ready)
     invariant @window.ready.contains(ahead) or ahead.contains(@window.ready)
     decreases wanted.width() + wanted.height() - @window.ready.width() - @window.ready.height()
 
@@ -562,7 +693,7 @@ fn Streamer.fetch_ahead(edit self, course: Course, wanted: Rect, with_border: Bo
     // No later strip is tried after a failure, as it could evict the tiles that this one has got.
     @window.grow(@world, edit @video, job.side) catch _shortage {
       proof if _shortage is :room and ahead.contains(grown) {
-        larger_is_too_varied(@world, @hardware, grown, ahead)
+        larger_is_crowded(@world, @hardware, grown, ahead, @window.tiles.pins)
       }
 
       return

@@ -6,7 +6,7 @@
 
 import ./geometry { Place, Point, Rect, tile_size }
 import ./hardware { Hardware, WorldTooSmall }
-import ./variety { appears, counts_decide, is_animated, is_too_varied }
+import ./variety { counts_decide, is_animated, would_appear, would_be_too_varied }
 import ./world { Change, World, chunk_size }
 
 pub type Limit = slots | animated_tiles
@@ -191,24 +191,31 @@ fn Surveyor.report(
 
 // Checks a single view, which has to be inside the world, as it would be after a change.
 pub fn hotspot_at(world: World, change: Change, hardware: Hardware, camera: Point) -> Hotspot? {
-  proved require hardware.is_inside(world, camera)
-  claim (result is not none) == is_too_varied(world, hardware, hardware.view_at(camera))
+  proved require hardware.is_inside(world, camera), world.allows(change)
+  claim (result is not none)
+    == would_be_too_varied(world, change, hardware, hardware.view_at(camera))
   claim never panics
 
   view = hardware.view_at(camera)
   var tiles = Set<u32>()
   for row in view.top..view.bottom {
     // The set has the tiles of the cells so far, and no others.
-    invariant every tile in tiles { tile < world.tiles.size and appears(world, view, tile) }
+    invariant every tile in tiles {
+      tile < world.tiles.size and would_appear(world, change, view, tile)
+    }
+
     invariant every place: Place {
-      if view.has(place) and place.row < row { tiles.has(world.cell_at(place).tile) }
+      if view.has(place) and place.row < row { tiles.has(world.cell_after(change, place).tile) }
     }
 
     for column in view.left..view.right {
-      invariant every tile in tiles { tile < world.tiles.size and appears(world, view, tile) }
+      invariant every tile in tiles {
+        tile < world.tiles.size and would_appear(world, change, view, tile)
+      }
+
       invariant every place: Place {
         if view.has(place) and (place.row < row or (place.row == row and place.column < column)) {
-          tiles.has(world.cell_at(place).tile)
+          tiles.has(world.cell_after(change, place).tile)
         }
       }
 
@@ -218,7 +225,7 @@ pub fn hotspot_at(world: World, change: Change, hardware: Hardware, camera: Poin
     }
   }
 
-  proof counts_decide(world, hardware, view, tiles.keys())
+  proof counts_decide(world, change, hardware, view, tiles.keys())
   animated = tiles.count(tile => world.tiles[tile].is_animated())
   prove animated == tiles.keys().count(tile => is_animated(world, tile))
   judge(hardware, camera, tiles.size, animated)

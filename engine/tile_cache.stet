@@ -8,7 +8,9 @@ import ./display { Slot, picture_in }
 import ./geometry { Place, Rect }
 import ./hardware { Hardware }
 import ./slots { Slots }
-import ./variety { all_appear, appears, are_too_many, is_animated, is_too_varied, shown_by }
+import ./variety {
+  all_appear, appears, are_too_many, are_too_varied, is_animated, is_too_varied, shown_by,
+}
 import ./video { Video, misses, same_bytes, word_address }
 import ./world { Tile, World, picture_bytes }
 
@@ -39,6 +41,7 @@ pub type TileCache {
 
   // A slot has one reference for each cell that holds it, and one for each pin.
   claim every _, slot in @holders { slot < @slots.count() }
+  claim @pins.size <= 1 << 31
   claim every pin in @pins {
     pin.slot < @slots.count() and @slots.tile_in(pin.slot) == pin.tile
   }
@@ -100,10 +103,29 @@ pub spec fn TileCache.has_limits(self, hardware: Hardware) -> Bool {
 }
 
 // Whether it has the same limits, and is on the same frame.
-pub spec fn TileCache.follows(self, earlier: TileCache) -> Bool {
+pub spec fn TileCache.is_in_step(self, earlier: TileCache) -> Bool {
   @slots.count() == earlier.slots.count()
     and @max_animated == earlier.max_animated
     and @frame == earlier.frame
+}
+
+// Whether it has the same pins too.
+pub spec fn TileCache.follows(self, earlier: TileCache) -> Bool {
+  @is_in_step(earlier) and @pins == earlier.pins
+}
+
+pub spec fn is_pinned(pins: [Pin], tile: u32) -> Bool {
+  any pin in pins { pin.tile == tile }
+}
+
+// Whether an area's tiles and the pinned ones are too varied together.
+pub spec fn is_crowded(world: World, hardware: Hardware, area: Rect, pins: [Pin]) -> Bool {
+  opaque
+
+  any tiles: List<u32> {
+    are_too_many(world, hardware, tiles)
+      and every tile in tiles { appears(world, area, tile) or is_pinned(pins, tile) }
+  }
 }
 
 // Whether a pause has gone on, and has written to nothing but the slots.
@@ -239,7 +261,7 @@ pub inline fn TileCache.acquire(
 ) -> Slot fails Shortage {
   proved require @matches(world, video.memory), tile < world.tiles.size
   proved require tile == world.cell_at(holder).tile
-  proved require not @holders.has(holder), @holders.size() < u32.max_value()
+  proved require not @holders.has(holder), @holders.size() <= 1 << 30
   claim never panics
   claim @matches(world, video.memory) and @follows(old self) and @wrote_only_slots(old video, video)
   claim if succeeds {
@@ -288,6 +310,29 @@ fn TileCache.acquire_spare(
 // Returns a spare slot with the current picture of a tile that isn't in use, but has room to be.
 inline fn TileCache.load_spare(edit self, world: World, edit video: Video, tile: u32) -> Slot
     fails Shortage {
+  proved require @matches(world, video.memory), tile < world.tiles.size
+  proved require if @slots.find(tile) is some(slot) { @slots.references(slot) == 0 }
+  claim never panics
+  claim @matches(world, video.memory) and @follows(old self) and @wrote_only_slots(old video, video)
+  claim identical(@holders, old @holders) and @animated == old @animated
+  claim if succeeds {
+    result < @slots.count()
+      and @slots.references(result) == 0
+      and @slots.tile_in(result) == tile
+      and @stale_at[result] > @frame
+      and world.tiles[tile].is_animated() == (@stale_at[result] != never_stale)
+      and (@stale_at[result] == never_stale or @animated.size < @max_animated)
+  }
+
+  claim if fails { identical(self, old self) }
+  claim if fails :time { video.room() < picture_bytes }
+  claim if fails :room { @has_no_room_for(world, tile) }
+  claim every other: Slot {
+    if other < (old @slots).count() and (old @slots).references(other) > 0 {
+      @slots.tile_in(other) == (old @slots).tile_in(other)
+    }
+  }
+
   art = world.tiles[tile]
   if art.is_animated() and @animated.size >= @max_animated { fail :room }
 
@@ -309,11 +354,40 @@ pub fn TileCache.is_loaded(self, tile: u32) -> Bool {
 // Loads and pins some tiles, or as many as it can. Those that are here go first, so that the others
 // don't evict them. Animated ones go last, since they may be stale by the next pause.
 pub fn TileCache.pin_all(edit self, world: World, edit video: Video, tiles: [u32]) fails Shortage {
+  proved require @matches(world, video.memory), every tile in tiles { tile < world.tiles.size }
+  proved require @holders.size() <= 1 << 30, @pins.size + tiles.size <= 1 << 31
+  claim never panics
+  claim @matches(world, video.memory) and @wrote_only_slots(old video, video)
+  claim @only_pinned(old self)
+  claim if succeeds {
+    every tile in tiles { is_pinned(@pins, tile) }
+  }
+
   in_order = tiles.sorted_by(tile => (not @is_loaded(tile), world.tiles[tile].is_animated()))
-  for tile in in_order { @pin(world, edit video, tile) }
+  for _done, tile in in_order {
+    invariant @matches(world, video.memory) and @wrote_only_slots(old video, video)
+    invariant @only_pinned(old self) and @pins.size == old @pins.size + _done
+    invariant every at in 0.._done { is_pinned(@pins, in_order[at]) }
+
+    @pin(world, edit video, tile)
+  }
+}
+
+// Whether it has the references that it had, and perhaps more pins.
+pub spec fn TileCache.only_pinned(self, earlier: TileCache) -> Bool {
+  @is_in_step(earlier) and identical(@holders, earlier.holders) and earlier.pins.is_prefix_of(@pins)
 }
 
 fn TileCache.pin(edit self, world: World, edit video: Video, tile: u32) fails Shortage {
+  proved require @matches(world, video.memory), tile < world.tiles.size
+  proved require @holders.size() <= 1 << 30, @pins.size < 1 << 31
+  claim never panics
+  claim @matches(world, video.memory) and @wrote_only_slots(old video, video)
+  claim @only_pinned(old self)
+  claim if succeeds {
+    @pins.size == old @pins.size + 1 and @pins[old @pins.size].tile == tile
+  }
+
   if @slots.find(tile) is some(slot) and @slots.references(slot) > 0 {
     @slots.retain(slot)
     @pins.push(Pin { slot, tile })
@@ -327,7 +401,21 @@ fn TileCache.pin(edit self, world: World, edit video: Video, tile: u32) fails Sh
 }
 
 pub fn TileCache.pin_those_in_use(edit self) {
+  proved require @pins.is_empty(), @holders.size() <= 1 << 30
+  claim never panics
+  claim @only_pinned(old self) and @has_same_slots(old self) and @pins.size <= @slots.count()
+  claim every pin: Pin { @pins.has(pin) == (old self).is_in_use_as(pin) }
+
   for at in 0..@slots.count() {
+    invariant @only_pinned(old self) and @has_same_slots(old self) and @pins.size <= at
+    invariant every pin: Pin {
+      @pins.has(pin) == (pin.slot < at and (old self).is_in_use_as(pin))
+    }
+
+    invariant every other: Slot {
+      if at <= other < @slots.count() { @slots.references(other) == (old @slots).references(other) }
+    }
+
     slot = u16(at)
     if @slots.references(slot) == 0 { continue }
 
@@ -337,8 +425,19 @@ pub fn TileCache.pin_those_in_use(edit self) {
   }
 }
 
+pub spec fn TileCache.is_in_use_as(self, pin: Pin) -> Bool {
+  pin.slot < @slots.count()
+    and @slots.references(pin.slot) > 0
+    and @slots.tile_in(pin.slot) == pin.tile
+}
+
 // Does what `acquire` does, for a tile that's pinned.
 pub fn TileCache.share(edit self, tile: u32, holder: ProofOnly<Place>) -> Slot {
+  proved require is_pinned(@pins, tile), not @holders.has(holder), @holders.size() <= 1 << 30
+  claim never panics
+  claim @has_same_tiles(old self) and result < @slots.count() and @slots.tile_in(result) == tile
+  claim identical(@holders, (old @holders).with_entry(holder, result))
+
   slot = @slots.find(tile) else panic("a pinned tile has a slot")
   @slots.retain(slot)
   @holders = proof_only(@holders.with_entry(holder, slot))
@@ -347,7 +446,17 @@ pub fn TileCache.share(edit self, tile: u32, holder: ProofOnly<Place>) -> Slot {
 
 // Takes out all but the first `count` pins.
 pub fn TileCache.unpin(edit self, count: Size) {
-  while @pins.size > count and @pins.pop() is some(pin) {
+  proved require count <= @pins.size
+  claim never panics
+  claim terminates
+  claim @has_same_slots(old self) and identical(@holders, old @holders)
+  claim @pins == (old @pins)[..count]
+
+  while @pins.size > count {
+    invariant @has_same_slots(old self) and @pins.is_prefix_of(old @pins) and @pins.size >= count
+    decreases @pins.size
+
+    pin = @pins.pop() else panic("there's one too many")
     @slots.release(pin.slot)
     if @slots.references(pin.slot) == 0 and @stale_at[pin.slot] != never_stale {
       _ = @animated.swap_remove(@animated.find(pin.slot) else panic("it was listed while in use"))
@@ -369,13 +478,18 @@ pub inline fn TileCache.release(edit self, slot: Slot, holder: ProofOnly<Place>)
 }
 
 // Whether each slot has the tile and the picture that it had.
-pub spec fn TileCache.has_same_tiles(self, earlier: TileCache) -> Bool {
-  @follows(earlier)
+pub spec fn TileCache.has_same_slots(self, earlier: TileCache) -> Bool {
+  @is_in_step(earlier)
     and @stale_at == earlier.stale_at
     and @slots.tile_count() == earlier.slots.tile_count()
     and every slot: Slot {
       if slot < @slots.count() { @slots.tile_in(slot) == earlier.slots.tile_in(slot) }
     }
+}
+
+// Whether the same ones are pinned too.
+pub spec fn TileCache.has_same_tiles(self, earlier: TileCache) -> Bool {
+  @has_same_slots(earlier) and @pins == earlier.pins
 }
 
 // Sends a tile's picture for one frame, and returns the frame on which that goes out of date.

@@ -6,13 +6,13 @@ part repainting, proofs/window
 import ./display { entry_at, entry_for, names_only_slots, slot_in }
 import ./geometry { Place, Rect, Side }
 import ./hardware { Hardware, entries_are_apart, entry_bytes, video_memory_bytes, wrap_on }
-import ./promises { shows, shows_cell }
-import ./runs { send_runs }
+import ./promises { keeps_entries, keeps_slots, shows, shows_cell }
+import ./runs { cost_from, send_runs }
 import ./tile_cache {
-  Shortage, TileCache, holder_has_picture, map_is_ignored, no_room_is_too_varied,
-  too_many_more_is_too_varied,
+  Pin, Shortage, TileCache, holder_has_picture, is_crowded, is_pinned, map_is_ignored,
+  no_room_is_too_varied, too_many_more_is_too_varied,
 }
-import ./variety { is_too_varied }
+import ./variety { appears, is_too_varied }
 import ./video { Video, is_inside, misses, same_bytes, word_address }
 import ./world { World, picture_bytes }
 
@@ -43,8 +43,13 @@ pub spec fn Window.is_sound(self, world: World, memory: [u8]) -> Bool {
 }
 
 // Whether it's on the same hardware and the same frame.
-pub spec fn Window.follows(self, earlier: Window) -> Bool {
+pub spec fn Window.is_in_step(self, earlier: Window) -> Bool {
   @hardware == earlier.hardware and @tiles.frame == earlier.tiles.frame
+}
+
+// Whether it has the same pins too.
+pub spec fn Window.follows(self, earlier: Window) -> Bool {
+  @is_in_step(earlier) and @tiles.pins == earlier.tiles.pins
 }
 
 pub spec fn has_same_entries(hardware: Hardware, before: [u8], after: [u8], area: Rect) -> Bool {
@@ -103,6 +108,7 @@ pub fn Window.begin_frame(edit self, world: World, edit video: Video, frame: Siz
   claim @is_sound(world, video.memory) and video.follows(old video)
   claim @tiles.frame == frame and @ready == old @ready and @hardware == old @hardware
   claim has_same_entries(@hardware, old video.memory, video.memory, @ready)
+  claim @tiles.pins.is_empty()
 
   @tiles.unpin(0)
   @tiles.begin_frame(world, edit video, frame)
@@ -112,6 +118,7 @@ pub fn Window.begin_frame(edit self, world: World, edit video: Video, frame: Siz
 pub fn Window.has_room(self, world: World, video: ProofOnly<Video>, side: Side) -> Bool {
   spec larger = @ready.union(@ready.strip_beyond(side))
   proved require @is_sound(world, video.memory), world.bounds().contains(larger)
+  proved require @tiles.pins.is_empty()
   claim never panics
   claim result or is_too_varied(world, @hardware, larger)
 
@@ -139,7 +146,8 @@ pub fn Window.grow(edit self, world: World, edit video: Video, side: Side) fails
 
   // It gives up only if it has to.
   claim if fails :time { video.room() < picture_bytes }
-  claim if fails :room { is_too_varied(world, @hardware, larger) }
+  claim if fails :room { is_crowded(world, @hardware, larger, @tiles.pins) }
+  claim if fails :room and @tiles.pins.is_empty() { is_too_varied(world, @hardware, larger) }
 
   strip = @ready.strip_beyond(side)
   grown = @ready.union(strip)

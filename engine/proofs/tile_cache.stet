@@ -32,12 +32,14 @@ pub proof fn no_room_is_too_varied(
   require cache.has_no_room_for(world, tile)
   require area.has(place), every holder, _ in cache.holders { area.has(holder) }
 
-  claim is_too_varied(world, hardware, area)
+  claim is_crowded(world, hardware, area, cache.pins)
+  claim if cache.pins.is_empty() { is_too_varied(world, hardware, area) }
 
-  // The tiles in use all appear in the area, and with the new one they show that it's too varied.
+  // The tiles in use are pinned or appear in the area, and with the new one they're too many.
   prove every slot: Slot {
     if slot < cache.slots.count() and cache.slots.references(slot) > 0 {
-      cache.slots.tile_in(slot) is some(held) and appears(world, area, held)
+      cache.slots.tile_in(slot) is some(held)
+        and (appears(world, area, held) or is_pinned(cache.pins, held))
     }
   }
 
@@ -49,8 +51,38 @@ pub proof fn no_room_is_too_varied(
 
   tiles = in_use.map(slot => cache.slots.tile_in(slot) else 0) + [tile]
   prove are_too_many(world, hardware, tiles)
-  prove all_appear(world, area, tiles)
-  shown_by(world, hardware, area, tiles)
+  crowded_by(world, hardware, area, cache.pins, tiles)
+  if cache.pins.is_empty() { shown_by(world, hardware, area, tiles) }
+}
+
+proof fn crowded_by(world: World, hardware: Hardware, area: Rect, pins: [Pin], tiles: List<u32>) {
+  require tiles.size <= Size.max_items(), are_too_many(world, hardware, tiles)
+  require every tile in tiles { appears(world, area, tile) or is_pinned(pins, tile) }
+  claim is_crowded(world, hardware, area, pins)
+}
+
+pub proof fn larger_is_crowded(
+  world: World,
+  hardware: Hardware,
+  area: Rect,
+  larger: Rect,
+  pins: [Pin],
+) {
+  require is_crowded(world, hardware, area, pins), larger.contains(area)
+  claim is_crowded(world, hardware, larger, pins)
+}
+
+// Pins on an area's old tiles crowd a part of it only if its old and new tiles are too varied.
+pub proof fn crowded_by_old_tiles(
+  before: World,
+  after: World,
+  hardware: Hardware,
+  part: Rect,
+  area: Rect,
+  pins: [Pin],
+) {
+  require area.contains(part), every pin in pins { appears(before, area, pin.tile) }
+  claim if is_crowded(after, hardware, part, pins) { are_too_varied(before, after, hardware, area) }
 }
 
 // Nor does counting a strip's tiles refuse it unless the art really is too varied.
@@ -64,7 +96,7 @@ pub proof fn too_many_more_is_too_varied(
   more: List<u32>,
 ) {
   require cache.matches(world, memory), cache.has_limits(hardware)
-  require cache.are_too_many_more(world, strip, more)
+  require cache.are_too_many_more(world, strip, more), cache.pins.is_empty()
   require area.contains(strip), every holder, _ in cache.holders { area.has(holder) }
 
   claim is_too_varied(world, hardware, area)

@@ -15,6 +15,56 @@ pub proof fn ready_cells_are_right(window: Window, world: World, memory: [u8]) {
   }
 }
 
+proof fn holders_are_right(window: Window, world: World, memory: [u8]) {
+  require window.is_right(world, memory)
+  claim every place: Place {
+    if window.tiles.holders.has(place) {
+      shows_cell(world, window.hardware, memory, place, window.tiles.frame)
+    }
+  } by {
+    holder_has_picture(window.tiles, world, memory, place)
+  }
+}
+
+// A cell that's as it was has the same entry, since its tile is pinned, and is in only one slot.
+pub proof fn pins_keep_entries(
+  window: Window,
+  old_world: World,
+  world: World,
+  before: [u8],
+  memory: [u8],
+  area: Rect,
+) {
+  require window.is_right(world, memory), window.has_pinned(old_world, before, area)
+  require every place: Place {
+    if area.has(place) { window.tiles.holders.has(place) }
+  }
+
+  claim keeps_entries(old_world, world, window.hardware, before, memory, area)
+}
+
+pub proof fn held_slots_are_kept(
+  window: Window,
+  old_world: World,
+  world: World,
+  before: [u8],
+  memory: [u8],
+  area: Rect,
+) {
+  require window.is_sound(world, memory), world.follows(old_world)
+  require window.holds_slots(old_world, world, before, area)
+  require keeps_entries(old_world, world, window.hardware, before, memory, area)
+  claim keeps_slots(old_world, window.hardware, before, memory, area, window.tiles.frame)
+
+  prove every place: Place {
+    if area.has(place) {
+      window.tiles.is_in_use_as(pin_for(old_world, window.hardware, before, place))
+    }
+  }
+
+  prove every entry: u16 { slot_in(entry) == entry % 1024 }
+}
+
 // The screen map is too small for a count of references to overflow.
 proof fn few_holders(tiles: TileCache, hardware: Hardware, area: Rect) {
   require hardware.map_fits(area), every holder, _ in tiles.holders { area.has(holder) }
