@@ -51,5 +51,7 @@
   judged with every waiting change made, and lands them all unless it's refused.
 - The camera moves before a change lands. So in the frame that takes down the art that blocked it, it's
   `:waiting`, and it moves in the next.
+- Time that a change can't use goes to the strips ahead. Where the slots can't hold both, those may
+  evict the tiles that it has got, so a large change may have to wait until the camera stops.
 - A camera that slides along varied art doesn't fetch ahead. It gets each strip as it needs it.
 - A world that's smaller than the screen is refused.

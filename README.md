@@ -1,21 +1,22 @@
 # overworld
 A Stet package that scrolls a huge tile map through a console's small tile memory, using only the
 bytes that fit in the pause between two frames. It returns each frame, with the transfers that make
-it, and finds the places where the art is too varied to be shown.
+it, changes the map in play, and finds the places where the art is too varied to be shown.
 
 ## Using it
 Add it with `stet add PATH games/overworld`, where PATH is this folder.
 
 ```stet
-import games/overworld { Cell, Hardware, Point, Streamer, Tile, World, survey }
+import games/overworld { Cell, Hardware, NewCell, Point, Streamer, Tile, World, survey }
 
 fn main() {
   // A picture is 8 by 8 pixels of four bits. Water has two, and shows each for 15 frames.
   grass = Tile { pictures: [[0x44; 32]] }
   water = Tile { pictures: [[0x11; 32], [0x12; 32]], period: 15 }
+  doorway = Tile { pictures: [[0xdd; 32]] }
 
   // The map is 32 by 8 chunks, each 16 cells square, with a river every 40 columns.
-  world = World.from_cells([grass, water], 32, 8, (x, _) => Cell { tile: u32(x % 40 < 6) })
+  world = World.from_cells([grass, water, doorway], 32, 8, (x, _) => Cell { tile: u32(x % 40 < 6) })
   hardware = Hardware { slots: 64, budget: 256 }
   for hotspot in survey(world, hardware) { Console.print("Too varied: {hotspot}") }
 
@@ -28,6 +29,19 @@ fn main() {
       Console.print("{frame.status} at x = {frame.camera.x}, after {frame.spent} bytes")
     }
   }
+
+  // A door opens. Its two cells change on the same frame, which may take a few to come.
+  door = streamer.change([
+    NewCell { column: 260, row: 50, cell: Cell { tile: 2 } },
+    NewCell { column: 260, row: 51, cell: Cell { tile: 2, flip_y: true } },
+  ])
+
+  var latest = streamer.advance(streamer.camera)
+  while latest.landed < door and latest.stuck is none { latest = streamer.advance(streamer.camera) }
+  match latest.stuck {
+    none => Console.print("The door opened on frame {latest.number}")
+    some(reason) => Console.print("The door is stuck for {reason}")
+  }
 }
 ```
 
@@ -38,7 +52,8 @@ fn main() {
 | `survey(world, hardware)` | Lists the places with too many different tiles, or too many animated ones: the worst view that starts in each chunk. |
 | `Streamer.new(world, hardware, camera, scrolling)` | Starts with the screen's top left corner at `camera`, in pixels. `scrolling` is optional. |
 | `advance(target, extra_bytes)` | Runs one pause, moves the camera toward `target`, and returns the `Frame`. `extra_bytes` is optional, and adds to this pause's budget. |
-| `jump_to(camera)` | Moves the camera at once. The screen is dark until the view has arrived. |
+| `change(cells)` | Asks for some cells to change on one frame, and returns the change's number, which counts from 1. |
+| `jump_to(camera)` | Moves the camera at once, and lands every waiting change. The screen is dark until the view has arrived. |
 | `draw(edit pixels)`, `pixels()` | Draws the latest frame from video memory. |
 | `each_transfer(visit)` | Gives the latest pause's transfers, for a console of your own whose video memory starts as zeros. |
 
@@ -83,6 +98,33 @@ Video memory has the slots first, at 32 bytes each, and then the screen map, row
 fit in 64 KB. An entry is 16 bits, little-endian: from the lowest, 10 for the slot, a flip of x, a
 flip of y, and 4 for the palette. A `Hardware` that breaks one of these limits panics where it's made.
 
+## Changing the map
+A change is a list of `NewCell`s, and may be empty. If a place is listed twice, its last cell wins.
+`change` refuses it whole, with a `BadChange`:
+
+| Reason | When |
+|-|-|
+| `:outside_world(column, row)`, `:unknown_tile(column, row)` | For the first cell in the list that has either fault. If it has both, it's outside. |
+| `:too_varied(hotspot)` | Otherwise, if it would make a view too varied that could be shown without it. That's judged with all earlier accepted changes made. |
+
+Changes land in order, each on one frame, and a frame's `landed` says how many have so far.
+`streamer.world` has just those, so you can survey it or save it.
+
+A pause serves the water, then the camera's move, then changes, and then the strips ahead. A change's
+tiles may arrive over several pauses, and it lands in the first that has time and room to finish it.
+A cell is *on screen* if it's in the lit view before the pause or after it, and a change with no such
+cell needs no time or room. NOTES.md has the one exception, for a camera that has waited very long.
+
+| A frame's `stuck` | The oldest waiting change |
+|-|-|
+| `none` | Isn't stuck, or there's none. |
+| `:room` | The old and new tiles on screen are too varied together. This is given first. |
+| `:time` | Its entries on screen won't fit in this pause's bytes, beside a redraw of each animated tile among those. Each run of changed cells in a row of the screen map is one transfer. |
+
+A stuck change holds up later ones, but not the camera or the strips ahead. It lands once it can, as
+when you give `extra_bytes`, walk away or jump. A jump is judged with every waiting change made, and
+one that's refused lands none.
+
 ## The demo
 It makes up a continent, surveys it, and crosses it until a mosaic with too many tiles stops the
 camera. It saves six screens from the trip.
@@ -91,15 +133,20 @@ camera. It saves six screens from the trip.
 
 ## How it works
 The streamer keeps a rectangle of *ready* cells around the view. Each has its entry in the screen map
-and holds a reference to its tile's slot. It wants the cells that this frame's move crosses, then the
-strips ahead, and then a border of one cell in case the camera turns. While one of those is missing,
-a pause begins by letting go of the ones after it.
+and holds a reference to its tile's slot. It wants the cells that this frame's move crosses, then any
+change on screen, then the strips ahead, and then a border of one cell in case the camera turns. While
+one of those is missing, a pause begins by letting go of the ones after it.
 
 The pause redraws the animated tiles that are due, each in the one slot that all its copies share. It
 then adds columns and rows, starting with the one that the camera will reach first. A strip that a
 diagonal move needs has its tiles counted first, so one that can't fit takes no time from the other
 axis. Last, the camera moves as far as is ready along each axis. A slot with no references keeps its
 tile until it's needed for another, so taking a cell back costs few bytes or none.
+
+To land a change, the streamer lets go of the cells that are off screen, and *pins* the tiles of the
+rest, so that they keep their slots for the pause. It loads the new tiles, and writes the entries only
+if they all fit. In the map, a block or a chunk that's shared is copied the first time that it changes,
+and after that is changed where it is.
 
 bench/main.stet times worlds of 16,384 by 16,384 cells. On one core of a server:
 
@@ -108,19 +155,26 @@ bench/main.stet times worlds of 16,384 by 16,384 cells. On one core of a server:
 | The demo's continent, repeated | 0.8 µs | 22 µs | 0.08 s |
 | Random cells of 4,096 tiles, where no chunk can be skipped | 1.5 µs | 24 µs | 39 s |
 
+Asking for a door on screen and landing it takes about 0.2 ms in the first, and 1.6 ms in the second,
+where each view around it has to be counted. That doesn't depend on the world's size.
+
 ## What's proved, and what's tested
 These are proved for every world, every `Hardware` and any order of calls. The claims are on the
-streamer's methods in engine/streamer.stet, and engine/promises.stet and engine/variety.stet define
-their words.
+streamer's methods in engine/streamer.stet and engine/changes.stet. engine/promises.stet,
+engine/variety.stet and engine/backlog.stet define their words.
 
 - **Every visible tile is the right one.** After each frame that isn't dark, video memory has the
   map's flips, palette and picture for every cell on screen. `draw` and `pixels` give exactly the
   map's pixels, or all zeros on a dark screen, whatever the buffer held.
+- **No frame shows part of a change.** That map is the first one with exactly the changes that the
+  frame says have landed, whole and in order. Each gives the places that it lists their last cells,
+  and touches no other. A jump lands them all. A refused change or jump alters nothing.
+- **A change with a cell outside the world, or a tile that doesn't exist, is refused** for the first.
 - **All copies of an animated tile change together.** Each shows the picture for the frame's number,
   however long the game has run.
-- **A tile on screen is never replaced.** After a pause, each cell that was on screen has the same
-  entry, and its slot still has its tile. This compares memory before and after. That nothing is
-  overwritten and put back within one pause is only tested.
+- **A tile on screen is never replaced.** After a pause, the slot of each cell that was on screen
+  still has its tile, and the cell has the same entry unless a change gave it another. This compares
+  memory before and after. That nothing is overwritten and put back within one pause is only tested.
 - **No frame moves more bytes than it allows.** The transfers that `each_transfer` hands over, each
   with the hardware's `setup_cost`, add up to the frame's `spent`, which is within the budget and the
   extra bytes. A console that makes them after each frame has the streamer's video memory
@@ -128,14 +182,17 @@ their words.
 - **The camera waits only when it has to.** Along each axis, it ends between where it was and where
   it was asked to go. If a pause had time left for one more tile, the screen is lit, and an axis
   stopped short only if one more pixel along it won't fit: the rectangle around that view and the
-  frame's first is too varied, or too large for the screen map. If the camera couldn't move at all
-  then, it's `:too_varied`. On any lit frame, it's `:on_time` exactly when it went as far as it was
-  asked, and `:too_varied` only if it didn't move and each straight step toward its target is.
+  frame's first is too large for the screen map, or was too varied before the pause's changes. If the
+  camera couldn't move at all then, it's `:too_varied`, unless those changes freed it. On any lit
+  frame, it's `:on_time` exactly when it went as far as it was asked, and `:too_varied` only if it
+  didn't move and each straight step toward its target is.
 - **The spare columns and rows above are enough** for the screen map to hold any one frame's move.
 - **Strips are fetched ahead.** After such a pause, the `lookahead` columns and rows ahead are in
   video memory, as far as the screen map and the world go, unless they and the view are too varied
-  together. Of those, the strip that's picked next is the one with the earliest deadline.
-- **A start or a jump is refused** exactly when its view is outside the world or too varied.
+  together. In a pause that changes them, that counts their old tiles too. Of those strips, the one
+  that's picked next has the earliest deadline.
+- **A start or a jump is refused** exactly when its view is outside the world, or is too varied with
+  the waiting changes made.
 - **`World.new` refuses a map** only for a fault that it has. An item that it names is at fault.
 - **Nothing panics or hangs** in `Streamer.new`, `advance`, `jump_to`, `draw` or `pixels`, short of
   running out of memory. Two things are checked at run time: that `draw`'s buffer has the screen's
@@ -147,18 +204,22 @@ These are only tested:
   full pause was well spent, or whose turn it was. Tests check that the camera reaches a target that
   holds still, unless it's told `:too_varied`, and that with a clean survey it arrives along one axis
   while the target shakes along the other. They also count the bytes on a few known trips.
-- **That a pause which the camera waited for carried only the cells on its way,** where the move
-  fits in the screen map.
+- **That a pause which the camera waited for carried only the cells on its way,** and changes to
+  them, where the move fits in the screen map.
+- **When a change lands, and when it's called stuck.** The proofs would allow one to wait for good.
+- **That a change is refused exactly if it makes a view too varied,** against a plain count of each.
+- **That the stored map doesn't keep growing.**
 - **`survey`,** against a plain version that counts each view.
 - **`World.from_cells`.** The proofs start from the nested map.
 - **The reason that's given** when a start or a jump is refused.
 
-The indexes and arithmetic in `survey` and `World.from_cells` are checked at run time, as are the
-limits of a `Hardware`.
+The indexes and arithmetic in `survey`, `change` and `World.from_cells` are checked at run time, as
+are the limits of a `Hardware`, and that a changed map's blocks can be numbered in 32 bits.
 
 The tests also check the proved rules, with none of the claims' words. A referee replays the transfers
-on a memory of its own, over random maps, tight hardware and a wandering camera. On every frame it
-checks the screen, the budget, each wait, what that pause was spent on, and the strips ahead.
+on a memory of its own, over random maps, tight hardware, a wandering camera and random changes. On
+every frame it checks the screen, the budget, each wait, what that pause was spent on, the strips
+ahead, and why the oldest change is still waiting.
 
 test/import.sh runs the example above in a project of its own. A program that imports the package
 proves some of its claims again, which adds some seconds to that program's first `stet prove`.

@@ -18,6 +18,7 @@ diff printed - <<'END'
 loading at x = 0, after 256 bytes
 on_time at x = 776, after 0 bytes
 on_time at x = 1576, after 0 bytes
+The door opened on frame 600
 END
 
 stet prove --thorough
