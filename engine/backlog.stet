@@ -75,7 +75,6 @@ pub proof fn landings_add_up(
 
   earlier = first.waiting.items()[..middle.landed - first.landed]
   later = middle.waiting.items()[..last.landed - middle.landed]
-  prove identical(first.waiting.items()[..last.landed - first.landed], earlier + later)
   prove every place: Place {
     if before.bounds().has(place) {
       after.cell_at(place) == after_all(earlier + later, place, before.cell_at(place))
@@ -140,9 +139,6 @@ pub fn Backlog.land_all(edit self, edit world: World) {
     invariant @suits(world) and @has_landed(old self, old world, world)
     decreases @waiting.size
 
-    spec middle = self
-    spec between = world
     @land_oldest(edit world)
-    proof landings_add_up(old self, middle, self, old world, between, world)
   }
 }

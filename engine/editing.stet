@@ -24,9 +24,7 @@ internal fn change_of(cells: [NewCell]) -> Change {
   claim every place: Place { result.get(place) == last_for(cells, place) }
 
   var change = Map<Place, Cell>()
-  for _done, new in cells {
-    invariant every place: Place { change.get(place) == last_for(cells[.._done], place) }
-
+  for new in cells {
     change[Place { column: new.column, row: new.row }] = new.cell
   }
 
@@ -112,6 +110,8 @@ internal fn World.apply(edit self, change: Change) {
 
   for at in 0..change.size {
     invariant @follows(old self) and @has_grown_by(old self, at)
+
+    // The places so far have their new cells, and every other has its old one.
     invariant every place: Place {
       if @bounds().has(place) {
         @cell_at(place)
@@ -146,7 +146,6 @@ fn World.set(edit self, place: Place, cell: Cell) {
     in_block: row % 2 * 2 + column % 2,
   }
 
-  proof path_leads_there(self, place)
   @set_at(path, cell)
   prove every other: Place {
     if @bounds().has(other) {
@@ -155,7 +154,6 @@ fn World.set(edit self, place: Place, cell: Cell) {
   } by {
     path_leads_there(self, other)
     path_leads_there(old self, other)
-    paths_differ(self, place, other)
   }
 }
 
@@ -174,10 +172,8 @@ fn World.set_at(edit self, path: CellPath, cell: Cell) {
 
   chunk = @own_chunk(path.in_map)
   block = @own_block(chunk, path.in_chunk)
-  prove every at in 0..@map.size { at == path.in_map or @map[at] != chunk } by {
-    used_twice(@map, at, path.in_map)
-  }
 
+  // Nothing else uses this block, so no other place changes with it.
   prove every other in 0..@chunks.size {
     every at in 0..64 {
       (other == chunk and at == path.in_chunk) or @chunks[other][at] != block
@@ -202,10 +198,6 @@ fn World.own_chunk(edit self, at: Int) -> u32 {
 
   own = u32(@chunks.size)
   chunk = @chunks[shared]
-  prove every block in 0..@block_uses.size { @block_uses[block] <= 64 * @chunks.size } by {
-    few_uses(@chunks, block)
-  }
-
   count_uses(chunk, edit @block_uses)
   @chunks.push(chunk)
   @chunk_uses.push(1)

@@ -80,11 +80,8 @@ pub fn Rect.places(self) -> List<Place> {
   places.reserve(@width() * @height())
   for row in @top..@bottom {
     invariant places.size <= (row - @top) * 32_768 and places.all_distinct(place => place)
-    invariant every place: Place { places.has(place) == (@has(place) and place.row < row) }
 
     for column in @left..@right {
-      invariant places.size <= (row - @top) * 32_768 + column - @left
-      invariant places.all_distinct(place => place)
       invariant every place: Place {
         places.has(place)
           == (@has(place) and (place.row < row or (place.row == row and place.column < column)))

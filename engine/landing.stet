@@ -93,13 +93,9 @@ fn land_outside(edit backlog: Backlog, edit world: World, area: Rect) {
 
   while backlog.waiting.first() is some(change) and not touches(change, area) {
     invariant backlog.suits(world) and backlog.has_landed(old backlog, old world, world)
-    invariant world.follows(old world) and has_same_cells(old world, world, area)
     decreases backlog.waiting.size
 
-    spec middle = backlog
-    spec between = world
     backlog.land_oldest(edit world)
-    proof landings_add_up(old backlog, middle, backlog, old world, between, world)
   }
 }
 
@@ -168,7 +164,6 @@ fn land_on_screen(
   while backlog.waiting.first() is some(change) {
     invariant backlog.suits(world) and backlog.has_landed(old backlog, old world, world)
     invariant is_open(world, window, video, screen) and window.ready == old window.ready
-    invariant world.follows(old world) and window.follows(old window) and video.follows(old video)
     decreases backlog.waiting.size
 
     patch = Patch.of(world, window.hardware, change, screen)

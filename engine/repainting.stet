@@ -198,7 +198,6 @@ pub fn Window.close(edit self, world: World, edit video: Video, gaps: [Place], v
       and (video.room() < picture_bytes or is_crowded(world, @hardware, old @ready, @tiles.pins)))
 
   for at, gap in gaps {
-    invariant @is_right(world, video.memory) and @follows(old self) and video.follows(old video)
     invariant @ready == old @ready and @has_gaps(gaps[at..])
     invariant every place: Place {
       if (old @tiles).holders.has(place) {

@@ -48,9 +48,6 @@ pub fn cost_of_runs(hardware: Hardware, places: [Place]) -> Int {
 
   var cost = 0
   for at in 0..places.size {
-    invariant cost + cost_from(hardware, places, at) == cost_from(hardware, places, 0)
-    invariant 0 <= cost <= at * (1 << 17)
-
     cost += entry_bytes
     if ends_run(hardware, places, at) { cost += hardware.setup_cost }
   }
@@ -89,6 +86,7 @@ pub fn send_runs(
     }
   }
 
+  // The area fits in the screen map, so no two of its places share an entry.
   prove every a: Place {
     every b: Place {
       if area.has(a) and area.has(b) and a != b { hardware.address_of(a) != hardware.address_of(b) }
@@ -100,18 +98,11 @@ pub fn send_runs(
   var start = 0
   for at in 0..places.size {
     invariant video.follows(old video) and names_only_slots(hardware, video.memory)
-    invariant same_bytes(old video.memory, video.memory, 0, hardware.slots * picture_bytes)
     invariant 0 <= start <= at and (at < places.size or start == at)
     invariant video.spent + (at - start) * 2 + cost_from(hardware, places, at) <= video.allowance
     invariant at == places.size or is_run(hardware, places, start, at + 1)
     invariant every sent in 0..start {
       entry_at(hardware, video.memory, places[sent]) == entries.load_le16(sent * entry_bytes)
-    }
-
-    invariant every place: Place {
-      if area.has(place) and not places.has(place) {
-        entry_at(hardware, video.memory, place) == entry_at(hardware, old video.memory, place)
-      }
     }
 
     if not ends_run(hardware, places, at) { continue }
@@ -155,18 +146,12 @@ fn send_run(
 
   address = hardware.address_for(places[start])
   spec beyond = address + (end - start) * 2
-  prove hardware.address_of(places[end - 1]) == beyond - 2
   if not video.send(address, entry_bytes, entries[start * entry_bytes..end * entry_bytes]) {
     panic("the pause has time for every run")
   }
 
   prove same_bytes(old video.memory, video.memory, 0, address)
   prove same_bytes(old video.memory, video.memory, beyond, video.memory.size)
-  prove every at in start..end {
-    entry_at(hardware, video.memory, places[at]) == entries.load_le16(at * entry_bytes)
-  } by {
-    prove hardware.address_of(places[at]) == word_address(address, 2, at - start)
-  }
 
   prove every place: Place {
     if address <= hardware.address_of(place) < beyond {

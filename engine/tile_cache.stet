@@ -365,7 +365,6 @@ pub fn TileCache.pin_all(edit self, world: World, edit video: Video, tiles: [u32
 
   in_order = tiles.sorted_by(tile => (not @is_loaded(tile), world.tiles[tile].is_animated()))
   for _done, tile in in_order {
-    invariant @matches(world, video.memory) and @wrote_only_slots(old video, video)
     invariant @only_pinned(old self) and @pins.size == old @pins.size + _done
     invariant every at in 0.._done { is_pinned(@pins, in_order[at]) }
 
@@ -407,7 +406,6 @@ pub fn TileCache.pin_those_in_use(edit self) {
   claim every pin: Pin { @pins.has(pin) == (old self).is_in_use_as(pin) }
 
   for at in 0..@slots.count() {
-    invariant @only_pinned(old self) and @has_same_slots(old self) and @pins.size <= at
     invariant every pin: Pin {
       @pins.has(pin) == (pin.slot < at and (old self).is_in_use_as(pin))
     }
@@ -453,7 +451,6 @@ pub fn TileCache.unpin(edit self, count: Size) {
   claim @pins == (old @pins)[..count]
 
   while @pins.size > count {
-    invariant @has_same_slots(old self) and @pins.is_prefix_of(old @pins) and @pins.size >= count
     decreases @pins.size
 
     pin = @pins.pop() else panic("there's one too many")

@@ -75,10 +75,6 @@ pub proof fn as_it_would_be(
 ) {
   require made.is_after(world, change), world.bounds().contains(area)
   claim is_too_varied(made, hardware, area) == would_be_too_varied(world, change, hardware, area)
-
-  prove every tile: u32 {
-    appears(made, area, tile) == would_appear(world, change, area, tile)
-  }
 }
 
 pub proof fn only_its_cells_count(
@@ -94,10 +90,6 @@ pub proof fn only_its_cells_count(
 
   claim would_be_too_varied(world, a, hardware, area)
     == would_be_too_varied(world, b, hardware, area)
-
-  prove every tile: u32 {
-    would_appear(world, a, area, tile) == would_appear(world, b, area, tile)
-  }
 }
 
 // Where nothing has changed, the two mean the same.

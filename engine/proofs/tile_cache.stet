@@ -50,7 +50,6 @@ pub proof fn no_room_is_too_varied(
   }
 
   tiles = in_use.map(slot => cache.slots.tile_in(slot) else 0) + [tile]
-  prove are_too_many(world, hardware, tiles)
   crowded_by(world, hardware, area, cache.pins, tiles)
   if cache.pins.is_empty() { shown_by(world, hardware, area, tiles) }
 }

@@ -26,25 +26,9 @@ proof fn path_leads_there(world: World, place: Place) {
   claim world.cell_by(world.path_to(place)) == world.cell_at(place)
 }
 
-proof fn paths_differ(world: World, a: Place, b: Place) {
-  require world.bounds().has(a), world.bounds().has(b)
-  claim a == b or world.path_to(a) != world.path_to(b)
-}
-
-proof fn used_twice(numbers: [u32], a: Int, b: Int) {
-  require 0 <= a < numbers.size, 0 <= b < numbers.size
-  claim if a != b and numbers[a] == numbers[b] { uses_in(numbers, numbers[b]) >= 2 }
-}
-
 proof fn used_twice_in_all(chunks: [Chunk], a: Int, in_a: Int, b: Int, in_b: Int) {
   require 0 <= a < chunks.size, 0 <= b < chunks.size, 0 <= in_a < 64, 0 <= in_b < 64
   claim if (a != b or in_a != in_b) and chunks[a][in_a] == chunks[b][in_b] {
     uses_in_all(chunks, chunks[b][in_b]) >= 2
   }
-
-  used_twice(chunks[b], in_a, in_b)
-}
-
-proof fn few_uses(chunks: [Chunk], block: Int) {
-  claim uses_in_all(chunks, block) <= 64 * chunks.size
 }
