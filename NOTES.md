@@ -14,7 +14,8 @@
 
 ## Rules that always hold
 1. Every tile that I see is the one that the map has there, with the changes that have landed.
-2. The camera waits if its next column or row isn't ready, and slides along the other axis meanwhile.
+2. The camera waits if its next column or row isn't ready, and slides along the other axis
+   meanwhile.
    - If the survey finds nothing, and the target stays on one side of the camera along an axis, the
      camera never waits for good along that axis, whatever the target does along the other.
    - On any map, a camera whose target holds still ends by arriving, or by being told `:too_varied`.
@@ -49,8 +50,8 @@
 - A target outside the world takes the camera to the world's edge. The world doesn't wrap.
 - A start or a jump is refused if its view is too varied, or isn't all inside the world. A jump is
   judged with every waiting change made, and lands them all unless it's refused.
-- The camera moves before a change lands. So in the frame that takes down the art that blocked it, it's
-  `:waiting`, and it moves in the next.
+- The camera moves before a change lands. So in the frame that takes down the art that blocked it,
+  it's `:waiting`, and it moves in the next.
 - Time that a change can't use goes to the strips ahead. Where the slots can't hold both, those may
   evict the tiles that it has got, so a large change may have to wait until the camera stops.
 - A camera that slides along varied art doesn't fetch ahead. It gets each strip as it needs it.

@@ -86,17 +86,18 @@ Once the pause runs out of time, each axis goes only as far as is ready.
 | `Scrolling.top_speed` | 4 | Pixels a frame, along each axis |
 | `Scrolling.lookahead` | 4 | Columns or rows to fetch ahead |
 
-A tile is still on screen in the pause before it scrolls off, so the screen map has to hold a frame's
-move along with the view that it starts from. If it's never to make the camera wait, it needs
-`(top_speed + 14) / 8` spare columns, rounded down, and as many spare rows:
+A tile is still on screen in the pause before it scrolls off, so the screen map has to hold a
+frame's move along with the view that it starts from. If it's never to make the camera wait, it
+needs `(top_speed + 14) / 8` spare columns, rounded down, and as many spare rows:
 
 | `top_speed` | 1 | 2 to 9 | 10 to 17 | 18 to 25 |
 |-|-|-|-|-|
 | `map_columns - screen_columns`, and `map_rows - screen_rows` | 1 | 2 | 3 | 4 |
 
-Video memory has the slots first, at 32 bytes each, and then the screen map, row by row. They have to
-fit in 64 KB. An entry is 16 bits, little-endian: from the lowest, 10 for the slot, a flip of x, a
-flip of y, and 4 for the palette. A `Hardware` that breaks one of these limits panics where it's made.
+Video memory has the slots first, at 32 bytes each, and then the screen map, row by row. They have
+to fit in 64 KB. An entry is 16 bits, little-endian: from the lowest, 10 for the slot, a flip of x,
+a flip of y, and 4 for the palette. A `Hardware` that breaks one of these limits panics where it's
+made.
 
 ## Changing the map
 A change is a list of `NewCell`s, and may be empty. If a place is listed twice, its last cell wins.
@@ -110,10 +111,11 @@ A change is a list of `NewCell`s, and may be empty. If a place is listed twice, 
 Changes land in order, each on one frame, and a frame's `landed` says how many have so far.
 `streamer.world` has just those, so you can survey it or save it.
 
-A pause serves the water, then the camera's move, then changes, and then the strips ahead. A change's
-tiles may arrive over several pauses, and it lands in the first that has time and room to finish it.
-A cell is *on screen* if it's in the lit view before the pause or after it, and a change with no such
-cell needs no time or room. NOTES.md has the one exception, for a camera that has waited very long.
+A pause serves the water, then the camera's move, then changes, and then the strips ahead. A
+change's tiles may arrive over several pauses, and it lands in the first that has time and room to
+finish it. A cell is *on screen* if it's in the lit view before the pause or after it, and a change
+with no such cell needs no time or room. NOTES.md has the one exception, for a camera that has
+waited very long.
 
 | A frame's `stuck` | The oldest waiting change |
 |-|-|
@@ -132,21 +134,21 @@ camera. It saves six screens from the trip.
     stet build demo/main.stet -o tmp/demo && tmp/demo tmp/trip.bmp
 
 ## How it works
-The streamer keeps a rectangle of *ready* cells around the view. Each has its entry in the screen map
-and holds a reference to its tile's slot. It wants the cells that this frame's move crosses, then any
-change on screen, then the strips ahead, and then a border of one cell in case the camera turns. While
-one of those is missing, a pause begins by letting go of the ones after it.
+The streamer keeps a rectangle of *ready* cells around the view. Each has its entry in the screen
+map and holds a reference to its tile's slot. It wants the cells that this frame's move crosses,
+then any change on screen, then the strips ahead, and then a border of one cell in case the camera
+turns. While one of those is missing, a pause begins by letting go of the ones after it.
 
-The pause redraws the animated tiles that are due, each in the one slot that all its copies share. It
-then adds columns and rows, starting with the one that the camera will reach first. A strip that a
-diagonal move needs has its tiles counted first, so one that can't fit takes no time from the other
-axis. Last, the camera moves as far as is ready along each axis. A slot with no references keeps its
-tile until it's needed for another, so taking a cell back costs few bytes or none.
+The pause redraws the animated tiles that are due, each in the one slot that all its copies share.
+It then adds columns and rows, starting with the one that the camera will reach first. A strip that
+a diagonal move needs has its tiles counted first, so one that can't fit takes no time from the
+other axis. Last, the camera moves as far as is ready along each axis. A slot with no references
+keeps its tile until it's needed for another, so taking a cell back costs few bytes or none.
 
 To land a change, the streamer lets go of the cells that are off screen, and *pins* the tiles of the
-rest, so that they keep their slots for the pause. It loads the new tiles, and writes the entries only
-if they all fit. In the map, a block or a chunk that's shared is copied the first time that it changes,
-and after that is changed where it is.
+rest, so that they keep their slots for the pause. It loads the new tiles, and writes the entries
+only if they all fit. In the map, a block or a chunk that's shared is copied the first time that it
+changes, and after that is changed where it is.
 
 bench/main.stet times worlds of 16,384 by 16,384 cells. On one core of a server:
 
@@ -155,8 +157,8 @@ bench/main.stet times worlds of 16,384 by 16,384 cells. On one core of a server:
 | The demo's continent, repeated | 0.8 µs | 22 µs | 0.08 s |
 | Random cells of 4,096 tiles, where no chunk can be skipped | 1.5 µs | 24 µs | 39 s |
 
-Asking for a door on screen and landing it takes about 0.2 ms in the first, and 1.6 ms in the second,
-where each view around it has to be counted. That doesn't depend on the world's size.
+Asking for a door on screen and landing it takes about 0.2 ms in the first, and 1.6 ms in the
+second, where each view around it has to be counted. That doesn't depend on the world's size.
 
 ## What's proved, and what's tested
 These are proved for every world, every `Hardware` and any order of calls. The claims are on the
@@ -169,23 +171,24 @@ engine/variety.stet and engine/backlog.stet define their words.
 - **No frame shows part of a change.** That map is the first one with exactly the changes that the
   frame says have landed, whole and in order. Each gives the places that it lists their last cells,
   and touches no other. A jump lands them all. A refused change or jump alters nothing.
-- **A change with a cell outside the world, or a tile that doesn't exist, is refused** for the first.
+- **A change with a cell outside the world, or a tile that doesn't exist, is refused** for the
+  first.
 - **All copies of an animated tile change together.** Each shows the picture for the frame's number,
   however long the game has run.
 - **A tile on screen is never replaced.** After a pause, the slot of each cell that was on screen
   still has its tile, and the cell has the same entry unless a change gave it another. This compares
   memory before and after. That nothing is overwritten and put back within one pause is only tested.
 - **No frame moves more bytes than it allows.** The transfers that `each_transfer` hands over, each
-  with the hardware's `setup_cost`, add up to the frame's `spent`, which is within the budget and the
-  extra bytes. A console that makes them after each frame has the streamer's video memory
+  with the hardware's `setup_cost`, add up to the frame's `spent`, which is within the budget and
+  the extra bytes. A console that makes them after each frame has the streamer's video memory
   (engine/console.stet).
 - **The camera waits only when it has to.** Along each axis, it ends between where it was and where
   it was asked to go. If a pause had time left for one more tile, the screen is lit, and an axis
   stopped short only if one more pixel along it won't fit: the rectangle around that view and the
-  frame's first is too large for the screen map, or was too varied before the pause's changes. If the
-  camera couldn't move at all then, it's `:too_varied`, unless those changes freed it. On any lit
-  frame, it's `:on_time` exactly when it went as far as it was asked, and `:too_varied` only if it
-  didn't move and each straight step toward its target is.
+  frame's first is too large for the screen map, or was too varied before the pause's changes. If
+  the camera couldn't move at all then, it's `:too_varied`, unless those changes freed it. On any
+  lit frame, it's `:on_time` exactly when it went as far as it was asked, and `:too_varied` only if
+  it didn't move and each straight step toward its target is.
 - **The spare columns and rows above are enough** for the screen map to hold any one frame's move.
 - **Strips are fetched ahead.** After such a pause, the `lookahead` columns and rows ahead are in
   video memory, as far as the screen map and the world go, unless they and the view are too varied
@@ -202,8 +205,8 @@ engine/variety.stet and engine/backlog.stet define their words.
 These are only tested:
 - **That the camera gets there in the end.** The proofs are about one pause, and don't say that a
   full pause was well spent, or whose turn it was. Tests check that the camera reaches a target that
-  holds still, unless it's told `:too_varied`, and that with a clean survey it arrives along one axis
-  while the target shakes along the other. They also count the bytes on a few known trips.
+  holds still, unless it's told `:too_varied`, and that with a clean survey it arrives along one
+  axis while the target shakes along the other. They also count the bytes on a few known trips.
 - **That a pause which the camera waited for carried only the cells on its way,** and changes to
   them, where the move fits in the screen map.
 - **When a change lands, and when it's called stuck.** The proofs would allow one to wait for good.
@@ -216,10 +219,11 @@ These are only tested:
 The indexes and arithmetic in `survey`, `change` and `World.from_cells` are checked at run time, as
 are the limits of a `Hardware`, and that a changed map's blocks can be numbered in 32 bits.
 
-The tests also check the proved rules, with none of the claims' words. A referee replays the transfers
-on a memory of its own, over random maps, tight hardware, a wandering camera and random changes. On
-every frame it checks the screen, the budget, each wait, what that pause was spent on, the strips
-ahead, and why the oldest change is still waiting.
+The tests also check the proved rules, with none of the claims' words. A referee replays the
+transfers on a memory of its own, over random maps, tight hardware, a wandering camera and random
+changes. On every frame it checks the screen, the budget, each wait, what that pause was spent on,
+the strips ahead, and why the oldest change is still waiting.
 
 test/import.sh runs the example above in a project of its own. A program that imports the package
-proves some of its claims again, which adds some seconds to that program's first `stet prove`.
+proves some of its claims again, which adds about a minute to that program's first `stet prove`.
+slow/import.sh checks that those pass.

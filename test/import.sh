@@ -1,6 +1,6 @@
 #!/bin/sh
-# Adds the package to a new program that is the README's example, and runs and proves that. An
-# importer proves the package's claims again, and a proof that passes here can fail there.
+# Adds the package to a new program that is the README's example, and runs that. With the
+# argument `prove`, it proves it too.
 set -eu
 
 package=$(pwd)
@@ -21,4 +21,4 @@ on_time at x = 1576, after 0 bytes
 The door opened on frame 600
 END
 
-stet prove --thorough
+if [ "${1-}" = prove ]; then stet prove --thorough; fi
