@@ -1,21 +1,22 @@
 # Notes
 
 ## Open questions
-- **May changes off screen keep the camera waiting for good?** They need no time, so they land at
-  once. But if they redo the cells that it waits for faster than a pause can send them, that breaks
-  rule 2. I kept rule 2. Once the camera has waited for one strip, or the screen has been dark, for
-  two pauses for each cell of a view (1,914 by default), no change lands until it gets on. Those
-  changes aren't called stuck.
-- **Which cell is blamed when a change has a bad tile, and later a cell outside the world?** The
-  first cell with either fault, so here the bad tile. A cell with both is outside the world.
-- **Is a listed cell "changed" if the map already has it?** A change's entries are counted with all
-  such cells and with none, and it's sent the cheaper way. So it's stuck for time only if it is on
-  both readings.
+- **May the sprites take the time of the water on screen?** The ticket gives them up to the whole
+  pause. But a tile that isn't redrawn when it's due shows the wrong picture, which breaks rule 1. I
+  kept rule 1. On just those frames the sprites get less than the ticket says: all of the pause but
+  those redraws.
+- **Is a change stuck if its entries fit in what's left, but a tile that it needs doesn't?** Not by
+  the definition of `:time`, so it waits. If that went on for good it would break rule 7, so after a
+  very long time it's called stuck for time, as below. It could be called stuck at once instead.
+- **May the sprites hold up the camera, or keep the screen dark, for as long as they like?** I read
+  the ticket as yes, so rule 2 now depends on their leaving time.
 
 ## Rules that always hold
-1. Every tile that I see is the one that the map has there, with the changes that have landed.
+1. Every tile that I see is the one that the map has there, with the changes that have landed, and has
+   the picture for its frame.
 2. The camera waits if its next column or row isn't ready, and slides along the other axis
-   meanwhile.
+   meanwhile. What follows about waiting for good holds once the sprites leave each pause time for
+   its water and one more tile.
    - If the survey finds nothing, and the target stays on one side of the camera along an axis, the
      camera never waits for good along that axis, whatever the target does along the other.
    - On any map, a camera whose target holds still ends by arriving, or by being told `:too_varied`.
@@ -23,33 +24,49 @@
    - While a pause has time for another tile and the console has room, neither axis waits, and the
      strips ahead are fetched.
    - The camera never waits for time that went to cells that its move doesn't cross.
+   - Changes off screen can't keep it waiting for good. Once it has waited for one strip, or the
+     screen has been dark, for a very long time, no change lands until it gets on. Those changes
+     aren't called stuck. *A very long time* is two pauses for each cell of a view, or 1,914 by
+     default, whoever had their bytes.
 3. A tile that's still on screen is never replaced, even in the pause before it scrolls off, or the
    one in which its last cell changes.
 4. All copies of an animated tile change on the same frame, including those that a change brings.
-5. No frame moves more bytes than it allows.
+5. The bytes that the sprites got and those that the streamer spent never add up to more than the
+   pause has, which is the budget plus any extra bytes.
 6. If the survey finds nothing, the camera can go everywhere. Each place that it reports is one that
    really can't be shown.
 7. No frame shows part of a change. Changes land in order, each in the first pause that has time and
-   room to finish it. One with no cell on screen needs neither. Rule 2 comes first, as above.
-   - If the target stays at the camera, the oldest waiting change lands or is called stuck.
+   room to finish it. One with no cell on screen needs neither. Rule 2 comes first.
+   - If the target stays at the camera, the oldest waiting change lands or is called stuck. So once
+     the sprites and the water have left no time for a tile for a very long time, a change that
+     can't land is stuck for time.
    - A change is called stuck only for room or for time, as README.md defines them. It holds up
      later changes, but not the camera or the strips ahead.
 8. A change touches only the places that it lists, and a refused one touches nothing. No accepted
    change makes a view too varied that could be shown without it.
 9. A small change takes no longer in a huge world than in a small one, and changing the same places
    again and again doesn't make the stored map keep growing.
+10. The sprites get what they want, up to the whole pause less the water on screen that's due. If
+    they want nothing, the frames and transfers are those of a streamer that has no sprites.
 
 ## Other rules
+- Water that's off screen, or on a dark screen, never takes the sprites' bytes.
+- An animated tile is due on each frame whose number is a multiple of its period, even if its next
+  picture looks the same.
 - The budget holds from the first frame, so the screen is dark until the first view has arrived.
 - The camera stops short of art that's too varied. No wrong tile is shown to get it through.
 - An animated tile's picture depends only on the frame's number, which counts from 0 and includes
   dark frames. So tiles with the same period stay in step, on screen or off.
 - Water never runs late. So a view may have one fewer different animated tiles than a pause has time
   for, whatever their periods, and is too varied with more. The time that's left over is what keeps
-  the camera moving. Extra bytes don't raise this.
+  the camera moving. Extra bytes don't raise this, and sprites don't lower it.
 - A target outside the world takes the camera to the world's edge. The world doesn't wrap.
 - A start or a jump is refused if its view is too varied, or isn't all inside the world. A jump is
   judged with every waiting change made, and lands them all unless it's refused.
+- A change is refused for its first cell that's outside the world or has a bad tile, whichever fault
+  that is. A cell with both is outside the world.
+- A change's entries are counted with all the listed cells that the map already has, and with none,
+  and it's sent the cheaper way. So its entries don't fit only if they don't on both counts.
 - The camera moves before a change lands. So in the frame that takes down the art that blocked it,
   it's `:waiting`, and it moves in the next.
 - Time that a change can't use goes to the strips ahead. Where the slots can't hold both, those may
