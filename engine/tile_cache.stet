@@ -363,10 +363,13 @@ pub fn TileCache.pin_all(edit self, world: World, edit video: Video, tiles: [u32
     every tile in tiles { is_pinned(@pins, tile) }
   }
 
-  in_order = tiles.sorted_by(tile => (not @is_loaded(tile), world.tiles[tile].is_animated()))
-  for _done, tile in in_order {
+  // The ranks are made before the sort. A key that indexes by its tile is safe only if the sort
+  // gives it nothing but the list's items, and std only assumes that.
+  var ranked = tiles.map(tile => ((not @is_loaded(tile), world.tiles[tile].is_animated()), tile))
+  ranked.sort_by(((rank, _)) => rank)
+  for _done, (_, tile) in ranked {
     invariant @only_pinned(old self) and @pins.size == old @pins.size + _done
-    invariant every at in 0.._done { is_pinned(@pins, in_order[at]) }
+    invariant every at in 0.._done { is_pinned(@pins, ranked[at].1) }
 
     @pin(world, edit video, tile)
   }
