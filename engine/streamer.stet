@@ -290,6 +290,7 @@ pub fn Streamer.advance(edit self, target: Point, extra_bytes: u32 = 0) -> Frame
 
   number = @frames
   @frames = Size.of(number + 1) else out_of_frame_numbers()
+  @window.unpin(0)
   @video.begin_pause(allowance)
   @window.begin_frame(@world, edit @video, number)
   (status, stuck) = if @load_view() {

@@ -158,11 +158,19 @@ pub fn TileCache.new(hardware: Hardware, world: World) -> TileCache {
   }
 }
 
+// How many of the animated tiles that are in use have to be redrawn for a frame.
+pub fn TileCache.due_count(self, frame: Size) -> Int {
+  claim never panics
+  claim 0 <= result <= @max_animated
+
+  @animated.count(slot => @stale_at[slot] <= frame)
+}
+
 // Brings each animated tile that's in use up to date. It has to come first in the frame's pause.
 pub fn TileCache.begin_frame(edit self, world: World, edit video: Video, frame: Size) {
   proved require @matches(world, video.memory), frame >= @frame
   proved require video.spent == 0
-  proved require @max_animated * (video.setup_cost + picture_bytes) <= video.allowance
+  proved require @due_count(frame) * (video.setup_cost + picture_bytes) <= video.allowance
   claim never panics
   claim @matches(world, video.memory) and @wrote_only_slots(old video, video)
   claim @frame == frame and identical(@slots, old @slots) and identical(@holders, old @holders)

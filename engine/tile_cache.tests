@@ -22,6 +22,23 @@ test "water keeps exact time, however long the game has run" {
   }
 }
 
+test "a pause needs time for just the water that's due" {
+  tiles = List.filled_by(3, at => Tile { pictures: [[0; 32], [1; 32]], period: u32(at + 2) })
+  world = World.from_cells(tiles, 1, 1, (x, _) => Cell { tile: u32(x % 3) })
+  var video = Video.new(Hardware {}), cache = TileCache.new(Hardware {}, world)
+  video.begin_pause(512)
+  cache.pin_all(world, edit video, [0, 1, 2])
+
+  // The tile whose period is 4 is left as a spare.
+  cache.unpin(2)
+  for at, due in [0, 1, 1, 1, 0, 2] {
+    expect cache.due_count(at + 1) == due
+    video.begin_pause(due * 40)
+    cache.begin_frame(world, edit video, at + 1)
+    expect video.spent == due * 40
+  }
+}
+
 test "there's room for some cells exactly if they can all be acquired" (row: [u8; 8]) {
   // There are four slots, and a pause has time for two of the three animated tiles.
   hardware = Hardware { slots: 4, budget: 120 }

@@ -98,19 +98,22 @@ pub fn Window.restart(edit self, world: ProofOnly<World>, video: Video, view: Re
   @ready = Rect { ..view, right: view.left }
 }
 
-// Takes out the last pause's pins, and brings the animated tiles up to date. It has to come first
-// in the frame's pause.
+// The bytes that `begin_frame` takes.
+pub fn Window.redraw_cost(self, frame: Size) -> Int {
+  @tiles.due_count(frame) * (Int(@hardware.setup_cost) + picture_bytes)
+}
+
+// Brings the animated tiles up to date. It has to come first in the frame's pause.
 pub fn Window.begin_frame(edit self, world: World, edit video: Video, frame: Size) {
   proved require @is_sound(world, video.memory), frame >= @tiles.frame
-  proved require video.spent == 0, video.allowance >= @hardware.budget
+  proved require video.spent == 0, video.allowance >= @redraw_cost(frame)
   proved require video.setup_cost == @hardware.setup_cost
   claim never panics
   claim @is_sound(world, video.memory) and video.follows(old video)
   claim @tiles.frame == frame and @ready == old @ready and @hardware == old @hardware
   claim has_same_entries(@hardware, old video.memory, video.memory, @ready)
-  claim @tiles.pins.is_empty()
+  claim @tiles.pins == old @tiles.pins
 
-  @tiles.unpin(0)
   @tiles.begin_frame(world, edit video, frame)
 }
 
