@@ -9,6 +9,7 @@ fn run_console(
   edit memory: [u8],
   target: Point,
   extra_bytes: u32,
+  sprite_bytes: u32,
 ) -> (Frame, Int) {
   proved require memory == streamer.video.memory
 
@@ -18,10 +19,12 @@ fn run_console(
     shows(streamer.world, streamer.hardware, memory, streamer.view(), result.0.number)
   }
 
-  // The transfers that it's handed, at its own setup cost, fit in the pause.
-  claim result.1 == result.0.spent and result.1 <= Int(old streamer.hardware.budget) + extra_bytes
+  // The transfers that it's handed, at its own setup cost, fit in the pause beside its sprites.
+  claim result.1 == result.0.spent
+  claim result.0.sprite_bytes >= 0
+    and result.0.sprite_bytes + result.1 <= Int(old streamer.hardware.budget) + extra_bytes
 
-  frame = streamer.advance(target, extra_bytes)
+  frame = streamer.advance(target, extra_bytes, sprite_bytes)
   (frame, make_transfers(streamer, edit memory))
 }
 

@@ -50,8 +50,11 @@ pub data Frame {
   camera: Point,
   scroll: Point,
 
-  // How much of the pause before this frame was used, in bytes, including each transfer's setup.
+  // How many bytes of the pause before this frame the transfers used, including each one's setup.
   spent: Int,
+
+  // How many the sprites got. The caller sends those itself, so they aren't in `spent`.
+  sprite_bytes: Int = 0,
 
   // How many changes have landed so far, including any in this frame's pause.
   landed: Int = 0,
@@ -220,8 +223,15 @@ fn check_view(world: World, planned: Change, hardware: Hardware, camera: Point) 
 }
 
 // Runs one pause, and returns the frame that follows it. The camera heads for `target`, and stops
-// at the world's edge. `extra_bytes` is added to this pause's budget.
-pub fn Streamer.advance(edit self, target: Point, extra_bytes: u32 = 0) -> Frame {
+// at the world's edge. `extra_bytes` is added to this pause's budget. `sprite_bytes` is how much of
+// the pause the caller's sprites want, and only the water on screen comes before them.
+pub fn Streamer.advance(
+  edit self,
+  target: Point,
+  extra_bytes: u32 = 0,
+  sprite_bytes: u32 = 0,
+) -> Frame {
+  spec whole_pause = Int(old @hardware.budget) + extra_bytes
   spec from = old @camera
   spec asked = asked_for(old @world, old @hardware, from, target, old @scrolling.top_speed)
   spec ahead =
@@ -230,7 +240,8 @@ pub fn Streamer.advance(edit self, target: Point, extra_bytes: u32 = 0) -> Frame
   claim terminates
   claim @hardware == old @hardware and @scrolling == old @scrolling
   claim @video.before_pause == old @video.memory
-  claim result.spent == @video.spent and result.spent <= Int(old @hardware.budget) + extra_bytes
+  claim result.spent == @video.spent and result.sprite_bytes + result.spent <= whole_pause
+  claim 0 <= result.sprite_bytes <= sprite_bytes
 
   // The map gets the changes that the frame says have landed, whole and in order, and nothing else.
   claim result.landed == @backlog.landed and @backlog.has_landed(old @backlog, old @world, @world)
@@ -267,7 +278,7 @@ pub fn Streamer.advance(edit self, target: Point, extra_bytes: u32 = 0) -> Frame
   // If the pause had time for one more tile, then the screen is lit, each axis stopped only where
   // the console can't hold its way on, and the strips ahead are there unless they're too varied.
   // The move comes before any change, and the strips share their room with the tiles it replaced.
-  claim if result.spent + @hardware.setup_cost + 32 <= Int(@hardware.budget) + extra_bytes {
+  claim if result.sprite_bytes + result.spent + @hardware.setup_cost + 32 <= whole_pause {
     @is_lit()
       and went_as_far_as_fits(old @world, @hardware, from, result.camera, asked)
       and (shows(@world, @hardware, @video.memory, ahead, result.number)
@@ -275,22 +286,23 @@ pub fn Streamer.advance(edit self, target: Point, extra_bytes: u32 = 0) -> Frame
   }
 
   // After such a pause, a camera that hasn't moved is told to wait only if a change has freed it.
-  claim if result.spent + @hardware.setup_cost + 32 <= Int(@hardware.budget) + extra_bytes {
+  claim if result.sprite_bytes + result.spent + @hardware.setup_cost + 32 <= whole_pause {
     result.camera != from or result.status is not :waiting or @is_freed(old self, asked)
   }
 
   course = @course_toward(target)
-  allowance = Int(@hardware.budget) + extra_bytes
+  pause = Int(@hardware.budget) + extra_bytes
+  left = pause - min(sprite_bytes, pause)
   was_lit = @is_lit()
-  @is_changing = was_lit and @has_change_to_serve(course, allowance)
+  @is_changing = was_lit and @has_change_to_serve(course, left)
   if was_lit {
     keep = course.worth_keeping(@window.ready, @world.bounds(), @scrolling.lookahead, @is_changing)
     @window.shrink_to(proof_only(@world), @video, keep)
   }
 
+  allowance = max(left, @shed_water(left))
   number = @frames
   @frames = Size.of(number + 1) else out_of_frame_numbers()
-  @window.unpin(0)
   @video.begin_pause(allowance)
   @window.begin_frame(@world, edit @video, number)
   (status, stuck) = if @load_view() {
@@ -307,9 +319,27 @@ pub fn Streamer.advance(edit self, target: Point, extra_bytes: u32 = 0) -> Frame
     camera: @camera,
     scroll: @scroll(),
     spent: @video.spent,
+    sprite_bytes: pause - allowance,
     landed: @backlog.landed,
     stuck,
   }
+}
+
+// Returns the bytes that the coming pause needs for water. If that would be more than is `left`, it
+// first lets go of every cell that's off screen. Taking back those that aren't stale costs no
+// bytes.
+fn Streamer.shed_water(edit self, left: Int) -> Int {
+  @window.unpin(0)
+  if @window.redraw_cost(@frames) > left {
+    view = @view()
+    if @is_lit() {
+      @window.shrink_to(proof_only(@world), @video, view)
+    } else {
+      @window.restart(proof_only(@world), @video, view)
+    }
+  }
+
+  @window.redraw_cost(@frames)
 }
 
 spec fn Streamer.spares_screen(self, earlier: Streamer) -> Bool {

@@ -2,33 +2,9 @@ import overworld {
   BadChange, Cell, Frame, Hardware, NewCell, Point, Scrolling, Streamer, Tile, World, survey,
 }
 import random
+import ./games { door, flood, origin, plain, put, settled, stand, transfers_of, watery }
 import ./referee { Referee }
 import ./scenes { Scene, random_cells, random_scene, random_scrolling, random_tile }
-
-const origin = Point { x: 0, y: 0 }
-
-fn put(column: Int, row: Int, tile: u32) -> NewCell { NewCell { column, row, cell: Cell { tile } } }
-
-// A map of 8 by 4 chunks and five tiles, which has tile 0 everywhere but at `marks`.
-fn plain(hardware: Hardware = Hardware {}, marks: [NewCell] = []) -> Scene {
-  var rng = random.new(1)
-  tiles = List.filled_by(5, _ => random_tile(edit rng))
-  cells = List.filled(128 * 64, Cell { tile: 0 })
-  Scene { hardware, tiles, columns: 128, rows: 64, cells }.changed(marks)
-}
-
-// A game that has run for 20 frames.
-fn settled(take scene: Scene, camera: Point = origin) -> Referee {
-  var referee = Referee.new(scene, camera)
-  _ = stand(edit referee, 20)
-  referee
-}
-
-// Runs some frames with the target at the camera, and returns the last.
-fn stand(edit referee: Referee, frames: Int = 1) -> Frame {
-  for _ in 1..frames { _ = referee.advance(referee.streamer.camera) }
-  referee.advance(referee.streamer.camera)
-}
 
 test "a change is judged with the earlier ones made, and is refused whole" {
   var referee = settled(plain(Hardware { slots: 2 }, [put(60, 5, 1)]))
@@ -86,10 +62,6 @@ test "a change lands at once on a dark screen, even in a column that has arrived
   frame = stand(edit referee)
   expect frame.status == :loading and frame.landed == 1
   expect referee.travel(origin).status == :on_time
-}
-
-fn door() -> List<NewCell> {
-  [put(10, 10, 1), put(11, 10, 2), put(10, 11, 3), put(11, 11, 4)]
 }
 
 test "a door opens on the first frame" {
@@ -154,9 +126,6 @@ test "a door's tiles arrive over several pauses, and it opens all at once" {
   }
 }
 
-// Gives tile 1 to the screen's first rows.
-fn flood(rows: Size) -> List<NewCell> { List.filled_by(32 * rows, at => put(at % 32, at / 32, 1)) }
-
 test "entries that only just fit in a pause wait for their tile" {
   var referee = settled(plain())
   _ = referee.change(flood(7))
@@ -206,13 +175,6 @@ test "a strip that was fetched ahead shows a place's last new cell" {
   }
 
   expect referee.streamer.pixels() == plain(marks: [last]).pixels(Point { x: 28, y: 0 }, 26)
-}
-
-// Tiles 1 and 2 have two pictures each.
-fn watery(hardware: Hardware, marks: [NewCell], period: u32) -> Scene {
-  var scene = plain(hardware, marks), rng = random.new(2)
-  for tile in [1, 2] { scene.tiles[tile] = random_tile(edit rng, 2, period) }
-  scene
 }
 
 test "new water is in step with the old, and more than a pause has time for is refused" {
@@ -265,12 +227,6 @@ test "with the camera still, the oldest change lands or is called stuck" (seed: 
       expect frames <= 4 * referee.patience()
     }
   }
-}
-
-fn transfers_of(streamer: Streamer) -> List<(Int, Int, List<u8>)> {
-  var transfers = List<(Int, Int, List<u8>)>()
-  streamer.each_transfer((address, stride, bytes) => transfers.push((address, stride, copy bytes)))
-  transfers
 }
 
 test "a change that's stuck, or far away, leaves the camera and the transfers as they were" {

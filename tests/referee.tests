@@ -33,14 +33,24 @@ pub fn Referee.new(
   Referee { scene, streamer, scrolling, memory: List.filled(size, u8(0)) }
 }
 
-pub fn Referee.advance(edit self, target: Point, extra_bytes: u32 = 0) -> Frame {
+pub fn Referee.advance(
+  edit self,
+  target: Point,
+  extra_bytes: u32 = 0,
+  sprite_bytes: u32 = 0,
+) -> Frame {
   before = @streamer.camera
-  frame = @streamer.advance(target, extra_bytes)
+  frame = @streamer.advance(target, extra_bytes, sprite_bytes)
   expect frame.number == @frames
   @frames += 1
 
+  // Only the water on screen comes before the sprites, and the streamer has what they leave.
+  pause = Int(@scene.hardware.budget) + extra_bytes
+  expect frame.sprite_bytes == min(sprite_bytes, pause - @water_cost(frame.number))
+  allowance = pause - frame.sprite_bytes
+
   // A pause that could have carried one more tile has no excuse for work that it left undone.
-  has_time = frame.spent + @scene.hardware.setup_cost + 32 <= @scene.hardware.budget + extra_bytes
+  has_time = frame.spent + @scene.hardware.setup_cost + 32 <= allowance
   asked = if frame.status is :loading { before } else { @asked_for(before, target) }
 
   // The camera's move comes before the changes, so it's judged on the map that the pause began
@@ -54,7 +64,7 @@ pub fn Referee.advance(edit self, target: Point, extra_bytes: u32 = 0) -> Frame 
   while @landed < frame.landed { @land_oldest() }
   expect frame.landed == @landed
   expect frame.spent == @apply_transfers(frame.number)
-  expect frame.spent <= @scene.hardware.budget + extra_bytes
+  expect frame.spent <= allowance
 
   stands = (asked.x != before.x and frame.camera.x == before.x)
     or (asked.y != before.y and frame.camera.y == before.y)
@@ -78,7 +88,6 @@ pub fn Referee.advance(edit self, target: Point, extra_bytes: u32 = 0) -> Frame 
     if is_overdue and frame.stuck is none { return frame }
 
     // With the camera still, the whole pause is for the water on screen and the oldest change.
-    allowance = Int(@scene.hardware.budget) + extra_bytes
     offered = if was_lit and asked == before { allowance } else { allowance - frame.spent }
     on_screen =
       @scene.visible(if was_lit { before } else { frame.camera }) + @scene.visible(frame.camera)
@@ -86,6 +95,12 @@ pub fn Referee.advance(edit self, target: Point, extra_bytes: u32 = 0) -> Frame 
   }
 
   frame
+}
+
+// One transfer for each tile of the last frame that moves on to its next picture in this one.
+fn Referee.water_cost(self, frame: Int) -> Int {
+  due = @slots_on_screen.values().filter(tile => frame % @scene.tiles[tile].period == 0)
+  @scene.count_animated(Set.of(due)) * (Int(@scene.hardware.setup_cost) + 32)
 }
 
 // The oldest waiting change has to have a reason to wait, if it was `offered` some bytes.

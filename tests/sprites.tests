@@ -1,0 +1,136 @@
+// The caller's sprites take part of a pause.
+
+import overworld { Cell, Hardware, Point, Scrolling }
+import ./games { door, flood, origin, plain, put, settled, stand, transfers_of, watery }
+import ./referee { Referee }
+import ./scenes { Scene }
+
+const everything: u32 = 4_294_967_295
+
+test "the sprites get what they want, up to the whole pause, for one frame" {
+  var referee = settled(plain())
+  frames = [
+    referee.advance(origin, sprite_bytes: 200),
+    referee.advance(origin, sprite_bytes: everything),
+    referee.advance(origin, extra_bytes: 100, sprite_bytes: 700),
+    referee.advance(origin),
+  ]
+
+  expect frames.map(frame => frame.sprite_bytes) == [200, 512, 612, 0]
+  expect frames.all(frame => frame.status == :on_time and frame.spent == 0)
+}
+
+test "a door takes as many pauses as the sprites make it" {
+  (extra_bytes, sprite_bytes, spending): (u32, u32, List<Int>) =
+    each((0, 328, [184]), (0, 329, [160, 24]), (100, 532, [80, 80, 24]))
+  var referee = settled(plain())
+  _ = referee.change(door())
+  for at, spent in spending {
+    frame = referee.advance(origin, extra_bytes, sprite_bytes)
+    expect frame.sprite_bytes == sprite_bytes and frame.spent == spent
+    expect frame.landed == Int(at == spending.size - 1) and frame.stuck is none
+  }
+}
+
+test "whether a change is stuck for time is judged on what's left" {
+  var referee = settled(plain())
+  _ = referee.change(flood(7))
+  for _ in 0..5 {
+    frame = referee.advance(origin, sprite_bytes: 9)
+    expect frame.sprite_bytes == 9 and frame.landed == 0 and frame.stuck == :time
+  }
+
+  expect referee.advance(origin, sprite_bytes: 8).stuck is none
+  seventh = referee.advance(origin, sprite_bytes: 8)
+  expect (seventh.sprite_bytes, seventh.spent, seventh.landed) == (8, 504, 1)
+}
+
+fn striped(hardware: Hardware = Hardware {}) -> Scene {
+  cells = List.filled_by(128 * 64, at => Cell { tile: u32(at % 128 % 5), palette: 1 })
+  Scene { ..plain(hardware), cells }
+}
+
+test "sprites keep the screen dark for as long as a smaller budget would" {
+  var referee = Referee.new(striped(), origin)
+  var smaller = Referee.new(striped(Hardware { budget: 128 }), origin)
+  for number in 0..30 {
+    frame = referee.advance(origin, sprite_bytes: 384)
+    expect frame.sprite_bytes == 384 and (frame.status is :loading) == (number < 18)
+
+    other = smaller.advance(origin)
+    expect frame.status == other.status and frame.spent == other.spent
+    expect transfers_of(referee.streamer) == transfers_of(smaller.streamer)
+  }
+}
+
+const east = Point { x: 400, y: 0 }
+
+// Each frame's move takes a new column, of 64 bytes.
+fn striped_sprint() -> Referee {
+  var referee = Referee.new(striped(), origin, Scrolling { top_speed: 8, lookahead: 0 })
+  _ = stand(edit referee, 20)
+  referee
+}
+
+test "the camera is on time if the sprites leave just enough for its column" {
+  var referee = striped_sprint()
+  for _ in 0..50 {
+    frame = referee.advance(east, sprite_bytes: 448)
+    expect frame.sprite_bytes == 448 and frame.status == :on_time
+  }
+
+  expect referee.streamer.camera == east
+}
+
+test "the camera waits by turns while the sprites leave it less" {
+  var referee = striped_sprint()
+  for turn in 0..10 {
+    frame = referee.advance(east, sprite_bytes: 472)
+    expect frame.sprite_bytes == 472
+    expect frame.status == if turn % 2 == 0 { :waiting } else { :on_time }
+  }
+
+  expect referee.streamer.camera == Point { x: 40, y: 0 }
+  last = referee.advance(east)
+  expect last.status == :on_time and last.camera == Point { x: 48, y: 0 } and last.spent == 64
+}
+
+test "the water on screen comes before the sprites, on just the frames when it's due" {
+  scene = watery(Hardware {}, [put(2, 2, 1), put(3, 2, 1), put(4, 2, 2)], 3)
+  var referee = settled(scene)
+  wanted: u32 = each(432, 433, 512)
+  for _ in 0..6 {
+    frame = referee.advance(origin, sprite_bytes: wanted)
+    expect frame.sprite_bytes == if frame.number % 3 == 0 { 432 } else { wanted }
+    expect referee.streamer.pixels() == scene.pixels(origin, frame.number)
+  }
+}
+
+test "water that's off screen gives way to the sprites, and the camera goes on until it gets there" {
+  var referee = settled(watery(Hardware {}, [put(34, 2, 1)], 1))
+  expect referee.advance(east).spent >= 40
+  for x in [8, 12, 16, 16] {
+    frame = referee.advance(east, sprite_bytes: everything)
+    expect frame.sprite_bytes == 512 and frame.camera.x == x
+  }
+
+  expect referee.advance(east, sprite_bytes: 472).status == :on_time
+}
+
+test "water on a dark screen gives way to the sprites" {
+  var referee = Referee.new(watery(Hardware {}, [put(0, 2, 1), put(20, 2, 3)], 1), origin)
+  expect referee.advance(origin, sprite_bytes: 412).spent == 90
+  dark = referee.advance(origin, sprite_bytes: everything)
+  expect dark.status == :loading and dark.sprite_bytes == 512
+
+  // Only the water is sent again, and then tile 3 and its entry.
+  lit = referee.advance(origin)
+  expect lit.status == :on_time and lit.spent == 90
+}
+
+test "water that a change has just taken away gives way to the sprites" {
+  var referee = settled(watery(Hardware {}, [put(2, 2, 1)], 1))
+  _ = referee.change([put(2, 2, 0)])
+  expect referee.advance(origin).landed == 1
+  expect referee.advance(origin, sprite_bytes: everything).sprite_bytes == 512
+}
