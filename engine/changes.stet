@@ -99,8 +99,13 @@ fn Streamer.view_after(self, change: Change) -> Change {
 
 // Cells that change on every frame while the camera waits for them might never all arrive. So once
 // it has waited a pause for each tile and entry of a view, no change lands until it has got on.
-fn Streamer.is_overdue(self) -> Bool {
-  @frames - @waiting_since > 2 * (@hardware.screen_columns + 1) * (@hardware.screen_rows + 1)
+fn Streamer.is_overdue(self) -> Bool { @is_long_after(@waiting_since) }
+
+// Sprites may leave time for a change's entries, but never for a tile that it needs.
+fn Streamer.is_starved(self) -> Bool { @is_long_after(@starved_since) }
+
+fn Streamer.is_long_after(self, frames: Size) -> Bool {
+  @frames - frames > 2 * (@hardware.screen_columns + 1) * (@hardware.screen_rows + 1)
 }
 
 // No cell is on a dark screen, so every change lands. If one alters what has arrived of the view,
@@ -150,5 +155,6 @@ fn Streamer.land_changes(edit self, screen: Screen, way: Rect) -> Stuck? {
   proof ready_cells_are_right(@window, @world, @video.memory)
   if @backlog.is_empty() or @is_overdue() { return none }
 
-  land(edit @backlog, edit @world, edit @window, edit @video, screen, way)
+  stuck = land(edit @backlog, edit @world, edit @window, edit @video, screen, way)
+  if stuck is none and not @backlog.is_empty() and @is_starved() { :time } else { stuck }
 }

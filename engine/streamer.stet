@@ -91,6 +91,9 @@ pub type Streamer {
   // How many frames there had been when the screen went dark, or the camera began to wait for time.
   waiting_since: Size = 0,
 
+  // How many there had been when the sprites and the water last left time for a tile.
+  starved_since: Size = 0,
+
   // Whether this pause began with a change on screen that isn't stuck.
   is_changing: Bool = false,
 }
@@ -305,6 +308,8 @@ pub fn Streamer.advance(
   @frames = Size.of(number + 1) else out_of_frame_numbers()
   @video.begin_pause(allowance)
   @window.begin_frame(@world, edit @video, number)
+  if @video.room() >= picture_bytes { @starved_since = @frames }
+
   (status, stuck) = if @load_view() {
     @serve(course, was_lit)
   } else {

@@ -16,6 +16,9 @@ pub type Referee {
   // For how many frames in a row the screen has been dark, or an axis has stood short of time.
   waited: Int = 0,
 
+  // For how many the sprites have had part of a pause that ended with no time for a tile.
+  crowded: Int = 0,
+
   // The tile in each slot that the last frame showed, and the entries that it showed them by.
   slots_on_screen: Map<Int, u32> = Map(),
   entries_on_screen: Set<Int> = Set(),
@@ -69,8 +72,8 @@ pub fn Referee.advance(
   stands = (asked.x != before.x and frame.camera.x == before.x)
     or (asked.y != before.y and frame.camera.y == before.y)
   @waited = if frame.status is :loading or (stands and not has_time) { @waited + 1 } else { 0 }
-  is_overdue =
-    @waited > 2 * (@scene.hardware.screen_columns + 1) * (@scene.hardware.screen_rows + 1)
+  @crowded = if frame.sprite_bytes > extra_bytes and not has_time { @crowded + 1 } else { 0 }
+  is_overdue = @is_very_long(@waited)
   if frame.status is :loading {
     expect frame.camera == before and not was_lit and not has_time
     expect (@waiting.is_empty() or is_overdue) and frame.stuck is none
@@ -95,6 +98,10 @@ pub fn Referee.advance(
   }
 
   frame
+}
+
+fn Referee.is_very_long(self, frames: Int) -> Bool {
+  frames > 2 * (@scene.hardware.screen_columns + 1) * (@scene.hardware.screen_rows + 1)
 }
 
 // One transfer for each tile of the last frame that moves on to its next picture in this one.
@@ -131,7 +138,12 @@ fn Referee.check_waiting(
   per_tile = Int(@scene.hardware.setup_cost) + 32
   last_pause =
     min(@entry_cost(listed), @entry_cost(different)) + @scene.count_animated(tiles) * per_tile
-  expect if last_pause > allowance { frame.stuck == :time } else { frame.stuck is none }
+  is_starved = @is_very_long(@crowded) and frame.stuck == :time
+  expect if last_pause > allowance {
+    frame.stuck == :time
+  } else {
+    frame.stuck is none or is_starved
+  }
 
   arrivals = tiles.difference(old_tiles)
   expect last_pause + (arrivals.size - @scene.count_animated(arrivals)) * per_tile > offered

@@ -1,9 +1,10 @@
 // The caller's sprites take part of a pause.
 
 import overworld { Cell, Hardware, Point, Scrolling }
+import random
 import ./games { door, flood, origin, plain, put, settled, stand, transfers_of, watery }
 import ./referee { Referee }
-import ./scenes { Scene }
+import ./scenes { Scene, random_cells, random_scene, random_scrolling }
 
 const everything: u32 = 4_294_967_295
 
@@ -43,6 +44,26 @@ test "whether a change is stuck for time is judged on what's left" {
   expect referee.advance(origin, sprite_bytes: 8).stuck is none
   seventh = referee.advance(origin, sprite_bytes: 8)
   expect (seventh.sprite_bytes, seventh.spent, seventh.landed) == (8, 504, 1)
+}
+
+test "a change whose entries fit, but never a tile, is called stuck after a very long time" {
+  // That's 2 * 3 * 3 pauses. The sprites leave 39 bytes, after any water.
+  (tile, sprite_bytes): (u32, u32) = each((0, 473), (1, 433))
+  var referee =
+    settled(watery(Hardware { screen_columns: 2, screen_rows: 2 }, [put(0, 0, tile)], 1))
+  _ = referee.change([put(1, 1, 3), put(0, 1, 4)])
+  for _ in 0..18 {
+    expect referee.advance(origin, 0, sprite_bytes).stuck is none
+  }
+
+  for _ in 0..2 {
+    expect referee.advance(origin, 0, sprite_bytes).stuck == :time
+  }
+
+  for landed in [0, 0, 1] {
+    frame = referee.advance(origin, 0, sprite_bytes - 1)
+    expect frame.stuck is none and frame.landed == landed
+  }
 }
 
 fn striped(hardware: Hardware = Hardware {}) -> Scene {
@@ -133,4 +154,68 @@ test "water that a change has just taken away gives way to the sprites" {
   _ = referee.change([put(2, 2, 0)])
   expect referee.advance(origin).landed == 1
   expect referee.advance(origin, sprite_bytes: everything).sprite_bytes == 512
+}
+
+// Often nothing, and otherwise anything up to a little more than the budget.
+fn random_want(edit rng: random.Rng, scene: Scene) -> u32 {
+  if rng.chance(0.3) { 0 } else { u32(rng.below(scene.hardware.budget + 20)) }
+}
+
+test "the rules hold whatever the sprites want" (seed: u64) {
+  var rng = random.new(seed)
+  var referee = Referee.new(random_scene(edit rng), origin, random_scrolling(edit rng))
+  var target = origin, wanted: u32 = 0
+  for _ in 0..150 {
+    if rng.chance(0.15) {
+      target = Point { x: rng.below(500) - 50, y: rng.below(350) - 50 }
+    }
+
+    if rng.chance(0.05) { target = referee.streamer.camera }
+    if rng.chance(0.03) { referee.try_jump(target) }
+    while rng.chance(0.1) {
+      _ = referee.try_change(random_cells(edit rng, referee.scene, referee.streamer.camera))
+    }
+
+    if rng.chance(0.5) { wanted = random_want(edit rng, referee.scene) }
+    _ = referee.advance(target, u32(rng.below(2) * rng.below(60)), wanted)
+  }
+}
+
+test "the camera gets there if the sprites spare only some pauses" (seed: u64) {
+  var rng = random.new(seed)
+  scene = random_scene(edit rng)
+  var referee = Referee.new(scene, origin, random_scrolling(edit rng))
+  last = scene.last_camera()
+  referee.try_jump(Point { x: rng.below(last.x + 1), y: rng.below(last.y + 1) })
+  target = Point { x: rng.below(last.x + 1), y: rng.below(last.y + 1) }
+
+  // What they want repeats, so the camera can't get through by luck.
+  wants = List.filled_by(1 + rng.below(3), _ => random_want(edit rng, scene)) + [0]
+  var number = 0, idle = 0
+  while referee.streamer.camera != target {
+    before = referee.streamer.camera
+    frame = referee.advance(target, sprite_bytes: wants[number % wants.size])
+    if frame.status is :too_varied { return }
+
+    idle = if frame.camera == before { idle + 1 } else { 0 }
+    expect idle <= wants.size * referee.patience()
+    number += 1
+  }
+}
+
+test "with the camera still, a change lands or is called stuck whatever they want" (seed: u64) {
+  var rng = random.new(seed)
+  var referee = Referee.new(random_scene(edit rng), origin, random_scrolling(edit rng))
+  for _ in 0..4 {
+    referee.try_jump(Point { x: rng.below(90), y: rng.below(90) })
+    camera = referee.travel(referee.streamer.camera).camera
+    _ = referee.try_change(random_cells(edit rng, referee.scene, camera))
+    wants = List.filled_by(1 + rng.below(3), _ => random_want(edit rng, referee.scene))
+    var frames = 0
+    while referee.advance(camera, sprite_bytes: wants[frames % wants.size]).stuck is none
+        and not referee.waiting.is_empty() {
+      frames += 1
+      expect frames <= 4 * referee.patience()
+    }
+  }
 }
