@@ -5,7 +5,7 @@ part proofs/promises
 import ./display { entry_at, picture_in, pixel_at, pixel_of }
 import ./geometry { Place, Point, Rect }
 import ./hardware { Hardware }
-import ./variety { is_too_varied }
+import ./variety { appears, is_too_varied }
 import ./world { World }
 
 // Whether video memory has each cell of an area as the map has it: its flips, its palette, and a
@@ -65,6 +65,27 @@ pub spec fn keeps_entries(
     if area.has(place) and new_world.cell_at(place) == old_world.cell_at(place) {
       entry_at(hardware, after, place) == entry_at(hardware, before, place)
     }
+  }
+}
+
+// Whether some bytes are one redraw each for different tiles of an area that are due on a frame.
+pub spec fn is_owed_to_water(
+  world: World,
+  hardware: Hardware,
+  area: Rect,
+  frame: Int,
+  bytes: Int,
+) -> Bool {
+  opaque
+
+  any tiles: List<u32> {
+    are_due(world, area, frame, tiles) and bytes == tiles.size * (hardware.setup_cost + 32)
+  }
+}
+
+pub spec fn are_due(world: World, area: Rect, frame: Int, tiles: [u32]) -> Bool {
+  tiles.all_distinct(tile => tile) and every tile in tiles {
+    appears(world, area, tile) and tile < world.tiles.size and world.tiles[tile].is_due(frame)
   }
 }
 

@@ -10,14 +10,16 @@ import ./impact { new_hotspot }
 import ./landing { has_left_sound, land }
 import ./patch { Patch, Screen, Stuck }
 import ./promises {
-  asked_for, draws_the_map, map_pixel, is_between, is_walled_in, keeps_entries, keeps_slots, shows,
-  strips_ahead, went_as_far_as_fits,
+  asked_for, draws_the_map, map_pixel, is_between, is_owed_to_water, is_walled_in, keeps_entries,
+  keeps_slots, shows, strips_ahead, went_as_far_as_fits,
 }
 import ./schedule {
   Course, border_comes_last, ends_at_goal, no_deadline, stays_blocked, why_it_stops,
 }
 import ./survey { Hotspot, hotspot_at }
-import ./tile_cache { Shortage, crowded_by_old_tiles, is_crowded, larger_is_crowded }
+import ./tile_cache {
+  Shortage, crowded_by_old_tiles, is_crowded, larger_is_crowded, stale_slots_are_due,
+}
 import ./variety {
   are_too_varied, as_it_would_be, is_too_varied, larger_is_too_varied, old_tiles_count,
   only_its_cells_count, would_be_too_varied,
@@ -244,7 +246,11 @@ pub fn Streamer.advance(
   claim @hardware == old @hardware and @scrolling == old @scrolling
   claim @video.before_pause == old @video.memory
   claim result.spent == @video.spent and result.sprite_bytes + result.spent <= whole_pause
+
+  // The sprites get what they want, or else all of the pause but what the water on screen is owed.
   claim 0 <= result.sprite_bytes <= sprite_bytes
+  claim result.sprite_bytes == min(sprite_bytes, whole_pause)
+    or (old self).owes_water(whole_pause - result.sprite_bytes)
 
   // The map gets the changes that the frame says have landed, whole and in order, and nothing else.
   claim result.landed == @backlog.landed and @backlog.has_landed(old @backlog, old @world, @world)
@@ -333,18 +339,35 @@ pub fn Streamer.advance(
 // Returns the bytes that the coming pause needs for water. If that would be more than is `left`, it
 // first lets go of every cell that's off screen. Taking back those that aren't stale costs no
 // bytes.
-fn Streamer.shed_water(edit self, left: Int) -> Int {
+fn Streamer.shed_water(edit self, left: Size) -> Int {
+  claim never panics
+  claim identical(self, Streamer { ..old self, window: @window }) and @window.tiles.pins.is_empty()
+  claim @is_lit() == (old self).is_lit()
+  claim if @is_lit() {
+    @window.ready == old @window.ready or @window.ready == @view()
+  }
+
+  claim result == @window.redraw_cost(@frames) and result <= @hardware.budget
+  claim result <= left or @owes_water(result)
+
   @window.unpin(0)
   if @window.redraw_cost(@frames) > left {
     view = @view()
     if @is_lit() {
       @window.shrink_to(proof_only(@world), @video, view)
+      proof stale_slots_are_due(@window.tiles, @world, @hardware, @video.memory, view, @frames)
     } else {
       @window.restart(proof_only(@world), @video, view)
+      prove @window.tiles.holders.is_empty()
     }
   }
 
   @window.redraw_cost(@frames)
+}
+
+// Whether the water on screen needs some bytes of the coming pause.
+spec fn Streamer.owes_water(self, bytes: Int) -> Bool {
+  @is_lit() and is_owed_to_water(@world, @hardware, @view(), @frames, bytes)
 }
 
 spec fn Streamer.spares_screen(self, earlier: Streamer) -> Bool {

@@ -7,6 +7,7 @@ part proofs/tile_cache
 import ./display { Slot, picture_in }
 import ./geometry { Place, Rect }
 import ./hardware { Hardware }
+import ./promises { are_due, is_owed_to_water }
 import ./slots { Slots }
 import ./variety {
   all_appear, appears, are_too_many, are_too_varied, is_animated, is_too_varied, shown_by,
@@ -95,6 +96,7 @@ spec fn has_pictures(
 // Whether a picture is a tile's right one on each frame from `from` to just before `until`.
 spec fn lasts(tile: Tile, picture: [u8], from: Int, until: Int) -> Bool {
   tile.is_animated() == (until != never_stale)
+    and (until == never_stale or tile.is_due(until))
     and every frame in from..until { picture == tile.picture_at(frame) }
 }
 
@@ -162,6 +164,7 @@ pub fn TileCache.new(hardware: Hardware, world: World) -> TileCache {
 pub fn TileCache.due_count(self, frame: Size) -> Int {
   claim never panics
   claim 0 <= result <= @max_animated
+  claim if @holders.is_empty() and @pins.is_empty() { result == 0 }
 
   @animated.count(slot => @stale_at[slot] <= frame)
 }
@@ -179,7 +182,11 @@ pub fn TileCache.begin_frame(edit self, world: World, edit video: Video, frame: 
   @frame = frame
   for _done, slot in @animated {
     invariant has_pictures(@slots, @stale_at, frame, world, video.memory)
-    invariant video.follows(old video) and video.spent <= _done * (video.setup_cost + picture_bytes)
+    invariant video.follows(old video)
+    invariant @animated[_done..].count(each => (old @stale_at)[each] <= frame)
+        * (video.setup_cost + picture_bytes)
+      <= video.allowance - video.spent
+    invariant every at in 0..@stale_at.size { @stale_at[at] >= (old @stale_at)[at] }
     invariant same_bytes(
       old video.memory,
       video.memory,
@@ -196,7 +203,7 @@ pub fn TileCache.begin_frame(edit self, world: World, edit video: Video, frame: 
 
     tile = @slots.tile_in(slot) else panic("a slot with references has a tile")
     @stale_at[slot] = upload(edit video, slot, world.tiles[tile], frame)
-      else panic("max_animated tiles fit in a pause")
+      else panic("the pause has time for the tiles that are due")
   }
 }
 

@@ -27,6 +27,13 @@ internal spec fn Tile.picture_at(self, frame: Int) -> [u8] {
   if frame < 0 or @pictures.size == 0 { [] } else { @pictures[frame / @period % @pictures.size] }
 }
 
+// Whether it goes on to its next picture on a frame.
+internal spec fn Tile.is_due(self, frame: Int) -> Bool {
+  opaque
+
+  @pictures.size > 1 and frame % @period == 0
+}
+
 // One use of a tile. Uses that differ only in their palette or flips share a slot.
 pub data Cell { tile: u32, palette: Palette = 0, flip_x: Bool = false, flip_y: Bool = false }
 

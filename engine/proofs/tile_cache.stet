@@ -17,6 +17,34 @@ pub proof fn map_is_ignored(cache: TileCache, world: World, before: [u8], after:
   claim cache.matches(world, after)
 }
 
+// The slots that are stale on the next frame have tiles that really are due.
+pub proof fn stale_slots_are_due(
+  cache: TileCache,
+  world: World,
+  hardware: Hardware,
+  memory: [u8],
+  area: Rect,
+  frame: Size,
+) {
+  require cache.matches(world, memory), cache.pins.is_empty(), frame <= cache.frame + 1
+  require every holder, _ in cache.holders { area.has(holder) }
+
+  spec bytes = cache.due_count(frame) * (hardware.setup_cost + 32)
+  claim is_owed_to_water(world, hardware, area, frame, bytes)
+
+  prove every slot in cache.animated {
+    cache.slots.tile_in(slot) is some(held) and appears(world, area, held)
+  }
+
+  stale = cache.animated.filter(slot => cache.stale_at[slot] <= frame)
+  owed_for(world, hardware, area, frame, stale.map(slot => cache.slots.tile_in(slot) else 0))
+}
+
+proof fn owed_for(world: World, hardware: Hardware, area: Rect, frame: Int, tiles: List<u32>) {
+  require tiles.size <= Size.max_items(), are_due(world, area, frame, tiles)
+  claim is_owed_to_water(world, hardware, area, frame, tiles.size * (hardware.setup_cost + 32))
+}
+
 // The cache runs out of room only where the art really is too varied.
 pub proof fn no_room_is_too_varied(
   cache: TileCache,
