@@ -1,6 +1,6 @@
 // The caller's sprites take part of a pause.
 
-import overworld { Cell, Hardware, Point, Scrolling }
+import overworld { Cell, Hardware, Point, Scrolling, Streamer }
 import random
 import ./games { door, flood, origin, plain, put, settled, stand, transfers_of, watery }
 import ./referee { Referee }
@@ -218,4 +218,37 @@ test "with the camera still, a change lands or is called stuck whatever they wan
       expect frames <= 4 * referee.patience()
     }
   }
+}
+
+// Sums up every frame and transfer of some random games, with changes and jumps but no sprites.
+fn checksum_of_games(games: Size) -> u64 {
+  var checksum: u64 = 0
+  for seed in 0..games {
+    var rng = random.new(u64(seed))
+    scene = random_scene(edit rng)
+    var streamer = Streamer.new(scene.world(), scene.hardware, origin, random_scrolling(edit rng))
+    var target = origin
+    for _ in 0..150 {
+      if rng.chance(0.15) { target = Point { x: rng.below(300), y: rng.below(200) } }
+      if rng.chance(0.03) {
+        streamer.jump_to(target) catch _ {}
+      }
+
+      if rng.chance(0.2) {
+        _ = streamer.change(random_cells(edit rng, scene, streamer.camera)) catch _ { 0 }
+      }
+
+      frame = streamer.advance(target, u32(rng.below(2) * rng.below(60)))
+      stuck = frame.stuck?.name else "none"
+      line = "{frame.status} {frame.camera} {frame.spent} {frame.landed} {stuck}"
+      for byte in "{line} {transfers_of(streamer)}".bytes { checksum = checksum *% 31 +% u64(byte) }
+    }
+  }
+
+  checksum
+}
+
+test "a game whose sprites want nothing gets the frames and transfers that it always did" {
+  // This number came from the engine as it was before it had sprites.
+  expect checksum_of_games(40) == 12_218_227_335_028_765_622
 }
