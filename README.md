@@ -23,10 +23,12 @@ fn main() {
   var streamer = Streamer.new(world, hardware, Point { x: 0, y: 0 })
   var pixels = List.filled(hardware.screen_pixels(), u8(0))
   for _ in 0..600 {
-    frame = streamer.advance(Point { x: 2000, y: 300 })
+    // The sprites want 64 bytes of each pause. Send only as many as the frame says that they got.
+    frame = streamer.advance(Point { x: 2000, y: 300 }, sprite_bytes: 64)
     streamer.draw(edit pixels)  // Each byte is 16 times a palette, plus a color.
     if frame.number % 200 == 0 {
       Console.print("{frame.status} at x = {frame.camera.x}, after {frame.spent} bytes")
+      Console.print("  and {frame.sprite_bytes} for sprites")
     }
   }
 
@@ -51,7 +53,7 @@ fn main() {
 | `World.from_cells(tiles, chunks_across, chunks_down, cell_at)` | Nests a flat map, and stores what repeats once. A tile that doesn't exist is refused with `:unknown_tile_at(column, row)`, for the topmost such cell, and of those the leftmost. An empty map, and then a tile with no pictures, are reported first. |
 | `survey(world, hardware)` | Lists the places with too many different tiles, or too many animated ones: the worst view that starts in each chunk. |
 | `Streamer.new(world, hardware, camera, scrolling)` | Starts with the screen's top left corner at `camera`, in pixels. `scrolling` is optional. |
-| `advance(target, extra_bytes)` | Runs one pause, moves the camera toward `target`, and returns the `Frame`. `extra_bytes` is optional, and adds to this pause's budget. |
+| `advance(target, extra_bytes, sprite_bytes)` | Runs one pause, moves the camera toward `target`, and returns the `Frame`. `extra_bytes` adds to this pause's budget, and `sprite_bytes` is how much of this pause your sprites want. Each is 0 if it's left out. |
 | `change(cells)` | Asks for some cells to change on one frame, and returns the change's number, which counts from 1. |
 | `jump_to(camera)` | Moves the camera at once, and lands every waiting change. The screen is dark until the view has arrived. |
 | `draw(edit pixels)`, `pixels()` | Draws the latest frame from video memory. |
@@ -99,6 +101,20 @@ to fit in 64 KB. An entry is 16 bits, little-endian: from the lowest, 10 for the
 a flip of y, and 4 for the palette. A `Hardware` that breaks one of these limits panics where it's
 made.
 
+## Sprites
+A pause has the budget plus any extra bytes. Your sprites get what they want, or the whole pause if
+they want more, with no setup cost added. Each frame's `sprite_bytes`, dark or lit, says what they
+got. You send those bytes yourself, so they aren't in its transfers or its `spent`.
+
+**Only the water on screen comes before them,** so go by what they got, and not by what they wanted.
+An animated tile is due when the frame's number is a multiple of its period. Each different one that
+was on screen then keeps `setup_cost + 32` bytes. So with the default settings and two such tiles,
+sprites that want all 512 bytes get 432 on that frame. Water that's off screen gives way to them.
+
+The streamer works with what's left. So the camera may wait, a dark screen may last longer, and a
+change may land later. While the sprites leave no time for the water and one more tile, they can
+hold those up for any length of time. The survey, and what's refused, go by the whole budget.
+
 ## Changing the map
 A change is a list of `NewCell`s, and may be empty. If a place is listed twice, its last cell wins.
 `change` refuses it whole, with a `BadChange`:
@@ -111,7 +127,7 @@ A change is a list of `NewCell`s, and may be empty. If a place is listed twice, 
 Changes land in order, each on one frame, and a frame's `landed` says how many have so far.
 `streamer.world` has just those, so you can survey it or save it.
 
-A pause serves the water, then the camera's move, then changes, and then the strips ahead. A
+A pause serves the water, then the sprites, the camera's move, changes, and last the strips ahead. A
 change's tiles may arrive over several pauses, and it lands in the first that has time and room to
 finish it. A cell is *on screen* if it's in the lit view before the pause or after it, and a change
 with no such cell needs no time or room. NOTES.md has the one exception, for a camera that has
@@ -121,7 +137,7 @@ waited very long.
 |-|-|
 | `none` | Isn't stuck, or there's none. |
 | `:room` | The old and new tiles on screen are too varied together. This is given first. |
-| `:time` | Its entries on screen won't fit in this pause's bytes, beside a redraw of each animated tile among those. Each run of changed cells in a row of the screen map is one transfer. |
+| `:time` | Its entries on screen won't fit in what the sprites left of this pause, beside a redraw of each animated tile among those. Each run of changed cells in a row of the screen map is one transfer. Or else it can't land, and the sprites and the water have left no time for a tile for very long (1,914 pauses in a row by default). |
 
 A stuck change holds up later ones, but not the camera or the strips ahead. It lands once it can, as
 when you give `extra_bytes`, walk away or jump. A jump is judged with every waiting change made, and
@@ -179,9 +195,11 @@ engine/variety.stet and engine/backlog.stet define their words.
   still has its tile, and the cell has the same entry unless a change gave it another. This compares
   memory before and after. That nothing is overwritten and put back within one pause is only tested.
 - **No frame moves more bytes than it allows.** The transfers that `each_transfer` hands over, each
-  with the hardware's `setup_cost`, add up to the frame's `spent`, which is within the budget and
-  the extra bytes. A console that makes them after each frame has the streamer's video memory
-  (engine/console.stet).
+  with the hardware's `setup_cost`, add up to the frame's `spent`. That and the frame's
+  `sprite_bytes` together are within the budget and the extra bytes. A console that makes the
+  transfers after each frame has the streamer's video memory (engine/console.stet).
+- **The sprites get what they want,** up to the whole pause, and never more. If they get less, then
+  the screen was lit, and the rest of the pause is one redraw each for tiles on it that are due.
 - **The camera waits only when it has to.** Along each axis, it ends between where it was and where
   it was asked to go. If a pause had time left for one more tile, the screen is lit, and an axis
   stopped short only if one more pixel along it won't fit: the rectangle around that view and the
@@ -202,11 +220,18 @@ engine/variety.stet and engine/backlog.stet define their words.
   size, and that a game stays under 2^56 frames. The other guards and calls of `panic` that these
   reach are still in the code, and are proved never to fire.
 
+The proofs rest on the claims of Stet's standard library that are proved, and on none that it only
+assumes. `stet prove` lists one assumption: nine of the engine's claims are taken to return, along
+with their calls of `Slots.tile_in`, `Slots.references`, `Course.swept` and `Course.pixel_on`.
+
 These are only tested:
 - **That the camera gets there in the end.** The proofs are about one pause, and don't say that a
   full pause was well spent, or whose turn it was. Tests check that the camera reaches a target that
   holds still, unless it's told `:too_varied`, and that with a clean survey it arrives along one
   axis while the target shakes along the other. They also count the bytes on a few known trips.
+  With sprites, the first of those is checked where they want nothing of some pauses.
+- **That sprites which want nothing leave the frames and transfers as they were,** against a
+  checksum of random games from before there were sprites.
 - **That a pause which the camera waited for carried only the cells on its way,** and changes to
   them, where the move fits in the screen map.
 - **When a change lands, and when it's called stuck.** The proofs would allow one to wait for good.
@@ -220,9 +245,9 @@ The indexes and arithmetic in `survey`, `change` and `World.from_cells` are chec
 are the limits of a `Hardware`, and that a changed map's blocks can be numbered in 32 bits.
 
 The tests also check the proved rules, with none of the claims' words. A referee replays the
-transfers on a memory of its own, over random maps, tight hardware, a wandering camera and random
-changes. On every frame it checks the screen, the budget, each wait, what that pause was spent on,
-the strips ahead, and why the oldest change is still waiting.
+transfers on a memory of its own, over random maps, tight hardware, a wandering camera, and random
+changes and sprites. On every frame it checks the screen, the budget, what the sprites got, each
+wait, what that pause was spent on, the strips ahead, and why the oldest change is still waiting.
 
 test/import.sh runs the example above in a project of its own. A program that imports the package
 proves some of its claims again, which adds about a minute to that program's first `stet prove`.

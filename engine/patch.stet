@@ -7,7 +7,7 @@ import ./world { Change, World, picture_bytes, places_in }
 
 pub type Stuck =
   | room  // The old and new tiles on screen are too varied together.
-  | time  // The entries won't fit in the pause, beside a redraw of each of those that's animated.
+  | time  // The entries won't fit beside a redraw of the animated ones, or sprites starve it.
 
 // The views before a pause and after it. If the one before was dark, both are the one after.
 pub data Screen { before: Rect, after: Rect }

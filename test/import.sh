@@ -15,9 +15,12 @@ sed -n '/^```stet$/,/^```$/p' "$package/README.md" | grep -v '^```' > src/main.s
 
 stet run src/main.stet > printed
 diff printed - <<'END'
-loading at x = 0, after 256 bytes
-on_time at x = 776, after 0 bytes
-on_time at x = 1576, after 0 bytes
+loading at x = 0, after 192 bytes
+  and 64 for sprites
+on_time at x = 768, after 0 bytes
+  and 64 for sprites
+on_time at x = 1568, after 0 bytes
+  and 64 for sprites
 The door opened on frame 600
 END
 
