@@ -153,7 +153,7 @@ fn World.set(edit self, place: Place, cell: Cell) {
     }
   } by {
     path_leads_there(self, other)
-    path_leads_there(old self, other)
+    path_leads_there(old self, other)  // It had the same path before.
   }
 }
 

@@ -92,7 +92,6 @@ fn land_outside(edit backlog: Backlog, edit world: World, area: Rect) {
   claim world.follows(old world) and has_same_cells(old world, world, area)
 
   while backlog.waiting.first() is some(change) and not touches(change, area) {
-    invariant backlog.suits(world) and backlog.has_landed(old backlog, old world, world)
     decreases backlog.waiting.size
 
     backlog.land_oldest(edit world)

@@ -92,7 +92,7 @@ pub fn send_runs(
       if area.has(a) and area.has(b) and a != b { hardware.address_of(a) != hardware.address_of(b) }
     }
   } by {
-    entries_are_apart(hardware, area, a, b)
+    entries_are_apart(hardware, area, a, b)  // They wrap to different rows or columns.
   }
 
   var start = 0
@@ -151,7 +151,7 @@ fn send_run(
   }
 
   prove same_bytes(old video.memory, video.memory, 0, address)
-  prove same_bytes(old video.memory, video.memory, beyond, video.memory.size)
+  prove same_bytes(old video.memory, video.memory, beyond, video.memory.size)  // And after the run.
 
   prove every place: Place {
     if address <= hardware.address_of(place) < beyond {

@@ -32,10 +32,6 @@ pub proof fn stale_slots_are_due(
   spec bytes = cache.due_count(frame) * (hardware.setup_cost + 32)
   claim is_owed_to_water(world, hardware, area, frame, bytes)
 
-  prove every slot in cache.animated {
-    cache.slots.tile_in(slot) is some(held) and appears(world, area, held)
-  }
-
   stale = cache.animated.filter(slot => cache.stale_at[slot] <= frame)
   owed_for(world, hardware, area, frame, stale.map(slot => cache.slots.tile_in(slot) else 0))
 }
