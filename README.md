@@ -221,8 +221,9 @@ engine/variety.stet and engine/backlog.stet define their words.
   reach are still in the code, and are proved never to fire.
 
 The proofs rest on the claims of Stet's standard library that are proved, and on none that it only
-assumes. `stet prove` lists one assumption: nine of the engine's claims are taken to return, along
-with their calls of `Slots.tile_in`, `Slots.references`, `Course.swept` and `Course.pixel_on`.
+assumes. `stet prove` still lists one assumption, which is about this package's own code: a few
+claims call `Slots.tile_in`, `Slots.references`, `Course.swept` or `Course.pixel_on`, and suppose
+that those calls return. An importer's run lists the same for each claim that it proves again.
 
 These are only tested:
 - **That the camera gets there in the end.** The proofs are about one pause, and don't say that a
