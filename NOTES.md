@@ -2,9 +2,9 @@
 
 ## Open questions
 - **May the sprites take the time of the water on screen?** The ticket gives them up to the whole
-  pause. But a tile that isn't redrawn when it's due shows the wrong picture, which breaks rule 1. I
-  kept rule 1. On just those frames the sprites get less than the ticket says: all of the pause but
-  those redraws.
+  pause. But a tile that isn't redrawn when it's due shows the wrong picture, and the ticket doesn't
+  say that water may run late. I kept it on time, as rule 1 now spells out. On just those frames the
+  sprites get less than the ticket says: all of the pause but those redraws.
 - **Is a change stuck if its entries fit in what's left, but a tile that it needs doesn't?** Not by
   the definition of `:time`, so it waits. If that went on for good it would break rule 7, so after a
   very long time it's called stuck for time, as below. It could be called stuck at once instead.
@@ -12,8 +12,8 @@
   the ticket as yes, so rule 2 now depends on their leaving time.
 
 ## Rules that always hold
-1. Every tile that I see is the one that the map has there, with the changes that have landed, and has
-   the picture for its frame.
+1. Every tile that I see is the one that the map has there, with the changes that have landed, and
+   has the picture for its frame.
 2. The camera waits if its next column or row isn't ready, and slides along the other axis
    meanwhile. What follows about waiting for good holds once the sprites leave each pause time for
    its water and one more tile.

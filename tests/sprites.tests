@@ -127,7 +127,7 @@ test "the water on screen comes before the sprites, on just the frames when it's
   }
 }
 
-test "water that's off screen gives way to the sprites, and the camera goes on until it gets there" {
+test "water that's off screen gives way to the sprites, and the camera goes on as far as it" {
   var referee = settled(watery(Hardware {}, [put(34, 2, 1)], 1))
   expect referee.advance(east).spent >= 40
   for x in [8, 12, 16, 16] {
