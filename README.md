@@ -184,11 +184,11 @@ engine/variety.stet and engine/backlog.stet define their words.
 - **Every visible tile is the right one.** After each frame that isn't dark, video memory has the
   map's flips, palette and picture for every cell on screen. `draw` and `pixels` give exactly the
   map's pixels, or all zeros on a dark screen, whatever the buffer held.
-- **No frame shows part of a change.** That map is the first one with exactly the changes that the
-  frame says have landed, whole and in order. Each gives the places that it lists their last cells,
-  and touches no other. A jump lands them all. A refused change or jump alters nothing.
-- **A change with a cell outside the world, or a tile that doesn't exist, is refused** for the
-  first.
+- **No frame shows part of a change.** A frame's map is the one that you started with, plus exactly
+  the changes that it says have landed, whole and in order. A change touches only the places that it
+  lists. A jump lands every waiting change. A refused change or jump alters nothing.
+- **A change with a cell outside the world, or a tile that doesn't exist, is refused,** and the
+  reason names the first such cell.
 - **All copies of an animated tile change together.** Each shows the picture for the frame's number,
   however long the game has run.
 - **A tile on screen is never replaced.** After a pause, the slot of each cell that was on screen
@@ -198,20 +198,13 @@ engine/variety.stet and engine/backlog.stet define their words.
   with the hardware's `setup_cost`, add up to the frame's `spent`. That and the frame's
   `sprite_bytes` together are within the budget and the extra bytes. A console that makes the
   transfers after each frame has the streamer's video memory (engine/console.stet).
-- **The sprites get what they want,** up to the whole pause, and never more. If they get less, then
-  the screen was lit, and the rest of the pause is one redraw each for tiles on it that are due.
-- **The camera waits only when it has to.** Along each axis, it ends between where it was and where
-  it was asked to go. If a pause had time left for one more tile, the screen is lit, and an axis
-  stopped short only if one more pixel along it won't fit: the rectangle around that view and the
-  frame's first is too large for the screen map, or was too varied before the pause's changes. If
-  the camera couldn't move at all then, it's `:too_varied`, unless those changes freed it. On any
-  lit frame, it's `:on_time` exactly when it went as far as it was asked, and `:too_varied` only if
-  it didn't move and each straight step toward its target is.
+- **Only the water on screen comes before the sprites.** They get what they want, up to the whole
+  pause, less any bytes that are needed to redraw the due tiles on a lit screen. They never get more
+  than they want.
+- **The camera never overshoots or goes the wrong way.** Along each axis, it ends between where it
+  was and where it was asked to go. A lit frame is `:on_time` exactly when it went all that way, and
+  `:too_varied` only if it didn't move and each straight step toward its target is too varied.
 - **The spare columns and rows above are enough** for the screen map to hold any one frame's move.
-- **Strips are fetched ahead.** After such a pause, the `lookahead` columns and rows ahead are in
-  video memory, as far as the screen map and the world go, unless they and the view are too varied
-  together. In a pause that changes them, that counts their old tiles too. Of those strips, the one
-  that's picked next has the earliest deadline.
 - **A start or a jump is refused** exactly when its view is outside the world, or is too varied with
   the waiting changes made.
 - **`World.new` refuses a map** only for a fault that it has. An item that it names is at fault.
@@ -220,22 +213,36 @@ engine/variety.stet and engine/backlog.stet define their words.
   size, and that a game stays under 2^56 frames. The other guards and calls of `panic` that these
   reach are still in the code, and are proved never to fire.
 
+Two more are proved only for a pause that **ends with time for one more tile**, after the sprites'
+bytes and the streamer's. While the sprites leave less time than that, these two promise nothing.
+- **The camera waits only when it has to.** The screen is lit, and an axis stops short only if one
+  more pixel along it won't fit. That is, the rectangle around that view and the frame's first is
+  too large for the screen map, or was too varied before the pause's changes. A camera that couldn't
+  move at all is told `:too_varied`, unless those changes freed it.
+- **Strips are fetched ahead.** The `lookahead` columns and rows ahead are in video memory, as far
+  as the screen map and the world go, unless they and the view are too varied together. In a pause
+  that changes them, that counts their old tiles too. The function that picks the next of them is
+  proved to pick the earliest deadline, but no claim covers the order of the transfers.
+
 The proofs rest on the claims of Stet's standard library that are proved, and on none that it only
 assumes. `stet prove` still lists one assumption, which is about this package's own code: a few
 claims call `Slots.tile_in`, `Slots.references`, `Course.swept` or `Course.pixel_on`, and suppose
 that those calls return. An importer's run lists the same for each claim that it proves again.
 
 These are only tested:
-- **That the camera gets there in the end.** The proofs are about one pause, and don't say that a
-  full pause was well spent, or whose turn it was. Tests check that the camera reaches a target that
-  holds still, unless it's told `:too_varied`, and that with a clean survey it arrives along one
-  axis while the target shakes along the other. They also count the bytes on a few known trips.
-  With sprites, the first of those is checked where they want nothing of some pauses.
+- **That the camera gets there in the end, and that a dark screen ends.** The proofs are about one
+  pause, and don't say that a full pause was well spent, or whose turn it was. Tests check that the
+  camera reaches a target that holds still, unless it's told `:too_varied`, and that with a clean
+  survey it arrives along one axis while the target shakes along the other. They also count the
+  bytes on a few known trips. With sprites, the random tests of arriving use a still target, and
+  leave some pauses whole. Sprites that take part of every pause can stop the camera for good at
+  water that's ahead, or keep the screen dark (bug 1 in REVIEWS.md).
 - **That sprites which want nothing leave the frames and transfers as they were,** against a
   checksum of random games from before there were sprites.
 - **That a pause which the camera waited for carried only the cells on its way,** and changes to
   them, where the move fits in the screen map.
-- **When a change lands, and when it's called stuck.** The proofs would allow one to wait for good.
+- **When a change lands, and when it's called stuck.** The proofs would allow one to wait for good,
+  and with sprites one can (bug 2 in REVIEWS.md).
 - **That a change is refused exactly if it makes a view too varied,** against a plain count of each.
 - **That the stored map doesn't keep growing.**
 - **`survey`,** against a plain version that counts each view.
