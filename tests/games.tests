@@ -26,6 +26,14 @@ pub fn watery(hardware: Hardware, marks: [NewCell], period: u32) -> Scene {
   scene
 }
 
+// The map with ten tiles, of which each that's listed with a period has two pictures.
+pub fn with_water(marks: [NewCell], periods: [(Int, u32)]) -> Scene {
+  var scene = plain(marks: marks), rng = random.new(3)
+  scene.tiles = List.filled_by(10, _ => random_tile(edit rng))
+  for (tile, period) in periods { scene.tiles[tile] = random_tile(edit rng, 2, period) }
+  scene
+}
+
 // A game that has run for 20 frames.
 pub fn settled(take scene: Scene, camera: Point = origin) -> Referee {
   var referee = Referee.new(scene, camera)

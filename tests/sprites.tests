@@ -1,8 +1,8 @@
 // The caller's sprites take part of a pause.
 
-import overworld { Cell, Hardware, Point, Scrolling, Streamer }
+import overworld { Cell, Frame, Hardware, Point, Scrolling, Status, Streamer }
 import random
-import ./games { door, flood, origin, plain, put, settled, stand, transfers_of, watery }
+import ./games { door, flood, origin, plain, put, settled, stand, transfers_of, watery, with_water }
 import ./referee { Referee }
 import ./scenes { Scene, random_cells, random_scene, random_scrolling }
 
@@ -114,6 +114,50 @@ test "the camera waits by turns while the sprites leave it less" {
   expect referee.streamer.camera == Point { x: 40, y: 0 }
   last = referee.advance(east)
   expect last.status == :on_time and last.camera == Point { x: 48, y: 0 } and last.spent == 64
+}
+
+// A frame's status, what it spent, and what its sprites got.
+fn shares(frame: Frame) -> (Status, Int, Int) { (frame.status, frame.spent, frame.sprite_bytes) }
+
+test "the sprites give way once the screen has been dark for 30 frames" {
+  var referee = Referee.new(striped(), origin)
+  for number in 0..=35 {
+    expect shares(referee.advance(origin, sprite_bytes: 512)) == match number {
+      0..=29 => (:loading, 0, 512)
+      30..=33 => (:loading, 512, 0)
+      34 => (:on_time, 370, 142)
+      else => (:on_time, 0, 512)
+    }
+  }
+}
+
+test "the sprites give way once the camera has stood for 30 frames" {
+  var streamer = copy striped_sprint().streamer
+  for count in 1..=1550 {
+    frame = streamer.advance(east, sprite_bytes: 512)
+    expect frame.camera == Point { x: count / 31 * 8, y: 0 }
+    expect shares(frame) == if count % 31 == 0 { (:on_time, 64, 448) } else { (:waiting, 0, 512) }
+  }
+}
+
+// Column 40 has nine animated tiles, which go stale before 64 bytes a pause can bring them all.
+fn waterfall() -> Scene {
+  marks = List.filled_by(9, row => put(40, row, u32(1 + row)))
+  with_water(marks, List.filled_by(9, row => (1 + row, u32(8))))
+}
+
+test "sprites can't stop the camera for good before a column of water" {
+  var referee = settled(waterfall())
+  frames = List.filled_by(200, _ => referee.advance(east, sprite_bytes: 448))
+  expect frames[46].camera.x > 64 and frames[199].camera == east
+}
+
+test "sprites can't keep a view of water dark for good" {
+  start = Point { x: 200, y: 0 }
+  var referee = Referee.new(waterfall(), start)
+  for number in 0..=30 {
+    expect (referee.advance(start, sprite_bytes: 448).status is :loading) == (number < 30)
+  }
 }
 
 test "the water on screen comes before the sprites, on just the frames when it's due" {
