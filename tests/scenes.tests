@@ -145,6 +145,23 @@ pub fn random_scrolling(edit rng: random.Rng) -> Scrolling {
   Scrolling { top_speed: u16(1 + rng.below(4) * rng.below(8)), lookahead: u16(rng.below(6)) }
 }
 
+// Often nothing, and otherwise anything up to a little more than the budget.
+pub fn random_want(edit rng: random.Rng, scene: Scene) -> u32 {
+  if rng.chance(0.3) { 0 } else { u32(rng.below(scene.hardware.budget + 20)) }
+}
+
+// What some sprites want, round and round, so that nothing gets through by luck. Often they never
+// leave time for a tile.
+pub fn random_wants(edit rng: random.Rng, scene: Scene) -> List<u32> {
+  List.filled_by(1 + rng.below(3), _ => {
+    if rng.chance(0.5) {
+      scene.hardware.budget - u32(rng.below(33))
+    } else {
+      random_want(edit rng, scene)
+    }
+  })
+}
+
 // A small console whose limits are all tight, and a map that's plain in some parts and busy in
 // others. Its top left corner is all one still tile, so the camera can start there.
 pub fn random_scene(edit rng: random.Rng) -> Scene {

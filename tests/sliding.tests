@@ -3,7 +3,7 @@
 import overworld { Cell, Hardware, Point, Scrolling, Streamer, survey }
 import random
 import ./referee { Referee }
-import ./scenes { Scene, random_scrolling, random_tile }
+import ./scenes { Scene, random_scrolling, random_tile, random_wants }
 
 const origin = Point { x: 0, y: 0 }
 
@@ -205,6 +205,20 @@ fn scene_without_hotspots(edit rng: random.Rng) -> Scene {
 test "the camera arrives along one axis, whatever the target does along the other" (seed: u64) {
   var rng = random.new(seed)
   scene = scene_without_hotspots(edit rng)
+  arrive_while_shaking(edit rng, scene, wants: [0], delay: 0)
+}
+
+test "the camera arrives along one axis, whatever the sprites want too" (seed: u64) {
+  set_time_limit(120s)
+  var rng = random.new(seed)
+  scene = scene_without_hotspots(edit rng)
+
+  // It may wait for them twice running: in the dark, and then for its first strip.
+  arrive_while_shaking(edit rng, scene, random_wants(edit rng, scene), delay: 2 * 30)
+}
+
+// The sprites may add `delay` frames to the longest time that the camera stands.
+fn arrive_while_shaking(edit rng: random.Rng, scene: Scene, wants: [u32], delay: Int) {
   last = scene.last_camera()
 
   // From a tile's corner, a pixel in any direction needs a new strip.
@@ -226,16 +240,16 @@ test "the camera arrives along one axis, whatever the target does along the othe
   while goal != if is_across { camera.x } else { camera.y } {
     middle = if follows { camera } else { start }
     offset = offsets[number % offsets.size]
-    frame = referee.advance(
-      if is_across {
-        Point { x: goal, y: middle.y + offset }
-      } else {
-        Point { x: middle.x + offset, y: goal }
-      }
-    )
+    target = if is_across {
+      Point { x: goal, y: middle.y + offset }
+    } else {
+      Point { x: middle.x + offset, y: goal }
+    }
+
+    frame = referee.advance(target, sprite_bytes: wants[number % wants.size])
     has_moved = if is_across { frame.camera.x != camera.x } else { frame.camera.y != camera.y }
     idle = if has_moved { 0 } else { idle + 1 }
-    expect idle <= referee.patience()
+    expect idle <= delay + referee.patience()
     camera = frame.camera
     number += 1
   }

@@ -4,7 +4,7 @@ import overworld { Cell, Frame, Hardware, Point, Scrolling, Status, Streamer }
 import random
 import ./games { door, flood, origin, plain, put, settled, stand, transfers_of, watery, with_water }
 import ./referee { Referee }
-import ./scenes { Scene, random_cells, random_scene, random_scrolling }
+import ./scenes { Scene, random_cells, random_scene, random_scrolling, random_want, random_wants }
 
 const everything: u32 = 4_294_967_295
 
@@ -200,11 +200,6 @@ test "water that a change has just taken away gives way to the sprites" {
   expect referee.advance(origin, sprite_bytes: everything).sprite_bytes == 512
 }
 
-// Often nothing, and otherwise anything up to a little more than the budget.
-fn random_want(edit rng: random.Rng, scene: Scene) -> u32 {
-  if rng.chance(0.3) { 0 } else { u32(rng.below(scene.hardware.budget + 20)) }
-}
-
 test "the rules hold whatever the sprites want" (seed: u64) {
   var rng = random.new(seed)
   var referee = Referee.new(random_scene(edit rng), origin, random_scrolling(edit rng))
@@ -243,6 +238,36 @@ test "the camera gets there if the sprites spare only some pauses" (seed: u64) {
 
     idle = if frame.camera == before { idle + 1 } else { 0 }
     expect idle <= wants.size * referee.patience()
+    number += 1
+  }
+}
+
+test "whatever they want, a dark screen ends, and the camera arrives or is told why not" (
+  seed: u64,
+) {
+  var rng = random.new(seed)
+  scene = random_scene(edit rng)
+  var referee = Referee.new(scene, origin, random_scrolling(edit rng))
+  last = scene.last_camera()
+  referee.try_jump(Point { x: rng.below(last.x + 1), y: rng.below(last.y + 1) })
+  start = referee.streamer.camera
+  target = Point {
+    x: (start.x + rng.below(81) - 40).clamp(0, last.x),
+    y: (start.y + rng.below(81) - 40).clamp(0, last.y),
+  }
+
+  wants = random_wants(edit rng, scene)
+  var number = 0, idle = 0
+  loop {
+    before = referee.streamer.camera
+    frame = referee.advance(target, sprite_bytes: wants[number % wants.size])
+    if frame.status is :too_varied or (frame.status is :on_time and frame.camera == target) {
+      return
+    }
+
+    // It may wait for the sprites twice running: in the dark, and then for its first strip.
+    idle = if frame.camera == before { idle + 1 } else { 0 }
+    expect idle <= 2 * 30 + referee.patience()
     number += 1
   }
 }
