@@ -1,22 +1,16 @@
 # Notes
 
 ## Open questions
-- **May the sprites take the time of the water on screen?** The ticket gives them up to the whole
-  pause. But a tile that isn't redrawn when it's due shows the wrong picture, and the ticket doesn't
-  say that water may run late. I kept it on time, as rule 1 now spells out. On just those frames the
-  sprites get less than the ticket says: all of the pause but those redraws.
 - **Is a change stuck if its entries fit in what's left, but a tile that it needs doesn't?** Not by
   the definition of `:time`, so it waits. If that went on for good it would break rule 7, so after a
   very long time it's called stuck for time, as below. It could be called stuck at once instead.
-- **May the sprites hold up the camera, or keep the screen dark, for as long as they like?** I read
-  the ticket as yes, so rule 2 now depends on their leaving time.
 
 ## Rules that always hold
 1. Every tile that I see is the one that the map has there, with the changes that have landed, and
    has the picture for its frame.
 2. The camera waits if its next column or row isn't ready, and slides along the other axis
-   meanwhile. What follows about waiting for good holds once the sprites leave each pause time for
-   its water and one more tile.
+   meanwhile. Whatever the sprites want:
+   - A dark screen ends.
    - If the survey finds nothing, and the target stays on one side of the camera along an axis, the
      camera never waits for good along that axis, whatever the target does along the other.
    - On any map, a camera whose target holds still ends by arriving, or by being told `:too_varied`.
@@ -46,11 +40,19 @@
    change makes a view too varied that could be shown without it.
 9. A small change takes no longer in a huge world than in a small one, and changing the same places
    again and again doesn't make the stored map keep growing.
-10. The sprites get what they want, up to the whole pause less the water on screen that's due. If
-    they want nothing, the frames and transfers are those of a streamer that has no sprites.
+10. The sprites get what they want, up to the whole pause less the water on screen that's due,
+    except when they give way. If they want nothing, the frames and transfers are those of a
+    streamer that has no sprites.
+    - They give way once the screen has been dark, or the camera has stood waiting for time for one
+      strip, on 30 frames in a row, and until that wait ends. They never give way to a change.
+    - Such a pause is spent as if they wanted nothing, and they get what's left of it.
 
 ## Other rules
 - Water that's off screen, or on a dark screen, never takes the sprites' bytes.
+- A wait for a strip begins in a pause that runs out of time. It ends when the camera gets on along
+  that axis, is no longer asked to go that way, is told `:too_varied`, or jumps.
+- A camera that slides along varied art isn't waiting for time there. One that pushes straight at it
+  may be, since it has to load some of it to find out. So the sprites may give way to that.
 - An animated tile is due on each frame whose number is a multiple of its period, even if its next
   picture looks the same.
 - The budget holds from the first frame, so the screen is dark until the first view has arrived.

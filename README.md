@@ -106,14 +106,22 @@ A pause has the budget plus any extra bytes. Your sprites get what they want, or
 they want more, with no setup cost added. Each frame's `sprite_bytes`, dark or lit, says what they
 got. You send those bytes yourself, so they aren't in its transfers or its `spent`.
 
-**Only the water on screen comes before them,** so go by what they got, and not by what they wanted.
+**The water on screen comes before them,** so go by what they got, and not by what they wanted.
 An animated tile is due when the frame's number is a multiple of its period. Each different one that
 was on screen then keeps `setup_cost + 32` bytes. So with the default settings and two such tiles,
 sprites that want all 512 bytes get 432 on that frame. Water that's off screen gives way to them.
 
 The streamer works with what's left. So the camera may wait, a dark screen may last longer, and a
-change may land later. While the sprites leave no time for the water and one more tile, they can
-hold those up for any length of time. The survey, and what's refused, go by the whole budget.
+change may land later. The survey, and what's refused, go by the whole budget.
+
+**They give way before the game can hang:**
+- Once the screen has been dark on 30 frames in a row, until it's lit. A jump starts the count again.
+- Once the camera has stood waiting for one column or row on 30 frames in a row, until it gets on
+  along that axis, or no longer waits for time there. Sliding along the other axis doesn't start the
+  count again.
+
+Such a pause is spent as if they wanted nothing, and they get what's left of it, up to what they
+want. They don't give way to changes.
 
 ## Changing the map
 A change is a list of `NewCell`s, and may be empty. If a place is listed twice, its last cell wins.
@@ -234,9 +242,8 @@ These are only tested:
   pause, and don't say that a full pause was well spent, or whose turn it was. Tests check that the
   camera reaches a target that holds still, unless it's told `:too_varied`, and that with a clean
   survey it arrives along one axis while the target shakes along the other. They also count the
-  bytes on a few known trips. With sprites, the random tests of arriving use a still target, and
-  leave some pauses whole. Sprites that take part of every pause can stop the camera for good at
-  water that's ahead, or keep the screen dark (bug 1 in REVIEWS.md).
+  bytes on a few known trips. The random ones run with no sprites, and with sprites that may take all
+  of every pause.
 - **That sprites which want nothing leave the frames and transfers as they were,** against a
   checksum of random games from before there were sprites.
 - **That a pause which the camera waited for carried only the cells on its way,** and changes to

@@ -1,6 +1,6 @@
 // Runs the camera, the window of ready cells and the transfer unit together, a frame at a time.
 
-part changes, console
+part changes, console, sprites
 
 import ./backlog { Backlog }
 import ./display
@@ -93,7 +93,10 @@ pub type Streamer {
   // How many frames there had been when the screen went dark, or the camera began to wait for time.
   waiting_since: Size = 0,
 
-  // How many there had been when the sprites and the water last left time for a tile.
+  // How long the sprites may have held up the screen and the camera.
+  waits: Waits = Waits {},
+
+  // How many frames there had been when the sprites and the water last left time for a tile.
   starved_since: Size = 0,
 
   // Whether this pause began with a change on screen that isn't stuck.
@@ -189,6 +192,7 @@ pub fn Streamer.jump_to(edit self, camera: Point) fails BadView {
     world: @world,
     backlog: @backlog,
     waiting_since: @waiting_since,
+    waits: @waits,
   })
 
   claim never panics
@@ -206,6 +210,7 @@ pub fn Streamer.jump_to(edit self, camera: Point) fails BadView {
   proof as_it_would_be(@world, @world, @backlog.planned, @hardware, view)
   @camera = camera
   @waiting_since = @frames
+  @waits = Waits {}
 }
 
 spec fn can_show(world: World, hardware: Hardware, camera: Point) -> Bool {
@@ -229,7 +234,8 @@ fn check_view(world: World, planned: Change, hardware: Hardware, camera: Point) 
 
 // Runs one pause, and returns the frame that follows it. The camera heads for `target`, and stops
 // at the world's edge. `extra_bytes` is added to this pause's budget. `sprite_bytes` is how much of
-// the pause the caller's sprites want, and only the water on screen comes before them.
+// the pause the caller's sprites want. Only the water on screen comes before them, until the screen
+// has been dark, or the camera has stood, for 30 frames.
 pub fn Streamer.advance(
   edit self,
   target: Point,
@@ -241,6 +247,7 @@ pub fn Streamer.advance(
   spec asked = asked_for(old @world, old @hardware, from, target, old @scrolling.top_speed)
   spec ahead =
     strips_ahead((old @world).bounds(), old @hardware, from, asked, old @scrolling.lookahead)
+  spec is_given_up = (old @waits).have_run_out(from, asked)
   claim never panics except [out_of_frame_numbers]
   claim terminates
   claim @hardware == old @hardware and @scrolling == old @scrolling
@@ -248,9 +255,14 @@ pub fn Streamer.advance(
   claim result.spent == @video.spent and result.sprite_bytes + result.spent <= whole_pause
 
   // The sprites get what they want, or else all of the pause but what the water on screen is owed.
+  // If they give way, they get what the streamer has left.
   claim 0 <= result.sprite_bytes <= sprite_bytes
-  claim result.sprite_bytes == min(sprite_bytes, whole_pause)
-    or (old self).owes_water(whole_pause - result.sprite_bytes)
+  claim if is_given_up {
+    result.sprite_bytes == min(sprite_bytes, whole_pause - result.spent)
+  } else {
+    result.sprite_bytes == min(sprite_bytes, whole_pause)
+      or (old self).owes_water(whole_pause - result.sprite_bytes)
+  }
 
   // The map gets the changes that the frame says have landed, whole and in order, and nothing else.
   claim result.landed == @backlog.landed and @backlog.has_landed(old @backlog, old @world, @world)
@@ -301,7 +313,9 @@ pub fn Streamer.advance(
 
   course = @course_toward(target)
   pause = Int(@hardware.budget) + extra_bytes
-  left = pause - min(sprite_bytes, pause)
+  waits = @waits
+  gives_way = waits.are_too_long(course)
+  left = if gives_way { pause } else { pause - min(sprite_bytes, pause) }
   was_lit = @is_lit()
   @is_changing = was_lit and @has_change_to_serve(course, left)
   if was_lit {
@@ -323,6 +337,7 @@ pub fn Streamer.advance(
     (:loading, none)
   }
 
+  @waits = @waits_after(waits, course, status)
   proof ready_cells_are_right(@window, @world, @video.memory)
   Frame {
     number,
@@ -330,7 +345,11 @@ pub fn Streamer.advance(
     camera: @camera,
     scroll: @scroll(),
     spent: @video.spent,
-    sprite_bytes: pause - allowance,
+    sprite_bytes: if gives_way {
+      min(sprite_bytes, pause - @video.spent)
+    } else {
+      pause - allowance
+    },
     landed: @backlog.landed,
     stuck,
   }

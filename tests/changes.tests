@@ -2,8 +2,8 @@ import overworld {
   BadChange, Cell, Frame, Hardware, NewCell, Point, Scrolling, Streamer, Tile, World, survey,
 }
 import random
-import ./games { door, flood, origin, plain, put, settled, stand, transfers_of, watery }
-import ./referee { Referee }
+import ./games { door, flood, origin, plain, put, settled, stand, watery }
+import ./referee { Referee, transfers_of }
 import ./scenes { Scene, random_cells, random_scene, random_scrolling, random_tile }
 
 test "a change is judged with the earlier ones made, and is refused whole" {

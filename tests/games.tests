@@ -1,6 +1,6 @@
 // The plain map, and the changes to it, that the tests of changes and of sprites share.
 
-import overworld { Cell, Frame, Hardware, NewCell, Point, Streamer }
+import overworld { Cell, Frame, Hardware, NewCell, Point }
 import random
 import ./referee { Referee }
 import ./scenes { Scene, random_tile }
@@ -54,10 +54,4 @@ pub fn door() -> List<NewCell> {
 // Gives tile 1 to the screen's first rows.
 pub fn flood(rows: Size) -> List<NewCell> {
   List.filled_by(32 * rows, at => put(at % 32, at / 32, 1))
-}
-
-pub fn transfers_of(streamer: Streamer) -> List<(Int, Int, List<u8>)> {
-  var transfers = List<(Int, Int, List<u8>)>()
-  streamer.each_transfer((address, stride, bytes) => transfers.push((address, stride, copy bytes)))
-  transfers
 }

@@ -16,6 +16,10 @@ pub type Referee {
   // For how many frames in a row the screen has been dark, or an axis has stood short of time.
   waited: Int = 0,
 
+  // For how many it has been dark, and the camera has waited for time to take each straight step.
+  dark: Int = 0,
+  stood: Map<Point, Int> = Map(),
+
   // For how many the sprites have had part of a pause that ended with no time for a tile.
   crowded: Int = 0,
 
@@ -43,14 +47,23 @@ pub fn Referee.advance(
   sprite_bytes: u32 = 0,
 ) -> Frame {
   before = @streamer.camera
-  frame = @streamer.advance(target, extra_bytes, sprite_bytes)
+  steps = straight_steps(before, @asked_for(before, target))
+  gives_way = @dark >= 30 or steps.any(next => @frames_stood(before, next) >= 30)
+  frame = if gives_way and sprite_bytes > 0 {
+    @advance_as_if_unwanted(target, extra_bytes, sprite_bytes)
+  } else {
+    @streamer.advance(target, extra_bytes, sprite_bytes)
+  }
+
   expect frame.number == @frames
   @frames += 1
 
-  // Only the water on screen comes before the sprites, and the streamer has what they leave.
+  // Unless the sprites give way, only the water on screen comes before them, and the streamer has
+  // what they leave.
   pause = Int(@scene.hardware.budget) + extra_bytes
-  expect frame.sprite_bytes == min(sprite_bytes, pause - @water_cost(frame.number))
-  allowance = pause - frame.sprite_bytes
+  ahead_of_sprites = if gives_way { frame.spent } else { @water_cost(frame.number) }
+  expect frame.sprite_bytes == min(sprite_bytes, pause - ahead_of_sprites)
+  allowance = if gives_way { pause } else { pause - frame.sprite_bytes }
 
   // A pause that could have carried one more tile has no excuse for work that it left undone.
   has_time = frame.spent + @scene.hardware.setup_cost + 32 <= allowance
@@ -68,11 +81,12 @@ pub fn Referee.advance(
   expect frame.landed == @landed
   expect frame.spent == @apply_transfers(frame.number)
   expect frame.spent <= allowance
+  @count_waits(before, steps, frame, has_time)
 
   stands = (asked.x != before.x and frame.camera.x == before.x)
     or (asked.y != before.y and frame.camera.y == before.y)
   @waited = if frame.status is :loading or (stands and not has_time) { @waited + 1 } else { 0 }
-  @crowded = if frame.sprite_bytes > extra_bytes and not has_time { @crowded + 1 } else { 0 }
+  @crowded = if allowance < @scene.hardware.budget and not has_time { @crowded + 1 } else { 0 }
   is_overdue = @is_very_long(@waited)
   if frame.status is :loading {
     expect frame.camera == before and not was_lit and not has_time
@@ -98,6 +112,50 @@ pub fn Referee.advance(
   }
 
   frame
+}
+
+// Expects a pause to be spent just as a copy of the streamer spends it with no sprites.
+fn Referee.advance_as_if_unwanted(
+  edit self,
+  target: Point,
+  extra_bytes: u32,
+  sprite_bytes: u32,
+) -> Frame {
+  var twin = copy @streamer
+  frame = @streamer.advance(target, extra_bytes, sprite_bytes)
+  expect Frame { ..frame, sprite_bytes: 0 } == twin.advance(target, extra_bytes)
+  expect transfers_of(@streamer) == transfers_of(twin)
+  frame
+}
+
+fn Referee.frames_stood(self, from: Point, next: Point) -> Int {
+  @stood.get(step_between(from, next)) else 0
+}
+
+fn step_between(from: Point, to: Point) -> Point { Point { x: to.x - from.x, y: to.y - from.y } }
+
+// A wait begins in a pause that's short of time, and lasts while the camera is told to wait and
+// stands along that axis. Sliding along a wall isn't one.
+fn Referee.count_waits(edit self, before: Point, steps: [Point], frame: Frame, has_time: Bool) {
+  @dark = if frame.status is :loading { @dark + 1 } else { 0 }
+  var stood = Map<Point, Int>()
+  for next in steps {
+    stands = if next.x != before.x {
+      frame.camera.x == before.x
+    } else {
+      frame.camera.y == before.y
+    }
+
+    frames = @frames_stood(before, next)
+    if frame.status is :waiting
+        and stands
+        and (frames > 0 or not has_time)
+        and (steps.size == 1 or @scene.can_show(next)) {
+      stood[step_between(before, next)] = frames + 1
+    }
+  }
+
+  @stood = stood
 }
 
 fn Referee.is_very_long(self, frames: Int) -> Bool {
@@ -209,7 +267,15 @@ pub fn Referee.try_jump(edit self, camera: Point) {
     while not @waiting.is_empty() { @land_oldest() }
     @slots_on_screen.clear()
     @entries_on_screen.clear()
+    @dark = 0
+    @stood.clear()
   }
+}
+
+pub fn transfers_of(streamer: Streamer) -> List<(Int, Int, List<u8>)> {
+  var transfers = List<(Int, Int, List<u8>)>()
+  streamer.each_transfer((address, stride, bytes) => transfers.push((address, stride, copy bytes)))
+  transfers
 }
 
 // Returns what they cost.

@@ -1,9 +1,9 @@
 // The caller's sprites take part of a pause.
 
-import overworld { Cell, Frame, Hardware, Point, Scrolling, Status, Streamer }
+import overworld { Cell, Frame, Hardware, NewCell, Point, Scrolling, Status, Streamer }
 import random
-import ./games { door, flood, origin, plain, put, settled, stand, transfers_of, watery, with_water }
-import ./referee { Referee }
+import ./games { door, flood, origin, plain, put, settled, stand, watery, with_water }
+import ./referee { Referee, transfers_of }
 import ./scenes { Scene, random_cells, random_scene, random_scrolling, random_want, random_wants }
 
 const everything: u32 = 4_294_967_295
@@ -138,6 +138,84 @@ test "the sprites give way once the camera has stood for 30 frames" {
     expect frame.camera == Point { x: count / 31 * 8, y: 0 }
     expect shares(frame) == if count % 31 == 0 { (:on_time, 64, 448) } else { (:waiting, 0, 512) }
   }
+}
+
+// Which of some frames, counting from 1, don't give the sprites the whole pause.
+fn frames_given_up(edit referee: Referee, frames: Int, target_on: fn(Int) -> Point) -> List<Int> {
+  var counts = List<Int>()
+  for count in 1..=frames {
+    frame = referee.advance(target_on(count), sprite_bytes: everything)
+    if frame.sprite_bytes < 512 { counts.push(count) }
+  }
+
+  counts
+}
+
+test "a jump starts the count again, unless it's refused" {
+  var referee = Referee.new(striped(), origin)
+  expect frames_given_up(edit referee, 31, _ => origin) == [31]
+  referee.try_jump(origin)
+  expect frames_given_up(edit referee, 20, _ => origin) == []
+  referee.try_jump(Point { x: -1, y: 0 })
+  expect frames_given_up(edit referee, 11, _ => origin) == [11]
+
+  // The view is still in memory, so this jump has no dark frame.
+  referee = striped_sprint()
+  expect frames_given_up(edit referee, 30, _ => east) == []
+  referee.try_jump(origin)
+  expect frames_given_up(edit referee, 31, _ => east) == [31]
+}
+
+test "the sprites don't give way to a camera that has stopped asking for its column" {
+  var referee = striped_sprint()
+  expect frames_given_up(edit referee, 62, count => if count == 31 { origin } else { east }) == [62]
+}
+
+test "sliding along the other axis doesn't start the count again" {
+  var referee = Referee.new(striped(), Point { x: 0, y: 4 }, Scrolling { lookahead: 0 })
+  _ = stand(edit referee, 20)
+  expect frames_given_up(edit referee, 31, count => Point { x: 400, y: 4 + count % 2 }) == [31]
+  expect referee.streamer.camera == Point { x: 4, y: 5 }
+}
+
+test "each axis has a count of its own" {
+  // The camera stands along x from the first frame, and along y from the third.
+  var referee =
+    Referee.new(striped(), Point { x: 0, y: 4 }, Scrolling { top_speed: 2, lookahead: 0 })
+  _ = stand(edit referee, 20)
+  expect frames_given_up(edit referee, 20, _ => Point { x: 400, y: 400 }) == []
+
+  // It stops asking for its column, and goes on waiting for its row.
+  expect frames_given_up(edit referee, 13, _ => Point { x: 0, y: 400 }) == [13]
+}
+
+// Column 32 has two more tiles, and there's a slot for one. The rows that the camera meets on its
+// way down are in the screen map already.
+fn walled() -> Scene {
+  marks = List.filled_by(64, row => put(32, row, u32(1 + row % 2)))
+  plain(Hardware { slots: 2 }, marks)
+}
+
+test "the sprites don't give way to a camera that slides along a wall" {
+  var referee = Referee.new(walled(), origin, Scrolling { lookahead: 0 })
+  _ = stand(edit referee, 20)
+
+  // This would take some of a pause that they gave up.
+  _ = referee.change([NewCell { column: 5, row: 27, cell: Cell { tile: 0, palette: 1 } }])
+  for count in 1..=50 {
+    frame = referee.advance(Point { x: 400, y: 400 }, sprite_bytes: everything)
+    expect shares(frame) == (:waiting, 0, 512) and frame.camera == Point { x: 0, y: 4 * count }
+  }
+}
+
+test "the sprites give way until a camera that pushes against a wall is told so" {
+  var referee = Referee.new(walled(), origin, Scrolling { lookahead: 0 })
+  _ = stand(edit referee, 20)
+  for _ in 0..30 {
+    expect shares(referee.advance(east, sprite_bytes: 512)) == (:waiting, 0, 512)
+  }
+
+  expect shares(referee.advance(east, sprite_bytes: 512)) == (:too_varied, 40, 472)
 }
 
 // Column 40 has nine animated tiles, which go stale before 64 bytes a pause can bring them all.
