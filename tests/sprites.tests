@@ -41,9 +41,8 @@ test "whether a change is stuck for time is judged on what's left" {
     expect frame.sprite_bytes == 9 and frame.landed == 0 and frame.stuck == :time
   }
 
-  expect referee.advance(origin, sprite_bytes: 8).stuck is none
-  seventh = referee.advance(origin, sprite_bytes: 8)
-  expect (seventh.sprite_bytes, seventh.spent, seventh.landed) == (8, 504, 1)
+  sixth = referee.advance(origin, sprite_bytes: 8)
+  expect (sixth.sprite_bytes, sixth.spent, sixth.landed) == (8, 504, 1) and sixth.stuck is none
 }
 
 test "a change whose entries fit, but never a tile, is called stuck after a very long time" {
