@@ -23,6 +23,9 @@ pub type Referee {
   // For how many the sprites have had part of a pause that ended with no time for a tile.
   crowded: Int = 0,
 
+  // The frame for which each slot was last given a picture.
+  sent_for: Map<Int, Int> = Map(),
+
   // The tile in each slot that the last frame showed, and the entries that it showed them by.
   slots_on_screen: Map<Int, u32> = Map(),
   entries_on_screen: Set<Int> = Set(),
@@ -61,7 +64,8 @@ pub fn Referee.advance(
   // Unless the sprites give way, only the water on screen comes before them, and the streamer has
   // what they leave.
   pause = Int(@scene.hardware.budget) + extra_bytes
-  ahead_of_sprites = if gives_way { frame.spent } else { @water_cost(frame.number) }
+  water = @water_cost(frame.number)
+  ahead_of_sprites = if gives_way { frame.spent } else { water }
   expect frame.sprite_bytes == min(sprite_bytes, pause - ahead_of_sprites)
   allowance = if gives_way { pause } else { pause - frame.sprite_bytes }
 
@@ -76,6 +80,8 @@ pub fn Referee.advance(
   if has_time and frame.status is not :loading { @check_wait(before, asked, frame) }
   old_tiles = @scene.tiles_at(@cells_ahead(before, asked))
   is_first_in_line = frame.landed == @landed
+  is_still = was_lit and asked == before
+  lacked = if is_still { @tiles_lacking(frame) } else { 0 }
 
   while @landed < frame.landed { @land_oldest() }
   expect frame.landed == @landed
@@ -105,7 +111,8 @@ pub fn Referee.advance(
     if is_overdue and frame.stuck is none { return frame }
 
     // With the camera still, the whole pause is for the water on screen and the oldest change.
-    offered = if was_lit and asked == before { allowance } else { allowance - frame.spent }
+    if is_still and is_first_in_line { @check_progress(frame, lacked, allowance - water) }
+    offered = if is_still { allowance } else { allowance - frame.spent }
     on_screen =
       @scene.visible(if was_lit { before } else { frame.camera }) + @scene.visible(frame.camera)
     @check_waiting(on_screen, frame, allowance, if is_first_in_line { offered } else { 0 })
@@ -182,9 +189,8 @@ fn Referee.check_waiting(
   }
 
   after = @scene.changed(cells)
-  listed = cells.map(new => (new.column, new.row)).filter(place => on_screen.has(place))
-  different = listed.filter(((column, row)) => after.cell(column, row) != @scene.cell(column, row))
-  expect not different.is_empty()
+  entries = @cost_of_change(cells, on_screen)
+  expect entries > 0
 
   old_tiles = @scene.tiles_at(on_screen)
   tiles = after.tiles_at(on_screen).union(old_tiles)
@@ -194,8 +200,7 @@ fn Referee.check_waiting(
   }
 
   per_tile = Int(@scene.hardware.setup_cost) + 32
-  last_pause =
-    min(@entry_cost(listed), @entry_cost(different)) + @scene.count_animated(tiles) * per_tile
+  last_pause = entries + @scene.count_animated(tiles) * per_tile
   is_starved = @is_very_long(@crowded) and frame.stuck == :time
   expect if last_pause > allowance {
     frame.stuck == :time
@@ -205,6 +210,43 @@ fn Referee.check_waiting(
 
   arrivals = tiles.difference(old_tiles)
   expect last_pause + (arrivals.size - @scene.count_animated(arrivals)) * per_tile > offered
+}
+
+// The oldest change is still waiting, after a pause that had `bytes` for it. Unless it's stuck for
+// room, those were too few to finish it, and it has got all the tiles that they could, and lost
+// none.
+fn Referee.check_progress(self, frame: Frame, lacked: Int, bytes: Int) {
+  cells = @waiting.first() else return
+  if frame.stuck == :room { return }
+
+  per_tile = Int(@scene.hardware.setup_cost) + 32
+  expect @cost_of_change(cells, @places_on_screen) + lacked * per_tile > bytes
+  expect @tiles_lacking(frame) == max(lacked - bytes / per_tile, 0)
+}
+
+// How many of the tiles that the oldest change brings on screen aren't in memory.
+fn Referee.tiles_lacking(self, frame: Frame) -> Int {
+  cells = @waiting.first() else return 0
+  old_tiles = @scene.tiles_at(@places_on_screen)
+  arrivals = @scene.changed(cells).tiles_at(@places_on_screen).difference(old_tiles)
+  arrivals.count(tile => not @has_tile(tile, frame.number))
+}
+
+// An animated tile counts only if it hasn't been due since it was sent.
+fn Referee.has_tile(self, tile: u32, frame: Int) -> Bool {
+  art = @scene.tiles[tile]
+  @sent_for.any((slot, sent) => {
+    @memory[slot * 32..][..32] == @scene.picture(tile, frame)
+      and (art.pictures.size == 1 or sent / art.period == frame / art.period)
+  })
+}
+
+// The bytes for a change's entries on screen, with or without those that the map already has.
+fn Referee.cost_of_change(self, cells: [NewCell], on_screen: [(Int, Int)]) -> Int {
+  after = @scene.changed(cells)
+  listed = cells.map(new => (new.column, new.row)).filter(place => on_screen.has(place))
+  different = listed.filter(((column, row)) => after.cell(column, row) != @scene.cell(column, row))
+  min(@entry_cost(listed), @entry_cost(different))
 }
 
 // One transfer for each run in a row of the screen map.
@@ -283,6 +325,7 @@ fn Referee.apply_transfers(edit self, frame: Int) -> Int {
   var cost = 0
   @streamer.each_transfer((address, stride, bytes) => {
     cost += @scene.hardware.setup_cost + bytes.size
+    if address < @scene.hardware.slots * 32 { @sent_for[address / 32] = frame }
 
     // A slot that's on screen may only be given its own tile's next picture.
     if @slots_on_screen.get(address / 32) is some(tile) {

@@ -1,7 +1,10 @@
 // With the camera still, a change that's stuck for time goes on getting its tiles.
 
-import overworld { Frame, Hardware, NewCell, Stuck }
+import overworld { Frame, Hardware, NewCell, Point, Stuck }
+import random
 import ./games { door, flood, origin, plain, put, settled, stand, with_water }
+import ./referee { Referee }
+import ./scenes { random_cells, random_scene, random_scrolling, random_want }
 
 // What a frame spent, how many changes had landed, and why the next was stuck.
 fn progress(frame: Frame) -> (Int, Int, Stuck?) { (frame.spent, frame.landed, frame.stuck) }
@@ -38,4 +41,40 @@ test "a change keeps its tile if it has extra bytes only on every other frame" {
   extras: List<u32> = [64, 0, 64]
   frames = extras.map(extra => referee.advance(origin, extra))
   expect frames.map(frame => frame.landed) == [0, 0, 1] and frames[2].spent == 576
+}
+
+test "new water that's due on every frame doesn't keep the rest of a change from arriving" {
+  // A pause has time for one tile and the entries, so the slower tile has to come first.
+  (fast, slow) = each((1, 2), (2, 1))
+  var referee = settled(with_water([], [(fast, 1), (slow, 15)]))
+  _ = referee.change([put(10, 10, 1), put(11, 10, 2)])
+  frames = List.filled_by(2, _ => referee.advance(origin, sprite_bytes: 460))
+  expect progress(frames[0]) == (40, 0, :time) and progress(frames[1]) == (52, 1, none)
+}
+
+test "a change that's stuck leaves its spare time to the column that the camera may need next" {
+  marks = List.filled_by(3, row => put(32, row, u32(2 + row)))
+  var referee = Referee.new(plain(Hardware { budget: 40 }, marks), origin)
+  _ = referee.travel(origin)
+  _ = referee.change(flood(1))
+  expect progress(stand(edit referee, 10)) == (0, 0, :time)
+  expect referee.advance(Point { x: 4, y: 0 }).status == :on_time
+}
+
+// The referee checks each pause.
+test "only the sprites and the water on screen come before a still camera's change" (seed: u64) {
+  var rng = random.new(seed)
+  var referee = Referee.new(random_scene(edit rng), origin, random_scrolling(edit rng))
+  for _ in 0..8 {
+    referee.try_jump(Point { x: rng.below(90), y: rng.below(90) })
+    camera = referee.travel(referee.streamer.camera).camera
+    for _ in 0..2 {
+      _ = referee.try_change(random_cells(edit rng, referee.scene, camera))
+    }
+
+    for _ in 0..12 {
+      extra = u32(rng.below(2) * rng.below(60))
+      _ = referee.advance(camera, extra, random_want(edit rng, referee.scene))
+    }
+  }
 }
