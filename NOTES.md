@@ -31,6 +31,9 @@
    really can't be shown.
 7. No frame shows part of a change. Changes land in order, each in the first pause that has time and
    room to finish it. One with no cell on screen needs neither. Rule 2 comes first.
+   - While the target stays at the camera, only the sprites and the water on screen come before the
+     oldest change. Unless it's stuck for room, it gets its tiles in whatever time they leave, and
+     keeps them. A new animated tile may need sending again.
    - If the target stays at the camera, the oldest waiting change lands or is called stuck. So once
      the sprites and the water have left no time for a tile for a very long time, a change that
      can't land is stuck for time.
@@ -71,7 +74,10 @@
   and it's sent the cheaper way. So its entries don't fit only if they don't on both counts.
 - The camera moves before a change lands. So in the frame that takes down the art that blocked it,
   it's `:waiting`, and it moves in the next.
-- Time that a change can't use goes to the strips ahead. Where the slots can't hold both, those may
-  evict the tiles that it has got, so a large change may have to wait until the camera stops.
+- While the target is away from the camera, a change that's stuck for time gets no tiles until a
+  pause can finish it, and time that a change can't use goes to the strips ahead. Where the slots
+  can't hold both, those may evict the tiles that it has got. So it may have to wait until the
+  camera stops.
+- Of a change's tiles, those that will stay right for longest are sent first.
 - A camera that slides along varied art doesn't fetch ahead. It gets each strip as it needs it.
 - A world that's smaller than the screen is refused.

@@ -141,6 +141,10 @@ finish it. A cell is *on screen* if it's in the lit view before the pause or aft
 with no such cell needs no time or room. NOTES.md has the one exception, for a camera that has
 waited very long.
 
+While the target stays at the camera, only the sprites and the water on screen come before the
+oldest change. Unless it's stuck for room, it gets its tiles in whatever time they leave, even while
+it's stuck for time, and keeps them. A new animated tile may need sending again.
+
 | A frame's `stuck` | The oldest waiting change |
 |-|-|
 | `none` | Isn't stuck, or there's none. |
@@ -171,7 +175,8 @@ keeps its tile until it's needed for another, so taking a cell back costs few by
 
 To land a change, the streamer lets go of the cells that are off screen, and *pins* the tiles of the
 rest, so that they keep their slots for the pause. It loads the new tiles, and writes the entries
-only if they all fit. In the map, a block or a chunk that's shared is copied the first time that it
+only if they all fit. With the camera still, a change that's stuck for time has its tiles loaded and
+pinned too, so the border gets only the time and the slots that it leaves. In the map, a block or a chunk that's shared is copied the first time that it
 changes, and after that is changed where it is.
 
 bench/main.stet times worlds of 16,384 by 16,384 cells. On one core of a server:
@@ -248,8 +253,8 @@ These are only tested:
   checksum of random games from before there were sprites.
 - **That a pause which the camera waited for carried only the cells on its way,** and changes to
   them, where the move fits in the screen map.
-- **When a change lands, and when it's called stuck.** The proofs would allow one to wait for good,
-  and with sprites one can (bug 2 in REVIEWS.md).
+- **When a change lands, and when it's called stuck.** The proofs would allow one to wait for good.
+  With the camera still, the tests count the tiles that it has got after each pause.
 - **That a change is refused exactly if it makes a view too varied,** against a plain count of each.
 - **That the stored map doesn't keep growing.**
 - **`survey`,** against a plain version that counts each view.

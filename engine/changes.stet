@@ -126,6 +126,11 @@ fn Streamer.land_in_the_dark(edit self) {
   proof as_it_would_be(@world, @world, @backlog.planned, @hardware, view)
 }
 
+// While the target is at the camera, even a change that's stuck for time gets its tiles.
+fn gets_tiles_meanwhile(course: Course, stuck: Stuck?) -> Bool {
+  course.move == no_move and stuck == :time
+}
+
 // Whether the coming pause will have a change to spend time on, going by the cells that are ready.
 fn Streamer.has_change_to_serve(self, course: Course, allowance: Int) -> Bool {
   proved require @is_lit(), @is_on(course)
@@ -137,7 +142,8 @@ fn Streamer.has_change_to_serve(self, course: Course, allowance: Int) -> Bool {
     patch = Patch.of(@world, @hardware, change, screen)
     if patch.places.is_empty() { continue }
 
-    return patch.obstacle(@world, @hardware, screen, allowance) is none
+    stuck = patch.obstacle(@world, @hardware, screen, allowance)
+    return stuck is none or gets_tiles_meanwhile(course, stuck)
   }
 
   false
@@ -157,4 +163,19 @@ fn Streamer.land_changes(edit self, screen: Screen, way: Rect) -> Stuck? {
 
   stuck = land(edit @backlog, edit @world, edit @window, edit @video, screen, way)
   if stuck is none and not @backlog.is_empty() and @is_starved() { :time } else { stuck }
+}
+
+// Loads what it can of the oldest change's tiles. They're pinned, so the border can't evict them.
+fn Streamer.stock_tiles(edit self) {
+  proved require @is_lit(), @window.tiles.pins.size <= @hardware.slots
+  claim never panics
+  claim terminates
+  claim identical(self, Streamer { ..old self, window: @window, video: @video })
+  claim @video.follows(old @video) and @window.ready == old @window.ready
+  claim @window.tiles.only_pinned(old @window.tiles)
+  claim has_same_entries(@hardware, old @video.memory, @video.memory, @window.ready)
+
+  change = @backlog.waiting.first() else return
+  patch = Patch.of(@world, @hardware, change, Screen { before: @view(), after: @view() })
+  _ = @window.pin_all(@world, edit @video, patch.tiles)
 }

@@ -99,7 +99,7 @@ pub type Streamer {
   // How many frames there had been when the sprites and the water last left time for a tile.
   starved_since: Size = 0,
 
-  // Whether this pause began with a change on screen that isn't stuck.
+  // Whether this pause began with a change on screen to spend time on.
   is_changing: Bool = false,
 }
   claim @hardware.is_inside(@world, @camera)
@@ -525,6 +525,7 @@ fn Streamer.serve(edit self, course: Course, was_lit: Bool) -> (Status, Stuck?) 
   way = first_view.union(@view())
   screen = Screen { before: if was_lit { first_view } else { @view() }, after: @view() }
   stuck = @land_changes(screen, way)
+  if gets_tiles_meanwhile(course, stuck) { @stock_tiles() }
 
   // The first view has left the window only if there wasn't the time or the room to keep it.
   if shortage is none and @window.ready.contains(first_view) {
