@@ -1,9 +1,10 @@
 # Notes
 
 ## Open questions
-- **Is a change stuck if its entries fit in what's left, but a tile that it needs doesn't?** Not by
-  the definition of `:time`, so it waits. If that went on for good it would break rule 7, so after a
-  very long time it's called stuck for time, as below. It could be called stuck at once instead.
+- **Do pauses from before a change was asked for count toward its 31?** The ticket says only "the
+  31st pause in a row with no time for a tile", and they did count toward the 1,915, so they still
+  do. A change that needs a tile is therefore stuck on its first frame if the sprites have already
+  left no time for one for 30 pauses.
 
 ## Rules that always hold
 1. Every tile that I see is the one that the map has there, with the changes that have landed, and
@@ -34,9 +35,9 @@
    - While the target stays at the camera, only the sprites and the water on screen come before the
      oldest change. Unless it's stuck for room, it gets its tiles in whatever time they leave, and
      keeps them. A new animated tile may need sending again.
-   - If the target stays at the camera, the oldest waiting change lands or is called stuck. So once
-     the sprites and the water have left no time for a tile for a very long time, a change that
-     can't land is stuck for time.
+   - If the target stays at the camera, the oldest waiting change lands or is called stuck. So from
+     the 31st pause in a row in which the sprites and the water on screen leave no time for a tile,
+     a change that can't land is stuck for time.
    - A change is called stuck only for room or for time, as README.md defines them. It holds up
      later changes, but not the camera or the strips ahead.
 8. A change touches only the places that it lists, and a refused one touches nothing. No accepted

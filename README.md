@@ -149,7 +149,7 @@ it's stuck for time, and keeps them. A new animated tile may need sending again.
 |-|-|
 | `none` | Isn't stuck, or there's none. |
 | `:room` | The old and new tiles on screen are too varied together. This is given first. |
-| `:time` | Its entries on screen won't fit in what the sprites left of this pause, beside a redraw of each animated tile among those. Each run of changed cells in a row of the screen map is one transfer. Or else it can't land, and the sprites and the water have left no time for a tile for very long (1,914 pauses in a row by default). |
+| `:time` | Its entries on screen won't fit in what the sprites left of this pause, beside a redraw of each animated tile among those. Each run of changed cells in a row of the screen map is one transfer. Or else it can't land, and the sprites and the water on screen have left no time for a tile in 31 or more pauses in a row. |
 
 A stuck change holds up later ones, but not the camera or the strips ahead. It lands once it can, as
 when you give `extra_bytes`, walk away or jump. A jump is judged with every waiting change made, and

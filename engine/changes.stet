@@ -99,13 +99,33 @@ fn Streamer.view_after(self, change: Change) -> Change {
 
 // Cells that change on every frame while the camera waits for them might never all arrive. So once
 // it has waited a pause for each tile and entry of a view, no change lands until it has got on.
-fn Streamer.is_overdue(self) -> Bool { @is_long_after(@waiting_since) }
+fn Streamer.is_overdue(self) -> Bool {
+  @frames - @waiting_since > 2 * (@hardware.screen_columns + 1) * (@hardware.screen_rows + 1)
+}
 
 // Sprites may leave time for a change's entries, but never for a tile that it needs.
-fn Streamer.is_starved(self) -> Bool { @is_long_after(@starved_since) }
+fn Streamer.is_starved(self) -> Bool { @frames - @starved_since > patience }
 
-fn Streamer.is_long_after(self, frames: Size) -> Bool {
-  @frames - frames > 2 * (@hardware.screen_columns + 1) * (@hardware.screen_rows + 1)
+// Whether the sprites and the water on screen have left time for a tile, once a frame's water has
+// been redrawn. They have if some of that was off screen.
+fn Streamer.has_time_for_a_tile(self, frame: Size) -> Bool {
+  claim never panics
+  claim terminates
+
+  if @video.room() >= picture_bytes { return true }
+  if @video.spent == 0 { return false }
+
+  var due = Set<u32>()
+  if @is_lit() {
+    for place in @view().places() {
+      tile = @world.cell(place.column, place.row).tile
+      if @world.tiles[tile].is_animated() and frame % @world.tiles[tile].period == 0 {
+        due.add(tile)
+      }
+    }
+  }
+
+  @video.transfers.size > due.size
 }
 
 // No cell is on a dark screen, so every change lands. If one alters what has arrived of the view,

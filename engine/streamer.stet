@@ -93,11 +93,11 @@ pub type Streamer {
   // How many frames there had been when the screen went dark, or the camera began to wait for time.
   waiting_since: Size = 0,
 
+  // How many there had been when the sprites and the water on screen last left time for a tile.
+  starved_since: Size = 0,
+
   // How long the sprites may have held up the screen and the camera.
   waits: Waits = Waits {},
-
-  // How many frames there had been when the sprites and the water last left time for a tile.
-  starved_since: Size = 0,
 
   // Whether this pause began with a change on screen to spend time on.
   is_changing: Bool = false,
@@ -328,7 +328,7 @@ pub fn Streamer.advance(
   @frames = Size.of(number + 1) else out_of_frame_numbers()
   @video.begin_pause(allowance)
   @window.begin_frame(@world, edit @video, number)
-  if @video.room() >= picture_bytes { @starved_since = @frames }
+  if @has_time_for_a_tile(number) { @starved_since = @frames }
 
   (status, stuck) = if @load_view() {
     @serve(course, was_lit)

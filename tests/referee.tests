@@ -1,7 +1,7 @@
 // Plays the console's part. It applies a streamer's transfers to a memory of its own, and checks
 // the rules in NOTES.md on every frame.
 
-import overworld { BadChange, BadView, Frame, Hardware, NewCell, Point, Scrolling, Streamer }
+import overworld { BadChange, BadView, Frame, Hardware, NewCell, Point, Scrolling, Streamer, Stuck }
 import ./scenes { Scene, Span, cells_in, crossed }
 
 pub type Referee {
@@ -20,8 +20,8 @@ pub type Referee {
   dark: Int = 0,
   stood: Map<Point, Int> = Map(),
 
-  // For how many the sprites have had part of a pause that ended with no time for a tile.
-  crowded: Int = 0,
+  // For how many the sprites and the water on screen have left no time for a tile.
+  starved: Int = 0,
 
   // The frame for which each slot was last given a picture.
   sent_for: Map<Int, Int> = Map(),
@@ -92,7 +92,7 @@ pub fn Referee.advance(
   stands = (asked.x != before.x and frame.camera.x == before.x)
     or (asked.y != before.y and frame.camera.y == before.y)
   @waited = if frame.status is :loading or (stands and not has_time) { @waited + 1 } else { 0 }
-  @crowded = if allowance < @scene.hardware.budget and not has_time { @crowded + 1 } else { 0 }
+  @starved = if allowance - water < @scene.hardware.setup_cost + 32 { @starved + 1 } else { 0 }
   is_overdue = @is_very_long(@waited)
   if frame.status is :loading {
     expect frame.camera == before and not was_lit and not has_time
@@ -201,12 +201,7 @@ fn Referee.check_waiting(
 
   per_tile = Int(@scene.hardware.setup_cost) + 32
   last_pause = entries + @scene.count_animated(tiles) * per_tile
-  is_starved = @is_very_long(@crowded) and frame.stuck == :time
-  expect if last_pause > allowance {
-    frame.stuck == :time
-  } else {
-    frame.stuck is none or is_starved
-  }
+  expect frame.stuck == if last_pause > allowance or @starved > 30 { Stuck.time } else { none }
 
   arrivals = tiles.difference(old_tiles)
   expect last_pause + (arrivals.size - @scene.count_animated(arrivals)) * per_tile > offered

@@ -45,13 +45,13 @@ test "whether a change is stuck for time is judged on what's left" {
   expect (sixth.sprite_bytes, sixth.spent, sixth.landed) == (8, 504, 1) and sixth.stuck is none
 }
 
-test "a change whose entries fit, but never a tile, is called stuck after a very long time" {
-  // That's 2 * 3 * 3 pauses. The sprites leave 39 bytes, after any water.
+test "a change whose entries fit, but never a tile, is stuck from the 31st pause" {
+  // The sprites leave 39 bytes, after any water.
   (tile, sprite_bytes): (u32, u32) = each((0, 473), (1, 433))
   var referee =
     settled(watery(Hardware { screen_columns: 2, screen_rows: 2 }, [put(0, 0, tile)], 1))
   _ = referee.change([put(1, 1, 3), put(0, 1, 4)])
-  for _ in 0..18 {
+  for _ in 0..30 {
     expect referee.advance(origin, 0, sprite_bytes).stuck is none
   }
 

@@ -61,6 +61,30 @@ test "a change that's stuck leaves its spare time to the column that the camera 
   expect referee.advance(Point { x: 4, y: 0 }).status == :on_time
 }
 
+test "the sprites don't give way to a change, which is stuck from the 31st pause without a tile" {
+  var referee = settled(plain())
+  _ = referee.change([put(10, 10, 1)])
+  for count in 1..=31 {
+    frame = referee.advance(origin, sprite_bytes: 482)
+    expect frame.sprite_bytes == 482
+    expect progress(frame) == (0, 0, if count == 31 { Stuck.time } else { none })
+  }
+
+  expect progress(stand(edit referee)) == (50, 1, none)
+}
+
+test "a pause that redrew water off screen had time for a tile, unlike one with water on screen" {
+  (column, stuck): (Int, Stuck?) = each((32, none), (31, Stuck.time))
+  var referee = settled(with_water([put(column, 5, 2)], [(2, 1)]))
+  for _ in 0..30 {
+    expect referee.advance(origin, sprite_bytes: 440).spent == 40
+  }
+
+  _ = referee.change([put(10, 10, 1)])
+  frame = referee.advance(origin, sprite_bytes: if column == 32 { 482 } else { 440 })
+  expect frame.landed == 0 and frame.stuck == stuck
+}
+
 // The referee checks each pause.
 test "only the sprites and the water on screen come before a still camera's change" (seed: u64) {
   var rng = random.new(seed)
