@@ -189,6 +189,13 @@ bench/main.stet times worlds of 16,384 by 16,384 cells. On one core of a server:
 Asking for a door on screen and landing it takes about 0.2 ms in the first, and 1.6 ms in the
 second, where each view around it has to be counted. That doesn't depend on the world's size.
 
+**What a scattered change costs** depends on the art around its cells. Where the chunks that a view
+reaches (3 by 3 by default) would all fit at once, with their old tiles and their new, no view is
+counted. A million cells spread over such a world take 1 to 4 s to ask for (bench/scattered.stet).
+Where the art is nearer the limits than that, each screenful with a changed tile costs about as much
+as a door. So in the second world 10,000 scattered cells take 12 s, and a cell in every screenful
+would take about 7 minutes.
+
 ## What's proved, and what's tested
 These are proved for every world, every `Hardware` and any order of calls. The claims are on the
 streamer's methods in engine/streamer.stet and engine/changes.stet. engine/promises.stet,
@@ -256,6 +263,7 @@ These are only tested:
 - **When a change lands, and when it's called stuck.** The proofs would allow one to wait for good.
   With the camera still, the tests count the tiles that it has got after each pause.
 - **That a change is refused exactly if it makes a view too varied,** against a plain count of each.
+  test/scattered.sh checks that a million scattered cells are asked for within ten seconds.
 - **That the stored map doesn't keep growing.**
 - **`survey`,** against a plain version that counts each view.
 - **`World.from_cells`.** The proofs start from the nested map.

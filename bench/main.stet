@@ -57,6 +57,7 @@ fn time(name: Str, take world: World, hardware: Hardware) {
 
   Console.print("  {drawings} drawn in {Clock.monotonic() - start}, with checksum {checksum}")
   time_door(edit streamer)
+  time_flowers(edit streamer)
 }
 
 // Opens and shuts a door that's on screen, with a frame after each.
@@ -76,4 +77,18 @@ fn time_door(edit streamer: Streamer) {
   }
 
   Console.print("  {changes} changes in {Clock.monotonic() - start}, with {landed} landed")
+}
+
+// Asks for one change of cells that are all over the world.
+fn time_flowers(edit streamer: Streamer) {
+  var rng = random.new(3)
+  cells = List.filled_by(10_000, _ => NewCell {
+    column: rng.below(streamer.world.columns()),
+    row: rng.below(streamer.world.rows()),
+    cell: Cell { tile: 16 },
+  })
+
+  start = Clock.monotonic()
+  _ = streamer.change(cells)
+  Console.print("  {cells.size} scattered cells asked for in {Clock.monotonic() - start}")
 }

@@ -3,6 +3,7 @@
 // A view that's on a tile's edge may fit although the larger ones around it don't. So unlike the
 // survey, this counts views of every size. It reads only the cells within a screen of the change.
 
+import ./census { in_doubt }
 import ./geometry { Place, Point, Rect, tile_size }
 import ./hardware { Hardware }
 import ./survey { Hotspot, judge }
@@ -20,8 +21,16 @@ pub fn new_hotspot(world: World, hardware: Hardware, earlier: Change, change: Ch
     cluster = cluster.union(place.rect())
   }
 
-  for _, cluster in clusters {
-    area = seen_with(cluster, hardware).intersection(world.bounds())
+  var areas =
+    clusters.map((_, cluster) => seen_with(cluster, hardware).intersection(world.bounds()))
+
+  // A census goes through the earlier cells and the tiles, which a small change mustn't pay for.
+  if earlier.size + world.tiles.size
+      <= areas.size * hardware.screen_columns * hardware.screen_rows {
+    areas = in_doubt(world, hardware, earlier, change, areas)
+  }
+
+  for area in areas {
     after = Region.of(world, area, place => change.get(place) else world.cell_with(earlier, place))
     if after.fits_at_once(hardware) { continue }
 

@@ -12,6 +12,7 @@ test "a change is faulted just as exactly where whole chunks would nearly fit at
   var rng = random.new(seed)
   var scene = random_scene(edit rng)
   scene.hardware.slots = 1 + rng.below(6)
+  scene.tiles.truncate(8)
   grounds = List.filled_by(6, _ => Cell { tile: u32(rng.below(min(scene.tiles.size, 4))) })
   for at, edit cell in scene.cells {
     cell = grounds[at / scene.columns / 16 * 3 + at % scene.columns / 16]
