@@ -218,9 +218,12 @@ engine/variety.stet and engine/backlog.stet define their words.
   with the hardware's `setup_cost`, add up to the frame's `spent`. That and the frame's
   `sprite_bytes` together are within the budget and the extra bytes. A console that makes the
   transfers after each frame has the streamer's video memory (engine/console.stet).
-- **Only the water on screen comes before the sprites.** They get what they want, up to the whole
-  pause, less any bytes that are needed to redraw the due tiles on a lit screen. They never get more
-  than they want.
+- **Only the water on screen comes before the sprites, until they give way.** They get what they
+  want, up to the whole pause, less any bytes that are needed to redraw the due tiles on a lit
+  screen. They never get more than they want.
+- **The sprites give way to a screen that has been dark for 30 frames in a row** since the last
+  jump. Otherwise they give way only to a camera that has stood `:waiting` on 30 in a row, and is
+  still asked to go that way. They then get what's left of the pause, up to what they want.
 - **The camera never overshoots or goes the wrong way.** Along each axis, it ends between where it
   was and where it was asked to go. A lit frame is `:on_time` exactly when it went all that way, and
   `:too_varied` only if it didn't move and each straight step toward its target is too varied.
@@ -233,8 +236,8 @@ engine/variety.stet and engine/backlog.stet define their words.
   size, and that a game stays under 2^56 frames. The other guards and calls of `panic` that these
   reach are still in the code, and are proved never to fire.
 
-Two more are proved only for a pause that **ends with time for one more tile**, after the sprites'
-bytes and the streamer's. While the sprites leave less time than that, these two promise nothing.
+Two more are proved only for a pause that **ends with time for one more tile**, after the streamer's
+bytes, and the sprites' unless they gave way. Of other pauses, these two promise nothing.
 - **The camera waits only when it has to.** The screen is lit, and an axis stops short only if one
   more pixel along it won't fit. That is, the rectangle around that view and the frame's first is
   too large for the screen map, or was too varied before the pause's changes. A camera that couldn't
@@ -256,6 +259,8 @@ These are only tested:
   survey it arrives along one axis while the target shakes along the other. They also count the
   bytes on a few known trips. The random ones run with no sprites, and with sprites that may take all
   of every pause.
+- **That the sprites do give way to a standing camera,** but not to one that slides along a wall,
+  and that a pause in which they give way is spent just as it would be with no sprites.
 - **That sprites which want nothing leave the frames and transfers as they were,** against a
   checksum of random games from before there were sprites.
 - **That a pause which the camera waited for carried only the cells on its way,** and changes to

@@ -77,6 +77,7 @@ pub spec fn has_left_sound(
     and (window.ready == old_window.ready
       or window.ready == way
       or (window.ready == screen.after and is_short))
+    and window.tiles.pins.size <= hardware.slots
     and (every pin in window.tiles.pins { appears(old_world, way, pin.tile) })
     and window.holds_slots(old_world, world, old_video.memory, screen.before)
     and keeps_entries(old_world, world, hardware, old_video.memory, video.memory, screen.before)

@@ -37,13 +37,52 @@ spec fn Waits.have_run_out(self, from: Point, asked: Point) -> Bool {
   @dark >= 30 or any side: Side { @at(side) >= 30 and heads_for(from, asked, side) }
 }
 
+// Whether a camera was asked to head for a side, and didn't move along that axis.
+spec fn stands(from: Point, asked: Point, camera: Point, side: Side) -> Bool {
+  heads_for(from, asked, side) and camera.along(side.axis()) == from.along(side.axis())
+}
+
+// Whether a frame has added to the dark count if it was dark, and to a side's only if the camera
+// stood waiting there, and has put every other count back to 0.
+spec fn Waits.follow(
+  self,
+  earlier: Waits,
+  status: Status,
+  from: Point,
+  asked: Point,
+  camera: Point,
+) -> Bool {
+  @dark == (if status is :loading { min(earlier.dark + 1, 30) } else { 0 }) and every side: Side {
+    @at(side) == 0
+      or (@at(side) == min(earlier.at(side) + 1, 30)
+        and status is :waiting
+        and stands(from, asked, camera, side))
+  }
+}
+
 // Whether the sprites give way in the coming pause. They don't for a strip that's no longer wanted.
 fn Waits.are_too_long(self, course: Course) -> Bool {
+  proved require course.is_in_range()
+  claim never panics
+  claim result == @have_run_out(course.camera, course.camera.plus(course.move))
+
   @dark == patience or Side.all.any(side => @at(side) == patience and course.speed_toward(side) > 0)
+}
+
+// Whether a course starts and ends inside the world.
+spec fn Streamer.could_follow(self, course: Course) -> Bool {
+  course.is_in_range()
+    and @hardware.is_inside(@world, course.camera)
+    and @hardware.is_inside(@world, course.camera.plus(course.move))
 }
 
 // The waits once the frame that followed a course has ended.
 fn Streamer.waits_after(self, waits: Waits, course: Course, status: Status) -> Waits {
+  proved require @could_follow(course)
+  claim never panics
+  claim terminates
+  claim result.follow(waits, status, course.camera, course.camera.plus(course.move), @camera)
+
   match status {
     :loading => Waits { dark: one_more(waits.dark) }
     :on_time | :too_varied => Waits {}
@@ -57,6 +96,13 @@ fn Streamer.waits_after(self, waits: Waits, course: Course, status: Status) -> W
 }
 
 fn Streamer.wait_after(self, wait: Wait, course: Course, side: Side) -> Wait {
+  proved require @could_follow(course)
+  claim never panics
+  claim terminates
+  claim result == 0
+    or (result == min(wait + 1, 30)
+      and stands(course.camera, course.camera.plus(course.move), @camera, side))
+
   axis = side.axis()
   if course.speed_toward(side) <= 0 or @camera.along(axis) != course.camera.along(axis) { return 0 }
 

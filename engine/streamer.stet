@@ -144,7 +144,10 @@ pub fn Streamer.new(
   scrolling: Scrolling = Scrolling {},
 ) -> Streamer fails WorldTooSmall | BadView {
   claim if succeeds {
-    result.camera == camera and result.frames == 0 and not result.is_lit()
+    result.camera == camera
+      and result.frames == 0
+      and not result.is_lit()
+      and result.waits == Waits {}
   }
 
   claim if succeeds {
@@ -178,7 +181,12 @@ pub fn Streamer.new(
 // Puts the camera somewhere else, as a door or a spell does. The screen is dark until the new view
 // has arrived. A jump lands every waiting change, and one that's refused changes nothing.
 pub fn Streamer.jump_to(edit self, camera: Point) fails BadView {
-  claim if succeeds { @camera == camera and not @is_lit() } else { identical(self, old self) }
+  claim if succeeds {
+    @camera == camera and not @is_lit() and @waits == Waits {}
+  } else {
+    identical(self, old self)
+  }
+
   claim succeeds == could_show(old @world, old @backlog.planned, @hardware, camera)
   claim if succeeds or (old @backlog).is_empty() { succeeds == can_show(@world, @hardware, camera) }
   claim if succeeds {
@@ -264,6 +272,8 @@ pub fn Streamer.advance(
       or (old self).owes_water(whole_pause - result.sprite_bytes)
   }
 
+  claim @waits.follow(old @waits, result.status, from, asked, result.camera)
+
   // The map gets the changes that the frame says have landed, whole and in order, and nothing else.
   claim result.landed == @backlog.landed and @backlog.has_landed(old @backlog, old @world, @world)
   claim if (old @backlog).is_empty() { identical(@world, old @world) }
@@ -299,7 +309,7 @@ pub fn Streamer.advance(
   // If the pause had time for one more tile, then the screen is lit, each axis stopped only where
   // the console can't hold its way on, and the strips ahead are there unless they're too varied.
   // The move comes before any change, and the strips share their room with the tiles it replaced.
-  claim if result.sprite_bytes + result.spent + @hardware.setup_cost + 32 <= whole_pause {
+  claim if had_time(@hardware, result, whole_pause, is_given_up) {
     @is_lit()
       and went_as_far_as_fits(old @world, @hardware, from, result.camera, asked)
       and (shows(@world, @hardware, @video.memory, ahead, result.number)
@@ -307,7 +317,7 @@ pub fn Streamer.advance(
   }
 
   // After such a pause, a camera that hasn't moved is told to wait only if a change has freed it.
-  claim if result.sprite_bytes + result.spent + @hardware.setup_cost + 32 <= whole_pause {
+  claim if had_time(@hardware, result, whole_pause, is_given_up) {
     result.camera != from or result.status is not :waiting or @is_freed(old self, asked)
   }
 
@@ -353,6 +363,12 @@ pub fn Streamer.advance(
     landed: @backlog.landed,
     stuck,
   }
+}
+
+// Whether a pause ended with time for one more tile. Sprites that give way don't count against it.
+spec fn had_time(hardware: Hardware, frame: Frame, whole_pause: Int, is_given_up: Bool) -> Bool {
+  taken = if is_given_up { frame.spent } else { frame.spent + frame.sprite_bytes }
+  taken + hardware.setup_cost + 32 <= whole_pause
 }
 
 // Returns the bytes that the coming pause needs for water. If that would be more than is `left`, it
@@ -525,6 +541,7 @@ fn Streamer.serve(edit self, course: Course, was_lit: Bool) -> (Status, Stuck?) 
   way = first_view.union(@view())
   screen = Screen { before: if was_lit { first_view } else { @view() }, after: @view() }
   stuck = @land_changes(screen, way)
+  proof crowded_by_old_tiles(old @world, @world, @hardware, way, ahead, @window.tiles.pins)
   if gets_tiles_meanwhile(course, stuck) { @stock_tiles() }
 
   // The first view has left the window only if there wasn't the time or the room to keep it.
@@ -534,8 +551,10 @@ fn Streamer.serve(edit self, course: Course, was_lit: Bool) -> (Status, Stuck?) 
   }
 
   proof old_tiles_count(old @world, @world, @hardware, ahead)
-  proof crowded_by_old_tiles(old @world, @world, @hardware, way, ahead, @window.tiles.pins)
-  proof crowded_by_old_tiles(old @world, @world, @hardware, ahead, ahead, @window.tiles.pins)
+  proof if course.move != no_move {
+    crowded_by_old_tiles(old @world, @world, @hardware, ahead, ahead, @window.tiles.pins)
+  }
+
   proof ready_cells_are_right(@window, @world, @video.memory)
   proof if was_lit {
     held_slots_are_kept(@window, old @world, @world, old @video.memory, @video.memory, first_view)
