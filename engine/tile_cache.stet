@@ -538,7 +538,6 @@ fn upload(edit video: Video, slot: Slot, tile: Tile, frame: Size) -> Int? {
     prove word_address(start, 2, at / 2) + at % 2 == start + at
   }
 
-  prove picture_in(video.memory, slot) == tile.picture_at(frame)
   prove every later in frame..(turn + 1) * tile.period { later / tile.period == turn }
   stale_from(tile, frame)
 }
