@@ -79,6 +79,6 @@
   pause can finish it, and time that a change can't use goes to the strips ahead. Where the slots
   can't hold both, those may evict the tiles that it has got. So it may have to wait until the
   camera stops.
-- Of a change's tiles, those that will stay right for longest are sent first.
+- While a change is stuck for time, the tiles that will stay right for longest are sent first.
 - A camera that slides along varied art doesn't fetch ahead. It gets each strip as it needs it.
 - A world that's smaller than the screen is refused.

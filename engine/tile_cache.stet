@@ -367,7 +367,7 @@ pub fn TileCache.is_loaded(self, tile: u32) -> Bool {
 }
 
 // Loads and pins some tiles, or as many as it can. Those that are here go first, so that the others
-// don't evict them. The sooner one goes stale the later it goes, since it may need sending again.
+// don't evict them. Animated ones go last, since they may be stale by the next pause.
 pub fn TileCache.pin_all(edit self, world: World, edit video: Video, tiles: [u32]) fails Shortage {
   proved require @matches(world, video.memory), every tile in tiles { tile < world.tiles.size }
   proved require @holders.size() <= 1 << 30, @pins.size + tiles.size <= 1 << 31
@@ -380,8 +380,7 @@ pub fn TileCache.pin_all(edit self, world: World, edit video: Video, tiles: [u32
 
   // The ranks are made before the sort. A key that indexes by its tile is safe only if the sort
   // gives it nothing but the list's items, and std only assumes that.
-  var ranked =
-    tiles.map(tile => ((not @is_loaded(tile), -stale_from(world.tiles[tile], @frame)), tile))
+  var ranked = tiles.map(tile => ((not @is_loaded(tile), world.tiles[tile].is_animated()), tile))
   ranked.sort_by(((rank, _)) => rank)
   for _done, (_, tile) in ranked {
     invariant @only_pinned(old self) and @pins.size == old @pins.size + _done
@@ -543,6 +542,6 @@ fn upload(edit video: Video, slot: Slot, tile: Tile, frame: Size) -> Int? {
 }
 
 // The first frame on which a tile's picture for `frame` is out of date.
-fn stale_from(tile: Tile, frame: Size) -> Int {
+pub fn stale_from(tile: Tile, frame: Size) -> Int {
   if tile.is_animated() { (frame / tile.period + 1) * tile.period } else { never_stale }
 }

@@ -27,7 +27,7 @@ test "a pause needs time for just the water that's due" {
   world = World.from_cells(tiles, 1, 1, (x, _) => Cell { tile: u32(x % 3) })
   var video = Video.new(Hardware {}), cache = TileCache.new(Hardware {}, world)
   video.begin_pause(512)
-  for tile in 0..3 { cache.pin_all(world, edit video, [u32(tile)]) }
+  cache.pin_all(world, edit video, [0, 1, 2])
 
   // The tile whose period is 4 is left as a spare.
   cache.unpin(2)
