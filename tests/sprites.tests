@@ -366,8 +366,8 @@ test "with the camera still, a change lands or is called stuck whatever they wan
   }
 }
 
-// Sums up every frame and transfer of some random games, with changes and jumps but no sprites.
-fn checksum_of_games(games: Size) -> u64 {
+// Sums up every frame and transfer of some random games, with jumps but no sprites.
+fn checksum_of_games(games: Size, has_changes: Bool) -> u64 {
   var checksum: u64 = 0
   for seed in 0..games {
     var rng = random.new(u64(seed))
@@ -380,7 +380,7 @@ fn checksum_of_games(games: Size) -> u64 {
         streamer.jump_to(target) catch _ {}
       }
 
-      if rng.chance(0.2) {
+      if has_changes and rng.chance(0.2) {
         _ = streamer.change(random_cells(edit rng, scene, streamer.camera)) catch _ { 0 }
       }
 
@@ -396,5 +396,10 @@ fn checksum_of_games(games: Size) -> u64 {
 
 test "a game whose sprites want nothing gets the frames and transfers that it always did" {
   // This number came from the engine as it was before it had sprites.
-  expect checksum_of_games(40) == 12_218_227_335_028_765_622
+  expect checksum_of_games(40, has_changes: true) == 12_218_227_335_028_765_622
+}
+
+test "a game with no sprites and no changes gets the frames and transfers that it always did" {
+  // This number came from the engine as it was before the sprites gave way.
+  expect checksum_of_games(100, has_changes: false) == 12_652_619_297_845_167_955
 }
