@@ -52,7 +52,7 @@
     - Such a pause is spent as if they wanted nothing, and they get what's left of it.
 
 ## Other rules
-- Water that's off screen, or on a dark screen, never takes the sprites' bytes.
+- Water that's off screen, or on a dark screen, takes the sprites' bytes only when they give way.
 - A wait for a strip begins in a pause that runs out of time. It ends when the camera gets on along
   that axis, is no longer asked to go that way, is told `:too_varied`, or jumps.
 - A camera that slides along varied art isn't waiting for time there. One that pushes straight at it

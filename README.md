@@ -115,7 +115,8 @@ The streamer works with what's left. So the camera may wait, a dark screen may l
 change may land later. The survey, and what's refused, go by the whole budget.
 
 **They give way before the game can hang:**
-- Once the screen has been dark on 30 frames in a row, until it's lit. A jump starts the count again.
+- Once the screen has been dark on 30 frames in a row, until it's lit. A jump starts the count
+  again.
 - Once the camera has stood waiting for one column or row on 30 frames in a row, until it gets on
   along that axis, or no longer waits for time there. Sliding along the other axis doesn't start the
   count again.
@@ -176,8 +177,8 @@ keeps its tile until it's needed for another, so taking a cell back costs few by
 To land a change, the streamer lets go of the cells that are off screen, and *pins* the tiles of the
 rest, so that they keep their slots for the pause. It loads the new tiles, and writes the entries
 only if they all fit. With the camera still, a change that's stuck for time has its tiles loaded and
-pinned too, so the border gets only the time and the slots that it leaves. In the map, a block or a chunk that's shared is copied the first time that it
-changes, and after that is changed where it is.
+pinned too, so the border gets only the time and the slots that it leaves. In the map, a block or a
+chunk that's shared is copied the first time that it changes, and after that is changed where it is.
 
 bench/main.stet times worlds of 16,384 by 16,384 cells. On one core of a server:
 
@@ -186,7 +187,7 @@ bench/main.stet times worlds of 16,384 by 16,384 cells. On one core of a server:
 | The demo's continent, repeated | 0.8 µs | 22 µs | 0.08 s |
 | Random cells of 4,096 tiles, where no chunk can be skipped | 1.5 µs | 24 µs | 39 s |
 
-Asking for a door on screen and landing it takes about 0.2 ms in the first, and 1.6 ms in the
+Asking for a door on screen and landing it takes about 0.1 ms in the first, and 1.6 ms in the
 second, where each view around it has to be counted. That doesn't depend on the world's size.
 
 **What a scattered change costs** depends on the art around its cells. Where the chunks that a view
@@ -194,7 +195,7 @@ reaches (3 by 3 by default) would all fit at once, with their old tiles and thei
 counted. A million cells spread over such a world take 1 to 4 s to ask for (bench/scattered.stet).
 Where the art is nearer the limits than that, each screenful with a changed tile costs about as much
 as a door. So in the second world 10,000 scattered cells take 12 s, and a cell in every screenful
-would take about 7 minutes.
+would take about 6 minutes.
 
 ## What's proved, and what's tested
 These are proved for every world, every `Hardware` and any order of calls. The claims are on the
@@ -257,8 +258,8 @@ These are only tested:
   pause, and don't say that a full pause was well spent, or whose turn it was. Tests check that the
   camera reaches a target that holds still, unless it's told `:too_varied`, and that with a clean
   survey it arrives along one axis while the target shakes along the other. They also count the
-  bytes on a few known trips. The random ones run with no sprites, and with sprites that may take all
-  of every pause.
+  bytes on a few known trips. The random ones run with no sprites, and with sprites that may take
+  all of every pause.
 - **That the sprites do give way to a standing camera,** but not to one that slides along a wall,
   and that a pause in which they give way is spent just as it would be with no sprites.
 - **That sprites which want nothing leave the frames and transfers as they were,** against a
