@@ -70,7 +70,7 @@ pub fn Referee.advance(
   allowance = if gives_way { pause } else { pause - frame.sprite_bytes }
 
   // A pause that could have carried one more tile has no excuse for work that it left undone.
-  has_time = frame.spent + @scene.hardware.setup_cost + 32 <= allowance
+  has_time = frame.spent + @scene.tile_cost() <= allowance
   asked = if frame.status is :loading { before } else { @asked_for(before, target) }
 
   // The camera's move comes before the changes, so it's judged on the map that the pause began
@@ -92,7 +92,7 @@ pub fn Referee.advance(
   stands = (asked.x != before.x and frame.camera.x == before.x)
     or (asked.y != before.y and frame.camera.y == before.y)
   @waited = if frame.status is :loading or (stands and not has_time) { @waited + 1 } else { 0 }
-  @starved = if allowance - water < @scene.hardware.setup_cost + 32 { @starved + 1 } else { 0 }
+  @starved = if allowance - water < @scene.tile_cost() { @starved + 1 } else { 0 }
   is_overdue = @is_very_long(@waited)
   if frame.status is :loading {
     expect frame.camera == before and not was_lit and not has_time
@@ -172,7 +172,7 @@ fn Referee.is_very_long(self, frames: Int) -> Bool {
 // One transfer for each tile of the last frame that moves on to its next picture in this one.
 fn Referee.water_cost(self, frame: Int) -> Int {
   due = @slots_on_screen.values().filter(tile => frame % @scene.tiles[tile].period == 0)
-  @scene.count_animated(Set.of(due)) * (Int(@scene.hardware.setup_cost) + 32)
+  @scene.count_animated(Set.of(due)) * @scene.tile_cost()
 }
 
 // The oldest waiting change has to have a reason to wait, if it was `offered` some bytes.
@@ -199,7 +199,7 @@ fn Referee.check_waiting(
     return
   }
 
-  per_tile = Int(@scene.hardware.setup_cost) + 32
+  per_tile = @scene.tile_cost()
   last_pause = entries + @scene.count_animated(tiles) * per_tile
   expect frame.stuck == if last_pause > allowance or @starved > 30 { Stuck.time } else { none }
 
@@ -214,7 +214,7 @@ fn Referee.check_progress(self, frame: Frame, lacked: Int, bytes: Int) {
   cells = @waiting.first() else return
   if frame.stuck == :room { return }
 
-  per_tile = Int(@scene.hardware.setup_cost) + 32
+  per_tile = @scene.tile_cost()
   expect @cost_of_change(cells, @places_on_screen) + lacked * per_tile > bytes
   expect @tiles_lacking(frame) == max(lacked - bytes / per_tile, 0)
 }

@@ -75,9 +75,11 @@ pub fn Scene.variety(self, places: [(Int, Int)]) -> (Int, Int) {
   (tiles.size, @count_animated(tiles))
 }
 
+// The bytes that it takes to send one picture.
+pub fn Scene.tile_cost(self) -> Int { Int(@hardware.setup_cost) + 32 }
+
 pub fn Scene.has_room_for(self, tiles: Set<u32>) -> Bool {
-  tiles.size <= @hardware.slots
-    and (@count_animated(tiles) + 1) * (32 + @hardware.setup_cost) <= @hardware.budget
+  tiles.size <= @hardware.slots and (@count_animated(tiles) + 1) * @tile_cost() <= @hardware.budget
 }
 
 pub fn Scene.can_hold(self, places: [(Int, Int)]) -> Bool { @has_room_for(@tiles_at(places)) }
@@ -85,13 +87,13 @@ pub fn Scene.can_show(self, camera: Point) -> Bool { @can_hold(@visible(camera))
 
 // What's wrong with a view that can't be shown. If it breaks both limits, that's the slots.
 pub fn Scene.hotspot_at(self, camera: Point) -> Hotspot {
-  Hardware { slots, budget, setup_cost, .. } = @hardware
+  Hardware { slots, budget, .. } = @hardware
   (tiles, animated) = @variety(@visible(camera))
   if tiles > slots {
     return Hotspot { camera, limit: :slots, needed: tiles, allowed: slots }
   }
 
-  allowed = Int(budget) / (32 + setup_cost) - 1
+  allowed = Int(budget) / @tile_cost() - 1
   Hotspot { camera, limit: :animated_tiles, needed: animated, allowed }
 }
 

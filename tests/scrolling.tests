@@ -1,5 +1,6 @@
 import overworld { Cell, Hardware, Point, Scrolling, Streamer, WorldTooSmall }
 import random
+import ./games { plain, put, stand }
 import ./referee { Referee }
 import ./scenes { Scene, random_scene, random_scrolling, random_tile }
 
@@ -217,6 +218,14 @@ test "extra bytes are used, in their own pause only" {
   var referee = Referee.new(walled_road(32), Point { x: 128, y: 0 })
   expect referee.advance(origin, extra_bytes: 16).spent == 80
   expect referee.advance(origin).spent == 40
+}
+
+test "a console with the largest setup cost makes one transfer in each pause" {
+  var referee =
+    Referee.new(plain(Hardware { setup_cost: 65_535, budget: 65_567 }, [put(10, 10, 1)]), origin)
+  frames = List.filled_by(4, _ => stand(edit referee))
+  expect frames.map(frame => frame.status) == [:loading, :loading, :on_time, :on_time]
+  expect frames.map(frame => frame.spent) == [65_567, 65_567, 65_537, 0]
 }
 
 test "a full-size console can use every slot and all of its memory" {

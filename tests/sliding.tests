@@ -194,7 +194,7 @@ fn scene_without_hotspots(edit rng: random.Rng) -> Scene {
   for hotspot in survey(world, hardware).sorted_by(hotspot => hotspot.needed) {
     match hotspot.limit {
       :slots => hardware.slots = hotspot.needed
-      :animated_tiles => hardware.budget = u32((hotspot.needed + 1) * (32 + hardware.setup_cost))
+      :animated_tiles => hardware.budget = u32((hotspot.needed + 1) * scene.tile_cost())
     }
   }
 

@@ -8,7 +8,7 @@ import ./scenes { Scene, random_scene, random_tile }
 // Tries the camera a pixel past each tile's corner, and keeps the worst view of each chunk.
 fn plain_survey(scene: Scene) -> Set<Hotspot> {
   last = scene.last_camera()
-  allowed_animated = Int(scene.hardware.budget) / (32 + scene.hardware.setup_cost) - 1
+  allowed_animated = Int(scene.hardware.budget) / scene.tile_cost() - 1
   var worst = Map<(Int, Int, Limit), Hotspot>()
   for y in min(1, last.y)..=last.y by 8 {
     for x in min(1, last.x)..=last.x by 8 {
@@ -109,8 +109,7 @@ test "with just enough room for the worst view, the camera goes everywhere" (see
   for Hotspot { limit, needed, .. } in worst {
     match limit {
       :slots => scene.hardware.slots = needed
-      :animated_tiles =>
-        scene.hardware.budget = u32((needed + 1) * (32 + scene.hardware.setup_cost))
+      :animated_tiles => scene.hardware.budget = u32((needed + 1) * scene.tile_cost())
     }
   }
 
