@@ -30,11 +30,12 @@ test "cells are let go only while a more urgent one is missing" {
 
 test "the earliest deadline comes first, even if its strip is farther away" {
   ready = Rect { left: 10, top: 10, right: 44, bottom: 39 }
-  expect course(6, 1).most_urgent(ready, everywhere)
-    == Job { side: :right, deadline: 2, clearance: 12 }
-  expect course(1, 1).most_urgent(ready, everywhere)
-    == Job { side: :bottom, deadline: 4, clearance: 4 }
-  expect course(1, 0).most_urgent(ready, everywhere)
+
+  // Strips are missing on every side, and what's wanted fits in the screen map, as it has to.
+  wanted = Rect { left: 9, top: 9, right: 47, bottom: 41 }
+  expect course(6, 1).most_urgent(ready, wanted) == Job { side: :right, deadline: 2, clearance: 12 }
+  expect course(1, 1).most_urgent(ready, wanted) == Job { side: :bottom, deadline: 4, clearance: 4 }
+  expect course(1, 0).most_urgent(ready, wanted)
     == Job { side: :right, deadline: 12, clearance: 12 }
   expect course(1, 1).most_urgent(ready, ready) is none
 }
