@@ -2,7 +2,7 @@ import overworld {
   BadChange, Cell, Frame, Hardware, NewCell, Point, Scrolling, Streamer, Tile, World, survey,
 }
 import random
-import ./games { door, flood, origin, plain, put, settled, stand, watery }
+import ./games { door, flood, origin, plain, put, settled, stand }
 import ./referee { Referee, transfers_of }
 import ./scenes { Scene, random_cells, random_scene, random_scrolling, random_tile }
 
@@ -15,7 +15,7 @@ test "a change is judged with the earlier ones made, and is refused whole" {
 
   expect referee.change([put(93, 5, 2)]) == 1
   expect referee.change([put(94, 5, 3)]) fails :too_varied(_)
-  expect referee.change([put(3, 3, 1), put(128, 0, 0), put(4, 4, 5)]) fails :outside_world(128, 0)
+  expect referee.change([put(3, 3, 1), put(128, 0, 0), put(4, 4, 10)]) fails :outside_world(128, 0)
   expect stand(edit referee).landed == 1
   expect referee.streamer.world.cell(3, 3).tile == 0
   expect survey(referee.streamer.world, referee.streamer.hardware).is_empty()
@@ -24,10 +24,10 @@ test "a change is judged with the earlier ones made, and is refused whole" {
 test "a change is refused for its first bad cell, even if a later one replaces it" {
   var referee = settled(plain(Hardware { slots: 1 }))
   (column, row) = each((-1, 0), (0, -1), (0, 64), (Int.max_value(), Int.min_value()))
-  expect referee.change([put(1, 1, 1), put(column, row, 5)]) fails :outside_world(x, y)
+  expect referee.change([put(1, 1, 1), put(column, row, 10)]) fails :outside_world(x, y)
     and (x, y) == (column, row)
-  expect referee.change([put(4, 3, 5), put(column, row, 0)]) fails :unknown_tile(4, 3)
-  expect referee.change([put(4, 3, 5), put(4, 3, 0)]) fails :unknown_tile(4, 3)
+  expect referee.change([put(4, 3, 10), put(column, row, 0)]) fails :unknown_tile(4, 3)
+  expect referee.change([put(4, 3, 10), put(4, 3, 0)]) fails :unknown_tile(4, 3)
   expect referee.change([put(127, 63, 0)]) == 1
 }
 
@@ -178,7 +178,8 @@ test "a strip that was fetched ahead shows a place's last new cell" {
 }
 
 test "new water is in step with the old, and more than a pause has time for is refused" {
-  var referee = settled(watery(Hardware { budget: 80 }, [put(2, 2, 1)], 3))
+  var referee =
+    settled(plain(Hardware { budget: 80 }, [put(2, 2, 1)]).with_water([1, 2], period: 3))
   _ = referee.change([put(20, 20, 1)])
   for _ in 0..7 { expect stand(edit referee).landed == 1 }
   expect referee.try_change([put(21, 20, 2)]) is some(:too_varied(hotspot))
@@ -186,14 +187,14 @@ test "new water is in step with the old, and more than a pause has time for is r
 }
 
 test "a change that's stuck for time lands in a pause whose water isn't due" {
-  var referee = settled(watery(Hardware {}, [put(20, 20, 1)], 2))
+  var referee = settled(plain(marks: [put(20, 20, 1)]).with_water([1, 2], period: 2))
   _ = referee.change(flood(7))
   expect stand(edit referee).stuck == :time
   expect stand(edit referee).landed == 1
 }
 
 test "water that's beside the screen doesn't take a change's time" {
-  var referee = settled(watery(Hardware {}, [put(32, 0, 2), put(20, 20, 3)], 1))
+  var referee = settled(plain(marks: [put(32, 0, 2), put(20, 20, 3)]).with_water([1, 2], period: 1))
   _ = referee.change(flood(7).map(new => put(new.column, new.row, 3)))
   expect stand(edit referee).landed == 1
 }
@@ -232,7 +233,7 @@ test "with the camera still, the oldest change lands or is called stuck" (seed: 
 test "a change that's stuck, or far away, leaves the camera and the transfers as they were" {
   // Each strip has entries to send, and some have water.
   marks = List.filled_by(128 * 8, at => put(at % 128, at * 7 % 64, u32(at % 5)))
-  scene = watery(Hardware { budget: 120 }, marks, 3)
+  scene = plain(Hardware { budget: 120 }, marks).with_water([1, 2], period: 3)
   var referee = Referee.new(scene, origin)
   _ = referee.travel(origin)
   var changing = copy referee.streamer, unchanged = copy changing
@@ -248,9 +249,7 @@ test "a change that's stuck, or far away, leaves the camera and the transfers as
 
 test "a camera that pushes against varied art doesn't evict a change's tiles" {
   // Tiles 1 and 2 fill the slots that are left, and so do any two of the wall's three.
-  var scene =
-    plain(Hardware { slots: 3, budget: 40 }, [put(32, 2, 3), put(32, 3, 4), put(32, 4, 5)])
-  scene.tiles.push(Tile { pictures: [[5; 32]] })
+  scene = plain(Hardware { slots: 3, budget: 40 }, [put(32, 2, 3), put(32, 3, 4), put(32, 4, 5)])
   var referee = settled(scene)
   _ = referee.change([put(0, 0, 1), put(0, 1, 2)])
   frames = List.filled_by(3, _ => referee.advance(Point { x: 8, y: 0 }))

@@ -1,6 +1,6 @@
-// The plain map, and the changes to it, that the tests of changes and of sprites share.
+// The maps, the changes to them and the ways to start a game that the tests share.
 
-import overworld { Cell, Frame, Hardware, NewCell, Point }
+import overworld { Cell, Frame, Hardware, NewCell, Point, survey }
 import random
 import ./referee { Referee }
 import ./scenes { Scene, random_tile }
@@ -11,26 +11,46 @@ pub fn put(column: Int, row: Int, tile: u32) -> NewCell {
   NewCell { column, row, cell: Cell { tile } }
 }
 
-// A map of 8 by 4 chunks and five tiles, which has tile 0 everywhere but at `marks`.
-pub fn plain(hardware: Hardware = Hardware {}, marks: [NewCell] = []) -> Scene {
-  var rng = random.new(1)
-  tiles = List.filled_by(5, _ => random_tile(edit rng))
-  cells = List.filled(128 * 64, Cell { tile: 0 })
-  Scene { hardware, tiles, columns: 128, rows: 64, cells }.changed(marks)
+// A map of still tiles, each with a picture of its own. There are ten, unless its cells use more.
+pub fn painted(
+  hardware: Hardware,
+  chunks_across: Int,
+  chunks_down: Int,
+  tile_at: fn(Int, Int) -> Int,
+) -> Scene {
+  (columns, rows) = (chunks_across * 16, chunks_down * 16)
+  cells =
+    List.filled_by(columns * rows, at => Cell { tile: u32(tile_at(at % columns, at / columns)) })
+
+  var rng = random.new(1), tile_count = 10
+  for cell in cells { tile_count = max(tile_count, Int(cell.tile) + 1) }
+  tiles = List.filled_by(tile_count, _ => random_tile(edit rng))
+  Scene { hardware, tiles, columns, rows, cells }
 }
 
-// Tiles 1 and 2 have two pictures each.
-pub fn watery(hardware: Hardware, marks: [NewCell], period: u32) -> Scene {
-  var scene = plain(hardware, marks), rng = random.new(2)
-  for tile in [1, 2] { scene.tiles[tile] = random_tile(edit rng, 2, period) }
+// A map of 8 by 4 chunks, which has tile 0 everywhere but at `marks`.
+pub fn plain(hardware: Hardware = Hardware {}, marks: [NewCell] = []) -> Scene {
+  painted(hardware, 8, 4, (_, _) => 0).changed(marks)
+}
+
+// The same size, where a cell's tile is its column modulo 5, and its palette is 1.
+pub fn striped(hardware: Hardware = Hardware {}) -> Scene {
+  var scene = painted(hardware, 8, 4, (column, _) => column % 5)
+  for edit cell in scene.cells { cell.palette = 1 }
   scene
 }
 
-// The map with ten tiles, of which each that's listed with a period has two pictures.
-pub fn with_water(marks: [NewCell], periods: [(Int, u32)]) -> Scene {
-  var scene = plain(marks: marks), rng = random.new(3)
-  scene.tiles = List.filled_by(10, _ => random_tile(edit rng))
-  for (tile, period) in periods { scene.tiles[tile] = random_tile(edit rng, 2, period) }
+// Gives a console just enough slots for its worst view, and time for its wettest, if it has less.
+pub fn with_limits_raised(take scene: Scene) -> Scene {
+  world = scene.world()
+  for hotspot in survey(world, scene.hardware).sorted_by(hotspot => hotspot.needed) {
+    match hotspot.limit {
+      :slots => scene.hardware.slots = hotspot.needed
+      :animated_tiles => scene.hardware.budget = u32((hotspot.needed + 1) * scene.tile_cost())
+    }
+  }
+
+  expect survey(world, scene.hardware).is_empty()
   scene
 }
 

@@ -103,6 +103,17 @@ pub fn Scene.changed(self, cells: [NewCell]) -> Scene {
   scene
 }
 
+// Animates some tiles. Each gets two pictures of its own.
+pub fn Scene.with_water(self, tiles: [Int], period: u32) -> Scene {
+  var scene = copy self
+  for tile in tiles {
+    var rng = random.new(u64(100 + tile))
+    scene.tiles[tile] = random_tile(edit rng, 2, period)
+  }
+
+  scene
+}
+
 // Whether some view of these cells can be shown without them, and not with them.
 pub fn Scene.is_spoiled_by(self, cells: [NewCell]) -> Bool {
   last = @last_camera()

@@ -1,10 +1,8 @@
 import overworld { Cell, Hardware, Point, Scrolling, Streamer, WorldTooSmall }
 import random
-import ./games { plain, put, stand }
+import ./games { origin, plain, put, stand }
 import ./referee { Referee }
 import ./scenes { Scene, random_scene, random_scrolling, random_tile }
-
-const origin = Point { x: 0, y: 0 }
 
 test "the rules hold while the camera keeps changing its mind" (seed: u64) {
   var rng = random.new(seed)

@@ -2,27 +2,12 @@
 
 import overworld { Cell, Hardware, Point, Scrolling, Streamer, survey }
 import random
+import ./games { origin, painted, with_limits_raised }
 import ./referee { Referee }
 import ./scenes { Scene, random_scrolling, random_tile, random_wants }
 
-const origin = Point { x: 0, y: 0 }
-
-// A map of still tiles, each with a picture of its own.
-fn still_scene(
-  hardware: Hardware,
-  chunks_across: Int,
-  chunks_down: Int,
-  tile_at: fn(Int, Int) -> Int,
-) -> Scene {
-  var rng = random.new(11)
-  (columns, rows) = (chunks_across * 16, chunks_down * 16)
-  cells =
-    List.filled_by(columns * rows, at => Cell { tile: u32(tile_at(at % columns, at / columns)) })
-  Scene { hardware, tiles: List.filled_by(65, _ => random_tile(edit rng)), columns, rows, cells }
-}
-
 test "a diagonal move gets around a hotspot's corner" {
-  scene = still_scene(Hardware { slots: 1 }, 4, 4, (column, row) => Int(column == 0 and row == 28))
+  scene = painted(Hardware { slots: 1 }, 4, 4, (column, row) => Int(column == 0 and row == 28))
   target = Point { x: 47, y: 40 }
   var referee = Referee.new(scene, Point { x: 7, y: 0 })
   frames = List.filled_by(11, _ => referee.advance(target))
@@ -31,7 +16,7 @@ test "a diagonal move gets around a hotspot's corner" {
 }
 
 test "the camera slides along a wall, and is refused only when it can't move at all" {
-  scene = still_scene(Hardware { slots: 1 }, 4, 4, (column, _) => Int(column == 40))
+  scene = painted(Hardware { slots: 1 }, 4, 4, (column, _) => Int(column == 40))
   var referee = Referee.new(scene, origin)
   for number in 0..55 {
     frame = referee.advance(Point { x: 200, y: 200 })
@@ -45,7 +30,7 @@ test "the camera slides along a wall, and is refused only when it can't move at 
 }
 
 test "a narrow screen map doesn't slow the camera on its way down" {
-  scene = still_scene(Hardware { map_columns: 33 }, 4, 4, (_, _) => 0)
+  scene = painted(Hardware { map_columns: 33 }, 4, 4, (_, _) => 0)
   var referee = Referee.new(scene, origin, Scrolling { top_speed: 3 })
   for number, (x, y) in [(3, 3), (6, 6), (8, 9), (11, 12), (14, 15), (16, 18)] {
     frame = referee.advance(Point { x: 200, y: 200 })
@@ -64,7 +49,7 @@ test "a speed needs just the spare columns and rows that README.md gives" {
     map_rows: 2 + spare_rows,
   }
 
-  world = still_scene(hardware, 1, 1, (_, _) => 0).world()
+  world = painted(hardware, 1, 1, (_, _) => 0).world()
 
   var has_waited = false
   for start in 48..56 {
@@ -86,7 +71,7 @@ test "a speed needs just the spare columns and rows that README.md gives" {
 const slow_console = Hardware { screen_columns: 8, screen_rows: 8, slots: 5, budget: 64 }
 
 test "a camera between two walls is told so, though each would take many pauses to load" {
-  scene = still_scene(slow_console, 1, 1, (column, row) => {
+  scene = painted(slow_console, 1, 1, (column, row) => {
     if column == 8 { 1 + row } else if row == 8 { 17 + column } else { 0 }
   })
 
@@ -97,7 +82,7 @@ test "a camera between two walls is told so, though each would take many pauses 
 
 test "two slow strips that need the same slots don't evict each other for good" {
   // Each has four tiles, so either fits without the other.
-  scene = still_scene(slow_console, 1, 1, (column, row) => {
+  scene = painted(slow_console, 1, 1, (column, row) => {
     if column == 8 { 1 + row % 4 } else if row == 8 { 5 + column % 4 } else { 0 }
   })
 
@@ -108,7 +93,7 @@ test "two slow strips that need the same slots don't evict each other for good" 
 
 test "a wall takes none of the time of a camera that slides along it" {
   // Every fourth row on the way down brings a new tile, which takes a whole pause.
-  scene = still_scene(slow_console, 1, 4, (column, row) => {
+  scene = painted(slow_console, 1, 4, (column, row) => {
     if column == 8 { 1 + row % 8 } else if row >= 8 { 9 + row / 4 } else { 0 }
   })
 
@@ -131,7 +116,7 @@ test "a target that bobs doesn't stop the camera going east" {
   set_time_limit(120s)
   (hardware, last_frame) =
     each((Hardware { slots: 33 }, 600), (Hardware { map_rows: 29, budget: 64 }, 999))
-  scene = still_scene(hardware, 16, 4, (column, row) => {
+  scene = painted(hardware, 16, 4, (column, row) => {
     if row == 9 { 1 + column % 32 } else if row == 38 { 33 + column % 32 } else { 0 }
   })
 
@@ -143,7 +128,7 @@ test "a target that bobs doesn't stop the camera going east" {
 
 test "a target that sways doesn't stop the camera going south" {
   set_time_limit(120s)
-  scene = still_scene(Hardware { slots: 29 }, 4, 16, (column, row) => {
+  scene = painted(Hardware { slots: 29 }, 4, 16, (column, row) => {
     if column == 9 { 1 + row % 28 } else if column == 42 { 29 + row % 28 } else { 0 }
   })
 
@@ -155,7 +140,7 @@ test "a target that sways doesn't stop the camera going south" {
 test "where there's room for either axis but not both, the shaking one doesn't always get it" {
   // There's one spare slot, and the next column and the next row each have a tile that wants it.
   hardware = Hardware { screen_columns: 8, screen_rows: 8, slots: 2, budget: each(40, 512) }
-  scene = still_scene(hardware, 2, 2, (column, row) => {
+  scene = painted(hardware, 2, 2, (column, row) => {
     if (column, row) == (8, 0) { 1 } else if (column, row) == (0, 8) { 2 } else { 0 }
   })
 
@@ -176,7 +161,7 @@ test "where there's room for either axis but not both, the shaking one doesn't a
 fn scene_without_hotspots(edit rng: random.Rng) -> Scene {
   (long, short) = (1 + rng.below(20), 1 + rng.below(3))
   (screen_columns, screen_rows) = if rng.chance(0.5) { (long, short) } else { (short, long) }
-  var hardware = Hardware {
+  hardware = Hardware {
     screen_columns,
     screen_rows,
     map_columns: screen_columns + 1 + rng.below(2) * rng.below(4),
@@ -189,17 +174,7 @@ fn scene_without_hotspots(edit rng: random.Rng) -> Scene {
   tiles =
     List.filled_by(1 + rng.below(300), _ => random_tile(edit rng, 1 + Int(rng.chance(wetness))))
   cells = List.filled_by(32 * 32, _ => Cell { tile: u32(rng.below(tiles.size)) })
-  scene = Scene { hardware, tiles, columns: 32, rows: 32, cells }
-  world = scene.world()
-  for hotspot in survey(world, hardware).sorted_by(hotspot => hotspot.needed) {
-    match hotspot.limit {
-      :slots => hardware.slots = hotspot.needed
-      :animated_tiles => hardware.budget = u32((hotspot.needed + 1) * scene.tile_cost())
-    }
-  }
-
-  expect survey(world, hardware).is_empty()
-  Scene { ..scene, hardware }
+  with_limits_raised(Scene { hardware, tiles, columns: 32, rows: 32, cells })
 }
 
 test "the camera arrives along one axis, whatever the target does along the other" (seed: u64) {

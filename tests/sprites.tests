@@ -2,7 +2,7 @@
 
 import overworld { Cell, Frame, Hardware, NewCell, Point, Scrolling, Status, Streamer }
 import random
-import ./games { door, flood, origin, plain, put, settled, stand, watery, with_water }
+import ./games { door, flood, origin, plain, put, settled, stand, striped }
 import ./referee { Referee, transfers_of }
 import ./scenes { Scene, random_cells, random_scene, random_scrolling, random_want, random_wants }
 
@@ -48,8 +48,10 @@ test "whether a change is stuck for time is judged on what's left" {
 test "a change whose entries fit, but never a tile, is stuck from the 31st pause" {
   // The sprites leave 39 bytes, after any water.
   (tile, sprite_bytes): (u32, u32) = each((0, 473), (1, 433))
-  var referee =
-    settled(watery(Hardware { screen_columns: 2, screen_rows: 2 }, [put(0, 0, tile)], 1))
+  var referee = settled(
+    plain(Hardware { screen_columns: 2, screen_rows: 2 }, [put(0, 0, tile)])
+      .with_water([1, 2], period: 1)
+  )
   _ = referee.change([put(1, 1, 3), put(0, 1, 4)])
   for _ in 0..30 {
     expect referee.advance(origin, 0, sprite_bytes).stuck is none
@@ -63,11 +65,6 @@ test "a change whose entries fit, but never a tile, is stuck from the 31st pause
     frame = referee.advance(origin, 0, sprite_bytes - 1)
     expect frame.stuck is none and frame.landed == landed
   }
-}
-
-fn striped(hardware: Hardware = Hardware {}) -> Scene {
-  cells = List.filled_by(128 * 64, at => Cell { tile: u32(at % 128 % 5), palette: 1 })
-  Scene { ..plain(hardware), cells }
 }
 
 test "sprites keep the screen dark for as long as a smaller budget would" {
@@ -220,7 +217,7 @@ test "the sprites give way until a camera that pushes against a wall is told so"
 // Column 40 has nine animated tiles, which go stale before 64 bytes a pause can bring them all.
 fn waterfall() -> Scene {
   marks = List.filled_by(9, row => put(40, row, u32(1 + row)))
-  with_water(marks, List.filled_by(9, row => (1 + row, u32(8))))
+  plain(marks: marks).with_water(List.filled_by(9, row => 1 + row), period: 8)
 }
 
 test "sprites can't stop the camera for good before a column of water" {
@@ -238,7 +235,7 @@ test "sprites can't keep a view of water dark for good" {
 }
 
 test "the water on screen comes before the sprites, on just the frames when it's due" {
-  scene = watery(Hardware {}, [put(2, 2, 1), put(3, 2, 1), put(4, 2, 2)], 3)
+  scene = plain(marks: [put(2, 2, 1), put(3, 2, 1), put(4, 2, 2)]).with_water([1, 2], period: 3)
   var referee = settled(scene)
   wanted: u32 = each(432, 433, 512)
   for _ in 0..6 {
@@ -249,7 +246,7 @@ test "the water on screen comes before the sprites, on just the frames when it's
 }
 
 test "water that's off screen gives way to the sprites, and the camera goes on as far as it" {
-  var referee = settled(watery(Hardware {}, [put(34, 2, 1)], 1))
+  var referee = settled(plain(marks: [put(34, 2, 1)]).with_water([1, 2], period: 1))
   expect referee.advance(east).spent >= 40
   for x in [8, 12, 16, 16] {
     frame = referee.advance(east, sprite_bytes: everything)
@@ -260,7 +257,8 @@ test "water that's off screen gives way to the sprites, and the camera goes on a
 }
 
 test "water on a dark screen gives way to the sprites" {
-  var referee = Referee.new(watery(Hardware {}, [put(0, 2, 1), put(20, 2, 3)], 1), origin)
+  var referee =
+    Referee.new(plain(marks: [put(0, 2, 1), put(20, 2, 3)]).with_water([1, 2], period: 1), origin)
   expect referee.advance(origin, sprite_bytes: 412).spent == 90
   dark = referee.advance(origin, sprite_bytes: everything)
   expect dark.status == :loading and dark.sprite_bytes == 512
@@ -271,7 +269,7 @@ test "water on a dark screen gives way to the sprites" {
 }
 
 test "water that a change has just taken away gives way to the sprites" {
-  var referee = settled(watery(Hardware {}, [put(2, 2, 1)], 1))
+  var referee = settled(plain(marks: [put(2, 2, 1)]).with_water([1, 2], period: 1))
   _ = referee.change([put(2, 2, 0)])
   expect referee.advance(origin).landed == 1
   expect referee.advance(origin, sprite_bytes: everything).sprite_bytes == 512

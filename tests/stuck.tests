@@ -2,7 +2,7 @@
 
 import overworld { Frame, Hardware, NewCell, Point, Stuck }
 import random
-import ./games { door, flood, origin, plain, put, settled, stand, with_water }
+import ./games { door, flood, origin, plain, put, settled, stand }
 import ./referee { Referee }
 import ./scenes { random_cells, random_scene, random_scrolling, random_want }
 
@@ -11,7 +11,7 @@ fn progress(frame: Frame) -> (Int, Int, Stuck?) { (frame.spent, frame.landed, fr
 
 test "a door beside water gets its tiles in the pauses when that isn't due" {
   marks = [put(0, 20, 5), put(1, 20, 6), put(2, 20, 7)]
-  var referee = settled(with_water(marks, [(5, 15), (6, 15), (7, 15)]))
+  var referee = settled(plain(marks: marks).with_water([5, 6, 7], period: 15))
   _ = referee.change(door())
   frames = List.filled_by(2, _ => referee.advance(origin, sprite_bytes: 400))
   expect frames.all(frame => frame.sprite_bytes == 400)
@@ -20,7 +20,7 @@ test "a door beside water gets its tiles in the pauses when that isn't due" {
 
 test "water that's off screen doesn't take the time of a change that's stuck" {
   marks = [put(5, 20, 2), put(32, 5, 3), put(6, 20, 1)]
-  var referee = settled(with_water(marks, [(2, 15), (3, 1)]))
+  var referee = settled(plain(marks: marks).with_water([2], period: 15).with_water([3], period: 1))
   expect referee.change(flood(7)) == 1 and referee.change([put(100, 50, 1)]) == 2
   expect stand(edit referee).landed == 2
 }
@@ -46,7 +46,7 @@ test "a change keeps its tile if it has extra bytes only on every other frame" {
 test "new water that's due on every frame doesn't keep the rest of a change from arriving" {
   // A pause has time for one tile and the entries, so the slower tile has to come first.
   (fast, slow) = each((1, 2), (2, 1))
-  var referee = settled(with_water([], [(fast, 1), (slow, 15)]))
+  var referee = settled(plain().with_water([fast], period: 1).with_water([slow], period: 15))
   _ = referee.change([put(10, 10, 1), put(11, 10, 2)])
   frames = List.filled_by(2, _ => referee.advance(origin, sprite_bytes: 460))
   expect progress(frames[0]) == (40, 0, :time) and progress(frames[1]) == (52, 1, none)
@@ -75,7 +75,7 @@ test "the sprites don't give way to a change, which is stuck from the 31st pause
 
 test "a pause that redrew water off screen had time for a tile, unlike one with water on screen" {
   (column, stuck): (Int, Stuck?) = each((32, none), (31, Stuck.time))
-  var referee = settled(with_water([put(column, 5, 2)], [(2, 1)]))
+  var referee = settled(plain(marks: [put(column, 5, 2)]).with_water([2], period: 1))
   for _ in 0..30 {
     expect referee.advance(origin, sprite_bytes: 440).spent == 40
   }

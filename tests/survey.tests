@@ -2,6 +2,7 @@ import overworld {
   Block, Cell, Chunk, Hardware, Hotspot, Limit, Point, World, WorldTooSmall, survey,
 }
 import random
+import ./games { origin, with_limits_raised }
 import ./referee { Referee }
 import ./scenes { Scene, random_scene, random_tile }
 
@@ -102,19 +103,11 @@ test "a rare tile is found again, however many chunks ago it was last seen" {
 
 test "with just enough room for the worst view, the camera goes everywhere" (seed: u64) {
   var rng = random.new(seed)
-  var scene = random_scene(edit rng)
+  scene = random_scene(edit rng)
   for hotspot in survey(scene.world(), scene.hardware) { expect not scene.can_show(hotspot.camera) }
 
   worst = survey(scene.world(), scene.hardware).sorted_by(hotspot => hotspot.needed)
-  for Hotspot { limit, needed, .. } in worst {
-    match limit {
-      :slots => scene.hardware.slots = needed
-      :animated_tiles => scene.hardware.budget = u32((needed + 1) * scene.tile_cost())
-    }
-  }
-
-  expect survey(scene.world(), scene.hardware).is_empty()
-  var referee = Referee.new(scene, Point { x: 0, y: 0 })
+  var referee = Referee.new(with_limits_raised(scene), origin)
   for camera in worst.last_items(2).map(hotspot => hotspot.camera) + [scene.last_camera()] {
     expect referee.travel(camera).status == :on_time
   }

@@ -1,5 +1,6 @@
 import overworld { Cell, Hardware, Point, Streamer }
 import random
+import ./games { origin }
 import ./referee { Referee }
 import ./scenes { Scene, random_tile }
 
@@ -31,12 +32,12 @@ test "a sea changes all at once, for one transfer a tile" {
 }
 
 test "water that changes on every frame doesn't starve the camera" {
-  var referee = Referee.new(shore(4, 1), Point { x: 0, y: 0 })
+  var referee = Referee.new(shore(4, 1), origin)
   expect referee.travel(Point { x: 320, y: 64 }).status == :on_time
 }
 
 test "the camera stops short of more water than a pause can redraw" {
-  var referee = Referee.new(shore(3, 1), Point { x: 0, y: 0 })
+  var referee = Referee.new(shore(3, 1), origin)
   frame = referee.travel(Point { x: 320, y: 0 })
   expect frame.status == :too_varied and frame.camera.x == 64
 }
