@@ -1,10 +1,10 @@
-import overworld {
-  BadChange, Cell, Frame, Hardware, NewCell, Point, Scrolling, Streamer, Tile, World, survey,
-}
+// Which changes are refused, and when the others land. Those that get stuck are in stuck.tests.
+
+import overworld { BadChange, Cell, Hardware, NewCell, Point, Scrolling, Streamer, World, survey }
 import random
 import ./games { door, flood, origin, plain, put, settled, stand }
-import ./referee { Referee, transfers_of }
-import ./scenes { Scene, random_cells, random_scene, random_scrolling, random_tile }
+import ./referee { Referee }
+import ./scenes { random_cells, random_scene, random_scrolling }
 
 test "a change is judged with the earlier ones made, and is refused whole" {
   var referee = settled(plain(Hardware { slots: 2 }, [put(60, 5, 1)]))
@@ -133,38 +133,6 @@ test "entries that only just fit in a pause wait for their tile" {
   expect stand(edit referee).landed == 1
 }
 
-test "a change that's stuck for time holds up the next, until there are extra bytes" {
-  var referee = settled(plain())
-  expect referee.change(flood(8)) == 1 and referee.change([put(100, 50, 2)]) == 2
-  fifth = stand(edit referee, 5)
-  expect fifth.landed == 0 and fifth.stuck == :time
-  expect referee.advance(origin, extra_bytes: 104).landed == 2
-}
-
-// The fifth frame after a change that needs a third slot, of two.
-fn short_of_room() -> Referee {
-  scene = plain(Hardware { slots: 2 }, [put(5, 5, 1)])
-  var referee = settled(scene)
-  _ = referee.change([put(5, 5, 2)])
-  frame = stand(edit referee, 5)
-  expect frame.stuck == :room and referee.streamer.pixels() == scene.pixels(origin, frame.number)
-  referee
-}
-
-test "a change that's stuck for room lands by a jump" {
-  var referee = short_of_room()
-  referee.try_jump(origin)
-  frame = stand(edit referee)
-  expect frame.landed == 1 and frame.status == :on_time
-  expect referee.streamer.pixels() == plain(marks: [put(5, 5, 2)]).pixels(origin, frame.number)
-}
-
-test "a change that's stuck for room lands when the camera walks away" {
-  var referee = short_of_room()
-  frames = List.filled_by(50, _ => referee.advance(Point { x: 200, y: 0 }))
-  expect frames.all(frame => frame.status == :on_time and frame.landed == Int(frame.camera.x >= 52))
-}
-
 test "a strip that was fetched ahead shows a place's last new cell" {
   var referee = settled(plain())
   last = NewCell { column: 35, row: 3, cell: Cell { tile: 1, palette: 2, flip_x: true } }
@@ -186,13 +154,6 @@ test "new water is in step with the old, and more than a pause has time for is r
     and (hotspot.limit, hotspot.needed, hotspot.allowed) == (:animated_tiles, 2, 1)
 }
 
-test "a change that's stuck for time lands in a pause whose water isn't due" {
-  var referee = settled(plain(marks: [put(20, 20, 1)]).with_water([1, 2], period: 2))
-  _ = referee.change(flood(7))
-  expect stand(edit referee).stuck == :time
-  expect stand(edit referee).landed == 1
-}
-
 test "water that's beside the screen doesn't take a change's time" {
   var referee = settled(plain(marks: [put(32, 0, 2), put(20, 20, 3)]).with_water([1, 2], period: 1))
   _ = referee.change(flood(7).map(new => put(new.column, new.row, 3)))
@@ -210,40 +171,6 @@ test "a door that opens and shuts all day doesn't make a huge map grow" {
     expect streamer.change(if turn % 2 == 1 { door() } else { shut }) == turn
     expect streamer.advance(origin).landed == turn
     expect streamer.world.blocks.size == 2 and streamer.world.chunks.size == 2
-  }
-}
-
-test "with the camera still, the oldest change lands or is called stuck" (seed: u64) {
-  var rng = random.new(seed)
-  var referee = Referee.new(random_scene(edit rng), origin, random_scrolling(edit rng))
-  for _ in 0..6 {
-    referee.try_jump(Point { x: rng.below(90), y: rng.below(90) })
-    for _ in 0..3 {
-      _ = referee.try_change(random_cells(edit rng, referee.scene, referee.streamer.camera))
-    }
-
-    var frames = 0
-    while stand(edit referee).stuck is none and not referee.waiting.is_empty() {
-      frames += 1
-      expect frames <= 4 * referee.patience()
-    }
-  }
-}
-
-test "a change that's stuck, or far away, leaves the camera and the transfers as they were" {
-  // Each strip has entries to send, and some have water.
-  marks = List.filled_by(128 * 8, at => put(at % 128, at * 7 % 64, u32(at % 5)))
-  scene = plain(Hardware { budget: 120 }, marks).with_water([1, 2], period: 3)
-  var referee = Referee.new(scene, origin)
-  _ = referee.travel(origin)
-  var changing = copy referee.streamer, unchanged = copy changing
-  is_stuck = each(true, false)
-  for step in 0..24 {
-    _ = changing.change(if is_stuck { flood(28) } else { [put(120, 60, u32(step % 5))] })
-    frame = changing.advance(Point { x: 200, y: 50 })
-    expect (frame.stuck is not none) == is_stuck
-    expect Frame { ..frame, landed: 0, stuck: none } == unchanged.advance(Point { x: 200, y: 50 })
-    expect transfers_of(changing) == transfers_of(unchanged)
   }
 }
 

@@ -1,3 +1,5 @@
+// How the camera starts, jumps and moves, and what's fetched ahead of it.
+
 import overworld { Cell, Hardware, Point, Scrolling, Streamer, WorldTooSmall }
 import random
 import ./games { origin, plain, put, stand }

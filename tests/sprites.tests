@@ -2,7 +2,7 @@
 
 import overworld { Cell, Frame, Hardware, NewCell, Point, Scrolling, Status, Streamer }
 import random
-import ./games { door, flood, origin, plain, put, settled, stand, striped }
+import ./games { door, origin, plain, put, settled, stand, striped }
 import ./referee { Referee, transfers_of }
 import ./scenes { Scene, random_cells, random_scene, random_scrolling, random_want, random_wants }
 
@@ -30,40 +30,6 @@ test "a door takes as many pauses as the sprites make it" {
     frame = referee.advance(origin, extra_bytes, sprite_bytes)
     expect frame.sprite_bytes == sprite_bytes and frame.spent == spent
     expect frame.landed == Int(at == spending.size - 1) and frame.stuck is none
-  }
-}
-
-test "whether a change is stuck for time is judged on what's left" {
-  var referee = settled(plain())
-  _ = referee.change(flood(7))
-  for _ in 0..5 {
-    frame = referee.advance(origin, sprite_bytes: 9)
-    expect frame.sprite_bytes == 9 and frame.landed == 0 and frame.stuck == :time
-  }
-
-  sixth = referee.advance(origin, sprite_bytes: 8)
-  expect (sixth.sprite_bytes, sixth.spent, sixth.landed) == (8, 504, 1) and sixth.stuck is none
-}
-
-test "a change whose entries fit, but never a tile, is stuck from the 31st pause" {
-  // The sprites leave 39 bytes, after any water.
-  (tile, sprite_bytes): (u32, u32) = each((0, 473), (1, 433))
-  var referee = settled(
-    plain(Hardware { screen_columns: 2, screen_rows: 2 }, [put(0, 0, tile)])
-      .with_water([1, 2], period: 1)
-  )
-  _ = referee.change([put(1, 1, 3), put(0, 1, 4)])
-  for _ in 0..30 {
-    expect referee.advance(origin, 0, sprite_bytes).stuck is none
-  }
-
-  for _ in 0..2 {
-    expect referee.advance(origin, 0, sprite_bytes).stuck == :time
-  }
-
-  for landed in [0, 0, 1] {
-    frame = referee.advance(origin, 0, sprite_bytes - 1)
-    expect frame.stuck is none and frame.landed == landed
   }
 }
 
@@ -344,23 +310,6 @@ test "whatever they want, a dark screen ends, and the camera arrives or is told 
     idle = if frame.camera == before { idle + 1 } else { 0 }
     expect idle <= 2 * 30 + referee.patience()
     number += 1
-  }
-}
-
-test "with the camera still, a change lands or is called stuck whatever they want" (seed: u64) {
-  var rng = random.new(seed)
-  var referee = Referee.new(random_scene(edit rng), origin, random_scrolling(edit rng))
-  for _ in 0..4 {
-    referee.try_jump(Point { x: rng.below(90), y: rng.below(90) })
-    camera = referee.travel(referee.streamer.camera).camera
-    _ = referee.try_change(random_cells(edit rng, referee.scene, camera))
-    wants = List.filled_by(1 + rng.below(3), _ => random_want(edit rng, referee.scene))
-    var frames = 0
-    while referee.advance(camera, sprite_bytes: wants[frames % wants.size]).stuck is none
-        and not referee.waiting.is_empty() {
-      frames += 1
-      expect frames <= 4 * referee.patience()
-    }
   }
 }
 

@@ -1,13 +1,81 @@
-// With the camera still, a change that's stuck for time goes on getting its tiles.
+// When a change is called stuck, what it's given meanwhile, and how it lands in the end.
 
-import overworld { Frame, Hardware, NewCell, Point, Stuck }
+import overworld { Frame, Hardware, Point, Stuck }
 import random
 import ./games { door, flood, origin, plain, put, settled, stand }
-import ./referee { Referee }
+import ./referee { Referee, transfers_of }
 import ./scenes { random_cells, random_scene, random_scrolling, random_want }
 
 // What a frame spent, how many changes had landed, and why the next was stuck.
 fn progress(frame: Frame) -> (Int, Int, Stuck?) { (frame.spent, frame.landed, frame.stuck) }
+
+// The fifth frame after a change that needs a third slot, of two.
+fn short_of_room() -> Referee {
+  scene = plain(Hardware { slots: 2 }, [put(5, 5, 1)])
+  var referee = settled(scene)
+  _ = referee.change([put(5, 5, 2)])
+  frame = stand(edit referee, 5)
+  expect frame.stuck == :room and referee.streamer.pixels() == scene.pixels(origin, frame.number)
+  referee
+}
+
+test "a change that's stuck for room lands by a jump" {
+  var referee = short_of_room()
+  referee.try_jump(origin)
+  frame = stand(edit referee)
+  expect frame.landed == 1 and frame.status == :on_time
+  expect referee.streamer.pixels() == plain(marks: [put(5, 5, 2)]).pixels(origin, frame.number)
+}
+
+test "a change that's stuck for room lands when the camera walks away" {
+  var referee = short_of_room()
+  frames = List.filled_by(50, _ => referee.advance(Point { x: 200, y: 0 }))
+  expect frames.all(frame => frame.status == :on_time and frame.landed == Int(frame.camera.x >= 52))
+}
+
+test "a change that's stuck for time holds up the next, until there are extra bytes" {
+  var referee = settled(plain())
+  expect referee.change(flood(8)) == 1 and referee.change([put(100, 50, 2)]) == 2
+  fifth = stand(edit referee, 5)
+  expect fifth.landed == 0 and fifth.stuck == :time
+  expect referee.advance(origin, extra_bytes: 104).landed == 2
+}
+
+test "a change that's stuck for time lands in a pause whose water isn't due" {
+  var referee = settled(plain(marks: [put(20, 20, 1)]).with_water([1, 2], period: 2))
+  _ = referee.change(flood(7))
+  expect stand(edit referee).stuck == :time
+  expect stand(edit referee).landed == 1
+}
+
+test "whether a change is stuck for time is judged on what's left" {
+  var referee = settled(plain())
+  _ = referee.change(flood(7))
+  for _ in 0..5 {
+    frame = referee.advance(origin, sprite_bytes: 9)
+    expect frame.sprite_bytes == 9 and frame.landed == 0 and frame.stuck == :time
+  }
+
+  sixth = referee.advance(origin, sprite_bytes: 8)
+  expect (sixth.sprite_bytes, sixth.spent, sixth.landed) == (8, 504, 1) and sixth.stuck is none
+}
+
+test "a change that's stuck, or far away, leaves the camera and the transfers as they were" {
+  // Each strip has entries to send, and some have water.
+  marks = List.filled_by(128 * 8, at => put(at % 128, at * 7 % 64, u32(at % 5)))
+  scene = plain(Hardware { budget: 120 }, marks).with_water([1, 2], period: 3)
+  var referee = Referee.new(scene, origin)
+  _ = referee.travel(origin)
+  var changing = copy referee.streamer, unchanged = copy changing
+  is_stuck = each(true, false)
+  for step in 0..24 {
+    _ = changing.change(if is_stuck { flood(28) } else { [put(120, 60, u32(step % 5))] })
+    frame = changing.advance(Point { x: 200, y: 50 })
+    expect (frame.stuck is not none) == is_stuck
+    expect Frame { ..frame, landed: 0, stuck: none } == unchanged.advance(Point { x: 200, y: 50 })
+    expect transfers_of(changing) == transfers_of(unchanged)
+  }
+}
 
 test "a door beside water gets its tiles in the pauses when that isn't due" {
   marks = [put(0, 20, 5), put(1, 20, 6), put(2, 20, 7)]
@@ -73,6 +141,28 @@ test "the sprites don't give way to a change, which is stuck from the 31st pause
   expect progress(stand(edit referee)) == (50, 1, none)
 }
 
+test "a change whose entries fit, but never a tile, is stuck from the 31st pause" {
+  // The sprites leave 39 bytes, after any water.
+  (tile, sprite_bytes): (u32, u32) = each((0, 473), (1, 433))
+  var referee = settled(
+    plain(Hardware { screen_columns: 2, screen_rows: 2 }, [put(0, 0, tile)])
+      .with_water([1, 2], period: 1)
+  )
+  _ = referee.change([put(1, 1, 3), put(0, 1, 4)])
+  for _ in 0..30 {
+    expect referee.advance(origin, 0, sprite_bytes).stuck is none
+  }
+
+  for _ in 0..2 {
+    expect referee.advance(origin, 0, sprite_bytes).stuck == :time
+  }
+
+  for landed in [0, 0, 1] {
+    frame = referee.advance(origin, 0, sprite_bytes - 1)
+    expect frame.stuck is none and frame.landed == landed
+  }
+}
+
 test "a pause that redrew water off screen had time for a tile, unlike one with water on screen" {
   (column, stuck): (Int, Stuck?) = each((32, none), (31, Stuck.time))
   var referee = settled(plain(marks: [put(column, 5, 2)]).with_water([2], period: 1))
@@ -83,6 +173,40 @@ test "a pause that redrew water off screen had time for a tile, unlike one with 
   _ = referee.change([put(10, 10, 1)])
   frame = referee.advance(origin, sprite_bytes: if column == 32 { 482 } else { 440 })
   expect frame.landed == 0 and frame.stuck == stuck
+}
+
+test "with the camera still, the oldest change lands or is called stuck" (seed: u64) {
+  var rng = random.new(seed)
+  var referee = Referee.new(random_scene(edit rng), origin, random_scrolling(edit rng))
+  for _ in 0..6 {
+    referee.try_jump(Point { x: rng.below(90), y: rng.below(90) })
+    for _ in 0..3 {
+      _ = referee.try_change(random_cells(edit rng, referee.scene, referee.streamer.camera))
+    }
+
+    var frames = 0
+    while stand(edit referee).stuck is none and not referee.waiting.is_empty() {
+      frames += 1
+      expect frames <= 4 * referee.patience()
+    }
+  }
+}
+
+test "with the camera still, a change lands or is called stuck whatever they want" (seed: u64) {
+  var rng = random.new(seed)
+  var referee = Referee.new(random_scene(edit rng), origin, random_scrolling(edit rng))
+  for _ in 0..4 {
+    referee.try_jump(Point { x: rng.below(90), y: rng.below(90) })
+    camera = referee.travel(referee.streamer.camera).camera
+    _ = referee.try_change(random_cells(edit rng, referee.scene, camera))
+    wants = List.filled_by(1 + rng.below(3), _ => random_want(edit rng, referee.scene))
+    var frames = 0
+    while referee.advance(camera, sprite_bytes: wants[frames % wants.size]).stuck is none
+        and not referee.waiting.is_empty() {
+      frames += 1
+      expect frames <= 4 * referee.patience()
+    }
+  }
 }
 
 // The referee checks each pause.

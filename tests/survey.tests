@@ -1,3 +1,5 @@
+// The survey finds just the views that are too varied.
+
 import overworld {
   Block, Cell, Chunk, Hardware, Hotspot, Limit, Point, World, WorldTooSmall, survey,
 }

@@ -1,3 +1,5 @@
+// Animated tiles keep in step, and don't hold the camera up.
+
 import overworld { Cell, Hardware, Point, Streamer }
 import random
 import ./games { origin }
