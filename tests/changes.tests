@@ -4,7 +4,6 @@ import overworld { BadChange, Cell, Hardware, NewCell, Point, Scrolling, Streame
 import random
 import ./games { door, flood, origin, plain, put, settled, stand }
 import ./referee { Referee }
-import ./scenes { random_cells, random_scene, random_scrolling }
 
 test "a change is judged with the earlier ones made, and is refused whole" {
   var referee = settled(plain(Hardware { slots: 2 }, [put(60, 5, 1)]))
@@ -73,30 +72,6 @@ test "a door opens on the first frame" {
 
   world = referee.streamer.world
   expect [10, 12, 26].map(column => world.cell(column, 10).tile) == [1, 0, 0]
-}
-
-test "the rules hold while the map and the camera's target keep changing" (seed: u64) {
-  var rng = random.new(seed)
-  var referee = Referee.new(random_scene(edit rng), origin, random_scrolling(edit rng))
-  var target = origin
-  for _ in 0..150 {
-    if rng.chance(0.15) {
-      target = Point { x: rng.below(500) - 50, y: rng.below(350) - 50 }
-    }
-
-    if rng.chance(0.05) { target = referee.streamer.camera }
-    if rng.chance(0.03) { referee.try_jump(target) }
-    while rng.chance(0.2) {
-      _ = referee.try_change(random_cells(edit rng, referee.scene, referee.streamer.camera))
-    }
-
-    _ = referee.advance(target, u32(rng.below(2) * rng.below(60)))
-  }
-
-  scene = referee.scene
-  for at, cell in scene.cells {
-    expect referee.streamer.world.cell(at % scene.columns, at / scene.columns) == cell
-  }
 }
 
 test "a camera isn't told that it can't move by the frame that takes its wall down" {

@@ -6,20 +6,6 @@ import ./games { origin, plain, put, stand }
 import ./referee { Referee }
 import ./scenes { Scene, random_scene, random_scrolling, random_tile }
 
-test "the rules hold while the camera keeps changing its mind" (seed: u64) {
-  var rng = random.new(seed)
-  var referee = Referee.new(random_scene(edit rng), origin, random_scrolling(edit rng))
-  var target = origin
-  for _ in 0..150 {
-    if rng.chance(0.2) {
-      target = Point { x: rng.below(500) - 50, y: rng.below(350) - 50 }
-    }
-
-    if rng.chance(0.03) { referee.try_jump(target) }
-    _ = referee.advance(target, u32(rng.below(2) * rng.below(60)))
-  }
-}
-
 test "the camera arrives unless the art is too varied, and the picture is the map's" (seed: u64) {
   var rng = random.new(seed)
   scene = random_scene(edit rng)

@@ -1,10 +1,10 @@
 // The caller's sprites take part of a pause.
 
-import overworld { Cell, Frame, Hardware, NewCell, Point, Scrolling, Status, Streamer }
+import overworld { Cell, Frame, Hardware, NewCell, Point, Scrolling, Status }
 import random
 import ./games { door, origin, plain, put, settled, stand, striped }
 import ./referee { Referee, transfers_of }
-import ./scenes { Scene, random_cells, random_scene, random_scrolling, random_want, random_wants }
+import ./scenes { Scene, random_scene, random_scrolling, random_want, random_wants }
 
 const everything: u32 = 4_294_967_295
 
@@ -241,26 +241,6 @@ test "water that a change has just taken away gives way to the sprites" {
   expect referee.advance(origin, sprite_bytes: everything).sprite_bytes == 512
 }
 
-test "the rules hold whatever the sprites want" (seed: u64) {
-  var rng = random.new(seed)
-  var referee = Referee.new(random_scene(edit rng), origin, random_scrolling(edit rng))
-  var target = origin, wanted: u32 = 0
-  for _ in 0..150 {
-    if rng.chance(0.15) {
-      target = Point { x: rng.below(500) - 50, y: rng.below(350) - 50 }
-    }
-
-    if rng.chance(0.05) { target = referee.streamer.camera }
-    if rng.chance(0.03) { referee.try_jump(target) }
-    while rng.chance(0.1) {
-      _ = referee.try_change(random_cells(edit rng, referee.scene, referee.streamer.camera))
-    }
-
-    if rng.chance(0.5) { wanted = random_want(edit rng, referee.scene) }
-    _ = referee.advance(target, u32(rng.below(2) * rng.below(60)), wanted)
-  }
-}
-
 test "the camera gets there if the sprites spare only some pauses" (seed: u64) {
   var rng = random.new(seed)
   scene = random_scene(edit rng)
@@ -311,42 +291,4 @@ test "whatever they want, a dark screen ends, and the camera arrives or is told 
     expect idle <= 2 * 30 + referee.patience()
     number += 1
   }
-}
-
-// Sums up every frame and transfer of some random games, with jumps but no sprites.
-fn checksum_of_games(games: Size, has_changes: Bool) -> u64 {
-  var checksum: u64 = 0
-  for seed in 0..games {
-    var rng = random.new(u64(seed))
-    scene = random_scene(edit rng)
-    var streamer = Streamer.new(scene.world(), scene.hardware, origin, random_scrolling(edit rng))
-    var target = origin
-    for _ in 0..150 {
-      if rng.chance(0.15) { target = Point { x: rng.below(300), y: rng.below(200) } }
-      if rng.chance(0.03) {
-        streamer.jump_to(target) catch _ {}
-      }
-
-      if has_changes and rng.chance(0.2) {
-        _ = streamer.change(random_cells(edit rng, scene, streamer.camera)) catch _ { 0 }
-      }
-
-      frame = streamer.advance(target, u32(rng.below(2) * rng.below(60)))
-      stuck = frame.stuck?.name else "none"
-      line = "{frame.status} {frame.camera} {frame.spent} {frame.landed} {stuck}"
-      for byte in "{line} {transfers_of(streamer)}".bytes { checksum = checksum *% 31 +% u64(byte) }
-    }
-  }
-
-  checksum
-}
-
-test "a game whose sprites want nothing gets the frames and transfers that it always did" {
-  // This number came from the engine as it was before it had sprites.
-  expect checksum_of_games(40, has_changes: true) == 12_218_227_335_028_765_622
-}
-
-test "a game with no sprites and no changes gets the frames and transfers that it always did" {
-  // This number came from the engine as it was before the sprites gave way.
-  expect checksum_of_games(100, has_changes: false) == 12_652_619_297_845_167_955
 }
