@@ -1,6 +1,8 @@
 // Which changes are refused, and when the others land. Those that get stuck are in stuck.tests.
 
-import overworld { BadChange, Cell, Hardware, NewCell, Point, Scrolling, Streamer, World, survey }
+import overworld {
+  BadChange, Cell, Hardware, Hotspot, NewCell, Point, Scrolling, Streamer, World, survey,
+}
 import random
 import ./games { door, flood, origin, plain, put, settled, stand }
 import ./referee { Referee }
@@ -28,6 +30,18 @@ test "a change is refused for its first bad cell, even if a later one replaces i
   expect referee.change([put(4, 3, 10), put(column, row, 0)]) fails :unknown_tile(4, 3)
   expect referee.change([put(4, 3, 10), put(4, 3, 0)]) fails :unknown_tile(4, 3)
   expect referee.change([put(127, 63, 0)]) == 1
+}
+
+test "a change all over the map is refused for the one view that it spoils" {
+  block = [Cell { tile: 0 }; 4]
+  world = World.new(plain().tiles, [block], [[0; 64]], List.filled(64 * 64, u32(0)), 64)
+  var streamer = Streamer.new(world, Hardware { slots: 2 }, origin)
+  for _ in 0..20 { _ = streamer.advance(origin) }
+
+  flowers = List.filled_by(64 * 64, at => put(at % 64 * 16, at / 64 * 16, 1))
+  expect streamer.change(flowers + [put(1023, 1023, 2)]) fails :too_varied(hotspot)
+    and "{hotspot}" == "the view at (7929, 7961) has 3 different tiles, and 2 fit"
+  expect streamer.change(flowers) == 1 and streamer.advance(origin).landed == 1
 }
 
 test "a refusal says which cell is wrong" {
@@ -61,6 +75,17 @@ test "a change lands at once on a dark screen, even in a column that has arrived
   frame = stand(edit referee)
   expect frame.status == :loading and frame.landed == 1
   expect referee.travel(origin).status == :on_time
+}
+
+test "a change can be asked for before the first frame, and is judged on the first view" {
+  var referee = Referee.new(plain(), origin)
+  _ = referee.change(door())
+  frame = stand(edit referee)
+  expect (frame.number, frame.status, frame.spent, frame.landed) == (0, :on_time, 224, 1)
+
+  referee = Referee.new(plain(Hardware { slots: 4 }), origin)
+  expect referee.try_change(door())
+    == :too_varied(Hotspot { camera: origin, limit: :slots, needed: 5, allowed: 4 })
 }
 
 test "a door opens on the first frame" {

@@ -2,7 +2,7 @@
 
 import overworld { Cell, Hardware, Point, Scrolling, Streamer, WorldTooSmall }
 import random
-import ./games { origin, plain, put, stand }
+import ./games { origin, painted, plain, put, stand }
 import ./referee { Referee }
 import ./scenes { Scene, random_scene, random_scrolling, random_tile }
 
@@ -176,6 +176,20 @@ test "the first view has to be inside the world" {
   camera = each(Point { x: -1, y: 0 }, Point { x: 321, y: 0 }, Point { x: 0, y: 65 })
   expect Streamer.new(scene.world(), scene.hardware, camera) fails :outside_world
   expect Streamer.new(scene.world(), Hardware {}, origin) fails WorldTooSmall {}
+}
+
+test "a world that's just the screen's size has one place for the camera" {
+  hardware = Hardware { screen_rows: 32, map_rows: 64 }
+  target = Point { x: 400, y: 400 }
+  var referee = Referee.new(painted(hardware, 2, 2, (_, _) => 0), origin)
+  first = referee.advance(target)
+  expect (first.status, first.camera, first.spent) == (:on_time, origin, 40)
+
+  // The referee expects the first jump to be refused, and the second to be accepted.
+  referee.try_jump(Point { x: 1, y: 0 })
+  referee.try_jump(origin)
+  second = referee.advance(target)
+  expect (second.status, second.camera, second.spent) == (:on_time, origin, 0)
 }
 
 test "a view that's too varied can't be started at or jumped to" {

@@ -102,6 +102,16 @@ test "the sprites give way once the camera has stood for 30 frames" {
   }
 }
 
+test "they give way to a camera that heads west too, and get the extra bytes that it leaves" {
+  var referee = Referee.new(striped(), east, Scrolling { top_speed: 8, lookahead: 0 })
+  _ = stand(edit referee, 20)
+  for count in 1..=32 {
+    frame = referee.advance(origin, extra_bytes: 100, sprite_bytes: 1000)
+    expect frame.camera == if count <= 30 { east } else { Point { x: 392, y: 0 } }
+    expect shares(frame) == if count == 31 { (:on_time, 64, 548) } else { (:waiting, 0, 612) }
+  }
+}
+
 // Which of some frames, counting from 1, don't give the sprites the whole pause.
 fn frames_given_up(edit referee: Referee, frames: Int, target_on: fn(Int) -> Point) -> List<Int> {
   var counts = List<Int>()

@@ -1,6 +1,6 @@
 // When a change is called stuck, what it's given meanwhile, and how it lands in the end.
 
-import overworld { Frame, Hardware, Point, Stuck }
+import overworld { Frame, Hardware, Point, Scrolling, Stuck }
 import random
 import ./games { door, flood, origin, plain, put, settled, stand }
 import ./referee { Referee, transfers_of }
@@ -129,6 +129,17 @@ test "a change that's stuck leaves its spare time to the column that the camera 
   expect referee.advance(Point { x: 4, y: 0 }).status == :on_time
 }
 
+test "a stuck change gets its tile once the camera has reached its target" {
+  target = each(Point { x: 0, y: 3 }, Point { x: 3, y: 0 })
+  var referee = Referee.new(plain(), origin, Scrolling { top_speed: 1 })
+  _ = stand(edit referee, 20)
+  _ = referee.change(flood(8))
+  for spent in [0, 0, 0, 40, 0] {
+    frame = referee.advance(target)
+    expect frame.status == :on_time and progress(frame) == (spent, 0, :time)
+  }
+}
+
 test "the sprites don't give way to a change, which is stuck from the 31st pause without a tile" {
   var referee = settled(plain())
   _ = referee.change([put(10, 10, 1)])
@@ -160,6 +171,16 @@ test "a change whose entries fit, but never a tile, is stuck from the 31st pause
   for landed in [0, 0, 1] {
     frame = referee.advance(origin, 0, sprite_bytes - 1)
     expect frame.stuck is none and frame.landed == landed
+  }
+}
+
+test "pauses from before a change was asked for count toward its 31" {
+  (earlier, reasons): (Int, List<Stuck?>) = each((30, [Stuck.time]), (29, [none, Stuck.time]))
+  var referee = settled(plain())
+  for _ in 0..earlier { _ = referee.advance(origin, sprite_bytes: 482) }
+  _ = referee.change([put(10, 10, 1)])
+  for reason in reasons {
+    expect referee.advance(origin, sprite_bytes: 482).stuck == reason
   }
 }
 
