@@ -185,7 +185,7 @@ test "a camera that pushes against varied art doesn't evict a change's tiles" {
 
 // Before each frame, gives a column another palette. Its entries take longer than a pause.
 fn frames_until_on_time(edit referee: Referee, column: Int, target: Point) -> Int {
-  for turn in 0..2 * referee.patience() {
+  for turn in 0..2 * referee.max_idle_frames() {
     cell = Cell { tile: 0, palette: u8(1 + turn % 15) }
     _ = referee.change(List.filled_by(20, row => NewCell { column, row, cell }))
     if referee.advance(target).status is :on_time { return turn }

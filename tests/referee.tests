@@ -2,7 +2,8 @@
 // the rules in NOTES.md on every frame.
 
 import overworld { BadChange, BadView, Frame, Hardware, NewCell, Point, Scrolling, Streamer, Stuck }
-import ./scenes { Scene, Span, cells_in, crossed }
+import ./counts { Counts }
+import ./scenes { Scene, Span, cells_in, crossed, straight_steps }
 
 pub type Referee {
   pub readonly scene: Scene,  // It has the changes that have landed.
@@ -12,16 +13,7 @@ pub type Referee {
   frames: Int = 0,
   pub readonly waiting: List<List<NewCell>> = [],
   landed: Int = 0,
-
-  // For how many frames in a row the screen has been dark, or an axis has stood short of time.
-  waited: Int = 0,
-
-  // For how many it has been dark, and the camera has waited for time to take each straight step.
-  dark: Int = 0,
-  stood: Map<Point, Int> = Map(),
-
-  // For how many the sprites and the water on screen have left no time for a tile.
-  starved: Int = 0,
+  counts: Counts = Counts.new(),
 
   // The frame for which each slot was last given a picture.
   sent_for: Map<Int, Int> = Map(),
@@ -50,75 +42,129 @@ pub fn Referee.advance(
   sprite_bytes: u32 = 0,
 ) -> Frame {
   before = @streamer.camera
-  steps = straight_steps(before, @asked_for(before, target))
-  gives_way = @dark >= 30 or steps.any(next => @frames_stood(before, next) >= 30)
+  asked = @asked_for(before, target)
+  gives_way = @counts.sprites_give_way(before, asked)
   frame = if gives_way and sprite_bytes > 0 {
     @advance_as_if_unwanted(target, extra_bytes, sprite_bytes)
   } else {
     @streamer.advance(target, extra_bytes, sprite_bytes)
   }
 
-  expect frame.number == @frames
-  @frames += 1
-
-  // Unless the sprites give way, only the water on screen comes before them, and the streamer has
-  // what they leave.
-  pause = Int(@scene.hardware.budget) + extra_bytes
-  water = @water_cost(frame.number)
-  ahead_of_sprites = if gives_way { frame.spent } else { water }
-  expect frame.sprite_bytes == min(sprite_bytes, pause - ahead_of_sprites)
-  allowance = if gives_way { pause } else { pause - frame.sprite_bytes }
-
-  // A pause that could have carried one more tile has no excuse for work that it left undone.
-  has_time = frame.spent + @scene.tile_cost() <= allowance
-  asked = if frame.status is :loading { before } else { @asked_for(before, target) }
+  allowance = @check_sprites(frame, extra_bytes, sprite_bytes, gives_way)
+  pause = @pause_of(frame, before, asked, allowance)
 
   // The camera's move comes before the changes, so it's judged on the map that the pause began
   // with.
+  if frame.status is :loading or frame.camera != pause.asked { @check_spending(pause, frame) }
+  if pause.has_time and frame.status is not :loading { @check_wait(pause, frame) }
+
+  @catch_up(pause, frame)
+  @counts.add_frame(@scene, before, pause.asked, frame, pause.has_time, pause.bytes_after_water)
+  if frame.status is :loading {
+    @check_dark(pause, frame)
+  } else {
+    @check_move(pause, frame)
+    @check_screen(frame)
+    if pause.has_time { @check_lookahead(pause, frame) }
+    @check_oldest_change(pause, frame)
+  }
+
+  frame
+}
+
+// What the checks need to know of a pause. It's noted before its changes and transfers are made.
+data Pause {
+  before: Point,
+  asked: Point,
+  was_lit: Bool,
+  is_still: Bool,
+
+  // What the sprites left for the streamer, and how much of that the water on screen didn't need.
+  allowance: Int,
+  bytes_after_water: Int,
+
+  // A pause that could have carried one more tile has no excuse for work that it left undone.
+  has_time: Bool,
+
+  has_landed_a_change: Bool,
+  old_tiles_ahead: Set<u32>,
+
+  // With the camera still, how many tiles the oldest change lacked.
+  lacked: Int,
+}
+
+fn Referee.pause_of(
+  self,
+  frame: Frame,
+  before: Point,
+  asked_if_lit: Point,
+  allowance: Int,
+) -> Pause {
+  asked = if frame.status is :loading { before } else { asked_if_lit }
   was_lit = not @slots_on_screen.is_empty()
-  if frame.status is :loading or frame.camera != asked { @check_spending(before, asked, frame) }
-  if has_time and frame.status is not :loading { @check_wait(before, asked, frame) }
-  old_tiles = @scene.tiles_at(@cells_ahead(before, asked))
-  is_first_in_line = frame.landed == @landed
   is_still = was_lit and asked == before
-  lacked = if is_still { @tiles_lacking(frame) } else { 0 }
+  Pause {
+    before,
+    asked,
+    was_lit,
+    is_still,
+    allowance,
+    bytes_after_water: allowance - @water_cost(frame.number),
+    has_time: frame.spent + @scene.tile_cost() <= allowance,
+    has_landed_a_change: frame.landed != @landed,
+    old_tiles_ahead: @scene.tiles_at(@cells_ahead(before, asked)),
+    lacked: if is_still { @tiles_lacking(frame) } else { 0 },
+  }
+}
+
+// Unless the sprites give way, only the water on screen comes before them. Returns the bytes that
+// the streamer could use.
+fn Referee.check_sprites(
+  self,
+  frame: Frame,
+  extra_bytes: u32,
+  wanted: u32,
+  gives_way: Bool,
+) -> Int {
+  whole = Int(@scene.hardware.budget) + extra_bytes
+  ahead_of_sprites = if gives_way { frame.spent } else { @water_cost(frame.number) }
+  expect frame.sprite_bytes == min(wanted, whole - ahead_of_sprites)
+  if gives_way { whole } else { whole - frame.sprite_bytes }
+}
+
+// Makes a frame's changes on the referee's own map, and its transfers on its own memory.
+fn Referee.catch_up(edit self, pause: Pause, frame: Frame) {
+  expect frame.number == @frames
+  @frames += 1
 
   while @landed < frame.landed { @land_oldest() }
   expect frame.landed == @landed
   expect frame.spent == @apply_transfers(frame.number)
-  expect frame.spent <= allowance
-  @count_waits(before, steps, frame, has_time)
+  expect frame.spent <= pause.allowance
+}
 
-  stands = (asked.x != before.x and frame.camera.x == before.x)
-    or (asked.y != before.y and frame.camera.y == before.y)
-  @waited = if frame.status is :loading or (stands and not has_time) { @waited + 1 } else { 0 }
-  @starved = if allowance - water < @scene.tile_cost() { @starved + 1 } else { 0 }
-  is_overdue = @is_very_long(@waited)
-  if frame.status is :loading {
-    expect frame.camera == before and not was_lit and not has_time
-    expect (@waiting.is_empty() or is_overdue) and frame.stuck is none
-  } else {
-    @check_move(before, asked, frame)
-    @check_screen(frame)
-    if has_time { @check_lookahead(before, asked, frame, old_tiles) }
+fn Referee.check_dark(self, pause: Pause, frame: Frame) {
+  expect frame.camera == pause.before and not pause.was_lit and not pause.has_time
+  expect (@waiting.is_empty() or @counts.is_overdue(@scene)) and frame.stuck is none
+}
 
-    // With time to spare, a camera that stood is told to wait only if a change has just freed it.
-    if has_time and frame.camera == before and frame.status is :waiting {
-      expect not is_first_in_line
-        and straight_steps(before, asked).any(next => @scene.can_show(next))
-    }
+fn Referee.check_oldest_change(self, pause: Pause, frame: Frame) {
+  if @counts.is_overdue(@scene) and frame.stuck is none { return }
 
-    if is_overdue and frame.stuck is none { return frame }
-
-    // With the camera still, the whole pause is for the water on screen and the oldest change.
-    if is_still and is_first_in_line { @check_progress(frame, lacked, allowance - water) }
-    offered = if is_still { allowance } else { allowance - frame.spent }
-    on_screen =
-      @scene.visible(if was_lit { before } else { frame.camera }) + @scene.visible(frame.camera)
-    @check_waiting(on_screen, frame, allowance, if is_first_in_line { offered } else { 0 })
+  // With the camera still, the whole pause is for the water on screen and the oldest change.
+  if pause.is_still and not pause.has_landed_a_change {
+    @check_progress(frame, pause.lacked, pause.bytes_after_water)
   }
 
-  frame
+  offered = if pause.is_still { pause.allowance } else { pause.allowance - frame.spent }
+  on_screen = @scene.visible(if pause.was_lit { pause.before } else { frame.camera })
+    + @scene.visible(frame.camera)
+  @check_waiting(
+    on_screen,
+    frame,
+    pause.allowance,
+    if pause.has_landed_a_change { 0 } else { offered },
+  )
 }
 
 // Expects a pause to be spent just as a copy of the streamer spends it with no sprites.
@@ -133,40 +179,6 @@ fn Referee.advance_as_if_unwanted(
   expect Frame { ..frame, sprite_bytes: 0 } == twin.advance(target, extra_bytes)
   expect transfers_of(@streamer) == transfers_of(twin)
   frame
-}
-
-fn Referee.frames_stood(self, from: Point, next: Point) -> Int {
-  @stood.get(step_between(from, next)) else 0
-}
-
-fn step_between(from: Point, to: Point) -> Point { Point { x: to.x - from.x, y: to.y - from.y } }
-
-// A wait begins in a pause that's short of time, and lasts while the camera is told to wait and
-// stands along that axis. Sliding along a wall isn't one.
-fn Referee.count_waits(edit self, before: Point, steps: [Point], frame: Frame, has_time: Bool) {
-  @dark = if frame.status is :loading { @dark + 1 } else { 0 }
-  var stood = Map<Point, Int>()
-  for next in steps {
-    stands = if next.x != before.x {
-      frame.camera.x == before.x
-    } else {
-      frame.camera.y == before.y
-    }
-
-    frames = @frames_stood(before, next)
-    if frame.status is :waiting
-        and stands
-        and (frames > 0 or not has_time)
-        and (steps.size == 1 or @scene.can_show(next)) {
-      stood[step_between(before, next)] = frames + 1
-    }
-  }
-
-  @stood = stood
-}
-
-fn Referee.is_very_long(self, frames: Int) -> Bool {
-  frames > 2 * (@scene.hardware.screen_columns + 1) * (@scene.hardware.screen_rows + 1)
 }
 
 // One transfer for each tile of the last frame that moves on to its next picture in this one.
@@ -201,7 +213,8 @@ fn Referee.check_waiting(
 
   per_tile = @scene.tile_cost()
   last_pause = entries + @scene.count_animated(tiles) * per_tile
-  expect frame.stuck == if last_pause > allowance or @starved > 30 { Stuck.time } else { none }
+  expect frame.stuck
+    == if last_pause > allowance or @counts.is_starved() { Stuck.time } else { none }
 
   arrivals = tiles.difference(old_tiles)
   expect last_pause + (arrivals.size - @scene.count_animated(arrivals)) * per_tile > offered
@@ -304,8 +317,7 @@ pub fn Referee.try_jump(edit self, camera: Point) {
     while not @waiting.is_empty() { @land_oldest() }
     @slots_on_screen.clear()
     @entries_on_screen.clear()
-    @dark = 0
-    @stood.clear()
+    @counts.add_jump()
   }
 }
 
@@ -349,7 +361,8 @@ fn Referee.asked_for(self, before: Point, target: Point) -> Point {
   }
 }
 
-fn Referee.check_move(self, before: Point, asked: Point, frame: Frame) {
+fn Referee.check_move(self, pause: Pause, frame: Frame) {
+  Pause { before, asked, .. } = pause
   expect (frame.status is :on_time) == (frame.camera == asked)
   expect min(before.x, asked.x) <= frame.camera.x <= max(before.x, asked.x)
   expect min(before.y, asked.y) <= frame.camera.y <= max(before.y, asked.y)
@@ -357,18 +370,18 @@ fn Referee.check_move(self, before: Point, asked: Point, frame: Frame) {
     expect frame.camera == before
     for next in straight_steps(before, asked) { expect not @scene.can_show(next) }
   }
-}
 
-// One pixel on, along each axis that has farther to go.
-fn straight_steps(from: Point, to: Point) -> List<Point> {
-  across = Point { ..from, x: from.x + (to.x - from.x).sign() }
-  down = Point { ..from, y: from.y + (to.y - from.y).sign() }
-  [across, down].filter(next => next != from)
+  // With time to spare, a camera that stood is told to wait only if a change has just freed it.
+  if pause.has_time and frame.camera == before and frame.status is :waiting {
+    expect pause.has_landed_a_change
+      and straight_steps(before, asked).any(next => @scene.can_show(next))
+  }
 }
 
 // A pause that the camera had to wait for carries nothing but the cells that its move crosses,
 // and changes to those, unless it's the screen map that's too small for the move.
-fn Referee.check_spending(self, before: Point, asked: Point, frame: Frame) {
+fn Referee.check_spending(self, pause: Pause, frame: Frame) {
+  Pause { before, asked, .. } = pause
   hardware = @scene.hardware
   columns = crossed(before.x, asked.x, hardware.screen_columns)
   rows = crossed(before.y, asked.y, hardware.screen_rows)
@@ -391,7 +404,8 @@ fn Referee.check_spending(self, before: Point, asked: Point, frame: Frame) {
 }
 
 // With time to spare, an axis stops only where the way to its next pixel doesn't fit the console.
-fn Referee.check_wait(self, before: Point, asked: Point, frame: Frame) {
+fn Referee.check_wait(self, pause: Pause, frame: Frame) {
+  Pause { before, asked, .. } = pause
   if frame.camera == asked { return }
 
   hardware = @scene.hardware
@@ -406,9 +420,9 @@ fn Referee.check_wait(self, before: Point, asked: Point, frame: Frame) {
 
 // With time to spare, the strips ahead are in video memory, unless their art is too varied. If they
 // changed in this pause, that counts the tiles that they had too.
-fn Referee.check_lookahead(self, before: Point, asked: Point, frame: Frame, old_tiles: Set<u32>) {
-  cells = @cells_ahead(before, asked)
-  if not @scene.has_room_for(@scene.tiles_at(cells).union(old_tiles)) { return }
+fn Referee.check_lookahead(self, pause: Pause, frame: Frame) {
+  cells = @cells_ahead(pause.before, pause.asked)
+  if not @scene.has_room_for(@scene.tiles_at(cells).union(pause.old_tiles_ahead)) { return }
 
   for (column, row) in cells { _ = @check_cell(column, row, frame.number) }
 }
@@ -465,7 +479,7 @@ fn Referee.entry_address(self, column: Int, row: Int) -> Int {
 }
 
 // Even the slowest console has to manage a pixel in the frames that a whole view would take.
-pub fn Referee.patience(self) -> Int {
+pub fn Referee.max_idle_frames(self) -> Int {
   2 * (@scene.hardware.map_columns + 1) * (@scene.hardware.map_rows + 1)
 }
 
@@ -481,6 +495,6 @@ pub fn Referee.travel(edit self, target: Point) -> Frame {
     }
 
     idle = if frame.camera == before { idle + 1 } else { 0 }
-    expect idle <= @patience()
+    expect idle <= @max_idle_frames()
   }
 }

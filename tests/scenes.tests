@@ -25,6 +25,13 @@ pub fn crossed(from: Int, to: Int, size: Int) -> Span {
   Span { first: min(from, to) / 8, last: (max(from, to) + size * 8 - 1) / 8 }
 }
 
+// One pixel on, along each axis that has farther to go.
+pub fn straight_steps(from: Point, to: Point) -> List<Point> {
+  across = Point { ..from, x: from.x + (to.x - from.x).sign() }
+  down = Point { ..from, y: from.y + (to.y - from.y).sign() }
+  [across, down].filter(next => next != from)
+}
+
 // The column and row of each cell in a rectangle.
 pub fn cells_in(columns: Span, rows: Span) -> List<(Int, Int)> {
   var places = List<(Int, Int)>()

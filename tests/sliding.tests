@@ -224,7 +224,7 @@ fn arrive_while_shaking(edit rng: random.Rng, scene: Scene, wants: [u32], delay:
     frame = referee.advance(target, sprite_bytes: wants[number % wants.size])
     has_moved = if is_across { frame.camera.x != camera.x } else { frame.camera.y != camera.y }
     idle = if has_moved { 0 } else { idle + 1 }
-    expect idle <= delay + referee.patience()
+    expect idle <= delay + referee.max_idle_frames()
     camera = frame.camera
     number += 1
   }

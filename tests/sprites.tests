@@ -268,7 +268,7 @@ test "the camera gets there if the sprites spare only some pauses" (seed: u64) {
     if frame.status is :too_varied { return }
 
     idle = if frame.camera == before { idle + 1 } else { 0 }
-    expect idle <= wants.size * referee.patience()
+    expect idle <= wants.size * referee.max_idle_frames()
     number += 1
   }
 }
@@ -298,7 +298,7 @@ test "whatever they want, a dark screen ends, and the camera arrives or is told 
 
     // It may wait for the sprites twice running: in the dark, and then for its first strip.
     idle = if frame.camera == before { idle + 1 } else { 0 }
-    expect idle <= 2 * 30 + referee.patience()
+    expect idle <= 2 * 30 + referee.max_idle_frames()
     number += 1
   }
 }

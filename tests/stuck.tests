@@ -208,7 +208,7 @@ test "with the camera still, the oldest change lands or is called stuck" (seed: 
     var frames = 0
     while stand(edit referee).stuck is none and not referee.waiting.is_empty() {
       frames += 1
-      expect frames <= 4 * referee.patience()
+      expect frames <= 4 * referee.max_idle_frames()
     }
   }
 }
@@ -225,7 +225,7 @@ test "with the camera still, a change lands or is called stuck whatever they wan
     while referee.advance(camera, sprite_bytes: wants[frames % wants.size]).stuck is none
         and not referee.waiting.is_empty() {
       frames += 1
-      expect frames <= 4 * referee.patience()
+      expect frames <= 4 * referee.max_idle_frames()
     }
   }
 }
