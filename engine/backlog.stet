@@ -53,7 +53,7 @@ pub spec fn Backlog.has_landed(self, earlier: Backlog, before: World, after: Wor
   changes = earlier.waiting.items()
   0 <= count <= changes.size
     and identical(@waiting.items(), changes[count..])
-    and after.follows(before)
+    and after.has_same_tiles_and_size(before)
     and (count > 0 or identical(after, before))
     and every place: Place {
       if before.bounds().has(place) {

@@ -112,7 +112,7 @@ fn Streamer.has_time_for_a_tile(self, frame: Size) -> Bool {
   claim never panics
   claim terminates
 
-  if @video.room() >= picture_bytes { return true }
+  if @video.largest_transfer() >= picture_bytes { return true }
   if @video.spent == 0 { return false }
 
   var due = Set<u32>()
@@ -134,7 +134,7 @@ fn Streamer.land_in_the_dark(edit self) {
   proved require not @is_lit()
   claim never panics
   claim terminates
-  claim @is_later_than(old self) and @camera == old @camera and not @is_lit()
+  claim @is_later_in_pause(old self) and @camera == old @camera and not @is_lit()
 
   if @backlog.is_empty() or @is_overdue() { return }
 
@@ -175,7 +175,7 @@ fn Streamer.land_changes(edit self, screen: Screen, way: Rect) -> Stuck? {
   proved require @window.ready.contains(way), way.contains(screen.bounds())
   claim never panics
   claim terminates
-  claim @is_later_than(old self) and @camera == old @camera and @is_lit()
+  claim @is_later_in_pause(old self) and @camera == old @camera and @is_lit()
   claim has_left_sound(old @world, @world, old @window, @window, old @video, @video, screen, way)
 
   proof ready_cells_are_right(@window, @world, @video.memory)
@@ -191,7 +191,7 @@ fn Streamer.stock_tiles(edit self) {
   claim never panics
   claim terminates
   claim identical(self, Streamer { ..old self, window: @window, video: @video })
-  claim @video.follows(old @video) and @window.ready == old @window.ready
+  claim @video.is_later_in_pause(old @video) and @window.ready == old @window.ready
   claim @window.tiles.only_pinned(old @window.tiles)
   claim has_same_entries(@hardware, old @video.memory, @video.memory, @window.ready)
 

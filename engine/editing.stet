@@ -68,8 +68,7 @@ internal spec fn World.has_numbers_for(self, cells: Int) -> Bool {
   cells == 0 or max(@chunks.size, @blocks.size) + cells <= 1 << 32
 }
 
-// Whether it has the same tiles and the same size.
-internal spec fn World.follows(self, earlier: World) -> Bool {
+internal spec fn World.has_same_tiles_and_size(self, earlier: World) -> Bool {
   identical(@tiles, earlier.tiles)
     and @chunks_across == earlier.chunks_across
     and @chunks_down == earlier.chunks_down
@@ -77,7 +76,7 @@ internal spec fn World.follows(self, earlier: World) -> Bool {
 
 // Whether it's an earlier world with just this change made.
 internal spec fn World.is_after(self, earlier: World, change: Change) -> Bool {
-  @follows(earlier) and every place: Place {
+  @has_same_tiles_and_size(earlier) and every place: Place {
     if earlier.bounds().has(place) { @cell_at(place) == earlier.cell_after(change, place) }
   }
 }
@@ -109,7 +108,7 @@ internal fn World.apply(edit self, change: Change) {
   claim @is_after(old self, change) and @has_grown_by(old self, change.size)
 
   for at in 0..change.size {
-    invariant @follows(old self) and @has_grown_by(old self, at)
+    invariant @has_same_tiles_and_size(old self) and @has_grown_by(old self, at)
 
     // The places so far have their new cells, and every other has its old one.
     invariant every place: Place {
@@ -130,7 +129,7 @@ internal fn World.apply(edit self, change: Change) {
 fn World.set(edit self, place: Place, cell: Cell) {
   proved require @bounds().has(place), cell.tile < @tiles.size, @has_numbers_for(1)
   claim never panics
-  claim @follows(old self) and @has_grown_by(old self, 1)
+  claim @has_same_tiles_and_size(old self) and @has_grown_by(old self, 1)
   claim every other: Place {
     if @bounds().has(other) {
       @cell_at(other) == if other == place { cell } else { (old self).cell_at(other) }
@@ -163,7 +162,7 @@ data CellPath { in_map: Int, in_chunk: Int, in_block: Int }
 fn World.set_at(edit self, path: CellPath, cell: Cell) {
   proved require @has_path(path), cell.tile < @tiles.size, @has_numbers_for(1)
   claim never panics
-  claim @follows(old self) and @has_grown_by(old self, 1)
+  claim @has_same_tiles_and_size(old self) and @has_grown_by(old self, 1)
   claim every other: CellPath {
     if @has_path(other) {
       @cell_by(other) == if other == path { cell } else { (old self).cell_by(other) }
@@ -189,7 +188,9 @@ fn World.set_at(edit self, path: CellPath, cell: Cell) {
 fn World.own_chunk(edit self, at: Int) -> u32 {
   proved require 0 <= at < @map.size, @chunks.size < 1 << 32
   claim never panics
-  claim @follows(old self) and @blocks == old @blocks and @chunks.size <= old @chunks.size + 1
+  claim @has_same_tiles_and_size(old self)
+    and @blocks == old @blocks
+    and @chunks.size <= old @chunks.size + 1
   claim @map[at] == result and @chunk_uses[result] == 1
   claim every other in 0..@map.size { @chunks[@map[other]] == (old @chunks)[(old @map)[other]] }
 
@@ -210,7 +211,7 @@ fn World.own_chunk(edit self, at: Int) -> u32 {
 fn World.own_block(edit self, chunk: u32, at: Int) -> u32 {
   proved require chunk < @chunks.size, 0 <= at < 64, @blocks.size < 1 << 32
   claim never panics
-  claim @follows(old self) and @map == old @map and @chunk_uses == old @chunk_uses
+  claim @has_same_tiles_and_size(old self) and @map == old @map and @chunk_uses == old @chunk_uses
   claim @chunks.size == old @chunks.size and @blocks.size <= old @blocks.size + 1
   claim @chunks[chunk][at] == result and @block_uses[result] == 1
   claim every other in 0..@chunks.size {

@@ -69,10 +69,11 @@ pub spec fn has_left_sound(
   way: Rect,
 ) -> Bool {
   hardware = window.hardware
-  is_short = video.room() < picture_bytes or is_crowded(world, hardware, way, window.tiles.pins)
-  world.follows(old_world)
-    and window.is_in_step(old_window)
-    and video.follows(old_video)
+  is_short =
+    video.largest_transfer() < picture_bytes or is_crowded(world, hardware, way, window.tiles.pins)
+  world.has_same_tiles_and_size(old_world)
+    and window.has_same_frame(old_window)
+    and video.is_later_in_pause(old_video)
     and window.is_sound(world, video.memory)
     and (window.ready == old_window.ready
       or window.ready == way
@@ -90,7 +91,7 @@ fn land_outside(edit backlog: Backlog, edit world: World, area: Rect) {
   claim never panics
   claim terminates
   claim backlog.suits(world) and backlog.has_landed(old backlog, old world, world)
-  claim world.follows(old world) and has_same_cells(old world, world, area)
+  claim world.has_same_tiles_and_size(old world) and has_same_cells(old world, world, area)
 
   while backlog.waiting.first() is some(change) and not touches(change, area) {
     decreases backlog.waiting.size
@@ -141,7 +142,7 @@ fn is_worth_trying(patch: Patch, stuck: Stuck?, window: Window, video: Video) ->
 
 // Whether the cells on screen, and no others, hold references.
 spec fn is_open(world: World, window: Window, video: Video, screen: Screen) -> Bool {
-  window.is_right(world, video.memory)
+  window.is_sound_but_for_gaps(world, video.memory)
     and video.setup_cost == window.hardware.setup_cost
     and window.tiles.pins.size <= window.hardware.slots
     and every place: Place { window.tiles.holders.has(place) == screen.has(place) }
@@ -159,7 +160,9 @@ fn land_on_screen(
   claim terminates
   claim backlog.suits(world) and backlog.has_landed(old backlog, old world, world)
   claim is_open(world, window, video, screen) and window.ready == old window.ready
-  claim world.follows(old world) and window.follows(old window) and video.follows(old video)
+  claim world.has_same_tiles_and_size(old world)
+    and window.has_same_frame_and_pins(old window)
+    and video.is_later_in_pause(old video)
 
   while backlog.waiting.first() is some(change) {
     invariant backlog.suits(world) and backlog.has_landed(old backlog, old world, world)
@@ -204,7 +207,9 @@ fn try_oldest(
   proved require patch.is_for(world, window.hardware, backlog.waiting.items()[0], screen)
   claim never panics
   claim is_open(world, window, video, screen) and window.ready == old window.ready
-  claim world.follows(old world) and window.follows(old window) and video.follows(old video)
+  claim world.has_same_tiles_and_size(old world)
+    and window.has_same_frame_and_pins(old window)
+    and video.is_later_in_pause(old video)
   claim if result {
     backlog.suits(world)
       and backlog.has_landed(old backlog, old world, world)

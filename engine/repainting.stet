@@ -2,8 +2,8 @@
 
 part of window
 
-// Whether it's sound, but for any gaps.
-pub spec fn Window.is_right(self, world: World, memory: [u8]) -> Bool {
+// The same as `is_sound`, except that a ready cell needn't hold a reference.
+pub spec fn Window.is_sound_but_for_gaps(self, world: World, memory: [u8]) -> Bool {
   memory.size == @hardware.memory_bytes()
     and world.bounds().contains(@ready)
     and @tiles.matches(world, memory)
@@ -63,7 +63,9 @@ pub fn Window.open(edit self, world: ProofOnly<World>, video: Video, gaps: [Plac
   proved require @is_sound(world, video.memory), @tiles.pins.is_empty()
   proved require gaps.all_distinct(gap => gap), every gap in gaps { @ready.has(gap) }
   claim never panics
-  claim @is_right(world, video.memory) and @is_in_step(old self) and @ready == old @ready
+  claim @is_sound_but_for_gaps(world, video.memory)
+    and @has_same_frame(old self)
+    and @ready == old @ready
   claim @has_gaps(gaps)
   claim every place: Place {
     if @tiles.holders.has(place) {
@@ -90,11 +92,13 @@ pub fn Window.open(edit self, world: ProofOnly<World>, video: Video, gaps: [Plac
 }
 
 pub fn Window.let_go(edit self, world: ProofOnly<World>, video: Video, places: [Place]) {
-  proved require @is_right(world, video.memory)
+  proved require @is_sound_but_for_gaps(world, video.memory)
   proved require places.all_distinct(place => place),
     every place in places { @tiles.holders.has(place) }
   claim never panics
-  claim @is_right(world, video.memory) and @follows(old self) and @ready == old @ready
+  claim @is_sound_but_for_gaps(world, video.memory)
+    and @has_same_frame_and_pins(old self)
+    and @ready == old @ready
   claim every place: Place {
     @tiles.holders.has(place) == ((old @tiles).holders.has(place) and not places.has(place))
   }
@@ -112,11 +116,12 @@ pub fn Window.let_go(edit self, world: ProofOnly<World>, video: Video, places: [
 
 // Loads and pins some tiles. Returns whether they're all there.
 pub fn Window.pin_all(edit self, world: World, edit video: Video, tiles: [u32]) -> Bool {
-  proved require @is_right(world, video.memory), @tiles.pins.size + tiles.size <= 1 << 31
+  proved require @is_sound_but_for_gaps(world, video.memory),
+    @tiles.pins.size + tiles.size <= 1 << 31
   proved require every tile in tiles { tile < world.tiles.size }
   claim never panics
-  claim @is_right(world, video.memory) and video.follows(old video)
-  claim @is_in_step(old self) and @ready == old @ready and @tiles.only_pinned(old @tiles)
+  claim @is_sound_but_for_gaps(world, video.memory) and video.is_later_in_pause(old video)
+  claim @has_same_frame(old self) and @ready == old @ready and @tiles.only_pinned(old @tiles)
   claim if result {
     every tile in tiles { is_pinned(@tiles.pins, tile) }
   }
@@ -135,7 +140,8 @@ pub fn Window.unpin(edit self, count: Size) {
 // Fills some gaps all at once. Their tiles have to be pinned, and their entries to fit in the
 // pause.
 pub fn Window.repaint(edit self, world: World, edit video: Video, places: [Place]) {
-  proved require @is_right(world, video.memory), video.setup_cost == @hardware.setup_cost
+  proved require @is_sound_but_for_gaps(world, video.memory),
+    video.setup_cost == @hardware.setup_cost
   proved require video.spent + cost_from(@hardware, places, 0) <= video.allowance
   proved require places.size <= 1 << 30, places.all_distinct(place => place)
   proved require every place in places {
@@ -145,15 +151,15 @@ pub fn Window.repaint(edit self, world: World, edit video: Video, places: [Place
   }
 
   claim never panics
-  claim @is_right(world, video.memory) and video.follows(old video)
-  claim @follows(old self) and @ready == old @ready
+  claim @is_sound_but_for_gaps(world, video.memory) and video.is_later_in_pause(old video)
+  claim @has_same_frame_and_pins(old self) and @ready == old @ready
   claim every place: Place {
     @tiles.holders.has(place) == ((old @tiles).holders.has(place) or places.has(place))
   }
 
   var entries = List.filled(places.size * entry_bytes, u8(0))
   for at, place in places {
-    invariant @tiles.matches(world, video.memory) and @tiles.follows(old @tiles)
+    invariant @tiles.matches(world, video.memory) and @tiles.has_same_frame_and_pins(old @tiles)
     invariant entries.size == places.size * entry_bytes
     invariant every done in 0..at {
       @tiles.holders.has(places[done])
@@ -178,14 +184,16 @@ pub fn Window.repaint(edit self, world: World, edit video: Video, places: [Place
 
 // Fills the gaps that `open` made. If it can't, the window shrinks to `view`, which has none.
 pub fn Window.close(edit self, world: World, edit video: Video, gaps: [Place], view: Rect) {
-  proved require @is_right(world, video.memory),
+  proved require @is_sound_but_for_gaps(world, video.memory),
     @ready.contains(view),
     can_cover(@hardware, world, view)
   proved require gaps.size <= 1 << 30, gaps.all_distinct(gap => gap)
   proved require every gap in gaps { @ready.has(gap) and not view.has(gap) }
   proved require @has_gaps(gaps)
   claim never panics
-  claim @is_sound(world, video.memory) and @follows(old self) and video.follows(old video)
+  claim @is_sound(world, video.memory)
+    and @has_same_frame_and_pins(old self)
+    and video.is_later_in_pause(old video)
   claim every place: Place {
     if (old @tiles).holders.has(place) {
       entry_at(@hardware, video.memory, place) == entry_at(@hardware, old video.memory, place)
@@ -195,7 +203,8 @@ pub fn Window.close(edit self, world: World, edit video: Video, gaps: [Place], v
 
   claim @ready == old @ready
     or (@ready == view
-      and (video.room() < picture_bytes or is_crowded(world, @hardware, old @ready, @tiles.pins)))
+      and (video.largest_transfer() < picture_bytes
+        or is_crowded(world, @hardware, old @ready, @tiles.pins)))
 
   for at, gap in gaps {
     invariant @ready == old @ready and @has_gaps(gaps[at..])
@@ -225,9 +234,13 @@ pub spec fn Window.has_gaps(self, gaps: [Place]) -> Bool {
 
 // Returns whether there was time and room to.
 fn Window.fill(edit self, world: World, edit video: Video, gap: Place) -> Bool {
-  proved require @is_right(world, video.memory), @ready.has(gap), not @tiles.holders.has(gap)
+  proved require @is_sound_but_for_gaps(world, video.memory),
+    @ready.has(gap),
+    not @tiles.holders.has(gap)
   claim never panics
-  claim @is_right(world, video.memory) and @follows(old self) and video.follows(old video)
+  claim @is_sound_but_for_gaps(world, video.memory)
+    and @has_same_frame_and_pins(old self)
+    and video.is_later_in_pause(old video)
   claim @ready == old @ready and @tiles.holders.has(gap) == result
   claim every place: Place {
     if @ready.has(place) and place != gap {
@@ -236,7 +249,9 @@ fn Window.fill(edit self, world: World, edit video: Video, gap: Place) -> Bool {
     }
   }
 
-  claim result or video.room() < picture_bytes or is_crowded(world, @hardware, @ready, @tiles.pins)
+  claim result
+    or video.largest_transfer() < picture_bytes
+    or is_crowded(world, @hardware, @ready, @tiles.pins)
 
   cell = world.cell(gap.column, gap.row)
   proof few_holders(@tiles, @hardware, @ready)
@@ -261,12 +276,12 @@ fn Window.fill(edit self, world: World, edit video: Video, gap: Place) -> Bool {
 
 // Does what `shrink_to` does, for a window that has gaps.
 fn Window.retreat(edit self, world: ProofOnly<World>, video: Video, gaps: [Place], view: Rect) {
-  proved require @is_right(world, video.memory),
+  proved require @is_sound_but_for_gaps(world, video.memory),
     @ready.contains(view),
     can_cover(@hardware, world, view)
   proved require @has_gaps(gaps), gaps.size <= 1 << 30, every gap in gaps { not view.has(gap) }
   claim never panics
-  claim @is_sound(world, video.memory) and @follows(old self) and @ready == view
+  claim @is_sound(world, video.memory) and @has_same_frame_and_pins(old self) and @ready == view
 
   unfilled = Set.of(gaps)
   outside = @ready.places().filter(place => not view.includes(place) and not unfilled.has(place))

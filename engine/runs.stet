@@ -74,7 +74,7 @@ pub fn send_runs(
   }
 
   claim never panics
-  claim video.follows(old video) and names_only_slots(hardware, video.memory)
+  claim video.is_later_in_pause(old video) and names_only_slots(hardware, video.memory)
   claim same_bytes(old video.memory, video.memory, 0, hardware.slots * picture_bytes)
   claim every at in 0..places.size {
     entry_at(hardware, video.memory, places[at]) == entries.load_le16(at * entry_bytes)
@@ -97,7 +97,7 @@ pub fn send_runs(
 
   var start = 0
   for at in 0..places.size {
-    invariant video.follows(old video) and names_only_slots(hardware, video.memory)
+    invariant video.is_later_in_pause(old video) and names_only_slots(hardware, video.memory)
     invariant 0 <= start <= at and (at < places.size or start == at)
     invariant video.spent + (at - start) * 2 + cost_from(hardware, places, at) <= video.allowance
     invariant at == places.size or is_run(hardware, places, start, at + 1)
@@ -130,7 +130,7 @@ fn send_run(
   proved require is_run(hardware, places, start, end), entries.size == places.size * entry_bytes
   proved require video.spent + video.setup_cost + (end - start) * 2 <= video.allowance
   claim never panics
-  claim video.follows(old video)
+  claim video.is_later_in_pause(old video)
   claim video.spent == old video.spent + video.setup_cost + (end - start) * 2
   claim same_bytes(old video.memory, video.memory, 0, hardware.slots * picture_bytes)
   claim every at in start..end {

@@ -44,7 +44,7 @@ spec fn stands(from: Point, asked: Point, camera: Point, side: Side) -> Bool {
 
 // Whether a frame has added to the dark count if it was dark, and to a side's only if the camera
 // stood waiting there, and has put every other count back to 0.
-spec fn Waits.follow(
+spec fn Waits.have_counted_frame(
   self,
   earlier: Waits,
   status: Status,
@@ -81,7 +81,13 @@ fn Streamer.waits_after(self, waits: Waits, course: Course, status: Status) -> W
   proved require @could_follow(course)
   claim never panics
   claim terminates
-  claim result.follow(waits, status, course.camera, course.camera.plus(course.move), @camera)
+  claim result.have_counted_frame(
+    waits,
+    status,
+    course.camera,
+    course.camera.plus(course.move),
+    @camera,
+  )
 
   match status {
     :loading => Waits { dark: one_more(waits.dark) }
@@ -107,7 +113,7 @@ fn Streamer.wait_after(self, wait: Wait, course: Course, side: Side) -> Wait {
   if course.speed_toward(side) <= 0 or @camera.along(axis) != course.camera.along(axis) { return 0 }
 
   // A wait begins in a pause that ran out of time. It goes on even if the other axis got the room.
-  if wait == 0 and @video.room() >= picture_bytes { return 0 }
+  if wait == 0 and @video.largest_transfer() >= picture_bytes { return 0 }
 
   // A camera that slides along a wall isn't waiting for time there. One that pushes straight at it
   // is, until it has loaded enough of it to be told :too_varied.

@@ -126,14 +126,14 @@ spec fn is_loading(
 }
 
 // Whether it's later in the same pause, and no change has been served since.
-spec fn Streamer.follows(self, earlier: Streamer) -> Bool {
+spec fn Streamer.has_served_no_change_since(self, earlier: Streamer) -> Bool {
   identical(@world, earlier.world)
     and identical(@backlog, earlier.backlog)
     and @window.tiles.pins == earlier.window.tiles.pins
     and @hardware == earlier.hardware
     and @scrolling == earlier.scrolling
     and @frames == earlier.frames
-    and @video.follows(earlier.video)
+    and @video.is_later_in_pause(earlier.video)
 }
 
 // `camera` is the screen's top left corner, in pixels.
@@ -272,7 +272,7 @@ pub fn Streamer.advance(
       or (old self).owes_water(whole_pause - result.sprite_bytes)
   }
 
-  claim @waits.follow(old @waits, result.status, from, asked, result.camera)
+  claim @waits.have_counted_frame(old @waits, result.status, from, asked, result.camera)
 
   // The map gets the changes that the frame says have landed, whole and in order, and nothing else.
   claim result.landed == @backlog.landed and @backlog.has_landed(old @backlog, old @world, @world)
@@ -436,8 +436,8 @@ fn Streamer.load_view(edit self) -> Bool {
   proved require @frames > 0, @window.tiles.pins.is_empty()
   claim never panics
   claim terminates
-  claim @follows(old self) and @camera == old @camera and result == @is_lit()
-  claim result or @video.room() < picture_bytes
+  claim @has_served_no_change_since(old self) and @camera == old @camera and result == @is_lit()
+  claim result or @video.largest_transfer() < picture_bytes
   claim if (old self).is_lit() {
     identical(self, old self)
   } else {
@@ -445,7 +445,7 @@ fn Streamer.load_view(edit self) -> Bool {
   }
 
   while not @is_lit() {
-    invariant @follows(old self) and @camera == old @camera
+    invariant @has_served_no_change_since(old self) and @camera == old @camera
     invariant if (old self).is_lit() {
       identical(self, old self)
     } else {
@@ -503,13 +503,13 @@ spec fn Streamer.has_made_way(self, course: Course) -> Bool {
 }
 
 // Whether it's later in the same pause, in which changes may have landed.
-spec fn Streamer.is_later_than(self, earlier: Streamer) -> Bool {
+spec fn Streamer.is_later_in_pause(self, earlier: Streamer) -> Bool {
   @backlog.has_landed(earlier.backlog, earlier.world, @world)
-    and @world.follows(earlier.world)
+    and @world.has_same_tiles_and_size(earlier.world)
     and @hardware == earlier.hardware
     and @scrolling == earlier.scrolling
     and @frames == earlier.frames
-    and @video.follows(earlier.video)
+    and @video.is_later_in_pause(earlier.video)
 }
 
 // Spends the rest of a pause on the camera's move, then on changes, and then on the strips ahead.
@@ -521,14 +521,14 @@ fn Streamer.serve(edit self, course: Course, was_lit: Bool) -> (Status, Stuck?) 
   proved require @is_lit(), @has_made_way(course), @window.tiles.pins.is_empty()
   claim never panics
   claim terminates
-  claim @is_later_than(old self) and @is_lit() and result.0 is not :loading
+  claim @is_later_in_pause(old self) and @is_lit() and result.0 is not :loading
   claim if was_lit { @spares_screen(old self) }
   claim is_between(from, @camera, asked) and (result.0 is :on_time) == (@camera == asked)
   claim if result.0 is :too_varied {
     @camera == from and is_walled_in(@world, @hardware, from, asked)
   }
 
-  claim if @video.room() >= picture_bytes {
+  claim if @video.largest_transfer() >= picture_bytes {
     went_as_far_as_fits(old @world, @hardware, from, @camera, asked)
       and (@window.ready.contains(ahead) or are_too_varied(old @world, @world, @hardware, ahead))
       and (@camera != from or result.0 is not :waiting or @is_freed(old self, asked))
@@ -594,7 +594,7 @@ fn Streamer.scroll_along(edit self, course: Course, wanted: Rect) -> (Status, Sh
   proved require wanted == course.wanted(@world.bounds(), @scrolling.lookahead)
   claim never panics
   claim terminates
-  claim @follows(old self) and @is_lit() and result.0 is not :loading
+  claim @has_served_no_change_since(old self) and @is_lit() and result.0 is not :loading
   claim @window.ready.contains((old self).view())
   claim has_same_entries(@hardware, old @video.memory, @video.memory, (old self).view())
   claim is_between(from, @camera, asked) and (result.0 is :on_time) == (@camera == asked)
@@ -602,7 +602,7 @@ fn Streamer.scroll_along(edit self, course: Course, wanted: Rect) -> (Status, Sh
     @camera == from and is_walled_in(@world, @hardware, from, asked)
   }
 
-  claim if @video.room() >= picture_bytes {
+  claim if @video.largest_transfer() >= picture_bytes {
     went_as_far_as_fits(@world, @hardware, from, @camera, asked)
   }
 
@@ -613,7 +613,9 @@ fn Streamer.scroll_along(edit self, course: Course, wanted: Rect) -> (Status, Sh
     course.is_in_order(@window.ready, @world.bounds(), @scrolling.lookahead)
   }
 
-  claim if @video.room() >= picture_bytes { @camera != from or result.0 is not :waiting }
+  claim if @video.largest_transfer() >= picture_bytes {
+    @camera != from or result.0 is not :waiting
+  }
 
   // The view that's on screen stays in the window throughout, so none of its tiles is replaced.
   first = course.first_axis(@stalled)
@@ -644,7 +646,7 @@ fn Streamer.scroll_along(edit self, course: Course, wanted: Rect) -> (Status, Sh
 
 // Whether it's later in the same pause, and the view that's on screen has been left alone.
 spec fn Streamer.keeps_view(self, earlier: Streamer) -> Bool {
-  @follows(earlier)
+  @has_served_no_change_since(earlier)
     and @camera == earlier.camera
     and @is_lit()
     and has_same_entries(@hardware, earlier.video.memory, @video.memory, @view())
@@ -653,7 +655,7 @@ spec fn Streamer.keeps_view(self, earlier: Streamer) -> Bool {
 // Whether it really is short of that, for making an area ready.
 spec fn Streamer.is_short_of(self, shortage: Shortage, area: Rect) -> Bool {
   match shortage {
-    :time => @video.room() < picture_bytes
+    :time => @video.largest_transfer() < picture_bytes
     :room => is_too_varied(@world, @hardware, area)
   }
 }

@@ -105,15 +105,15 @@ pub spec fn TileCache.has_limits(self, hardware: Hardware) -> Bool {
 }
 
 // Whether it has the same limits, and is on the same frame.
-pub spec fn TileCache.is_in_step(self, earlier: TileCache) -> Bool {
+pub spec fn TileCache.has_same_frame(self, earlier: TileCache) -> Bool {
   @slots.count() == earlier.slots.count()
     and @max_animated == earlier.max_animated
     and @frame == earlier.frame
 }
 
 // Whether it has the same pins too.
-pub spec fn TileCache.follows(self, earlier: TileCache) -> Bool {
-  @is_in_step(earlier) and @pins == earlier.pins
+pub spec fn TileCache.has_same_frame_and_pins(self, earlier: TileCache) -> Bool {
+  @has_same_frame(earlier) and @pins == earlier.pins
 }
 
 pub spec fn is_pinned(pins: [Pin], tile: u32) -> Bool {
@@ -132,7 +132,7 @@ pub spec fn is_crowded(world: World, hardware: Hardware, area: Rect, pins: [Pin]
 
 // Whether a pause has gone on, and has written to nothing but the slots.
 pub spec fn TileCache.wrote_only_slots(self, before: Video, after: Video) -> Bool {
-  after.follows(before)
+  after.is_later_in_pause(before)
     and same_bytes(before.memory, after.memory, @slots.count() * picture_bytes, after.memory.size)
 }
 
@@ -182,7 +182,7 @@ pub fn TileCache.begin_frame(edit self, world: World, edit video: Video, frame: 
   @frame = frame
   for _done, slot in @animated {
     invariant has_pictures(@slots, @stale_at, frame, world, video.memory)
-    invariant video.follows(old video)
+    invariant video.is_later_in_pause(old video)
     invariant @animated[_done..].count(each => (old @stale_at)[each] <= frame)
         * (video.setup_cost + picture_bytes)
       <= video.allowance - video.spent
@@ -278,13 +278,15 @@ pub inline fn TileCache.acquire(
   proved require tile == world.cell_at(holder).tile
   proved require not @holders.has(holder), @holders.size() <= 1 << 30
   claim never panics
-  claim @matches(world, video.memory) and @follows(old self) and @wrote_only_slots(old video, video)
+  claim @matches(world, video.memory)
+    and @has_same_frame_and_pins(old self)
+    and @wrote_only_slots(old video, video)
   claim if succeeds {
     identical(@holders, (old @holders).with_entry(holder, result))
   }
 
   claim if fails { identical(self, old self) }
-  claim if fails :time { video.room() < picture_bytes }
+  claim if fails :time { video.largest_transfer() < picture_bytes }
   claim if fails :room { @has_no_room_for(world, tile) }
 
   // No slot that's in use is given to another tile.
@@ -328,7 +330,9 @@ inline fn TileCache.load_spare(edit self, world: World, edit video: Video, tile:
   proved require @matches(world, video.memory), tile < world.tiles.size
   proved require if @slots.find(tile) is some(slot) { @slots.references(slot) == 0 }
   claim never panics
-  claim @matches(world, video.memory) and @follows(old self) and @wrote_only_slots(old video, video)
+  claim @matches(world, video.memory)
+    and @has_same_frame_and_pins(old self)
+    and @wrote_only_slots(old video, video)
   claim identical(@holders, old @holders) and @animated == old @animated
   claim if succeeds {
     result < @slots.count()
@@ -340,7 +344,7 @@ inline fn TileCache.load_spare(edit self, world: World, edit video: Video, tile:
   }
 
   claim if fails { identical(self, old self) }
-  claim if fails :time { video.room() < picture_bytes }
+  claim if fails :time { video.largest_transfer() < picture_bytes }
   claim if fails :room { @has_no_room_for(world, tile) }
   claim every other: Slot {
     if other < (old @slots).count() and (old @slots).references(other) > 0 {
@@ -392,7 +396,9 @@ pub fn TileCache.pin_all(edit self, world: World, edit video: Video, tiles: [u32
 
 // Whether it has the references that it had, and perhaps more pins.
 pub spec fn TileCache.only_pinned(self, earlier: TileCache) -> Bool {
-  @is_in_step(earlier) and identical(@holders, earlier.holders) and earlier.pins.is_prefix_of(@pins)
+  @has_same_frame(earlier)
+    and identical(@holders, earlier.holders)
+    and earlier.pins.is_prefix_of(@pins)
 }
 
 fn TileCache.pin(edit self, world: World, edit video: Video, tile: u32) fails Shortage {
@@ -420,7 +426,7 @@ fn TileCache.pin(edit self, world: World, edit video: Video, tile: u32) fails Sh
 pub fn TileCache.pin_those_in_use(edit self) {
   proved require @pins.is_empty(), @holders.size() <= 1 << 30
   claim never panics
-  claim @only_pinned(old self) and @has_same_slots(old self) and @pins.size <= @slots.count()
+  claim @only_pinned(old self) and @has_same_contents(old self) and @pins.size <= @slots.count()
   claim every pin: Pin { @pins.has(pin) == (old self).is_in_use_as(pin) }
 
   for at in 0..@slots.count() {
@@ -451,7 +457,9 @@ pub spec fn TileCache.is_in_use_as(self, pin: Pin) -> Bool {
 pub fn TileCache.share(edit self, tile: u32, holder: ProofOnly<Place>) -> Slot {
   proved require is_pinned(@pins, tile), not @holders.has(holder), @holders.size() <= 1 << 30
   claim never panics
-  claim @has_same_tiles(old self) and result < @slots.count() and @slots.tile_in(result) == tile
+  claim @has_same_contents_and_pins(old self)
+    and result < @slots.count()
+    and @slots.tile_in(result) == tile
   claim identical(@holders, (old @holders).with_entry(holder, result))
 
   slot = @slots.find(tile) else panic("a pinned tile has a slot")
@@ -465,7 +473,7 @@ pub fn TileCache.unpin(edit self, count: Size) {
   proved require count <= @pins.size
   claim never panics
   claim terminates
-  claim @has_same_slots(old self) and identical(@holders, old @holders)
+  claim @has_same_contents(old self) and identical(@holders, old @holders)
   claim @pins == (old @pins)[..count]
 
   while @pins.size > count {
@@ -482,8 +490,8 @@ pub fn TileCache.unpin(edit self, count: Size) {
 pub inline fn TileCache.release(edit self, slot: Slot, holder: ProofOnly<Place>) {
   proved require @holders.get(holder) == slot
   claim never panics
-  claim @follows(old self) and identical(@holders, (old @holders).without(holder))
-  claim @has_same_tiles(old self)
+  claim @has_same_frame_and_pins(old self) and identical(@holders, (old @holders).without(holder))
+  claim @has_same_contents_and_pins(old self)
 
   @slots.release(slot)
   @holders = proof_only(@holders.without(holder))
@@ -493,8 +501,8 @@ pub inline fn TileCache.release(edit self, slot: Slot, holder: ProofOnly<Place>)
 }
 
 // Whether each slot has the tile and the picture that it had.
-pub spec fn TileCache.has_same_slots(self, earlier: TileCache) -> Bool {
-  @is_in_step(earlier)
+pub spec fn TileCache.has_same_contents(self, earlier: TileCache) -> Bool {
+  @has_same_frame(earlier)
     and @stale_at == earlier.stale_at
     and @slots.tile_count() == earlier.slots.tile_count()
     and every slot: Slot {
@@ -503,8 +511,8 @@ pub spec fn TileCache.has_same_slots(self, earlier: TileCache) -> Bool {
 }
 
 // Whether the same ones are pinned too.
-pub spec fn TileCache.has_same_tiles(self, earlier: TileCache) -> Bool {
-  @has_same_slots(earlier) and @pins == earlier.pins
+pub spec fn TileCache.has_same_contents_and_pins(self, earlier: TileCache) -> Bool {
+  @has_same_contents(earlier) and @pins == earlier.pins
 }
 
 // Sends a tile's picture for one frame, and returns the frame on which that goes out of date.
@@ -513,12 +521,12 @@ fn upload(edit video: Video, slot: Slot, tile: Tile, frame: Size) -> Int? {
   spec start = slot * picture_bytes
   proved require start + picture_bytes <= video.memory.size, tile.pictures.size > 0
   claim never panics
-  claim video.follows(old video)
+  claim video.is_later_in_pause(old video)
     and video.spent <= old video.spent + video.setup_cost + picture_bytes
   claim if result is some(until) {
     until > frame and lasts(tile, picture_in(video.memory, slot), frame, until)
   } else {
-    identical(video, old video) and video.room() < picture_bytes
+    identical(video, old video) and video.largest_transfer() < picture_bytes
   }
 
   claim same_bytes(old video.memory, video.memory, start + picture_bytes, video.memory.size)

@@ -94,7 +94,7 @@ pub proof fn only_its_cells_count(
 
 // Where nothing has changed, the two mean the same.
 pub proof fn old_tiles_count(before: World, after: World, hardware: Hardware, area: Rect) {
-  require after.follows(before)
+  require after.has_same_tiles_and_size(before)
 
   spec together = are_too_varied(before, after, hardware, area)
   claim if is_too_varied(before, hardware, area) { together }

@@ -105,7 +105,7 @@ pub fn Video.begin_pause(edit self, allowance: Size) {
 }
 
 // Whether it's later in the same pause.
-pub spec fn Video.follows(self, earlier: Video) -> Bool {
+pub spec fn Video.is_later_in_pause(self, earlier: Video) -> Bool {
   @allowance == earlier.allowance
     and @spent >= earlier.spent
     and @setup_cost == earlier.setup_cost
@@ -114,7 +114,7 @@ pub spec fn Video.follows(self, earlier: Video) -> Bool {
 }
 
 // The most bytes that one more transfer could carry in this pause.
-pub fn Video.room(self) -> Int { max(@allowance - @spent - @setup_cost, 0) }
+pub fn Video.largest_transfer(self) -> Int { max(@allowance - @spent - @setup_cost, 0) }
 
 // Writes 16-bit words that are `stride` bytes apart, so that one transfer can fill a column.
 // Returns false, and writes nothing, if they don't all fit in this pause.
@@ -124,7 +124,7 @@ pub fn Video.send(edit self, address: Int, stride: Int, bytes: [u8]) -> Bool {
   proved require is_inside(@memory.size, address, stride, words)
   proved require stride < video_memory_bytes, bytes.size < video_memory_bytes
   claim never panics
-  claim @follows(old self)
+  claim @is_later_in_pause(old self)
   claim result == (old @spent + @setup_cost + bytes.size <= @allowance)
   claim if result {
     @spent == old @spent + @setup_cost + bytes.size and @allowance == old @allowance
@@ -144,7 +144,7 @@ pub fn Video.send(edit self, address: Int, stride: Int, bytes: [u8]) -> Bool {
     if misses(address, stride, words, at) { @memory[at] == (old @memory)[at] }
   }
 
-  if bytes.size > @room() { return false }
+  if bytes.size > @largest_transfer() { return false }
 
   prove word_address(address, stride, 0) >= 0
   proof what_is_written(@memory, address, stride, bytes, words)

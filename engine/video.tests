@@ -12,7 +12,7 @@ test "a transfer writes words a stride apart, and is recorded" {
 test "a transfer that doesn't fit waits for the next pause" {
   var video = Video.new(Hardware { setup_cost: 8 })
   video.begin_pause(22)
-  expect video.send(0, 2, [1, 1, 1, 1]) and video.room() == 2
+  expect video.send(0, 2, [1, 1, 1, 1]) and video.largest_transfer() == 2
   expect not video.send(4, 2, [2, 2, 2, 2]) and video.memory[4] == 0
   expect video.send(8, 2, [3, 3]) and video.spent == 22
 

@@ -43,13 +43,13 @@ pub spec fn Window.is_sound(self, world: World, memory: [u8]) -> Bool {
 }
 
 // Whether it's on the same hardware and the same frame.
-pub spec fn Window.is_in_step(self, earlier: Window) -> Bool {
+pub spec fn Window.has_same_frame(self, earlier: Window) -> Bool {
   @hardware == earlier.hardware and @tiles.frame == earlier.tiles.frame
 }
 
 // Whether it has the same pins too.
-pub spec fn Window.follows(self, earlier: Window) -> Bool {
-  @is_in_step(earlier) and @tiles.pins == earlier.tiles.pins
+pub spec fn Window.has_same_frame_and_pins(self, earlier: Window) -> Bool {
+  @has_same_frame(earlier) and @tiles.pins == earlier.tiles.pins
 }
 
 pub spec fn has_same_entries(hardware: Hardware, before: [u8], after: [u8], area: Rect) -> Bool {
@@ -91,7 +91,7 @@ pub fn Window.new(hardware: Hardware, world: World, view: Rect) -> Window {
 pub fn Window.restart(edit self, world: ProofOnly<World>, video: Video, view: Rect) {
   proved require @is_sound(world, video.memory), can_cover(@hardware, world, view)
   claim never panics
-  claim @is_sound(world, video.memory) and @follows(old self)
+  claim @is_sound(world, video.memory) and @has_same_frame_and_pins(old self)
   claim @ready == Rect { ..view, right: view.left }
 
   @release(video, @ready)
@@ -109,7 +109,7 @@ pub fn Window.begin_frame(edit self, world: World, edit video: Video, frame: Siz
   proved require video.spent == 0, video.allowance >= @redraw_cost(frame)
   proved require video.setup_cost == @hardware.setup_cost
   claim never panics
-  claim @is_sound(world, video.memory) and video.follows(old video)
+  claim @is_sound(world, video.memory) and video.is_later_in_pause(old video)
   claim @tiles.frame == frame and @ready == old @ready and @hardware == old @hardware
   claim has_same_entries(@hardware, old video.memory, video.memory, @ready)
   claim @tiles.pins == old @tiles.pins
@@ -144,11 +144,13 @@ pub fn Window.grow(edit self, world: World, edit video: Video, side: Side) fails
   proved require @hardware.map_fits(larger), @ready.left < @ready.right or side is :right
   claim never panics
   claim @ready == if succeeds { larger } else { old @ready }
-  claim @is_sound(world, video.memory) and @follows(old self) and video.follows(old video)
+  claim @is_sound(world, video.memory)
+    and @has_same_frame_and_pins(old self)
+    and video.is_later_in_pause(old video)
   claim has_same_entries(@hardware, old video.memory, video.memory, old @ready)
 
   // It gives up only if it has to.
-  claim if fails :time { video.room() < picture_bytes }
+  claim if fails :time { video.largest_transfer() < picture_bytes }
   claim if fails :room { is_crowded(world, @hardware, larger, @tiles.pins) }
   claim if fails :room and @tiles.pins.is_empty() { is_too_varied(world, @hardware, larger) }
 
@@ -161,7 +163,7 @@ pub fn Window.grow(edit self, world: World, edit video: Video, side: Side) fails
   is_column = side is :left | :right
   length = if is_column { strip.height() } else { strip.width() }
   for at in 0..length {
-    invariant @tiles.matches(world, video.memory) and @tiles.follows(old @tiles)
+    invariant @tiles.matches(world, video.memory) and @tiles.has_same_frame_and_pins(old @tiles)
     invariant @tiles.wrote_only_slots(old video, video)
     invariant @entries.size == old @entries.size
     invariant every place: Place {
@@ -250,7 +252,9 @@ fn Window.abandon_strip(edit self, strip: ProofOnly<Rect>, length: Int) {
 
 // Whether nothing has changed but the references.
 spec fn Window.only_let_go(self, earlier: Window) -> Bool {
-  @ready == earlier.ready and @hardware == earlier.hardware and @tiles.has_same_tiles(earlier.tiles)
+  @ready == earlier.ready
+    and @hardware == earlier.hardware
+    and @tiles.has_same_contents_and_pins(earlier.tiles)
 }
 
 // Lets go of the cells outside `keep`, which has to overlap the window. It moves no bytes.
@@ -260,7 +264,7 @@ pub fn Window.shrink_to(edit self, world: ProofOnly<World>, video: Video, keep: 
   proved require overlap.left < overlap.right, overlap.top < overlap.bottom
   claim never panics
   claim @ready == overlap
-  claim @is_sound(world, video.memory) and @follows(old self)
+  claim @is_sound(world, video.memory) and @has_same_frame_and_pins(old self)
 
   if keep.contains(@ready) { return }
 
@@ -294,7 +298,7 @@ fn Window.release(edit self, video: Video, area: Rect) {
   first_column = area.left % @hardware.map_columns
   var map_row = area.top % @hardware.map_rows
   for _row in area.top..area.bottom {
-    invariant map_row == _row % @hardware.map_rows and @tiles.has_same_tiles(old @tiles)
+    invariant map_row == _row % @hardware.map_rows and @tiles.has_same_contents_and_pins(old @tiles)
     invariant every place: Place {
       @tiles.holders.get(place)
         == if area.has(place) and place.row < _row { none } else { (old @tiles).holders.get(place) }
@@ -302,7 +306,8 @@ fn Window.release(edit self, video: Video, area: Rect) {
 
     var map_column = first_column
     for _column in area.left..area.right {
-      invariant map_column == _column % @hardware.map_columns and @tiles.has_same_tiles(old @tiles)
+      invariant map_column == _column % @hardware.map_columns
+        and @tiles.has_same_contents_and_pins(old @tiles)
       invariant every place: Place {
         @tiles.holders.get(place)
           == if area.has(place)
@@ -350,9 +355,9 @@ fn send_strip(
   }
 
   claim never panics
-  claim video.follows(old video) and names_only_slots(hardware, video.memory)
+  claim video.is_later_in_pause(old video) and names_only_slots(hardware, video.memory)
   claim same_bytes(old video.memory, video.memory, 0, hardware.slots * picture_bytes)
-  claim result or video.room() < entry_bytes
+  claim result or video.largest_transfer() < entry_bytes
   claim every place: Place {
     if result and strip.has(place) {
       entry_at(hardware, video.memory, place)
@@ -434,8 +439,8 @@ fn send_changes(edit video: Video, address: Int, stride: Int, entries: [u8]) -> 
   proved require is_inside(video.memory.size, address, stride, words)
   proved require stride < video_memory_bytes, entries.size < video_memory_bytes
   claim never panics
-  claim video.follows(old video)
-  claim result or video.room() < entry_bytes
+  claim video.is_later_in_pause(old video)
+  claim result or video.largest_transfer() < entry_bytes
   claim if result {
     are_in_place(video.memory, address, stride, entries, 0, words)
   }
@@ -460,7 +465,7 @@ fn send_changes(edit video: Video, address: Int, stride: Int, entries: [u8]) -> 
 
   if first == end { return true }
 
-  stop = min(end, first + video.room() / entry_bytes)
+  stop = min(end, first + video.largest_transfer() / entry_bytes)
   if stop == first { return false }
 
   changes = entries[first * entry_bytes..stop * entry_bytes]

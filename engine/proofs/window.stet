@@ -16,7 +16,7 @@ pub proof fn ready_cells_are_right(window: Window, world: World, memory: [u8]) {
 }
 
 proof fn holders_are_right(window: Window, world: World, memory: [u8]) {
-  require window.is_right(world, memory)
+  require window.is_sound_but_for_gaps(world, memory)
   claim every place: Place {
     if window.tiles.holders.has(place) {
       shows_cell(world, window.hardware, memory, place, window.tiles.frame)
@@ -35,7 +35,7 @@ pub proof fn pins_keep_entries(
   memory: [u8],
   area: Rect,
 ) {
-  require window.is_right(world, memory), window.has_pinned(old_world, before, area)
+  require window.is_sound_but_for_gaps(world, memory), window.has_pinned(old_world, before, area)
   require every place: Place {
     if area.has(place) { window.tiles.holders.has(place) }
   }
@@ -51,7 +51,7 @@ pub proof fn held_slots_are_kept(
   memory: [u8],
   area: Rect,
 ) {
-  require window.is_sound(world, memory), world.follows(old_world)
+  require window.is_sound(world, memory), world.has_same_tiles_and_size(old_world)
   require window.holds_slots(old_world, world, before, area)
   require keeps_entries(old_world, world, window.hardware, before, memory, area)
   claim keeps_slots(old_world, window.hardware, before, memory, area, window.tiles.frame)
