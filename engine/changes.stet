@@ -108,11 +108,11 @@ fn Streamer.is_starved(self) -> Bool { @frames - @starved_since > patience }
 
 // Whether the sprites and the water on screen have left time for a tile, once a frame's water has
 // been redrawn. They have if some of that was off screen.
-fn Streamer.has_time_for_a_tile(self, frame: Size) -> Bool {
+fn Streamer.is_time_left_for_a_tile(self, frame: Size) -> Bool {
   claim never panics
   claim terminates
 
-  if @video.largest_transfer() >= picture_bytes { return true }
+  if @video.has_time_for_a_tile() { return true }
   if @video.spent == 0 { return false }
 
   var due = Set<u32>()

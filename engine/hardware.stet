@@ -38,9 +38,12 @@ pub data Hardware {
     "the slots and the screen map must fit in 64 KB",
     Int(budget) >= Int(setup_cost) + picture_bytes, "a pause must be long enough for one tile"
 
+// The bytes of a pause that it takes to send one tile's picture.
+internal fn Hardware.tile_cost(self) -> Int { Int(@setup_cost) + picture_bytes }
+
 // How many different animated tiles a view may have. Sooner or later they all change on one frame,
 // and that pause has to have time for one more tile too, or the camera could starve.
-pub fn Hardware.max_animated(self) -> Int { Int(@budget) / (Int(@setup_cost) + picture_bytes) - 1 }
+pub fn Hardware.max_animated(self) -> Int { Int(@budget) / @tile_cost() - 1 }
 
 pub proof fn max_animated_leaves_one_tile(hardware: Hardware) {
   spec per_tile = hardware.setup_cost + 32

@@ -8,7 +8,7 @@ import ./tile_cache { is_crowded }
 import ./variety { appears }
 import ./video { Video }
 import ./window { Window, can_cover, has_same_cells, pins_keep_entries, ready_cells_are_right }
-import ./world { World, picture_bytes, touches }
+import ./world { World, touches }
 
 // Lands as many changes as it can, and returns why the next is stuck, if it is. `way` is the
 // rectangle that the camera's move crossed.
@@ -69,8 +69,7 @@ pub spec fn has_left_sound(
   way: Rect,
 ) -> Bool {
   hardware = window.hardware
-  is_short =
-    video.largest_transfer() < picture_bytes or is_crowded(world, hardware, way, window.tiles.pins)
+  is_short = not video.has_time_for_a_tile() or is_crowded(world, hardware, way, window.tiles.pins)
   world.has_same_tiles_and_size(old_world)
     and window.has_same_frame(old_window)
     and video.is_later_in_pause(old_video)
@@ -135,7 +134,7 @@ fn is_worth_trying(patch: Patch, stuck: Stuck?, window: Window, video: Video) ->
     some(:room) => false
     some(:time) => {
       missing = patch.tiles.count(tile => not window.tiles.is_loaded(tile))
-      patch.cost_with(window.hardware, missing) <= video.allowance - video.spent
+      patch.cost_with(window.hardware, missing) <= video.bytes_left()
     }
   }
 }
@@ -220,7 +219,7 @@ fn try_oldest(
 
   screen_pins = window.tiles.pins.size
   has_tiles = window.pin_all(world, edit video, patch.tiles)
-  can_land = has_tiles and patch.cost <= video.allowance - video.spent
+  can_land = has_tiles and patch.cost <= video.bytes_left()
   if can_land {
     window.let_go(proof_only(world), video, patch.places)
     backlog.land_oldest(edit world)

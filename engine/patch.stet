@@ -3,7 +3,7 @@
 import ./geometry { Place, Rect }
 import ./hardware { Hardware }
 import ./runs { cost_from, cost_of_runs, in_map_order }
-import ./world { Change, World, picture_bytes, places_in }
+import ./world { Change, World, places_in }
 
 pub type Stuck =
   | room  // The old and new tiles on screen are too varied together.
@@ -125,5 +125,5 @@ pub fn Patch.obstacle(
 
 // The bytes that it takes to send the entries and some tiles' pictures.
 pub fn Patch.cost_with(self, hardware: Hardware, pictures: Int) -> Int {
-  @cost + pictures * (Int(hardware.setup_cost) + picture_bytes)
+  @cost + pictures * hardware.tile_cost()
 }

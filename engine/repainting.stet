@@ -203,7 +203,7 @@ pub fn Window.close(edit self, world: World, edit video: Video, gaps: [Place], v
 
   claim @ready == old @ready
     or (@ready == view
-      and (video.largest_transfer() < picture_bytes
+      and (not video.has_time_for_a_tile()
         or is_crowded(world, @hardware, old @ready, @tiles.pins)))
 
   for at, gap in gaps {
@@ -250,7 +250,7 @@ fn Window.fill(edit self, world: World, edit video: Video, gap: Place) -> Bool {
   }
 
   claim result
-    or video.largest_transfer() < picture_bytes
+    or not video.has_time_for_a_tile()
     or is_crowded(world, @hardware, @ready, @tiles.pins)
 
   cell = world.cell(gap.column, gap.row)

@@ -3,7 +3,7 @@
 import ./display { entry_at, names_only_slots, slot_in }
 import ./geometry { Place, Rect }
 import ./hardware { Hardware, entries_are_apart, entry_bytes }
-import ./video { Video, same_bytes, word_address }
+import ./video { Video, same_bytes }
 import ./world { picture_bytes }
 
 // Puts places in the order that gives the fewest runs. It isn't the world's, as the map wraps.

@@ -113,7 +113,7 @@ fn Streamer.wait_after(self, wait: Wait, course: Course, side: Side) -> Wait {
   if course.speed_toward(side) <= 0 or @camera.along(axis) != course.camera.along(axis) { return 0 }
 
   // A wait begins in a pause that ran out of time. It goes on even if the other axis got the room.
-  if wait == 0 and @video.largest_transfer() >= picture_bytes { return 0 }
+  if wait == 0 and @video.has_time_for_a_tile() { return 0 }
 
   // A camera that slides along a wall isn't waiting for time there. One that pushes straight at it
   // is, until it has loaded enough of it to be told :too_varied.

@@ -24,9 +24,9 @@ import ./variety {
   are_too_varied, as_it_would_be, is_too_varied, larger_is_too_varied, old_tiles_count,
   only_its_cells_count, would_be_too_varied,
 }
-import ./video { Video, is_inside, replayed, word_address, written }
+import ./video { Video, is_inside, replayed, written }
 import ./window { Window, can_cover, has_same_entries, held_slots_are_kept, ready_cells_are_right }
-import ./world { Cell, Change, NewCell, World, change_of, last_for, picture_bytes, touches }
+import ./world { Cell, Change, NewCell, World, change_of, last_for, touches }
 
 pub type Speed = u16 where it >= 1
 
@@ -338,7 +338,7 @@ pub fn Streamer.advance(
   @frames = Size.of(number + 1) else out_of_frame_numbers()
   @video.begin_pause(allowance)
   @window.begin_frame(@world, edit @video, number)
-  if @has_time_for_a_tile(number) { @starved_since = @frames }
+  if @is_time_left_for_a_tile(number) { @starved_since = @frames }
 
   (status, stuck) = if @load_view() {
     @serve(course, was_lit)
@@ -437,7 +437,7 @@ fn Streamer.load_view(edit self) -> Bool {
   claim never panics
   claim terminates
   claim @has_served_no_change_since(old self) and @camera == old @camera and result == @is_lit()
-  claim result or @video.largest_transfer() < picture_bytes
+  claim result or not @video.has_time_for_a_tile()
   claim if (old self).is_lit() {
     identical(self, old self)
   } else {
@@ -528,7 +528,7 @@ fn Streamer.serve(edit self, course: Course, was_lit: Bool) -> (Status, Stuck?) 
     @camera == from and is_walled_in(@world, @hardware, from, asked)
   }
 
-  claim if @video.largest_transfer() >= picture_bytes {
+  claim if @video.has_time_for_a_tile() {
     went_as_far_as_fits(old @world, @hardware, from, @camera, asked)
       and (@window.ready.contains(ahead) or are_too_varied(old @world, @world, @hardware, ahead))
       and (@camera != from or result.0 is not :waiting or @is_freed(old self, asked))
@@ -602,7 +602,7 @@ fn Streamer.scroll_along(edit self, course: Course, wanted: Rect) -> (Status, Sh
     @camera == from and is_walled_in(@world, @hardware, from, asked)
   }
 
-  claim if @video.largest_transfer() >= picture_bytes {
+  claim if @video.has_time_for_a_tile() {
     went_as_far_as_fits(@world, @hardware, from, @camera, asked)
   }
 
@@ -613,9 +613,7 @@ fn Streamer.scroll_along(edit self, course: Course, wanted: Rect) -> (Status, Sh
     course.is_in_order(@window.ready, @world.bounds(), @scrolling.lookahead)
   }
 
-  claim if @video.largest_transfer() >= picture_bytes {
-    @camera != from or result.0 is not :waiting
-  }
+  claim if @video.has_time_for_a_tile() { @camera != from or result.0 is not :waiting }
 
   // The view that's on screen stays in the window throughout, so none of its tiles is replaced.
   first = course.first_axis(@stalled)
@@ -655,7 +653,7 @@ spec fn Streamer.keeps_view(self, earlier: Streamer) -> Bool {
 // Whether it really is short of that, for making an area ready.
 spec fn Streamer.is_short_of(self, shortage: Shortage, area: Rect) -> Bool {
   match shortage {
-    :time => @video.largest_transfer() < picture_bytes
+    :time => not @video.has_time_for_a_tile()
     :room => is_too_varied(@world, @hardware, area)
   }
 }

@@ -12,7 +12,7 @@ import ./slots { Slots }
 import ./variety {
   all_appear, appears, are_too_many, are_too_varied, is_animated, is_too_varied, shown_by,
 }
-import ./video { Video, misses, same_bytes, word_address }
+import ./video { Video, same_bytes, word_address }
 import ./world { Tile, World, picture_bytes }
 
 // A later pause cures a shortage of time. Only letting go of cells cures a shortage of room.
@@ -185,7 +185,7 @@ pub fn TileCache.begin_frame(edit self, world: World, edit video: Video, frame: 
     invariant video.is_later_in_pause(old video)
     invariant @animated[_done..].count(each => (old @stale_at)[each] <= frame)
         * (video.setup_cost + picture_bytes)
-      <= video.allowance - video.spent
+      <= video.bytes_left()
     invariant every at in 0..@stale_at.size { @stale_at[at] >= (old @stale_at)[at] }
     invariant same_bytes(
       old video.memory,
@@ -286,7 +286,7 @@ pub inline fn TileCache.acquire(
   }
 
   claim if fails { identical(self, old self) }
-  claim if fails :time { video.largest_transfer() < picture_bytes }
+  claim if fails :time { not video.has_time_for_a_tile() }
   claim if fails :room { @has_no_room_for(world, tile) }
 
   // No slot that's in use is given to another tile.
@@ -344,7 +344,7 @@ inline fn TileCache.load_spare(edit self, world: World, edit video: Video, tile:
   }
 
   claim if fails { identical(self, old self) }
-  claim if fails :time { video.largest_transfer() < picture_bytes }
+  claim if fails :time { not video.has_time_for_a_tile() }
   claim if fails :room { @has_no_room_for(world, tile) }
   claim every other: Slot {
     if other < (old @slots).count() and (old @slots).references(other) > 0 {
@@ -526,7 +526,7 @@ fn upload(edit video: Video, slot: Slot, tile: Tile, frame: Size) -> Int? {
   claim if result is some(until) {
     until > frame and lasts(tile, picture_in(video.memory, slot), frame, until)
   } else {
-    identical(video, old video) and video.largest_transfer() < picture_bytes
+    identical(video, old video) and not video.has_time_for_a_tile()
   }
 
   claim same_bytes(old video.memory, video.memory, start + picture_bytes, video.memory.size)

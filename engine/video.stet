@@ -1,6 +1,7 @@
 // Video memory, and the transfer unit that's the only way to write to it.
 
 import ./hardware { Hardware, video_memory_bytes }
+import ./world { picture_bytes }
 
 pub data Transfer { address: u16, stride: u16, size: u16 }
 
@@ -113,8 +114,12 @@ pub spec fn Video.is_later_in_pause(self, earlier: Video) -> Bool {
     and @before_pause == earlier.before_pause
 }
 
+pub fn Video.bytes_left(self) -> Int { @allowance - @spent }
+
 // The most bytes that one more transfer could carry in this pause.
-pub fn Video.largest_transfer(self) -> Int { max(@allowance - @spent - @setup_cost, 0) }
+pub fn Video.largest_transfer(self) -> Int { max(@bytes_left() - @setup_cost, 0) }
+
+pub fn Video.has_time_for_a_tile(self) -> Bool { @largest_transfer() >= picture_bytes }
 
 // Writes 16-bit words that are `stride` bytes apart, so that one transfer can fill a column.
 // Returns false, and writes nothing, if they don't all fit in this pause.

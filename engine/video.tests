@@ -19,3 +19,11 @@ test "a transfer that doesn't fit waits for the next pause" {
   video.begin_pause(22)
   expect video.send(4, 2, [2, 2, 2, 2]) and video.spent == 12
 }
+
+test "there's time for a tile only if its setup fits too" {
+  var video = Video.new(Hardware { setup_cost: 8 })
+  allowance = each(39, 40)
+  video.begin_pause(allowance)
+  expect video.has_time_for_a_tile() == (allowance == 40)
+  expect video.send(0, 2, [u8(0); 32]) == (allowance == 40)
+}

@@ -100,7 +100,7 @@ pub fn Window.restart(edit self, world: ProofOnly<World>, video: Video, view: Re
 
 // The bytes that `begin_frame` takes.
 pub fn Window.redraw_cost(self, frame: Size) -> Int {
-  @tiles.due_count(frame) * (Int(@hardware.setup_cost) + picture_bytes)
+  @tiles.due_count(frame) * @hardware.tile_cost()
 }
 
 // Brings the animated tiles up to date. It has to come first in the frame's pause.
@@ -150,7 +150,7 @@ pub fn Window.grow(edit self, world: World, edit video: Video, side: Side) fails
   claim has_same_entries(@hardware, old video.memory, video.memory, old @ready)
 
   // It gives up only if it has to.
-  claim if fails :time { video.largest_transfer() < picture_bytes }
+  claim if fails :time { not video.has_time_for_a_tile() }
   claim if fails :room { is_crowded(world, @hardware, larger, @tiles.pins) }
   claim if fails :room and @tiles.pins.is_empty() { is_too_varied(world, @hardware, larger) }
 
