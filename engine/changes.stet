@@ -97,15 +97,6 @@ fn Streamer.view_after(self, change: Change) -> Change {
   cells
 }
 
-// Cells that change on every frame while the camera waits for them might never all arrive. So once
-// it has waited a pause for each tile and entry of a view, no change lands until it has got on.
-fn Streamer.is_overdue(self) -> Bool {
-  @frames - @waiting_since > 2 * (@hardware.screen_columns + 1) * (@hardware.screen_rows + 1)
-}
-
-// Sprites may leave time for a change's entries, but never for a tile that it needs.
-fn Streamer.is_starved(self) -> Bool { @frames - @starved_since > patience }
-
 // Whether the sprites and the water on screen have left time for a tile, once a frame's water has
 // been redrawn. They have if some of that was off screen.
 fn Streamer.is_time_left_for_a_tile(self, frame: Size) -> Bool {
@@ -136,7 +127,7 @@ fn Streamer.land_in_the_dark(edit self) {
   claim terminates
   claim @is_later_in_pause(old self) and @camera == old @camera and not @is_lit()
 
-  if @backlog.is_empty() or @is_overdue() { return }
+  if @backlog.is_empty() or @waits.changes_give_way() { return }
 
   view = @view()
   if touches(@backlog.planned, @window.ready) { @window.restart(proof_only(@world), @video, view) }
@@ -179,10 +170,10 @@ fn Streamer.land_changes(edit self, screen: Screen, way: Rect) -> Stuck? {
   claim has_left_sound(old @world, @world, old @window, @window, old @video, @video, screen, way)
 
   proof ready_cells_are_right(@window, @world, @video.memory)
-  if @backlog.is_empty() or @is_overdue() { return none }
+  if @backlog.is_empty() or @waits.changes_give_way() { return none }
 
   stuck = land(edit @backlog, edit @world, edit @window, edit @video, screen, way)
-  if stuck is none and not @backlog.is_empty() and @is_starved() { :time } else { stuck }
+  if stuck is none and not @backlog.is_empty() and @waits.is_starved() { :time } else { stuck }
 }
 
 // Loads what it can of the oldest change's tiles. They're pinned, so the border can't evict them.

@@ -20,6 +20,13 @@ pub spec fn Course.is_in_range(self) -> Bool {
     and @move.y.abs() <= max_speed
 }
 
+// Whether it starts and ends inside a world too.
+pub spec fn Course.is_inside(self, world: World) -> Bool {
+  @is_in_range()
+    and @hardware.is_inside(world, @camera)
+    and @hardware.is_inside(world, @camera.plus(@move))
+}
+
 pub const max_speed = 65_535
 
 // A strip to fetch. The camera can go `clearance` pixels without it, which lasts `deadline` frames.

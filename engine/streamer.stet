@@ -1,6 +1,6 @@
 // Runs the camera, the window of ready cells and the transfer unit together, a frame at a time.
 
-part changes, console, sprites
+part changes, console
 
 import ./backlog { Backlog }
 import ./display
@@ -16,7 +16,7 @@ import ./promises {
 import ./schedule {
   Course, border_comes_last, ends_at_goal, no_deadline, stays_blocked, why_it_stops,
 }
-import ./survey { Hotspot, hotspot_at }
+import ./survey { Hotspot, hotspot_at, is_too_varied_at }
 import ./tile_cache {
   Shortage, crowded_by_old_tiles, is_crowded, larger_is_crowded, stale_from, stale_slots_are_due,
 }
@@ -25,6 +25,7 @@ import ./variety {
   only_its_cells_count, would_be_too_varied,
 }
 import ./video { Video, is_inside, replayed, written }
+import ./waits { Holdups, Outcome, Waits }
 import ./window { Window, can_cover, has_same_entries, held_slots_are_kept, ready_cells_are_right }
 import ./world { Cell, Change, NewCell, World, change_of, last_for, touches }
 
@@ -85,19 +86,8 @@ pub type Streamer {
   video: Video,
   window: Window,
   backlog: Backlog,
+  waits: Waits,
   frames: Size = 0,
-
-  // The side that the camera stood waiting for in the last lit frame.
-  stalled: Side? = none,
-
-  // How many frames there had been when the screen went dark, or the camera began to wait for time.
-  waiting_since: Size = 0,
-
-  // How many there had been when the sprites and the water on screen last left time for a tile.
-  starved_since: Size = 0,
-
-  // How long the sprites may have held up the screen and the camera.
-  waits: Waits = Waits {},
 
   // Whether this pause began with a change on screen to spend time on.
   is_changing: Bool = false,
@@ -133,6 +123,7 @@ spec fn Streamer.has_served_no_change_since(self, earlier: Streamer) -> Bool {
     and @hardware == earlier.hardware
     and @scrolling == earlier.scrolling
     and @frames == earlier.frames
+    and @waits.holdups == earlier.waits.holdups
     and @video.is_later_in_pause(earlier.video)
 }
 
@@ -147,7 +138,7 @@ pub fn Streamer.new(
     result.camera == camera
       and result.frames == 0
       and not result.is_lit()
-      and result.waits == Waits {}
+      and result.waits.holdups == Holdups {}
   }
 
   claim if succeeds {
@@ -175,14 +166,24 @@ pub fn Streamer.new(
   check_view(world, backlog.planned, hardware, camera)
   world.reserve()
   window = Window.new(hardware, world, hardware.view_at(camera))
-  Streamer { world, hardware, camera, scrolling, video: Video.new(hardware), window, backlog }
+  video = Video.new(hardware)
+  Streamer {
+    world,
+    hardware,
+    camera,
+    scrolling,
+    video,
+    window,
+    backlog,
+    waits: Waits.new(hardware),
+  }
 }
 
 // Puts the camera somewhere else, as a door or a spell does. The screen is dark until the new view
 // has arrived. A jump lands every waiting change, and one that's refused changes nothing.
 pub fn Streamer.jump_to(edit self, camera: Point) fails BadView {
   claim if succeeds {
-    @camera == camera and not @is_lit() and @waits == Waits {}
+    @camera == camera and not @is_lit() and @waits.holdups == Holdups {}
   } else {
     identical(self, old self)
   }
@@ -199,8 +200,7 @@ pub fn Streamer.jump_to(edit self, camera: Point) fails BadView {
     window: @window,
     world: @world,
     backlog: @backlog,
-    waiting_since: @waiting_since,
-    waits: @waits,
+    waits: if succeeds { (old @waits).after_jump() } else { old @waits },
   })
 
   claim never panics
@@ -217,8 +217,7 @@ pub fn Streamer.jump_to(edit self, camera: Point) fails BadView {
   proof as_it_would_be(@world, old @world, old @backlog.planned, @hardware, view)
   proof as_it_would_be(@world, @world, @backlog.planned, @hardware, view)
   @camera = camera
-  @waiting_since = @frames
-  @waits = Waits {}
+  @waits = @waits.after_jump()
 }
 
 spec fn can_show(world: World, hardware: Hardware, camera: Point) -> Bool {
@@ -255,7 +254,7 @@ pub fn Streamer.advance(
   spec asked = asked_for(old @world, old @hardware, from, target, old @scrolling.top_speed)
   spec ahead =
     strips_ahead((old @world).bounds(), old @hardware, from, asked, old @scrolling.lookahead)
-  spec is_given_up = (old @waits).have_run_out(from, asked)
+  spec is_given_up = (old @waits.holdups).have_run_out(from, asked)
   claim never panics except [out_of_frame_numbers]
   claim terminates
   claim @hardware == old @hardware and @scrolling == old @scrolling
@@ -272,7 +271,13 @@ pub fn Streamer.advance(
       or (old self).owes_water(whole_pause - result.sprite_bytes)
   }
 
-  claim @waits.have_counted_frame(old @waits, result.status, from, asked, result.camera)
+  claim @waits.holdups.have_counted_frame(
+    old @waits.holdups,
+    result.status,
+    from,
+    asked,
+    result.camera,
+  )
 
   // The map gets the changes that the frame says have landed, whole and in order, and nothing else.
   claim result.landed == @backlog.landed and @backlog.has_landed(old @backlog, old @world, @world)
@@ -323,8 +328,7 @@ pub fn Streamer.advance(
 
   course = @course_toward(target)
   pause = Int(@hardware.budget) + extra_bytes
-  waits = @waits
-  gives_way = waits.are_too_long(course)
+  gives_way = @waits.sprites_give_way(course)
   left = if gives_way { pause } else { pause - min(sprite_bytes, pause) }
   was_lit = @is_lit()
   @is_changing = was_lit and @has_change_to_serve(course, left)
@@ -338,7 +342,7 @@ pub fn Streamer.advance(
   @frames = Size.of(number + 1) else out_of_frame_numbers()
   @video.begin_pause(allowance)
   @window.begin_frame(@world, edit @video, number)
-  if @is_time_left_for_a_tile(number) { @starved_since = @frames }
+  @waits.begin_pause(@is_time_left_for_a_tile(number))
 
   (status, stuck) = if @load_view() {
     @serve(course, was_lit)
@@ -347,7 +351,8 @@ pub fn Streamer.advance(
     (:loading, none)
   }
 
-  @waits = @waits_after(waits, course, status)
+  outcome = Outcome { status, camera: @camera, has_time: @video.has_time_for_a_tile() }
+  @waits.end_frame(@world, course, outcome)
   proof ready_cells_are_right(@window, @world, @video.memory)
   Frame {
     number,
@@ -509,6 +514,7 @@ spec fn Streamer.is_later_in_pause(self, earlier: Streamer) -> Bool {
     and @hardware == earlier.hardware
     and @scrolling == earlier.scrolling
     and @frames == earlier.frames
+    and @waits.holdups == earlier.waits.holdups
     and @video.is_later_in_pause(earlier.video)
 }
 
@@ -571,18 +577,10 @@ fn Streamer.is_blocked(self, course: Course) -> Bool {
   claim never panics
   claim result == is_walled_in(@world, @hardware, @camera, @camera.plus(course.move))
 
-  (course.move.x == 0 or @is_too_varied_at(@camera.plus(course.pixel_on(no_move, :x))))
-    and (course.move.y == 0 or @is_too_varied_at(@camera.plus(course.pixel_on(no_move, :y))))
-}
-
-fn Streamer.is_too_varied_at(self, camera: Point) -> Bool {
-  proved require @hardware.is_inside(@world, camera)
-  claim never panics
-  claim result == is_too_varied(@world, @hardware, @hardware.view_at(camera))
-
-  no_change = Map<Place, Cell>()
-  proof as_it_would_be(@world, @world, no_change, @hardware, @hardware.view_at(camera))
-  hotspot_at(@world, no_change, @hardware, camera) is not none
+  across = @camera.plus(course.pixel_on(no_move, :x))
+  down = @camera.plus(course.pixel_on(no_move, :y))
+  (course.move.x == 0 or is_too_varied_at(@world, @hardware, across))
+    and (course.move.y == 0 or is_too_varied_at(@world, @hardware, down))
 }
 
 fn Streamer.scroll_along(edit self, course: Course, wanted: Rect) -> (Status, Shortage?) {
@@ -616,7 +614,7 @@ fn Streamer.scroll_along(edit self, course: Course, wanted: Rect) -> (Status, Sh
   claim if @video.has_time_for_a_tile() { @camera != from or result.0 is not :waiting }
 
   // The view that's on screen stays in the window throughout, so none of its tiles is replaced.
-  first = course.first_axis(@stalled)
+  first = course.first_axis(@waits.stalled)
   shortage = @fetch_way(course, course.safe_move(wanted), first)
   made = course.safe_move(@window.ready)
   proof if shortage != :time {
@@ -628,9 +626,7 @@ fn Streamer.scroll_along(edit self, course: Course, wanted: Rect) -> (Status, Sh
   }
 
   @camera = @camera.plus(made)
-  stalled = course.stalled_side(first, made)
-  if shortage != :time or stalled is none or stalled != @stalled { @waiting_since = @frames }
-  @stalled = stalled
+  @waits.note_move(course, first, made, shortage)
   status: Status = if made == course.move {
     :on_time
   } else if made == no_move and shortage == :room {

@@ -6,8 +6,10 @@
 
 import ./geometry { Place, Point, Rect, tile_size }
 import ./hardware { Hardware, WorldTooSmall }
-import ./variety { counts_decide, is_animated, would_appear, would_be_too_varied }
-import ./world { Change, World, chunk_size }
+import ./variety {
+  as_it_would_be, counts_decide, is_animated, is_too_varied, would_appear, would_be_too_varied,
+}
+import ./world { Cell, Change, World, chunk_size }
 
 pub type Limit = slots | animated_tiles
 
@@ -229,6 +231,17 @@ pub fn hotspot_at(world: World, change: Change, hardware: Hardware, camera: Poin
   animated = tiles.count(tile => world.tiles[tile].is_animated())
   prove animated == tiles.keys().count(tile => is_animated(world, tile))
   judge(hardware, camera, tiles.size, animated)
+}
+
+// The same, for the map as it stands.
+pub fn is_too_varied_at(world: World, hardware: Hardware, camera: Point) -> Bool {
+  proved require hardware.is_inside(world, camera)
+  claim never panics
+  claim result == is_too_varied(world, hardware, hardware.view_at(camera))
+
+  no_change = Map<Place, Cell>()
+  proof as_it_would_be(world, world, no_change, hardware, hardware.view_at(camera))
+  hotspot_at(world, no_change, hardware, camera) is not none
 }
 
 // What's wrong with a view that has this many different tiles, and animated ones.

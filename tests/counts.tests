@@ -22,7 +22,7 @@ pub fn Counts.sprites_give_way(self, before: Point, asked: Point) -> Bool {
   @dark >= 30 or straight_steps(before, asked).any(next => @frames_stood(before, next) >= 30)
 }
 
-pub fn Counts.is_overdue(self, scene: Scene) -> Bool {
+pub fn Counts.changes_give_way(self, scene: Scene) -> Bool {
   @waited > 2 * (scene.hardware.screen_columns + 1) * (scene.hardware.screen_rows + 1)
 }
 

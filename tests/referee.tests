@@ -145,11 +145,11 @@ fn Referee.catch_up(edit self, pause: Pause, frame: Frame) {
 
 fn Referee.check_dark(self, pause: Pause, frame: Frame) {
   expect frame.camera == pause.before and not pause.was_lit and not pause.has_time
-  expect (@waiting.is_empty() or @counts.is_overdue(@scene)) and frame.stuck is none
+  expect (@waiting.is_empty() or @counts.changes_give_way(@scene)) and frame.stuck is none
 }
 
 fn Referee.check_oldest_change(self, pause: Pause, frame: Frame) {
-  if @counts.is_overdue(@scene) and frame.stuck is none { return }
+  if @counts.changes_give_way(@scene) and frame.stuck is none { return }
 
   // With the camera still, the whole pause is for the water on screen and the oldest change.
   if pause.is_still and not pause.has_landed_a_change {
