@@ -97,28 +97,6 @@ fn Streamer.view_after(self, change: Change) -> Change {
   cells
 }
 
-// Whether the sprites and the water on screen have left time for a tile, once a frame's water has
-// been redrawn. They have if some of that was off screen.
-fn Streamer.is_time_left_for_a_tile(self, frame: Size) -> Bool {
-  claim never panics
-  claim terminates
-
-  if @video.has_time_for_a_tile() { return true }
-  if @video.spent == 0 { return false }
-
-  var due = Set<u32>()
-  if @is_lit() {
-    for place in @view().places() {
-      tile = @world.cell(place.column, place.row).tile
-      if @world.tiles[tile].is_animated() and frame % @world.tiles[tile].period == 0 {
-        due.add(tile)
-      }
-    }
-  }
-
-  @video.transfers.size > due.size
-}
-
 // No cell is on a dark screen, so every change lands. If one alters what has arrived of the view,
 // that's gone over again, which costs no bytes for the cells that are still in place.
 fn Streamer.land_in_the_dark(edit self) {

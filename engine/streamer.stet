@@ -1,6 +1,6 @@
 // Runs the camera, the window of ready cells and the transfer unit together, a frame at a time.
 
-part changes, console
+part changes, console, sprites
 
 import ./backlog { Backlog }
 import ./display
@@ -88,9 +88,6 @@ pub type Streamer {
   backlog: Backlog,
   waits: Waits,
   frames: Size = 0,
-
-  // Whether this pause began with a change on screen to spend time on.
-  is_changing: Bool = false,
 }
   claim @hardware.is_inside(@world, @camera)
   claim @window.hardware == @hardware and @video.setup_cost == @hardware.setup_cost
@@ -327,25 +324,18 @@ pub fn Streamer.advance(
   }
 
   course = @course_toward(target)
-  pause = Int(@hardware.budget) + extra_bytes
-  gives_way = @waits.sprites_give_way(course)
-  left = if gives_way { pause } else { pause - min(sprite_bytes, pause) }
+  share = @share_of_pause(course, extra_bytes, sprite_bytes)
   was_lit = @is_lit()
-  @is_changing = was_lit and @has_change_to_serve(course, left)
+  is_changing = was_lit and @has_change_to_serve(course, share.for_streamer())
   if was_lit {
-    keep = course.worth_keeping(@window.ready, @world.bounds(), @scrolling.lookahead, @is_changing)
+    keep = course.worth_keeping(@window.ready, @world.bounds(), @scrolling.lookahead, is_changing)
     @window.shrink_to(proof_only(@world), @video, keep)
   }
 
-  allowance = max(left, @shed_water(left))
   number = @frames
-  @frames = Size.of(number + 1) else out_of_frame_numbers()
-  @video.begin_pause(allowance)
-  @window.begin_frame(@world, edit @video, number)
-  @waits.begin_pause(@is_time_left_for_a_tile(number))
-
+  @begin_pause(share)
   (status, stuck) = if @load_view() {
-    @serve(course, was_lit)
+    @serve(course, was_lit, is_changing)
   } else {
     @land_in_the_dark()
     (:loading, none)
@@ -360,11 +350,7 @@ pub fn Streamer.advance(
     camera: @camera,
     scroll: @scroll(),
     spent: @video.spent,
-    sprite_bytes: if gives_way {
-      min(sprite_bytes, pause - @video.spent)
-    } else {
-      pause - allowance
-    },
+    sprite_bytes: share.for_sprites(@video),
     landed: @backlog.landed,
     stuck,
   }
@@ -374,40 +360,6 @@ pub fn Streamer.advance(
 spec fn had_time(hardware: Hardware, frame: Frame, whole_pause: Int, is_given_up: Bool) -> Bool {
   taken = if is_given_up { frame.spent } else { frame.spent + frame.sprite_bytes }
   taken + hardware.setup_cost + 32 <= whole_pause
-}
-
-// Returns the bytes that the coming pause needs for water. If that would be more than is `left`, it
-// first lets go of every cell that's off screen. Taking back those that aren't stale costs no
-// bytes.
-fn Streamer.shed_water(edit self, left: Size) -> Int {
-  claim never panics
-  claim identical(self, Streamer { ..old self, window: @window }) and @window.tiles.pins.is_empty()
-  claim @is_lit() == (old self).is_lit()
-  claim if @is_lit() {
-    @window.ready == old @window.ready or @window.ready == @view()
-  }
-
-  claim result == @window.redraw_cost(@frames) and result <= @hardware.budget
-  claim result <= left or @owes_water(result)
-
-  @window.unpin(0)
-  if @window.redraw_cost(@frames) > left {
-    view = @view()
-    if @is_lit() {
-      @window.shrink_to(proof_only(@world), @video, view)
-      proof stale_slots_are_due(@window.tiles, @world, @hardware, @video.memory, view, @frames)
-    } else {
-      @window.restart(proof_only(@world), @video, view)
-      prove @window.tiles.holders.is_empty()
-    }
-  }
-
-  @window.redraw_cost(@frames)
-}
-
-// Whether the water on screen needs some bytes of the coming pause.
-spec fn Streamer.owes_water(self, bytes: Int) -> Bool {
-  @is_lit() and is_owed_to_water(@world, @hardware, @view(), @frames, bytes)
 }
 
 spec fn Streamer.spares_screen(self, earlier: Streamer) -> Bool {
@@ -519,7 +471,8 @@ spec fn Streamer.is_later_in_pause(self, earlier: Streamer) -> Bool {
 }
 
 // Spends the rest of a pause on the camera's move, then on changes, and then on the strips ahead.
-fn Streamer.serve(edit self, course: Course, was_lit: Bool) -> (Status, Stuck?) {
+// `is_changing` is whether the pause began with a change on screen to spend time on.
+fn Streamer.serve(edit self, course: Course, was_lit: Bool, is_changing: Bool) -> (Status, Stuck?) {
   spec from = old @camera
   spec asked = course.camera.plus(course.move)
   spec ahead =
@@ -542,7 +495,7 @@ fn Streamer.serve(edit self, course: Course, was_lit: Bool) -> (Status, Stuck?) 
 
   first_view = @view()
   wanted = course.wanted(@world.bounds(), @scrolling.lookahead)
-  (status, shortage) = @scroll_along(course, wanted)
+  (status, shortage) = @scroll_along(course, wanted, is_changing)
   landed_before = @backlog.landed
   way = first_view.union(@view())
   screen = Screen { before: if was_lit { first_view } else { @view() }, after: @view() }
@@ -583,7 +536,12 @@ fn Streamer.is_blocked(self, course: Course) -> Bool {
     and (course.move.y == 0 or is_too_varied_at(@world, @hardware, down))
 }
 
-fn Streamer.scroll_along(edit self, course: Course, wanted: Rect) -> (Status, Shortage?) {
+fn Streamer.scroll_along(
+  edit self,
+  course: Course,
+  wanted: Rect,
+  is_changing: Bool,
+) -> (Status, Shortage?) {
   spec from = old @camera
   spec asked = course.camera.plus(course.move)
   spec ahead =
@@ -615,7 +573,8 @@ fn Streamer.scroll_along(edit self, course: Course, wanted: Rect) -> (Status, Sh
 
   // The view that's on screen stays in the window throughout, so none of its tiles is replaced.
   first = course.first_axis(@waits.stalled)
-  shortage = @fetch_way(course, course.safe_move(wanted), first)
+  has_rival = (course.move.x != 0 and course.move.y != 0) or is_changing
+  shortage = @fetch_way(course, course.safe_move(wanted), first, has_rival)
   made = course.safe_move(@window.ready)
   proof if shortage != :time {
     why_it_stops(@world, course, @scrolling.lookahead, @window.ready, wanted)
@@ -656,7 +615,14 @@ spec fn Streamer.is_short_of(self, shortage: Shortage, area: Rect) -> Bool {
 
 // Fetches the strips that `whole` crosses, which is as much of the move as the screen map holds. It
 // goes a pixel along each axis in turn, and an axis that has no room leaves the rest to the other.
-fn Streamer.fetch_way(edit self, course: Course, whole: Point, first: Axis) -> Shortage? {
+// `has_rival` is whether a strip has to share the pause, with the other axis or with a change.
+fn Streamer.fetch_way(
+  edit self,
+  course: Course,
+  whole: Point,
+  first: Axis,
+  has_rival: Bool,
+) -> Shortage? {
   spec limit = (old @window.ready).union(course.swept(whole))
   proved require @is_lit(), @is_on(course), is_between(no_move, whole, course.move)
   proved require can_cover(@hardware, @world, limit), course.safe_move(limit) == whole
@@ -694,7 +660,7 @@ fn Streamer.fetch_way(edit self, course: Course, whole: Point, first: Axis) -> S
     next = course.pixel_on(made, axis)
     spec before = @window.ready
     spec last = made
-    match @fetch_step(course, course.swept(next), course.heading(axis)) {
+    match @fetch_step(course.swept(next), course.heading(axis), has_rival) {
       none => made = next
       some(:room) => goal = goal.replacing(axis, made.along(axis))
 
@@ -713,7 +679,7 @@ fn Streamer.fetch_way(edit self, course: Course, whole: Point, first: Axis) -> S
 
 // Makes an area ready that lacks at most the strip on one side. The camera needs it now, so it
 // takes the slots of any cell outside it.
-fn Streamer.fetch_step(edit self, course: Course, needed: Rect, side: Side) -> Shortage? {
+fn Streamer.fetch_step(edit self, needed: Rect, side: Side, has_rival: Bool) -> Shortage? {
   spec grown = (old @window.ready).union(needed)
   proved require @is_lit(), needed.contains(@view()), can_cover(@hardware, @world, grown)
   proved require @window.ready.union(@window.ready.strip_beyond(side)).contains(needed)
@@ -726,14 +692,14 @@ fn Streamer.fetch_step(edit self, course: Course, needed: Rect, side: Side) -> S
 
   if @window.ready.contains(needed) { return none }
 
-  shortage = @fetch_strip(course, side)
+  shortage = @fetch_strip(side, has_rival)
   if shortage != :room or needed.contains(@window.ready) { return shortage }
 
   @window.shrink_to(proof_only(@world), @video, needed)
-  @fetch_strip(course, side)
+  @fetch_strip(side, has_rival)
 }
 
-fn Streamer.fetch_strip(edit self, course: Course, side: Side) -> Shortage? {
+fn Streamer.fetch_strip(edit self, side: Side, has_rival: Bool) -> Shortage? {
   spec grown = (old @window.ready).union((old @window.ready).strip_beyond(side))
   proved require @is_lit(), can_cover(@hardware, @world, grown), @window.tiles.pins.is_empty()
   claim never panics
@@ -741,9 +707,7 @@ fn Streamer.fetch_strip(edit self, course: Course, side: Side) -> Shortage? {
   claim @window.ready == if result is none { grown } else { old @window.ready }
   claim if result is some(shortage) { @is_short_of(shortage, grown) }
 
-  // A strip that can't fit would use up the time of the other axis or of a change, and evict the
-  // tiles that it has got.
-  has_rival = (course.move.x != 0 and course.move.y != 0) or @is_changing
+  // A strip that can't fit would use up a rival's time, and evict the tiles that it has got.
   if has_rival and not @window.has_room(@world, proof_only(@video), side) { return :room }
 
   @window.grow(@world, edit @video, side) catch shortage { return shortage }
