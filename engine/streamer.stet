@@ -1,6 +1,7 @@
 // Runs the camera, the window of ready cells and the transfer unit together, a frame at a time.
+// This file has the state, and the order in which a pause is spent. Its parts have each job.
 
-part changes, console, sprites
+part camera, changes, console, drawing, fetching, sprites
 
 import ./backlog { Backlog }
 import ./display
@@ -110,18 +111,6 @@ spec fn is_loading(
   ready == Rect { ..view, right: ready.right }
     and not is_too_varied(world, hardware, view)
     and not would_be_too_varied(world, planned, hardware, view)
-}
-
-// Whether it's later in the same pause, and no change has been served since.
-spec fn Streamer.has_served_no_change_since(self, earlier: Streamer) -> Bool {
-  identical(@world, earlier.world)
-    and identical(@backlog, earlier.backlog)
-    and @window.tiles.pins == earlier.window.tiles.pins
-    and @hardware == earlier.hardware
-    and @scrolling == earlier.scrolling
-    and @frames == earlier.frames
-    and @waits.holdups == earlier.waits.holdups
-    and @video.is_later_in_pause(earlier.video)
 }
 
 // `camera` is the screen's top left corner, in pixels.
@@ -356,6 +345,14 @@ pub fn Streamer.advance(
   }
 }
 
+// Calls `visit` with the address, the stride and the bytes of each transfer of the latest pause. A
+// transfer writes 16-bit words that are `stride` bytes apart. To drive a console of your own, clear
+// its video memory once, and then make these transfers in order. Blank its screen while the frames
+// are :loading.
+pub fn Streamer.each_transfer<E>(self, visit: fn(Int, Int, [u8]) fails E) fails E {
+  @video.each_transfer(visit)
+}
+
 // Whether a pause ended with time for one more tile. Sprites that give way don't count against it.
 spec fn had_time(hardware: Hardware, frame: Frame, whole_pause: Int, is_given_up: Bool) -> Bool {
   taken = if is_given_up { frame.spent } else { frame.spent + frame.sprite_bytes }
@@ -380,95 +377,6 @@ fn out_of_frame_numbers() -> never { panic("the game has run for 2^56 frames") }
 
 fn Streamer.view(self) -> Rect { @hardware.view_at(@camera) }
 fn Streamer.is_lit(self) -> Bool { @window.ready.contains(@view()) }
-
-fn Streamer.scroll(self) -> Point {
-  Point {
-    x: @camera.x % (@hardware.map_columns * tile_size),
-    y: @camera.y % (@hardware.map_rows * tile_size),
-  }
-}
-
-// Fetches what's missing of the view after a start or a jump. Returns whether it's all there.
-fn Streamer.load_view(edit self) -> Bool {
-  proved require @frames > 0, @window.tiles.pins.is_empty()
-  claim never panics
-  claim terminates
-  claim @has_served_no_change_since(old self) and @camera == old @camera and result == @is_lit()
-  claim result or not @video.has_time_for_a_tile()
-  claim if (old self).is_lit() {
-    identical(self, old self)
-  } else {
-    @view().contains(@window.ready)
-  }
-
-  while not @is_lit() {
-    invariant @has_served_no_change_since(old self) and @camera == old @camera
-    invariant if (old self).is_lit() {
-      identical(self, old self)
-    } else {
-      @view().contains(@window.ready)
-    }
-
-    decreases @view().right - @window.ready.right
-
-    @window.grow(@world, edit @video, :right) catch shortage {
-      proof if shortage is :room {
-        larger_is_too_varied(
-          @world,
-          @hardware,
-          @window.ready.union(@window.ready.strip_beyond(:right)),
-          @view(),
-        )
-      }
-
-      match shortage {
-        :time => return false
-        :room => panic("check_view found that this view fits")
-      }
-    }
-  }
-
-  true
-}
-
-fn Streamer.course_toward(self, target: Point) -> Course {
-  claim never panics
-  claim @is_on(result)
-  claim @camera.plus(result.move)
-    == asked_for(@world, @hardware, @camera, target, @scrolling.top_speed)
-
-  last = @hardware.last_camera(@world)
-  distance = Point {
-    x: target.x.clamp(0, last.x) - @camera.x,
-    y: target.y.clamp(0, last.y) - @camera.y,
-  }
-
-  Course { hardware: @hardware, camera: @camera, move: distance.limited_to(@scrolling.top_speed) }
-}
-
-// Whether a course starts from this camera, and ends inside the world.
-spec fn Streamer.is_on(self, course: Course) -> Bool {
-  course.hardware == @hardware
-    and course.camera == @camera
-    and course.is_in_range()
-    and @hardware.is_inside(@world, @camera.plus(course.move))
-}
-
-// Whether the window has let go of what would hold the course up.
-spec fn Streamer.has_made_way(self, course: Course) -> Bool {
-  @is_on(course) and course.is_in_order(@window.ready, @world.bounds(), @scrolling.lookahead)
-}
-
-// Whether it's later in the same pause, in which changes may have landed.
-spec fn Streamer.is_later_in_pause(self, earlier: Streamer) -> Bool {
-  @backlog.has_landed(earlier.backlog, earlier.world, @world)
-    and @world.has_same_tiles_and_size(earlier.world)
-    and @hardware == earlier.hardware
-    and @scrolling == earlier.scrolling
-    and @frames == earlier.frames
-    and @waits.holdups == earlier.waits.holdups
-    and @video.is_later_in_pause(earlier.video)
-}
 
 // Spends the rest of a pause on the camera's move, then on changes, and then on the strips ahead.
 // `is_changing` is whether the pause began with a change on screen to spend time on.
@@ -524,296 +432,25 @@ fn Streamer.serve(edit self, course: Course, was_lit: Bool, is_changing: Bool) -
   (if is_freed { :waiting } else { status }, stuck)
 }
 
-// Whether a straight step of one pixel is too varied, along each axis that the course moves on.
-fn Streamer.is_blocked(self, course: Course) -> Bool {
-  proved require @is_on(course)
-  claim never panics
-  claim result == is_walled_in(@world, @hardware, @camera, @camera.plus(course.move))
-
-  across = @camera.plus(course.pixel_on(no_move, :x))
-  down = @camera.plus(course.pixel_on(no_move, :y))
-  (course.move.x == 0 or is_too_varied_at(@world, @hardware, across))
-    and (course.move.y == 0 or is_too_varied_at(@world, @hardware, down))
+// Whether it's later in the same pause, in which changes may have landed.
+spec fn Streamer.is_later_in_pause(self, earlier: Streamer) -> Bool {
+  @backlog.has_landed(earlier.backlog, earlier.world, @world)
+    and @world.has_same_tiles_and_size(earlier.world)
+    and @hardware == earlier.hardware
+    and @scrolling == earlier.scrolling
+    and @frames == earlier.frames
+    and @waits.holdups == earlier.waits.holdups
+    and @video.is_later_in_pause(earlier.video)
 }
 
-fn Streamer.scroll_along(
-  edit self,
-  course: Course,
-  wanted: Rect,
-  is_changing: Bool,
-) -> (Status, Shortage?) {
-  spec from = old @camera
-  spec asked = course.camera.plus(course.move)
-  spec ahead =
-    strips_ahead((old @world).bounds(), old @hardware, from, asked, old @scrolling.lookahead)
-  proved require @is_lit(), @has_made_way(course), @window.tiles.pins.is_empty()
-  proved require wanted == course.wanted(@world.bounds(), @scrolling.lookahead)
-  claim never panics
-  claim terminates
-  claim @has_served_no_change_since(old self) and @is_lit() and result.0 is not :loading
-  claim @window.ready.contains((old self).view())
-  claim has_same_entries(@hardware, old @video.memory, @video.memory, (old self).view())
-  claim is_between(from, @camera, asked) and (result.0 is :on_time) == (@camera == asked)
-  claim if result.0 is :too_varied {
-    @camera == from and is_walled_in(@world, @hardware, from, asked)
-  }
-
-  claim if @video.has_time_for_a_tile() {
-    went_as_far_as_fits(@world, @hardware, from, @camera, asked)
-  }
-
-  claim ahead.contains((old self).view().union(@view()))
-  claim if result.1 is some(shortage) {
-    @is_short_of(shortage, ahead)
-  } else {
-    course.is_in_order(@window.ready, @world.bounds(), @scrolling.lookahead)
-  }
-
-  claim if @video.has_time_for_a_tile() { @camera != from or result.0 is not :waiting }
-
-  // The view that's on screen stays in the window throughout, so none of its tiles is replaced.
-  first = course.first_axis(@waits.stalled)
-  has_rival = (course.move.x != 0 and course.move.y != 0) or is_changing
-  shortage = @fetch_way(course, course.safe_move(wanted), first, has_rival)
-  made = course.safe_move(@window.ready)
-  proof if shortage != :time {
-    why_it_stops(@world, course, @scrolling.lookahead, @window.ready, wanted)
-  }
-
-  proof if shortage == :room {
-    larger_is_too_varied(@world, @hardware, course.swept(course.safe_move(wanted)), ahead)
-  }
-
-  @camera = @camera.plus(made)
-  @waits.note_move(course, first, made, shortage)
-  status: Status = if made == course.move {
-    :on_time
-  } else if made == no_move and shortage == :room {
-    :too_varied
-  } else {
-    :waiting
-  }
-
-  (status, shortage)
-}
-
-// Whether it's later in the same pause, and the view that's on screen has been left alone.
-spec fn Streamer.keeps_view(self, earlier: Streamer) -> Bool {
-  @has_served_no_change_since(earlier)
-    and @camera == earlier.camera
-    and @is_lit()
-    and has_same_entries(@hardware, earlier.video.memory, @video.memory, @view())
-}
-
-// Whether it really is short of that, for making an area ready.
-spec fn Streamer.is_short_of(self, shortage: Shortage, area: Rect) -> Bool {
-  match shortage {
-    :time => not @video.has_time_for_a_tile()
-    :room => is_too_varied(@world, @hardware, area)
-  }
-}
-
-// Fetches the strips that `whole` crosses, which is as much of the move as the screen map holds. It
-// goes a pixel along each axis in turn, and an axis that has no room leaves the rest to the other.
-// `has_rival` is whether a strip has to share the pause, with the other axis or with a change.
-fn Streamer.fetch_way(
-  edit self,
-  course: Course,
-  whole: Point,
-  first: Axis,
-  has_rival: Bool,
-) -> Shortage? {
-  spec limit = (old @window.ready).union(course.swept(whole))
-  proved require @is_lit(), @is_on(course), is_between(no_move, whole, course.move)
-  proved require can_cover(@hardware, @world, limit), course.safe_move(limit) == whole
-  proved require @window.tiles.pins.is_empty()
-  claim never panics
-  claim terminates
-  claim @keeps_view(old self) and limit.contains(@window.ready)
-  claim if (old @window.ready).contains(course.swept(whole)) { @window.ready == old @window.ready }
-
-  // It stops early only if it has to.
-  claim if result is none { @window.ready.contains(course.swept(whole)) }
-  claim if result is some(shortage) { @is_short_of(shortage, course.swept(whole)) }
-  claim if result == :room {
-    stop = course.safe_move(@window.ready)
-    (stop.x == whole.x or course.is_blocked(@world, @window.ready, stop, :x))
-      and (stop.y == whole.y or course.is_blocked(@world, @window.ready, stop, :y))
-  }
-
-  var goal = whole, made = no_move, axis = first
-  while not @window.ready.contains(course.swept(goal)) {
-    invariant @keeps_view(old self) and limit.contains(@window.ready)
-    invariant is_between(no_move, made, goal) and is_between(no_move, goal, whole)
-    invariant @window.ready.contains(course.swept(made))
-    invariant if (old @window.ready).contains(course.swept(whole)) {
-      @window.ready == old @window.ready
-    }
-
-    invariant goal.x == whole.x
-      or (goal.x == made.x and course.is_blocked(@world, @window.ready, made, :x))
-    invariant goal.y == whole.y
-      or (goal.y == made.y and course.is_blocked(@world, @window.ready, made, :y))
-    decreases (goal.x - made.x).abs() + (goal.y - made.y).abs()
-
-    if made.along(axis) == goal.along(axis) { axis = axis.other() }
-    next = course.pixel_on(made, axis)
-    spec before = @window.ready
-    spec last = made
-    match @fetch_step(course.swept(next), course.heading(axis), has_rival) {
-      none => made = next
-      some(:room) => goal = goal.replacing(axis, made.along(axis))
-
-      // The other axis gets no strip, even a free one. This one's could then change on every frame,
-      // and never be finished.
-      some(:time) => return :time
-    }
-
-    proof stays_blocked(@world, course, before, @window.ready, last, axis)
-    axis = axis.other()
-  }
-
-  proof ends_at_goal(@world, course, @window.ready, made, goal, whole)
-  if goal == whole { none } else { :room }
-}
-
-// Makes an area ready that lacks at most the strip on one side. The camera needs it now, so it
-// takes the slots of any cell outside it.
-fn Streamer.fetch_step(edit self, needed: Rect, side: Side, has_rival: Bool) -> Shortage? {
-  spec grown = (old @window.ready).union(needed)
-  proved require @is_lit(), needed.contains(@view()), can_cover(@hardware, @world, grown)
-  proved require @window.ready.union(@window.ready.strip_beyond(side)).contains(needed)
-  proved require @window.tiles.pins.is_empty()
-  claim never panics
-  claim @keeps_view(old self) and grown.contains(@window.ready)
-  claim @window.ready.contains((old @window.ready).intersection(needed))
-  claim (result is none) == @window.ready.contains(needed)
-  claim if result is some(shortage) { @is_short_of(shortage, needed) }
-
-  if @window.ready.contains(needed) { return none }
-
-  shortage = @fetch_strip(side, has_rival)
-  if shortage != :room or needed.contains(@window.ready) { return shortage }
-
-  @window.shrink_to(proof_only(@world), @video, needed)
-  @fetch_strip(side, has_rival)
-}
-
-fn Streamer.fetch_strip(edit self, side: Side, has_rival: Bool) -> Shortage? {
-  spec grown = (old @window.ready).union((old @window.ready).strip_beyond(side))
-  proved require @is_lit(), can_cover(@hardware, @world, grown), @window.tiles.pins.is_empty()
-  claim never panics
-  claim @keeps_view(old self)
-  claim @window.ready == if result is none { grown } else { old @window.ready }
-  claim if result is some(shortage) { @is_short_of(shortage, grown) }
-
-  // A strip that can't fit would use up a rival's time, and evict the tiles that it has got.
-  if has_rival and not @window.has_room(@world, proof_only(@video), side) { return :room }
-
-  @window.grow(@world, edit @video, side) catch shortage { return shortage }
-  none
-}
-
-// Fetches the rest of `wanted`, earliest deadline first.
-fn Streamer.fetch_ahead(edit self, course: Course, wanted: Rect, with_border: Bool) {
-  spec ahead = strips_ahead(
-    (old @world).bounds(),
-    old @hardware,
-    course.camera,
-    course.camera.plus(course.move),
-    old @scrolling.lookahead,
-  )
-  proved require @is_lit(), course.hardware == @hardware, course.is_in_range()
-  proved require course.is_near(@window.ready)
-  proved require course.is_in_order(@window.ready, @world.bounds(), @scrolling.lookahead)
-  proved require wanted == course.wanted(@world.bounds(), @scrolling.lookahead)
-  claim never panics
-  claim terminates
-  claim @keeps_view(old self)
-  claim @window.ready.contains(old @window.ready) and wanted.contains(@window.ready)
-  claim has_same_entries(@hardware, old @video.memory, @video.memory, old @window.ready)
-  claim @window.ready.contains(ahead)
-    or @is_short_of(:time, ahead)
-    or is_crowded(@world, @hardware, ahead, @window.tiles.pins)
-
-  while course.most_urgent(@window.ready, wanted) is some(job) {
-    // The window grows only into what's wanted, the border last, and leaves the view alone.
-    invariant @keeps_view(old self)
-    invariant @window.ready.contains(old @window.ready) and wanted.contains(@window.ready)
-    invariant has_same_entries(@hardware, old @video.memory, @video.memory, old @window.ready)
-    invariant @window.ready.contains(ahead) or ahead.contains(@window.ready)
-    decreases wanted.width() + wanted.height() - @window.ready.width() - @window.ready.height()
-
-    spec grown = @window.ready.union(@window.ready.strip_beyond(job.side))
-    proof border_comes_last(course, job, @window.ready, @world.bounds(), @scrolling.lookahead)
-    if job.deadline == no_deadline and not with_border { return }
-
-    // No later strip is tried after a failure, as it could evict the tiles that this one has got.
-    @window.grow(@world, edit @video, job.side) catch _shortage {
-      proof if _shortage is :room and ahead.contains(grown) {
-        larger_is_crowded(@world, @hardware, grown, ahead, @window.tiles.pins)
-      }
-
-      return
-    }
-  }
-}
-
-// Draws the latest frame from video memory, row by row. Each pixel is a byte, which is 16 times its
-// palette plus its color. A dark screen is all zeros.
-pub fn Streamer.draw(self, edit pixels: [u8]) {
-  require pixels.size == @hardware.screen_pixels()
-  claim @is_drawn(pixels)
-  claim never panics
-  claim terminates
-
-  if @is_lit() {
-    proof ready_cells_are_right(@window, @world, @video.memory)
-    prove every y in 0..@hardware.screen_rows * 8 {
-      every x in 0..@hardware.screen_columns * 8 {
-        display.pixel_at(@hardware, @video.memory, @scroll().x + x, @scroll().y + y)
-          == map_pixel(@world, @camera.x + x, @camera.y + y, @window.tiles.frame)
-      }
-    } by {
-      draws_the_map(@world, @hardware, @video.memory, @camera, @window.tiles.frame, x, y)
-    }
-
-    display.draw(@hardware, @video.memory, @scroll(), edit pixels)
-  } else {
-    pixels.fill(0)
-  }
-}
-
-// Whether each pixel is the map's for the latest frame, or is 0 if the screen is dark.
-spec fn Streamer.is_drawn(self, pixels: [u8]) -> Bool {
-  width = @hardware.screen_columns * 8
-  pixels.size == width * @hardware.screen_rows * 8
-    and if @is_lit() {
-      every y in 0..@hardware.screen_rows * 8 {
-        every x in 0..width {
-          pixels[y * width + x] == map_pixel(@world, @camera.x + x, @camera.y + y, @frames - 1)
-        }
-      }
-    } else {
-      every pixel in pixels { pixel == 0 }
-    }
-}
-
-// Returns what `draw` draws, in a new list.
-pub fn Streamer.pixels(self) -> List<u8> {
-  claim @is_drawn(result)
-  claim never panics
-  claim terminates
-
-  var pixels = List.filled(@hardware.screen_pixels(), u8(0))
-  @draw(edit pixels)
-  pixels
-}
-
-// Calls `visit` with the address, the stride and the bytes of each transfer of the latest pause. A
-// transfer writes 16-bit words that are `stride` bytes apart. To drive a console of your own, clear
-// its video memory once, and then make these transfers in order. Blank its screen while the frames
-// are :loading.
-pub fn Streamer.each_transfer<E>(self, visit: fn(Int, Int, [u8]) fails E) fails E {
-  @video.each_transfer(visit)
+// Whether it's later in the same pause, and no change has been served since.
+spec fn Streamer.has_served_no_change_since(self, earlier: Streamer) -> Bool {
+  identical(@world, earlier.world)
+    and identical(@backlog, earlier.backlog)
+    and @window.tiles.pins == earlier.window.tiles.pins
+    and @hardware == earlier.hardware
+    and @scrolling == earlier.scrolling
+    and @frames == earlier.frames
+    and @waits.holdups == earlier.waits.holdups
+    and @video.is_later_in_pause(earlier.video)
 }
