@@ -32,7 +32,7 @@ pub type BadChange = streamer.BadChange
 pub type WorldTooSmall = hardware.WorldTooSmall
 
 pub type Hotspot = surveying.Hotspot
-pub type Limit = surveying.Limit
+pub type Limit = hardware.Limit
 
 // These are numbers with a range.
 pub type Palette = world.Palette

@@ -78,8 +78,8 @@ fn Census.clears_chunk(edit self, left: Int, top: Int) -> Bool {
     }
   }
 
-  verdict = @nearby.tiles.size <= @hardware.slots
-    and @nearby.tiles.count(tile => @world.tiles[tile].is_animated()) <= @hardware.max_animated()
+  animated = @nearby.tiles.count(tile => @world.tiles[tile].is_animated())
+  verdict = @hardware.has_room_for(@nearby.tiles.size, animated)
   @verdicts[top * across + left] = verdict
   verdict
 }

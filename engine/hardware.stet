@@ -51,6 +51,32 @@ pub proof fn max_animated_leaves_one_tile(hardware: Hardware) {
   claim (hardware.max_animated() + 2) * per_tile > hardware.budget
 }
 
+// The two ways in which art can be too varied.
+pub type Limit = slots | animated_tiles
+
+internal fn Hardware.allowed(self, limit: Limit) -> Int {
+  match limit {
+    :slots => @slots
+    :animated_tiles => @max_animated()
+  }
+}
+
+// The limit that's broken by this many different tiles, and animated ones. If both are, it's the
+// slots.
+internal fn Hardware.broken_limit(self, tiles: Int, animated: Int) -> Limit? {
+  if tiles > @allowed(:slots) {
+    :slots
+  } else if animated > @allowed(:animated_tiles) {
+    :animated_tiles
+  } else {
+    none
+  }
+}
+
+internal fn Hardware.has_room_for(self, tiles: Int, animated: Int) -> Bool {
+  @broken_limit(tiles, animated) is none
+}
+
 internal fn Hardware.memory_bytes(self) -> Int { @entry_address(0, @map_rows) }
 
 internal fn Hardware.entry_address(self, map_column: Int, map_row: Int) -> Int {

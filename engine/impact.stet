@@ -78,8 +78,7 @@ fn Region.of(world: World, area: Rect, cell_at: fn(Place) -> Cell) -> Region {
 }
 
 fn Region.fits_at_once(self, hardware: Hardware) -> Bool {
-  @is_animated.size <= hardware.slots
-    and @is_animated.count(is_animated => is_animated) <= hardware.max_animated()
+  hardware.has_room_for(@is_animated.size, @is_animated.count(is_animated => is_animated))
 }
 
 // How many cells of a view use each tile, and how many tiles, and animated ones, have a use.

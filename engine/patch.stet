@@ -114,7 +114,7 @@ pub fn Patch.obstacle(
   on_screen = screen.bounds().places().filter(place => screen.includes(place))
   tiles = Set.of(on_screen.map(place => world.cell(place.column, place.row).tile) + @tiles)
   animated = tiles.count(tile => world.tiles[tile].is_animated())
-  if tiles.size > hardware.slots or animated > hardware.max_animated() {
+  if not hardware.has_room_for(tiles.size, animated) {
     :room
   } else if @cost_with(hardware, animated) > allowance {
     :time

@@ -5,13 +5,11 @@
 // which is its top left cell, and the 256 whose origins are in one chunk are counted together.
 
 import ./geometry { Place, Point, Rect, tile_size }
-import ./hardware { Hardware, WorldTooSmall }
+import ./hardware { Hardware, Limit, WorldTooSmall }
 import ./variety {
   as_it_would_be, counts_decide, is_animated, is_too_varied, would_appear, would_be_too_varied,
 }
 import ./world { Cell, Change, World, chunk_size }
-
-pub type Limit = slots | animated_tiles
 
 // With the camera here, the screen needs more different tiles, or animated ones, than are allowed.
 pub data Hotspot { camera: Point, limit: Limit, needed: Int, allowed: Int }
@@ -100,14 +98,11 @@ fn Surveyor.check(edit self, origins: Rect, edit hotspots: List<Hotspot>) {
 
   // In most of a real map, all the nearby chunks would fit at once, and no cell has to be read.
   @list_nearby(area)
-  max_animated = @hardware.max_animated()
-  if @nearby.size <= @hardware.slots and @nearby.count(tile => @is_animated[tile]) <= max_animated {
-    return
-  }
+  if @hardware.has_room_for(@nearby.size, @nearby.count(tile => @is_animated[tile])) { return }
 
   (tiles, animated) = @count_views(area)
-  @report(origins, tiles, :slots, @hardware.slots, edit hotspots)
-  @report(origins, animated, :animated_tiles, max_animated, edit hotspots)
+  @report(origins, tiles, :slots, edit hotspots)
+  @report(origins, animated, :animated_tiles, edit hotspots)
 }
 
 fn Surveyor.list_nearby(edit self, area: Rect) {
@@ -170,7 +165,6 @@ fn Surveyor.report(
   origins: Rect,
   counts: Counts,
   limit: Limit,
-  allowed: Int,
   edit hotspots: List<Hotspot>,
 ) {
   var needed = 0, column = 0, row = 0
@@ -183,6 +177,7 @@ fn Surveyor.report(
     }
   }
 
+  allowed = @hardware.allowed(limit)
   if needed <= allowed { return }
 
   // The camera is a pixel past the origin's corner, unless the world is no larger than the screen.
@@ -246,11 +241,7 @@ pub fn is_too_varied_at(world: World, hardware: Hardware, camera: Point) -> Bool
 
 // What's wrong with a view that has this many different tiles, and animated ones.
 pub fn judge(hardware: Hardware, camera: Point, tiles: Int, animated: Int) -> Hotspot? {
-  if tiles > hardware.slots {
-    Hotspot { camera, limit: :slots, needed: tiles, allowed: hardware.slots }
-  } else if animated > hardware.max_animated() {
-    Hotspot { camera, limit: :animated_tiles, needed: animated, allowed: hardware.max_animated() }
-  } else {
-    none
-  }
+  limit = try hardware.broken_limit(tiles, animated)
+  needed = if limit is :slots { tiles } else { animated }
+  Hotspot { camera, limit, needed, allowed: hardware.allowed(limit) }
 }
