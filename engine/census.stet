@@ -1,9 +1,10 @@
-// Clears most of a map for a change without counting any view. As in the survey, the views that
-// start in a chunk all fit if the chunks that they reach would fit at once. Unlike the survey, it
-// reads only the chunks that it's asked about, so its time doesn't depend on the map's size.
+// Clears most of a map for a change without counting any view, by the shortcut in nearby.stet.
+// Unlike the survey, it reads only the chunks that it's asked about, so its time doesn't depend on
+// the map's size.
 
 import ./geometry { Rect }
 import ./hardware { Hardware }
+import ./nearby { TileSet, tiles_in }
 import ./world { Change, World, chunk_size }
 
 // Returns the areas that may have a view that's too varied once both changes are made, in order.
@@ -67,49 +68,15 @@ fn Census.clears_chunk(edit self, left: Int, top: Int) -> Bool {
   across = @world.chunks_across
   if @verdicts.get(top * across + left) is some(verdict) { return verdict }
 
-  right = min(left + 1 + @hardware.screen_columns.ceil_div(chunk_size), across)
-  bottom = min(top + 1 + @hardware.screen_rows.ceil_div(chunk_size), @world.chunks_down)
-  @nearby.clear()
-  for row in top..bottom {
-    for position in row * across + left..row * across + right {
-      chunk = @world.map[position]
-      @nearby.extend(@stored.get_or_insert_by(chunk, () => tiles_in(@world, chunk, edit @in_chunk)))
-      if @added.get(position) is some(tiles) { @nearby.extend(tiles) }
-    }
-  }
+  @nearby.gather_nearby(@world, @hardware, left, top, (edit nearby, position) => {
+    chunk = @world.map[position]
+    nearby.extend(
+      @stored.get_or_insert_by(chunk, () => tiles_in(@world, @world.chunks[chunk], edit @in_chunk))
+    )
+    if @added.get(position) is some(tiles) { nearby.extend(tiles) }
+  })
 
-  animated = @nearby.tiles.count(tile => @world.tiles[tile].is_animated())
-  verdict = @hardware.has_room_for(@nearby.tiles.size, animated)
+  verdict = @nearby.fits_at_once(@world, @hardware)
   @verdicts[top * across + left] = verdict
   verdict
-}
-
-// Each tile that a stored chunk uses, once.
-fn tiles_in(world: World, chunk: u32, edit scratch: TileSet) -> List<u32> {
-  scratch.clear()
-  for block in world.chunks[chunk] {
-    for cell in world.blocks[block] { scratch.add(cell.tile) }
-  }
-
-  scratch.tiles
-}
-
-// A set that's several times as fast as a Set, since it has a flag for each of the world's tiles.
-type TileSet { tiles: List<u32> = [], has: List<Bool> }
-
-fn TileSet.new(world: World) -> TileSet { TileSet { has: List.filled(world.tiles.size, false) } }
-
-inline fn TileSet.add(edit self, tile: u32) {
-  if @has[tile] { return }
-  @has[tile] = true
-  @tiles.push(tile)
-}
-
-fn TileSet.extend(edit self, tiles: [u32]) {
-  for tile in tiles { @add(tile) }
-}
-
-fn TileSet.clear(edit self) {
-  for tile in @tiles { @has[tile] = false }
-  @tiles.clear()
 }

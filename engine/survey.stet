@@ -6,6 +6,7 @@
 
 import ./geometry { Place, Point, Rect, tile_size }
 import ./hardware { Hardware, Limit, WorldTooSmall }
+import ./nearby { TileSet, tiles_in }
 import ./variety {
   as_it_would_be, counts_decide, is_animated, is_too_varied, would_appear, would_be_too_varied,
 }
@@ -41,10 +42,8 @@ type Surveyor {
   tiles_of_chunk: List<List<u32>>,
   is_animated: List<Bool>,
 
-  // Scratch space. `nearby` lists each tile that the current chunk's views may see, and a listed
-  // tile's `listed_for` is that chunk's position in the map.
-  nearby: List<u32> = [],
-  listed_for: List<Int>,
+  // Scratch space. `nearby` has each tile that the current chunk's views may see.
+  nearby: TileSet,
   seen_from: List<Origins>,
 }
 
@@ -52,14 +51,15 @@ type Surveyor {
 pub fn survey(world: World, hardware: Hardware) -> List<Hotspot> fails WorldTooSmall {
   hardware.check_size(world)
 
+  var scratch = TileSet.new(world)
   var surveyor = Surveyor {
     world,
     hardware,
     view_columns: min(hardware.screen_columns + 1, world.columns()),
     view_rows: min(hardware.screen_rows + 1, world.rows()),
-    tiles_of_chunk: world.chunks.map(chunk => tiles_in(world, chunk)),
+    tiles_of_chunk: world.chunks.map(chunk => tiles_in(world, chunk, edit scratch)),
     is_animated: world.tiles.map(tile => tile.is_animated()),
-    listed_for: List.filled(world.tiles.size, -1),
+    nearby: TileSet.new(world),
     seen_from: List.filled(world.tiles.size, no_origins),
   }
 
@@ -77,53 +77,29 @@ pub fn survey(world: World, hardware: Hardware) -> List<Hotspot> fails WorldTooS
   hotspots
 }
 
-// Each tile that a chunk uses, once.
-fn tiles_in(world: World, chunk: [u32]) -> List<u32> {
-  var tiles = List<u32>()
-  for block in chunk {
-    for cell in world.blocks[block] { tiles.push(cell.tile) }
-  }
-
-  tiles.sort()
-  tiles.dedup()
-  tiles
-}
-
 fn Surveyor.check(edit self, origins: Rect, edit hotspots: List<Hotspot>) {
+  (left, top) = (origins.left / chunk_size, origins.top / chunk_size)
+  @nearby.gather_nearby(@world, @hardware, left, top, (edit nearby, position) => {
+    nearby.extend(@tiles_of_chunk[@world.map[position]])
+  })
+
+  if @nearby.fits_at_once(@world, @hardware) { return }
+
   area = Rect {
     ..origins,
     right: origins.right - 1 + @view_columns,
     bottom: origins.bottom - 1 + @view_rows,
   }
 
-  // In most of a real map, all the nearby chunks would fit at once, and no cell has to be read.
-  @list_nearby(area)
-  if @hardware.has_room_for(@nearby.size, @nearby.count(tile => @is_animated[tile])) { return }
-
   (tiles, animated) = @count_views(area)
   @report(origins, tiles, :slots, edit hotspots)
   @report(origins, animated, :animated_tiles, edit hotspots)
 }
 
-fn Surveyor.list_nearby(edit self, area: Rect) {
-  across = @world.chunks_across
-  position = area.top / chunk_size * across + area.left / chunk_size
-  @nearby.clear()
-  for row in area.top / chunk_size..area.bottom.ceil_div(chunk_size) {
-    for column in area.left / chunk_size..area.right.ceil_div(chunk_size) {
-      for tile in @tiles_of_chunk[@world.map[row * across + column]] {
-        if @listed_for[tile] == position { continue }
-        @listed_for[tile] = position
-        @nearby.push(tile)
-      }
-    }
-  }
-}
-
 // Counts the different tiles, and the animated ones, in each view that starts in the area's first
 // chunk. It reads each cell once, to mark the origins from which its tile is seen.
 simd fn Surveyor.count_views(edit self, area: Rect) -> (Counts, Counts) {
-  for tile in @nearby { @seen_from[tile] = no_origins }
+  for tile in @nearby.tiles { @seen_from[tile] = no_origins }
 
   for y in 0..area.height() {
     var rows = no_origins
@@ -139,7 +115,7 @@ simd fn Surveyor.count_views(edit self, area: Rect) -> (Counts, Counts) {
   }
 
   var tiles: Counts = [0; chunk_size * chunk_size], animated = tiles
-  for tile in @nearby {
+  for tile in @nearby.tiles {
     count_origins(@seen_from[tile], edit tiles)
     if @is_animated[tile] { count_origins(@seen_from[tile], edit animated) }
   }
