@@ -261,8 +261,11 @@ fn TileCache.can_add(self, world: World, tiles: [u32]) -> Bool {
     and @animated.size + tiles.count(tile => world.tiles[tile].is_animated()) <= @max_animated
 }
 
-fn TileCache.is_in_use(self, tile: u32) -> Bool {
-  @slots.find(tile) is some(slot) and @slots.references(slot) > 0
+fn TileCache.is_in_use(self, tile: u32) -> Bool { @slot_in_use(tile) is not none }
+
+// A tile's slot, if that has any references.
+inline fn TileCache.slot_in_use(self, tile: u32) -> Slot? {
+  if @slots.find(tile) is some(slot) and @slots.references(slot) > 0 { slot } else { none }
 }
 
 // Adds a reference to a tile's slot for the cell at `holder`, and first loads the tile if it has
@@ -296,16 +299,14 @@ pub inline fn TileCache.acquire(
     }
   }
 
-  if @slots.find(tile) is some(slot) and @slots.references(slot) > 0 {
-    @slots.retain(slot)
-    @holders = proof_only(@holders.with_entry(holder, slot))
-    return slot
-  }
-
-  @acquire_spare(world, edit video, tile, holder)
+  slot = @slot_in_use(tile) else return @acquire_spare(world, edit video, tile, holder)
+  @slots.retain(slot)
+  @holders = proof_only(@holders.with_entry(holder, slot))
+  slot
 }
 
-// Gives the first reference to a spare slot that has the tile's current picture.
+// The rest of `acquire`, for a tile that isn't in use. It's kept out of the loop over a strip's
+// cells, where it would make a frame a tenth slower.
 fn TileCache.acquire_spare(
   edit self,
   world: World,
@@ -318,8 +319,7 @@ fn TileCache.acquire_spare(
   proved require if @slots.find(tile) is some(slot) { @slots.references(slot) == 0 }
 
   slot = @load_spare(world, edit video, tile)
-  if world.tiles[tile].is_animated() { @animated.push(slot) }
-  @slots.retain(slot)
+  add_reference(edit @slots, edit @animated, @stale_at, slot)
   @holders = proof_only(@holders.with_entry(holder, slot))
   slot
 }
@@ -411,15 +411,8 @@ fn TileCache.pin(edit self, world: World, edit video: Video, tile: u32) fails Sh
     @pins.size == old @pins.size + 1 and @pins[old @pins.size].tile == tile
   }
 
-  if @slots.find(tile) is some(slot) and @slots.references(slot) > 0 {
-    @slots.retain(slot)
-    @pins.push(Pin { slot, tile })
-    return
-  }
-
-  slot = @load_spare(world, edit video, tile)
-  if world.tiles[tile].is_animated() { @animated.push(slot) }
-  @slots.retain(slot)
+  slot = @slot_in_use(tile) else @load_spare(world, edit video, tile)
+  add_reference(edit @slots, edit @animated, @stale_at, slot)
   @pins.push(Pin { slot, tile })
 }
 
@@ -480,10 +473,7 @@ pub fn TileCache.unpin(edit self, count: Size) {
     decreases @pins.size
 
     pin = @pins.pop() else panic("there's one too many")
-    @slots.release(pin.slot)
-    if @slots.references(pin.slot) == 0 and @stale_at[pin.slot] != never_stale {
-      _ = @animated.swap_remove(@animated.find(pin.slot) else panic("it was listed while in use"))
-    }
+    drop_reference(edit @slots, edit @animated, @stale_at, pin.slot)
   }
 }
 
@@ -493,10 +483,27 @@ pub inline fn TileCache.release(edit self, slot: Slot, holder: ProofOnly<Place>)
   claim @has_same_frame_and_pins(old self) and identical(@holders, (old @holders).without(holder))
   claim @has_same_contents_and_pins(old self)
 
-  @slots.release(slot)
+  drop_reference(edit @slots, edit @animated, @stale_at, slot)
   @holders = proof_only(@holders.without(holder))
-  if @slots.references(slot) == 0 and @stale_at[slot] != never_stale {
-    _ = @animated.swap_remove(@animated.find(slot) else panic("it was listed while in use"))
+}
+
+// A slot with an animated tile is listed from its first reference until its last has gone. These
+// two take the cache's fields, since its claims don't hold until the caller has noted whose
+// reference it is.
+inline fn add_reference(edit slots: Slots, edit animated: List<Slot>, stale_at: [Int], slot: Slot) {
+  if slots.references(slot) == 0 and stale_at[slot] != never_stale { animated.push(slot) }
+  slots.retain(slot)
+}
+
+inline fn drop_reference(
+  edit slots: Slots,
+  edit animated: List<Slot>,
+  stale_at: [Int],
+  slot: Slot,
+) {
+  slots.release(slot)
+  if slots.references(slot) == 0 and stale_at[slot] != never_stale {
+    _ = animated.swap_remove(animated.find(slot) else panic("it was listed while in use"))
   }
 }
 
