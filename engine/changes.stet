@@ -166,9 +166,5 @@ fn Streamer.stock_tiles(edit self) {
 
   change = @backlog.waiting.first() else return
   patch = Patch.of(@world, @hardware, change, Screen { before: @view(), after: @view() })
-
-  // The sooner a tile goes stale the later it's sent, or it could take the time of every pause.
-  var ranked = patch.tiles.map(tile => (-stale_from(@world.tiles[tile], @window.tiles.frame), tile))
-  ranked.sort()
-  _ = @window.pin_all(@world, edit @video, ranked.map(((_, tile)) => tile))
+  _ = @window.pin_all(@world, edit @video, @window.tiles.longest_lasting_first(@world, patch.tiles))
 }

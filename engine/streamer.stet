@@ -19,7 +19,7 @@ import ./schedule {
 }
 import ./survey { Hotspot, hotspot_at, is_too_varied_at }
 import ./tile_cache {
-  Shortage, crowded_by_old_tiles, is_crowded, larger_is_crowded, stale_from, stale_slots_are_due,
+  Shortage, crowded_by_old_tiles, is_crowded, larger_is_crowded, stale_slots_are_due,
 }
 import ./variety {
   are_too_varied, as_it_would_be, is_too_varied, larger_is_too_varied, old_tiles_count,

@@ -371,7 +371,8 @@ pub fn TileCache.is_loaded(self, tile: u32) -> Bool {
 }
 
 // Loads and pins some tiles, or as many as it can. Those that are here go first, so that the others
-// don't evict them. Animated ones go last, since they may be stale by the next pause.
+// don't evict them. Animated ones go last, since they may be stale by the next pause. Tiles of
+// the same rank go in the order given, which `longest_lasting_first` relies on.
 pub fn TileCache.pin_all(edit self, world: World, edit video: Video, tiles: [u32]) fails Shortage {
   proved require @matches(world, video.memory), every tile in tiles { tile < world.tiles.size }
   proved require @holders.size() <= 1 << 30, @pins.size + tiles.size <= 1 << 31
@@ -385,6 +386,8 @@ pub fn TileCache.pin_all(edit self, world: World, edit video: Video, tiles: [u32
   // The ranks are made before the sort. A key that indexes by its tile is safe only if the sort
   // gives it nothing but the list's items, and std only assumes that.
   var ranked = tiles.map(tile => ((not @is_loaded(tile), world.tiles[tile].is_animated()), tile))
+
+  // Ties keep the caller's order only because this sort is stable, and its key leaves the tile out.
   ranked.sort_by(((rank, _)) => rank)
   for _done, (_, tile) in ranked {
     invariant @only_pinned(old self) and @pins.size == old @pins.size + _done
@@ -392,6 +395,19 @@ pub fn TileCache.pin_all(edit self, world: World, edit video: Video, tiles: [u32
 
     @pin(world, edit video, tile)
   }
+}
+
+// Orders some tiles for `pin_all`, when they may take many pauses. The sooner a tile goes stale the
+// later it's sent, or it could take the time of every pause. This isn't part of `pin_all`'s own
+// ranking, since only a change that's stuck for time is sent in this order.
+pub fn TileCache.longest_lasting_first(self, world: World, tiles: [u32]) -> List<u32> {
+  proved require every tile in tiles { tile < world.tiles.size }
+  claim never panics
+  claim result.size == tiles.size and every tile in result { tile < world.tiles.size }
+
+  var ranked = tiles.map(tile => (-stale_from(world.tiles[tile], @frame), tile))
+  ranked.sort()
+  ranked.map(((_, tile)) => tile)
 }
 
 // Whether it has the references that it had, and perhaps more pins.
@@ -557,6 +573,6 @@ fn upload(edit video: Video, slot: Slot, tile: Tile, frame: Size) -> Int? {
 }
 
 // The first frame on which a tile's picture for `frame` is out of date.
-pub fn stale_from(tile: Tile, frame: Size) -> Int {
+fn stale_from(tile: Tile, frame: Size) -> Int {
   if tile.is_animated() { (frame / tile.period + 1) * tile.period } else { never_stale }
 }

@@ -92,6 +92,18 @@ test "tiles that are pinned over several pauses are each sent once" {
   }
 }
 
+test "the order that tiles are given in survives their ranking" {
+  // Tiles 0 to 2 are animated, with periods of 2, 9 and 5, and tiles 3 and 4 are still.
+  periods: List<u32> = [2, 9, 5]
+  tiles = periods.map(period => Tile { pictures: [[0; 32], [1; 32]], period })
+    + List.filled(2, Tile { pictures: [[0; 32]] })
+  world = World.from_cells(tiles, 1, 1, (_, _) => Cell { tile: 0 })
+  var video = Video.new(Hardware {}), cache = TileCache.new(Hardware {}, world)
+  video.begin_pause(512)
+  cache.pin_all(world, edit video, cache.longest_lasting_first(world, [0, 1, 2, 3, 4]))
+  expect cache.pins.map(pin => pin.tile) == [3, 4, 1, 2, 0]
+}
+
 fn row_of_tiles(picture_counts: [Size]) -> World {
   tiles = picture_counts.map(count => Tile { pictures: List.filled(count, [u8(0); 32]) })
   World.from_cells(tiles, 1, 1, (x, _) => Cell { tile: u32(x % picture_counts.size) })
