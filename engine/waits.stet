@@ -5,8 +5,9 @@
 //
 // - A *holdup* is a run of frames on which the screen is dark, or the camera stands waiting for
 //   time for the strip on one side. Each side has its own count. After 30, the sprites give way.
-// - A *delay* is a run of pauses in which the screen is dark, or the side whose turn it is runs out
-//   of time. After a very long one, changes give way.
+// - A *delay* is a run of pauses in which the screen is dark, or the move runs out of time and the
+//   camera stands at the same side as before, even if that's a wall. After a very long one, changes
+//   give way.
 // - *Starving* is a run of pauses in which the sprites and the water on screen leave no time for a
 //   tile. From the 31st, a change that can't land is stuck. It's the only one that outlasts a jump.
 
@@ -32,7 +33,7 @@ pub type Waits {
   starving: Size = 0,
 
   // A pause for each tile and each entry of a view.
-  longest_delay: Size,
+  longest_delay: u32,
 
   // The side that the camera stood waiting for in the last lit frame, whose turn it still is.
   pub readonly stalled: Side? = none,
@@ -49,7 +50,7 @@ pub data Holdups {
 }
 
 pub fn Waits.new(hardware: Hardware) -> Waits {
-  Waits { longest_delay: 2 * (hardware.screen_columns + 1) * (hardware.screen_rows + 1) }
+  Waits { longest_delay: u32(2 * (hardware.screen_columns + 1) * (hardware.screen_rows + 1)) }
 }
 
 // Whether the sprites give way in the coming pause. They don't for a strip that's no longer wanted.
