@@ -7,9 +7,7 @@
 import ./geometry { Place, Point, Rect, tile_size }
 import ./hardware { Hardware, Limit, WorldTooSmall }
 import ./nearby { TileSet, tiles_in }
-import ./variety {
-  as_it_would_be, counts_decide, is_animated, is_too_varied, would_appear, would_be_too_varied,
-}
+import ./variety { counts_decide, is_animated, is_too_varied, would_appear, would_be_too_varied }
 import ./world { Cell, Change, World, chunk_size }
 
 // With the camera here, the screen needs more different tiles, or animated ones, than are allowed.
@@ -211,7 +209,6 @@ pub fn is_too_varied_at(world: World, hardware: Hardware, camera: Point) -> Bool
   claim result == is_too_varied(world, hardware, hardware.view_at(camera))
 
   no_change = Map<Place, Cell>()
-  proof as_it_would_be(world, world, no_change, hardware, hardware.view_at(camera))
   hotspot_at(world, no_change, hardware, camera) is not none
 }
 
